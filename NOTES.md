@@ -1,0 +1,41 @@
+# Notes
+
+## Open questions
+The brief is silent on these, so each has an answer that the owner may want to change.
+
+- **Who may join?** Anyone can make an account, but sees and reports nothing until the secretary lets them in. Otherwise a stranger could make up trips, or port staff could match the lines to their own gate log.
+- **What of a truck that gives up?** It can be overtaken until the minute that it leaves, and it overtakes nobody.
+- **Which hour does an overtaking belong to?** The one in which the passing truck got in, by the port's clock. The same goes for its day.
+- **How much waiting "comes from" being overtaken?** It's an estimate. Suppose that the gate had opened at the same moments, but taken trucks in the order that they joined. A truck has lost the time that it waited beyond that turn.
+- **What if a driver never says that they got in?** Their truck counts as still waiting, as the brief says, until they correct the trip or the secretary sets it aside. The evidence says how many overtakings rest on such trucks.
+
+## Rules that always hold
+Who sees what:
+- Only a trip's driver and the secretary can find out who made it.
+- A visitor, or a newcomer who hasn't been let in, sees nothing of the port and can report nothing.
+- A driver sees every line and every total, with no names.
+
+Who changes what:
+- Only the secretary lists the gates and the kinds of load, and sets the port's name and clock.
+- A gate or a kind of load is never removed, so old trips keep their meaning.
+- Nobody reports a trip in someone else's name.
+- Only its driver can correct or delete a trip. The secretary can't alter anyone's times.
+- Only the secretary can set a trip aside, or count it again.
+
+What a trip can say:
+- No truck gets in, or gives up, before it has joined.
+- No reported time is in the future.
+- No driver is in two lines at once.
+
+What counts:
+- One truck overtakes another only if it joined strictly later and got in strictly earlier, at the same gate.
+- A truck that's still waiting can be overtaken.
+- A trip that's set aside is in no drawing and no total.
+- A truck that nobody overtook has lost no time, and no truck loses more time than it waited.
+
+## Other rules that a user would notice
+- Times are kept to the minute. Trucks that joined in the same minute, or got in in the same minute, don't overtake each other.
+- Every time is typed and shown by the port's clock, whatever the phone's is. That's GMT until the secretary chooses GMT+1.
+- A trip can be reported up to 30 days after the truck joined the line.
+- A gate or a kind of load that's retired takes no new trips, but a truck that's already in that line can finish.
+- No two gates, and no two kinds of load, have the same name, whatever their capitals.
