@@ -1,8 +1,10 @@
 // The port's gates, which the secretary lists.
 import server/backend { Staff, Tx, User }
+import ./access
 import ./state { Label, Listing, State }
 
-export query gates(_: User, db: State) -> List<Text> {
+export query gates(user: User, db: State) -> List<Text> {
+  _ = access.member(user)
   db.gates.all().values().map(gate => gate.name)
 }
 

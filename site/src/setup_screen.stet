@@ -1,8 +1,8 @@
 // Where the secretary lists the gates.
 import ../../src/port
-import ./layout { Field, Layout }
+import ./layout { Field, Shell }
 
-view SetupScreen() at "/" in Layout {
+view SetupScreen() at "/" in Shell {
   live gates = await Server.port.gates()
 
   <h1>"Gates"</h1>
@@ -18,5 +18,4 @@ view SetupScreen() at "/" in Layout {
     <Field label="New gate" name="name" required/>
     <button class="primary">"Add gate"</button>
   </form>
-  <button on.click={Server.sign_out("/")}>"Sign out"</button>
 }
