@@ -12,7 +12,7 @@ test "each route keeps users apart" with scenarios {
   access_test.run(play, set_up_users, [
     :shared("/_calls/account/join"),
     :shared("/_calls/reset/*"),
-    :shared_reply("/_calls/port/gates"),
+    :shared_reply("/_calls/port/setup"),
   ])
 }
 
@@ -45,7 +45,7 @@ fn set_up_users(name: Str) -> Customer {
   Customer {
     people: [user],
     staff: [copy office],
-    staff_only: ["/_calls/people/*", "/_calls/port/add_gate"],
+    staff_only: ["/_calls/people/*", "/_calls/port/* except /_calls/port/setup"],
     refused: [(signed_out, "/_calls/account/me"), (newcomer, only_for_members)],
     leavers: [(leaver, office.new_call(Server.people.set_disabled(leaver_id, true)))],
   }

@@ -1,13 +1,69 @@
-// The port's gates, which the secretary lists.
+// What the secretary sets up: the port's name and clock, its gates and its kinds of load.
+import calls { Edit }
+import unicode
 import server/backend { Staff, Tx, User }
+import ../share/clock { PortClock }
 import ./access
-import ./state { Label, Listing, State }
+import ./state { Label, Listing, Listings, Port, State }
 
-export query gates(user: User, db: State) -> List<Text> {
+pub type ListName = gates | loads
+
+pub data Listed { key id: Text, name: Label, is_retired: Bool }
+pub data About { name: Label, clock: PortClock }
+
+// Each list is in the order that it was made, and includes what's retired.
+pub data Setup { port: About, gates: List<Listed>, loads: List<Listed> }
+
+export query setup(user: User, db: State) -> Setup {
   _ = access.member(user)
-  db.gates.all().values().map(gate => gate.name)
+  Setup { port: about(db.port), gates: all_listed(db.gates), loads: all_listed(db.loads) }
 }
 
-export mutation add_gate(_: Staff, edit db: State, edit tx: Tx, name: Label) {
-  db.gates.insert(tx.new_id(), Listing { name })
+// The same, for a screen that has to be refused to drivers.
+export query setup_to_edit(staff: Staff, db: State) -> Setup { setup(User.of_staff(staff), db) }
+
+fn about(saved: Port) -> About { About { name: saved.name, clock: saved.clock } }
+
+fn listed(id: Str, saved: Listing) -> Listed {
+  Listed { id, name: saved.name, is_retired: saved.is_retired }
+}
+
+fn all_listed(listings: Listings) -> List<Listed> {
+  listings.all().map(row => listed(row.key(), row.value()))
+}
+
+export mutation describe(_: Staff, edit db: State, typed: Edit<About>) -> About {
+  About { name, clock } = typed.over(about(db.port))
+  db.port = Port { name, clock }
+  about(db.port)
+}
+
+export mutation add(_: Staff, edit db: State, edit tx: Tx, list: ListName, name: Label) {
+  edit listings = if list is :gates { db.gates } else { db.loads }
+  id = tx.new_id()
+  check_name_is_free(listings, id, name)
+  listings.insert(id, Listing { name })
+}
+
+// Renames a gate or a kind of load, retires it, or brings it back.
+export mutation change(
+  _: Staff,
+  edit db: State,
+  list: ListName,
+  id: Text,
+  typed: Edit<Listed>,
+) -> Listed {
+  edit listings = if list is :gates { db.gates } else { db.loads }
+  saved = listings.get(id) else fail calls.not_found()
+  Listed { name, is_retired, .. } = typed.over(listed(id, saved))
+  check_name_is_free(listings, id, name)
+  listings.put(id, Listing { name, is_retired })
+  Listed { id, name, is_retired }
+}
+
+fn check_name_is_free(listings: Listings, id: Str, name: Str) {
+  if listings.find(it => it.name, unicode.name_key(name)) is some((other_id, other))
+      and other_id != id {
+    fail calls.invalid("“{other.name}” is already on the list.")
+  }
 }

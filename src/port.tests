@@ -1,13 +1,87 @@
 import test_tabs { css }
-import server/scenarios
+import server/scenarios { TestClient }
 import ./main { play }
-import ./people { secretary }
+import ./people { driver, secretary }
 
-test "the secretary lists a gate" with scenarios, test_tabs {
+// The ids of what `open_port` lists.
+pub data Ids { east: Text, west: Text, cocoa: Text, reefer: Text, empty: Text }
+
+// Has the secretary list two gates and three kinds of load.
+pub fn open_port() -> Ids {
+  office = secretary()
+  if office.send(Server.port.setup()).gates.is_empty() {
+    for name in ["East Gate", "West Gate"] { office.send(Server.port.add(:gates, name)) }
+    for name in ["Cocoa", "Reefer", "Empty"] { office.send(Server.port.add(:loads, name)) }
+  }
+
+  Setup { gates, loads, .. } = office.send(Server.port.setup())
+  Ids {
+    east: gates[0].id,
+    west: gates[1].id,
+    cocoa: loads[0].id,
+    reefer: loads[1].id,
+    empty: loads[2].id,
+  }
+}
+
+// Has `caller` rename a gate or a kind of load, or retire it.
+fn change_as(caller: TestClient, list: ListName, id: Str, make_edit: fn(edit Listed)) {
+  Setup { gates, loads, .. } = caller.send(Server.port.setup())
+  saved = copy ((gates + loads).first_where(it => it.id == id) else panic("not listed"))
+  var typed = copy saved
+  make_edit(edit typed)
+  _ = caller.send(Server.port.change(list, id, Edit.of(saved, typed)))
+}
+
+pub fn retire(list: ListName, id: Str) {
+  change_as(secretary(), list, id, it => { it.is_retired = true })
+}
+
+pub fn move_to_lagos(caller: TestClient) {
+  saved = caller.send(Server.port.setup()).port
+  _ = caller.send(Server.port.describe(Edit.of(saved, About { name: "Apapa", clock: :wat })))
+}
+
+test "the secretary sets up the port" with scenarios, test_tabs {
   play(() => {
-    tab = secretary().open_tab("/")
-    tab.type("New gate", "East Gate")
+    tab = secretary().open_tab("/office/setup")
+    tab.type("New gate", "Eats Gate")
     tab.click("Add gate")
-    expect tab.texts(css("li")) == ["East Gate"]
+    tab.type("New kind of load", "Cocoa")
+    tab.click("Add kind of load")
+    tab.click("Change Eats Gate")
+    tab.type("Name", "East Gate")
+    tab.click("Takes no new trips")
+    tab.click("Save")
+    tab.type("Port's name", "Apapa")
+    tab.type(css("select"), "wat")
+    tab.click("Save the port")
+    expect tab.texts(css("li p")) == ["East Gate", "Cocoa"] and tab.is_visible("Retired")
+
+    seen = driver("kofi").send(Server.port.setup())
+    expect seen.port == About { name: "Apapa", clock: :wat }
+    expect seen.gates.map(it => "{it.name} {it.is_retired}") == ["East Gate true"]
+    expect seen.loads.map(it => "{it.name} {it.is_retired}") == ["Cocoa false"]
+  })
+}
+
+test "a name can't be listed twice, by adding or by renaming" with scenarios {
+  play(() => {
+    (ids, office) = (open_port(), secretary())
+    taken = "“East Gate” is already on the list."
+    expect office.send(Server.port.add(:gates, " east GATE")) fails e and e.message == taken
+    expect change_as(office, :gates, ids.west, it => { it.name = "East Gate" }) fails e
+      and e.message == taken
+  })
+}
+
+test "a driver can't set up the port, or open that screen" with scenarios, test_tabs {
+  play(() => {
+    (ids, kofi) = (open_port(), driver("kofi"))
+    expect kofi.send(Server.port.add(:gates, "Back door")) fails e and e.kind is :forbidden
+    expect change_as(kofi, :loads, ids.cocoa, it => { it.name = "Gold" }) fails e
+      and e.kind is :forbidden
+    expect move_to_lagos(kofi) fails e and e.kind is :forbidden
+    expect not kofi.open_tab("/office/setup").is_visible("Add gate")
   })
 }

@@ -1,8 +1,10 @@
 // What the server saves, and the rules that it follows. Rows are held in memory, and each change is
 // synced to a log on disk before the reply is sent.
+import unicode
 import server/members
 import server/saved_state
 import server/store
+import ../share/clock { PortClock }
 import ./roles { Role }
 
 // A form shows the message that follows each `where`.
@@ -15,9 +17,23 @@ pub type Label = Text
 // A gate or a kind of load. One that's retired takes no new trips, and stays for the old ones.
 pub data Listing { name: Label, is_retired: Bool = false }
 
+pub data ListingIndexes { name: store.Index<Text> }
+
+pub ListingIndexes is store.Indexes<Text, Listing> {
+  fn add_keys(edit self, _id: Text, listing: Listing) {
+    @name.add_unique(unicode.name_key(listing.name))
+  }
+}
+
+pub type Listings = store.Table<Text, Listing, store.InMemory, ListingIndexes>
+
+pub data Port { name: Label = "The port", clock: PortClock = :gmt }
+
 pub type State {
   pub names: store.Table<Text, UserName> = store.Table(),  // by user id
-  pub gates: store.Table<Text, Listing> = store.Table(),
+  pub port: Port = Port {},
+  pub gates: Listings = store.Table(),
+  pub loads: Listings = store.Table(),
 }
 
 pub State is store.Tables
@@ -42,18 +58,22 @@ pub State is saved_state.Stored {
   // This runs after every change, whichever mutation, job or sign-up made it. If a rule is broken,
   // nothing is saved.
   fn rules(before: State, after: State, edit tx: saved_state.Tx) {
-    // A new table won't compile until it's listed here. Give it a rule, or write `name: _`.
-    State { names, gates } = after
+    State { names, port, gates, loads } = after
+    is_secretary = tx.role >= Role.secretary.rank()
 
     only_own_name = names.all_changes(before.names, (member_id, _, _) => member_id == tx.user_id)
-    tx.guard_rule(
-      "only the secretary can set someone else's name",
-      only_own_name or tx.role >= Role.secretary.rank(),
-    )
+    tx.guard_rule("only the secretary can set someone else's name", is_secretary or only_own_name)
 
-    tx.guard_rule(
-      "only the secretary lists the gates",
-      gates.all_changes(before.gates, (_, _, _) => tx.role >= Role.secretary.rank()),
-    )
+    is_set_up_as_before = port == before.port
+      and gates.all_changes(before.gates, (_, _, _) => false)
+      and loads.all_changes(before.loads, (_, _, _) => false)
+    kept_setup =
+      tx.keeps_rule("only the secretary sets up the port", is_secretary or is_set_up_as_before)
+    proved require kept_setup
+
+    listings_stay = gates.all_changes(before.gates, (_, _, gate) => gate is not none)
+      and loads.all_changes(before.loads, (_, _, load) => load is not none)
+    kept_listings = tx.keeps_rule("a gate or a kind of load is never removed", listings_stay)
+    proved require kept_listings
   }
 }

@@ -1,9 +1,10 @@
 // The secretary's list of accounts. For anyone else the query is refused.
 import widgets/dialog
 import ../../src/people { Person }
-import ./layout { Field, Shell }
+import ./layout { Field }
+import ./office { Office }
 
-view PeopleScreen() at "/office/people" in Shell {
+view PeopleScreen() at "/office/people" in Office {
   live everyone = await Server.people.list()
   live newcomers = @everyone.filter(is_at_the_door)
 

@@ -1,21 +1,103 @@
-// Where the secretary lists the gates.
-import ../../src/port
-import ./layout { Field, Shell }
+// Where the secretary names the port, and lists its gates and its kinds of load.
+import editing { Draft }
+import widgets/toasts
+import ../../share/clock { PortClock }
+import ../../src/port { About, Listed, ListName }
+import ./layout { Field }
+import ./office { Office }
 
-view SetupScreen() at "/" in Shell {
-  live gates = await Server.port.gates()
+view SetupScreen() at "/office/setup" in Office {
+  live setup = await Server.port.setup_to_edit()
 
-  <h1>"Gates"</h1>
-  <ul class="list">
-    for i, name in @gates key i { <li>{name}</li> }
-  </ul>
+  <title>"Gates and loads"</title>
+  <div class="columns">
+    <ListEditor list={:gates} title="Gates" noun="gate" items={@setup.gates}/>
+    <ListEditor list={:loads} title="Kinds of load" noun="kind of load" items={@setup.loads}/>
+    <PortEditor saved={@setup.port}/>
+  </div>
+}
+
+view ListEditor(list: ListName, title: Str, noun: Str, items: [Listed]) {
+  <section class="card stack" aria-label={title}>
+    <h2>{title}</h2>
+    if items.is_empty() {
+      <p class="muted">"Drivers can't report until there's a {noun} here."</p>
+    }
+    <ul class="list">
+      for item in items { <ListRow list={list} item={item}/> }
+    </ul>
+    <form
+      on.submit={
+        await Server.port.add(list, form)
+        form.reset()
+      }
+    >
+      <Field label="New {noun}" name="name" required autocomplete="off"/>
+      <button>"Add {noun}"</button>
+    </form>
+  </section>
+}
+
+view ListRow(list: ListName, item: Listed) {
+  var is_editing = false
+
+  <li tabindex="-1">
+    if @is_editing {
+      <ListingForm list={list} item={item} on.close={@is_editing = false}/>
+    } else {
+      <p>{item.name}</p>
+      if item.is_retired { <span class="badge">"Retired"</span> }
+      <button class="small ghost" aria-label="Change {item.name}" on.click={@is_editing = true}>
+        "Change"
+      </button>
+    }
+  </li>
+}
+
+view ListingForm(list: ListName, item: Listed, on.close) {
+  var draft = Draft.of(item)
+
   <form
+    edits={edit @draft}
+    key={item.id}
     on.submit={
-      await Server.port.add_gate(form)
-      form.reset()
+      await Server.port.change(list, item.id, form)
+      on.close()
     }
   >
-    <Field label="New gate" name="name" required/>
-    <button class="primary">"Add gate"</button>
+    <Field label="Name" value={edit @draft.name} required autofocus/>
+    <label><input type="checkbox" checked={edit @draft.is_retired}/> "Takes no new trips"</label>
+    <footer>
+      <button type="button" on.click={on.close()}>"Cancel"</button>
+      <button class="primary">"Save"</button>
+    </footer>
   </form>
+}
+
+view PortEditor(saved: About) {
+  var draft = Draft.of(saved)
+
+  <section class="card stack">
+    <h2>"The port"</h2>
+    <form
+      edits={edit @draft}
+      key={1}
+      on.submit={
+        await Server.port.describe(form)
+        toasts.show("The port's name and clock are saved.", kind: :success)
+      }
+    >
+      <Field label="Port's name" value={edit @draft.name} required/>
+      <label>
+        "Port's clock"
+        <select value={edit @draft.clock}>
+          for choice in PortClock.all { <option value={choice.name}>{choice.title}</option> }
+        </select>
+        <small>
+          "Choose it before drivers report. A change moves every trip's shown times by an hour."
+        </small>
+      </label>
+      <button>"Save the port"</button>
+    </form>
+  </section>
 }

@@ -1,0 +1,34 @@
+// Time as the port keeps it. Drivers report to the minute, so nothing finer is saved or compared.
+import time
+
+// Whole minutes since 1970 began, in UTC.
+pub type Minute = Int
+
+pub const minutes_per_day = 1_440
+
+pub fn minute_of(moment: Moment) -> Minute { moment.ms().floor_div(60_000) }
+
+// The coast from Dakar to Douala keeps one of these two, and neither changes in summer.
+pub table PortClock | offset: Int | title: Str {
+  gmt               | 0           | "GMT (Dakar, Abidjan, Tema, Lomé)"
+  wat               | 60          | "GMT+1 (Cotonou, Lagos, Douala)"
+}
+
+pub fn PortClock.start_of(self, day: time.Date) -> Minute {
+  day.day_number() * minutes_per_day - @offset
+}
+
+pub fn PortClock.minute_at(self, day: time.Date, of_day: time.TimeOfDay) -> Minute {
+  @start_of(day) + of_day.hour * 60 + of_day.minute
+}
+
+pub fn PortClock.day_of(self, minute: Minute) -> time.Date { time.date(@wall_time(minute)) }
+
+pub fn PortClock.time_of(self, minute: Minute) -> time.TimeOfDay {
+  time.time_of_day(@wall_time(minute))
+}
+
+// The moment at which a clock in UTC shows what the port's shows at `minute`.
+fn PortClock.wall_time(self, minute: Minute) -> Moment {
+  Moment.checked_from_ms((minute + @offset) * 60_000) else panic("saved times are real ones")
+}
