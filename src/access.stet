@@ -1,16 +1,75 @@
-// Who may see and do what.
-import calls
-import server/backend { User }
-import ./roles { Role }
+// Who may see and change which trips. State's `trips` and `drivers` are private, so every query
+// and mutation has to come through these functions.
+part of state
 
-// Someone whom the secretary has let in. Only `member` makes one, so code that needs one can't
-// skip the check.
+// Someone whom the secretary has let in. Only this module can make one, so code that needs one
+// can't skip the check, or ask as someone else.
 pub check Member { pub readonly id: Text }
 
-pub fn member(user: User) -> Member {
-  if user.role < Role.driver.rank() {
+pub fn member(user: User) -> Member { let_through(user.id, user.role) }
+
+// The member who is making this change.
+pub fn author(tx: saved_state.Tx) -> Member { let_through(tx.user_id, tx.role) }
+
+fn let_through(id: Str, rank: Int) -> Member {
+  if rank < Role.driver.rank() {
     fail calls.forbidden("The secretary hasn't let you in yet.").with_code("not_let_in")
   }
 
-  Member { id: user.id }
+  Member { id }
+}
+
+// ## What every member sees
+
+// The trucks that count, and were in a gate's line at some time from `first` to `last`.
+pub fn State.line(self, _member: Member, gate_id: Str, first: Minute, last: Minute) -> List<Truck> {
+  var found = Map<Text, Truck>()
+  days =
+    @trips.all_by(it => it.ended).from((gate_id, utc_day(first))).through((gate_id, utc_day(last)))
+  for row in days { found[row.key()] = row.value().truck(row.key()) }
+  for row in @trips.all_with_key(it => it.waiting, gate_id) {
+    found[row.key()] = row.value().truck(row.key())
+  }
+
+  found.values().filter(truck => truck.stay.joined <= last and truck.stay.outlasts(first - 1))
+}
+
+// ## A driver's own trips
+
+// By id, including those that are set aside.
+pub fn State.own_trips(self, owner: Member) -> List<(Text, Trip)> { @trips_of(owner.id) }
+
+// Someone else's trip gets the same answer as one that doesn't exist.
+pub fn State.own_trip(self, owner: Member, id: Str) -> Trip {
+  claim succeeds == (@drivers.row(id) == owner.id and @trips.row(id) is not none)
+
+  if @drivers.get(id) == owner.id and @trips.get(id) is some(trip) { return trip }
+  fail calls.not_found("That isn't one of your trips. It may have been deleted.")
+}
+
+// Saves a trip in the name of whoever is making the change.
+pub fn State.add_trip(edit self, edit tx: saved_state.Tx, take trip: Trip) {
+  id = tx.new_id()
+  @drivers.insert(id, author(tx).id)
+  @trips.insert(id, trip)
+}
+
+pub fn State.correct_trip(edit self, tx: saved_state.Tx, truck: Truck) {
+  saved = @own_trip(author(tx), truck.id)
+  @trips.put(truck.id, Trip {
+    ..saved,
+    gate_id: truck.gate_id,
+    load_id: truck.load_id,
+    stay: truck.stay,
+  })
+}
+
+pub fn State.delete_trip(edit self, tx: saved_state.Tx, id: Str) {
+  _ = @own_trip(author(tx), id)
+  @trips.remove(id)
+  @drivers.remove(id)
+}
+
+fn State.trips_of(self, driver_id: Str) -> List<(Text, Trip)> {
+  @trips.get_all(@drivers.all_with_key(it => it.driver, driver_id).keys())
 }

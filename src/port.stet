@@ -3,7 +3,6 @@ import calls { Edit }
 import unicode
 import server/backend { Staff, Tx, User }
 import ../share/clock { PortClock }
-import ./access
 import ./state { Label, Listing, Listings, Port, State }
 
 pub type ListName = gates | loads
@@ -15,7 +14,7 @@ pub data About { name: Label, clock: PortClock }
 pub data Setup { port: About, gates: List<Listed>, loads: List<Listed> }
 
 export query setup(user: User, db: State) -> Setup {
-  _ = access.member(user)
+  _ = state.member(user)
   Setup { port: about(db.port), gates: all_listed(db.gates), loads: all_listed(db.loads) }
 }
 

@@ -1,10 +1,16 @@
-// What the server saves, and the rules that it follows. Rows are held in memory, and each change is
-// synced to a log on disk before the reply is sent.
+// What the server saves. Rows are held in memory, and each change is synced to a log on disk before
+// the reply is sent. rules.stet says how they may change, and access.stet who may see them.
+part access
+part rules
+
+import calls
 import unicode
+import server/backend { User }
 import server/members
 import server/saved_state
 import server/store
-import ../share/clock { PortClock }
+import ../share/clock { Minute, minute_of, minutes_per_day, PortClock }
+import ../share/overtaking { are_apart, Stay, Truck }
 import ./roles { Role }
 
 // A form shows the message that follows each `where`.
@@ -29,11 +35,43 @@ pub type Listings = store.Table<Text, Listing, store.InMemory, ListingIndexes>
 
 pub data Port { name: Label = "The port", clock: PortClock = :gmt }
 
+pub type Reason = Text
+  where not it.is_blank() and it.char_count() <= 200, "Give a reason of up to 200 characters."
+
+// Who made a trip is kept in another table, so code that draws or totals trips never holds it.
+pub data Trip { gate_id: Text, load_id: Text, stay: Stay, set_aside: Reason? = none }
+
+pub fn Trip.truck(self, id: Str) -> Truck {
+  Truck { id, gate_id: @gate_id, load_id: @load_id, stay: @stay }
+}
+
+// These have only the trips that count. One that has ended is under its gate and each day that it
+// spent in line, and one that's waiting is under its gate.
+pub data TripIndexes { ended: store.Index<(Text, Int)>, waiting: store.Index<Text> }
+
+pub TripIndexes is store.Indexes<Text, Trip> {
+  fn add_keys(edit self, _id: Text, trip: Trip) {
+    if trip.set_aside is not none { return }
+    end = trip.stay.ended() else return @waiting.add(trip.gate_id)
+    for day in utc_day(trip.stay.joined)..=utc_day(end) { @ended.add((trip.gate_id, day)) }
+  }
+}
+
+fn utc_day(minute: Minute) -> Int { minute.floor_div(minutes_per_day) }
+
+pub data DriverIndexes { driver: store.Index<Text> }
+
+pub DriverIndexes is store.Indexes<Text, Text> {
+  fn add_keys(edit self, _trip_id: Text, driver_id: Text) { @driver.add(driver_id) }
+}
+
 pub type State {
   pub names: store.Table<Text, UserName> = store.Table(),  // by user id
   pub port: Port = Port {},
   pub gates: Listings = store.Table(),
   pub loads: Listings = store.Table(),
+  trips: store.Table<Text, Trip, store.InMemory, TripIndexes> = store.Table(),
+  drivers: store.Table<Text, Text, store.InMemory, DriverIndexes> = store.Table(),  // by trip id
 }
 
 pub State is store.Tables
@@ -48,32 +86,4 @@ pub const store_options: saved_state.Options = saved_state.Options {
     // So that a secretary who leaves can be removed by another.
     top_role: Role.secretary.rank(),
   },
-}
-
-pub State is saved_state.Stored {
-  keeps_members = true
-  keeps_jobs = true
-  staff_role = Role.secretary.rank()  // The lowest rank for an export that takes `Staff`.
-
-  // This runs after every change, whichever mutation, job or sign-up made it. If a rule is broken,
-  // nothing is saved.
-  fn rules(before: State, after: State, edit tx: saved_state.Tx) {
-    State { names, port, gates, loads } = after
-    is_secretary = tx.role >= Role.secretary.rank()
-
-    only_own_name = names.all_changes(before.names, (member_id, _, _) => member_id == tx.user_id)
-    tx.guard_rule("only the secretary can set someone else's name", is_secretary or only_own_name)
-
-    is_set_up_as_before = port == before.port
-      and gates.all_changes(before.gates, (_, _, _) => false)
-      and loads.all_changes(before.loads, (_, _, _) => false)
-    kept_setup =
-      tx.keeps_rule("only the secretary sets up the port", is_secretary or is_set_up_as_before)
-    proved require kept_setup
-
-    listings_stay = gates.all_changes(before.gates, (_, _, gate) => gate is not none)
-      and loads.all_changes(before.loads, (_, _, load) => load is not none)
-    kept_listings = tx.keeps_rule("a gate or a kind of load is never removed", listings_stay)
-    proved require kept_listings
-  }
 }

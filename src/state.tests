@@ -1,20 +1,32 @@
 // These tests break each rule in `State.rules` on purpose. The mutations never do, so nothing else
 // would notice if a rule were weakened or removed.
+import ../share/overtaking { FewMinutes, Sketch, trucks_of }
 
 // Returns the rule that stops `user_id` from making this edit, or none if it's allowed.
 fn broken_rule(user_id: Str, role: Role, make_edit: fn(edit State)) -> Text? {
   before = sample_state()
-  var after = copy before, tx = saved_state.fake_tx(user_id, Moment.epoch(), role.rank())
+  var after = copy before, tx = saved_state.fake_tx(user_id, Moment.epoch() + 1_000m, role.rank())
   make_edit(edit after)
   saved_state.run_rules(before, after, edit tx)
   tx.broken_rule.map(rule => "{rule.text()}")
 }
 
+// It's minute 1,000, and Ama has made one trip.
 fn sample_state() -> State {
   var sample = State {}
   sample.gates.insert("east", Listing { name: "East Gate" })
   sample.loads.insert("cocoa", Listing { name: "Cocoa" })
+  force_trip(edit sample, "first", "ama", trip(100, :entered(200)))
   sample
+}
+
+fn trip(joined: Minute, ending: overtaking.Ending) -> Trip {
+  Trip { gate_id: "east", load_id: "cocoa", stay: Stay { joined, ending } }
+}
+
+fn force_trip(edit db: State, id: Str, driver_id: Str, forced: Trip) {
+  db.trips.put(id, forced)
+  db.drivers.put(id, driver_id)
 }
 
 test "only the secretary can set someone else's name" {
@@ -36,4 +48,70 @@ test "a gate or a kind of load is never removed" {
   rule = "a gate or a kind of load is never removed"
   expect broken_rule("sec", :secretary, db => db.gates.remove("east")) == rule
   expect broken_rule("sec", :secretary, db => db.loads.remove("cocoa")) == rule
+}
+
+test "only a member reports a trip, and only in their own name" {
+  (rule, next) = ("only a member reports a trip, and only in their own name", trip(300, :waiting))
+  expect broken_rule("kofi", :driver, db => force_trip(edit db, "2", "kofi", next)) is none
+  expect broken_rule("mal", :newcomer, db => force_trip(edit db, "2", "mal", next)) == rule
+  expect broken_rule("sec", :secretary, db => force_trip(edit db, "2", "ama", next)) == rule
+  expect broken_rule("kofi", :driver, db => db.drivers.put("first", "kofi")) == rule
+}
+
+test "only its driver can correct or delete a trip" {
+  (rule, longer) = ("only its driver can correct or delete a trip", trip(100, :entered(900)))
+  role = each(Role.driver, Role.secretary)
+  expect broken_rule("ama", role, db => db.trips.put("first", longer)) is none
+  expect broken_rule("kofi", role, db => db.trips.put("first", longer)) == rule
+  expect broken_rule("kofi", role, db => db.trips.remove("first")) == rule
+}
+
+test "only the secretary sets a trip aside" {
+  doubted = Trip { ..trip(100, :entered(200)), set_aside: "Wrong day" }
+  expect broken_rule("sec", :secretary, db => db.trips.put("first", doubted)) is none
+  expect broken_rule(each("ama", "kofi"), :driver, db => db.trips.put("first", doubted))
+    == "only the secretary sets a trip aside, or counts it again"
+}
+
+test "no reported time is in the future" {
+  early = each(trip(1_001, :waiting), trip(100, :entered(1_001)), trip(100, :gave_up(1_001)))
+  expect broken_rule("ama", :driver, db => db.trips.put("first", trip(1_000, :waiting))) is none
+  expect broken_rule("ama", :driver, db => db.trips.put("first", early))
+    == "no reported time is in the future"
+}
+
+test "no driver is in two lines at once" {
+  during = trip(150, :waiting)
+  expect broken_rule("kofi", :driver, db => force_trip(edit db, "2", "kofi", during)) is none
+  expect broken_rule("ama", :driver, db => force_trip(edit db, "2", "ama", during))
+    == "no driver is in two lines at once"
+}
+
+test "a trip has a listed gate and load, and a driver" {
+  usual = trip(100, :waiting)
+  unlisted = each(Trip { ..usual, gate_id: "north" }, Trip { ..usual, load_id: "gold" })
+  expect broken_rule("ama", :driver, db => db.trips.put("first", unlisted))
+    == "a trip's gate and load are listed"
+  expect broken_rule("ama", :driver, db => db.drivers.remove("first")) == "each trip has a driver"
+}
+
+// Each of a sketch's minutes is six hours here, so trips span days and end on their edges.
+test "the indexes find just the trucks that were in a line" (
+  sketches: List<Sketch>,
+  first: FewMinutes,
+  length: FewMinutes,
+) {
+  (trucks, from, to) = (trucks_of(sketches, step: 360), first * 360, (first + length) * 360)
+  var db = State {}
+  for it in trucks {
+    db.trips.put(it.id, Trip { gate_id: it.gate_id, load_id: it.load_id, stay: it.stay })
+  }
+
+  db.trips.put("aside", Trip { ..trip(0, :waiting), set_aside: "Forgotten" })
+
+  expected = trucks.filter(
+    it => it.gate_id == "east" and it.stay.joined <= to and (it.stay.ended() else to) >= from
+  )
+  found = db.line(Member { id: "ama" }, "east", from, to)
+  expect found.sorted_by(it => it.id[..]) == expected.sorted_by(it => it.id[..])
 }

@@ -1,0 +1,94 @@
+// The rules that every change has to follow, whichever mutation made it. If one is broken, nothing
+// is saved. Those with a `proved require` are also proved of every mutation.
+part of state
+
+pub State is saved_state.Stored {
+  keeps_members = true
+  keeps_jobs = true
+  staff_role = Role.secretary.rank()  // The lowest rank for an export that takes `Staff`.
+
+  fn rules(before: State, after: State, edit tx: saved_state.Tx) {
+    State { names, port, gates, loads, trips, drivers } = after
+    is_secretary = tx.role >= Role.secretary.rank()
+
+    only_own_name = names.all_changes(before.names, (member_id, _, _) => member_id == tx.user_id)
+    tx.guard_rule("only the secretary can set someone else's name", is_secretary or only_own_name)
+
+    is_set_up_as_before = port == before.port
+      and gates.all_changes(before.gates, (_, _, _) => false)
+      and loads.all_changes(before.loads, (_, _, _) => false)
+    kept_setup =
+      tx.keeps_rule("only the secretary sets up the port", is_secretary or is_set_up_as_before)
+    proved require kept_setup
+
+    listings_stay = gates.all_changes(before.gates, (_, _, gate) => gate is not none)
+      and loads.all_changes(before.loads, (_, _, load) => load is not none)
+    kept_listings = tx.keeps_rule("a gate or a kind of load is never removed", listings_stay)
+    proved require kept_listings
+
+    in_own_name = drivers.all_old_rows(before.drivers, id => id == tx.user_id)
+      and drivers.all_new_values(
+        before.drivers,
+        id => id,
+        id => id == tx.user_id and tx.role >= Role.driver.rank(),
+      )
+    kept_names =
+      tx.keeps_rule("only a member reports a trip, and only in their own name", in_own_name)
+    proved require kept_names
+
+    only_own_trips = trips.all_changes(before.trips, (id, old_trip, new_trip) => {
+      driver_id = if old_trip is none { drivers.get(id) } else { before.drivers.get(id) }
+      driver_id == tx.user_id or tell_the_same(old_trip, new_trip)
+    })
+
+    kept_reports = tx.keeps_rule("only its driver can correct or delete a trip", only_own_trips)
+    proved require kept_reports
+
+    counts_as_before = trips.all_changes(before.trips, (_, old_trip, new_trip) => {
+      new_trip is none or new_trip?.set_aside == old_trip?.set_aside
+    })
+
+    kept_counting = tx.keeps_rule(
+      "only the secretary sets a trip aside, or counts it again",
+      is_secretary or counts_as_before,
+    )
+    proved require kept_counting
+
+    now = minute_of(tx.now)
+    has_happened = trips.all_new_values(
+      before.trips,
+      trip => trip.stay,
+      stay => stay.joined <= now and (stay.ended() else now) <= now,
+    )
+    kept_to_the_past = tx.keeps_rule("no reported time is in the future", has_happened)
+    proved require kept_to_the_past
+
+    one_line_at_a_time = trips.all_changes(before.trips, (id, _, new_trip) => {
+      trip = new_trip else return true
+      others = after.trips_of(drivers.get(id) else "")
+      others.all(((other_id, other)) => other_id == id or are_apart(trip.stay, other.stay))
+    })
+
+    tx.guard_rule("no driver is in two lines at once", one_line_at_a_time)
+  }
+
+  // A release also tests these on the rows that it starts with.
+  fn invariants(before: State, after: State, edit checks: saved_state.Checks) {
+    State { gates, loads, trips, drivers, .. } = after
+
+    are_listed = trips.all_new_values(before.trips, trip => trip.gate_id, id => gates.has(id))
+      and trips.all_new_values(before.trips, trip => trip.load_id, id => loads.has(id))
+    checks.guard_rule("a trip's gate and load are listed", are_listed)
+
+    have_drivers = trips.all_changes(before.trips, (id, _, _) => trips.has(id) == drivers.has(id))
+      and drivers.all_changes(before.drivers, (id, _, _) => trips.has(id) == drivers.has(id))
+    checks.guard_rule("each trip has a driver", have_drivers)
+  }
+}
+
+// Whether a trip is there both times, with all that its driver reported unchanged.
+fn tell_the_same(old_trip: Trip?, new_trip: Trip?) -> Bool {
+  old_trip is some(was)
+    and new_trip is some(now)
+    and Trip { ..was, set_aside: now.set_aside } == now
+}
