@@ -8,6 +8,27 @@
   --passing: light-dark(#c2410c, #fb923c);
 }
 
+/* Each kind of load has one of these colors, wherever it's named or drawn. */
+.load-0 { --load: light-dark(#1f6fb5, #6cb2f0) }
+.load-1 { --load: light-dark(#d9480f, #ff9558) }
+.load-2 { --load: light-dark(#12876f, #4cd3b4) }
+.load-3 { --load: light-dark(#8a4fc7, #c3a0f2) }
+.load-4 { --load: light-dark(#b08400, #ecc94b) }
+.load-5 { --load: light-dark(#cc3a82, #f58bbd) }
+.load-6 { --load: light-dark(#5b6670, #aab4bd) }
+.load-7 { --load: light-dark(#6b8e16, #b3d95c) }
+.load-name::before {
+  content: "";
+  display: inline-block;
+  width: 0.7em;
+  height: 0.7em;
+  margin-inline-end: 0.4em;
+  border-radius: 0.2em;
+  background: var(--load);
+  print-color-adjust: exact;
+}
+
+.passing { color: var(--passing) }
 .account-link { color: inherit; text-decoration: none }
 .short-form { max-width: 34rem }
 

@@ -1,18 +1,21 @@
 import server/access_test { Customer }
-import server/scenarios { anonymous }
+import server/scenarios { anonymous, wait }
 import server/two_worlds
 import ./account { joined }
 import ./main { play }
 import ./people { driver, invited, secretary }
+import ./port { open_port }
+import ./reporting { get_in }
 
 // This finds each export by itself, and fails if a driver can see or change what's another's, or
 // use what's only for the secretary.
 test "each route keeps users apart" with scenarios {
   set_time_limit(5m)
-  access_test.run(play, set_up_users, [
+  access_test.run(play_at_open_port, set_up_users, [
     :shared("/_calls/account/join"),
     :shared("/_calls/reset/*"),
     :shared_reply("/_calls/port/setup"),
+    :shared_reply("/_calls/my_trips/present"),  // It counts other drivers' trucks.
   ])
 }
 
@@ -21,13 +24,15 @@ test "each route keeps users apart" with scenarios {
 test "only the secretary can tell what a driver's email address is" with scenarios {
   set_time_limit(5m)
   two_worlds.run(play, worlds => {
-    (office, kofi) = (secretary(), driver("kofi"))
+    (ids, office, kofi) = (open_port(), secretary(), driver("kofi"))
     _ = worlds.secretly_either(
       owner: office,
       outsiders: [kofi, anonymous()],
       () => office.post_call(Server.people.invite("Ama", "ama@example.com", :driver)),
       () => office.post_call(Server.people.invite("Ama", "esi@example.com", :driver)),
     )
+    kofi.send(Server.reporting.join(ids.east, ids.cocoa))
+    get_in(kofi)
   })
 }
 
@@ -36,12 +41,24 @@ const only_for_members = """
   /_calls/* except /_calls/account/* /_calls/reset/* /_calls/session /_calls/sign_out
   """
 
+fn play_at_open_port(scene: fn()) {
+  play(() => {
+    _ = open_port()
+    scene()
+  })
+}
+
 // This is called for each of two drivers, on one server.
 fn set_up_users(name: Str) -> Customer {
   (user, newcomer, office) = (driver(name), joined("new-{name}"), secretary())
   signed_out = driver("old-{name}")
   expect signed_out.post("/_calls/sign_out", "").status() == 204
   (leaver, leaver_id) = invited("left-{name}", :secretary)
+  ids = open_port()
+  user.send(Server.reporting.join(ids.east, ids.cocoa))
+  get_in(user)
+  wait(1m)
+  user.send(Server.reporting.join(ids.east, ids.cocoa))
   Customer {
     people: [user],
     staff: [copy office],

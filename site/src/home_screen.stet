@@ -1,9 +1,85 @@
-// A member's first screen.
-import ../../src/port
+// A driver's first screen: the line that they're in or about to join, and their earlier trips.
+import extra/data_table/pagination { Pagination }
+import ../../src/account
+import ../../src/my_trips { OwnTrip }
+import ../../src/port { Setup }
+import ./current_trip { CurrentTrip, JoinForm }
 import ./layout { Shell }
+import ./parts { LoadName }
+import ./words
 
-view HomeScreen() at "/" in Shell {
+view HomeScreen(edit page: Int = 1) at "/" in Shell {
   live setup = await Server.port.setup()
+  live me = await Server.account.me()
+  live present = await Server.my_trips.present()
+  live history = await Server.my_trips.history(@page)
+  live is_open =
+    @setup.gates.any(it => not it.is_retired) and @setup.loads.any(it => not it.is_retired)
 
-  <h1>{@setup.port.name}</h1>
+  <title>"Your trips"</title>
+  <div class="home">
+    if @present.current is some(own) {
+      <CurrentTrip own={own} present={@present} setup={@setup} key={own.truck.id}/>
+    } else if @is_open {
+      <JoinForm setup={@setup} gates={@present.gates}/>
+    } else {
+      <div class="empty">
+        <h1>"There's no line to join yet"</h1>
+        <p>"The secretary has to list a gate and a kind of load first."</p>
+        if @me.role is :secretary {
+          <a class="button primary" href="/office/setup">"List them now"</a>
+        }
+      </div>
+    }
+    <section class="stack">
+      <h2>"Your earlier trips"</h2>
+      if @history.trips.is_empty() {
+        <p class="empty">"They'll be listed here, with how many trucks passed you."</p>
+      }
+      <ul class="list" aria-label="Your earlier trips">
+        for own in @history.trips key own.truck.id { <TripRow own={own} setup={@setup}/> }
+      </ul>
+      if @history.page_count > 1 {
+        <Pagination
+          page={@history.page}
+          page_count={@history.page_count}
+          on.change={@page = value}
+        />
+      }
+    </section>
+  </div>
+}
+
+view TripRow(own: OwnTrip, setup: Setup) {
+  (truck, stay) = (own.truck, own.truck.stay)
+  waited = words.length((stay.ended() else stay.joined) - stay.joined)
+
+  <li class="trip">
+    <div>
+      <strong>
+        if stay.ending is :gave_up(_) { "Gave up after {waited}" } else { "Waited {waited}" }
+        " at {words.name_in(setup.gates, truck.gate_id)}"
+      </strong>
+      <small>
+        "Joined {words.day_and_time(setup.port.clock, stay.joined)} · "
+        <LoadName setup={setup} id={truck.load_id}/>
+      </small>
+      <Verdict own={own}/>
+    </div>
+  </li>
+}
+
+view Verdict(own: OwnTrip) {
+  if own.set_aside is some(reason) {
+    <p class="verdict warning">"Set aside by the secretary: {reason}"</p>
+  } else if own.standing.passed_by == 0 {
+    <p class="verdict muted">"Nobody passed you"</p>
+  } else {
+    <p class="verdict passing">
+      "Passed by {words.trucks(own.standing.passed_by)}"
+      if own.standing.minutes_lost > 0 {
+        ", costing about {words.length(own.standing.minutes_lost)}"
+      }
+    </p>
+  }
 }

@@ -34,6 +34,7 @@ pub view Shell(children: view()) in Layout {
     <header>
       <a class="brand" href="/"><Icon name={icons.shuffle}/>"Who Passed Us"</a>
       <nav aria-label="Main">
+        <a href="/" aria-current={current_if("")}><Icon name={icons.truck}/>"My trips"</a>
         if @me.role is :secretary {
           <a href="/office/people" aria-current={current_if("office")}>
             <Icon name={icons.clipboard_list}/>

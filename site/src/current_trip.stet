@@ -1,0 +1,101 @@
+// The two things that a driver does from the cab: join a line, and say how the wait ended.
+import calls
+import icons { Icon }
+import widgets/dialog
+import widgets/toasts
+import ../../src/my_trips { GateNow, OwnTrip, Present }
+import ../../src/port { Setup }
+import ../../src/reporting
+import ./parts { LoadName, Stat }
+import ./words
+
+pub view JoinForm(setup: Setup, gates: [GateNow]) {
+  <form class="card" on.submit={await Server.reporting.join(form)}>
+    <h1>"Joining a line?"</h1>
+    <fieldset name="gate_id" class="choices">
+      <legend>"Which gate?"</legend>
+      for gate in setup.gates if not gate.is_retired {
+        <label>
+          <input type="radio" name="gate_id" value={gate.id} aria-label={gate.name} required/>
+          <span>
+            {gate.name}
+            if gates.first_where(it => it.id == gate.id) is some(news) {
+              <small>{summary(news)}</small>
+            }
+          </span>
+        </label>
+      }
+    </fieldset>
+    <fieldset name="load_id" class="choices compact">
+      <legend>"What are you carrying?"</legend>
+      for load in setup.loads if not load.is_retired {
+        <label>
+          <input type="radio" name="load_id" value={load.id} required/>
+          <LoadName setup={setup} id={load.id}/>
+        </label>
+      }
+    </fieldset>
+    <button class="primary big"><Icon name={icons.truck}/>"I've just joined the line"</button>
+  </form>
+}
+
+fn summary(gate: GateNow) -> Text {
+  waiting: Text = "{words.trucks(gate.waiting)} waiting"
+  if gate.last_wait is some(minutes) {
+    "{waiting} · last one in took {words.length(minutes)}"
+  } else {
+    waiting
+  }
+}
+
+pub view CurrentTrip(own: OwnTrip, present: Present, setup: Setup) {
+  live truck = own.truck
+  live decision = calls.deciding_on(@truck)
+
+  <section class="card stack">
+    <div class="timer">
+      <h1>"You're in line at {words.name_in(setup.gates, @truck.gate_id)}"</h1>
+      <p role="timer">{words.length(present.now - @truck.stay.joined)}</p>
+      <p>
+        "Joined {words.day_and_time(setup.port.clock, @truck.stay.joined)} · {words.name_in(setup.loads, @truck.load_id)}"
+      </p>
+    </div>
+    if own.set_aside is some(reason) {
+      <p class="alert warning">"Set aside by the secretary: {reason}"</p>
+    } else {
+      <dl class="stats">
+        <Stat label="Ahead of you" value="{present.ahead}"/>
+        <Stat label="Passed you" value="{own.standing.passed_by}"/>
+        <Stat label="Time lost" value={words.length(own.standing.minutes_lost)}/>
+      </dl>
+      <small class="muted">"These count only the trucks whose drivers report here."</small>
+    }
+    <button
+      class="primary big"
+      on.click={
+        await Server.reporting.finish(@decision.seen, true)
+        toasts.show("Your trip is saved. Safe journey!", kind: :success)
+      }
+    >
+      <Icon name={icons.check}/>
+      "I've just got in"
+    </button>
+    <div class="row">
+      <button
+        class="ghost"
+        on.click={
+          detail = "The trucks that passed you until now will still count."
+          if await dialog.confirm(
+            "Leave the line without getting in?",
+            detail,
+            accept: "Yes, I've left",
+          ) {
+            await Server.reporting.finish(@decision.seen, false)
+          }
+        }
+      >
+        "I gave up"
+      </button>
+    </div>
+  </section>
+}

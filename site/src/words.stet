@@ -1,0 +1,41 @@
+// How the page writes times, lengths of time and names.
+import locale
+import time
+import ../../share/clock { Minute, PortClock }
+import ../../src/port { Listed, Setup }
+
+// Such as 06:40.
+pub fn clock_time(clock: PortClock, minute: Minute) -> Text {
+  shown = clock.time_of(minute)
+  "{shown.hour.zero_pad(2)}:{shown.minute.zero_pad(2)}"
+}
+
+// Such as Mon 1 Mar.
+pub fn short_day(day: time.Date) -> Text {
+  "{locale.weekday_name(day.weekday(), short: true)} {day.day} {locale.month_name(day.month, short: true)}"
+}
+
+pub fn day_and_time(clock: PortClock, minute: Minute) -> Text {
+  "{short_day(clock.day_of(minute))}, {clock_time(clock, minute)}"
+}
+
+// Such as 3 h 20 min. Drivers count even a wait of days in hours.
+pub fn length(minutes: Int) -> Text {
+  match (minutes / 60, minutes % 60) {
+    (0, rest) => "{rest} min"
+    (hours, 0) => "{hours.with_commas()} h"
+    (hours, rest) => "{hours.with_commas()} h {rest} min"
+  }
+}
+
+pub fn trucks(count: Int) -> Text { count.with_noun("truck", "trucks") }
+
+// This is blank for the moment between a new listing's first trip and the list's refresh.
+pub fn name_in(list: [Listed], id: Str) -> Text {
+  list.first_where(it => it.id == id)?.name else ""
+}
+
+// Which of style.css's colors a kind of load has. The list only grows, so that never changes.
+pub fn color_of(setup: Setup, load_id: Str) -> Int {
+  (setup.loads.find_where(it => it.id == load_id) else 0) % 8
+}

@@ -1,0 +1,67 @@
+// What a driver sees of their own trips.
+import server/backend { Now, User }
+import ../share/clock { Minute, minute_of, minutes_per_day }
+import ../share/overtaking { Truck }
+import ./standing { Standing, standing }
+import ./state { Member, State, Trip }
+
+// `set_aside` is the secretary's reason, if the trip doesn't count.
+pub data OwnTrip { truck: Truck, standing: Standing, set_aside: Text? }
+
+// `last_wait` is the minutes waited by the last truck to get in, if one has in the past day.
+pub data GateNow { key id: Text, waiting: Int, last_wait: Int? }
+
+// `ahead` counts the trucks that joined before the driver's current trip, and are still waiting.
+pub data Present { now: Minute, current: OwnTrip?, ahead: Int, gates: List<GateNow> }
+
+export query present(user: User, db: State, at: Now) -> Present {
+  (me, now) = (state.member(user), minute_of(at))
+  current = db.own_trips(me)
+    .first_where(((_, trip)) => trip.stay.ending is :waiting)
+    .map(((id, trip)) => describe(db, me, id, trip, now))
+  Present {
+    now,
+    ahead: if current is some(own) { still_ahead(db, me, own.truck, now) } else { 0 },
+    current,
+    gates: db.gates.all().keys().map(id => gate_now(db, me, id, now)),
+  }
+}
+
+// `until` is when the trip ended, or now if it hasn't.
+fn describe(db: State, me: Member, id: Str, trip: Trip, until: Minute) -> OwnTrip {
+  truck = trip.truck(id)
+  line = db.line(me, trip.gate_id, trip.stay.joined, until)
+  OwnTrip { standing: standing(truck, line, until), truck, set_aside: trip.set_aside }
+}
+
+fn still_ahead(db: State, me: Member, truck: Truck, now: Minute) -> Int {
+  db.line(me, truck.gate_id, now, now)
+    .count(other => other.stay.ending is :waiting and other.stay.joined < truck.stay.joined)
+}
+
+fn gate_now(db: State, me: Member, id: Str, now: Minute) -> GateNow {
+  stays = db.line(me, id, now - minutes_per_day, now).map(truck => truck.stay)
+  entries = stays.filter_map(stay => stay.entered().map(entry => (entry, entry - stay.joined)))
+  GateNow {
+    id,
+    waiting: stays.count(stay => stay.ending is :waiting),
+    last_wait: entries.max().map(((_, wait)) => wait),
+  }
+}
+
+pub data History { trips: List<OwnTrip>, page: Size, page_count: Size }
+
+const page_size = 10
+
+// The trips that have ended, newest first. A page that doesn't exist gives the nearest one.
+export query history(user: User, db: State, page: Int) -> History {
+  me = state.member(user)
+  var ended =
+    db.own_trips(me).filter_map(((id, trip)) => trip.stay.ended().map(end => (id, trip, end)))
+  ended.sort_by(((_, trip, _)) => -trip.stay.joined)
+  page_count = max(1, ended.size.ceil_div(page_size))
+  shown = page.clamp(1, page_count)
+  rows = ended[(shown - 1) * page_size..min(shown * page_size, ended.size)]
+  trips = rows.map(((id, trip, end)) => describe(db, me, id, trip, end))
+  History { trips, page: shown, page_count }
+}

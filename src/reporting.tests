@@ -1,0 +1,159 @@
+import tasks
+import test_tabs { BrowserTab, css }
+import server/scenarios { TestClient, anonymous, becomes_true, kill, start, wait }
+import ./account { joined }
+import ./main { play }
+import ./my_trips
+import ./people { driver }
+import ./port { open_port, retire }
+
+// Scenes start on Monday 1 March 2027, just after 09:00 GMT.
+
+pub fn current(member: TestClient) -> Truck {
+  copy (member.send(Server.my_trips.present()).current else panic("not in line")).truck
+}
+
+pub fn get_in(member: TestClient) {
+  member.send(Server.reporting.finish(Seen.of(current(member)), true))
+}
+
+fn join_by_page(tab: BrowserTab, gate: Str, load: Str) {
+  tab.click(gate)
+  tab.click(load)
+  tab.click("I've just joined the line")
+}
+
+fn trip_count(member: TestClient) -> Int {
+  waiting = if member.send(Server.my_trips.present()).current is none { 0 } else { 1 }
+  waiting + member.send(Server.my_trips.history(1)).trips.size
+}
+
+test "a driver joins a line, watches a truck pass, and gets in" with scenarios, test_tabs {
+  play(() => {
+    (ids, ama, kofi, yaw) = (open_port(), driver("ama"), driver("kofi"), driver("yaw"))
+    tab = ama.open_tab("/")
+    join_by_page(tab, "East Gate", "Cocoa")
+    expect tab.is_visible("You're in line at East Gate")
+    expect tab.is_visible("Joined Mon 1 Mar, 09:00 · Cocoa")
+    tab.hide()
+
+    wait(10m)
+    kofi.send(Server.reporting.join(ids.east, ids.reefer))
+    yaw.send(Server.reporting.join(ids.west, ids.reefer))
+    expect kofi.open_tab("/", browser: "kofi's").texts(css("dd")) == ["1", "0", "0 min"]
+    wait(5m)
+    for other in [kofi, yaw] { get_in(other) }
+    wait(7m)
+    tab.show()
+    expect becomes_true(5s, () => tab.texts(css("dd")) == ["0", "1", "7 min"])
+    expect tab.texts(css("[role=timer]")) == ["22 min"]
+
+    tab.click("I've just got in")
+    expect tab.is_visible("Waited 22 min at East Gate")
+    expect tab.is_visible("Passed by 1 truck, costing about 7 min")
+    expect tab.is_visible("0 trucks waiting · last one in took 22 min")
+    expect tab.is_visible("0 trucks waiting · last one in took 5 min")
+  })
+}
+
+test "a driver gives up, after being asked" with scenarios, test_tabs {
+  play(() => {
+    (ids, ama) = (open_port(), driver("ama"))
+    ama.send(Server.reporting.join(ids.west, ids.empty))
+    wait(90m)
+    expect driver("kofi").open_tab("/", browser: "kofi's").is_visible("1 truck waiting")
+    tab = ama.open_tab("/")
+    tab.click("I gave up")
+    tab.click("Yes, I've left")
+    expect tab.is_visible("Gave up after 1 h 30 min at West Gate")
+      and tab.is_visible("Nobody passed you")
+  })
+}
+
+test "with no gates, only the secretary is offered the list" with scenarios, test_tabs {
+  play(() => {
+    tab = driver("ama").open_tab("/")
+    expect tab.is_visible("There's no line to join yet") and not tab.is_visible("List them now")
+  })
+}
+
+test "a trip is saved once, whatever the network does" with scenarios, test_tabs {
+  play(() => {
+    (_, ama) = (open_port(), driver("ama"))
+    tab = ama.open_tab("/")
+    tab.set_network(each(:lost_request(1), :lost_reply(1), :repeat(5s)))
+    join_by_page(tab, "East Gate", "Cocoa")
+    wait(45s)
+    expect trip_count(ama) == 1 and tab.is_visible("You're in line at East Gate")
+    expect not tab.has_text(css("body"), "already in line")
+  })
+}
+
+test "a trip outlasts a crash, and isn't saved twice" with scenarios {
+  play(() => {
+    (ids, ama) = (open_port(), driver("ama"))
+    same_call = ama.with_header("idempotency-key", "first-trip")
+    _ = simulate(() => same_call.post_call(Server.reporting.join(ids.east, ids.cocoa)))
+    same_call.send(Server.reporting.join(ids.east, ids.cocoa))
+    kill()
+    start([])
+    expect trip_count(ama) == 1 and current(ama).gate_id == ids.east
+  })
+}
+
+test "when drivers each join two lines at once, each ends up in one" with scenarios {
+  play(() => {
+    simulate(only: [], () => {
+      (ids, drivers) = (open_port(), ["ama", "kofi", "yaw"].map(name => driver(name)))
+      replies = tasks.map_index(6, i => {
+        drivers[i / 2].post_call(
+          Server.reporting.join(if i % 2 == 0 { ids.east } else { ids.west }, ids.cocoa)
+        )
+      })
+
+      expect replies.count(reply => reply.status() == 200) == 3
+      expect replies.count(reply => reply.contains("already in line")) == 3
+      expect drivers.all(member => trip_count(member) == 1)
+    })
+  })
+}
+
+test "a second press from an old screen doesn't move the time that a truck got in" with scenarios {
+  play(() => {
+    (ids, ama) = (open_port(), driver("ama"))
+    ama.send(Server.reporting.join(ids.east, ids.cocoa))
+    seen = current(ama)
+    get_in(ama)
+    wait(1h)
+    expect ama.send(Server.reporting.finish(Seen.of(seen), each(true, false))) fails e
+      and e.message == "That trip has already ended."
+  })
+}
+
+test "a retired gate or load takes no new trips, but a truck in line can finish" with scenarios {
+  play(() => {
+    (ids, ama, kofi) = (open_port(), driver("ama"), driver("kofi"))
+    ama.send(Server.reporting.join(ids.east, ids.cocoa))
+    retire(:gates, ids.east)
+    retire(:loads, ids.cocoa)
+    expect kofi.send(Server.reporting.join(ids.east, ids.empty)) fails e
+      and e.message == "East Gate takes no new trips."
+    expect kofi.send(Server.reporting.join(ids.west, ids.cocoa)) fails e
+      and e.message == "Cocoa takes no new trips."
+    expect kofi.send(Server.reporting.join("north", ids.empty)) fails e
+      and e.message == "Choose a gate."
+    get_in(ama)
+  })
+}
+
+test "a stranger can't join a line, and nobody can end another's trip" with scenarios {
+  play(() => {
+    (ids, ama) = (open_port(), driver("ama"))
+    joining = Server.reporting.join(ids.east, ids.cocoa)
+    expect anonymous().send(joining) fails e and e.kind is :signed_out
+    expect joined("mal").send(joining) fails e and e.kind is :forbidden
+    ama.send(joining)
+    expect driver("kofi").send(Server.reporting.finish(Seen.of(current(ama)), true)) fails e
+      and e.kind is :not_found
+  })
+}
