@@ -30,7 +30,8 @@
 
 .passing { color: var(--passing) }
 .account-link { color: inherit; text-decoration: none }
-.short-form { max-width: 34rem }
+.short-form { width: 100%; max-width: 34rem; margin-inline: auto }
+.pair { display: grid; grid-template-columns: repeat(2, minmax(0, 1fr)); gap: 0.75rem }
 
 /* A row of links, of which one is the current screen. */
 .pills { display: flex; flex-wrap: wrap; gap: 0.4rem }

@@ -5,6 +5,7 @@ import ./account { joined }
 import ./main { play }
 import ./people { driver, invited, secretary }
 import ./port { open_port }
+import ./report { report_trip, typed }
 import ./reporting { get_in }
 
 // This finds each export by itself, and fails if a driver can see or change what's another's, or
@@ -33,6 +34,7 @@ test "only the secretary can tell what a driver's email address is" with scenari
     )
     kofi.send(Server.reporting.join(ids.east, ids.cocoa))
     get_in(kofi)
+    report_trip(kofi, typed(ids.east, ids.cocoa, "02-28 06:00", ended: "02-28 09:00"))
   })
 }
 
@@ -57,12 +59,13 @@ fn set_up_users(name: Str) -> Customer {
   ids = open_port()
   user.send(Server.reporting.join(ids.east, ids.cocoa))
   get_in(user)
+  report_trip(user, typed(ids.east, ids.cocoa, "02-28 06:00", ended: "02-28 09:00"))
   wait(1m)
   user.send(Server.reporting.join(ids.east, ids.cocoa))
   Customer {
     people: [user],
     staff: [copy office],
-    staff_only: ["/_calls/people/*", "/_calls/port/* except /_calls/port/setup"],
+    staff_only: ["/_calls/people/*", "/_calls/port/* except /_calls/port/setup /_calls/port/today"],
     refused: [(signed_out, "/_calls/account/me"), (newcomer, only_for_members)],
     leavers: [(leaver, office.new_call(Server.people.set_disabled(leaver_id, true)))],
   }

@@ -1,8 +1,9 @@
 // What the secretary sets up: the port's name and clock, its gates and its kinds of load.
 import calls { Edit }
+import time
 import unicode
-import server/backend { Staff, Tx, User }
-import ../share/clock { PortClock }
+import server/backend { Now, Staff, Tx, User }
+import ../share/clock { minute_of, PortClock }
 import ./state { Label, Listing, Listings, Port, State }
 
 pub type ListName = gates | loads
@@ -20,6 +21,12 @@ export query setup(user: User, db: State) -> Setup {
 
 // The same, for a screen that has to be refused to drivers.
 export query setup_to_edit(staff: Staff, db: State) -> Setup { setup(User.of_staff(staff), db) }
+
+// The port's date, which a phone may have wrong.
+export query today(user: User, db: State, now: Now) -> time.Date {
+  _ = state.member(user)
+  db.port.clock.day_of(minute_of(now))
+}
 
 fn about(saved: Port) -> About { About { name: saved.name, clock: saved.clock } }
 

@@ -1,18 +1,17 @@
-// How a driver reports a trip.
-import calls { Seen }
-import server/backend { Tx }
-import ../share/clock { minute_of }
+// How a driver reports a trip, corrects it or deletes it.
+import calls { Edit, Seen }
+import server/backend { Tx, User }
+import ../share/clock { minute_of, minutes_per_day }
 import ../share/overtaking { are_apart, Stay, Truck }
+import ./report { Report, report_of }
 import ./state { Listings, Member, State, Trip }
 
 // "Now" is the server's, so a phone with the wrong time can't put a truck in the wrong place.
 export mutation join(edit db: State, edit tx: Tx, gate_id: Text, load_id: Text) {
-  me = state.author(tx)
   stay = Stay { joined: minute_of(tx.now), ending: :waiting }
-  check_offered(db.gates, gate_id, "gate")
-  check_offered(db.loads, load_id, "kind of load")
-  check_one_line(db, me, stay, except: none)
-  db.add_trip(edit tx, Trip { gate_id, load_id, stay })
+  trip = Trip { gate_id, load_id, stay }
+  check_trip(db, tx, trip, replaced: none)
+  db.add_trip(edit tx, trip)
 }
 
 export mutation finish(edit db: State, edit tx: Tx, seen: Seen<Truck>, got_in: Bool) {
@@ -27,13 +26,61 @@ export mutation finish(edit db: State, edit tx: Tx, seen: Seen<Truck>, got_in: B
   db.correct_trip(tx, Truck { ..truck, stay: Stay { joined: truck.stay.joined, ending } })
 }
 
+export mutation add(edit db: State, edit tx: Tx, typed: Report) {
+  trip = trip_from(db, tx, typed)
+  check_trip(db, tx, trip, replaced: none)
+  db.add_trip(edit tx, trip)
+}
+
+pub data Correctable { truck: Truck, report: Report }
+
+export query to_correct(user: User, db: State, id: Text) -> Correctable {
+  truck = db.own_trip(state.member(user), id).truck(id)
+  Correctable { report: report_of(truck, db.port.clock), truck }
+}
+
+export mutation correct(edit db: State, edit tx: Tx, id: Text, typed: Edit<Report>) -> Report {
+  saved = db.own_trip(state.author(tx), id).truck(id)
+  trip = trip_from(db, tx, typed.over(report_of(saved, db.port.clock)))
+  check_trip(db, tx, trip, replaced: saved)
+  db.correct_trip(tx, trip.truck(id))
+  report_of(trip.truck(id), db.port.clock)
+}
+
+export mutation delete(edit db: State, edit tx: Tx, seen: Seen<Truck>) {
+  id = seen.value.id
+  seen.check_unchanged(db.own_trip(state.author(tx), id).truck(id))
+  db.delete_trip(tx, id)
+}
+
+fn trip_from(db: State, tx: Tx, typed: Report) -> Trip {
+  stay = typed.stay(db.port.clock, minute_of(tx.now))
+  Trip { gate_id: typed.gate_id, load_id: typed.load_id, stay }
+}
+
+// A mistyped month would otherwise be overtaken by every truck since.
+const days_to_report = 30
+
+// A correction may keep what the trip that it replaces had, even if a new trip couldn't have that.
+fn check_trip(db: State, tx: Tx, trip: Trip, replaced: Truck?) {
+  me = state.author(tx)
+  if replaced?.gate_id != trip.gate_id { check_offered(db.gates, trip.gate_id, "gate") }
+  if replaced?.load_id != trip.load_id { check_offered(db.loads, trip.load_id, "kind of load") }
+
+  is_too_old = trip.stay.joined < minute_of(tx.now) - days_to_report * minutes_per_day
+  if is_too_old and replaced?.stay.joined != trip.stay.joined {
+    fail calls.invalid("A trip has to be reported within {days_to_report} days. Check the day.")
+  }
+
+  check_one_line(db, me, trip.stay, except: replaced?.id)
+}
+
 fn check_offered(listings: Listings, id: Str, noun: Str) {
   listing = listings.get(id) else fail calls.invalid("Choose a {noun}.")
   if listing.is_retired { fail calls.invalid("{listing.name} takes no new trips.") }
 }
 
-// `except` is the trip that's being corrected, if any.
-fn check_one_line(db: State, me: Member, stay: Stay, except: Str?) {
+fn check_one_line(db: State, me: Member, stay: Stay, except: Text?) {
   for (id, other) in db.own_trips(me) {
     if except == id or are_apart(stay, other.stay) { continue }
     gate = db.gates.get(other.gate_id)?.name else "another gate"

@@ -7,6 +7,7 @@ import ./home_screen
 import ./people_screen
 import ./reset_screens
 import ./setup_screen
+import ./trip_screens
 import ./welcome { NotLetIn, Welcome }
 
 const config = site.Config {}

@@ -32,7 +32,12 @@ view HomeScreen(edit page: Int = 1) at "/" in Shell {
       </div>
     }
     <section class="stack">
-      <h2>"Your earlier trips"</h2>
+      <div class="row">
+        <h2>"Your earlier trips"</h2>
+        if @is_open {
+          <a class="button end" href="/trips/new">"Report an earlier trip"</a>
+        }
+      </div>
       if @history.trips.is_empty() {
         <p class="empty">"They'll be listed here, with how many trucks passed you."</p>
       }
@@ -54,6 +59,8 @@ view TripRow(own: OwnTrip, setup: Setup) {
   (truck, stay) = (own.truck, own.truck.stay)
   waited = words.length((stay.ended() else stay.joined) - stay.joined)
 
+  joined = words.day_and_time(setup.port.clock, stay.joined)
+
   <li class="trip">
     <div>
       <strong>
@@ -61,11 +68,18 @@ view TripRow(own: OwnTrip, setup: Setup) {
         " at {words.name_in(setup.gates, truck.gate_id)}"
       </strong>
       <small>
-        "Joined {words.day_and_time(setup.port.clock, stay.joined)} · "
+        "Joined {joined} · "
         <LoadName setup={setup} id={truck.load_id}/>
       </small>
       <Verdict own={own}/>
     </div>
+    <a
+      class="button small ghost"
+      href="/trips/{truck.id}/correct"
+      aria-label="Correct the trip of {joined}"
+    >
+      "Correct"
+    </a>
   </li>
 }
 

@@ -1,0 +1,131 @@
+// The forms for reporting a trip after the fact, and for correcting one.
+import calls
+import editing { Draft }
+import router
+import widgets/dialog
+import widgets/toasts
+import ../../src/port { Listed, Setup }
+import ../../src/report { Outcome, Report }
+import ../../src/reporting
+import ./layout { Field, Shell }
+
+view NewTripScreen() at "/trips/new" in Shell {
+  live setup = await Server.port.setup()
+  live today = await Server.port.today()
+  var draft = Draft<Report>.blank().preset((edit new) => {
+    new.outcome.set(:entered)
+    new.joined_on.set(@today)
+    new.ended_on.set(@today)
+  })
+
+  <title>"Report an earlier trip"</title>
+  <form
+    class="card short-form"
+    edits={edit @draft}
+    key={1}
+    on.submit={
+      await Server.reporting.add(form)
+      form.reset()
+      go_home("Your trip is saved.")
+    }
+  >
+    <h1>"Report an earlier trip"</h1>
+    <ReportFields draft={edit @draft} setup={@setup}/>
+    <footer>
+      <button type="button" on.click={router.push("/")}>"Cancel"</button>
+      <button class="primary">"Save trip"</button>
+    </footer>
+  </form>
+}
+
+view CorrectTripScreen(id: Text) at "/trips/{id}/correct" in Shell {
+  live setup = await Server.port.setup()
+  live saved = await Server.reporting.to_correct(id)
+  live decision = calls.deciding_on(@saved.truck)
+  var draft = Draft.of(@saved.report)
+
+  <title>"Correct your trip"</title>
+  <form
+    class="card short-form"
+    edits={edit @draft}
+    key={id}
+    on.submit={
+      await Server.reporting.correct(id, form)
+      go_home("Your correction is saved.")
+    }
+  >
+    <h1>"Correct your trip"</h1>
+    <ReportFields draft={edit @draft} setup={@setup} saved={@saved.report}/>
+    <footer>
+      <button
+        type="button"
+        class="ghost danger"
+        on.click={
+          detail = "It will be taken out of the drawings and the evidence."
+          if await dialog.confirm(
+            "Delete this trip?",
+            detail,
+            accept: "Delete it",
+            is_destructive: true,
+          ) {
+            await Server.reporting.delete(@decision.seen)
+            go_home("Your trip is deleted.")
+          }
+        }
+      >
+        "Delete"
+      </button>
+      <button type="button" on.click={router.push("/")}>"Cancel"</button>
+      <button class="primary">"Save trip"</button>
+    </footer>
+  </form>
+}
+
+action go_home(news: Text) {
+  toasts.show(news, kind: :success)
+  router.replace("/")
+}
+
+view ReportFields(edit draft: Draft<Report>, setup: Setup, saved: Report? = none) {
+  live outcome = @draft.outcome.value() else Outcome.entered
+
+  <div class="pair">
+    <Choice label="Gate" id={edit @draft.gate_id} list={setup.gates} kept={saved?.gate_id}/>
+    <Choice label="Load" id={edit @draft.load_id} list={setup.loads} kept={saved?.load_id}/>
+  </div>
+  <div class="pair">
+    <Field label="Day you joined" type="date" value={edit @draft.joined_on} required/>
+    <Field label="Time you joined" type="time" value={edit @draft.joined_at} required/>
+  </div>
+  <label>
+    "What happened?"
+    <select value={edit @draft.outcome}>
+      <option value="entered">"I got in"</option>
+      <option value="waiting">"I'm still waiting"</option>
+      <option value="gave_up">"I gave up and left"</option>
+    </select>
+  </label>
+  if @outcome is not :waiting {
+    verb = if @outcome is :entered { "got in" } else { "left" }
+    <div class="pair">
+      <Field label="Day you {verb}" type="date" value={edit @draft.ended_on} required/>
+      <Field label="Time you {verb}" type="time" value={edit @draft.ended_at} required/>
+    </div>
+  }
+  <small class="muted">"Times are by the port's clock, {setup.port.clock.title}."</small>
+}
+
+// `kept` is what the trip already has, which is offered even if it has been retired since.
+view Choice(label: Str, edit id: Draft<Text>, list: [Listed], kept: Text?) {
+  <div>
+    <label>
+      {label}
+      <select value={edit @id} required>
+        <option value="">"Choose…"</option>
+        for item in list if not item.is_retired or kept == item.id {
+          <option value={item.id}>{item.name}</option>
+        }
+      </select>
+    </label>
+  </div>
+}

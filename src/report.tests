@@ -1,0 +1,196 @@
+// Trips that are typed in after the fact, and corrections.
+import calls { Edit, Seen }
+import test_tabs { css, open_blank_tab }
+import server/scenarios { TestClient, wait }
+import ./account { sign_in_by_form }
+import ./main { play }
+import ./my_trips
+import ./people { driver, secretary }
+import ./port { move_to_lagos, open_port, retire }
+import ./reporting { current, get_in }
+
+// Scenes start on Monday 1 March 2027, just after 09:00 GMT.
+
+// Each time is written as "02-28 06:40". A trip with no end is still waiting.
+pub fn typed(
+  gate_id: Str,
+  load_id: Str,
+  joined: Str,
+  ended: Str? = none,
+  outcome: Outcome = :entered,
+) -> Report {
+  Report {
+    gate_id,
+    load_id,
+    joined_on: day_in(joined),
+    joined_at: time_in(joined),
+    outcome: if ended is none { :waiting } else { outcome },
+    ended_on: ended.map(text => day_in(text)),
+    ended_at: ended.map(text => time_in(text)),
+  }
+}
+
+fn day_in(text: Str) -> time.Date {
+  time.Date.parse("2027-{text.cut(' ').0}") else panic("not a day")
+}
+
+fn time_in(text: Str) -> time.TimeOfDay {
+  time.TimeOfDay.parse(text.cut(' ').1 else "") else panic("not a time")
+}
+
+pub fn report_trip(member: TestClient, report: Report) { member.send(Server.reporting.add(report)) }
+
+pub fn newest(member: TestClient) -> Truck {
+  copy member.send(Server.my_trips.history(1)).trips[0].truck
+}
+
+pub fn correct_trip(member: TestClient, id: Str, report: Report) {
+  saved = member.send(Server.reporting.to_correct(id)).report
+  _ = member.send(Server.reporting.correct(id, Edit.of(saved, report)))
+}
+
+test "a driver reports an overnight wait, mends the day, corrects it and deletes it"
+    with scenarios, test_tabs {
+  play(() => {
+    (ids, tab) = (open_port(), driver("ama").open_tab("/"))
+    tab.click("Report an earlier trip")
+    tab.type("Gate", ids.east)
+    tab.type("Load", ids.reefer)
+    tab.type("Time you joined", "08:30")
+    tab.type("Time you got in", "04:10")
+    tab.click("Save trip")
+    expect tab.is_visible("Your wait can't end before you joined. Was it the next day?")
+    tab.type("Day you joined", "2027-02-28")
+    tab.click("Save trip")
+    expect tab.is_visible("Waited 19 h 40 min at East Gate")
+    expect tab.is_visible("Joined Sun 28 Feb, 08:30 · Reefer")
+
+    tab.click("Correct the trip of Sun 28 Feb, 08:30")
+    tab.type("What happened?", "gave_up")
+    tab.type("Time you left", "04:30")
+    tab.click("Save trip")
+    expect tab.is_visible("Gave up after 20 h at East Gate")
+
+    tab.click("Correct the trip of Sun 28 Feb, 08:30")
+    tab.click("Delete")
+    tab.click("Delete it")
+    expect tab.address() == "/" and tab.count(css("li.trip")) == 0
+    expect not tab.has_text(css("body"), "isn't one of your trips")
+  })
+}
+
+test "times are the port's, whatever the phone's zone is" with scenarios, test_tabs {
+  play(() => {
+    (ids, _, tab) = (open_port(), driver("ama"), open_blank_tab())
+    move_to_lagos(secretary())
+    tab.set_time_zone("America/New_York")
+    tab.visit("/trips/new")
+    sign_in_by_form(tab, "ama", "a-password")
+    tab.type("Gate", ids.east)
+    tab.type("Load", ids.cocoa)
+    tab.type("Time you joined", "09:45")
+    tab.type("What happened?", "waiting")
+    tab.click("Save trip")
+    expect tab.texts(css("[role=timer]")) == ["15 min"]
+    expect tab.is_visible("Joined Mon 1 Mar, 09:45 · Cocoa")
+  })
+}
+
+test "times that can't be true are refused, with the reason" with scenarios {
+  play(() => {
+    (ids, ama) = (open_port(), driver("ama"))
+    report_trip(ama, typed(ids.west, ids.cocoa, "02-27 10:00", ended: "02-27 14:00"))
+    cases: List<(Text, Text?, Text)> = [
+      ("03-01 09:01", none, "joined hasn't come yet"),
+      ("03-01 08:00", "03-01 09:01", "ended hasn't come yet"),
+      ("03-01 08:00", "03-01 07:59", "can't end before you joined"),
+      ("01-30 08:59", "01-30 12:00", "within 30 days"),
+      ("02-27 13:59", "02-27 18:00", "in line at West Gate then"),
+      ("02-26 08:00", none, "in line at West Gate then"),
+    ]
+
+    for (joined, ended, reason) in cases {
+      expect report_trip(
+        ama,
+        typed(ids.east, ids.cocoa, joined, ended: ended.map(it => it[..])),
+      ) fails e and e.message.contains(reason)
+    }
+
+    no_end = Report { ..typed(ids.east, ids.cocoa, "03-01 08:00"), outcome: :entered }
+    expect report_trip(ama, no_end) fails e and e.message.contains("Enter the day and the time")
+    report_trip(ama, typed(ids.east, ids.cocoa, "01-30 09:00", ended: "01-30 12:00"))
+    report_trip(ama, typed(ids.east, ids.cocoa, "02-27 14:00", ended: "03-01 09:00"))
+  })
+}
+
+test "an old trip at a retired gate can be corrected, but not moved onto another trip"
+    with scenarios {
+  play(() => {
+    (ids, ama) = (open_port(), driver("ama"))
+    report_trip(ama, typed(ids.east, ids.cocoa, "01-30 09:00", ended: "01-30 12:00"))
+    id = newest(ama).id
+    report_trip(ama, typed(ids.west, ids.cocoa, "01-30 15:00", ended: "01-30 16:00"))
+    retire(:gates, ids.east)
+    wait(1h)
+    correct_trip(ama, id, typed(ids.east, ids.empty, "01-30 09:00", ended: "01-30 13:00"))
+    expect correct_trip(
+      ama,
+      id,
+      typed(ids.east, ids.empty, "01-30 09:00", ended: "01-30 15:01"),
+    ) fails e and e.message.contains("in line at West Gate then")
+    expect correct_trip(
+      ama,
+      id,
+      typed(ids.east, ids.empty, "01-01 09:00", ended: "01-30 13:00"),
+    ) fails e and e.message.contains("within 30 days")
+    moved = typed(ids.east, ids.cocoa, "01-30 15:00", ended: "01-30 16:00")
+    expect correct_trip(ama, newest(ama).id, moved) fails e
+      and e.message.contains("takes no new trips")
+  })
+}
+
+test "an old screen can't undo getting in, or delete a trip that has changed" with scenarios {
+  play(() => {
+    (ids, ama) = (open_port(), driver("ama"))
+    waiting = typed(ids.east, ids.cocoa, "03-01 06:00")
+    report_trip(ama, waiting)
+    seen = current(ama)
+    get_in(ama)
+    stale = Edit.of(waiting, Report { ..waiting, load_id: ids.empty })
+    expect ama.send(Server.reporting.correct(seen.id, stale)) fails e
+      and e.code == "changed_elsewhere"
+    expect ama.send(Server.reporting.delete(Seen.of(seen))) fails e
+      and e.code == "changed_elsewhere"
+  })
+}
+
+test "not even the secretary can correct or delete someone else's trip" with scenarios {
+  play(() => {
+    (ids, ama) = (open_port(), driver("ama"))
+    waiting = typed(ids.east, ids.cocoa, "03-01 06:00")
+    report_trip(ama, waiting)
+    (seen, change) = (current(ama), Edit.of(waiting, Report { ..waiting, load_id: ids.empty }))
+    for other in [driver("kofi"), secretary()] {
+      expect other.send(Server.reporting.to_correct(seen.id)) fails e and e.kind is :not_found
+      expect other.send(Server.reporting.correct(seen.id, change)) fails e and e.kind is :not_found
+      expect other.send(Server.reporting.delete(Seen.of(seen))) fails e and e.kind is :not_found
+    }
+  })
+}
+
+test "a driver's list has only their own trips, newest first, ten to a page"
+    with scenarios, test_tabs {
+  play(() => {
+    (ids, ama) = (open_port(), driver("ama"))
+    report_trip(driver("kofi"), typed(ids.west, ids.cocoa, "02-27 06:00", ended: "02-27 09:00"))
+    for day in reverse 10..=20 {
+      report_trip(ama, typed(ids.east, ids.cocoa, "02-{day} 06:00", ended: "02-{day} 06:{day}"))
+    }
+
+    tab = ama.open_tab("/")
+    expect tab.texts(css("li strong"))
+      == [20, 19, 18, 17, 16, 15, 14, 13, 12, 11].map(wait => "Waited {wait} min at East Gate")
+    tab.visit("/?page=2")
+    expect tab.texts(css("li strong")) == ["Waited 10 min at East Gate"]
+  })
+}
