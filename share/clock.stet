@@ -8,6 +8,16 @@ pub const minutes_per_day = 1_440
 
 pub fn minute_of(moment: Moment) -> Minute { moment.ms().floor_div(60_000) }
 
+// It includes both ends.
+pub data Period { first: Minute, last: Minute }
+
+pub fn Period.has(self, minute: Minute) -> Bool { @first <= minute <= @last }
+
+// How much of the time from `start` until `end` falls in the period.
+pub fn Period.minutes_between(self, start: Minute, end: Minute) -> Int {
+  max(0, min(end, @last + 1) - max(start, @first))
+}
+
 // The coast from Dakar to Douala keeps one of these two, and neither changes in summer.
 pub table PortClock | offset: Int | title: Str {
   gmt               | 0           | "GMT (Dakar, Abidjan, Tema, Lomé)"
@@ -16,6 +26,10 @@ pub table PortClock | offset: Int | title: Str {
 
 pub fn PortClock.start_of(self, day: time.Date) -> Minute {
   day.day_number() * minutes_per_day - @offset
+}
+
+pub fn PortClock.days(self, first: time.Date, last: time.Date) -> Period {
+  Period { first: @start_of(first), last: @start_of(last) + minutes_per_day - 1 }
 }
 
 pub fn PortClock.minute_at(self, day: time.Date, of_day: time.TimeOfDay) -> Minute {

@@ -1,6 +1,6 @@
 // What counts as one truck overtaking another. Every drawing and every total goes by this.
 import json { Json }
-import ./clock { Minute }
+import ./clock { Minute, Period }
 
 pub type Ending = waiting | entered(Minute) | gave_up(Minute)
 
@@ -34,6 +34,11 @@ pub fn Stay.outlasts(self, minute: Minute) -> Bool {
   if @ended() is some(end) { minute < end } else { true }
 }
 
+// Whether it was in the line at any time in the period.
+pub fn Stay.touches(self, period: Period) -> Bool {
+  @joined <= period.last and @outlasts(period.first - 1)
+}
+
 pub fn overtakes(passer: Truck, passed: Truck) -> Bool {
   claim result
     == (passer.gate_id == passed.gate_id
@@ -48,6 +53,11 @@ pub fn overtakes(passer: Truck, passed: Truck) -> Bool {
   if passer.stay.joined <= passed.stay.joined { return false }
   entry = passer.stay.entered() else return false
   passed.stay.outlasts(entry) and passer.gate_id == passed.gate_id
+}
+
+// An overtaking happens at the minute that the passing truck gets in.
+pub fn Truck.overtakes_within(self, passed: Truck, period: Period) -> Bool {
+  overtakes(self, passed) and @stay.entered() is some(entry) and period.has(entry)
 }
 
 // Whether one driver could have made both. The second may begin in the minute that the first ends.

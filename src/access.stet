@@ -21,17 +21,17 @@ fn let_through(id: Str, rank: Int) -> Member {
 
 // ## What every member sees
 
-// The trucks that count, and were in a gate's line at some time from `first` to `last`.
-pub fn State.line(self, _member: Member, gate_id: Str, first: Minute, last: Minute) -> List<Truck> {
+// The trucks that count, and were in a gate's line at some time in the period.
+pub fn State.line(self, _member: Member, gate_id: Str, period: Period) -> List<Truck> {
   var found = Map<Text, Truck>()
-  days =
-    @trips.all_by(it => it.ended).from((gate_id, utc_day(first))).through((gate_id, utc_day(last)))
+  (first, last) = (utc_day(period.first), utc_day(period.last))
+  days = @trips.all_by(it => it.ended).from((gate_id, first)).through((gate_id, last))
   for row in days { found[row.key()] = row.value().truck(row.key()) }
   for row in @trips.all_with_key(it => it.waiting, gate_id) {
     found[row.key()] = row.value().truck(row.key())
   }
 
-  found.values().filter(truck => truck.stay.joined <= last and truck.stay.outlasts(first - 1))
+  found.values().filter(truck => truck.stay.touches(period))
 }
 
 // ## A driver's own trips

@@ -16,7 +16,10 @@ test "each route keeps users apart" with scenarios {
     :shared("/_calls/account/join"),
     :shared("/_calls/reset/*"),
     :shared_reply("/_calls/port/setup"),
-    :shared_reply("/_calls/my_trips/present"),  // It counts other drivers' trucks.
+
+    // These count or draw every driver's trucks.
+    :shared_reply("/_calls/my_trips/present"),
+    :shared_reply("/_calls/evidence/report"),
   ])
 }
 

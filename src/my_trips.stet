@@ -1,6 +1,6 @@
 // What a driver sees of their own trips.
 import server/backend { Now, User }
-import ../share/clock { Minute, minute_of, minutes_per_day }
+import ../share/clock { Minute, minute_of, minutes_per_day, Period }
 import ../share/overtaking { Truck }
 import ./standing { Standing, standing }
 import ./state { Member, State, Trip }
@@ -30,17 +30,18 @@ export query present(user: User, db: State, at: Now) -> Present {
 // `until` is when the trip ended, or now if it hasn't.
 fn describe(db: State, me: Member, id: Str, trip: Trip, until: Minute) -> OwnTrip {
   truck = trip.truck(id)
-  line = db.line(me, trip.gate_id, trip.stay.joined, until)
+  line = db.line(me, trip.gate_id, Period { first: trip.stay.joined, last: until })
   OwnTrip { standing: standing(truck, line, until), truck, set_aside: trip.set_aside }
 }
 
 fn still_ahead(db: State, me: Member, truck: Truck, now: Minute) -> Int {
-  db.line(me, truck.gate_id, now, now)
+  db.line(me, truck.gate_id, Period { first: now, last: now })
     .count(other => other.stay.ending is :waiting and other.stay.joined < truck.stay.joined)
 }
 
 fn gate_now(db: State, me: Member, id: Str, now: Minute) -> GateNow {
-  stays = db.line(me, id, now - minutes_per_day, now).map(truck => truck.stay)
+  stays =
+    db.line(me, id, Period { first: now - minutes_per_day, last: now }).map(truck => truck.stay)
   entries = stays.filter_map(stay => stay.entered().map(entry => (entry, entry - stay.joined)))
   GateNow {
     id,

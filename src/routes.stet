@@ -3,6 +3,7 @@ import server/backend
 import server/http
 import ./account
 import ./account_mail
+import ./evidence
 import ./my_trips
 import ./people
 import ./port
@@ -20,6 +21,7 @@ pub fn config() -> http.Config {
 // A file's add_routes serves its queries and mutations.
 pub fn add(edit router: backend.Router) {
   account.add_routes(edit router)
+  evidence.add_routes(edit router)
   my_trips.add_routes(edit router)
   people.add_routes(edit router)
   port.add_routes(edit router)

@@ -9,7 +9,7 @@ import server/backend { User }
 import server/members
 import server/saved_state
 import server/store
-import ../share/clock { Minute, minute_of, minutes_per_day, PortClock }
+import ../share/clock { Minute, minute_of, minutes_per_day, Period, PortClock }
 import ../share/overtaking { are_apart, Stay, Truck }
 import ./roles { Role }
 

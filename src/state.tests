@@ -112,6 +112,6 @@ test "the indexes find just the trucks that were in a line" (
   expected = trucks.filter(
     it => it.gate_id == "east" and it.stay.joined <= to and (it.stay.ended() else to) >= from
   )
-  found = db.line(Member { id: "ama" }, "east", from, to)
+  found = db.line(Member { id: "ama" }, "east", Period { first: from, last: to })
   expect found.sorted_by(it => it.id[..]) == expected.sorted_by(it => it.id[..])
 }

@@ -1,0 +1,88 @@
+import server/scenarios { TestClient }
+import ./main { play }
+import ./people { driver, secretary }
+import ./port { Ids, move_to_lagos, open_port }
+import ./report { report_trip, typed }
+
+// Reports these trips, and returns Ama. It's now 09:00 on Monday 1 March.
+//
+//   Gate  Driver  Load    Joined     Ended              Passed by
+//   East  Ama     Cocoa   Sun 20:00  in at Mon 06:00    Yaw (Sun 23:30), Esi (Mon 02:15)
+//   East  Kofi    Cocoa   Sun 21:00  still waiting      Yaw, Esi, Femi (Mon 06:00)
+//   East  Yaw     Reefer  Sun 22:00  in at Sun 23:30
+//   East  Abla    Empty   Sun 23:00  gave up Mon 03:00  Esi
+//   East  Esi     Reefer  Mon 01:00  in at Mon 02:15
+//   East  Femi    Empty   Mon 04:00  in at Mon 06:00    (in with Ama, so that's a tie)
+//   West  Yaw     Reefer  Mon 05:00  in at Mon 05:30
+pub fn report_the_night(ids: Ids) -> TestClient {
+  (ama, yaw) = (driver("ama"), driver("yaw"))
+  report_trip(ama, typed(ids.east, ids.cocoa, "02-28 20:00", ended: "03-01 06:00"))
+  report_trip(driver("kofi"), typed(ids.east, ids.cocoa, "02-28 21:00"))
+  report_trip(yaw, typed(ids.east, ids.reefer, "02-28 22:00", ended: "02-28 23:30"))
+  report_trip(
+    driver("abla"),
+    typed(ids.east, ids.empty, "02-28 23:00", ended: "03-01 03:00", outcome: :gave_up),
+  )
+  report_trip(driver("esi"), typed(ids.east, ids.reefer, "03-01 01:00", ended: "03-01 02:15"))
+  report_trip(driver("femi"), typed(ids.east, ids.empty, "03-01 04:00", ended: "03-01 06:00"))
+  report_trip(yaw, typed(ids.west, ids.reefer, "03-01 05:00", ended: "03-01 05:30"))
+  ama
+}
+
+fn day(text: Str) -> time.Date { time.Date.parse(text) else panic("not a day") }
+
+// Ama's turn was Sunday 23:30, so she lost 390 minutes. Kofi was second in line, so his was 02:15,
+// and he has lost 405. Abla was fourth, and gave up before her turn.
+test "the night's totals are the ones worked out by hand" with scenarios {
+  play(() => {
+    found = report_the_night(open_port()).send(Server.evidence.report(none, none, none))
+    expect found.totals == Totals {
+      trips: 7,
+      trips_passed: 3,
+      times_passed: 6,
+      times_passed_waiting: 3,
+      minutes: 600 + 720 + 90 + 240 + 75 + 120 + 30,
+      minutes_lost: 390 + 405,
+      typical_wait: 90,
+    }
+
+    expect found.loads.map(it => it.passes.by_load) == [[0, 0, 0], [4, 0, 1], [1, 0, 0]]
+    expect found.gates.map(it => it.totals.times_passed) == [6, 0]
+  })
+}
+
+test "a day has only its own overtakings and minutes, but remembers a turn missed the day before"
+    with scenarios {
+  play(() => {
+    ids = open_port()
+    ama = report_the_night(ids)
+    (sunday, monday) = (day("2027-02-28"), day("2027-03-01"))
+    expect ama.send(Server.evidence.report(ids.east, sunday, sunday)).totals
+      is Totals { trips: 4, times_passed: 2, minutes: 570, minutes_lost: 30, .. }
+    expect ama.send(Server.evidence.report(ids.east, monday, monday)).totals
+      is Totals { trips: 5, times_passed: 4, minutes: 1_275, minutes_lost: 765, .. }
+  })
+}
+
+test "hours and days are the port's" with scenarios {
+  play(() => {
+    (ama, monday) = (report_the_night(open_port()), day("2027-03-01"))
+    move_to_lagos(secretary())
+    reefers = copy ama.send(Server.evidence.report(none, monday, monday)).loads[1].passes
+    expect reefers.by_hour[..4] == [2, 0, 0, 3]
+  })
+}
+
+fn covered(from: Str?, to: Str?) -> Text {
+  (first, last) = days_covered(from.map(it => day(it)), to.map(it => day(it)), day("2027-03-01"))
+  "{first} {last}"
+}
+
+test "any two dates give a period that has happened, and isn't too long" {
+  expect covered(none, none) == "2027-02-23 2027-03-01"
+  expect covered("2027-02-20", "2027-02-10") == "2027-02-10 2027-02-20"
+  expect covered("2027-02-20", "9999-12-31") == "2027-02-20 2027-03-01"
+  expect covered("9999-01-01", "9999-12-31") == "2027-03-01 2027-03-01"
+  expect covered("0001-01-01", none) == "2026-11-30 2027-03-01"
+  expect covered(none, "0000-01-01") == "1969-10-02 1970-01-01"
+}
