@@ -28,6 +28,10 @@
   print-color-adjust: exact;
 }
 
+.legend { display: flex; flex-wrap: wrap; gap: 0.3rem 1.1rem; font-size: 0.88rem }
+
+@media print { .screen-only, .account-link { display: none } }
+
 .passing { color: var(--passing) }
 .account-link { color: inherit; text-decoration: none }
 .short-form { width: 100%; max-width: 34rem; margin-inline: auto }

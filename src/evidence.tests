@@ -1,3 +1,4 @@
+import test_tabs { BrowserTab, css }
 import server/scenarios { TestClient }
 import ./main { play }
 import ./people { driver, secretary }
@@ -85,4 +86,56 @@ test "any two dates give a period that has happened, and isn't too long" {
   expect covered("9999-01-01", "9999-12-31") == "2027-03-01 2027-03-01"
   expect covered("0001-01-01", none) == "2026-11-30 2027-03-01"
   expect covered(none, "0000-01-01") == "1969-10-02 1970-01-01"
+}
+
+// ## Through the page
+
+fn cells(tab: BrowserTab, table_id: Str) -> Text {
+  tab.texts(css("#{table_id} tbody td")).filter(text => not text.is_blank()).join("|")
+}
+
+test "the screen shows the night's figures, tables and bars" with scenarios, test_tabs {
+  play(() => {
+    tab = report_the_night(open_port()).open_tab("/evidence")
+    expect tab.is_visible("All gates, 23 February 2027 to 1 March 2027")
+    expect tab.texts(css("dd")).join("|")
+      == "6|in 7 trips|3|43% of the trips|13 h 15 min|42% of all the waiting|1 h 30 min|31 h 15 min waited in all"
+    expect cells(tab, "by-load")
+      == "Reefer|3|5|0|1 h 15 min|0 min|Empty|2|1|1|2 h|0 min|Cocoa|2|0|5|10 h|13 h 15 min"
+    expect tab.texts(css("#by-pair th"))
+      == ["Trucks carrying", "passed Cocoa", "passed Reefer", "passed Empty"]
+    expect cells(tab, "by-pair") == "Cocoa|0|0|0|Reefer|4|0|1|Empty|1|0|0"
+    expect cells(tab, "by-gate")
+      == "East Gate|6|6|1 h 45 min|13 h 15 min|West Gate|1|0|30 min|0 min"
+    expect tab.is_visible("Overtakings of trucks that are still waiting: 3")
+
+    expect tab.texts(css(".hours .count")).join("") == "003000100000000000000002"
+    for (hour, part, height) in [
+      (2, "Reefer: 3", "1000"), (6, "Empty: 1", "333"), (23, "Reefer: 2", "666"),
+    ] {
+      bar: Text = ".hours li:nth-child({hour + 1}) .bar"
+      expect tab.attribute(css("{bar} span"), "title") == part
+      expect (tab.attribute(css(bar), "style") else "").contains("--share: {height}")
+    }
+  })
+}
+
+test "choosing a gate and days narrows the screen and its spreadsheet" with scenarios, test_tabs {
+  play(() => {
+    ids = open_port()
+    tab = report_the_night(ids).open_tab("/evidence")
+    tab.type(css("select"), ids.east)
+    tab.type("From", "2027-03-01")
+    tab.click("Show")
+    expect tab.is_visible("East Gate, 1 March 2027") and tab.is_visible("in 5 trips")
+
+    tab.click("Spreadsheet")
+    lines = tab.downloads()[0].text().lines().map(line => Text(line.trim()))
+    expect lines[2..6].join("|")
+      == "Cocoa,2,0,3,900,765|Reefer,1,3,0,75,0|Empty,2,1,1,300,0|Hour,Overtakings,By Cocoa,By Reefer,By Empty"
+    expect lines[8] == "2,3,0,3,0" and lines[12] == "6,1,0,0,1" and lines.size == 30
+
+    tab.visit("/evidence?from=2027-01-01&to=2027-01-31")
+    expect tab.is_visible("No trips were reported for these days.")
+  })
 }

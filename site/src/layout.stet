@@ -35,6 +35,9 @@ pub view Shell(children: view()) in Layout {
       <a class="brand" href="/"><Icon name={icons.shuffle}/>"Who Passed Us"</a>
       <nav aria-label="Main">
         <a href="/" aria-current={current_if("")}><Icon name={icons.truck}/>"My trips"</a>
+        <a href="/evidence" aria-current={current_if("evidence")}>
+          <Icon name={icons.chart_column}/>"Evidence"
+        </a>
         if @me.role is :secretary {
           <a href="/office/people" aria-current={current_if("office")}>
             <Icon name={icons.clipboard_list}/>

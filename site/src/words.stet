@@ -15,6 +15,8 @@ pub fn short_day(day: time.Date) -> Text {
   "{locale.weekday_name(day.weekday(), short: true)} {day.day} {locale.month_name(day.month, short: true)}"
 }
 
+pub fn long_day(day: time.Date) -> Text { "{day.day} {locale.month_name(day.month)} {day.year}" }
+
 pub fn day_and_time(clock: PortClock, minute: Minute) -> Text {
   "{short_day(clock.day_of(minute))}, {clock_time(clock, minute)}"
 }
@@ -26,6 +28,19 @@ pub fn length(minutes: Int) -> Text {
     (hours, 0) => "{hours.with_commas()} h"
     (hours, rest) => "{hours.with_commas()} h {rest} min"
   }
+}
+
+pub fn length_if_any(minutes: Int?) -> Text { minutes.map(it => length(it)) else "–" }
+
+// To the nearest percent.
+pub fn share(part: Int, whole: Int) -> Text {
+  if whole == 0 { "0%" } else { "{(part * 200 + whole) / (whole * 2)}%" }
+}
+
+// Such as All gates, 23 February 2027 to 1 March 2027.
+pub fn scope(setup: Setup, gate_id: Text?, from: time.Date, to: time.Date) -> Text {
+  place = if gate_id is some(id) { name_in(setup.gates, id) } else { "All gates" }
+  if from == to { "{place}, {long_day(to)}" } else { "{place}, {long_day(from)} to {long_day(to)}" }
 }
 
 pub fn trucks(count: Int) -> Text { count.with_noun("truck", "trucks") }

@@ -1,0 +1,122 @@
+// The association's evidence for a period, laid out to be printed and handed to the port.
+import icons { Icon }
+import router
+import time
+import ../../src/evidence { Evidence }
+import ../../src/port { Setup }
+import ./evidence_sheet
+import ./evidence_tables { GateTable, LoadTable, PairTable }
+import ./hour_chart { HourChart }
+import ./layout { Shell }
+import ./parts { Stat }
+import ./words
+
+view EvidenceScreen(
+  gate: Text? = none,
+  from: time.Date? = none,
+  to: time.Date? = none,
+) at "/evidence" in Shell {
+  live setup = await Server.port.setup()
+  live found = await Server.evidence.report(gate, from, to)
+  live scope = words.scope(@setup, gate, @found.from, @found.to)
+
+  <title>"Evidence"</title>
+  <header>
+    <hgroup><h1>"Overtaking at {@setup.port.name}"</h1><p>{@scope}</p></hgroup>
+    <div class="row screen-only">
+      <button on.click={Files.download(evidence_sheet.file(@found, @setup, @scope))}>
+        <Icon name={icons.download}/>"Spreadsheet"
+      </button>
+      <button class="primary" on.click={Window.print()}><Icon name={icons.printer}/>"Print"</button>
+    </div>
+  </header>
+  <Filters setup={@setup} gate={gate} from={@found.from} to={@found.to} key={@scope}/>
+  if @found.totals.trips == 0 {
+    <p class="empty">"No trips were reported for these days."</p>
+  } else {
+    <Headline found={@found}/>
+    <section><h2>"By kind of load"</h2><LoadTable found={@found} setup={@setup}/></section>
+    <section>
+      <hgroup>
+        <h2>"By hour"</h2><p>"When the passing truck got in, and what it carried."</p>
+      </hgroup>
+      <HourChart found={@found} setup={@setup}/>
+    </section>
+    <section><h2>"Who passed whom"</h2><PairTable found={@found} setup={@setup}/></section>
+    if @found.gates.size > 1 {
+      <section><h2>"By gate"</h2><GateTable found={@found} setup={@setup}/></section>
+    }
+    <Method found={@found} setup={@setup}/>
+  }
+}
+
+action show(gate: Text?, from: time.Date, to: time.Date) {
+  if gate is some(id) {
+    router.push("/evidence?gate={id}&from={from}&to={to}")
+  } else {
+    router.push("/evidence?from={from}&to={to}")
+  }
+}
+
+view Filters(setup: Setup, gate: Text?, from: time.Date, to: time.Date) {
+  <form class="filters screen-only" on.submit={show(form)}>
+    <label>
+      "Gate"
+      <select name="gate" value={gate else ""}>
+        <option value="">"All gates"</option>
+        for item in setup.gates { <option value={item.id}>{item.name}</option> }
+      </select>
+    </label>
+    <label>"From" <input name="from" type="date" value={from} required/></label>
+    <label>"To" <input name="to" type="date" value={to} required/></label>
+    <button>"Show"</button>
+    <small class="muted">"Up to 92 days at a time."</small>
+  </form>
+}
+
+view Headline(found: Evidence) {
+  totals = found.totals
+
+  <dl class="stats">
+    <Stat
+      label="Overtakings"
+      value={totals.times_passed.with_commas()}
+      note="in {totals.trips.with_noun("trip", "trips")}"
+    />
+    <Stat
+      label="Trucks overtaken"
+      value={totals.trips_passed.with_commas()}
+      note="{words.share(totals.trips_passed, totals.trips)} of the trips"
+    />
+    <Stat
+      label="Time lost to overtaking"
+      value={words.length(totals.minutes_lost)}
+      note="{words.share(totals.minutes_lost, totals.minutes)} of all the waiting"
+    />
+    <Stat
+      label="Typical wait"
+      value={words.length_if_any(totals.typical_wait)}
+      note="{words.length(totals.minutes)} waited in all"
+    />
+  </dl>
+}
+
+view Method(found: Evidence, setup: Setup) {
+  <section class="method">
+    <h2>"How this was counted"</h2>
+    <p>
+      "Drivers reported these times themselves, to the minute. Trucks whose drivers didn't report aren't counted. An overtaking is one truck joining strictly later than another at the same gate, and getting in while that one was still waiting. Ties don't count."
+    </p>
+    <p>
+      "Time lost is an estimate. A truck that was seventh in line should have had the gate's seventh opening, and whatever it waited after that is lost. The typical wait is the median, among trucks that got in."
+    </p>
+    <ul>
+      <li>
+        "Overtakings of trucks that are still waiting: {found.totals.times_passed_waiting.with_commas()}"
+      </li>
+      <li>
+        "Counted on {words.day_and_time(setup.port.clock, found.now)}, {setup.port.clock.title}"
+      </li>
+    </ul>
+  </section>
+}

@@ -1,0 +1,55 @@
+// The evidence as a spreadsheet. It has only totals, since the port could match a single trip's
+// times to its own gate log, and so name the driver.
+import browser
+import csv
+import ../../src/evidence { Evidence }
+import ../../src/port { Setup }
+import ./evidence_tables { active_loads }
+import ./hour_chart { hour_total }
+import ./words
+
+pub fn file(found: Evidence, setup: Setup, scope: Str) -> File {
+  var sheet = csv.Writer.for_people(',')
+  sheet.write_row(["Overtaking at {setup.port.name}", scope])
+  write_loads(edit sheet, found, setup)
+  write_hours(edit sheet, found, setup)
+
+  // Without the first character, Excel garbles accented letters.
+  text: Text = "\u{feff}{sheet.take_text()}"
+  File([text], "overtaking-{found.from}-to-{found.to}.csv")
+}
+
+fn write_loads(edit sheet: csv.Writer, found: Evidence, setup: Setup) {
+  sheet.write_row([
+    "Load", "Trips", "Overtook others", "Was overtaken", "Minutes waited", "Minutes lost",
+  ])
+  for load in active_loads(found) {
+    totals = load.totals
+    sheet.write_cell(words.name_in(setup.loads, load.id))
+    for number in [
+      totals.trips,
+      load.passes.by_hour.sum(),
+      totals.times_passed,
+      totals.minutes,
+      totals.minutes_lost,
+    ] {
+      sheet.write_cell("{number}")
+    }
+
+    sheet.end_row()
+  }
+}
+
+fn write_hours(edit sheet: csv.Writer, found: Evidence, setup: Setup) {
+  loads = active_loads(found)
+  for heading in ["Hour", "Overtakings"] { sheet.write_cell(heading) }
+  for load in loads { sheet.write_cell("By {words.name_in(setup.loads, load.id)}") }
+  sheet.end_row()
+
+  for hour in 0..24 {
+    sheet.write_cell("{hour}")
+    sheet.write_cell("{hour_total(found, hour)}")
+    for load in loads { sheet.write_cell("{load.passes.by_hour[hour]}") }
+    sheet.end_row()
+  }
+}
