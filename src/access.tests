@@ -20,6 +20,7 @@ test "each route keeps users apart" with scenarios {
     // These count or draw every driver's trucks.
     :shared_reply("/_calls/my_trips/present"),
     :shared_reply("/_calls/evidence/report"),
+    :shared_reply("/_calls/lines/on_day"),
   ])
 }
 

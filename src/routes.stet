@@ -4,6 +4,7 @@ import server/http
 import ./account
 import ./account_mail
 import ./evidence
+import ./lines
 import ./my_trips
 import ./people
 import ./port
@@ -22,6 +23,7 @@ pub fn config() -> http.Config {
 pub fn add(edit router: backend.Router) {
   account.add_routes(edit router)
   evidence.add_routes(edit router)
+  lines.add_routes(edit router)
   my_trips.add_routes(edit router)
   people.add_routes(edit router)
   port.add_routes(edit router)

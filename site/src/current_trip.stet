@@ -81,6 +81,7 @@ pub view CurrentTrip(own: OwnTrip, present: Present, setup: Setup) {
       "I've just got in"
     </button>
     <div class="row">
+      <a class="button" href="/line?gate={@truck.gate_id}&trip={@truck.id}">"See the line"</a>
       <a class="button ghost" href="/trips/{@truck.id}/correct">"Correct it"</a>
       <button
         class="ghost"

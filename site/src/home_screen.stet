@@ -57,16 +57,19 @@ view HomeScreen(edit page: Int = 1) at "/" in Shell {
 
 view TripRow(own: OwnTrip, setup: Setup) {
   (truck, stay) = (own.truck, own.truck.stay)
-  waited = words.length((stay.ended() else stay.joined) - stay.joined)
+  end = stay.ended() else stay.joined
+  waited = words.length(end - stay.joined)
 
   joined = words.day_and_time(setup.port.clock, stay.joined)
 
   <li class="trip">
     <div>
-      <strong>
-        if stay.ending is :gave_up(_) { "Gave up after {waited}" } else { "Waited {waited}" }
-        " at {words.name_in(setup.gates, truck.gate_id)}"
-      </strong>
+      <a href="/line?gate={truck.gate_id}&day={setup.port.clock.day_of(end)}&trip={truck.id}">
+        <strong>
+          if stay.ending is :gave_up(_) { "Gave up after {waited}" } else { "Waited {waited}" }
+          " at {words.name_in(setup.gates, truck.gate_id)}"
+        </strong>
+      </a>
       <small>
         "Joined {joined} · "
         <LoadName setup={setup} id={truck.load_id}/>

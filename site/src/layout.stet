@@ -35,6 +35,7 @@ pub view Shell(children: view()) in Layout {
       <a class="brand" href="/"><Icon name={icons.shuffle}/>"Who Passed Us"</a>
       <nav aria-label="Main">
         <a href="/" aria-current={current_if("")}><Icon name={icons.truck}/>"My trips"</a>
+        <a href="/line" aria-current={current_if("line")}><Icon name={icons.shuffle}/>"The line"</a>
         <a href="/evidence" aria-current={current_if("evidence")}>
           <Icon name={icons.chart_column}/>"Evidence"
         </a>

@@ -2,6 +2,7 @@
 import locale
 import time
 import ../../share/clock { Minute, PortClock }
+import ../../share/overtaking { Stay }
 import ../../src/port { Listed, Setup }
 
 // Such as 06:40.
@@ -10,15 +11,25 @@ pub fn clock_time(clock: PortClock, minute: Minute) -> Text {
   "{shown.hour.zero_pad(2)}:{shown.minute.zero_pad(2)}"
 }
 
+pub fn weekday(day: time.Date) -> Text { locale.weekday_name(day.weekday(), short: true) }
+
 // Such as Mon 1 Mar.
 pub fn short_day(day: time.Date) -> Text {
-  "{locale.weekday_name(day.weekday(), short: true)} {day.day} {locale.month_name(day.month, short: true)}"
+  "{weekday(day)} {day.day} {locale.month_name(day.month, short: true)}"
 }
 
 pub fn long_day(day: time.Date) -> Text { "{day.day} {locale.month_name(day.month)} {day.year}" }
 
 pub fn day_and_time(clock: PortClock, minute: Minute) -> Text {
   "{short_day(clock.day_of(minute))}, {clock_time(clock, minute)}"
+}
+
+pub fn ending(clock: PortClock, stay: Stay) -> Text {
+  match stay.ending {
+    :waiting => "Still waiting"
+    :entered(minute) => "Got in {day_and_time(clock, minute)}"
+    :gave_up(minute) => "Gave up {day_and_time(clock, minute)}"
+  }
 }
 
 // Such as 3 h 20 min. Drivers count even a wait of days in hours.

@@ -1,0 +1,27 @@
+/* The labels hang outside the svg, so that its whole width lies between the two scales. */
+figure { display: grid; gap: 1.25rem; margin: 0; padding: 0 3.4rem 1rem }
+figcaption { display: flex; justify-content: space-between; margin-inline: -3.4rem; color: var(--foreground); font-weight: 600 }
+svg { overflow: visible }
+text { fill: var(--muted-foreground); font-size: 12px; dominant-baseline: middle }
+
+.scale { stroke: var(--muted-foreground); stroke-width: 1.5 }
+.mark line { stroke: var(--border); stroke-opacity: 0.6 }
+.midnight line { stroke: var(--muted-foreground) }
+.midnight text, .stack-name { fill: var(--foreground); font-weight: 600 }
+
+.truck { cursor: pointer }
+.truck circle { fill: var(--load) }
+.truck circle.open { fill: var(--card); stroke: var(--load); stroke-width: 1.5 }
+.reach { stroke: transparent; stroke-width: 12 }
+.trip { stroke: var(--load, var(--muted-foreground)); stroke-width: 1.6 }
+.waiting { stroke-dasharray: 7 4 }
+.gave-up { stroke-dasharray: 0.1 5; stroke-linecap: round; stroke-width: 2.4 }
+.mine .trip, .picked .trip, .truck:hover .trip { stroke-width: 4 }
+.faded { opacity: 0.14 }
+.you { fill: var(--foreground); stroke: var(--card); stroke-width: 4; paint-order: stroke; font-weight: 700 }
+
+.overtaking { fill: var(--foreground); stroke: var(--card); pointer-events: none }
+.crowded .overtaking { r: 2.4px }
+
+.key { display: grid; gap: 0.3rem; padding: 0; list-style: none; font-size: 0.88rem }
+.key li { display: flex; align-items: center; gap: 0.5rem; margin: 0 }

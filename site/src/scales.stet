@@ -1,0 +1,81 @@
+// Where each truck's line meets the two time scales. Places count downward, one for each minute.
+//
+// Trucks that joined long before the day are stacked above the left scale, and those still waiting
+// at its end are stacked below the right one. Each stack is in the order that they joined, so it
+// neither hides a crossing nor adds one.
+import ../../share/clock { Minute, Period }
+import ../../share/overtaking { Truck }
+
+// The hours are marked from `start` to `end`. `early` and `late` say when the trucks in each stack
+// joined.
+pub type Scales {
+  pub readonly period: Period,
+  pub readonly start: Minute,
+  pub readonly end: Minute,
+  pub readonly early: List<Minute>,
+  pub readonly late: List<Minute>,
+}
+
+const hours_before_the_day = 16
+
+// The room between a stack and its scale, and between the trucks in it.
+const gap = 40
+const step = 12
+
+pub fn Scales.new(trucks: [Truck], period: Period, now: Minute) -> Scales {
+  joins = trucks.map(truck => truck.stay.joined)
+  start = max(
+    (joins.min() else period.first).floor_div(60) * 60,
+    period.first - hours_before_the_day * 60,
+  )
+  Scales {
+    period,
+    start,
+    end: min(period.last, now),
+    early: joins.filter(joined => joined < start),
+    late: trucks.filter(truck => truck.stay.outlasts(period.last)).map(truck => truck.stay.joined),
+  }
+}
+
+pub fn Scales.left(self, truck: Truck) -> Int {
+  joined = truck.stay.joined
+  if joined >= @start {
+    joined
+  } else {
+    @start - gap - step * @early.count(other => other > joined)
+  }
+}
+
+pub fn Scales.right(self, truck: Truck) -> Int {
+  if truck.stay.ended() is some(end) and end <= @period.last { return end }
+  @end + gap + step * @late.count(other => other < truck.stay.joined)
+}
+
+pub fn Scales.top(self) -> Int {
+  if @early.is_empty() { @start } else { @start - gap - step * @early.size }
+}
+
+pub fn Scales.bottom(self) -> Int {
+  if @late.is_empty() { @end + 1 } else { @end + gap + step * @late.size }
+}
+
+// `across` goes from 0 at the left scale to 1 at the right.
+pub data Point { across: F64, place: F64 }
+
+// Where `passer`'s line climbs across `passed`'s, if it does.
+pub fn Scales.crossing(self, passer: Truck, passed: Truck) -> Point? {
+  (behind, ahead) = (@left(passer) - @left(passed), @right(passed) - @right(passer))
+  if behind <= 0 or ahead <= 0 { return none }
+  across = F64(behind) / F64(behind + ahead)
+  Point { across, place: F64(@left(passer)) + across * F64(@right(passer) - @left(passer)) }
+}
+
+// The marked hours are every `hours` apart, counting from midnight.
+pub fn Scales.marks(self, hours: Int) -> List<Minute> {
+  var marks = List<Minute>()
+  for minute in @start..=@end + 1 by 60 {
+    if (minute - @period.first) % (hours * 60) == 0 { marks.push(minute) }
+  }
+
+  marks
+}

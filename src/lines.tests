@@ -1,0 +1,91 @@
+// These use the night that's set out in evidence.tests.
+import test_tabs { BrowserTab, css }
+import server/scenarios { becomes_true, wait }
+import ./evidence { report_the_night }
+import ./main { play }
+import ./people { driver }
+import ./port { open_port }
+import ./reporting { get_in }
+
+// Where a truck's line begins and ends, in pixels. `number` counts from 1, in the order they
+// joined.
+fn ends_of(tab: BrowserTab, number: Int) -> (F64, F64) {
+  target = css("g:nth-child({number} of .truck) .trip")
+  (pixels(tab, target, "y1"), pixels(tab, target, "y2"))
+}
+
+fn pixels(tab: BrowserTab, target: Str, name: Str) -> F64 {
+  (tab.attribute(target, name) else "").to_float() else panic("not drawn")
+}
+
+fn hour_mark(tab: BrowserTab, label: Str) -> F64 {
+  pixels(tab, css(".mark text[text-anchor=end]", text: label), "y")
+}
+
+test "the drawing's lines meet the right hours, and cross where trucks passed"
+    with scenarios, test_tabs {
+  play(() => {
+    tab = report_the_night(open_port()).open_tab("/line")
+    expect tab.is_visible("The line at East Gate") and tab.is_visible("1 March 2027")
+    expect tab.texts(css("dd")) == ["5", "4", "12 h 45 min", "60% of the day's waiting"]
+
+    // They're Ama, Kofi, Abla, Esi and Femi. Yaw got in yesterday.
+    ends = [1, 2, 3, 4, 5].map(number => ends_of(tab, number))
+    expect tab.count(css(".truck")) == 5
+    expect ends[0] == (hour_mark(tab, "20:00"), hour_mark(tab, "06:00"))
+    expect ends[4] == (hour_mark(tab, "04:00"), hour_mark(tab, "06:00"))
+    expect ends.map(passed => ends.count(it => it.0 > passed.0 and it.1 < passed.1))
+      == [2, 3, 1, 0, 0]
+
+    // Two of those six crossings are Abla's, who gave up, so they have no dot.
+    expect tab.count(css("figure .overtaking")) == 4
+    expect tab.count(css("figure .waiting")) == 1 and tab.count(css("figure .gave-up")) == 1
+    expect tab.count(css(".mine")) == 1 and tab.count(css(".mine:nth-child(1 of .truck)")) == 1
+  })
+}
+
+test "an earlier day is drawn as it stood at midnight" with scenarios, test_tabs {
+  play(() => {
+    tab = report_the_night(open_port()).open_tab("/line?day=9999-01-01")
+    expect tab.is_disabled("Day after")
+    tab.click("Day before")
+    expect tab.texts(css("dd")) == ["4", "2", "30 min", "5% of the day's waiting"]
+    expect tab.count(css("figure .overtaking")) == 2 and tab.count(css("figure .waiting")) == 3
+    tab.click("West Gate")
+    expect tab.is_visible("Nobody has reported waiting here on this day.")
+  })
+}
+
+test "a driver follows their trip into the drawing, and reads its story" with scenarios, test_tabs {
+  play(() => {
+    tab = report_the_night(open_port()).open_tab("/")
+    tab.click("Waited 10 h at East Gate")
+    expect tab.texts(css("aside section li")).join("|")
+      == "Joined Sun 28 Feb, 20:00|Got in Mon 1 Mar, 06:00|Waited 10 h|Passed by 2 trucks (1 on this day)|Lost about 6 h 30 min"
+    expect tab.count(css("figure .overtaking")) == 1 and tab.count(css(".faded")) == 3
+
+    tab.fire_event(css("g:nth-child(4 of .truck)"), "click")
+    expect tab.is_visible("Passed 3 trucks itself") and not tab.is_visible("Yours")
+    tab.click("Close")
+    expect tab.count(css(".faded")) == 0
+  })
+}
+
+test "a crossing appears on an open screen as the passing truck gets in" with scenarios, test_tabs {
+  play(() => {
+    (ids, ama, kofi) = (open_port(), driver("ama"), driver("kofi"))
+    ama.send(Server.reporting.join(ids.west, ids.cocoa))
+    wait(1m)
+    kofi.send(Server.reporting.join(ids.west, ids.reefer))
+    tab = ama.open_tab("/line")
+    expect tab.count(css(".truck")) == 2 and tab.count(css("figure .overtaking")) == 0
+    get_in(kofi)
+    expect becomes_true(5s, () => tab.count(css("figure .overtaking")) == 1)
+  })
+}
+
+test "with no gates, the screen says so" with scenarios, test_tabs {
+  play(() => {
+    expect driver("ama").open_tab("/line").is_visible("The secretary hasn't listed any gates yet.")
+  })
+}
