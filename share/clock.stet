@@ -38,6 +38,12 @@ pub fn PortClock.minute_at(self, day: time.Date, of_day: time.TimeOfDay) -> Minu
 
 pub fn PortClock.day_of(self, minute: Minute) -> time.Date { time.date(@wall_time(minute)) }
 
+// The day that was asked for, or else today. It's never in the future, or before 1970.
+pub fn PortClock.nearest_day(self, asked: time.Date?, now: Minute) -> time.Date {
+  today = @day_of(now)
+  time.Date.from_day_number((asked else today).day_number().clamp(0, today.day_number()))
+}
+
 pub fn PortClock.time_of(self, minute: Minute) -> time.TimeOfDay {
   time.time_of_day(@wall_time(minute))
 }

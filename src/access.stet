@@ -34,6 +34,15 @@ pub fn State.line(self, _member: Member, gate_id: Str, period: Period) -> List<T
   found.values().filter(truck => truck.stay.touches(period))
 }
 
+// How many of the trips that joined a gate's line in the period don't count.
+pub fn State.count_set_aside(self, _member: Member, gate_id: Str, period: Period) -> Int {
+  @trips
+    .all_by(it => it.set_aside)
+    .from((gate_id, period.first))
+    .through((gate_id, period.last))
+    .count()
+}
+
 // ## A driver's own trips
 
 // By id, including those that are set aside.
@@ -74,4 +83,28 @@ pub fn State.delete_trip(edit self, tx: saved_state.Tx, id: Str) {
 
 fn State.trips_of(self, driver_id: Str) -> List<(Text, Trip)> {
   @trips.get_all(@drivers.all_with_key(it => it.driver, driver_id).keys())
+}
+
+// ## The secretary
+
+// Nothing else tells anyone who made a trip that isn't their own.
+pub fn State.driver_of(self, _secretary: Staff, id: Str) -> Text {
+  @drivers.get(id) else panic("each trip has a driver")
+}
+
+pub fn State.any_trip(self, _secretary: Staff, id: Str) -> Trip {
+  @trips.get(id) else fail calls.not_found("There's no such trip. Its driver may have deleted it.")
+}
+
+pub fn State.trips_joined(self, _secretary: Staff, period: Period) -> List<(Text, Trip)> {
+  @trips.all_by(it => it.joined).from(period.first).through(period.last).to_list()
+}
+
+pub fn State.trips_waiting(self, _secretary: Staff) -> List<(Text, Trip)> {
+  @trips.all_by(it => it.waiting).to_list()
+}
+
+// With no reason, the trip counts again.
+pub fn State.set_aside(edit self, secretary: Staff, id: Str, reason: Reason?) {
+  @trips.put(id, Trip { ..@any_trip(secretary, id), set_aside: reason })
 }

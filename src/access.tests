@@ -69,7 +69,11 @@ fn set_up_users(name: Str) -> Customer {
   Customer {
     people: [user],
     staff: [copy office],
-    staff_only: ["/_calls/people/*", "/_calls/port/* except /_calls/port/setup /_calls/port/today"],
+    staff_only: [
+      "/_calls/people/*",
+      "/_calls/review/*",
+      "/_calls/port/* except /_calls/port/setup /_calls/port/today",
+    ],
     refused: [(signed_out, "/_calls/account/me"), (newcomer, only_for_members)],
     leavers: [(leaver, office.new_call(Server.people.set_disabled(leaver_id, true)))],
   }

@@ -18,6 +18,7 @@ pub data Evidence {
   totals: Totals,
   loads: List<LoadTotals>,
   gates: List<GateTotals>,
+  set_aside: Int,
 }
 
 const usual_days = 7
@@ -45,8 +46,15 @@ export query report(
     waits.append(at_gate)
   }
 
-  loads = by_load(db, waits, period)
-  Evidence { from: first_day, to: last_day, now, totals: totals_of(waits, period), loads, gates }
+  Evidence {
+    from: first_day,
+    to: last_day,
+    now,
+    totals: totals_of(waits, period),
+    loads: by_load(db, waits, period),
+    set_aside: gates.sum(gate => db.count_set_aside(me, gate.id, period)),
+    gates,
+  }
 }
 
 fn days_covered(from: time.Date?, to: time.Date?, today: time.Date) -> (time.Date, time.Date) {

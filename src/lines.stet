@@ -27,8 +27,7 @@ export query on_day(user: User, db: State, at: Now, gate: Text?, day: time.Date?
   (me, clock, now) = (state.member(user), db.port.clock, minute_of(at))
   gate_id = if gate is some(id) { id } else { try usual_gate(db, me) }
   if not db.gates.has(gate_id) { fail calls.not_found("There's no such gate.") }
-  today = clock.day_of(now)
-  shown = time.Date.from_day_number((day else today).day_number().clamp(0, today.day_number()))
+  (shown, today) = (clock.nearest_day(day, now), clock.day_of(now))
   period = clock.days(shown, shown)
 
   // A truck's standing covers its whole trip, which may reach into other days.

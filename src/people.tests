@@ -31,6 +31,7 @@ test "a newcomer waits, and their screen opens when they're let in" with scenari
     expect tab.is_visible("Ask the secretary to let you in")
 
     office = secretary().open_tab("/office/people")
+    expect office.is_visible("People (1 waiting)")
     office.click("Let in ama@example.com")
     expect not office.is_visible("Waiting to be let in")
     expect becomes_true(15s, () => tab.is_visible("Your account"))

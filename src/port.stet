@@ -19,9 +19,6 @@ export query setup(user: User, db: State) -> Setup {
   Setup { port: about(db.port), gates: all_listed(db.gates), loads: all_listed(db.loads) }
 }
 
-// The same, for a screen that has to be refused to drivers.
-export query setup_to_edit(staff: Staff, db: State) -> Setup { setup(User.of_staff(staff), db) }
-
 // The port's date, which a phone may have wrong.
 export query today(user: User, db: State, now: Now) -> time.Date {
   _ = state.member(user)

@@ -5,7 +5,7 @@ part rules
 
 import calls
 import unicode
-import server/backend { User }
+import server/backend { Staff, User }
 import server/members
 import server/saved_state
 import server/store
@@ -45,13 +45,17 @@ pub fn Trip.truck(self, id: Str) -> Truck {
   Truck { id, gate_id: @gate_id, load_id: @load_id, stay: @stay }
 }
 
-// These have only the trips that count. One that has ended is under its gate and each day that it
-// spent in line, and one that's waiting is under its gate.
-pub data TripIndexes { ended: store.Index<(Text, Int)>, waiting: store.Index<Text> }
+pub data TripIndexes {
+  joined: store.Index<Minute>,             // every trip
+  ended: store.Index<(Text, Int)>,         // one that counts, by its gate and each day in line
+  waiting: store.Index<Text>,              // one that counts, by its gate
+  set_aside: store.Index<(Text, Minute)>,  // by its gate and when it joined
+}
 
 pub TripIndexes is store.Indexes<Text, Trip> {
   fn add_keys(edit self, _id: Text, trip: Trip) {
-    if trip.set_aside is not none { return }
+    @joined.add(trip.stay.joined)
+    if trip.set_aside is not none { return @set_aside.add((trip.gate_id, trip.stay.joined)) }
     end = trip.stay.ended() else return @waiting.add(trip.gate_id)
     for day in utc_day(trip.stay.joined)..=utc_day(end) { @ended.add((trip.gate_id, day)) }
   }

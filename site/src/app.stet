@@ -3,11 +3,13 @@ import calls { CallError }
 import site
 import ./layout { Layout }
 import ./account_screen
+import ./case_screen
 import ./evidence_screen
 import ./home_screen
 import ./line_screen
 import ./people_screen
 import ./reset_screens
+import ./review_screen
 import ./setup_screen
 import ./trip_screens
 import ./welcome { NotLetIn, Welcome }

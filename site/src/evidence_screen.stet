@@ -114,6 +114,7 @@ view Method(found: Evidence, setup: Setup) {
       <li>
         "Overtakings of trucks that are still waiting: {found.totals.times_passed_waiting.with_commas()}"
       </li>
+      <li>"Trips that the secretary set aside as doubtful: {found.set_aside.with_commas()}"</li>
       <li>
         "Counted on {words.day_and_time(setup.port.clock, found.now)}, {setup.port.clock.title}"
       </li>

@@ -40,7 +40,7 @@ pub view Shell(children: view()) in Layout {
           <Icon name={icons.chart_column}/>"Evidence"
         </a>
         if @me.role is :secretary {
-          <a href="/office/people" aria-current={current_if("office")}>
+          <a href="/office/trips" aria-current={current_if("office")}>
             <Icon name={icons.clipboard_list}/>
             "Office"
           </a>

@@ -7,7 +7,7 @@ import ./layout { Field }
 import ./office { Office }
 
 view SetupScreen() at "/office/setup" in Office {
-  live setup = await Server.port.setup_to_edit()
+  live setup = await Server.port.setup()
 
   <title>"Gates and loads"</title>
   <div class="columns">

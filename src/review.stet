@@ -1,0 +1,67 @@
+// The secretary's view of the trips, which is the only one with their drivers' names.
+import calls { Seen }
+import time
+import server/backend { Now, Staff }
+import ../share/clock { Minute, minute_of, minutes_per_day }
+import ../share/overtaking { Truck }
+import ./account
+import ./state { State, Trip }
+
+pub type Reason = state.Reason
+
+// All that a decision to set a trip aside depends on.
+pub data Case { truck: Truck, set_aside: Text? }
+
+pub data NamedTrip { case: Case, driver: Text }
+
+// `trips` joined a line on the seven days up to `last_day`. `overdue` are still waiting after more
+// than a day, however long ago they joined, and their drivers may have forgotten them.
+pub data Week {
+  last_day: time.Date,
+  today: time.Date,
+  now: Minute,
+  trips: List<NamedTrip>,
+  overdue: List<NamedTrip>,
+}
+
+export query week(staff: Staff, db: State, at: Now, until: time.Date?) -> Week {
+  (clock, now) = (db.port.clock, minute_of(at))
+  last_day = clock.nearest_day(until, now)
+  first_day = last_day.plus_days(-6) else panic("nearest_day is long after year 0")
+  overdue = db.trips_waiting(staff).filter(((_, trip)) => now - trip.stay.joined > minutes_per_day)
+  Week {
+    last_day,
+    today: clock.day_of(now),
+    now,
+    trips: db.trips_joined(staff, clock.days(first_day, last_day))
+      .map(((id, trip)) => named(db, staff, id, trip)),
+    overdue: overdue.map(((id, trip)) => named(db, staff, id, trip)),
+  }
+}
+
+export query one(staff: Staff, db: State, id: Text) -> NamedTrip {
+  named(db, staff, id, db.any_trip(staff, id))
+}
+
+fn named(db: State, staff: Staff, id: Str, trip: Trip) -> NamedTrip {
+  NamedTrip { case: case_of(id, trip), driver: account.name_of(db, db.driver_of(staff, id)) }
+}
+
+fn case_of(id: Str, trip: Trip) -> Case {
+  Case { truck: trip.truck(id), set_aside: trip.set_aside }
+}
+
+// Takes a trip out of the drawings and the totals. Its driver is shown the reason.
+export mutation set_aside(staff: Staff, edit db: State, seen: Seen<Case>, reason: Reason) {
+  decide(edit db, staff, seen, reason)
+}
+
+export mutation count_again(staff: Staff, edit db: State, seen: Seen<Case>) {
+  decide(edit db, staff, seen, none)
+}
+
+fn decide(edit db: State, staff: Staff, seen: Seen<Case>, reason: Reason?) {
+  id = seen.value.truck.id
+  seen.check_unchanged(case_of(id, db.any_trip(staff, id)))
+  db.set_aside(staff, id, reason)
+}

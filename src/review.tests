@@ -1,0 +1,79 @@
+// These use the night that's set out in evidence.tests.
+import test_tabs { css }
+import server/scenarios { TestClient, wait }
+import ./account { signed_in }
+import ./evidence { report_the_night }
+import ./main { play }
+import ./people { secretary }
+import ./port { open_port }
+import ./report { correct_trip, typed }
+import ./reporting { current, get_in }
+import ./lines
+
+pub fn case_for(id: Str) -> Seen<Case> { Seen.of(secretary().send(Server.review.one(id)).case) }
+
+test "the secretary sees who made each trip, a week at a time" with scenarios, test_tabs {
+  play(() => {
+    _ = report_the_night(open_port())
+    tab = secretary().open_tab("/office/trips")
+    expect tab.texts(css("a.row-link")) == ["yaw", "femi", "esi", "abla", "yaw", "kofi", "ama"]
+    expect tab.texts(css("tbody tr:nth-child(4) td"))
+      .join("|")
+      .contains("abla|Gave up|East Gate|Empty|Sun 28 Feb, 23:00|4 h")
+    expect not tab.is_visible("Waiting for over a day")
+    tab.click("Earlier")
+    expect tab.is_visible("The seven days to 22 February 2027")
+      and tab.count(css("a.row-link")) == 0
+  })
+}
+
+test "a forgotten trip is pointed out, set aside with a reason, and counted again"
+    with scenarios, test_tabs {
+  play(() => {
+    ama = report_the_night(open_port())
+    wait(13h)
+    tab = secretary().open_tab("/office/trips")
+    expect tab.texts(css("#overdue li > *")) == ["kofi", "25 h at East Gate"]
+    tab.click(css("#overdue a"))
+    tab.type("Why shouldn't it count?", "Seen at home")
+    tab.click("Set it aside")
+
+    tab.visit("/evidence")
+    expect tab.is_visible("in 6 trips") and tab.texts(css("dd"))[0] == "3"
+    expect tab.is_visible("Trips that the secretary set aside as doubtful: 1")
+    expect ama.send(Server.lines.on_day(none, none))?.trucks.size == 4
+    expect signed_in("kofi")
+      .open_tab("/", browser: "kofi's")
+      .is_visible("Set aside by the secretary: Seen at home")
+
+    tab.back()
+    tab.click("Count it again")
+    found = ama.send(Server.evidence.report(none, none, none))
+    expect found.totals.times_passed == 6 and found.set_aside == 0
+  })
+}
+
+test "a driver can't bring a trip back by correcting it, or decide on any trip" with scenarios {
+  play(() => {
+    ids = open_port()
+    (ama, kofi) = (report_the_night(ids), signed_in("kofi"))
+    id = current(kofi).id
+    expect ama.send(Server.review.set_aside(case_for(id), "Rival")) fails e and e.kind is :forbidden
+    secretary().send(Server.review.set_aside(case_for(id), "Seen at home"))
+    correct_trip(kofi, id, typed(ids.east, ids.cocoa, "02-28 21:00", ended: "03-01 08:00"))
+    expect kofi.send(Server.review.count_again(case_for(id))) fails e and e.kind is :forbidden
+    expect ama.send(Server.evidence.report(none, none, none)).totals.trips == 6
+    expect ama.send(Server.review.one(id)) fails e and e.kind is :forbidden
+    expect ama.send(Server.review.week(none)) fails e and e.kind is :forbidden
+  })
+}
+
+test "a trip isn't set aside if its driver has ended it since the secretary looked" with scenarios {
+  play(() => {
+    (_, kofi) = (report_the_night(open_port()), signed_in("kofi"))
+    seen = case_for(current(kofi).id)
+    get_in(kofi)
+    expect secretary().send(Server.review.set_aside(seen, "Forgotten")) fails e
+      and e.code == "changed_elsewhere"
+  })
+}
