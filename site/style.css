@@ -32,6 +32,9 @@
 
 @media print { .screen-only, .account-link { display: none } }
 
+.stats dt + dd { font-size: clamp(1.3rem, 3.2vw, 2rem); white-space: nowrap }
+.card > h1 { margin-block-end: 0 }
+
 .passing { color: var(--passing) }
 .account-link { color: inherit; text-decoration: none }
 .short-form { width: 100%; max-width: 34rem; margin-inline: auto }

@@ -100,6 +100,9 @@ test "the screen shows the night's figures, tables and bars" with scenarios, tes
     expect tab.is_visible("All gates, 23 February 2027 to 1 March 2027")
     expect tab.texts(css("dd")).join("|")
       == "6|in 7 trips|3|43% of the trips|13 h 15 min|42% of all the waiting|1 h 30 min|31 h 15 min waited in all"
+    expect tab.texts(css(".finding")) == [
+      "Reefer trucks made 43% of the trips, and 83% of the overtakings. The worst hour was from 02:00 to 02:59, with 3.",
+    ]
     expect cells(tab, "by-load")
       == "Reefer|3|5|0|1 h 15 min|0 min|Empty|2|1|1|2 h|0 min|Cocoa|2|0|5|10 h|13 h 15 min"
     expect tab.texts(css("#by-pair th"))

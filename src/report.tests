@@ -65,13 +65,13 @@ test "a driver reports an overnight wait, mends the day, corrects it and deletes
     expect tab.is_visible("Waited 19 h 40 min at East Gate")
     expect tab.is_visible("Joined Sun 28 Feb, 08:30 · Reefer")
 
-    tab.click("Correct the trip of Sun 28 Feb, 08:30")
+    tab.click("Edit the trip of Sun 28 Feb, 08:30")
     tab.type("What happened?", "gave_up")
     tab.type("Time you left", "04:30")
     tab.click("Save trip")
     expect tab.is_visible("Gave up after 20 h at East Gate")
 
-    tab.click("Correct the trip of Sun 28 Feb, 08:30")
+    tab.click("Edit the trip of Sun 28 Feb, 08:30")
     tab.click("Delete")
     tab.click("Delete it")
     expect tab.address() == "/" and tab.count(css("li.trip")) == 0

@@ -51,8 +51,8 @@ test "a driver joins a line, watches a truck pass, and gets in" with scenarios, 
     tab.click("I've just got in")
     expect tab.is_visible("Waited 22 min at East Gate")
     expect tab.is_visible("Passed by 1 truck, costing about 7 min")
-    expect tab.is_visible("0 trucks waiting · last one in took 22 min")
-    expect tab.is_visible("0 trucks waiting · last one in took 5 min")
+    expect tab.is_visible("0 waiting · last in took 22 min")
+    expect tab.is_visible("0 waiting · last in took 5 min")
   })
 }
 
@@ -61,7 +61,7 @@ test "a driver gives up, after being asked" with scenarios, test_tabs {
     (ids, ama) = (open_port(), driver("ama"))
     ama.send(Server.reporting.join(ids.west, ids.empty))
     wait(90m)
-    expect driver("kofi").open_tab("/", browser: "kofi's").is_visible("1 truck waiting")
+    expect driver("kofi").open_tab("/", browser: "kofi's").is_visible("1 waiting")
     tab = ama.open_tab("/")
     tab.click("I gave up")
     tab.click("Yes, I've left")

@@ -33,7 +33,7 @@ pub ListingIndexes is store.Indexes<Text, Listing> {
 
 pub type Listings = store.Table<Text, Listing, store.InMemory, ListingIndexes>
 
-pub data Port { name: Label = "The port", clock: PortClock = :gmt }
+pub data Port { name: Label = "the port", clock: PortClock = :gmt }
 
 pub type Reason = Text
   where not it.is_blank() and it.char_count() <= 200, "Give a reason of up to 200 characters."

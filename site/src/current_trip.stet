@@ -40,9 +40,9 @@ pub view JoinForm(setup: Setup, gates: [GateNow]) {
 }
 
 fn summary(gate: GateNow) -> Text {
-  waiting: Text = "{words.trucks(gate.waiting)} waiting"
+  waiting: Text = "{gate.waiting} waiting"
   if gate.last_wait is some(minutes) {
-    "{waiting} · last one in took {words.length(minutes)}"
+    "{waiting} · last in took {words.length(minutes)}"
   } else {
     waiting
   }
@@ -82,9 +82,9 @@ pub view CurrentTrip(own: OwnTrip, present: Present, setup: Setup) {
     </button>
     <div class="row">
       <a class="button" href="/line?gate={@truck.gate_id}&trip={@truck.id}">"See the line"</a>
-      <a class="button ghost" href="/trips/{@truck.id}/correct">"Correct it"</a>
+      <a class="button" href="/trips/{@truck.id}/correct">"Edit"</a>
       <button
-        class="ghost"
+        class="ghost end"
         on.click={
           detail = "The trucks that passed you until now will still count."
           if await dialog.confirm(

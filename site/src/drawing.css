@@ -17,7 +17,7 @@ text { fill: var(--muted-foreground); font-size: 12px; dominant-baseline: middle
 .waiting { stroke-dasharray: 7 4 }
 .gave-up { stroke-dasharray: 0.1 5; stroke-linecap: round; stroke-width: 2.4 }
 .mine .trip, .picked .trip, .truck:hover .trip { stroke-width: 4 }
-.faded { opacity: 0.14 }
+.faded { opacity: 0.2 }
 .you { fill: var(--foreground); stroke: var(--card); stroke-width: 4; paint-order: stroke; font-weight: 700 }
 
 .overtaking { fill: var(--foreground); stroke: var(--card); pointer-events: none }
@@ -25,3 +25,9 @@ text { fill: var(--muted-foreground); font-size: 12px; dominant-baseline: middle
 
 .key { display: grid; gap: 0.3rem; padding: 0; list-style: none; font-size: 0.88rem }
 .key li { display: flex; align-items: center; gap: 0.5rem; margin: 0 }
+
+/* A printout gets handed round, so it doesn't say whose it is. */
+@media print {
+  .you { display: none }
+  .mine:not(.picked) .trip { stroke-width: 1.6 }
+}

@@ -11,7 +11,7 @@ data Paper { scales: Scales, height: Int }
 
 fn Paper.new(line: Line) -> Paper {
   scales = Scales(line.trucks.map(drawn => drawn.truck), line.period, line.now)
-  Paper { scales, height: (line.trucks.size * 14).clamp(460, 2_400) }
+  Paper { scales, height: (line.trucks.size * 22).clamp(520, 2_400) }
 }
 
 fn Paper.pixels_per_minute(self) -> F64 {
@@ -58,6 +58,7 @@ fn in_focus(all_dots: [Dot], picked: Text?) -> Set<Text>? {
   ids
 }
 
+// The lines are only for a pointer. A keyboard picks a truck from the list beside them.
 pub view Drawing(line: Line, setup: Setup, picked: Text?, on.pick: Text) {
   live paper = Paper(line)
   live all_dots = dots(line, @paper.scales)
@@ -77,6 +78,7 @@ pub view Drawing(line: Line, setup: Setup, picked: Text?, on.pick: Text) {
       for drawn in line.trucks key drawn.truck.id {
         <g
           class="truck load-{words.color_of(setup, drawn.truck.load_id)}"
+          role="presentation"
           class.mine={drawn.is_mine}
           class.picked={picked == drawn.truck.id}
           class.faded={@focus is some(ids) and not ids.has(drawn.truck.id)}

@@ -1,6 +1,15 @@
-.filters { display: flex; flex-flow: row wrap; align-items: end; gap: 0.75rem }
+.filters { display: flex; flex-flow: row wrap; align-items: end; gap: 0.75rem; max-width: none }
+.filters button { align-self: end }
 .filters label { flex: 0 1 11rem; min-width: 9rem }
-.filters small { padding-bottom: 0.6rem }
+.filters small { align-self: end; padding-bottom: 0.5rem }
+.finding {
+  padding: 1rem 1.25rem;
+  border-inline-start: 4px solid var(--passing);
+  border-radius: 0 var(--radius) var(--radius) 0;
+  background: color-mix(in srgb, var(--passing) 8%, transparent);
+  max-width: none;
+  font-size: 1.1rem;
+}
 .method p, .method ul { max-width: 46rem; color: var(--muted-foreground); font-size: 0.92rem }
 section { break-inside: avoid }
 

@@ -6,7 +6,7 @@ import ../../src/evidence { Evidence }
 import ../../src/port { Setup }
 import ./evidence_sheet
 import ./evidence_tables { GateTable, LoadTable, PairTable }
-import ./hour_chart { HourChart }
+import ./hour_chart { hour_totals, HourChart }
 import ./layout { Shell }
 import ./parts { Stat }
 import ./words
@@ -34,6 +34,7 @@ view EvidenceScreen(
   if @found.totals.trips == 0 {
     <p class="empty">"No trips were reported for these days."</p>
   } else {
+    if @found.totals.times_passed > 0 { <Finding found={@found} setup={@setup}/> }
     <Headline found={@found}/>
     <section><h2>"By kind of load"</h2><LoadTable found={@found} setup={@setup}/></section>
     <section>
@@ -72,6 +73,22 @@ view Filters(setup: Setup, gate: Text?, from: time.Date, to: time.Date) {
     <button>"Show"</button>
     <small class="muted">"Up to 92 days at a time."</small>
   </form>
+}
+
+// The kind of load and the hour that had the most overtakings.
+view Finding(found: Evidence, setup: Setup) {
+  load = found.loads.max_by(it => it.passes.by_hour.sum()) else return
+  by_hour = hour_totals(found)
+  most = by_hour.max() else return
+  hour = by_hour.find(most) else return
+  of_trips = words.share(load.totals.trips, found.totals.trips)
+  of_passes = words.share(load.passes.by_hour.sum(), found.totals.times_passed)
+
+  <p class="finding">
+    <strong>{words.name_in(setup.loads, load.id)}</strong>
+    " trucks made {of_trips} of the trips, and {of_passes} of the overtakings. "
+    "The worst hour was from {hour.zero_pad(2)}:00 to {hour.zero_pad(2)}:59, with {most.with_commas()}."
+  </p>
 }
 
 view Headline(found: Evidence) {

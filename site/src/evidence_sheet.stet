@@ -5,7 +5,7 @@ import csv
 import ../../src/evidence { Evidence }
 import ../../src/port { Setup }
 import ./evidence_tables { active_loads }
-import ./hour_chart { hour_total }
+import ./hour_chart { hour_totals }
 import ./words
 
 pub fn file(found: Evidence, setup: Setup, scope: Str) -> File {
@@ -46,9 +46,9 @@ fn write_hours(edit sheet: csv.Writer, found: Evidence, setup: Setup) {
   for load in loads { sheet.write_cell("By {words.name_in(setup.loads, load.id)}") }
   sheet.end_row()
 
-  for hour in 0..24 {
+  for hour, total in hour_totals(found) {
     sheet.write_cell("{hour}")
-    sheet.write_cell("{hour_total(found, hour)}")
+    sheet.write_cell("{total}")
     for load in loads { sheet.write_cell("{load.passes.by_hour[hour]}") }
     sheet.end_row()
   }

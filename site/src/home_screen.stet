@@ -76,12 +76,8 @@ view TripRow(own: OwnTrip, setup: Setup) {
       </small>
       <Verdict own={own}/>
     </div>
-    <a
-      class="button small ghost"
-      href="/trips/{truck.id}/correct"
-      aria-label="Correct the trip of {joined}"
-    >
-      "Correct"
+    <a class="button small" href="/trips/{truck.id}/correct" aria-label="Edit the trip of {joined}">
+      "Edit"
     </a>
   </li>
 }

@@ -5,12 +5,12 @@ import ./evidence_tables { active_loads }
 import ./parts { LoadName }
 import ./words
 
-pub fn hour_total(found: Evidence, hour: Int) -> Int {
-  found.loads.sum(load => load.passes.by_hour[hour])
+pub fn hour_totals(found: Evidence) -> List<Int> {
+  List.filled_by(24, hour => found.loads.sum(load => load.passes.by_hour[hour]))
 }
 
 pub view HourChart(found: Evidence, setup: Setup) {
-  live totals = List.filled_by(24, hour => hour_total(found, hour))
+  live totals = hour_totals(found)
   live most = max(1, @totals.max() else 0)
 
   <ol class="hours" aria-label="Overtakings by hour">

@@ -28,11 +28,16 @@ pub view Plain(children: view()) in Layout { <main class="flow narrow">children(
 pub view Shell(children: view()) in Layout {
   live me = await Server.account.me()
 
-  task live { await Server.follow_changes() }
+  // The evidence holds still while it's read or printed, and is costly to count again and again.
+  task live {
+    run while current_if("evidence") is none
+
+    await Server.follow_changes()
+  }
 
   <div class="shell">
     <header>
-      <a class="brand" href="/"><Icon name={icons.shuffle}/>"Who Passed Us"</a>
+      <a class="brand" href="/"><Icon name={icons.container}/>"Who Passed Us"</a>
       <nav aria-label="Main">
         <a href="/" aria-current={current_if("")}><Icon name={icons.truck}/>"My trips"</a>
         <a href="/line" aria-current={current_if("line")}><Icon name={icons.shuffle}/>"The line"</a>

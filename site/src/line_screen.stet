@@ -120,6 +120,9 @@ view Board(line: Line, setup: Setup, edit trip: Text) {
       if @picked is some(drawn) {
         <TruckCard drawn={drawn} line={line} setup={setup} on.close={@trip = ""}/>
       }
+      <small class="muted">
+        "Keep this drawing within the association. The port could match its times to the gate's log, so give it the Evidence instead."
+      </small>
     </aside>
   </div>
 }

@@ -1,5 +1,6 @@
 section { display: grid; gap: 0.4rem }
-ul { padding: 0; list-style: none }
+ul { margin: 0; padding: 0; list-style: none }
+.row, h2 { margin: 0 }
 li { margin: 0.1rem 0 }
 
 /* On a phone it floats, so that it can be read wherever in the drawing the tap was. */

@@ -12,7 +12,7 @@ pub view TruckCard(drawn: Drawn, line: Line, setup: Setup, on.close) {
   <section class="card" aria-label="The picked truck">
     <div class="row">
       <h2><LoadName setup={setup} id={truck.load_id}/></h2>
-      if drawn.is_mine { <span class="badge primary">"Yours"</span> }
+      if drawn.is_mine { <span class="badge primary screen-only">"Yours"</span> }
       <button class="icon ghost small end" aria-label="Close" on.click={on.close()}>
         <Icon name={icons.x}/>
       </button>
@@ -22,7 +22,11 @@ pub view TruckCard(drawn: Drawn, line: Line, setup: Setup, on.close) {
       <li>{words.ending(clock, truck.stay)}</li>
       <li>"Waited {words.length((truck.stay.ended() else line.now) - truck.stay.joined)}"</li>
       <li class.passing={standing.passed_by > 0}>
-        "Passed by {words.trucks(standing.passed_by)}"
+        if standing.passed_by == 0 {
+          "Nobody passed it"
+        } else {
+          "Passed by {words.trucks(standing.passed_by)}"
+        }
         if that_day < standing.passed_by { " ({that_day} on this day)" }
       </li>
       if standing.minutes_lost > 0 {

@@ -32,12 +32,14 @@ pub fn ending(clock: PortClock, stay: Stay) -> Text {
   }
 }
 
-// Such as 3 h 20 min. Drivers count even a wait of days in hours.
+// Such as 3 h 20 min. Drivers count even a wait of days in hours, and a large total needs no
+// minutes.
 pub fn length(minutes: Int) -> Text {
+  if minutes >= 6_000 { return "{((minutes + 30) / 60).with_commas()} h" }
   match (minutes / 60, minutes % 60) {
     (0, rest) => "{rest} min"
-    (hours, 0) => "{hours.with_commas()} h"
-    (hours, rest) => "{hours.with_commas()} h {rest} min"
+    (hours, 0) => "{hours} h"
+    (hours, rest) => "{hours} h {rest} min"
   }
 }
 
