@@ -27,6 +27,22 @@ test "the secretary sees who made each trip, a week at a time" with scenarios, t
   })
 }
 
+test "only the secretary can go from a drawn line to its driver" with scenarios, test_tabs {
+  play(() => {
+    ama = report_the_night(open_port())
+    address: Text = "/line?trip={current(signed_in("kofi")).id}"
+    tab = secretary().open_tab(address)
+    tab.click("Who made this trip?")
+    expect tab.is_visible("kofi at East Gate") and tab.is_visible("Joined Sun 28 Feb, 21:00")
+
+    other = ama.open_tab(address, browser: "ama's")
+    expect other.is_visible("Passed by 3 trucks (2 on this day)")
+      and not other.is_visible("Who made this trip?")
+    other.visit(tab.address())
+    expect not other.received_text().contains("kofi")
+  })
+}
+
 test "a forgotten trip is pointed out, set aside with a reason, and counted again"
     with scenarios, test_tabs {
   play(() => {

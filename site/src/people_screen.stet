@@ -1,4 +1,5 @@
 // The secretary's list of accounts. For anyone else the query is refused.
+import extra/data_table { column }
 import widgets/dialog
 import ../../src/people { Person }
 import ./layout { Field }
@@ -14,16 +15,19 @@ view PeopleScreen() at "/office/people" in Office {
       <h2>"Waiting to be let in"</h2>
       <p class="muted">"Let in only people you know. They'll see every line, without names."</p>
       <ul class="list" aria-label="Waiting to be let in">
-        for person in @newcomers { <PersonRow person={person}/> }
+        for person in @newcomers {
+          <li tabindex="-1">
+            <div>{person.name} <small>{person.email}</small></div>
+            <PersonButtons person={person}/>
+          </li>
+        }
       </ul>
     </section>
   }
   <div class="columns">
     <section class="wide">
       <h2>"Accounts"</h2>
-      <ul class="list" aria-label="Accounts">
-        for person in @everyone if not is_at_the_door(person) { <PersonRow person={person}/> }
-      </ul>
+      <AccountTable people={@everyone.filter(person => not is_at_the_door(person))}/>
     </section>
     <section>
       <h2>"Invite someone"</h2>
@@ -55,14 +59,30 @@ view InviteForm() {
   </form>
 }
 
-view PersonRow(person: Person) {
-  <li tabindex="-1">
-    <div>{person.name} <small>{person.email}</small></div>
-    if person.role is :secretary { <span class="badge primary">"Secretary"</span> }
-    if person.is_invited { <span class="badge">"Invited"</span> }
-    if person.is_disabled { <span class="badge danger">"Disabled"</span> }
-    if person.may_change { <PersonButtons person={person}/> }
-  </li>
+view AccountTable(people: List<Person>) {
+  live columns = [
+    column("name", "Name", also_shows: ["email"]),
+    column("role", "Role"),
+    data_table.actions_column("Changes", width: 290),
+  ]
+  live table = data_table.table(people, person => person.id, @columns, default_sort: "name")
+
+  <data_table.Search table={@table}/>
+  <data_table.Table table={@table} label="Accounts">
+    view cell(person, field) {
+      match field {
+        "name" => <div>{person.name} <br/><small class="muted">{person.email}</small></div>
+        "role" => <span class="badge" class.danger={person.is_disabled}>{status(person)}</span>
+        else => if person.may_change { <PersonButtons person={person}/> }
+      }
+    }
+  </data_table.Table>
+  <data_table.Footer table={@table}/>
+}
+
+fn status(person: Person) -> Text {
+  if person.is_disabled { return "disabled" }
+  if person.is_invited { "{person.role.name}, invited" } else { person.role.name }
 }
 
 view PersonButtons(person: Person) {

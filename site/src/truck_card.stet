@@ -1,11 +1,14 @@
 // The story of one truck in the drawing.
 import icons { Icon }
+import ../../src/account
 import ../../src/lines { Drawn, Line }
 import ../../src/port { Setup }
 import ./parts { LoadName }
 import ./words
 
 pub view TruckCard(drawn: Drawn, line: Line, setup: Setup, on.close) {
+  live me = Server.account.me()
+
   (truck, standing, clock) = (drawn.truck, drawn.standing, setup.port.clock)
   that_day = line.trucks.count(other => other.truck.overtakes_within(truck, line.period))
 
@@ -34,5 +37,8 @@ pub view TruckCard(drawn: Drawn, line: Line, setup: Setup, on.close) {
       }
       if standing.passed > 0 { <li>"Passed {words.trucks(standing.passed)} itself"</li> }
     </ul>
+    if @me?.role == :secretary {
+      <a class="screen-only" href="/office/trips/{truck.id}">"Who made this trip?"</a>
+    }
   </section>
 }
