@@ -1,4 +1,5 @@
 import server/access_test { Customer }
+import server/request_search
 import server/scenarios { anonymous, wait }
 import server/two_worlds
 import ./account { joined }
@@ -7,6 +8,7 @@ import ./people { driver, invited, secretary }
 import ./port { open_port }
 import ./report { report_trip, typed }
 import ./reporting { get_in }
+import ./lines
 
 // This finds each export by itself, and fails if a driver can see or change what's another's, or
 // use what's only for the secretary.
@@ -40,6 +42,34 @@ test "only the secretary can tell what a driver's email address is" with scenari
     get_in(kofi)
     report_trip(kofi, typed(ids.east, ids.cocoa, "02-28 06:00", ended: "02-28 09:00"))
   })
+}
+
+// In one world the trip is Ama's, and in the other it's Kofi's. Yaw passes it, so it's in his
+// drawing and his figures.
+test "no other driver can tell who made a trip" with scenarios {
+  set_time_limit(5m)
+  end: Str? = each(none, some("03-01 08:00"))
+  two_worlds.run(play, worlds => {
+    (ids, ama, kofi, yaw) = (open_port(), driver("ama"), driver("kofi"), driver("yaw"))
+    (office, newcomer) = (secretary(), joined("mal"))
+    reporting = Server.reporting.add(typed(ids.east, ids.cocoa, "03-01 02:00", ended: end))
+    _ = worlds.secretly_either(
+      owner: office,
+      outsiders: [copy yaw, newcomer, anonymous()],
+      () => ama.post_call(reporting),
+      () => kofi.post_call(reporting),
+    )
+
+    report_trip(yaw, typed(ids.east, ids.reefer, "03-01 03:00", ended: "03-01 04:00"))
+    yaw.send(Server.reporting.join(ids.east, ids.reefer))
+    expect yaw.send(Server.lines.on_day(ids.east, none))?.trucks.size == 3
+    get_in(yaw)
+  })
+}
+
+test "no request breaks a rule, or gets a 500" (seed: request_search.Seed) with scenarios {
+  set_time_limit(5m)
+  request_search.run(play_at_open_port, seed, set_up_users)
 }
 
 // What a newcomer may use comes after `except`, so that a route that's added later is refused too.

@@ -59,13 +59,37 @@ pub fn Scales.bottom(self) -> Int {
   if @late.is_empty() { @end + 1 } else { @end + gap + step * @late.size }
 }
 
+fn Scales.crosses(self, passer: Truck, passed: Truck) -> Bool {
+  @left(passer) > @left(passed) and @right(passer) < @right(passed)
+}
+
+// Among the trucks of one gate's day, a line climbs across another just when its truck overtook
+// that one on that day. That leaves out the dotted line of a truck that gave up, which passes
+// nobody.
+pub proof fn crossings_are_overtakings(
+  trucks: [Truck],
+  day: Period,
+  now: Minute,
+  i: Size,
+  j: Size,
+) {
+  require i < trucks.size and j < trucks.size and trucks[i].gate_id == trucks[j].gate_id
+  require every truck in trucks {
+    truck.stay.touches(day) and (truck.stay.ended() else now) <= now
+  }
+
+  require not (trucks[i].stay.ending is :gave_up(minute) and day.has(minute))
+  claim Scales(trucks, day, now).crosses(trucks[i], trucks[j])
+    == trucks[i].overtakes_within(trucks[j], day)
+}
+
 // `across` goes from 0 at the left scale to 1 at the right.
 pub data Point { across: F64, place: F64 }
 
 // Where `passer`'s line climbs across `passed`'s, if it does.
 pub fn Scales.crossing(self, passer: Truck, passed: Truck) -> Point? {
+  if not @crosses(passer, passed) { return none }
   (behind, ahead) = (@left(passer) - @left(passed), @right(passed) - @right(passer))
-  if behind <= 0 or ahead <= 0 { return none }
   across = F64(behind) / F64(behind + ahead)
   Point { across, place: F64(@left(passer)) + across * F64(@right(passer) - @left(passer)) }
 }
