@@ -1,0 +1,163 @@
+#!/usr/bin/env python3
+"""Reports a busy month to the built server, and checks its evidence against a count made here.
+
+The month is nearly as far back as a driver may report, and one truck in it is never seen to get in.
+"""
+import collections
+import datetime
+import http.client
+import json
+import os
+import random
+import re
+import subprocess
+import tempfile
+import time
+import uuid
+
+PORT = int(os.environ["PORT"])
+PASSWORD = "a-long-password"
+DAYS, DRIVERS, TRIPS_EACH = 29, 150, 40
+
+Trip = collections.namedtuple("Trip", "driver gate load joined entered")
+
+
+class Client:
+    def __init__(self):
+        self.cookie = ""
+
+    def call(self, export, **arguments):
+        connection = http.client.HTTPConnection("127.0.0.1", PORT, timeout=60)
+        headers = {
+            "Content-Type": "application/json",
+            "Cookie": self.cookie,
+            "Idempotency-Key": str(uuid.uuid4()),
+            "Origin": f"http://127.0.0.1:{PORT}",
+        }
+        connection.request("POST", f"/_calls/{export}", json.dumps(arguments), headers)
+        reply = connection.getresponse()
+        body = reply.read()
+        connection.close()
+        assert reply.status == 200, (export, reply.status, body)
+        self.cookie = (reply.getheader("Set-Cookie") or self.cookie).split(";")[0]
+        return json.loads(body)
+
+
+def signed_in(email):
+    client = Client()
+    client.call("account/sign_in", email=email, password=PASSWORD)
+    return client
+
+
+def wait_for(what, find):
+    for _ in range(1200):
+        if found := find():
+            return found
+        time.sleep(0.05)
+    raise TimeoutError(what)
+
+
+def invite_drivers(office, read_log):
+    """With SMTP=log, the server prints each invitation's link."""
+    emails = [f"driver{number}@example.com" for number in range(DRIVERS)]
+    for email in emails:
+        office.call("people/invite", name=email, email=email, role="driver")
+
+    def all_codes():
+        codes = set(re.findall(r"/reset#([\w-]+)", read_log()))
+        return codes if len(codes) == DRIVERS else None
+
+    for code in wait_for("the invitations", all_codes):
+        Client().call("reset/set_password", code=code, password=PASSWORD)
+    return [signed_in(email) for email in emails]
+
+
+def make_trips(gates, loads):
+    """Times are in minutes since 1970. Each driver's trips fall in slots that don't overlap."""
+    chance = random.Random(1)
+    start = int(time.time()) // 60 - DAYS * 1440
+    slot = DAYS * 1440 // (TRIPS_EACH + 1)
+    trips = [Trip(0, gates[0], loads[0], start, None)]
+    for driver in range(1, DRIVERS):
+        offset = chance.randrange(slot)
+        for number in range(TRIPS_EACH):
+            joined = start + offset + number * slot
+            entered = joined + chance.randrange(slot)
+            trips.append(Trip(driver, chance.choice(gates), chance.choice(loads), joined, entered))
+    return trips
+
+
+def typed(trip):
+    report = {"gate_id": trip.gate, "load_id": trip.load}
+    report["outcome"] = "entered" if trip.entered else "waiting"
+    for name, minute in [("joined", trip.joined), ("ended", trip.entered)]:
+        if minute:
+            moment = datetime.datetime.fromtimestamp(minute * 60, datetime.timezone.utc)
+            report[f"{name}_on"], report[f"{name}_at"] = f"{moment:%F}", f"{moment:%H:%M}"
+    return report
+
+
+def count_overtakings(trips):
+    """Counts them by the passing truck's load and the hour that it got in."""
+    counts = collections.Counter()
+    for gate in {trip.gate for trip in trips}:
+        line = sorted((trip for trip in trips if trip.gate == gate), key=lambda trip: trip.joined)
+        for place, passer in enumerate(line):
+            if passer.entered:
+                counts[passer.load, passer.entered // 60 % 24] += sum(
+                    (not other.entered or passer.entered < other.entered) and other.joined < passer.joined
+                    for other in line[:place]
+                )
+    return counts
+
+
+def timed(client, export, **arguments):
+    began = time.monotonic()
+    result = client.call(export, **arguments)
+    seconds = time.monotonic() - began
+    print(f"{export}: {seconds * 1000:.0f} ms")
+    assert seconds < 10, export
+    return result
+
+
+def check_month(read_log):
+    wait_for("the server", lambda: "ready" in read_log())
+    office = signed_in("secretary@example.com")
+    for name in ["East", "West"]:
+        office.call("port/add", list="gates", name=name)
+    for name in ["Cocoa", "Reefer", "Empty", "Cement"]:
+        office.call("port/add", list="loads", name=name)
+    setup = office.call("port/setup")
+    gates, loads = ([item["id"] for item in setup[name]] for name in ["gates", "loads"])
+
+    drivers, trips = invite_drivers(office, read_log), make_trips(gates, loads)
+    for trip in trips:
+        drivers[trip.driver].call("reporting/add", typed=typed(trip))
+
+    evidence = timed(drivers[1], "evidence/report", **{"from": "2000-01-01"})
+    expected = count_overtakings(trips)
+    assert evidence["totals"]["trips"] == len(trips)
+    assert evidence["totals"]["times_passed"] == sum(expected.values())
+    for load in evidence["loads"]:
+        assert load["passes"]["by_hour"] == [expected[load["id"], hour] for hour in range(24)]
+
+    print(f"{len(trips)} trips, {sum(expected.values())} overtakings")
+    timed(drivers[1], "lines/on_day", gate=gates[0])
+    timed(drivers[0], "my_trips/present")
+    timed(drivers[1], "my_trips/history", page=1)
+    timed(office, "review/week")
+
+
+with tempfile.TemporaryDirectory() as folder, open(f"{folder}/log", "w") as log:
+    settings = {
+        "DATA": f"{folder}/data",
+        "ADMIN_EMAIL": "secretary@example.com",
+        "ADMIN_PASSWORD": PASSWORD,
+        "SMTP": "log",
+    }
+    server = subprocess.Popen([os.environ["PROGRAM"]], env=os.environ | settings, stdout=log, stderr=log)
+    try:
+        check_month(lambda: open(log.name).read())
+    finally:
+        server.terminate()
+        server.wait()
