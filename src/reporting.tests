@@ -70,6 +70,19 @@ test "a driver gives up, after being asked" with scenarios, test_tabs {
   })
 }
 
+test "after a day in line, a driver is asked if they forgot to say that they got in"
+    with scenarios, test_tabs {
+  play(() => {
+    (ids, ama) = (open_port(), driver("ama"))
+    ama.send(Server.reporting.join(ids.west, ids.empty))
+    wait(24h)
+    tab = ama.open_tab("/")
+    expect not tab.has_text(css("main"), "Still there?")
+    wait(2m)
+    expect tab.has_text(css("main"), "Still there?")
+  })
+}
+
 test "with no gates, only the secretary is offered the list" with scenarios, test_tabs {
   play(() => {
     tab = driver("ama").open_tab("/")

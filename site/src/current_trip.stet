@@ -3,6 +3,7 @@ import calls
 import icons { Icon }
 import widgets/dialog
 import widgets/toasts
+import ../../share/clock { minutes_per_day }
 import ../../src/my_trips { GateNow, OwnTrip, Present }
 import ../../src/port { Setup }
 import ../../src/reporting
@@ -60,6 +61,9 @@ pub view CurrentTrip(own: OwnTrip, present: Present, setup: Setup) {
         "Joined {words.day_and_time(setup.port.clock, @truck.stay.joined)} · {words.name_in(setup.loads, @truck.load_id)}"
       </p>
     </div>
+    if present.now - @truck.stay.joined > minutes_per_day {
+      <p class="alert">"Still there? If you got in earlier, press Edit and enter the real time."</p>
+    }
     if own.set_aside is some(reason) {
       <p class="alert warning">"Set aside by the secretary: {reason}"</p>
     } else {
