@@ -31,6 +31,7 @@ test "the drawing's lines meet the right hours, and cross where trucks passed"
 
     // They're Ama, Kofi, Abla, Esi and Femi. Yaw got in yesterday.
     ends = [1, 2, 3, 4, 5].map(number => ends_of(tab, number))
+    expect [0, 1, 2].map(color => tab.count(css(".truck.load-{color}"))) == [2, 1, 2]
     expect tab.count(css(".truck")) == 5
     expect ends[0] == (hour_mark(tab, "20:00"), hour_mark(tab, "06:00"))
     expect ends[4] == (hour_mark(tab, "04:00"), hour_mark(tab, "06:00"))
@@ -63,6 +64,9 @@ test "a driver follows their trip into the drawing, and reads its story" with sc
     expect tab.texts(css("aside section li")).join("|")
       == "Joined Sun 28 Feb, 20:00|Got in Mon 1 Mar, 06:00|Waited 10 h|Passed by 2 trucks (1 on this day)|Lost about 6 h 30 min"
     expect tab.count(css("figure .overtaking")) == 1 and tab.count(css(".faded")) == 3
+
+    // Esi joined 300 minutes after her, and got in 225 minutes sooner.
+    expect tab.attribute(css("figure .overtaking"), "cx") == "57.14%"
 
     tab.fire_event(css("g:nth-child(4 of .truck)"), "click")
     expect tab.is_visible("Passed 3 trucks itself") and not tab.is_visible("Yours")

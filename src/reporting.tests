@@ -29,6 +29,7 @@ fn trip_count(member: TestClient) -> Int {
 }
 
 test "a driver joins a line, watches a truck pass, and gets in" with scenarios, test_tabs {
+  set_time_limit(2m)
   play(() => {
     (ids, ama, kofi, yaw) = (open_port(), driver("ama"), driver("kofi"), driver("yaw"))
     tab = ama.open_tab("/")
@@ -67,6 +68,31 @@ test "a driver gives up, after being asked" with scenarios, test_tabs {
     tab.click("Yes, I've left")
     expect tab.is_visible("Gave up after 1 h 30 min at West Gate")
       and tab.is_visible("Nobody passed you")
+  })
+}
+
+test "a truck that has just got in is no longer ahead" with scenarios {
+  play(() => {
+    (ids, ama, kofi) = (open_port(), driver("ama"), driver("kofi"))
+    ama.send(Server.reporting.join(ids.east, ids.cocoa))
+    wait(1m)
+    kofi.send(Server.reporting.join(ids.east, ids.cocoa))
+    expect kofi.send(Server.my_trips.present()).ahead == 1
+    get_in(ama)
+    expect kofi.send(Server.my_trips.present()).ahead == 0
+  })
+}
+
+test "a retired gate or load isn't offered" with scenarios, test_tabs {
+  play(() => {
+    ids = open_port()
+    retire(:gates, ids.east)
+    retire(:loads, ids.reefer)
+    tab = driver("ama").open_tab("/")
+    expect tab.count(css("input[name=gate_id]")) == 1 and tab.is_visible("West Gate")
+    expect tab.texts(css("form .load-name")) == ["Cocoa", "Empty"]
+    tab.click("Report an earlier trip")
+    expect tab.texts(css(".pair option")) == ["Choose…", "West Gate", "Choose…", "Cocoa", "Empty"]
   })
 }
 

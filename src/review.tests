@@ -24,6 +24,13 @@ test "the secretary sees who made each trip, a week at a time" with scenarios, t
     tab.click("Earlier")
     expect tab.is_visible("The seven days to 22 February 2027")
       and tab.count(css("a.row-link")) == 0
+
+    // Sunday's four trips are in the week that ends on Saturday, and not in the next day's.
+    tab.close()
+    wait(168h)
+    for (day, count) in [("2027-03-06", 7), ("2027-03-07", 3)] {
+      expect secretary().send(Server.review.week(time.Date.parse(day))).trips.size == count
+    }
   })
 }
 
