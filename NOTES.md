@@ -4,10 +4,11 @@
 The brief is silent on these, so each has an answer that the owner may want to change.
 
 - **Who may join?** Anyone can make an account, but sees and reports nothing until the secretary lets them in. Otherwise a stranger could make up trips, or port staff could match the lines to their own gate log.
-- **What of a truck that gives up?** It can be overtaken until the minute that it leaves, and it overtakes nobody.
+- **What of a truck that gives up?** It can be overtaken until the minute that it leaves, and it overtakes nobody. So its line is dotted, and where that crosses a truck that was ahead, there's no dot and no count.
 - **Which hour does an overtaking belong to?** The one in which the passing truck got in, by the port's clock. The same goes for its day.
-- **How much waiting "comes from" being overtaken?** It's an estimate. Suppose that the gate had opened at the same moments, but taken trucks in the order that they joined. A truck has lost the time that it waited beyond that turn.
+- **How much waiting "comes from" being overtaken?** It's an estimate. A truck that was seventh in line should have had the gate's seventh opening, and whatever it waited after that is lost. Trucks ahead of it keep their places even if they later give up, so the estimate errs low. The time that the passing trucks gained isn't subtracted.
 - **What if a driver never says that they got in?** Their truck counts as still waiting, as the brief says, until they correct the trip or the secretary sets it aside. The evidence says how many overtakings rest on such trucks.
+- **Should the port see the drawing?** It has no names, but the port could match its times to the gate's log. So the printout and the spreadsheet have only totals, and the drawing's screen says to keep it within the association.
 
 ## Rules that always hold
 Who sees what:
@@ -39,3 +40,9 @@ What counts:
 - A trip can be reported up to 30 days after the truck joined the line.
 - A gate or a kind of load that's retired takes no new trips, but a truck that's already in that line can finish.
 - No two gates, and no two kinds of load, have the same name, whatever their capitals.
+- A driver's next trip may begin in the minute that the last one ended, but two can't begin in the same minute.
+- A trip that's set aside stays so when its driver corrects it. The driver sees the secretary's reason, and the evidence says how many were set aside.
+- After a day in line, the driver is asked if they forgot to report, and the trip is pointed out to the secretary.
+- A day's drawing has every truck that was in the line that day, as things stood when the day ended.
+- A period's totals have only the waiting and the overtakings that fall within it. The evidence covers seven days unless others are chosen, and at most 92.
+- The evidence stays as it was counted while it's open. The other screens follow new reports.
