@@ -34,7 +34,7 @@ test "a newcomer waits, and their screen opens when they're let in" with scenari
     expect office.is_visible("People (1 waiting)")
     office.click("Let in ama@example.com")
     expect not office.is_visible("Waiting to be let in")
-    expect becomes_true(15s, () => tab.is_visible("Your account"))
+    expect becomes_true(15s, () => tab.is_visible("There's no line to join yet"))
     expect not tab.is_visible("Office")
   })
 }

@@ -25,9 +25,9 @@ view ErrorPage(error: CallError) at else in Layout {
   } else if error.code == "not_let_in" {
     <NotLetIn/>
   } else {
-    <main class="flow narrow">
+    <div class="empty">
       <h1>{error.message}</h1>
       <a href="/">"Go to your trips"</a>
-    </main>
+    </div>
   }
 }

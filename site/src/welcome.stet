@@ -35,14 +35,12 @@ view Sketch() {
 pub view NotLetIn() {
   task live { await Server.follow_changes() }
 
-  <main class="flow narrow">
-    <div class="empty">
-      <Icon name={icons.hourglass}/>
-      <h1>"Ask the secretary to let you in"</h1>
-      <p>
-        "Your account is ready. If you're in a line now, note the time that you joined it, and report the trip once you're let in."
-      </p>
-      <button on.click={Server.sign_out("/")}>"Sign out"</button>
-    </div>
-  </main>
+  <div class="empty">
+    <Icon name={icons.hourglass}/>
+    <h1>"Ask the secretary to let you in"</h1>
+    <p>
+      "Your account is ready. If you're in a line now, note the time that you joined it, and report the trip once you're let in."
+    </p>
+    <button on.click={Server.sign_out("/")}>"Sign out"</button>
+  </div>
 }
