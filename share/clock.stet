@@ -6,7 +6,12 @@ pub type Minute = Int
 
 pub const minutes_per_day = 1_440
 
-pub fn minute_of(moment: Moment) -> Minute { moment.ms().floor_div(60_000) }
+pub fn minute_of(moment: Moment) -> Minute {
+  // The rule against future times and the code that it judges both call this.
+  claim result * 60_000 <= moment.ms() < (result + 1) * 60_000
+
+  moment.ms().floor_div(60_000)
+}
 
 // It includes both ends.
 pub data Period { first: Minute, last: Minute }

@@ -73,7 +73,9 @@ view AccountTable(people: List<Person>) {
       match field {
         "name" => <div>{person.name} <br/><small class="muted">{person.email}</small></div>
         "role" => <span class="badge" class.danger={person.is_disabled}>{status(person)}</span>
-        else => if person.may_change { <div class="changes"><PersonButtons person={person}/></div> }
+        else => if person.may_change {
+          <div class="changes"><PersonButtons person={person}/></div>
+        }
       }
     }
   </data_table.Table>
