@@ -8,6 +8,7 @@ The brief is silent on these, so each has an answer that the owner may want to c
 - **Which hour does an overtaking belong to?** The one in which the passing truck got in, by the port's clock. The same goes for its day.
 - **How much waiting "comes from" being overtaken?** It's an estimate. A truck that was seventh in line should have had the gate's seventh opening, and whatever it waited after that is lost. Trucks ahead of it keep their places even if they later give up, so the estimate errs low. The time that the passing trucks gained isn't subtracted.
 - **What if a driver never says that they got in?** Their truck counts as still waiting, as the brief says, until they correct the trip or the secretary sets it aside. The evidence says how many overtakings rest on such trucks.
+- **May a driver get rid of a trip that's set aside?** No. They can correct it, but can't delete it or report another that begins in the same minute, or they could undo the secretary's decision and hide that it was made. A report with a different minute is a new trip, and counts until the secretary sets that aside too.
 - **Should the port see the drawing?** It has no names, but the port could match its times to the gate's log. So the printout and the spreadsheet have only totals, and the drawing's screen says to keep it within the association.
 
 ## Rules that always hold
@@ -22,6 +23,7 @@ Who changes what:
 - Nobody reports a trip in someone else's name.
 - Only its driver can correct or delete a trip. The secretary can't alter anyone's times.
 - Only the secretary can set a trip aside, or count it again.
+- A trip that's set aside can't be deleted, or reported again by its driver.
 
 What a trip can say:
 - No truck gets in, or gives up, before it has joined.
@@ -41,7 +43,7 @@ What counts:
 - A gate or a kind of load that's retired takes no new trips, but a truck that's already in that line can finish.
 - No two gates, and no two kinds of load, have the same name, whatever their capitals.
 - A driver's next trip may begin in the minute that the last one ended, but two can't begin in the same minute.
-- A trip that's set aside stays so when its driver corrects it. The driver sees the secretary's reason, and the evidence says how many were set aside.
+- A trip that's set aside stays so when its driver corrects it. The driver sees the secretary's reason, and the evidence says how many were set aside. It goes by the gate and the time of joining that each had when it was set aside.
 - After a day in line, the driver is asked if they forgot to report, and the trip is pointed out to the secretary.
 - A day's drawing has every truck that was in the line that day, as things stood when the day ended.
 - A period's totals have only the waiting and the overtakings that fall within it. The evidence covers seven days unless others are chosen, and at most 92.

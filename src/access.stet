@@ -34,7 +34,7 @@ pub fn State.line(self, _member: Member, gate_id: Str, period: Period) -> List<T
   found.values().filter(truck => truck.stay.touches(period))
 }
 
-// How many of the trips that joined a gate's line in the period don't count.
+// How many trips were set aside that said they had joined a gate's line in the period.
 pub fn State.count_set_aside(self, _member: Member, gate_id: Str, period: Period) -> Int {
   @trips
     .all_by(it => it.set_aside)
@@ -72,11 +72,15 @@ pub fn State.correct_trip(edit self, tx: saved_state.Tx, truck: Truck) {
     gate_id: truck.gate_id,
     load_id: truck.load_id,
     stay: truck.stay,
+    corrected_from: saved.doubted(),
   })
 }
 
 pub fn State.delete_trip(edit self, tx: saved_state.Tx, id: Str) {
-  _ = @own_trip(author(tx), id)
+  if @own_trip(author(tx), id).set_aside is not none {
+    fail calls.invalid("The secretary has set this trip aside, so it can't be deleted.")
+  }
+
   @trips.remove(id)
   @drivers.remove(id)
 }
@@ -106,5 +110,12 @@ pub fn State.trips_waiting(self, _secretary: Staff) -> List<(Text, Trip)> {
 
 // With no reason, the trip counts again.
 pub fn State.set_aside(edit self, secretary: Staff, id: Str, reason: Reason?) {
-  @trips.put(id, Trip { ..@any_trip(secretary, id), set_aside: reason })
+  saved = @any_trip(secretary, id)
+  corrected_from = if reason is none or saved.set_aside is none {
+    none
+  } else {
+    saved.corrected_from
+  }
+
+  @trips.put(id, Trip { ..saved, set_aside: reason, corrected_from })
 }

@@ -4,7 +4,7 @@ import server/backend { Tx, User }
 import ../share/clock { minute_of, minutes_per_day }
 import ../share/overtaking { are_apart, Stay, Truck }
 import ./report { Report, report_of }
-import ./state { Listings, Member, State, Trip }
+import ./state { Listings, State, Trip }
 
 // "Now" is the server's, so a phone with the wrong time can't put a truck in the wrong place.
 export mutation join(edit db: State, edit tx: Tx, gate_id: Text, load_id: Text) {
@@ -32,11 +32,12 @@ export mutation add(edit db: State, edit tx: Tx, typed: Report) {
   db.add_trip(edit tx, trip)
 }
 
-pub data Correctable { truck: Truck, report: Report }
+pub data Correctable { truck: Truck, report: Report, may_delete: Bool }
 
 export query to_correct(user: User, db: State, id: Text) -> Correctable {
-  truck = db.own_trip(state.member(user), id).truck(id)
-  Correctable { report: report_of(truck, db.port.clock), truck }
+  trip = db.own_trip(state.member(user), id)
+  truck = trip.truck(id)
+  Correctable { report: report_of(truck, db.port.clock), truck, may_delete: trip.set_aside is none }
 }
 
 export mutation correct(edit db: State, edit tx: Tx, id: Text, typed: Edit<Report>) -> Report {
@@ -72,7 +73,13 @@ fn check_trip(db: State, tx: Tx, trip: Trip, replaced: Truck?) {
     fail calls.invalid("A trip has to be reported within {days_to_report} days. Check the day.")
   }
 
-  check_one_line(db, me, trip.stay, except: replaced?.id)
+  others = db.own_trips(me).filter(((id, _)) => replaced?.id != id)
+  check_one_line(db, trip.stay, others)
+  if others.any(((_, other)) => other.doubted()?.joined == trip.stay.joined) {
+    fail calls.invalid(
+      "The secretary has set aside your trip of that time. Correct that one instead."
+    )
+  }
 }
 
 fn check_offered(listings: Listings, id: Str, noun: Str) {
@@ -80,13 +87,15 @@ fn check_offered(listings: Listings, id: Str, noun: Str) {
   if listing.is_retired { fail calls.invalid("{listing.name} takes no new trips.") }
 }
 
-fn check_one_line(db: State, me: Member, stay: Stay, except: Text?) {
-  for (id, other) in db.own_trips(me) {
-    if except == id or are_apart(stay, other.stay) { continue }
+fn check_one_line(db: State, stay: Stay, others: [(Text, Trip)]) {
+  for (_, other) in others {
+    if are_apart(stay, other.stay) { continue }
     gate = db.gates.get(other.gate_id)?.name else "another gate"
     fail calls.invalid(
       if other.stay.ending is :waiting {
         "You're already in line at {gate}. Say how that trip ended first."
+      } else if other.set_aside is not none {
+        "You were in line at {gate} then, on a trip that's set aside. Correct that one instead."
       } else {
         "You were in line at {gate} then, on another trip. Correct or delete that one first."
       }

@@ -4,9 +4,9 @@ import server/scenarios { TestClient, wait }
 import ./account { signed_in }
 import ./evidence { report_the_night }
 import ./main { play }
-import ./people { secretary }
-import ./port { open_port }
-import ./report { correct_trip, typed }
+import ./people { driver, secretary }
+import ./port { Ids, open_port }
+import ./report { correct_trip, newest, report_trip, typed }
 import ./reporting { current, get_in }
 import ./lines
 
@@ -88,6 +88,63 @@ test "a driver can't bring a trip back by correcting it, or decide on any trip" 
     expect ama.send(Server.evidence.report(none, none, none)).totals.trips == 6
     expect ama.send(Server.review.one(id)) fails e and e.kind is :forbidden
     expect ama.send(Server.review.week(none)) fails e and e.kind is :forbidden
+  })
+}
+
+// Ama reports a wait at East Gate this morning, and the secretary sets it aside.
+fn doubted_trip(ids: Ids) -> (TestClient, Truck, report.Report) {
+  (ama, times) = (driver("ama"), typed(ids.east, ids.cocoa, "03-01 02:00", ended: "03-01 08:00"))
+  report_trip(ama, times)
+  truck = newest(ama)
+  secretary().send(Server.review.set_aside(case_for(truck.id), "Seen at home"))
+  (ama, truck, times)
+}
+
+// How many trips the week's evidence counts at a gate, and how many it says were set aside.
+fn counted_and_aside(member: TestClient, gate_id: Str) -> (Int, Int) {
+  found = member.send(Server.evidence.report(gate_id, none, none))
+  (found.totals.trips, found.set_aside)
+}
+
+test "a driver can't bring a trip back by deleting it and typing it again"
+    with scenarios, test_tabs {
+  play(() => {
+    ids = open_port()
+    (ama, truck, times) = doubted_trip(ids)
+    expect ama.send(Server.reporting.delete(Seen.of(truck))) fails e
+      and e.message == "The secretary has set this trip aside, so it can't be deleted."
+    expect report_trip(ama, times) fails e and e.message.contains("in line at East Gate then")
+    expect counted_and_aside(ama, ids.east) == (0, 1)
+
+    tab = ama.open_tab("/trips/{truck.id}/correct")
+    expect tab.is_visible("Save trip") and not tab.is_visible("Delete")
+    tab.close()
+    secretary().send(Server.review.count_again(case_for(truck.id)))
+    ama.send(Server.reporting.delete(Seen.of(truck)))
+    expect counted_and_aside(ama, ids.east) == (0, 0)
+  })
+}
+
+test "a driver can't bring a trip back by moving it away and typing it again" with scenarios {
+  play(() => {
+    ids = open_port()
+    (ama, truck, times) = doubted_trip(ids)
+    for joined in ["02-03 02:00", "02-03 03:00"] {
+      correct_trip(ama, truck.id, typed(ids.west, ids.cocoa, joined, ended: "02-03 08:00"))
+    }
+
+    secretary().send(Server.review.set_aside(case_for(truck.id), "Still doubtful"))
+    expect report_trip(ama, times) fails e and e.message.contains("has set aside your trip")
+    report_trip(ama, typed(ids.east, ids.cocoa, "02-28 02:00", ended: "02-28 08:00"))
+    expect correct_trip(ama, newest(ama).id, times) fails e
+      and e.message.contains("has set aside your trip")
+    expect counted_and_aside(ama, ids.east) == (1, 1)
+
+    // The trip itself can be moved back, and counts where it is once the secretary says so.
+    correct_trip(ama, truck.id, times)
+    correct_trip(ama, truck.id, report.Report { ..times, gate_id: ids.west })
+    secretary().send(Server.review.count_again(case_for(truck.id)))
+    expect counted_and_aside(ama, ids.east) == (1, 0) and counted_and_aside(ama, ids.west) == (1, 0)
   })
 }
 

@@ -54,6 +54,15 @@ pub State is saved_state.Stored {
     )
     proved require kept_counting
 
+    // Otherwise its driver could wipe the secretary's decision out of the evidence.
+    doubts_stay = trips.all_changes(before.trips, (_, old_trip, new_trip) => {
+      doubted = old_trip?.doubted() else return true
+      new_trip is some(trip) and (trip.set_aside is none or trip.doubted() == doubted)
+    })
+
+    kept_doubts = tx.keeps_rule("a trip that's set aside stays on record as it was", doubts_stay)
+    proved require kept_doubts
+
     now = minute_of(tx.now)
     has_happened = trips.all_new_values(
       before.trips,
@@ -70,6 +79,16 @@ pub State is saved_state.Stored {
     })
 
     tx.guard_rule("no driver is in two lines at once", one_line_at_a_time)
+
+    is_not_retyped = trips.all_changes(before.trips, (id, _, new_trip) => {
+      trip = new_trip else return true
+      others = after.trips_of(drivers.get(id) else "")
+      others.all(
+        ((other_id, other)) => other_id == id or other.doubted()?.joined != trip.stay.joined
+      )
+    })
+
+    tx.guard_rule("no driver reports again a trip that's set aside", is_not_retyped)
   }
 
   // A release also tests these on the rows that it starts with.
@@ -90,5 +109,5 @@ pub State is saved_state.Stored {
 fn tell_the_same(old_trip: Trip?, new_trip: Trip?) -> Bool {
   old_trip is some(was)
     and new_trip is some(now)
-    and Trip { ..was, set_aside: now.set_aside } == now
+    and Trip { ..was, set_aside: now.set_aside, corrected_from: now.corrected_from } == now
 }

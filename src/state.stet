@@ -38,8 +38,24 @@ pub data Port { name: Label = "the port", clock: PortClock = :gmt }
 pub type Reason = Text
   where not it.is_blank() and it.char_count() <= 200, "Give a reason of up to 200 characters."
 
+// Where and when a truck joined a line.
+pub data Arrival { gate_id: Text, joined: Minute }
+
 // Who made a trip is kept in another table, so code that draws or totals trips never holds it.
-pub data Trip { gate_id: Text, load_id: Text, stay: Stay, set_aside: Reason? = none }
+pub data Trip {
+  gate_id: Text,
+  load_id: Text,
+  stay: Stay,
+  set_aside: Reason? = none,
+  corrected_from: Arrival? = none,  // if its driver has corrected it since it was set aside
+}
+
+// What the trip said when it was set aside, or none if it counts. Corrections don't change this, so
+// its driver can't move it out of the evidence's count, or make room to report it again.
+pub fn Trip.doubted(self) -> Arrival? {
+  if @set_aside is none { return none }
+  @corrected_from else Arrival { gate_id: @gate_id, joined: @stay.joined }
+}
 
 pub fn Trip.truck(self, id: Str) -> Truck {
   Truck { id, gate_id: @gate_id, load_id: @load_id, stay: @stay }
@@ -49,13 +65,13 @@ pub data TripIndexes {
   joined: store.Index<Minute>,             // every trip
   ended: store.Index<(Text, Int)>,         // one that counts, by its gate and each day in line
   waiting: store.Index<Text>,              // one that counts, by its gate
-  set_aside: store.Index<(Text, Minute)>,  // by its gate and when it joined
+  set_aside: store.Index<(Text, Minute)>,  // by the arrival that was doubted
 }
 
 pub TripIndexes is store.Indexes<Text, Trip> {
   fn add_keys(edit self, _id: Text, trip: Trip) {
     @joined.add(trip.stay.joined)
-    if trip.set_aside is not none { return @set_aside.add((trip.gate_id, trip.stay.joined)) }
+    if trip.doubted() is some(doubted) { return @set_aside.add((doubted.gate_id, doubted.joined)) }
     end = trip.stay.ended() else return @waiting.add(trip.gate_id)
     for day in utc_day(trip.stay.joined)..=utc_day(end) { @ended.add((trip.gate_id, day)) }
   }

@@ -11,13 +11,23 @@ fn broken_rule(user_id: Str, role: Role, make_edit: fn(edit State)) -> Text? {
   tx.broken_rule.map(rule => "{rule.text()}")
 }
 
-// It's minute 1,000, and Ama has made one trip.
+// It's minute 1,000. Ama has made one trip, and Yaw has made one that's set aside.
 fn sample_state() -> State {
   var sample = State {}
   sample.gates.insert("east", Listing { name: "East Gate" })
   sample.loads.insert("cocoa", Listing { name: "Cocoa" })
   force_trip(edit sample, "first", "ama", trip(100, :entered(200)))
+  force_trip(edit sample, "doubtful", "yaw", doubtful_trip())
   sample
+}
+
+// It said that it joined at minute 400, and has been corrected since.
+fn doubtful_trip() -> Trip {
+  Trip {
+    ..trip(500, :entered(600)),
+    set_aside: "Wrong day",
+    corrected_from: Arrival { gate_id: "east", joined: 400 },
+  }
 }
 
 fn trip(joined: Minute, ending: overtaking.Ending) -> Trip {
@@ -71,6 +81,36 @@ test "only the secretary sets a trip aside" {
   expect broken_rule("sec", :secretary, db => db.trips.put("first", doubted)) is none
   expect broken_rule(each("ama", "kofi"), :driver, db => db.trips.put("first", doubted))
     == "only the secretary sets a trip aside, or counts it again"
+}
+
+test "only the secretary counts a trip again" {
+  counted = trip(500, :entered(600))
+  expect broken_rule("sec", :secretary, db => db.trips.put("doubtful", counted)) is none
+  expect broken_rule("yaw", :driver, db => db.trips.put("doubtful", counted))
+    == "only the secretary sets a trip aside, or counts it again"
+}
+
+test "a trip that's set aside stays on record as it was" {
+  (rule, role) =
+    ("a trip that's set aside stays on record as it was", each(Role.driver, Role.secretary))
+  corrected = Trip { ..doubtful_trip(), stay: trip(550, :waiting).stay }
+  expect broken_rule("yaw", role, db => db.trips.put("doubtful", corrected)) is none
+  expect broken_rule("yaw", role, db => db.trips.put("doubtful", Trip {
+    ..corrected,
+    corrected_from: none,
+  })) == rule
+
+  expect broken_rule("yaw", role, db => {
+    db.trips.remove("doubtful")
+    db.drivers.remove("doubtful")
+  }) == rule
+}
+
+test "no driver reports again a trip that's set aside" {
+  again = trip(400, :entered(450))
+  expect broken_rule("kofi", :driver, db => force_trip(edit db, "2", "kofi", again)) is none
+  expect broken_rule("yaw", :driver, db => force_trip(edit db, "2", "yaw", again))
+    == "no driver reports again a trip that's set aside"
 }
 
 test "no reported time is in the future" {

@@ -57,24 +57,26 @@ view CorrectTripScreen(id: Text) at "/trips/{id}/correct" in Shell {
     <h1>"Correct your trip"</h1>
     <ReportFields draft={edit @draft} setup={@setup} saved={@saved.report}/>
     <footer>
-      <button
-        type="button"
-        class="ghost danger"
-        on.click={
-          detail = "It will be taken out of the drawings and the evidence."
-          if await dialog.confirm(
-            "Delete this trip?",
-            detail,
-            accept: "Delete it",
-            is_destructive: true,
-          ) {
-            await Server.reporting.delete(@decision.seen)
-            go_home("Your trip is deleted.")
+      if @saved.may_delete {
+        <button
+          type="button"
+          class="ghost danger"
+          on.click={
+            detail = "It will be taken out of the drawings and the evidence."
+            if await dialog.confirm(
+              "Delete this trip?",
+              detail,
+              accept: "Delete it",
+              is_destructive: true,
+            ) {
+              await Server.reporting.delete(@decision.seen)
+              go_home("Your trip is deleted.")
+            }
           }
-        }
-      >
-        "Delete"
-      </button>
+        >
+          "Delete"
+        </button>
+      }
       <button type="button" on.click={router.push("/")}>"Cancel"</button>
       <button class="primary">"Save trip"</button>
     </footer>
