@@ -36,7 +36,13 @@ pub fn Stay.outlasts(self, minute: Minute) -> Bool {
 
 // Whether it was in the line at any time in the period.
 pub fn Stay.touches(self, period: Period) -> Bool {
-  @joined <= period.last and @outlasts(period.first - 1)
+  claim result
+    == (period.first <= period.last and @joined <= period.last and match @ending {
+      :waiting => true
+      :entered(end) | :gave_up(end) => period.first <= end
+    })
+
+  max(@joined, period.first) <= min(@ended() else period.last, period.last)
 }
 
 pub fn overtakes(passer: Truck, passed: Truck) -> Bool {

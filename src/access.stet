@@ -21,26 +21,22 @@ fn let_through(id: Str, rank: Int) -> Member {
 
 // ## What every member sees
 
+// Every trip that isn't set aside. The claims about drawings and totals are in terms of this.
+pub spec fn State.counted(self) -> List<Truck> { counted_in(@trips) }
+
 // The trucks that count, and were in a gate's line at some time in the period.
 pub fn State.line(self, _member: Member, gate_id: Str, period: Period) -> List<Truck> {
-  var found = Map<Text, Truck>()
-  (first, last) = (utc_day(period.first), utc_day(period.last))
-  days = @trips.all_by(it => it.ended).from((gate_id, first)).through((gate_id, last))
-  for row in days { found[row.key()] = row.value().truck(row.key()) }
-  for row in @trips.all_with_key(it => it.waiting, gate_id) {
-    found[row.key()] = row.value().truck(row.key())
-  }
+  claim is_permutation(
+    result,
+    @counted().filter(truck => truck.gate_id == gate_id and truck.stay.touches(period)),
+  )
 
-  found.values().filter(truck => truck.stay.touches(period))
+  line_in(@trips, gate_id, period)
 }
 
 // How many trips were set aside that said they had joined a gate's line in the period.
 pub fn State.count_set_aside(self, _member: Member, gate_id: Str, period: Period) -> Int {
-  @trips
-    .all_by(it => it.set_aside)
-    .from((gate_id, period.first))
-    .through((gate_id, period.last))
-    .count()
+  set_aside_in(@trips, gate_id, period)
 }
 
 // ## A driver's own trips

@@ -1,6 +1,7 @@
 // What the server saves. Rows are held in memory, and each change is synced to a log on disk before
 // the reply is sent. rules.stet says how they may change, and access.stet who may see them.
 part access
+part finding
 part rules
 
 import calls
@@ -62,22 +63,53 @@ pub fn Trip.truck(self, id: Str) -> Truck {
 }
 
 pub data TripIndexes {
-  joined: store.Index<Minute>,             // every trip
-  ended: store.Index<(Text, Int)>,         // one that counts, by its gate and each day in line
-  waiting: store.Index<Text>,              // one that counts, by its gate
-  set_aside: store.Index<(Text, Minute)>,  // by the arrival that was doubted
+  joined: store.Index<Minute>,      // every trip
+  ended: store.Index<(Text, Int)>,  // one that counts, by its gate and each day in line
+  waiting: store.Index<Text>,       // one that counts, by its gate
+  set_aside: store.Index<Text>,     // by the gate that was doubted
 }
 
 pub TripIndexes is store.Indexes<Text, Trip> {
   fn add_keys(edit self, _id: Text, trip: Trip) {
+    claim every gate_id: Text {
+      @waiting.has(gate_id)
+        == ((old self).waiting.has(gate_id)
+          or trip.counts_at(gate_id) and trip.stay.ending is :waiting)
+    }
+
+    claim every key: (Text, Int) {
+      @ended.has(key)
+        == ((old self).ended.has(key)
+          or trip.counts_at(key.0)
+            and trip.stay.ended() is some(end)
+            and utc_day(trip.stay.joined) <= key.1 <= utc_day(end))
+    }
+
+    claim every gate_id: Text {
+      @set_aside.has(gate_id)
+        == ((old self).set_aside.has(gate_id) or trip.doubted()?.gate_id == gate_id)
+    }
+
     @joined.add(trip.stay.joined)
-    if trip.doubted() is some(doubted) { return @set_aside.add((doubted.gate_id, doubted.joined)) }
+    if trip.doubted() is some(doubted) { return @set_aside.add(doubted.gate_id) }
     end = trip.stay.ended() else return @waiting.add(trip.gate_id)
-    for day in utc_day(trip.stay.joined)..=utc_day(end) { @ended.add((trip.gate_id, day)) }
+    for day in utc_day(trip.stay.joined)..utc_day(end) + 1 {
+      invariant every key: (Text, Int) {
+        @ended.has(key)
+          == ((old self).ended.has(key)
+            or key.0 == trip.gate_id and utc_day(trip.stay.joined) <= key.1 < day)
+      }
+
+      @ended.add((trip.gate_id, day))
+    }
   }
 }
 
+spec fn Trip.counts_at(self, gate_id: Str) -> Bool { @set_aside is none and @gate_id == gate_id }
+
 fn utc_day(minute: Minute) -> Int { minute.floor_div(minutes_per_day) }
+
+type Trips = store.Table<Text, Trip, store.InMemory, TripIndexes>
 
 pub data DriverIndexes { driver: store.Index<Text> }
 
@@ -90,7 +122,7 @@ pub type State {
   pub port: Port = Port {},
   pub gates: Listings = store.Table(),
   pub loads: Listings = store.Table(),
-  trips: store.Table<Text, Trip, store.InMemory, TripIndexes> = store.Table(),
+  trips: Trips = store.Table(),
   drivers: store.Table<Text, Text, store.InMemory, DriverIndexes> = store.Table(),  // by trip id
 }
 

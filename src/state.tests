@@ -135,23 +135,31 @@ test "a trip has a listed gate and load, and a driver" {
   expect broken_rule("ama", :driver, db => db.drivers.remove("first")) == "each trip has a driver"
 }
 
-// Each of a sketch's minutes is six hours here, so trips span days and end on their edges.
-test "the indexes find just the trucks that were in a line" (
-  sketches: List<Sketch>,
+// Each of a sketch's minutes is six hours here, so trips span days and end on their edges. Any of
+// them may be set aside, however it ended.
+test "the indexes find just the trucks that were in a line, and count those set aside" (
+  sketches: List<(Sketch, Bool)>,
   first: FewMinutes,
   length: FewMinutes,
 ) {
-  (trucks, from, to) = (trucks_of(sketches, step: 360), first * 360, (first + length) * 360)
-  var db = State {}
-  for it in trucks {
-    db.trips.put(it.id, Trip { gate_id: it.gate_id, load_id: it.load_id, stay: it.stay })
+  trucks = trucks_of(sketches.map(it => it.0), step: 360)
+  (from, to) = (first * 360, (first + length) * 360)
+  var db = State {}, expected = List<Truck>(), expected_aside = 0
+  for i, it in trucks {
+    is_aside = sketches[i].1
+    counted = Trip { gate_id: it.gate_id, load_id: it.load_id, stay: it.stay }
+    db.trips.put(it.id, counted)
+    if is_aside {
+      db.trips.put(it.id, Trip { ..counted, set_aside: "Doubtful" })
+    }
+
+    if it.gate_id != "east" or it.stay.joined > to { continue }
+    if is_aside and it.stay.joined >= from { expected_aside += 1 }
+    if not is_aside and (it.stay.ended() else to) >= from { expected.push(it) }
   }
 
-  db.trips.put("aside", Trip { ..trip(0, :waiting), set_aside: "Forgotten" })
-
-  expected = trucks.filter(
-    it => it.gate_id == "east" and it.stay.joined <= to and (it.stay.ended() else to) >= from
-  )
-  found = db.line(Member { id: "ama" }, "east", Period { first: from, last: to })
-  expect found.sorted_by(it => it.id[..]) == expected.sorted_by(it => it.id[..])
+  (me, period) = (Member { id: "ama" }, Period { first: from, last: to })
+  expect db.line(me, "east", period).sorted_by(it => it.id[..])
+    == expected.sorted_by(it => it.id[..])
+  expect db.count_set_aside(me, "east", period) == expected_aside
 }

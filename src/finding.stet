@@ -1,0 +1,120 @@
+// Finds trips by their indexes, and proves that this finds what reading the whole table would.
+part of state
+
+spec fn counted_in(trips: Trips) -> List<Truck> {
+  trips.entries().filter(((_, trip)) => trip.set_aside is none).map(((id, trip)) => trip.truck(id))
+}
+
+fn line_in(trips: Trips, gate_id: Str, period: Period) -> List<Truck> {
+  claim is_permutation(
+    result,
+    counted_in(trips).filter(truck => truck.gate_id == gate_id and truck.stay.touches(period)),
+  )
+
+  ids = ids_near(trips, gate_id, period)
+  var found = List<Truck>()
+  for id in ids {
+    invariant found.all_distinct(truck => truck.id)
+    invariant every truck in found { not _rest.has(truck.id) }
+    invariant every truck in found {
+      is_counted(trips, truck) and truck.gate_id == gate_id and truck.stay.touches(period)
+    }
+
+    invariant every done: Text {
+      if ids.has(done)
+          and not _rest.has(done)
+          and trips.row(done) is some(trip)
+          and trip.stay.touches(period) {
+        found.has(trip.truck(done))
+      }
+    }
+
+    trip = trips.get(id) else panic("an index has only saved trips")
+    if trip.stay.touches(period) { found.push(trip.truck(id)) }
+  }
+
+  spec wanted =
+    counted_in(trips).filter(truck => truck.gate_id == gate_id and truck.stay.touches(period))
+  proof counted_trucks(trips)
+  prove wanted.all_distinct(truck => truck.id)
+  prove every truck in found { wanted.has(truck) }
+  prove every truck in wanted { found.has(truck) }
+  proof same_members(found, wanted, truck => truck.id)
+  found
+}
+
+// The trips that count at a gate, and are still waiting or were there on one of the period's days.
+fn ids_near(trips: Trips, gate_id: Str, period: Period) -> Set<Text> {
+  claim every id in result { trips.row(id) is some(trip) and trip.counts_at(gate_id) }
+  claim every id: Text {
+    if trips.row(id) is some(trip) and trip.counts_at(gate_id) and trip.stay.touches(period) {
+      result.has(id)
+    }
+  }
+
+  var ids = trips.all_with_key(it => it.waiting, gate_id).keys()
+  for day in utc_day(period.first)..utc_day(period.last) + 1 {
+    invariant every id in ids { trips.row(id) is some(trip) and trip.counts_at(gate_id) }
+    invariant every id: Text {
+      if trips.row(id) is some(trip)
+          and trip.counts_at(gate_id)
+          and trip.stay.touches(period)
+          and (trip.stay.ending is :waiting
+            or max(utc_day(trip.stay.joined), utc_day(period.first)) < day) {
+        ids.has(id)
+      }
+    }
+
+    ids.append(trips.all_with_key(it => it.ended, (gate_id, day)).keys())
+  }
+
+  Set.of(ids)
+}
+
+fn set_aside_in(trips: Trips, gate_id: Str, period: Period) -> Int {
+  claim result == trips.entries().count(((_, trip)) => is_doubted_in(trip, gate_id, period))
+
+  rows = trips.all_with_key(it => it.set_aside, gate_id).to_list()
+  spec wanted = trips.entries().filter(((_, trip)) => trip.doubted()?.gate_id == gate_id)
+  prove rows.all_distinct(row => row.0)
+  prove wanted.all_distinct(row => row.0)
+  prove every row in rows { wanted.has(row) }
+  prove every row in wanted { rows.has(row) }
+  proof same_members(rows, wanted, row => row.0)
+  rows.count(((_, trip)) => is_doubted_in(trip, gate_id, period))
+}
+
+fn is_doubted_in(trip: Trip, gate_id: Str, period: Period) -> Bool {
+  trip.doubted() is some(doubted) and doubted.gate_id == gate_id and period.has(doubted.joined)
+}
+
+// ## Lemmas
+
+spec fn is_counted(trips: Trips, truck: Truck) -> Bool {
+  trips.row(truck.id) is some(trip) and trip.set_aside is none and truck == trip.truck(truck.id)
+}
+
+proof fn counted_trucks(trips: Trips) {
+  claim counted_in(trips).all_distinct(truck => truck.id)
+  claim every truck in counted_in(trips) { is_counted(trips, truck) }
+  claim every truck: Truck {
+    if is_counted(trips, truck) { counted_in(trips).has(truck) }
+  }
+}
+
+proof fn same_members<T: Exact>(a: [T], b: [T], id_of: fn(T) -> Text) {
+  require a.all_distinct(id_of) and b.all_distinct(id_of)
+  require every item in a { b.count_of(item) > 0 }
+  require every item in b { a.count_of(item) > 0 }
+  claim is_permutation(a, b)
+
+  prove every item in a + b { a.count_of(item) == b.count_of(item) } by {
+    listed_once(a, item, id_of)
+    listed_once(b, item, id_of)
+  }
+}
+
+proof fn listed_once<T: Exact>(items: [T], item: T, id_of: fn(T) -> Text) {
+  require items.all_distinct(id_of)
+  claim items.count_of(item) <= 1
+}
