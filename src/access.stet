@@ -82,7 +82,29 @@ pub fn State.delete_trip(edit self, tx: saved_state.Tx, id: Str) {
 }
 
 fn State.trips_of(self, driver_id: Str) -> List<(Text, Trip)> {
-  @trips.get_all(@drivers.all_with_key(it => it.driver, driver_id).keys())
+  claim identical(result, @trips.entries().filter(((id, _)) => @drivers.row(id) == driver_id))
+
+  ids = @drivers.all_with_key(it => it.driver, driver_id).keys()
+  prove ids.strictly_sorted((a, b) => a < b)
+  var found = List<(Text, Trip)>()
+  for at, id in ids {
+    invariant found.strictly_sorted((a, b) => a.0 < b.0)
+    invariant every row in found { ids[..at].has(row.0) and @trips.row(row.0) == row.1 }
+    invariant every done in ids[..at] {
+      if @trips.row(done) is some(trip) { found.has((done, trip)) }
+    }
+
+    if @trips.get(id) is some(trip) { found.push((id, trip)) }
+  }
+
+  spec wanted = @trips.entries().filter(((id, _)) => @drivers.row(id) == driver_id)
+  prove ids.strictly_sorted((a, b) => a < b)
+  prove every row in found { wanted.has(row) }
+  prove every row in wanted { found.has(row) }
+  prove wanted.strictly_sorted((a, b) => a.0 < b.0)
+  prove found.strictly_sorted((a, b) => a.0 < b.0)
+  proof same_members_sorted(found, wanted, (a, b) => a.0 < b.0)
+  found
 }
 
 // ## The secretary

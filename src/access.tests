@@ -1,14 +1,17 @@
+import calls { Edit, Seen }
 import server/access_test { Customer }
 import server/request_search
-import server/scenarios { anonymous, wait }
+import server/scenarios { Reply, TestClient, anonymous, wait }
 import server/two_worlds
 import ./account { joined }
 import ./main { play }
 import ./people { driver, invited, secretary }
-import ./port { open_port }
-import ./report { report_trip, typed }
-import ./reporting { get_in }
+import ./port { Ids, open_port }
+import ./report { correct_trip, newest, report_trip, typed }
+import ./reporting { current, get_in }
+import ./review { case_for }
 import ./lines
+import ./my_trips
 
 // This finds each export by itself, and fails if a driver can see or change what's another's, or
 // use what's only for the secretary.
@@ -67,6 +70,75 @@ test "no other driver can tell who made a trip" with scenarios {
   })
 }
 
+// Gets in once, gives up once, and is left waiting.
+fn press_buttons(maker: TestClient, ids: Ids) -> Reply {
+  for got_in in [true, false] {
+    maker.send(Server.reporting.join(ids.east, ids.cocoa))
+    wait(1m)
+    maker.send(Server.reporting.finish(Seen.of(current(maker)), got_in))
+  }
+
+  maker.post_call(Server.reporting.join(ids.east, ids.cocoa))
+}
+
+// Corrects one trip, deletes another, and corrects a third after it has been set aside.
+fn amend_trips(maker: TestClient, ids: Ids) -> Reply {
+  report_trip(maker, typed(ids.east, ids.cocoa, "03-01 02:00", ended: "03-01 03:00"))
+  correct_trip(
+    maker,
+    newest(maker).id,
+    typed(ids.east, ids.empty, "03-01 02:00", ended: "03-01 04:00"),
+  )
+  report_trip(maker, typed(ids.east, ids.cocoa, "03-01 05:00", ended: "03-01 06:00"))
+  maker.send(Server.reporting.delete(Seen.of(newest(maker))))
+  report_trip(maker, typed(ids.east, ids.cocoa, "03-01 07:00", ended: "03-01 08:00"))
+  id = newest(maker).id
+  reply = secretary().post_call(Server.review.set_aside(case_for(id), "Seen at home"))
+  correct_trip(maker, id, typed(ids.east, ids.cocoa, "03-01 07:30", ended: "03-01 08:00"))
+  reply
+}
+
+// Yaw waits through it all. He then tries to change each trip that he can see, with its true
+// details, which the calls that two_worlds makes up wouldn't have.
+fn swap_the_maker(make_trips: concurrent fn(TestClient, Ids) -> Reply fails calls.CallError) {
+  two_worlds.run(play, worlds => {
+    (ids, ama, kofi, yaw) = (open_port(), driver("ama"), driver("kofi"), driver("yaw"))
+    (office, newcomer, waiting) =
+      (secretary(), joined("mal"), typed(ids.east, ids.reefer, "03-01 01:00"))
+    report_trip(yaw, waiting)
+    _ = worlds.secretly_either(
+      owner: office,
+      outsiders: [copy yaw, newcomer, anonymous()],
+      () => make_trips(ama, ids),
+      () => make_trips(kofi, ids),
+    )
+
+    line = yaw.send(Server.lines.on_day(ids.east, none)) else panic("there's a gate")
+    expect line.trucks.any(drawn => drawn.is_mine and drawn.standing.passed_by == 1)
+    for drawn in line.trucks.filter(it => not it.is_mine) {
+      (seen, change) = (Seen.of(drawn.truck), Edit.of(report.report_of(drawn.truck, :gmt), waiting))
+      expect yaw.send(Server.reporting.finish(seen, true)) fails e and e.kind is :not_found
+      expect yaw.send(Server.reporting.correct(drawn.truck.id, change)) fails e
+        and e.kind is :not_found
+      expect yaw.send(Server.reporting.delete(seen)) fails e and e.kind is :not_found
+    }
+
+    get_in(yaw)
+    yaw.send(Server.reporting.join(ids.east, ids.reefer))
+  })
+}
+
+test "no other driver can tell who joined, got in or gave up with one press" with scenarios {
+  set_time_limit(5m)
+  swap_the_maker(press_buttons)
+}
+
+test "no other driver can tell who corrected or deleted a trip, or had one set aside"
+    with scenarios {
+  set_time_limit(5m)
+  swap_the_maker(amend_trips)
+}
+
 test "no request breaks a rule, or gets a 500" (seed: request_search.Seed) with scenarios {
   set_time_limit(5m)
   request_search.run(play_at_open_port, seed, set_up_users)
@@ -94,6 +166,12 @@ fn set_up_users(name: Str) -> Customer {
   user.send(Server.reporting.join(ids.east, ids.cocoa))
   get_in(user)
   report_trip(user, typed(ids.east, ids.cocoa, "02-28 06:00", ended: "02-28 09:00"))
+
+  // This gives the search a trip that's set aside.
+  report_trip(user, typed(ids.east, ids.cocoa, "02-27 06:00", ended: "02-27 09:00"))
+  id = copy user.send(Server.my_trips.history(1)).trips[2].truck.id
+  office.send(Server.review.set_aside(case_for(id), "Wrong day"))
+
   wait(1m)
   user.send(Server.reporting.join(ids.east, ids.cocoa))
   Customer {

@@ -2,6 +2,7 @@
 // the reply is sent. rules.stet says how they may change, and access.stet who may see them.
 part access
 part finding
+part privacy
 part rules
 
 import calls
