@@ -53,6 +53,13 @@ pub fn PortClock.time_of(self, minute: Minute) -> time.TimeOfDay {
   time.time_of_day(@wall_time(minute))
 }
 
+// The hour of the port's day, from 0 to 23.
+pub fn PortClock.hour_of(self, minute: Minute) -> Int {
+  claim result * 60 <= (minute + @offset).floor_mod(minutes_per_day) < (result + 1) * 60
+
+  (minute.floor_mod(minutes_per_day) + @offset) / 60 % 24
+}
+
 // The moment at which a clock in UTC shows what the port's shows at `minute`.
 fn PortClock.wall_time(self, minute: Minute) -> Moment {
   Moment.checked_from_ms((minute + @offset) * 60_000) else panic("saved times are real ones")

@@ -13,3 +13,7 @@ test "half past eleven in Tema is already tomorrow in Lagos" {
 test "a minute reads back from its day and its time" (clock: PortClock, minute: u32) {
   expect clock.minute_at(clock.day_of(minute / 2), clock.time_of(minute / 2)) == minute / 2
 }
+
+test "a minute's hour is the one that's shown for it" (clock: PortClock, minute: u32) {
+  expect clock.hour_of(minute / 2) == clock.time_of(minute / 2).hour
+}

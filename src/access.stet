@@ -35,7 +35,13 @@ pub fn State.line(self, _member: Member, gate_id: Str, period: Period) -> List<T
 }
 
 // How many trips were set aside that said they had joined a gate's line in the period.
+pub spec fn State.doubted_at(self, gate_id: Str, period: Period) -> Int {
+  @trips.entries().count(((_, trip)) => is_doubted_in(trip, gate_id, period))
+}
+
 pub fn State.count_set_aside(self, _member: Member, gate_id: Str, period: Period) -> Int {
+  claim result == @doubted_at(gate_id, period)
+
   set_aside_in(@trips, gate_id, period)
 }
 

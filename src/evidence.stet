@@ -2,7 +2,8 @@
 import calls
 import time
 import server/backend { Now, User }
-import ../share/clock { Minute, minute_of, Period }
+import ../share/clock { Minute, minute_of, Period, PortClock }
+import ./counting { Heading, Scope }
 import ./state { Member, State }
 import ./totals { Passes, passes_by_load, Totals, totals_of }
 import ./waits { span_of, Wait, waits_in }
@@ -34,16 +35,24 @@ export query report(
   from: time.Date?,
   to: time.Date?,
 ) -> Evidence {
+  claim if succeeds { result.lists_all(db, gate_id) }
+  claim if succeeds { result.counts_each_overtaking_once(db) }
+  claim if succeeds { result.adds_up() }
+  claim if succeeds { 0 <= result.totals.minutes_lost <= result.totals.minutes }
+
   (me, clock, now) = (state.member(user), db.port.clock, minute_of(at))
   if gate_id is some(id) and not db.gates.has(id) { fail calls.not_found("There's no such gate.") }
   (first_day, last_day) = days_covered(from, to, today: clock.day_of(now))
   period = clock.days(first_day, last_day)
+  gate_ids: List<Text> = if gate_id is some(id) { [id] } else { db.gates.all().keys() }
+  (gates, waits) = by_gate(db, me, gate_ids, period, now)
+  loads = by_load(waits, db.loads.all().keys(), db.port.clock, period)
 
-  var waits = List<Wait>(), gates = List<GateTotals>()
-  for id in db.gates.all().keys().filter(it => gate_id is none or gate_id == it) {
-    at_gate = waits_at(db, me, id, period, now)
-    gates.push(GateTotals { id, totals: totals_of(at_gate, period) })
-    waits.append(at_gate)
+  spec scope = Scope { trucks: db.counted(), gate_ids, period }
+  prove every heading: Heading {
+    counting.listed(waits, heading) == scope.overtakings(heading)
+  } by {
+    counting.waits_list_each_overtaking(scope, waits, heading)
   }
 
   Evidence {
@@ -51,10 +60,55 @@ export query report(
     to: last_day,
     now,
     totals: totals_of(waits, period),
-    loads: by_load(db, waits, period),
+    loads,
     set_aside: gates.sum(gate => db.count_set_aside(me, gate.id, period)),
     gates,
   }
+}
+
+// It has every kind of load, and every gate or else the one that was asked for.
+spec fn Evidence.lists_all(self, db: State, gate_id: Text?) -> Bool {
+  @loads.map(load => load.id) == db.loads.entries().map(row => row.0)
+    and @gates.map(gate => gate.id)
+      == if gate_id is some(id) { [id] } else { db.gates.entries().map(row => row.0) }
+}
+
+// Each count is what trying every pair of trips would give, among those that aren't set aside.
+spec fn Evidence.counts_each_overtaking_once(self, db: State) -> Bool {
+  clock = db.port.clock
+  scope = Scope {
+    trucks: db.counted(),
+    gate_ids: @gates.map(gate => gate.id),
+    period: clock.days(@from, @to),
+  }
+
+  @totals.trips == scope.present().size
+    and @set_aside == @gates.sum(gate => db.doubted_at(gate.id, scope.period))
+    and @totals.times_passed == scope.overtakings(Heading {})
+    and (every gate in @gates {
+      gate.totals.times_passed == Scope { ..scope, gate_ids: [gate.id] }.overtakings(Heading {})
+    })
+    and every load in @loads {
+      load.totals.times_passed == scope.overtakings(Heading { passed_load: load.id })
+        and load.passes.by_hour.size == 24
+        and load.passes.by_load.size == @loads.size
+        and (every hour, count in load.passes.by_hour {
+          count == scope.overtakings(Heading { passer_load: load.id, hour: (clock, hour) })
+        })
+        and every j, passed in @loads {
+          load.passes.by_load[j]
+            == scope.overtakings(Heading { passer_load: load.id, passed_load: passed.id })
+        }
+    }
+}
+
+// The port can add up any of the tables, and get the number in the headline.
+spec fn Evidence.adds_up(self) -> Bool {
+  total = @totals.times_passed
+  @gates.sum(gate => gate.totals.times_passed) == total
+    and @loads.sum(load => load.totals.times_passed) == total
+    and @loads.sum(load => load.passes.by_hour.sum()) == total
+    and @loads.sum(load => load.passes.by_load.sum()) == total
 }
 
 fn days_covered(from: time.Date?, to: time.Date?, today: time.Date) -> (time.Date, time.Date) {
@@ -65,19 +119,100 @@ fn days_covered(from: time.Date?, to: time.Date?, today: time.Date) -> (time.Dat
   (time.Date.from_day_number(first), time.Date.from_day_number(last))
 }
 
-// A truck's turn depends on all that has happened since it joined, which may be before the period.
-fn waits_at(db: State, me: Member, gate_id: Str, period: Period, now: Minute) -> List<Wait> {
-  at_start = db.line(me, gate_id, Period { first: period.first, last: period.first })
-  since = span_of(at_start, period.first).first
-  waits_in(db.line(me, gate_id, Period { first: since, last: period.last }), period, now)
+// Each gate's totals, and the waits at all of them.
+fn by_gate(
+  db: State,
+  me: Member,
+  gate_ids: [Text],
+  period: Period,
+  now: Minute,
+) -> (List<GateTotals>, List<Wait>) {
+  proved require gate_ids.all_distinct(id => id)
+  claim result.0.map(gate => gate.id) == gate_ids
+  claim Scope { trucks: db.counted(), gate_ids, period }.has_waits(result.1)
+  claim every gate in result.0 {
+    gate.totals.times_passed
+      == Scope { trucks: db.counted(), gate_ids: [gate.id], period }.overtakings(Heading {})
+  }
+
+  claim result.0.sum(gate => gate.totals.times_passed) == result.1.sum(wait => wait.passers.size)
+
+  var waits = List<Wait>(), gates = List<GateTotals>()
+  for done, id in gate_ids {
+    invariant gates.map(gate => gate.id) == gate_ids[..done]
+    invariant Scope { trucks: db.counted(), gate_ids: gate_ids[..done], period }.has_waits(waits)
+    invariant every gate in gates {
+      gate.totals.times_passed
+        == Scope { trucks: db.counted(), gate_ids: [gate.id], period }.overtakings(Heading {})
+    }
+
+    invariant gates.sum(gate => gate.totals.times_passed) == waits.sum(wait => wait.passers.size)
+
+    at_gate = waits_at(db, me, id, period, now)
+    proof counting.waits_list_each_overtaking(
+      Scope { trucks: db.counted(), gate_ids: [id], period },
+      at_gate,
+      Heading {},
+    )
+    proof counting.gates_join(
+      Scope { trucks: db.counted(), gate_ids: gate_ids[..done], period },
+      waits,
+      id,
+      at_gate,
+    )
+    gates.push(GateTotals { id, totals: totals_of(at_gate, period) })
+    waits.append(at_gate)
+  }
+
+  (gates, waits)
 }
 
-fn by_load(db: State, waits: [Wait], period: Period) -> List<LoadTotals> {
-  ids = db.loads.all().keys()
-  passes = passes_by_load(waits, ids, db.port.clock)
-  List.filled_by(ids.size, i => LoadTotals {
+// A truck's turn depends on all that has happened since it joined, which may be before the period.
+fn waits_at(db: State, me: Member, gate_id: Text, period: Period, now: Minute) -> List<Wait> {
+  claim Scope { trucks: db.counted(), gate_ids: [gate_id], period }.has_waits(result)
+
+  at_start = db.line(me, gate_id, Period { first: period.first, last: period.first })
+  span = Period { first: span_of(at_start, period.first).first, last: period.last }
+  line = db.line(me, gate_id, span)
+  waits = waits_in(line, period, now)
+  prove span.first <= period.first
+  proof counting.line_is_enough(db.counted(), gate_id, period, span, line, waits)
+  waits
+}
+
+fn by_load(waits: [Wait], ids: [Text], clock: PortClock, period: Period) -> List<LoadTotals> {
+  proved require ids.all_distinct(id => id)
+  claim result.map(load => load.id) == ids
+  claim every load in result {
+    load.totals.times_passed == counting.listed(waits, Heading { passed_load: load.id })
+      and load.passes.by_hour.size == 24
+      and load.passes.by_load.size == result.size
+      and (every hour, count in load.passes.by_hour {
+        count == counting.listed(waits, Heading { passer_load: load.id, hour: (clock, hour) })
+      })
+      and every j, passed in result {
+        load.passes.by_load[j]
+          == counting.listed(waits, Heading { passer_load: load.id, passed_load: passed.id })
+      }
+  }
+
+  claim result.sum(load => load.totals.times_passed) == waits.sum(wait => wait.passers.size)
+  claim result.sum(load => load.passes.by_hour.sum()) == waits.sum(wait => wait.passers.size)
+  claim result.sum(load => load.passes.by_load.sum()) == waits.sum(wait => wait.passers.size)
+
+  passes = passes_by_load(waits, ids, clock)
+  loads = List.filled_by(ids.size, i => LoadTotals {
     id: ids[i],
     totals: totals_of(waits.filter(wait => wait.truck.load_id == ids[i]), period),
     passes: passes[i],
   })
+
+  prove every load in loads {
+    load.totals.times_passed == counting.listed(waits, Heading { passed_load: load.id })
+  } by {
+    counting.listed_for_load(waits, load.id)
+  }
+
+  proof counting.loads_share_out(waits, ids)
+  loads
 }

@@ -6,6 +6,14 @@ import ../share/turns { missed_turn }
 
 pub data Wait { truck: Truck, passers: List<Truck>, minutes: Int, minutes_lost: Int }
 
+// Its passers are just those of `trucks` that overtook it in the period, each once. What it lost is
+// part of its wait, and is nothing if none of them ever overtook it.
+pub spec fn Wait.is_true_to(self, trucks: [Truck], period: Period) -> Bool {
+  is_permutation(@passers, trucks.filter(other => other.overtakes_within(@truck, period)))
+    and 0 <= @minutes_lost <= @minutes
+    and (@minutes_lost == 0 or any other in trucks { overtakes(other, @truck) })
+}
+
 // `line` has to have every truck that waited beside this one, up to the period's end.
 pub fn wait_of(truck: Truck, line: [Truck], period: Period, now: Minute) -> Wait {
   // Each truck that overtook it in the period is listed once, and no other is.
@@ -33,20 +41,42 @@ const batch_size = 64
 
 // One for each truck that was in the line during the period, in the order that they joined.
 pub fn waits_in(line: [Truck], period: Period, now: Minute) -> List<Wait> {
+  claim is_permutation(
+    result.map(wait => wait.truck),
+    line.filter(truck => truck.stay.touches(period)),
+  )
+  claim every wait in result { wait.is_true_to(line, period) }
+
   present = line.filter(truck => truck.stay.touches(period)).sorted_by(truck => truck.stay.joined)
   var waits = List<Wait>()
   for batch in present.chunks(batch_size) {
-    span = span_of(batch, period.last)
-    neighbors = line.filter(other => other.stay.touches(span))
-    for truck in batch { waits.push(wait_of(truck, neighbors, period, now)) }
+    invariant waits.map(wait => wait.truck) + _rest.remaining().flat_map(part => part) == present
+    invariant every wait in waits { wait.is_true_to(line, period) }
+
+    waits.append(waits_of(batch, line, period, now))
   }
 
   waits
 }
 
+fn waits_of(batch: [Truck], line: [Truck], period: Period, now: Minute) -> List<Wait> {
+  claim result.map(wait => wait.truck) == batch
+  claim every wait in result { wait.is_true_to(line, period) }
+
+  span = span_of(batch, period.last)
+  neighbors = line.filter(other => other.stay.touches(span))
+  batch.map(truck => wait_of(truck, neighbors, period, now))
+}
+
 // From when the first of these trucks joined until the last had gone. One that's still waiting is
 // there until `horizon`.
 pub fn span_of(trucks: [Truck], horizon: Minute) -> Period {
+  claim every truck in trucks {
+    result.first <= truck.stay.joined and (truck.stay.ended() else horizon) <= result.last
+  }
+
+  claim result.first == horizon or any truck in trucks { result.first == truck.stay.joined }
+
   Period {
     first: trucks.map(truck => truck.stay.joined).min() else horizon,
     last: trucks.map(truck => truck.stay.ended() else horizon).max() else horizon,

@@ -1,0 +1,189 @@
+// What each count of overtakings has to come to, written plainly. The claims about totals compare
+// the code with this, so it mustn't use the code that adds them up.
+import ../share/clock { Period, PortClock }
+import ../share/overtaking { Truck }
+import ./waits { Wait }
+
+// The gates and the time that some figures cover, and every trip that counts anywhere.
+pub spec data Scope { trucks: List<Truck>, gate_ids: List<Text>, period: Period }
+
+// Which overtakings a figure is about. A part that's none leaves none out.
+pub spec data Heading {
+  passer_load: Text? = none,
+  passed_load: Text? = none,
+  hour: (PortClock, Int)? = none,  // in which the passing truck got in
+}
+
+pub spec fn Heading.covers(self, passer: Truck, passed: Truck) -> Bool {
+  (@passer_load is none or @passer_load == passer.load_id)
+    and (@passed_load is none or @passed_load == passed.load_id)
+    and if @hour is some((clock, hour)) {
+      passer.stay.ending is :entered(entry) and clock.hour_of(entry) == hour
+    } else {
+      true
+    }
+}
+
+// Tries every pair of trucks, so each overtaking is counted exactly once.
+pub spec fn Scope.overtakings(self, heading: Heading) -> Int {
+  @trucks.sum(passed => @passers_of(passed, heading))
+}
+
+spec fn Scope.passers_of(self, passed: Truck, heading: Heading) -> Int {
+  if not @gate_ids.has(passed.gate_id) { return 0 }
+  @trucks.count(
+    passer => passer.overtakes_within(passed, @period) and heading.covers(passer, passed)
+  )
+}
+
+// The trucks that were in one of its lines at some time in the period.
+pub spec fn Scope.present(self) -> List<Truck> {
+  @trucks.filter(truck => @gate_ids.has(truck.gate_id) and truck.stay.touches(@period))
+}
+
+// Whether there's one wait for each truck that was present, and it's right.
+pub spec fn Scope.has_waits(self, waits: [Wait]) -> Bool {
+  is_permutation(waits.map(wait => wait.truck), @present())
+    and every wait in waits { wait.is_true_to(@trucks, @period) }
+}
+
+// How many of the overtakings that these waits list come under the heading.
+pub spec fn listed(waits: [Wait], heading: Heading) -> Int {
+  waits.sum(wait => wait.passers.count(passer => heading.covers(passer, wait.truck)))
+}
+
+// ## Lemmas
+
+pub proof fn waits_list_each_overtaking(scope: Scope, waits: [Wait], heading: Heading) {
+  require scope.has_waits(waits)
+  claim listed(waits, heading) == scope.overtakings(heading)
+
+  prove every wait in waits {
+    wait.passers.count(passer => heading.covers(passer, wait.truck))
+      == scope.passers_of(wait.truck, heading)
+  } by {
+    prove scope.present().has(wait.truck)
+    permutation_filter(
+      wait.passers,
+      scope.trucks.filter(other => other.overtakes_within(wait.truck, scope.period)),
+      passer => heading.covers(passer, wait.truck),
+    )
+  }
+
+  prove listed(waits, heading)
+    == waits.map(wait => wait.truck).sum(truck => scope.passers_of(truck, heading))
+  prove every truck in scope.trucks {
+    truck.stay.touches(scope.period) or scope.passers_of(truck, heading) == 0
+  }
+
+  prove scope.present().sum(truck => scope.passers_of(truck, heading)) == scope.overtakings(heading)
+}
+
+// Waits that were worked out from one gate's line are right about all the trips, if that line's
+// `span` takes in each truck that was present.
+pub proof fn line_is_enough(
+  trucks: [Truck],
+  gate_id: Text,
+  period: Period,
+  span: Period,
+  line: [Truck],
+  waits: [Wait],
+) {
+  require is_permutation(
+    line,
+    trucks.filter(truck => truck.gate_id == gate_id and truck.stay.touches(span)),
+  )
+  require every truck in trucks {
+    if truck.gate_id == gate_id and truck.stay.touches(period) { truck.stay.touches(span) }
+  }
+
+  require is_permutation(
+    waits.map(wait => wait.truck),
+    line.filter(truck => truck.stay.touches(period)),
+  )
+  require every wait in waits { wait.is_true_to(line, period) }
+  claim Scope { trucks, gate_ids: [gate_id], period }.has_waits(waits)
+
+  wide = trucks.filter(truck => truck.gate_id == gate_id and truck.stay.touches(span))
+  scope = Scope { trucks, gate_ids: [gate_id], period }
+  permutation_filter(line, wide, truck => truck.stay.touches(period))
+  filter_twice(
+    trucks,
+    truck => truck.gate_id == gate_id and truck.stay.touches(span),
+    truck => truck.stay.touches(period),
+    truck => scope.gate_ids.has(truck.gate_id) and truck.stay.touches(period),
+  )
+  prove is_permutation(waits.map(wait => wait.truck), scope.present())
+  prove every wait in waits { wait.is_true_to(trucks, period) } by {
+    prove scope.present().has(wait.truck)
+    permutation_filter(line, wide, other => other.overtakes_within(wait.truck, period))
+    filter_twice(
+      trucks,
+      truck => truck.gate_id == gate_id and truck.stay.touches(span),
+      other => other.overtakes_within(wait.truck, period),
+      other => other.overtakes_within(wait.truck, period),
+    )
+  }
+}
+
+proof fn filter_twice(
+  trucks: [Truck],
+  first: fn(Truck) -> Bool,
+  second: fn(Truck) -> Bool,
+  both: fn(Truck) -> Bool,
+) {
+  require every truck in trucks { both(truck) == (first(truck) and second(truck)) }
+  claim identical(trucks.filter(first).filter(second), trucks.filter(both))
+}
+
+pub proof fn gates_join(scope: Scope, waits: [Wait], gate_id: Text, more: [Wait]) {
+  require scope.has_waits(waits) and not scope.gate_ids.has(gate_id)
+  require Scope { ..scope, gate_ids: [gate_id] }.has_waits(more)
+  claim Scope { ..scope, gate_ids: scope.gate_ids + [gate_id] }.has_waits(waits + more)
+
+  (one, both) = (
+    Scope { ..scope, gate_ids: [gate_id] },
+    Scope { ..scope, gate_ids: scope.gate_ids + [gate_id] },
+  )
+  prove is_permutation(scope.present() + one.present(), both.present())
+}
+
+pub proof fn listed_for_load(waits: [Wait], load_id: Text) {
+  claim listed(waits, Heading { passed_load: load_id })
+    == waits.filter(wait => wait.truck.load_id == load_id).sum(wait => wait.passers.size)
+}
+
+pub proof fn loads_share_out(waits: [Wait], load_ids: [Text]) {
+  require load_ids.all_distinct(id => id)
+    and every wait in waits { load_ids.has(wait.truck.load_id) }
+  claim load_ids.sum(id => listed(waits, Heading { passed_load: id }))
+    == waits.sum(wait => wait.passers.size)
+
+  prove every id in load_ids {
+    listed(waits, Heading { passed_load: id }) == waits.sum(wait => share_of(wait, id))
+  } by {
+    listed_for_load(waits, id)
+  }
+
+  prove every wait in waits { load_ids.sum(id => share_of(wait, id)) == wait.passers.size } by {
+    shared_once(wait, load_ids)
+  }
+
+  sum_by_rows_or_columns(
+    load_ids,
+    waits,
+    (id, wait) => share_of(wait, id),
+    id => listed(waits, Heading { passed_load: id }),
+    wait => wait.passers.size,
+  )
+}
+
+spec fn share_of(wait: Wait, load_id: Text) -> Int {
+  if wait.truck.load_id == load_id { wait.passers.size } else { 0 }
+}
+
+proof fn shared_once(wait: Wait, load_ids: [Text]) {
+  require load_ids.all_distinct(id => id)
+  claim load_ids.sum(id => share_of(wait, id))
+    == if load_ids.has(wait.truck.load_id) { wait.passers.size } else { 0 }
+}
