@@ -45,6 +45,11 @@ pub fn Stay.touches(self, period: Period) -> Bool {
   max(@joined, period.first) <= min(@ended() else period.last, period.last)
 }
 
+// No time is saved that's in the future, so this is only false if the server's clock is put back.
+pub spec fn have_happened(trucks: [Truck], now: Minute) -> Bool {
+  every truck in trucks { (truck.stay.ended() else truck.stay.joined) <= now }
+}
+
 pub fn overtakes(passer: Truck, passed: Truck) -> Bool {
   claim result
     == (passer.gate_id == passed.gate_id

@@ -50,13 +50,11 @@ pub fn State.count_set_aside(self, _member: Member, gate_id: Str, period: Period
 // By id, including those that are set aside.
 pub fn State.own_trips(self, owner: Member) -> List<(Text, Trip)> { @trips_of(owner.id) }
 
-pub fn State.is_own(self, asker: Member, id: Str) -> Bool { @drivers.get(id) == asker.id }
-
 // Someone else's trip gets the same answer as one that doesn't exist.
 pub fn State.own_trip(self, owner: Member, id: Str) -> Trip {
   claim succeeds == (@drivers.row(id) == owner.id and @trips.row(id) is not none)
 
-  if @is_own(owner, id) and @trips.get(id) is some(trip) { return trip }
+  if @drivers.get(id) == owner.id and @trips.get(id) is some(trip) { return trip }
   fail calls.not_found("That isn't one of your trips. It may have been deleted.")
 }
 

@@ -3,7 +3,8 @@ import calls
 import time
 import server/backend { Now, User }
 import ../share/clock { Minute, minute_of, Period }
-import ../share/overtaking { Truck }
+import ../share/overtaking { have_happened, Truck }
+import ./counting { Heading, Scope }
 import ./standing { Standing, standing }
 import ./state { Member, State }
 import ./totals { Totals, totals_of }
@@ -24,22 +25,83 @@ pub data Line {
 
 // It's none if no gate has been listed. A day that hasn't come yet gives today.
 export query on_day(user: User, db: State, at: Now, gate: Text?, day: time.Date?) -> Line? {
+  claim if succeeds and result is some(line) {
+    (gate is none or gate == line.gate_id) and line.period == db.port.clock.days(line.day, line.day)
+  }
+
+  claim if succeeds and result is some(line) and have_happened(db.counted(), line.now) {
+    is_true_to(line.trucks, line.totals, Scope {
+      trucks: db.counted(),
+      gate_ids: [line.gate_id],
+      period: line.period,
+    })
+  }
+
   (me, clock, now) = (state.member(user), db.port.clock, minute_of(at))
   gate_id = if gate is some(id) { id } else { try usual_gate(db, me) }
   if not db.gates.has(gate_id) { fail calls.not_found("There's no such gate.") }
   (shown, today) = (clock.nearest_day(day, now), clock.day_of(now))
   period = clock.days(shown, shown)
+  (trucks, totals) = draw(db, me, gate_id, period, now)
+  Line { gate_id, day: shown, today, now, period, trucks, totals }
+}
+
+// Each trip that counts and was in the line is drawn once, with its own figures, and no other is.
+spec fn is_true_to(drawn: [Drawn], totals: Totals, scope: Scope) -> Bool {
+  is_permutation(drawn.map(it => it.truck), scope.present())
+    and (every it in drawn { it.standing.is_true_to(it.truck, scope.trucks) })
+    and totals.trips == drawn.size
+    and totals.times_passed == scope.overtakings(Heading {})
+}
+
+fn draw(
+  db: State,
+  me: Member,
+  gate_id: Text,
+  period: Period,
+  now: Minute,
+) -> (List<Drawn>, Totals) {
+  claim if have_happened(db.counted(), now) {
+    is_true_to(result.0, result.1, Scope { trucks: db.counted(), gate_ids: [gate_id], period })
+  }
 
   // A truck's standing covers its whole trip, which may reach into other days.
-  line = db.line(me, gate_id, span_of(db.line(me, gate_id, period), now))
+  present = db.line(me, gate_id, period)
+  span = span_of(present, now)
+  line = db.line(me, gate_id, span)
   waits = waits_in(line, period, now)
+  own_ids = Set.of(db.own_trips(me).map(((id, _)) => id))
   trucks = waits.map(wait => Drawn {
     truck: wait.truck,
     standing: standing(wait.truck, line, now),
-    is_mine: db.is_own(me, wait.truck.id),
+    is_mine: own_ids.has(wait.truck.id),
   })
 
-  Line { gate_id, day: shown, today, now, period, trucks, totals: totals_of(waits, period) }
+  spec scope = Scope { trucks: db.counted(), gate_ids: [gate_id], period }
+  prove every truck in scope.trucks {
+    if truck.gate_id == gate_id and truck.stay.touches(period) { present.has(truck) }
+  }
+
+  prove if have_happened(scope.trucks, now) { scope.has_waits(waits) } by {
+    counting.line_is_enough(scope.trucks, gate_id, period, span, line, waits)
+  }
+
+  prove if have_happened(scope.trucks, now) {
+    counting.listed(waits, Heading {}) == scope.overtakings(Heading {})
+  } by {
+    counting.waits_list_each_overtaking(scope, waits, Heading {})
+  }
+
+  prove trucks.map(it => it.truck) == waits.map(it => it.truck)
+  prove every it in trucks {
+    if have_happened(scope.trucks, now) { it.standing.is_true_to(it.truck, scope.trucks) }
+  } by {
+    prove scope.present().has(it.truck)
+    prove present.has(it.truck)
+    standing.trip_is_enough(it.truck, scope.trucks, span, line, now)
+  }
+
+  (trucks, totals_of(waits, period))
 }
 
 // Where the member last joined, or else the first gate that's in use.

@@ -1,7 +1,7 @@
 // What a driver sees of their own trips.
 import server/backend { Now, User }
 import ../share/clock { Minute, minute_of, minutes_per_day, Period }
-import ../share/overtaking { Truck }
+import ../share/overtaking { have_happened, overtakes, Truck }
 import ./standing { Standing, standing }
 import ./state { Member, State, Trip }
 
@@ -15,6 +15,10 @@ pub data GateNow { key id: Text, waiting: Int, last_wait: Int? }
 pub data Present { now: Minute, current: OwnTrip?, ahead: Int, gates: List<GateNow> }
 
 export query present(user: User, db: State, at: Now) -> Present {
+  claim if succeeds and result.current is some(own) and have_happened(db.counted(), result.now) {
+    own.standing.is_true_to(own.truck, db.counted())
+  }
+
   (me, now) = (state.member(user), minute_of(at))
   current = db.own_trips(me)
     .first_where(((_, trip)) => trip.stay.ending is :waiting)
@@ -29,8 +33,24 @@ export query present(user: User, db: State, at: Now) -> Present {
 
 // `until` is when the trip ended, or now if it hasn't.
 fn describe(db: State, me: Member, id: Str, trip: Trip, until: Minute) -> OwnTrip {
-  truck = trip.truck(id)
-  line = db.line(me, trip.gate_id, Period { first: trip.stay.joined, last: until })
+  claim result.truck == trip.truck(id)
+  claim if trip.stay.ended() == until
+      or trip.stay.ending is :waiting and have_happened(db.counted(), until) {
+    result.standing.is_true_to(result.truck, db.counted())
+  }
+
+  (truck, span) = (trip.truck(id), Period { first: trip.stay.joined, last: until })
+  line = db.line(me, trip.gate_id, span)
+  prove if trip.stay.ended() == until
+      or trip.stay.ending is :waiting and have_happened(db.counted(), until) {
+    line.count(other => overtakes(other, truck))
+        == db.counted().count(other => overtakes(other, truck))
+      and line.count(other => overtakes(truck, other))
+        == db.counted().count(other => overtakes(truck, other))
+  } by {
+    standing.trip_is_enough(truck, db.counted(), span, line, until)
+  }
+
   OwnTrip { standing: standing(truck, line, until), truck, set_aside: trip.set_aside }
 }
 
@@ -56,6 +76,10 @@ const page_size = 10
 
 // The trips that have ended, newest first. A page that doesn't exist gives the nearest one.
 export query history(user: User, db: State, page: Int) -> History {
+  claim if succeeds {
+    every own in result.trips { own.standing.is_true_to(own.truck, db.counted()) }
+  }
+
   me = state.member(user)
   var ended =
     db.own_trips(me).filter_map(((id, trip)) => trip.stay.ended().map(end => (id, trip, end)))
