@@ -6,7 +6,7 @@ The brief is silent on these, so each has an answer that the owner may want to c
 - **Who may join?** Anyone can make an account, but sees and reports nothing until the secretary lets them in. Otherwise a stranger could make up trips, or port staff could match the lines to their own gate log.
 - **What of a truck that gives up?** It can be overtaken until the minute that it leaves, and it overtakes nobody. So its line is dotted, and where that crosses a truck that was ahead, there's no dot and no count.
 - **Which hour does an overtaking belong to?** The one in which the passing truck got in, by the port's clock. The same goes for its day.
-- **How much waiting "comes from" being overtaken?** It's an estimate. A truck that was seventh in line should have had the gate's seventh opening, and whatever it waited after that is lost. Trucks ahead of it keep their places even if they later give up, so the estimate errs low. The time that the passing trucks gained isn't subtracted.
+- **How much waiting "comes from" being overtaken?** It's an estimate. A truck that was seventh in line should have had the gate's seventh opening, and whatever it waited after that is lost. The time that the passing trucks gained isn't subtracted. Trucks ahead of it keep their places even if they later give up, so the estimate errs low, given the line as the truck found it. **Don't tell the port that it's the least that a fair gate would have saved.** If a truck was passed and gave up before this one joined, a gate that had been fair all day might have had a longer line then, and beside that the estimate can be too high.
 - **What if a driver never says that they got in?** Their truck counts as still waiting, as the brief says, until they correct the trip or the secretary sets it aside. The evidence says how many overtakings rest on such trucks.
 - **May a driver get rid of a trip that's set aside?** No. They can correct it, but can't delete it or report another that begins in the same minute, or they could undo the secretary's decision and hide that it was made. A report with a different minute is a new trip, and counts until the secretary sets that aside too.
 - **Should the port see the drawing?** It has no names, but the port could match its times to the gate's log. So the printout and the spreadsheet have only totals, and the drawing's screen says to keep it within the association.
