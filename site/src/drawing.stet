@@ -3,7 +3,7 @@ import ../../share/clock { Minute, minutes_per_day, PortClock }
 import ../../share/overtaking { Truck }
 import ../../src/lines { Drawn, Line }
 import ../../src/port { Setup }
-import ./scales { Point, Scales }
+import ./scales { Dot, dots, Scales }
 import ./words
 
 // The scales, stretched over a number of pixels.
@@ -31,21 +31,6 @@ fn Paper.marks(self) -> List<Minute> {
   )
 }
 
-data Dot { passer_id: Text, passed_id: Text, at: Point }
-
-fn dots(line: Line, scales: Scales) -> List<Dot> {
-  var found = List<Dot>()
-  for passer in line.trucks {
-    for passed in line.trucks {
-      if not passer.truck.overtakes_within(passed.truck, line.period) { continue }
-      at = scales.crossing(passer.truck, passed.truck) else continue
-      found.push(Dot { passer_id: passer.truck.id, passed_id: passed.truck.id, at })
-    }
-  }
-
-  found
-}
-
 // The picked truck and those that it crossed, or none if they should all stand out alike.
 fn in_focus(all_dots: [Dot], picked: Text?) -> Set<Text>? {
   id = try picked
@@ -61,7 +46,7 @@ fn in_focus(all_dots: [Dot], picked: Text?) -> Set<Text>? {
 // The lines are only for a pointer. A keyboard picks a truck from the list beside them.
 pub view Drawing(line: Line, setup: Setup, picked: Text?, on.pick: Text) {
   live paper = Paper(line)
-  live all_dots = dots(line, @paper.scales)
+  live all_dots = dots(line.trucks.map(drawn => drawn.truck), line.period, line.now)
   live shown_dots =
     @all_dots.filter(dot => picked is none or picked == dot.passer_id or picked == dot.passed_id)
   live focus = in_focus(@all_dots, picked)

@@ -4,7 +4,7 @@
 // at its end are stacked below the right one. Each stack is in the order that they joined, so it
 // neither hides a crossing nor adds one.
 import ../../share/clock { Minute, Period }
-import ../../share/overtaking { Truck }
+import ../../share/overtaking { have_happened, Truck }
 
 // The hours are marked from `start` to `end`. `early` and `late` say when the trucks in each stack
 // joined.
@@ -92,6 +92,46 @@ pub fn Scales.crossing(self, passer: Truck, passed: Truck) -> Point? {
   (behind, ahead) = (@left(passer) - @left(passed), @right(passed) - @right(passer))
   across = F64(behind) / F64(behind + ahead)
   Point { across, place: F64(@left(passer)) + across * F64(@right(passer) - @left(passer)) }
+}
+
+pub data Dot { passer_id: Text, passed_id: Text, at: Point }
+
+pub fn dots(trucks: [Truck], day: Period, now: Minute) -> List<Dot> {
+  // Each of the day's overtakings has one dot, and nothing else has any. So a truck that gave up
+  // has one where it was passed, and none where its own line climbs across another.
+  claim if have_happened(trucks, now) {
+    result.map(dot => (dot.passer_id, dot.passed_id))
+      == trucks.flat_map(passer => passes_of(passer, trucks, day))
+  }
+
+  scales = Scales(trucks, day, now)
+  var found = List<Dot>()
+  for i, passer in trucks {
+    invariant if have_happened(trucks, now) {
+      found.map(dot => (dot.passer_id, dot.passed_id))
+        == trucks[..i].flat_map(it => passes_of(it, trucks, day))
+    }
+
+    spec earlier = found.map(dot => (dot.passer_id, dot.passed_id))
+    for j, passed in trucks {
+      invariant if have_happened(trucks, now) {
+        found.map(dot => (dot.passer_id, dot.passed_id))
+          == earlier + passes_of(passer, trucks[..j], day)
+      }
+
+      if not passer.overtakes_within(passed, day) { continue }
+      at = scales.crossing(passer, passed) else continue
+      found.push(Dot { passer_id: passer.id, passed_id: passed.id, at })
+    }
+  }
+
+  found
+}
+
+spec fn passes_of(passer: Truck, trucks: [Truck], day: Period) -> List<(Text, Text)> {
+  trucks
+    .filter(passed => passer.overtakes_within(passed, day))
+    .map(passed => (passer.id, passed.id))
 }
 
 // The marked hours are every `hours` apart, counting from midnight.

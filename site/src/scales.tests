@@ -18,6 +18,14 @@ test "two lines cross just when one truck overtook the other that day" (
   }
 }
 
+test "a truck that gave up has a dot where it was passed, and none where its line climbs" {
+  day = Period { first: 0, last: 1_439 }
+  trucks = [truck(0, :entered(400)), truck(100, :gave_up(300)), truck(150, :entered(200))]
+  expect Scales(trucks, day, 500).crossing(trucks[1], trucks[0]) is not none
+  expect dots(trucks, day, 500).map(dot => "{dot.passer_id} passed {dot.passed_id}")
+    == ["150 passed 0", "150 passed 100"]
+}
+
 test "a crossing is on both lines" {
   (passed, passer) = (truck(0, :entered(400)), truck(100, :entered(100)))
   scales = Scales([copy passed, copy passer], Period { first: 0, last: 1_439 }, 500)
