@@ -6,6 +6,9 @@ part of state
 // can't skip the check, or ask as someone else.
 pub check Member { pub readonly id: Text }
 
+// The claims go by this, and not by the check below.
+pub spec fn is_let_in(user: User) -> Bool { user.role >= Role.driver.rank() }
+
 pub fn member(user: User) -> Member { let_through(user.id, user.role) }
 
 // The member who is making this change.

@@ -35,6 +35,8 @@ export query report(
   from: time.Date?,
   to: time.Date?,
 ) -> Evidence {
+  claim succeeds
+    == (state.is_let_in(user) and if gate_id is some(id) { db.gates.row(id) is not none })
   claim if succeeds { result.lists_all(db, gate_id) }
   claim if succeeds { result.counts_each_overtaking_once(db) }
   claim if succeeds { result.adds_up() }

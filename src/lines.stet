@@ -25,6 +25,11 @@ pub data Line {
 
 // It's none if no gate has been listed. A day that hasn't come yet gives today.
 export query on_day(user: User, db: State, at: Now, gate: Text?, day: time.Date?) -> Line? {
+  claim if succeeds { state.is_let_in(user) }
+  claim if state.is_let_in(user) and gate is some(id) and db.gates.row(id) is not none {
+    succeeds and result is not none
+  }
+
   claim if succeeds and result is some(line) {
     (gate is none or gate == line.gate_id) and line.period == db.port.clock.days(line.day, line.day)
   }

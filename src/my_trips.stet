@@ -15,6 +15,7 @@ pub data GateNow { key id: Text, waiting: Int, last_wait: Int? }
 pub data Present { now: Minute, current: OwnTrip?, ahead: Int, gates: List<GateNow> }
 
 export query present(user: User, db: State, at: Now) -> Present {
+  claim succeeds == state.is_let_in(user)
   claim if succeeds and result.current is some(own) and have_happened(db.counted(), result.now) {
     own.standing.is_true_to(own.truck, db.counted())
   }
@@ -76,6 +77,7 @@ const page_size = 10
 
 // The trips that have ended, newest first. A page that doesn't exist gives the nearest one.
 export query history(user: User, db: State, page: Int) -> History {
+  claim succeeds == state.is_let_in(user)
   claim if succeeds {
     every own in result.trips { own.standing.is_true_to(own.truck, db.counted()) }
   }

@@ -15,12 +15,16 @@ pub data About { name: Label, clock: PortClock }
 pub data Setup { port: About, gates: List<Listed>, loads: List<Listed> }
 
 export query setup(user: User, db: State) -> Setup {
+  claim succeeds == state.is_let_in(user)
+
   _ = state.member(user)
   Setup { port: about(db.port), gates: all_listed(db.gates), loads: all_listed(db.loads) }
 }
 
 // The port's date, which a phone may have wrong.
 export query today(user: User, db: State, now: Now) -> time.Date {
+  claim succeeds == state.is_let_in(user)
+
   _ = state.member(user)
   db.port.clock.day_of(minute_of(now))
 }

@@ -35,6 +35,8 @@ export mutation add(edit db: State, edit tx: Tx, typed: Report) {
 pub data Correctable { truck: Truck, report: Report, may_delete: Bool }
 
 export query to_correct(user: User, db: State, id: Text) -> Correctable {
+  claim if succeeds { state.is_let_in(user) }
+
   trip = db.own_trip(state.member(user), id)
   truck = trip.truck(id)
   Correctable { report: report_of(truck, db.port.clock), truck, may_delete: trip.set_aside is none }

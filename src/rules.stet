@@ -97,7 +97,8 @@ pub State is saved_state.Stored {
 
     are_listed = trips.all_new_values(before.trips, trip => trip.gate_id, id => gates.has(id))
       and trips.all_new_values(before.trips, trip => trip.load_id, id => loads.has(id))
-    checks.guard_rule("a trip's gate and load are listed", are_listed)
+    kept_listed = checks.keeps_rule("a trip's gate and load are listed", are_listed)
+    proved require kept_listed
 
     have_drivers = trips.all_changes(before.trips, (id, _, _) => trips.has(id) == drivers.has(id))
       and drivers.all_changes(before.drivers, (id, _, _) => trips.has(id) == drivers.has(id))
