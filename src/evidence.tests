@@ -1,9 +1,12 @@
 import test_tabs { BrowserTab, css }
 import server/scenarios { TestClient }
+import ../share/overtaking { FewMinutes, overtakes, Sketch, Truck, trucks_of }
+import ../share/turns { missed_turn }
 import ./main { play }
 import ./people { driver, secretary }
 import ./port { Ids, move_to_lagos, open_port }
 import ./report { report_trip, typed }
+import ./state { saved_trucks }
 
 // Reports these trips, and returns Ama. It's now 09:00 on Monday 1 March.
 //
@@ -86,6 +89,63 @@ test "any two dates give a period that has happened, and isn't too long" {
   expect covered("9999-01-01", "9999-12-31") == "2027-03-01 2027-03-01"
   expect covered("0001-01-01", none) == "2026-11-30 2027-03-01"
   expect covered(none, "0000-01-01") == "1969-10-02 1970-01-01"
+}
+
+// Works each truck out against all the others, with no indexes, spans or batches.
+fn plain_totals(trucks: [Truck], first: Int, last: Int, now: Int) -> Totals {
+  var totals = Totals {
+    trips: 0,
+    trips_passed: 0,
+    times_passed: 0,
+    times_passed_waiting: 0,
+    minutes: 0,
+    minutes_lost: 0,
+    typical_wait: none,
+  }
+
+  var whole_waits = List<Int>()
+  for truck in trucks {
+    (joined, end) = (truck.stay.joined, truck.stay.ended() else now)
+    if joined > last or end < first { continue }
+    passers = trucks.count(
+      other => overtakes(other, truck)
+        and other.stay.ending is :entered(entry)
+        and first <= entry <= last
+    )
+    totals.trips += 1
+    totals.times_passed += passers
+    if passers > 0 { totals.trips_passed += 1 }
+    if truck.stay.ending is :waiting { totals.times_passed_waiting += passers }
+    if truck.stay.ending is :entered(_) and end <= last { whole_waits.push(end - joined) }
+
+    turn = missed_turn(truck, trucks) else end
+    for minute in first..=last {
+      if joined <= minute < end { totals.minutes += 1 }
+      if turn <= minute < end { totals.minutes_lost += 1 }
+    }
+  }
+
+  whole_waits.sort()
+  while whole_waits.size > 2 { whole_waits = whole_waits[1..whole_waits.size - 1] }
+  if not whole_waits.is_empty() { totals.typical_wait = whole_waits.sum() / whole_waits.size }
+  totals
+}
+
+// Each of a sketch's minutes is four hours here, so waits begin days before the period.
+test "the minutes and the other totals match a plain count of the trips that aren't set aside" (
+  sketches: List<Sketch>,
+  start: FewMinutes,
+) {
+  trucks = trucks_of(sketches, step: 240)
+  (db, me) = saved_trucks(trucks, i => i % 4 == 3)
+  counted = trucks.filter(it => (it.id.to_int() else 0) % 4 != 3)
+  (period, now) = (Period { first: start * 240, last: start * 240 + 1_439 }, 24 * 240)
+  (gates, waits) = by_gate(db, me, ["east", "west"], period, now)
+  expect totals_of(waits, period) == plain_totals(counted, period.first, period.last, now)
+  for gate in gates {
+    expect gate.totals
+      == plain_totals(counted.filter(it => it.gate_id == gate.id), period.first, period.last, now)
+  }
 }
 
 // ## Through the page

@@ -1,11 +1,14 @@
 // These use the night that's set out in evidence.tests.
 import test_tabs { BrowserTab, css }
 import server/scenarios { becomes_true, wait }
+import ../share/overtaking { FewMinutes, Sketch, trucks_of }
+import ../share/turns { missed_turn }
 import ./evidence { report_the_night }
 import ./main { play }
 import ./people { driver }
 import ./port { open_port }
 import ./reporting { get_in }
+import ./state { saved_trucks }
 
 // Where a truck's line begins and ends, in pixels. `number` counts from 1, in the order they
 // joined.
@@ -92,4 +95,15 @@ test "with no gates, the screen says so" with scenarios, test_tabs {
   play(() => {
     expect driver("ama").open_tab("/line").is_visible("The secretary hasn't listed any gates yet.")
   })
+}
+
+// Each of a sketch's minutes is four hours here, so trips reach into other days.
+test "a drawn truck's time lost covers its whole trip" (sketches: List<Sketch>, start: FewMinutes) {
+  (trucks, now) = (trucks_of(sketches, step: 240), 24 * 240)
+  (db, me) = saved_trucks(trucks, _ => false)
+  (drawn, _) = draw(db, me, "east", Period { first: start * 240, last: start * 240 + 1_439 }, now)
+  for it in drawn {
+    end = it.truck.stay.ended() else now
+    expect it.standing.minutes_lost == end - (missed_turn(it.truck, trucks) else end)
+  }
 }

@@ -135,6 +135,20 @@ test "a trip has a listed gate and load, and a driver" {
   expect broken_rule("ama", :driver, db => db.drivers.remove("first")) == "each trip has a driver"
 }
 
+// Saves the trucks, setting aside those that `is_aside` picks by their positions.
+pub fn saved_trucks(trucks: [Truck], is_aside: fn(Int) -> Bool) -> (State, Member) {
+  var db = State {}
+  for i, it in trucks {
+    counted = Trip { gate_id: it.gate_id, load_id: it.load_id, stay: it.stay }
+    db.trips.put(it.id, counted)
+    if is_aside(i) {
+      db.trips.put(it.id, Trip { ..counted, set_aside: "Doubtful" })
+    }
+  }
+
+  (db, Member { id: "ama" })
+}
+
 // Each of a sketch's minutes is six hours here, so trips span days and end on their edges. Any of
 // them may be set aside, however it ended.
 test "the indexes find just the trucks that were in a line, and count those set aside" (
@@ -144,21 +158,16 @@ test "the indexes find just the trucks that were in a line, and count those set 
 ) {
   trucks = trucks_of(sketches.map(it => it.0), step: 360)
   (from, to) = (first * 360, (first + length) * 360)
-  var db = State {}, expected = List<Truck>(), expected_aside = 0
+  (db, me) = saved_trucks(trucks, i => sketches[i].1)
+  var expected = List<Truck>(), expected_aside = 0
   for i, it in trucks {
     is_aside = sketches[i].1
-    counted = Trip { gate_id: it.gate_id, load_id: it.load_id, stay: it.stay }
-    db.trips.put(it.id, counted)
-    if is_aside {
-      db.trips.put(it.id, Trip { ..counted, set_aside: "Doubtful" })
-    }
-
     if it.gate_id != "east" or it.stay.joined > to { continue }
     if is_aside and it.stay.joined >= from { expected_aside += 1 }
     if not is_aside and (it.stay.ended() else to) >= from { expected.push(it) }
   }
 
-  (me, period) = (Member { id: "ama" }, Period { first: from, last: to })
+  period = Period { first: from, last: to }
   expect db.line(me, "east", period).sorted_by(it => it.id[..])
     == expected.sorted_by(it => it.id[..])
   expect db.count_set_aside(me, "east", period) == expected_aside
