@@ -48,6 +48,9 @@ pub fn missed_turn(truck: Truck, line: [Truck]) -> Minute? {
   }
 
   prove found_in_line(truck, line) <= ahead <= found_in_line(truck, line) + joined_with(truck, line)
+
+  // Each opening that it saw went to a truck that was ahead of it, or to one that overtook it.
+  proof openings_are_explained(truck, line)
   openings.get(ahead)
 }
 
@@ -101,6 +104,11 @@ proof fn openings_are_seen(minute: Minute, truck: Truck, line: [Truck]) {
   require truck.stay.outlasts(minute)
   claim line.filter_map(other => opening_seen(other, truck)).count(it => it <= minute)
     == openings_by(minute, truck, line)
+}
+
+proof fn openings_are_explained(truck: Truck, line: [Truck]) {
+  claim line.filter_map(other => opening_seen(other, truck)).size
+    <= line.count(other => is_ahead(other, truck)) + line.count(other => overtakes(other, truck))
 }
 
 proof fn place_in_order(minutes: [Minute], place: Int, limit: Minute) {
