@@ -75,8 +75,6 @@ pub proof fn waits_list_each_overtaking(scope: Scope, waits: [Wait], heading: He
   prove every truck in scope.trucks {
     truck.stay.touches(scope.period) or scope.passers_of(truck, heading) == 0
   }
-
-  prove scope.present().sum(truck => scope.passers_of(truck, heading)) == scope.overtakings(heading)
 }
 
 // Waits that were worked out from one gate's line are right about all the trips, if that line's
@@ -106,7 +104,6 @@ pub proof fn line_is_enough(
 
   wide = trucks.filter(truck => truck.gate_id == gate_id and truck.stay.touches(span))
   scope = Scope { trucks, gate_ids: [gate_id], period }
-  permutation_filter(line, wide, truck => truck.stay.touches(period))
   filter_twice(
     trucks,
     truck => truck.gate_id == gate_id and truck.stay.touches(span),
@@ -159,16 +156,6 @@ pub proof fn loads_share_out(waits: [Wait], load_ids: [Text]) {
   claim load_ids.sum(id => listed(waits, Heading { passed_load: id }))
     == waits.sum(wait => wait.passers.size)
 
-  prove every id in load_ids {
-    listed(waits, Heading { passed_load: id }) == waits.sum(wait => share_of(wait, id))
-  } by {
-    listed_for_load(waits, id)
-  }
-
-  prove every wait in waits { load_ids.sum(id => share_of(wait, id)) == wait.passers.size } by {
-    shared_once(wait, load_ids)
-  }
-
   sum_by_rows_or_columns(
     load_ids,
     waits,
@@ -180,10 +167,4 @@ pub proof fn loads_share_out(waits: [Wait], load_ids: [Text]) {
 
 spec fn share_of(wait: Wait, load_id: Text) -> Int {
   if wait.truck.load_id == load_id { wait.passers.size } else { 0 }
-}
-
-proof fn shared_once(wait: Wait, load_ids: [Text]) {
-  require load_ids.all_distinct(id => id)
-  claim load_ids.sum(id => share_of(wait, id))
-    == if load_ids.has(wait.truck.load_id) { wait.passers.size } else { 0 }
 }

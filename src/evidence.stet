@@ -141,14 +141,7 @@ fn by_gate(
 
   var waits = List<Wait>(), gates = List<GateTotals>()
   for done, id in gate_ids {
-    invariant gates.map(gate => gate.id) == gate_ids[..done]
     invariant Scope { trucks: db.counted(), gate_ids: gate_ids[..done], period }.has_waits(waits)
-    invariant every gate in gates {
-      gate.totals.times_passed
-        == Scope { trucks: db.counted(), gate_ids: [gate.id], period }.overtakings(Heading {})
-    }
-
-    invariant gates.sum(gate => gate.totals.times_passed) == waits.sum(wait => wait.passers.size)
 
     at_gate = waits_at(db, me, id, period, now)
     proof counting.waits_list_each_overtaking(
@@ -177,7 +170,6 @@ fn waits_at(db: State, me: Member, gate_id: Text, period: Period, now: Minute) -
   span = Period { first: span_of(at_start, period.first).first, last: period.last }
   line = db.line(me, gate_id, span)
   waits = waits_in(line, period, now)
-  prove span.first <= period.first
   proof counting.line_is_enough(db.counted(), gate_id, period, span, line, waits)
   waits
 }

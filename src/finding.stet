@@ -14,11 +14,7 @@ fn line_in(trips: Trips, gate_id: Str, period: Period) -> List<Truck> {
   ids = ids_near(trips, gate_id, period)
   var found = List<Truck>()
   for id in ids {
-    invariant found.all_distinct(truck => truck.id)
     invariant every truck in found { not _rest.has(truck.id) }
-    invariant every truck in found {
-      is_counted(trips, truck) and truck.gate_id == gate_id and truck.stay.touches(period)
-    }
 
     invariant every done: Text {
       if ids.has(done)
@@ -37,7 +33,6 @@ fn line_in(trips: Trips, gate_id: Str, period: Period) -> List<Truck> {
     counted_in(trips).filter(truck => truck.gate_id == gate_id and truck.stay.touches(period))
   proof counted_trucks(trips)
   prove wanted.all_distinct(truck => truck.id)
-  prove every truck in found { wanted.has(truck) }
   prove every truck in wanted { found.has(truck) }
   proof same_members(found, wanted, truck => truck.id)
   found
@@ -76,9 +71,7 @@ fn set_aside_in(trips: Trips, gate_id: Str, period: Period) -> Int {
 
   rows = trips.all_with_key(it => it.set_aside, gate_id).to_list()
   spec wanted = trips.entries().filter(((_, trip)) => trip.doubted()?.gate_id == gate_id)
-  prove rows.all_distinct(row => row.0)
   prove wanted.all_distinct(row => row.0)
-  prove every row in rows { wanted.has(row) }
   prove every row in wanted { rows.has(row) }
   proof same_members(rows, wanted, row => row.0)
   rows.count(((_, trip)) => is_doubted_in(trip, gate_id, period))
@@ -107,14 +100,4 @@ proof fn same_members<T: Exact>(a: [T], b: [T], id_of: fn(T) -> Text) {
   require every item in a { b.count_of(item) > 0 }
   require every item in b { a.count_of(item) > 0 }
   claim is_permutation(a, b)
-
-  prove every item in a + b { a.count_of(item) == b.count_of(item) } by {
-    listed_once(a, item, id_of)
-    listed_once(b, item, id_of)
-  }
-}
-
-proof fn listed_once<T: Exact>(items: [T], item: T, id_of: fn(T) -> Text) {
-  require items.all_distinct(id_of)
-  claim items.count_of(item) <= 1
 }

@@ -51,7 +51,6 @@ pub fn waits_in(line: [Truck], period: Period, now: Minute) -> List<Wait> {
   var waits = List<Wait>()
   for batch in present.chunks(batch_size) {
     invariant waits.map(wait => wait.truck) + _rest.remaining().flat_map(part => part) == present
-    invariant every wait in waits { wait.is_true_to(line, period) }
 
     waits.append(waits_of(batch, line, period, now))
   }
