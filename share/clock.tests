@@ -17,3 +17,14 @@ test "a minute reads back from its day and its time" (clock: PortClock, minute: 
 test "a minute's hour is the one that's shown for it" (clock: PortClock, minute: u32) {
   expect clock.hour_of(minute / 2) == clock.time_of(minute / 2).hour
 }
+
+// The claims about totals take the period from `days`, just as the code does.
+test "a day's period has just the minutes that are shown with its date" (
+  clock: PortClock,
+  minute: u32,
+) {
+  day = clock.day_of(minute / 2)
+  Period { first, last } = clock.days(day, day)
+  expect first <= minute / 2 <= last and clock.day_of(first) == day and clock.day_of(last) == day
+  expect clock.day_of(first - 1) < day and clock.day_of(last + 1) > day
+}

@@ -68,6 +68,11 @@ pub fn overtakes(passer: Truck, passed: Truck) -> Bool {
 
 // An overtaking happens at the minute that the passing truck gets in.
 pub fn Truck.overtakes_within(self, passed: Truck, period: Period) -> Bool {
+  claim result
+    == (overtakes(self, passed)
+      and @stay.ending is :entered(at)
+      and period.first <= at <= period.last)
+
   overtakes(self, passed) and @stay.entered() is some(entry) and period.has(entry)
 }
 

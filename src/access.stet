@@ -88,32 +88,6 @@ pub fn State.delete_trip(edit self, tx: saved_state.Tx, id: Str) {
   @drivers.remove(id)
 }
 
-fn State.trips_of(self, driver_id: Str) -> List<(Text, Trip)> {
-  claim identical(result, @trips.entries().filter(((id, _)) => @drivers.row(id) == driver_id))
-
-  ids = @drivers.all_with_key(it => it.driver, driver_id).keys()
-  prove ids.strictly_sorted((a, b) => a < b)
-  var found = List<(Text, Trip)>()
-  for at, id in ids {
-    invariant found.strictly_sorted((a, b) => a.0 < b.0)
-    invariant every row in found { ids[..at].has(row.0) and @trips.row(row.0) == row.1 }
-    invariant every done in ids[..at] {
-      if @trips.row(done) is some(trip) { found.has((done, trip)) }
-    }
-
-    if @trips.get(id) is some(trip) { found.push((id, trip)) }
-  }
-
-  spec wanted = @trips.entries().filter(((id, _)) => @drivers.row(id) == driver_id)
-  prove ids.strictly_sorted((a, b) => a < b)
-  prove every row in found { wanted.has(row) }
-  prove every row in wanted { found.has(row) }
-  prove wanted.strictly_sorted((a, b) => a.0 < b.0)
-  prove found.strictly_sorted((a, b) => a.0 < b.0)
-  proof same_members_sorted(found, wanted, (a, b) => a.0 < b.0)
-  found
-}
-
 // ## The secretary
 
 // Nothing else tells anyone who made a trip that isn't their own.
@@ -135,6 +109,13 @@ pub fn State.trips_waiting(self, _secretary: Staff) -> List<(Text, Trip)> {
 
 // With no reason, the trip counts again.
 pub fn State.set_aside(edit self, secretary: Staff, id: Str, reason: Reason?) {
+  claim if succeeds
+      and reason is not none
+      and (old @trips).row(id) is some(was)
+      and was.set_aside is none {
+    @trips.row(id)?.doubted() == Arrival { gate_id: was.gate_id, joined: was.stay.joined }
+  }
+
   saved = @any_trip(secretary, id)
   corrected_from = if reason is none or saved.set_aside is none {
     none

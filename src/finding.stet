@@ -74,11 +74,40 @@ fn set_aside_in(trips: Trips, gate_id: Str, period: Period) -> Int {
   prove wanted.all_distinct(row => row.0)
   prove every row in wanted { rows.has(row) }
   proof same_members(rows, wanted, row => row.0)
-  rows.count(((_, trip)) => is_doubted_in(trip, gate_id, period))
+  rows.count(((_, trip)) => trip.doubted() is some(doubted) and period.has(doubted.joined))
 }
 
-fn is_doubted_in(trip: Trip, gate_id: Str, period: Period) -> Bool {
-  trip.doubted() is some(doubted) and doubted.gate_id == gate_id and period.has(doubted.joined)
+spec fn is_doubted_in(trip: Trip, gate_id: Str, period: Period) -> Bool {
+  said = trip.corrected_from else Arrival { gate_id: trip.gate_id, joined: trip.stay.joined }
+  trip.set_aside is not none
+    and said.gate_id == gate_id
+    and period.first <= said.joined <= period.last
+}
+
+// Even their order depends on nobody else's trips, which privacy.stet needs.
+fn State.trips_of(self, driver_id: Str) -> List<(Text, Trip)> {
+  claim identical(result, @trips.entries().filter(((id, _)) => @drivers.row(id) == driver_id))
+
+  ids = @drivers.all_with_key(it => it.driver, driver_id).keys()
+  prove ids.strictly_sorted((a, b) => a < b)
+  var found = List<(Text, Trip)>()
+  for at, id in ids {
+    invariant found.strictly_sorted((a, b) => a.0 < b.0)
+    invariant every row in found { ids[..at].has(row.0) and @trips.row(row.0) == row.1 }
+    invariant every done in ids[..at] {
+      if @trips.row(done) is some(trip) { found.has((done, trip)) }
+    }
+
+    if @trips.get(id) is some(trip) { found.push((id, trip)) }
+  }
+
+  spec wanted = @trips.entries().filter(((id, _)) => @drivers.row(id) == driver_id)
+  prove every row in found { wanted.has(row) }
+  prove every row in wanted { found.has(row) }
+  prove wanted.strictly_sorted((a, b) => a.0 < b.0)
+  prove found.strictly_sorted((a, b) => a.0 < b.0)
+  proof same_members_sorted(found, wanted, (a, b) => a.0 < b.0)
+  found
 }
 
 // ## Lemmas

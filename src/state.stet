@@ -60,6 +60,9 @@ pub fn Trip.doubted(self) -> Arrival? {
 }
 
 pub fn Trip.truck(self, id: Str) -> Truck {
+  // The claims about totals and the code that they judge both call this.
+  claim (result.id, result.gate_id, result.load_id, result.stay) == (id, @gate_id, @load_id, @stay)
+
   Truck { id, gate_id: @gate_id, load_id: @load_id, stay: @stay }
 }
 

@@ -1,8 +1,8 @@
 // Adds up waits and overtakings, by kind of load and by hour.
 import ../share/clock { Period, PortClock }
+import ../share/overtaking { Truck }
 import ./counting { Heading, listed }
 import ./waits { Wait }
-import ../share/overtaking
 
 // What a group of trucks went through.
 pub data Totals {
@@ -107,6 +107,7 @@ pub fn passes_by_load(waits: [Wait], load_ids: [Text], clock: PortClock) -> List
   passes
 }
 
+// Whether there is a count for each hour and each pair of loads.
 spec fn fit(passes: [Passes], load_ids: [Text]) -> Bool {
   passes.size == load_ids.size and every made in passes {
     made.by_hour.size == 24 and made.by_load.size == load_ids.size
@@ -130,11 +131,12 @@ fn add_passers(edit passes: List<Passes>, wait: Wait, load_ids: [Text], clock: P
   }
 }
 
+// Whether each count has gone up by just those passers that belong in it.
 spec fn are_added(
   after: [Passes],
   before: [Passes],
-  passers: [overtaking.Truck],
-  passed: overtaking.Truck,
+  passers: [Truck],
+  passed: Truck,
   load_ids: [Text],
   clock: PortClock,
 ) -> Bool {
