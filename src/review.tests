@@ -118,6 +118,8 @@ test "a driver can't bring a trip back by deleting it and typing it again"
 
     tab = ama.open_tab("/trips/{truck.id}/correct")
     expect tab.is_visible("Save trip") and not tab.is_visible("Delete")
+    tab.visit("/evidence")
+    expect tab.is_visible("No trips count for these days. The secretary set aside 1 as doubtful.")
     tab.close()
     secretary().send(Server.review.count_again(case_for(truck.id)))
     ama.send(Server.reporting.delete(Seen.of(truck)))

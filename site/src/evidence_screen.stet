@@ -31,7 +31,9 @@ view EvidenceScreen(
     </div>
   </header>
   <Filters setup={@setup} gate={gate} from={@found.from} to={@found.to} key={@scope}/>
-  if @found.totals.trips == 0 {
+  if @found.totals.trips == 0 and @found.set_aside > 0 {
+    <p class="empty">"No trips count for these days. The secretary set aside {@found.set_aside.with_commas()} as doubtful."</p>
+  } else if @found.totals.trips == 0 {
     <p class="empty">"No trips were reported for these days."</p>
   } else {
     if @found.totals.times_passed > 0 { <Finding found={@found} setup={@setup}/> }
