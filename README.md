@@ -18,28 +18,47 @@ Open http://127.0.0.1:8081 and sign in with those, which makes you the secretary
 
 ## What's proved, and what's only tested
 
-Proved of every mutation, in src/rules.stet:
+The proofs take Stet's store at its word, and say nothing of a call that panics.
+
+**Who changes what.** Proved of every mutation, in src/rules.stet:
 - Only the secretary changes the port's name, clock, gates and kinds of load, and no gate or kind is ever removed.
-- Only someone who has been let in reports a trip, and only in their own name.
+- Only someone who has been let in reports a trip, and only in their own name. Its gate and load are listed ones.
 - Only its driver changes a trip's times, gate or load, or deletes it. Only the secretary sets it aside or counts it again.
+- A trip that's set aside can't be deleted, and no correction moves it out of the evidence's count of those set aside. This stops at that one trip: its driver can report the same wait with another minute of joining, which counts until it's set aside too.
 - No time that's saved is in the future.
 
-Proved of the functions that count and draw, for whatever trucks they're given:
-- One truck overtakes another exactly when it joined strictly later at the same gate, and got in strictly before the other got in or gave up, or while the other is still waiting. No two trucks overtake each other.
-- A truck's list of passers for a period has just those that overtook it in that period.
-- A truck that nobody overtook has lost no time, and none loses more than it waited. The size of the estimate is only tested, against a replay of a fair gate in which nobody gives up.
-- In a day's drawing, a line is placed to climb across another exactly when its truck overtook that one that day. That leaves out the dotted line of a truck that gave up. Turning the places into pixels is only tested.
+**Who sees what.** Proved of each query and mutation that a driver has for the port and its trips:
+- No reply or refusal depends on who made someone else's trip (src/privacy.stet). That leaves out the secretary's exports, signing in, how long a reply takes, and any export that's added without its own proof there. Someone who watched the gate may still recognize a truck by its times.
+- A newcomer is refused each of those queries, and a member is never refused the evidence or the drawing for a listed gate.
 
-Checked on every save: no driver is in two lines at once, no trip ends before it begins, and each trip has a driver, a listed gate and a listed load.
+**What counts.** One truck overtakes another exactly when it joined strictly later at the same gate, and got in strictly before the other got in or gave up, or while the other is still waiting. No two trucks overtake each other. The server's replies are proved to agree with trying that rule on every pair of saved trips that aren't set aside:
+- The evidence counts each overtaking in its period exactly once: under its gate, the passing truck's load and hour, and the pair of loads. The totals by gate, by load, by hour and by pair each add up to the headline number. Its counts of trips, and of trips set aside, are right too.
+- A day's line has each truck that was in it once, with that day's number of overtakings, and none that's set aside.
+- A trip's two counts, of the trucks that passed it and that it passed, are right in the drawing and in its driver's own list.
 
-Only tested:
-- **That nobody else learns who made a trip.** That's in a table which only src/state.stet and its parts can read. A test plays a scene twice with different drivers, and fails if any reply to an outsider differs. Someone who watched the gate may still recognize a truck by its times.
-- **Finding the trucks to compare, leaving out those set aside, and adding up the totals.** They're compared with plain counts, including one of 6,000 trips on the built server.
-- **The screens,** and what happens on a lost reply, a stale screen, two presses at once or a crash.
+The last two, and the dots below, suppose that no saved time is later than the server's clock, which can only be false if that's put back.
+
+**The drawing.** Proved for whatever trucks the page is given:
+- There's one dot for each of the day's overtakings, including those of trucks that later gave up, and no other.
+- A line is placed to climb across another exactly when its truck overtook that one that day. That leaves out the dotted line of a truck that gave up.
+
+**Time lost.** Proved for whatever trucks the estimate is given:
+- A truck that nobody overtook has lost no time, and none loses more than it waited.
+- A truck starts to lose time only once the gate has let in more trucks than it found in line, counting those that later gave up. It starts no later than that, unless others joined in the same minute. So the estimate errs low for the line as the truck found it. It isn't a lower bound on what a gate that had been fair all day would have saved (NOTES.md).
+
+**Checked on every save,** and not proved: no driver is in two lines at once, or reports another trip that begins in the same minute as one of theirs that's set aside. No trip ends before it begins, each trip has a driver, no two gates or kinds of load share a name, and only the secretary sets someone else's name.
+
+**Only tested:**
+- **The other figures:** the minutes waited and lost, the typical wait, how many trucks were overtaken, and how many overtakings are of trucks still waiting. They're compared with a plain count of generated trips, and the estimate with replays of a fair gate, in which trucks also give up. The number ahead of a driver is tested by example.
+- **Dates:** which days a request covers, and which minutes a day has.
+- **That a visitor is refused, and that only the secretary can use the office's exports.** A test finds every export by itself. Others play a scene twice with different drivers, who type, press, correct, delete and are set aside, and fail if any reply to an outsider differs.
+- **That a true report is accepted,** and saved as it was typed.
+- **The screens and the spreadsheet,** including how places become pixels and totals become tables, and what happens on a lost reply, a stale screen, two presses at once or a crash.
+- **A month of 6,000 trips** on the built server, against an independent count.
 
 ## Finding your way
 - share/ has the rule of overtaking, the estimate of time lost and the port's clock.
-- src/ is the server. state.stet has the saved data, rules.stet how it may change, and access.stet who may see it.
+- src/ is the server. state.stet has the saved data, rules.stet how it may change, and access.stet who may see it. counting.stet says plainly what each total has to come to.
 - site/ is the page. Each screen is a file that site/src/app.stet imports.
 
 The page uses Stet's look, data table, pagination, dialog, toasts, icons and avatar. It leaves three parts that might have fitted. extra/zoomable would zoom the hour labels out of the frame, so the drawing grows taller with the number of trucks instead. The tabs widget would hide that each gate and each office screen has an address, so those are links. And a truck is picked with the phone's own select, where a combobox would need typing.
