@@ -141,7 +141,7 @@ test "no other driver can tell who corrected or deleted a trip, or had one set a
 
 test "no request breaks a rule, or gets a 500" (seed: request_search.Seed) with scenarios {
   set_time_limit(5m)
-  request_search.run(play_at_open_port, seed, set_up_users)
+  request_search.run(play_at_open_port, seed, set_up_with_a_doubt)
 }
 
 // What a newcomer may use comes after `except`, so that a route that's added later is refused too.
@@ -166,12 +166,6 @@ fn set_up_users(name: Str) -> Customer {
   user.send(Server.reporting.join(ids.east, ids.cocoa))
   get_in(user)
   report_trip(user, typed(ids.east, ids.cocoa, "02-28 06:00", ended: "02-28 09:00"))
-
-  // This gives the search a trip that's set aside.
-  report_trip(user, typed(ids.east, ids.cocoa, "02-27 06:00", ended: "02-27 09:00"))
-  id = copy user.send(Server.my_trips.history(1)).trips[2].truck.id
-  office.send(Server.review.set_aside(case_for(id), "Wrong day"))
-
   wait(1m)
   user.send(Server.reporting.join(ids.east, ids.cocoa))
   Customer {
@@ -185,4 +179,14 @@ fn set_up_users(name: Str) -> Customer {
     refused: [(signed_out, "/_calls/account/me"), (newcomer, only_for_members)],
     leavers: [(leaver, office.new_call(Server.people.set_disabled(leaver_id, true)))],
   }
+}
+
+// This also gives the search a trip that's set aside, which it seldom reaches by chance.
+fn set_up_with_a_doubt(name: Str) -> Customer {
+  (customer, ids) = (set_up_users(name), open_port())
+  user = customer.people[0]
+  report_trip(user, typed(ids.east, ids.cocoa, "02-27 06:00", ended: "02-27 09:00"))
+  id = copy user.send(Server.my_trips.history(1)).trips[2].truck.id
+  customer.staff[0].send(Server.review.set_aside(case_for(id), "Wrong day"))
+  customer
 }
