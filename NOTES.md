@@ -23,7 +23,7 @@ Who changes what:
 - Nobody reports a trip in someone else's name.
 - Only its driver can correct or delete a trip. The secretary can't alter anyone's times.
 - Only the secretary can set a trip aside, or count it again.
-- A trip that's set aside can't be deleted, or reported again by its driver.
+- A trip that's set aside can't be deleted, and its driver can't report another that begins in the same minute.
 
 What a trip can say:
 - No truck gets in, or gives up, before it has joined.

@@ -32,7 +32,9 @@ view EvidenceScreen(
   </header>
   <Filters setup={@setup} gate={gate} from={@found.from} to={@found.to} key={@scope}/>
   if @found.totals.trips == 0 and @found.set_aside > 0 {
-    <p class="empty">"No trips count for these days. The secretary set aside {@found.set_aside.with_commas()} as doubtful."</p>
+    <p class="empty">
+      "No trips count for these days. The secretary set aside {@found.set_aside.with_commas()} as doubtful."
+    </p>
   } else if @found.totals.trips == 0 {
     <p class="empty">"No trips were reported for these days."</p>
   } else {
