@@ -1,7 +1,8 @@
 #!/usr/bin/env python3
 """Reports a busy month to the built server, and checks its evidence against a count made here.
 
-The month is nearly as far back as a driver may report, and one truck in it is never seen to get in.
+The month is nearly as far back as a driver may report, and some trucks in it are never seen to get in.
+It has well over a million overtakings.
 """
 import collections
 import datetime
@@ -17,7 +18,7 @@ import uuid
 
 PORT = int(os.environ["PORT"])
 PASSWORD = "a-long-password"
-DAYS, DRIVERS, TRIPS_EACH = 29, 150, 40
+DAYS, DRIVERS, FORGETFUL, TRIPS_EACH = 29, 500, 60, 28
 
 Trip = collections.namedtuple("Trip", "driver gate load joined entered")
 
@@ -77,13 +78,14 @@ def make_trips(gates, loads):
     chance = random.Random(1)
     start = int(time.time()) // 60 - DAYS * 1440
     slot = DAYS * 1440 // (TRIPS_EACH + 1)
-    trips = [Trip(0, gates[0], loads[0], start, None)]
-    for driver in range(1, DRIVERS):
+    trips = [Trip(driver, gates[0], loads[0], start + driver, None) for driver in range(FORGETFUL)]
+    for driver in range(FORGETFUL, DRIVERS):
         offset = chance.randrange(slot)
         for number in range(TRIPS_EACH):
             joined = start + offset + number * slot
             entered = joined + chance.randrange(slot)
-            trips.append(Trip(driver, chance.choice(gates), chance.choice(loads), joined, entered))
+            [gate] = chance.choices(gates, weights=[9, 1])
+            trips.append(Trip(driver, gate, chance.choice(loads), joined, entered))
     return trips
 
 
@@ -134,7 +136,7 @@ def check_month(read_log):
     for trip in trips:
         drivers[trip.driver].call("reporting/add", typed=typed(trip))
 
-    evidence = timed(drivers[1], "evidence/report", **{"from": "2000-01-01"})
+    evidence = timed(drivers[-1], "evidence/report", **{"from": "2000-01-01"})
     expected = count_overtakings(trips)
     assert evidence["totals"]["trips"] == len(trips)
     assert evidence["totals"]["times_passed"] == sum(expected.values())
@@ -142,9 +144,9 @@ def check_month(read_log):
         assert load["passes"]["by_hour"] == [expected[load["id"], hour] for hour in range(24)]
 
     print(f"{len(trips)} trips, {sum(expected.values())} overtakings")
-    timed(drivers[1], "lines/on_day", gate=gates[0])
+    timed(drivers[-1], "lines/on_day", gate=gates[0])
     timed(drivers[0], "my_trips/present")
-    timed(drivers[1], "my_trips/history", page=1)
+    timed(drivers[-1], "my_trips/history", page=1)
     timed(office, "review/week")
 
 
