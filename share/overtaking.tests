@@ -34,6 +34,14 @@ pub fn trucks_of(sketches: [Sketch], start: Minute = 0, step: Int = 1) -> List<T
   trucks
 }
 
+// Fifty trucks for each sketch. Beside them, 150 trucks pass 150 others at the east gate.
+pub fn convoys_of(sketches: [Sketch]) -> List<Truck> {
+  stuck = Sketch { joined: 0, wait: 0, fate: :waits, is_west: false, is_reefer: false }
+  passing = Sketch { ..stuck, joined: 6, fate: :enters }
+  drawn = sketches.flat_map(sketch => List.filled(50, sketch))
+  trucks_of(List.filled(150, stuck) + drawn + List.filled(150, passing))
+}
+
 test "a truck overtakes by joining later and getting in earlier" {
   first = truck(10, :entered(50))
   expect overtakes(truck(11, :entered(49)), first)

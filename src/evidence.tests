@@ -1,6 +1,7 @@
+import tasks
 import test_tabs { BrowserTab, css }
 import server/scenarios { TestClient }
-import ../share/overtaking { FewMinutes, overtakes, Sketch, Truck, trucks_of }
+import ../share/overtaking { convoys_of, FewMinutes, overtakes, Sketch, Truck, trucks_of }
 import ../share/turns { missed_turn }
 import ./main { play }
 import ./people { driver, secretary }
@@ -146,6 +147,19 @@ test "the minutes and the other totals match a plain count of the trips that are
     expect gate.totals
       == plain_totals(counted.filter(it => it.gate_id == gate.id), period.first, period.last, now)
   }
+}
+
+test "the evidence needs memory for each trip, and none for each overtaking" (
+  sketches: [Sketch; 4],
+) {
+  trucks = convoys_of(sketches)
+  ((db, me), period) = (saved_trucks(trucks, _ => false), Period { first: 0, last: 1_439 })
+  loads = tasks.isolated(limits: tasks.Limits { memory: trucks.size * 4_000 }, () => {
+    (_, waits) = by_gate(db, me, ["east", "west"], period, 60)
+    by_load(waits, ["cocoa", "reefer"], :gmt, period)
+  })
+
+  expect loads.sum(load => load.totals.trips) == trucks.size
 }
 
 // ## Through the page

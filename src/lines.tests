@@ -1,7 +1,8 @@
 // These use the night that's set out in evidence.tests.
+import tasks
 import test_tabs { BrowserTab, css }
 import server/scenarios { becomes_true, wait }
-import ../share/overtaking { FewMinutes, Sketch, trucks_of }
+import ../share/overtaking { convoys_of, FewMinutes, Sketch, trucks_of }
 import ../share/turns { missed_turn }
 import ./evidence { report_the_night }
 import ./main { play }
@@ -106,4 +107,16 @@ test "a drawn truck's time lost covers its whole trip" (sketches: List<Sketch>, 
     end = it.truck.stay.ended() else now
     expect it.standing.minutes_lost == end - (missed_turn(it.truck, trucks) else end)
   }
+}
+
+test "a day's line needs memory for each trip, and none for each overtaking" (
+  sketches: [Sketch; 4],
+) {
+  trucks = convoys_of(sketches)
+  ((db, me), period) = (saved_trucks(trucks, _ => false), Period { first: 0, last: 1_439 })
+  (drawn, _) = tasks.isolated(
+    limits: tasks.Limits { memory: trucks.size * 4_000 },
+    () => draw(db, me, "east", period, 60),
+  )
+  expect drawn.size == trucks.count(it => it.gate_id == "east")
 }
