@@ -54,7 +54,7 @@ The last two, and the dots below, suppose that no saved time is later than the s
 - **That a visitor is refused, and that only the secretary can use the office's exports.** A test finds every export by itself. Others play a scene twice with different drivers, who type, press, correct, delete and are set aside, and fail if any reply to an outsider differs.
 - **That a true report is accepted,** and saved as it was typed.
 - **The screens and the spreadsheet,** including how places become pixels and totals become tables, and what happens on a lost reply, a stale screen, two presses at once or a crash.
-- **A month of 6,000 trips** on the built server, against an independent count.
+- **A month of 12,000 trips** on the built server, against an independent count, and that counting needs no memory for each overtaking.
 
 ## Finding your way
 - share/ has the rule of overtaking, the estimate of time lost and the port's clock.

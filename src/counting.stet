@@ -31,9 +31,11 @@ pub spec fn Scope.overtakings(self, heading: Heading) -> Int {
 
 spec fn Scope.passers_of(self, passed: Truck, heading: Heading) -> Int {
   if not @gate_ids.has(passed.gate_id) { return 0 }
-  @trucks.count(
-    passer => passer.overtakes_within(passed, @period) and heading.covers(passer, passed)
-  )
+  passers_among(@trucks, passed, @period, heading)
+}
+
+pub spec fn passers_among(trucks: [Truck], passed: Truck, period: Period, heading: Heading) -> Int {
+  trucks.count(passer => passer.overtakes_within(passed, period) and heading.covers(passer, passed))
 }
 
 // The trucks that were in one of its lines at some time in the period.
@@ -47,34 +49,61 @@ pub spec fn Scope.has_waits(self, waits: [Wait]) -> Bool {
     and every wait in waits { wait.is_true_to(@trucks, @period) }
 }
 
-// How many of the overtakings that these waits list come under the heading.
-pub spec fn listed(waits: [Wait], heading: Heading) -> Int {
-  waits.sum(wait => wait.passers.count(passer => heading.covers(passer, wait.truck)))
+// How many times one of `passers` overtook one of `passed` in the period, under the heading.
+pub spec fn pairs(passers: [Truck], passed: [Truck], period: Period, heading: Heading) -> Int {
+  passed.sum(truck => passers_among(passers, truck, period, heading))
 }
 
 // ## Lemmas
 
-pub proof fn waits_list_each_overtaking(scope: Scope, waits: [Wait], heading: Heading) {
-  require scope.has_waits(waits)
-  claim listed(waits, heading) == scope.overtakings(heading)
+// Both trucks in an overtaking were present.
+pub proof fn present_are_enough(scope: Scope, present: [Truck], heading: Heading) {
+  require is_permutation(present, scope.present())
+  claim pairs(present, present, scope.period, heading) == scope.overtakings(heading)
 
-  prove every wait in waits {
-    wait.passers.count(passer => heading.covers(passer, wait.truck))
-      == scope.passers_of(wait.truck, heading)
+  prove every passed in present {
+    passers_among(present, passed, scope.period, heading) == scope.passers_of(passed, heading)
   } by {
-    prove scope.present().has(wait.truck)
+    prove scope.present().has(passed)
     permutation_filter(
-      wait.passers,
-      scope.trucks.filter(other => other.overtakes_within(wait.truck, scope.period)),
-      passer => heading.covers(passer, wait.truck),
+      present,
+      scope.present(),
+      passer => passer.overtakes_within(passed, scope.period) and heading.covers(passer, passed),
+    )
+    filter_twice(
+      scope.trucks,
+      truck => scope.gate_ids.has(truck.gate_id) and truck.stay.touches(scope.period),
+      passer => passer.overtakes_within(passed, scope.period) and heading.covers(passer, passed),
+      passer => passer.overtakes_within(passed, scope.period) and heading.covers(passer, passed),
     )
   }
 
-  prove listed(waits, heading)
-    == waits.map(wait => wait.truck).sum(truck => scope.passers_of(truck, heading))
+  only_present_are_passed(scope, present, heading)
+}
+
+proof fn only_present_are_passed(scope: Scope, present: [Truck], heading: Heading) {
+  require is_permutation(present, scope.present())
+  claim present.sum(truck => scope.passers_of(truck, heading)) == scope.overtakings(heading)
+
   prove every truck in scope.trucks {
     truck.stay.touches(scope.period) or scope.passers_of(truck, heading) == 0
   }
+}
+
+// With no load, this is about all the waits.
+pub proof fn waits_count_each_overtaking(scope: Scope, waits: [Wait], load_id: Text?) {
+  require scope.has_waits(waits)
+  claim waits.sum(wait => share_of(wait, load_id))
+    == scope.overtakings(Heading { passed_load: load_id })
+
+  heading = Heading { passed_load: load_id }
+  prove every wait in waits {
+    share_of(wait, load_id) == scope.passers_of(wait.truck, heading)
+  } by {
+    prove scope.present().has(wait.truck)
+  }
+
+  only_present_are_passed(scope, waits.map(wait => wait.truck), heading)
 }
 
 // Waits that were worked out from one gate's line are right about all the trips, if that line's
@@ -145,26 +174,21 @@ pub proof fn gates_join(scope: Scope, waits: [Wait], gate_id: Text, more: [Wait]
   prove is_permutation(scope.present() + one.present(), both.present())
 }
 
-pub proof fn listed_for_load(waits: [Wait], load_id: Text) {
-  claim listed(waits, Heading { passed_load: load_id })
-    == waits.filter(wait => wait.truck.load_id == load_id).sum(wait => wait.passers.size)
-}
-
 pub proof fn loads_share_out(waits: [Wait], load_ids: [Text]) {
   require load_ids.all_distinct(id => id)
     and every wait in waits { load_ids.has(wait.truck.load_id) }
-  claim load_ids.sum(id => listed(waits, Heading { passed_load: id }))
-    == waits.sum(wait => wait.passers.size)
+  claim load_ids.sum(id => waits.sum(wait => share_of(wait, id)))
+    == waits.sum(wait => wait.times_passed)
 
   sum_by_rows_or_columns(
     load_ids,
     waits,
     (id, wait) => share_of(wait, id),
-    id => listed(waits, Heading { passed_load: id }),
-    wait => wait.passers.size,
+    id => waits.sum(wait => share_of(wait, id)),
+    wait => wait.times_passed,
   )
 }
 
-spec fn share_of(wait: Wait, load_id: Text) -> Int {
-  if wait.truck.load_id == load_id { wait.passers.size } else { 0 }
+pub spec fn share_of(wait: Wait, load_id: Text?) -> Int {
+  if load_id is none or load_id == wait.truck.load_id { wait.times_passed } else { 0 }
 }

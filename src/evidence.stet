@@ -3,7 +3,7 @@ import calls
 import time
 import server/backend { Now, User }
 import ../share/clock { Minute, minute_of, Period, PortClock }
-import ./counting { Heading, Scope }
+import ./counting { Heading, pairs, Scope, share_of }
 import ./state { Member, State }
 import ./totals { Passes, passes_by_load, Totals, totals_of }
 import ./waits { span_of, Wait, waits_in }
@@ -51,11 +51,20 @@ export query report(
   loads = by_load(waits, db.loads.all().keys(), db.port.clock, period)
 
   spec scope = Scope { trucks: db.counted(), gate_ids, period }
+  spec trucks = waits.map(wait => wait.truck)
   prove every heading: Heading {
-    counting.listed(waits, heading) == scope.overtakings(heading)
+    pairs(trucks, trucks, period, heading) == scope.overtakings(heading)
   } by {
-    counting.waits_list_each_overtaking(scope, waits, heading)
+    counting.present_are_enough(scope, trucks, heading)
   }
+
+  prove every load in loads {
+    load.totals.times_passed == scope.overtakings(Heading { passed_load: load.id })
+  } by {
+    counting.waits_count_each_overtaking(scope, waits, load.id)
+  }
+
+  proof counting.waits_count_each_overtaking(scope, waits, none)
 
   Evidence {
     from: first_day,
@@ -137,17 +146,17 @@ fn by_gate(
       == Scope { trucks: db.counted(), gate_ids: [gate.id], period }.overtakings(Heading {})
   }
 
-  claim result.0.sum(gate => gate.totals.times_passed) == result.1.sum(wait => wait.passers.size)
+  claim result.0.sum(gate => gate.totals.times_passed) == result.1.sum(wait => wait.times_passed)
 
   var waits = List<Wait>(), gates = List<GateTotals>()
   for done, id in gate_ids {
     invariant Scope { trucks: db.counted(), gate_ids: gate_ids[..done], period }.has_waits(waits)
 
     at_gate = waits_at(db, me, id, period, now)
-    proof counting.waits_list_each_overtaking(
+    proof counting.waits_count_each_overtaking(
       Scope { trucks: db.counted(), gate_ids: [id], period },
       at_gate,
-      Heading {},
+      none,
     )
     proof counting.gates_join(
       Scope { trucks: db.counted(), gate_ids: gate_ids[..done], period },
@@ -176,25 +185,27 @@ fn waits_at(db: State, me: Member, gate_id: Text, period: Period, now: Minute) -
 
 fn by_load(waits: [Wait], ids: [Text], clock: PortClock, period: Period) -> List<LoadTotals> {
   proved require ids.all_distinct(id => id)
+  spec trucks = waits.map(wait => wait.truck)
   claim result.map(load => load.id) == ids
   claim every load in result {
-    load.totals.times_passed == counting.listed(waits, Heading { passed_load: load.id })
+    load.totals.times_passed == waits.sum(wait => share_of(wait, load.id))
       and load.passes.by_hour.size == 24
       and load.passes.by_load.size == result.size
       and (every hour, count in load.passes.by_hour {
-        count == counting.listed(waits, Heading { passer_load: load.id, hour: (clock, hour) })
+        count
+          == pairs(trucks, trucks, period, Heading { passer_load: load.id, hour: (clock, hour) })
       })
       and every j, passed in result {
         load.passes.by_load[j]
-          == counting.listed(waits, Heading { passer_load: load.id, passed_load: passed.id })
+          == pairs(trucks, trucks, period, Heading { passer_load: load.id, passed_load: passed.id })
       }
   }
 
-  claim result.sum(load => load.totals.times_passed) == waits.sum(wait => wait.passers.size)
-  claim result.sum(load => load.passes.by_hour.sum()) == waits.sum(wait => wait.passers.size)
-  claim result.sum(load => load.passes.by_load.sum()) == waits.sum(wait => wait.passers.size)
+  claim result.sum(load => load.totals.times_passed) == waits.sum(wait => wait.times_passed)
+  claim result.sum(load => load.passes.by_hour.sum()) == pairs(trucks, trucks, period, Heading {})
+  claim result.sum(load => load.passes.by_load.sum()) == pairs(trucks, trucks, period, Heading {})
 
-  passes = passes_by_load(waits, ids, clock)
+  passes = passes_by_load(waits.map(wait => wait.truck), period, ids, clock)
   loads = List.filled_by(ids.size, i => LoadTotals {
     id: ids[i],
     totals: totals_of(waits.filter(wait => wait.truck.load_id == ids[i]), period),
@@ -202,9 +213,7 @@ fn by_load(waits: [Wait], ids: [Text], clock: PortClock, period: Period) -> List
   })
 
   prove every load in loads {
-    load.totals.times_passed == counting.listed(waits, Heading { passed_load: load.id })
-  } by {
-    counting.listed_for_load(waits, load.id)
+    load.totals.times_passed == waits.sum(wait => share_of(wait, load.id))
   }
 
   proof counting.loads_share_out(waits, ids)

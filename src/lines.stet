@@ -92,9 +92,9 @@ fn draw(
   }
 
   prove if have_happened(scope.trucks, now) {
-    counting.listed(waits, Heading {}) == scope.overtakings(Heading {})
+    waits.sum(wait => wait.times_passed) == scope.overtakings(Heading {})
   } by {
-    counting.waits_list_each_overtaking(scope, waits, Heading {})
+    counting.waits_count_each_overtaking(scope, waits, none)
   }
 
   prove trucks.map(it => it.truck) == waits.map(it => it.truck)

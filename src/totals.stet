@@ -1,8 +1,8 @@
 // Adds up waits and overtakings, by kind of load and by hour.
 import ../share/clock { Period, PortClock }
 import ../share/overtaking { Truck }
-import ./counting { Heading, listed }
-import ./waits { Wait }
+import ./counting { Heading, pairs, passers_among }
+import ./waits { batch_size, neighbors_of, Wait }
 
 // What a group of trucks went through.
 pub data Totals {
@@ -17,18 +17,17 @@ pub data Totals {
 
 pub fn totals_of(waits: [Wait], period: Period) -> Totals {
   claim result.trips == waits.size
-  claim result.times_passed == waits.sum(wait => wait.passers.size)
-  claim result.times_passed == listed(waits, Heading {})
+  claim result.times_passed == waits.sum(wait => wait.times_passed)
   claim if every wait in waits { 0 <= wait.minutes_lost <= wait.minutes } {
     0 <= result.minutes_lost <= result.minutes
   }
 
   Totals {
     trips: waits.size,
-    trips_passed: waits.count(wait => not wait.passers.is_empty()),
-    times_passed: waits.sum(wait => wait.passers.size),
+    trips_passed: waits.count(wait => wait.times_passed > 0),
+    times_passed: waits.sum(wait => wait.times_passed),
     times_passed_waiting: waits.sum(wait => {
-      if wait.truck.stay.ending is :waiting { wait.passers.size } else { 0 }
+      if wait.truck.stay.ending is :waiting { wait.times_passed } else { 0 }
     }),
     minutes: waits.sum(wait => wait.minutes),
     minutes_lost: waits.sum(wait => wait.minutes_lost),
@@ -53,55 +52,50 @@ pub data Passes {
   by_load: List<Int>,  // for each kind of load that the passed truck had
 }
 
+// The overtakings among these trucks, which is quickest if they're in the order that they joined.
 // Both the result and each `by_load` are in the order of `load_ids`.
-pub fn passes_by_load(waits: [Wait], load_ids: [Text], clock: PortClock) -> List<Passes> {
+pub fn passes_by_load(
+  trucks: [Truck],
+  period: Period,
+  load_ids: [Text],
+  clock: PortClock,
+) -> List<Passes> {
   proved require load_ids.all_distinct(id => id)
-  claim result.size == load_ids.size
-  claim every made in result {
-    made.by_hour.size == 24 and made.by_load.size == load_ids.size
-  }
-
-  claim every i, made in result {
-    every hour in 0..24 {
-      made.by_hour[hour] == listed(waits, Heading { passer_load: load_ids[i], hour: (clock, hour) })
-    }
-  }
-
-  claim every i, made in result {
-    every j, id in load_ids {
-      made.by_load[j] == listed(waits, Heading { passer_load: load_ids[i], passed_load: id })
-    }
-  }
-
-  claim result.sum(made => made.by_hour.sum()) == waits.sum(wait => wait.passers.size)
-  claim result.sum(made => made.by_load.sum()) == waits.sum(wait => wait.passers.size)
-  claim every wait in waits { load_ids.has(wait.truck.load_id) }
+  claim fit(result, load_ids) and count_pairs(result, trucks, trucks, period, load_ids, clock)
+  claim every truck in trucks { load_ids.has(truck.load_id) }
 
   var passes = load_ids.map(_ => Passes {
     by_hour: List.filled(24, 0),
     by_load: List.filled(load_ids.size, 0),
   })
 
-  for done, wait in waits {
-    invariant fit(passes, load_ids)
-    invariant every i, made in passes {
-      every hour in 0..24 {
-        made.by_hour[hour]
-          == listed(waits[..done], Heading { passer_load: load_ids[i], hour: (clock, hour) })
+  spec var done: List<Truck> = []
+  for batch in trucks.chunks(batch_size) {
+    invariant done + _rest.remaining().flat_map(part => part) == trucks
+    invariant fit(passes, load_ids) and count_pairs(passes, trucks, done, period, load_ids, clock)
+    invariant every truck in done { load_ids.has(truck.load_id) }
+
+    neighbors = neighbors_of(batch, trucks, period)
+    for at, passed in batch {
+      invariant fit(passes, load_ids)
+        and count_pairs(passes, trucks, done + batch[..at], period, load_ids, clock)
+      invariant every truck in batch[..at] { load_ids.has(truck.load_id) }
+
+      prove every heading: Heading {
+        passers_among(neighbors, passed, period, heading)
+          == passers_among(trucks, passed, period, heading)
       }
+
+      prove every heading: Heading {
+        pairs(trucks, done + batch[..at + 1], period, heading)
+          == pairs(trucks, done + batch[..at], period, heading)
+            + passers_among(neighbors, passed, period, heading)
+      }
+
+      add_passers(edit passes, neighbors, passed, period, load_ids, clock)
     }
 
-    invariant every i, made in passes {
-      every j, id in load_ids {
-        made.by_load[j]
-          == listed(waits[..done], Heading { passer_load: load_ids[i], passed_load: id })
-      }
-    }
-
-    invariant passes.sum(made => made.by_hour.sum()) == waits[..done].sum(it => it.passers.size)
-    invariant passes.sum(made => made.by_load.sum()) == waits[..done].sum(it => it.passers.size)
-
-    add_passers(edit passes, wait, load_ids, clock)
+    spec done = done + batch
   }
 
   passes
@@ -114,16 +108,51 @@ spec fn fit(passes: [Passes], load_ids: [Text]) -> Bool {
   }
 }
 
-fn add_passers(edit passes: List<Passes>, wait: Wait, load_ids: [Text], clock: PortClock) {
+// Whether each count is of just those overtakings of `passed` by `passers` that belong in it.
+spec fn count_pairs(
+  passes: [Passes],
+  passers: [Truck],
+  passed: [Truck],
+  period: Period,
+  load_ids: [Text],
+  clock: PortClock,
+) -> Bool {
+  require fit(passes, load_ids)
+
+  (every i, made in passes {
+    every hour in 0..24 {
+      made.by_hour[hour]
+        == pairs(passers, passed, period, Heading { passer_load: load_ids[i], hour: (clock, hour) })
+    }
+  })
+    and (every i, made in passes {
+      every j, id in load_ids {
+        made.by_load[j]
+          == pairs(passers, passed, period, Heading { passer_load: load_ids[i], passed_load: id })
+      }
+    })
+    and passes.sum(made => made.by_hour.sum()) == pairs(passers, passed, period, Heading {})
+    and passes.sum(made => made.by_load.sum()) == pairs(passers, passed, period, Heading {})
+}
+
+fn add_passers(
+  edit passes: List<Passes>,
+  others: [Truck],
+  passed: Truck,
+  period: Period,
+  load_ids: [Text],
+  clock: PortClock,
+) {
   proved require load_ids.all_distinct(id => id) and fit(passes, load_ids)
-  claim fit(passes, load_ids) and load_ids.has(wait.truck.load_id)
-  claim are_added(passes, old passes, wait.passers, wait.truck, load_ids, clock)
+  claim fit(passes, load_ids) and load_ids.has(passed.load_id)
+  claim are_added(passes, old passes, others, passed, period, load_ids, clock)
 
-  passed_load = load_ids.find(wait.truck.load_id) else panic("a trip's load is listed")
-  for done, passer in wait.passers {
+  passed_load = load_ids.find(passed.load_id) else panic("a trip's load is listed")
+  for done, passer in others {
     invariant fit(passes, load_ids)
-    invariant are_added(passes, old passes, wait.passers[..done], wait.truck, load_ids, clock)
+    invariant are_added(passes, old passes, others[..done], passed, period, load_ids, clock)
 
+    if not passer.overtakes_within(passed, period) { continue }
     entry = passer.stay.entered() else panic("a truck that overtook has got in")
     edit made = passes[load_ids.find(passer.load_id) else panic("a trip's load is listed")]
     made.by_hour[clock.hour_of(entry)] += 1
@@ -135,31 +164,33 @@ fn add_passers(edit passes: List<Passes>, wait: Wait, load_ids: [Text], clock: P
 spec fn are_added(
   after: [Passes],
   before: [Passes],
-  passers: [Truck],
+  others: [Truck],
   passed: Truck,
+  period: Period,
   load_ids: [Text],
   clock: PortClock,
 ) -> Bool {
   require fit(after, load_ids) and fit(before, load_ids)
 
+  added = passers_among(others, passed, period, Heading {})
   (every i, made in after {
     every hour in 0..24 {
       made.by_hour[hour]
-        == before[i].by_hour[hour] + passers.count(
-          passer => Heading { passer_load: load_ids[i], hour: (clock, hour) }.covers(passer, passed)
-        )
+        == before[i].by_hour[hour] + passers_among(others, passed, period, Heading {
+          passer_load: load_ids[i],
+          hour: (clock, hour),
+        })
     }
   })
     and (every i, made in after {
       every j, id in load_ids {
         made.by_load[j]
-          == before[i].by_load[j] + passers.count(
-            passer => Heading { passer_load: load_ids[i], passed_load: id }.covers(passer, passed)
-          )
+          == before[i].by_load[j] + passers_among(others, passed, period, Heading {
+            passer_load: load_ids[i],
+            passed_load: id,
+          })
       }
     })
-    and after.sum(made => made.by_hour.sum())
-      == before.sum(made => made.by_hour.sum()) + passers.size
-    and after.sum(made => made.by_load.sum())
-      == before.sum(made => made.by_load.sum()) + passers.size
+    and after.sum(made => made.by_hour.sum()) == before.sum(made => made.by_hour.sum()) + added
+    and after.sum(made => made.by_load.sum()) == before.sum(made => made.by_load.sum()) + added
 }

@@ -35,7 +35,7 @@ test "the totals by load and by hour match a plain count" (
   waits = waits_in(trucks, period, 9_000)
   expect totals_of(waits, period).times_passed == plain_count(trucks, period, (_, _, _) => true)
 
-  for i, passes in passes_by_load(waits, loads, clock) {
+  for i, passes in passes_by_load(trucks, period, loads, clock) {
     own = trucks.filter(it => it.load_id == loads[i]).map(it => it.id)
     for j, count in passes.by_load {
       expect count == plain_count(

@@ -4,20 +4,21 @@ import ../share/clock { Minute, Period }
 import ../share/overtaking { overtakes, Truck }
 import ../share/turns { missed_turn }
 
-pub data Wait { truck: Truck, passers: List<Truck>, minutes: Int, minutes_lost: Int }
+// It doesn't list its passers, since a busy season has millions of overtakings.
+pub data Wait { truck: Truck, times_passed: Int, minutes: Int, minutes_lost: Int }
 
-// Its passers are just those of `trucks` that overtook it in the period, each once. What it lost is
+// It counts just those of `trucks` that overtook it in the period, each once. What it lost is
 // part of its wait, and is nothing if none of them ever overtook it.
 pub spec fn Wait.is_true_to(self, trucks: [Truck], period: Period) -> Bool {
-  is_permutation(@passers, trucks.filter(other => other.overtakes_within(@truck, period)))
+  @times_passed == trucks.count(other => other.overtakes_within(@truck, period))
     and 0 <= @minutes_lost <= @minutes
     and (@minutes_lost == 0 or any other in trucks { overtakes(other, @truck) })
 }
 
 // `line` has to have every truck that waited beside this one, up to the period's end.
 pub fn wait_of(truck: Truck, line: [Truck], period: Period, now: Minute) -> Wait {
-  // Each truck that overtook it in the period is listed once, and no other is.
-  claim result.passers == line.filter(other => {
+  // Each truck that overtook it in the period is counted once, and no other is.
+  claim result.times_passed == line.count(other => {
     overtakes(other, truck)
       and other.stay.ending is :entered(at)
       and period.first <= at <= period.last
@@ -29,7 +30,7 @@ pub fn wait_of(truck: Truck, line: [Truck], period: Period, now: Minute) -> Wait
   end = truck.stay.ended() else now
   Wait {
     truck,
-    passers: line.filter(other => other.overtakes_within(truck, period)),
+    times_passed: line.count(other => other.overtakes_within(truck, period)),
     minutes: period.minutes_between(truck.stay.joined, end),
     minutes_lost: period.minutes_between(missed_turn(truck, line) else end, end),
   }
@@ -37,7 +38,12 @@ pub fn wait_of(truck: Truck, line: [Truck], period: Period, now: Minute) -> Wait
 
 // Trucks that joined at about the same time have much the same neighbors. Finding those once for
 // each batch saves comparing every truck in a season with every other.
-const batch_size = 64
+pub const batch_size = 64
+
+pub fn neighbors_of(batch: [Truck], line: [Truck], period: Period) -> List<Truck> {
+  span = span_of(batch, period.last)
+  line.filter(other => other.stay.touches(span))
+}
 
 // One for each truck that was in the line during the period, in the order that they joined.
 pub fn waits_in(line: [Truck], period: Period, now: Minute) -> List<Wait> {
@@ -62,8 +68,7 @@ fn waits_of(batch: [Truck], line: [Truck], period: Period, now: Minute) -> List<
   claim result.map(wait => wait.truck) == batch
   claim every wait in result { wait.is_true_to(line, period) }
 
-  span = span_of(batch, period.last)
-  neighbors = line.filter(other => other.stay.touches(span))
+  neighbors = neighbors_of(batch, line, period)
   batch.map(truck => wait_of(truck, neighbors, period, now))
 }
 

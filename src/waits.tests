@@ -4,9 +4,9 @@ test "a wait, and what was lost of it, are cut off at the period's ends" {
   line = [truck(0, :entered(100)), truck(10, :entered(40))]
   (early, late) = (Period { first: 0, last: 39 }, Period { first: 40, last: 69 })
   expect wait_of(line[0], line, early, 500)
-    is Wait { passers: [], minutes: 40, minutes_lost: 0, .. }
+    is Wait { times_passed: 0, minutes: 40, minutes_lost: 0, .. }
   expect wait_of(line[0], line, late, 500)
-    is Wait { passers: [_], minutes: 30, minutes_lost: 30, .. }
+    is Wait { times_passed: 1, minutes: 30, minutes_lost: 30, .. }
 }
 
 test "a truck that's still waiting has waited until now" {
@@ -17,7 +17,7 @@ test "a truck that's still waiting has waited until now" {
 
 fn sums(line: [Truck], first: Minute, last: Minute) -> [Int; 3] {
   waits = waits_in(line, Period { first, last }, 30)
-  [waits.sum(it => it.passers.size), waits.sum(it => it.minutes), waits.sum(it => it.minutes_lost)]
+  [waits.sum(it => it.times_passed), waits.sum(it => it.minutes), waits.sum(it => it.minutes_lost)]
 }
 
 test "two periods add up to the one that they make" (sketches: List<Sketch>, cut: FewMinutes) {
