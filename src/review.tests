@@ -150,6 +150,34 @@ test "a driver can't bring a trip back by moving it away and typing it again" wi
   })
 }
 
+test "each day that loses an overnight trip says that one was set aside" with scenarios, test_tabs {
+  play(() => {
+    (ids, ama) = (open_port(), driver("ama"))
+    report_trip(ama, typed(ids.east, ids.cocoa, "02-27 23:00", ended: "02-28 08:00"))
+    secretary().send(Server.review.set_aside(case_for(newest(ama).id), "Seen at home"))
+    expect ["02-26", "02-27", "02-28", "03-01"].map(day => aside_on(ama, day)) == [0, 1, 1, 0]
+    expect ama.open_tab("/evidence?from=2027-02-28&to=2027-02-28")
+      .is_visible("No trips count for these days. The secretary set aside 1 as doubtful.")
+  })
+}
+
+test "a trip that was still waiting is counted as set aside up to the day of that decision"
+    with scenarios {
+  play(() => {
+    (ids, ama) = (open_port(), driver("ama"))
+    report_trip(ama, typed(ids.east, ids.cocoa, "02-27 23:00"))
+    secretary().send(Server.review.set_aside(case_for(current(ama).id), "Forgotten"))
+    wait(24h)
+    secretary().send(Server.review.set_aside(case_for(current(ama).id), "Still forgotten"))
+    expect ["02-27", "02-28", "03-01", "03-02"].map(day => aside_on(ama, day)) == [1, 1, 1, 0]
+  })
+}
+
+fn aside_on(member: TestClient, month_and_day: Str) -> Int {
+  day = time.Date.parse("2027-{month_and_day}")
+  member.send(Server.evidence.report(none, day, day)).set_aside
+}
+
 test "a trip isn't set aside if its driver has ended it since the secretary looked" with scenarios {
   play(() => {
     (_, kofi) = (report_the_night(open_port()), signed_in("kofi"))
