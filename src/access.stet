@@ -108,7 +108,20 @@ pub fn State.trips_waiting(self, _secretary: Staff) -> List<(Text, Trip)> {
 }
 
 // With no reason, the trip counts again.
-pub fn State.set_aside(edit self, secretary: Staff, id: Str, reason: Reason?) {
+pub fn State.set_aside(edit self, secretary: Staff, id: Str, reason: Reason?, now: Minute) {
+  // No evidence so far loses a trip without saying so, or says so of one that it never had.
+  claim if succeeds
+      and reason is not none
+      and (old @trips).row(id) is some(was)
+      and was.set_aside is none {
+    every gate_id: Text, period: Period {
+      if period.first <= now and (was.stay.ended() else was.stay.joined) <= now {
+        (@trips.row(id) is some(trip) and is_doubted_in(trip, gate_id, period))
+          == (was.gate_id == gate_id and was.stay.touches(period))
+      }
+    }
+  }
+
   claim if succeeds
       and reason is not none
       and (old @trips).row(id) is some(was)

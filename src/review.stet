@@ -52,16 +52,16 @@ fn case_of(id: Str, trip: Trip) -> Case {
 }
 
 // Takes a trip out of the drawings and the totals. Its driver is shown the reason.
-export mutation set_aside(staff: Staff, edit db: State, seen: Seen<Case>, reason: Reason) {
-  decide(edit db, staff, seen, reason)
+export mutation set_aside(staff: Staff, edit db: State, at: Now, seen: Seen<Case>, reason: Reason) {
+  decide(edit db, staff, at, seen, reason)
 }
 
-export mutation count_again(staff: Staff, edit db: State, seen: Seen<Case>) {
-  decide(edit db, staff, seen, none)
+export mutation count_again(staff: Staff, edit db: State, at: Now, seen: Seen<Case>) {
+  decide(edit db, staff, at, seen, none)
 }
 
-fn decide(edit db: State, staff: Staff, seen: Seen<Case>, reason: Reason?) {
+fn decide(edit db: State, staff: Staff, at: Now, seen: Seen<Case>, reason: Reason?) {
   id = seen.value.truck.id
   seen.check_unchanged(case_of(id, db.any_trip(staff, id)))
-  db.set_aside(staff, id, reason)
+  db.set_aside(staff, id, reason, minute_of(at))
 }
