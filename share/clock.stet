@@ -18,6 +18,10 @@ pub data Period { first: Minute, last: Minute }
 
 pub fn Period.has(self, minute: Minute) -> Bool { @first <= minute <= @last }
 
+pub fn Period.overlaps(self, other: Period) -> Bool {
+  max(@first, other.first) <= min(@last, other.last)
+}
+
 // How much of the time from `start` until `end` falls in the period.
 pub fn Period.minutes_between(self, start: Minute, end: Minute) -> Int {
   max(0, min(end, @last + 1) - max(start, @first))

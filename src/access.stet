@@ -37,7 +37,7 @@ pub fn State.line(self, _member: Member, gate_id: Str, period: Period) -> List<T
   line_in(@trips, gate_id, period)
 }
 
-// How many trips were set aside that said they had joined a gate's line in the period.
+// How many trips were set aside that said they were in a gate's line at some time in the period.
 pub spec fn State.doubted_at(self, gate_id: Str, period: Period) -> Int {
   @trips.entries().count(((_, trip)) => is_doubted_in(trip, gate_id, period))
 }
@@ -75,7 +75,6 @@ pub fn State.correct_trip(edit self, tx: saved_state.Tx, truck: Truck) {
     gate_id: truck.gate_id,
     load_id: truck.load_id,
     stay: truck.stay,
-    corrected_from: saved.doubted(),
   })
 }
 
@@ -126,15 +125,17 @@ pub fn State.set_aside(edit self, secretary: Staff, id: Str, reason: Reason?, no
       and reason is not none
       and (old @trips).row(id) is some(was)
       and was.set_aside is none {
-    @trips.row(id)?.doubted() == Arrival { gate_id: was.gate_id, joined: was.stay.joined }
+    @trips.row(id)?.set_aside?.in_line.first == was.stay.joined
   }
 
   saved = @any_trip(secretary, id)
-  corrected_from = if reason is none or saved.set_aside is none {
-    none
-  } else {
-    saved.corrected_from
-  }
+  @trips.put(id, Trip { ..saved, set_aside: reason.map(why => doubt_of(saved, why, now)) })
+}
 
-  @trips.put(id, Trip { ..saved, set_aside: reason, corrected_from })
+// A trip that's already set aside only gets a new reason.
+fn doubt_of(trip: Trip, reason: Reason, now: Minute) -> Doubt {
+  if trip.set_aside is some(earlier) { return Doubt { ..earlier, reason } }
+  first = trip.stay.joined
+  in_line = Period { first, last: trip.stay.ended() else max(first, now) }
+  Doubt { reason, gate_id: trip.gate_id, in_line }
 }

@@ -52,7 +52,7 @@ fn describe(db: State, me: Member, id: Str, trip: Trip, until: Minute) -> OwnTri
     standing.trip_is_enough(truck, db.counted(), span, line, until)
   }
 
-  OwnTrip { standing: standing(truck, line, until), truck, set_aside: trip.set_aside }
+  OwnTrip { standing: standing(truck, line, until), truck, set_aside: trip.set_aside?.reason }
 }
 
 fn still_ahead(db: State, me: Member, truck: Truck, now: Minute) -> Int {

@@ -77,7 +77,7 @@ fn check_trip(db: State, tx: Tx, trip: Trip, replaced: Truck?) {
 
   others = db.own_trips(me).filter(((id, _)) => replaced?.id != id)
   check_one_line(db, trip.stay, others)
-  if others.any(((_, other)) => other.doubted()?.joined == trip.stay.joined) {
+  if others.any(((_, other)) => other.set_aside?.in_line.first == trip.stay.joined) {
     fail calls.invalid(
       "The secretary has set aside your trip of that time. Correct that one instead."
     )

@@ -48,7 +48,7 @@ fn named(db: State, staff: Staff, id: Str, trip: Trip) -> NamedTrip {
 }
 
 fn case_of(id: Str, trip: Trip) -> Case {
-  Case { truck: trip.truck(id), set_aside: trip.set_aside }
+  Case { truck: trip.truck(id), set_aside: trip.set_aside?.reason }
 }
 
 // Takes a trip out of the drawings and the totals. Its driver is shown the reason.

@@ -56,8 +56,10 @@ pub State is saved_state.Stored {
 
     // Otherwise its driver could wipe the secretary's decision out of the evidence.
     doubts_stay = trips.all_changes(before.trips, (_, old_trip, new_trip) => {
-      doubted = old_trip?.doubted() else return true
-      new_trip is some(trip) and (trip.set_aside is none or trip.doubted() == doubted)
+      was = old_trip?.set_aside else return true
+      trip = new_trip else return false
+      doubt = trip.set_aside else return true
+      doubt.gate_id == was.gate_id and doubt.in_line == was.in_line
     })
 
     kept_doubts = tx.keeps_rule("a trip that's set aside stays on record as it was", doubts_stay)
@@ -84,7 +86,7 @@ pub State is saved_state.Stored {
       trip = new_trip else return true
       others = after.trips_of(drivers.get(id) else "")
       others.all(
-        ((other_id, other)) => other_id == id or other.doubted()?.joined != trip.stay.joined
+        ((other_id, other)) => other_id == id or other.set_aside?.in_line.first != trip.stay.joined
       )
     })
 
@@ -110,5 +112,5 @@ pub State is saved_state.Stored {
 fn tell_the_same(old_trip: Trip?, new_trip: Trip?) -> Bool {
   old_trip is some(was)
     and new_trip is some(now)
-    and Trip { ..was, set_aside: now.set_aside, corrected_from: now.corrected_from } == now
+    and Trip { ..was, set_aside: now.set_aside } == now
 }

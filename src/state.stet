@@ -40,24 +40,38 @@ pub data Port { name: Label = "the port", clock: PortClock = :gmt }
 pub type Reason = Text
   where not it.is_blank() and it.char_count() <= 200, "Give a reason of up to 200 characters."
 
-// Where and when a truck joined a line.
-pub data Arrival { gate_id: Text, joined: Minute }
+// The secretary's decision that a trip doesn't count, with where and when the trip then said that
+// its truck was in line. Corrections don't change this, so its driver can't move it out of the
+// evidence's count, or make room to report it again.
+pub data Doubt { reason: Reason, gate_id: Text, in_line: Period }
 
 // Who made a trip is kept in another table, so code that draws or totals trips never holds it.
-pub data Trip {
+pub data Trip { gate_id: Text, load_id: Text, stay: Stay, set_aside: Doubt? = none }
+
+pub Trip is store.Row {
+  version = 2
+
+  // Version 1 didn't keep when a decision was made, or what a corrected trip's end had been.
+  fn upgrade(take old: TripV1) -> Trip {
+    (joined, first) = (old.stay.joined, old.corrected_from?.joined else old.stay.joined)
+    last = if old.corrected_from is none { old.stay.ended() else joined } else { first }
+    gate_id = old.corrected_from?.gate_id else old.gate_id
+    doubt = old.set_aside.map(reason => Doubt { reason, gate_id, in_line: Period { first, last } })
+    Trip { gate_id: old.gate_id, load_id: old.load_id, stay: old.stay, set_aside: doubt }
+  }
+}
+
+data TripV1 {
   gate_id: Text,
   load_id: Text,
   stay: Stay,
   set_aside: Reason? = none,
-  corrected_from: Arrival? = none,  // if its driver has corrected it since it was set aside
+  corrected_from: Arrival? = none,
 }
 
-// What the trip said when it was set aside, or none if it counts. Corrections don't change this, so
-// its driver can't move it out of the evidence's count, or make room to report it again.
-pub fn Trip.doubted(self) -> Arrival? {
-  if @set_aside is none { return none }
-  @corrected_from else Arrival { gate_id: @gate_id, joined: @stay.joined }
-}
+pub TripV1 is store.Row
+
+data Arrival { gate_id: Text, joined: Minute }
 
 pub fn Trip.truck(self, id: Str) -> Truck {
   // The claims about totals and the code that they judge both call this.
@@ -91,11 +105,11 @@ pub TripIndexes is store.Indexes<Text, Trip> {
 
     claim every gate_id: Text {
       @set_aside.has(gate_id)
-        == ((old self).set_aside.has(gate_id) or trip.doubted()?.gate_id == gate_id)
+        == ((old self).set_aside.has(gate_id) or trip.set_aside?.gate_id == gate_id)
     }
 
     @joined.add(trip.stay.joined)
-    if trip.doubted() is some(doubted) { return @set_aside.add(doubted.gate_id) }
+    if trip.set_aside is some(doubt) { return @set_aside.add(doubt.gate_id) }
     end = trip.stay.ended() else return @waiting.add(trip.gate_id)
     for day in utc_day(trip.stay.joined)..utc_day(end) + 1 {
       invariant every key: (Text, Int) {

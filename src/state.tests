@@ -21,13 +21,13 @@ fn sample_state() -> State {
   sample
 }
 
-// It said that it joined at minute 400, and has been corrected since.
+// It said that it was in line from minute 400 to 450, and has been corrected since.
 fn doubtful_trip() -> Trip {
-  Trip {
-    ..trip(500, :entered(600)),
-    set_aside: "Wrong day",
-    corrected_from: Arrival { gate_id: "east", joined: 400 },
-  }
+  Trip { ..trip(500, :entered(600)), set_aside: doubt(400, 450) }
+}
+
+fn doubt(first: Minute, last: Minute, gate_id: Str = "east") -> Doubt {
+  Doubt { reason: "Wrong day", gate_id, in_line: Period { first, last } }
 }
 
 fn trip(joined: Minute, ending: overtaking.Ending) -> Trip {
@@ -77,7 +77,7 @@ test "only its driver can correct or delete a trip" {
 }
 
 test "only the secretary sets a trip aside" {
-  doubted = Trip { ..trip(100, :entered(200)), set_aside: "Wrong day" }
+  doubted = Trip { ..trip(100, :entered(200)), set_aside: doubt(100, 200) }
   expect broken_rule("sec", :secretary, db => db.trips.put("first", doubted)) is none
   expect broken_rule(each("ama", "kofi"), :driver, db => db.trips.put("first", doubted))
     == "only the secretary sets a trip aside, or counts it again"
@@ -95,10 +95,12 @@ test "a trip that's set aside stays on record as it was" {
     ("a trip that's set aside stays on record as it was", each(Role.driver, Role.secretary))
   corrected = Trip { ..doubtful_trip(), stay: trip(550, :waiting).stay }
   expect broken_rule("yaw", role, db => db.trips.put("doubtful", corrected)) is none
-  expect broken_rule("yaw", role, db => db.trips.put("doubtful", Trip {
-    ..corrected,
-    corrected_from: none,
-  })) == rule
+  for moved in [doubt(401, 450), doubt(400, 449), doubt(400, 450, gate_id: "west")] {
+    forged = Trip { ..corrected, set_aside: moved }
+    expect broken_rule("yaw", :secretary, db => db.trips.put("doubtful", forged)) == rule
+    expect broken_rule("yaw", :driver, db => db.trips.put("doubtful", forged))
+      == "only the secretary sets a trip aside, or counts it again"
+  }
 
   expect broken_rule("yaw", role, db => {
     db.trips.remove("doubtful")
@@ -135,14 +137,25 @@ test "a trip has a listed gate and load, and a driver" {
   expect broken_rule("ama", :driver, db => db.drivers.remove("first")) == "each trip has a driver"
 }
 
-// Saves the trucks, setting aside those that `is_aside` picks by their positions.
+test "a trip that version 1 had set aside stays so, at the gate and from the time that it had" {
+  old_trip = TripV1 { gate_id: "east", load_id: "cocoa", stay: trip(500, :entered(600)).stay }
+  aside = TripV1 { ..old_trip, set_aside: "Wrong day" }
+  expect Trip.upgrade(old_trip) == trip(500, :entered(600))
+  expect Trip.upgrade(aside).set_aside == doubt(500, 600)
+  expect Trip.upgrade(TripV1 { ..aside, stay: trip(500, :waiting).stay }).set_aside
+    == doubt(500, 500)
+  expect Trip.upgrade(TripV1 { ..aside, corrected_from: Arrival { gate_id: "west", joined: 400 } })
+    == Trip { ..trip(500, :entered(600)), set_aside: doubt(400, 400, gate_id: "west") }
+}
+
+// Saves the trucks, and long afterward sets aside those that `is_aside` picks by their positions.
 pub fn saved_trucks(trucks: [Truck], is_aside: fn(Int) -> Bool) -> (State, Member) {
   var db = State {}
   for i, it in trucks {
     counted = Trip { gate_id: it.gate_id, load_id: it.load_id, stay: it.stay }
     db.trips.put(it.id, counted)
     if is_aside(i) {
-      db.trips.put(it.id, Trip { ..counted, set_aside: "Doubtful" })
+      db.trips.put(it.id, Trip { ..counted, set_aside: doubt_of(counted, "Doubtful", 100_000) })
     }
   }
 
@@ -163,8 +176,8 @@ test "the indexes find just the trucks that were in a line, and count those set 
   for i, it in trucks {
     is_aside = sketches[i].1
     if it.gate_id != "east" or it.stay.joined > to { continue }
-    if is_aside and it.stay.joined >= from { expected_aside += 1 }
-    if not is_aside and (it.stay.ended() else to) >= from { expected.push(it) }
+    if (it.stay.ended() else to) < from { continue }
+    if is_aside { expected_aside += 1 } else { expected.push(it) }
   }
 
   period = Period { first: from, last: to }
