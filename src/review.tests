@@ -1,5 +1,5 @@
 // These use the night that's set out in evidence.tests.
-import test_tabs { css }
+import test_tabs { BrowserTab, css }
 import server/scenarios { TestClient, wait }
 import ./account { signed_in }
 import ./evidence { report_the_night }
@@ -185,5 +185,23 @@ test "a trip isn't set aside if its driver has ended it since the secretary look
     get_in(kofi)
     expect secretary().send(Server.review.set_aside(seen, "Forgotten")) fails e
       and e.code == "changed_elsewhere"
+  })
+}
+
+// Downloads the night's spreadsheet, with Ama's trip set aside.
+fn open_sheet() -> (BrowserTab, Text) {
+  ama = report_the_night(open_port())
+  secretary().send(Server.review.set_aside(case_for(newest(ama).id), "Seen at home"))
+  tab = ama.open_tab("/evidence")
+  tab.click("Spreadsheet")
+  (tab, tab.downloads()[0].text())
+}
+
+test "the spreadsheet says what was set aside, and what rests on trucks still waiting"
+    with scenarios, test_tabs {
+  play(() => {
+    (_, sheet) = open_sheet()
+    expect sheet.contains("Trips that the secretary set aside as doubtful: 1")
+    expect sheet.contains("Overtakings of trucks that are still waiting: 3")
   })
 }
