@@ -205,3 +205,13 @@ test "the spreadsheet says what was set aside, and what rests on trucks still wa
     expect sheet.contains("Overtakings of trucks that are still waiting: 3")
   })
 }
+
+test "whatever the printout says of how it was counted, the spreadsheet says too"
+    with scenarios, test_tabs {
+  play(() => {
+    (tab, sheet) = open_sheet()
+    notes = tab.texts(css(".method :is(p, li)"))
+    expect not notes.is_empty()
+    expect notes.filter(note => not sheet.contains(note)) == []
+  })
+}
