@@ -210,7 +210,8 @@ test "choosing a gate and days narrows the screen and its spreadsheet" with scen
     lines = tab.downloads()[0].text().lines().map(line => Text(line.trim()))
     expect lines[2..6].join("|")
       == "Cocoa,2,0,3,900,765|Reefer,1,3,0,75,0|Empty,2,1,1,300,0|Hour,Overtakings,By Cocoa,By Reefer,By Empty"
-    expect lines[8] == "2,3,0,3,0" and lines[12] == "6,1,0,0,1" and lines.size == 30
+    expect lines[8] == "2,3,0,3,0" and lines[12] == "6,1,0,0,1"
+    expect lines[30] == "How this was counted" and lines.size == 36
 
     tab.visit("/evidence?from=2027-01-01&to=2027-01-31")
     expect tab.is_visible("No trips were reported for these days.")

@@ -4,6 +4,7 @@ import router
 import time
 import ../../src/evidence { Evidence }
 import ../../src/port { Setup }
+import ./evidence_notes
 import ./evidence_sheet
 import ./evidence_tables { GateTable, LoadTable, PairTable }
 import ./hour_chart { hour_totals, HourChart }
@@ -124,21 +125,10 @@ view Headline(found: Evidence) {
 
 view Method(found: Evidence, setup: Setup) {
   <section class="method">
-    <h2>"How this was counted"</h2>
-    <p>
-      "Drivers reported these times themselves, to the minute. Trucks whose drivers didn't report aren't counted. An overtaking is one truck joining strictly later than another at the same gate, and getting in while that one was still waiting. Ties don't count."
-    </p>
-    <p>
-      "Time lost is an estimate. A truck that was seventh in line should have had the gate's seventh opening, and whatever it waited after that is lost. The typical wait is the median, among trucks that got in."
-    </p>
+    <h2>{evidence_notes.heading}</h2>
+    for paragraph in evidence_notes.method { <p>{paragraph}</p> }
     <ul>
-      <li>
-        "Overtakings of trucks that are still waiting: {found.totals.times_passed_waiting.with_commas()}"
-      </li>
-      <li>"Trips that the secretary set aside as doubtful: {found.set_aside.with_commas()}"</li>
-      <li>
-        "Counted on {words.day_and_time(setup.port.clock, found.now)}, {setup.port.clock.title}"
-      </li>
+      for i, caution in evidence_notes.cautions(found, setup) key i { <li>{caution}</li> }
     </ul>
   </section>
 }

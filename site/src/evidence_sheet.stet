@@ -4,6 +4,7 @@ import browser
 import csv
 import ../../src/evidence { Evidence }
 import ../../src/port { Setup }
+import ./evidence_notes
 import ./evidence_tables { active_loads }
 import ./hour_chart { hour_totals }
 import ./words
@@ -13,6 +14,10 @@ pub fn file(found: Evidence, setup: Setup, scope: Str) -> File {
   sheet.write_row(["Overtaking at {setup.port.name}", scope])
   write_loads(edit sheet, found, setup)
   write_hours(edit sheet, found, setup)
+  sheet.write_row([evidence_notes.heading])
+  for note in evidence_notes.method + evidence_notes.cautions(found, setup) {
+    sheet.write_row([note])
+  }
 
   // Without the first character, Excel garbles accented letters.
   text: Text = "\u{feff}{sheet.take_text()}"
