@@ -139,6 +139,30 @@ test "no other driver can tell who corrected or deleted a trip, or had one set a
   swap_the_maker(amend_trips)
 }
 
+// The ids that another driver is sent with the east gate's line, in the order that trucks joined.
+fn drawn_ids(viewer: TestClient, ids: Ids) -> List<Text> {
+  line = viewer.send(Server.lines.on_day(ids.east, none)) else panic("there's a gate")
+  line.trucks.map(drawn => drawn.truck.id)
+}
+
+test "no other driver can pick out the trips that one driver typed at a sitting" with scenarios {
+  play(() => {
+    (ids, yaw) = (open_port(), driver("yaw"))
+    for (name, minutes) in [("ama", [10, 12, 14, 16, 18, 20]), ("kofi", [11, 13, 15, 17, 19, 21])] {
+      maker = driver(name)
+      for at in minutes {
+        report_trip(maker, typed(ids.east, ids.cocoa, "03-01 02:{at}", ended: "03-01 02:{at}"))
+      }
+
+      wait(3h)
+    }
+
+    sent = drawn_ids(yaw, ids)
+    amas = [0, 2, 4, 6, 8, 10].map(place => sent[place])
+    expect sent.sorted()[..6] != amas
+  })
+}
+
 test "no request breaks a rule, or gets a 500" (seed: request_search.Seed) with scenarios {
   set_time_limit(5m)
   request_search.run(play_at_open_port, seed, set_up_with_a_doubt)
