@@ -163,6 +163,29 @@ test "no other driver can pick out the trips that one driver typed at a sitting"
   })
 }
 
+// A clock or a counter would put the ids in order, or repeat a part of them.
+test "a trip's id says nothing of when it was saved" with scenarios {
+  (is_typed, pause) = (each(true, false), each(1m, 40m))
+  play(() => {
+    (ids, ama, yaw) = (open_port(), driver("ama"), driver("yaw"))
+    for at in 10..24 {
+      if is_typed {
+        report_trip(ama, typed(ids.east, ids.cocoa, "03-01 02:{at}", ended: "03-01 02:{at}"))
+      } else {
+        ama.send(Server.reporting.join(ids.east, ids.cocoa))
+        get_in(ama)
+      }
+
+      wait(pause)
+    }
+
+    sent = drawn_ids(yaw, ids)
+    expect sent.size == 14 and sent != sent.sorted() and sent != sent.sorted().reversed()
+    parts = sent.flat_map(id => List.filled_by(id.size - 9, at => Text(id[at..at + 10])))
+    expect Set.of(parts).size == parts.size
+  })
+}
+
 test "no request breaks a rule, or gets a 500" (seed: request_search.Seed) with scenarios {
   set_time_limit(5m)
   request_search.run(play_at_open_port, seed, set_up_with_a_doubt)
