@@ -28,7 +28,7 @@ The proofs take Stet's store at its word, and say nothing of a call that panics.
 - No time that's saved is in the future.
 
 **Who sees what.** Proved of each query and mutation that a driver has for the port and its trips:
-- No reply or refusal depends on who made someone else's trip (src/privacy.stet). That leaves out the secretary's exports, signing in, how long a reply takes, and any export that's added without its own proof there. Someone who watched the gate may still recognize a truck by its times.
+- No reply or refusal depends on who made someone else's trip (src/privacy.stet). That leaves out the secretary's exports, signing in, how long a reply takes, and any export that's added without its own proof there. Someone who watched the gate may still recognize a truck by its times, and someone who watches the drawing sees when a trip is added.
 - A newcomer is refused each of those queries, and a member is never refused the evidence or the drawing for a listed gate.
 
 **What counts.** One truck overtakes another exactly when it joined strictly later at the same gate, and got in strictly before the other got in or gave up, or while the other is still waiting. No two trucks overtake each other. The server's replies are proved to agree with trying that rule on every pair of saved trips that aren't set aside:
@@ -52,6 +52,7 @@ The last two, and the dots below, suppose that no saved time is later than the s
 - **The other figures:** the minutes waited and lost, the typical wait, how many trucks were overtaken, and how many overtakings are of trucks still waiting. They're compared with a plain count of generated trips, and the estimate with replays of a fair gate, in which trucks also give up. The number ahead of a driver is tested by example.
 - **Dates:** which days a request covers, and which minutes a day has.
 - **That a visitor is refused, and that only the secretary can use the office's exports.** A test finds every export by itself. Others play a scene twice with different drivers, who type, press, correct, delete and are set aside, and fail if any reply to an outsider differs.
+- **That a trip's id doesn't say when it was saved,** which would show which trips were typed together. Those of 32 digits, from an earlier release, still do.
 - **That a true report is accepted,** and saved as it was typed.
 - **The screens and the spreadsheet,** including how places become pixels and totals become tables, and what happens on a lost reply, a stale screen, two presses at once or a crash.
 - **A month of 12,000 trips** on the built server, against an independent count, and that counting needs no memory for each overtaking.

@@ -63,7 +63,8 @@ pub fn State.own_trip(self, owner: Member, id: Str) -> Trip {
 
 // Saves a trip in the name of whoever is making the change.
 pub fn State.add_trip(edit self, edit tx: saved_state.Tx, take trip: Trip) {
-  id = tx.new_id()
+  // Every driver is sent this, so it leaves out the 14 digits that say when it was made.
+  id = Text(tx.new_id()[14..])
   @drivers.insert(id, author(tx).id)
   @trips.insert(id, trip)
 }
