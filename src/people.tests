@@ -12,9 +12,9 @@ pub fn secretary() -> TestClient { signed_in("secretary") }
 pub fn driver(name: Str) -> TestClient { invited(name).0 }
 
 // Returns someone whom the secretary has invited, and their account's id.
-pub fn invited(name: Str, role: Role = :driver) -> (TestClient, Text) {
+pub fn invited(name: Str, role: Role = :driver, called: Str? = none) -> (TestClient, Text) {
   (office, since) = (secretary(), checkpoint())
-  office.send(Server.people.invite(name, "{name}@example.com", role))
+  office.send(Server.people.invite(called else name, "{name}@example.com", role))
   anonymous().send(Server.reset.set_password(mailed_code(name, since), "a-password"))
   (signed_in(name), id_of(office, name))
 }

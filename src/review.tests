@@ -4,7 +4,7 @@ import server/scenarios { TestClient, wait }
 import ./account { signed_in }
 import ./evidence { report_the_night }
 import ./main { play }
-import ./people { driver, secretary }
+import ./people { driver, invited, secretary }
 import ./port { Ids, open_port }
 import ./report { correct_trip, newest, report_trip, typed }
 import ./reporting { current, get_in }
@@ -31,6 +31,25 @@ test "the secretary sees who made each trip, a week at a time" with scenarios, t
     for (day, count) in [("2027-03-06", 7), ("2027-03-07", 3)] {
       expect secretary().send(Server.review.week(time.Date.parse(day))).trips.size == count
     }
+  })
+}
+
+// Two drivers who are both called Kofi Mensah have been in line since Saturday. Returns their
+// trips' ids.
+fn report_namesakes(ids: Ids) -> List<Text> {
+  ["elder", "younger"].map(mailbox => {
+    (kofi, _) = invited(mailbox, called: "Kofi Mensah")
+    report_trip(kofi, typed(ids.east, ids.cocoa, "02-27 01:00"))
+    current(kofi).id
+  })
+}
+
+test "the secretary can tell which of two namesakes made a trip" with scenarios, test_tabs {
+  play(() => {
+    trip_ids = report_namesakes(open_port())
+    tab = secretary().open_tab("/office/trips/{trip_ids[1]}")
+    expect tab.has_text(css("main"), "younger@example.com")
+    expect not tab.has_text(css("main"), "elder@example.com")
   })
 }
 
