@@ -53,6 +53,27 @@ test "the secretary can tell which of two namesakes made a trip" with scenarios,
   })
 }
 
+test "the office never names a driver without their address, which nobody else has"
+    with scenarios, test_tabs {
+  play(() => {
+    trip_ids = report_namesakes(open_port())
+    tab = secretary().open_tab("/office/trips")
+    expect_addresses(tab)
+    tab.visit("/office/trips/{trip_ids[0]}")
+    expect_addresses(tab)
+    tab.visit("/office/people")
+    expect_addresses(tab)
+    tab.click("Make elder@example.com a secretary")
+    expect tab.has_text(css("dialog"), "elder@example.com")
+  })
+}
+
+fn expect_addresses(tab: BrowserTab) {
+  after_names = tab.texts(css("main"))[0].split_text("Kofi Mensah").list().map(it => Text(it))[1..]
+  expect not after_names.is_empty()
+  expect after_names.filter(text => not text.contains("er@example.com")) == []
+}
+
 test "only the secretary can go from a drawn line to its driver" with scenarios, test_tabs {
   play(() => {
     ama = report_the_night(open_port())
