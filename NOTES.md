@@ -44,6 +44,7 @@ What counts:
 - No two gates, and no two kinds of load, have the same name, whatever their capitals.
 - A driver's next trip may begin in the minute that the last one ended, but two can't begin in the same minute.
 - A trip that's set aside stays so when its driver corrects it. The driver sees the secretary's reason, and the evidence says how many were set aside. It counts each one at the gate, and on every day, that the trip said its truck was in line when it was set aside. For a truck that was still waiting, that's up to the day of the decision.
+- Two drivers may have the same name, so the office shows each one's email address beside it.
 - After a day in line, the driver is asked if they forgot to report, and the trip is pointed out to the secretary.
 - A day's drawing has every truck that was in the line that day, as things stood when the day ended.
 - A period's totals have only the waiting and the overtakings that fall within it. The evidence covers seven days unless others are chosen, and at most 92.

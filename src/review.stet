@@ -5,14 +5,17 @@ import server/backend { Now, Staff }
 import ../share/clock { Minute, minute_of, minutes_per_day }
 import ../share/overtaking { Truck }
 import ./account
-import ./state { State, Trip }
+import ./state { database, State, Trip }
 
 pub type Reason = state.Reason
 
 // All that a decision to set a trip aside depends on.
 pub data Case { truck: Truck, set_aside: Text? }
 
-pub data NamedTrip { case: Case, driver: Text }
+// People choose their names, and may share one, so it's the address that says who this is.
+pub data Driver { name: Text, email: Text }
+
+pub data NamedTrip { case: Case, driver: Driver }
 
 // `trips` joined a line on the seven days up to `last_day`. `overdue` are still waiting after more
 // than a day, however long ago they joined, and their drivers may have forgotten them.
@@ -24,7 +27,9 @@ pub data Week {
   overdue: List<NamedTrip>,
 }
 
-export query week(staff: Staff, db: State, at: Now, until: time.Date?) -> Week {
+// These two queries read the accounts as well, so they can't take `db`.
+export query week(staff: Staff, at: Now, until: time.Date?) -> Week {
+  db = database.state()
   (clock, now) = (db.port.clock, minute_of(at))
   last_day = clock.nearest_day(until, now)
   first_day = last_day.plus_days(-6) else panic("nearest_day is long after year 0")
@@ -39,12 +44,16 @@ export query week(staff: Staff, db: State, at: Now, until: time.Date?) -> Week {
   }
 }
 
-export query one(staff: Staff, db: State, id: Text) -> NamedTrip {
+export query one(staff: Staff, id: Text) -> NamedTrip {
+  db = database.state()
   named(db, staff, id, db.any_trip(staff, id))
 }
 
 fn named(db: State, staff: Staff, id: Str, trip: Trip) -> NamedTrip {
-  NamedTrip { case: case_of(id, trip), driver: account.name_of(db, db.driver_of(staff, id)) }
+  driver_id = db.driver_of(staff, id)
+  member = database.members().get(driver_id) else panic("an account that was used is never removed")
+  driver = Driver { name: account.name_of(db, driver_id), email: member.name }
+  NamedTrip { case: case_of(id, trip), driver }
 }
 
 fn case_of(id: Str, trip: Trip) -> Case {

@@ -19,7 +19,7 @@ test "the secretary sees who made each trip, a week at a time" with scenarios, t
     expect tab.texts(css("a.row-link")) == ["yaw", "femi", "esi", "abla", "yaw", "kofi", "ama"]
     expect tab.texts(css("tbody tr:nth-child(4) td"))
       .join("|")
-      .contains("abla|Gave up|East Gate|Empty|Sun 28 Feb, 23:00|4 h")
+      .contains("abla abla@example.com|Gave up|East Gate|Empty|Sun 28 Feb, 23:00|4 h")
     expect not tab.is_visible("Waiting for over a day")
     tab.click("Earlier")
     expect tab.is_visible("The seven days to 22 February 2027")
@@ -96,7 +96,8 @@ test "a forgotten trip is pointed out, set aside with a reason, and counted agai
     ama = report_the_night(open_port())
     wait(13h)
     tab = secretary().open_tab("/office/trips")
-    expect tab.texts(css("#overdue li > *")) == ["kofi", "25 h at East Gate"]
+    expect tab.texts(css("#overdue :is(a, small, span)"))
+      == ["kofi", "kofi@example.com", "25 h at East Gate"]
     tab.click(css("#overdue a"))
     tab.type("Why shouldn't it count?", "Seen at home")
     tab.click("Set it aside")

@@ -17,8 +17,8 @@ view CaseScreen(id: Text) at "/office/trips/{id}" in Office {
   <title>"A trip"</title>
   <div class="card stack short-form">
     <hgroup>
-      <h2>"{@trip.driver} at {words.name_in(@setup.gates, truck.gate_id)}"</h2>
-      <p><LoadName setup={@setup} id={truck.load_id}/></p>
+      <h2>"{@trip.driver.name} at {words.name_in(@setup.gates, truck.gate_id)}"</h2>
+      <p>"{@trip.driver.email} · " <LoadName setup={@setup} id={truck.load_id}/></p>
     </hgroup>
     <ul class="list">
       <li>"Joined {words.day_and_time(clock, truck.stay.joined)}"</li>

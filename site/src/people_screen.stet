@@ -125,7 +125,7 @@ view RoleButton(person: Person) {
       on.click={
         detail = "They'll see who made every trip, and can demote or disable you."
         if await dialog.confirm(
-          "Make {person.name} a secretary?",
+          "Make {person.name} ({person.email}) a secretary?",
           detail,
           accept: "Make secretary",
         ) {

@@ -42,7 +42,10 @@ view Overdue(week: Week, setup: Setup) {
       for trip in week.overdue key trip.case.truck.id {
         truck = trip.case.truck
         <li>
-          <a href="/office/trips/{truck.id}">{trip.driver}</a>
+          <div>
+            <a href="/office/trips/{truck.id}">{trip.driver.name}</a>
+            <small>{trip.driver.email}</small>
+          </div>
           <span class="end">
             "{words.length(week.now - truck.stay.joined)} at {words.name_in(setup.gates, truck.gate_id)}"
           </span>
@@ -55,6 +58,7 @@ view Overdue(week: Week, setup: Setup) {
 data Row {
   id: Text,
   driver: Text,
+  email: Text,
   gate: Text,
   load: Text,
   joined: Minute,
@@ -68,7 +72,8 @@ fn row_of(trip: NamedTrip, setup: Setup, now: Minute) -> Row {
   truck = trip.case.truck
   Row {
     id: truck.id,
-    driver: trip.driver,
+    driver: trip.driver.name,
+    email: trip.driver.email,
     gate: words.name_in(setup.gates, truck.gate_id),
     load: words.name_in(setup.loads, truck.load_id),
     joined: truck.stay.joined,
@@ -85,7 +90,7 @@ fn row_of(trip: NamedTrip, setup: Setup, now: Minute) -> Row {
 view TripTable(week: Week, setup: Setup) {
   live rows = week.trips.map(trip => row_of(trip, setup, week.now))
   live columns = [
-    column("driver", "Driver"),
+    column("driver", "Driver", also_shows: ["email"]),
     column("status", "Status", filter: true),
     column("gate", "Gate", filter: true),
     column("load", "Load", filter: true),
@@ -97,7 +102,11 @@ view TripTable(week: Week, setup: Setup) {
   <DataTable table={@table} label="Trips" empty="No trips were reported for these days.">
     view cell(row, field) {
       match field {
-        "driver" => <a class="row-link" href="/office/trips/{row.id}">{row.driver}</a>
+        "driver" => <div>
+          <a class="row-link" href="/office/trips/{row.id}">{row.driver}</a>
+          <br/>
+          <small class="muted">{row.email}</small>
+        </div>
         "status" => <span
           class="badge"
           class.warning={row.status == "Set aside"}
