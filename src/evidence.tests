@@ -217,3 +217,38 @@ test "choosing a gate and days narrows the screen and its spreadsheet" with scen
     expect tab.is_visible("No trips were reported for these days.")
   })
 }
+
+// ## On paper
+
+// A4, less its margins, in CSS pixels.
+const paper_width = 718
+
+fn printout(member: TestClient) -> BrowserTab {
+  tab = member.open_tab("/evidence")
+  tab.resize(paper_width, 1_040)
+  tab.set_printing(true)
+  tab
+}
+
+// Lists these kinds of load, and has Ama report a trip with each.
+fn carry_each(names: [Text]) -> TestClient {
+  (ids, office, ama) = (open_port(), secretary(), driver("ama"))
+  for name in names { office.send(Server.port.add(:loads, name)) }
+  for i, load in office.send(Server.port.setup()).loads[3..] {
+    report_trip(ama, typed(ids.east, load.id, "03-01 02:{10 + i}", ended: "03-01 02:{10 + i}"))
+  }
+
+  ama
+}
+
+fn count_off_the_paper(tab: BrowserTab, target: Str) -> Int {
+  tab.bounding_boxes(css(target)).count(box => box.x + box.width > F64(paper_width))
+}
+
+test "the printout has every column of who passed whom, with ten kinds of load"
+    with scenarios, test_tabs {
+  play(() => {
+    tab = printout(carry_each(List.filled_by(10, i => "Transit cargo {i}")))
+    expect tab.count(css(".heat")) == 100 and count_off_the_paper(tab, ".heat") == 0
+  })
+}
