@@ -252,3 +252,36 @@ test "the printout has every column of who passed whom, with ten kinds of load"
     expect tab.count(css(".heat")) == 100 and count_off_the_paper(tab, ".heat") == 0
   })
 }
+
+test "nothing runs off the paper, however many loads there are and however long their names"
+    with scenarios, test_tabs {
+  set_time_limit(2m)
+  (count, word) = (each(1, 5, 6, 13), each("Reefer ", "W"))
+  play(() => {
+    tab = printout(carry_each(List.filled_by(count, i => "{10 + i}{word.repeat(38)[..38]}")))
+    expect tab.count(css(".heat")) == count * count
+    expect count_off_the_paper(tab, "main :is(th, td, dd, li, p, .load-name)") == 0
+    expect not tab.overflows_horizontally(css("html"))
+  })
+}
+
+test "the hours' counts don't run into each other on paper" with scenarios, test_tabs {
+  set_time_limit(2m)
+  play(() => {
+    (ids, yaw) = (open_port(), driver("yaw"))
+    for i in 0..25 {
+      report_trip(driver("stuck{i}"), typed(ids.east, ids.cocoa, "03-01 01:00"))
+    }
+
+    for hour in ["02", "03"] {
+      for minute in 10..50 {
+        at: Text = "03-01 {hour}:{minute}"
+        report_trip(yaw, typed(ids.east, ids.reefer, at, ended: at))
+      }
+    }
+
+    tab = printout(yaw)
+    expect tab.texts(css(".hours .count"))[2..4] == ["1,000", "1,000"]
+    expect not tab.overflows_horizontally(css(".hours li"))
+  })
+}
