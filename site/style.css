@@ -30,7 +30,12 @@
 
 .legend { display: flex; flex-wrap: wrap; gap: 0.3rem 1.1rem; font-size: 0.88rem }
 
-@media print { .screen-only, .account-link { display: none } }
+@media print {
+  .screen-only, .account-link { display: none }
+
+  /* Paper can't scroll, so names wrap wherever they have to. */
+  th, th *, td:first-child, .load-name, .finding { white-space: normal; overflow-wrap: anywhere }
+}
 
 .stats dt + dd { font-size: clamp(1.3rem, 3.2vw, 2rem); white-space: nowrap }
 .card > h1 { margin-block-end: 0 }

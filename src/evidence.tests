@@ -256,9 +256,12 @@ test "the printout has every column of who passed whom, with ten kinds of load"
 test "nothing runs off the paper, however many loads there are and however long their names"
     with scenarios, test_tabs {
   set_time_limit(2m)
-  (count, word) = (each(1, 5, 6, 13), each("Reefer ", "W"))
+  (count, word) = (each(1, 5, 6, 31), each("Reefer ", "W"))
   play(() => {
-    tab = printout(carry_each(List.filled_by(count, i => "{10 + i}{word.repeat(38)[..38]}")))
+    names: List<Text> = List.filled_by(count, i => "{10 + i}{word.repeat(38)[..38]}")
+    ama = carry_each(names)
+    secretary().send(Server.port.add(:gates, names[0]))
+    tab = printout(ama)
     expect tab.count(css(".heat")) == count * count
     expect count_off_the_paper(tab, "main :is(th, td, dd, li, p, .load-name)") == 0
     expect not tab.overflows_horizontally(css("html"))

@@ -6,7 +6,7 @@ import ../../src/evidence { Evidence }
 import ../../src/port { Setup }
 import ./evidence_notes
 import ./evidence_sheet
-import ./evidence_tables { GateTable, LoadTable, PairTable }
+import ./evidence_tables { GateTable, LoadTable, PairTables }
 import ./hour_chart { hour_totals, HourChart }
 import ./layout { Shell }
 import ./parts { Stat }
@@ -48,7 +48,7 @@ view EvidenceScreen(
       </hgroup>
       <HourChart found={@found} setup={@setup}/>
     </section>
-    <section><h2>"Who passed whom"</h2><PairTable found={@found} setup={@setup}/></section>
+    <section><h2>"Who passed whom"</h2><PairTables found={@found} setup={@setup}/></section>
     if @found.gates.size > 1 {
       <section><h2>"By gate"</h2><GateTable found={@found} setup={@setup}/></section>
     }

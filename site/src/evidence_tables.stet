@@ -88,16 +88,31 @@ fn cell_text(row: Row, field: Str) -> Text {
 data PairRow { id: Text, counts: List<Int> }
 PairRow is fields.Fields
 
+// Paper can't scroll, so any more go in another table.
+const columns_per_table = 5
+
 // A row for each kind of load that passed, and a column for each that was passed.
-pub view PairTable(found: Evidence, setup: Setup) {
+pub view PairTables(found: Evidence, setup: Setup) {
+  live ids = active_loads(found).map(load => load.id)
+
+  <div class="stack" id="by-pair">
+    for part in 0..@ids.size.ceil_div(columns_per_table) {
+      first = part * columns_per_table
+      passed_ids = @ids[first..min(first + columns_per_table, @ids.size)]
+      <PairTable found={found} setup={setup} passed_ids={passed_ids}/>
+    }
+  </div>
+}
+
+view PairTable(found: Evidence, setup: Setup, passed_ids: [Text]) {
   live rows = active_loads(found).map(load => PairRow { id: load.id, counts: load.passes.by_load })
   live most = @rows.flat_map(row => row.counts).max() else 0
-  live table = data_table.table(@rows, row => row.id, pair_columns(found, setup), is_paged: false)
+  live table =
+    data_table.table(@rows, row => row.id, pair_columns(passed_ids, setup), is_paged: false)
 
   <data_table.Table
     table={@table}
     label="Who passed whom"
-    id="by-pair"
     cards={false}
     class="pin-first"
   >
@@ -112,13 +127,13 @@ pub view PairTable(found: Evidence, setup: Setup) {
   </data_table.Table>
 }
 
-fn pair_columns(found: Evidence, setup: Setup) -> List<Column> {
+fn pair_columns(passed_ids: [Text], setup: Setup) -> List<Column> {
   var columns: List<Column> = [column("id", "Trucks carrying", sortable: false)]
-  for load in active_loads(found) {
+  for id in passed_ids {
     columns.push(
       column(
-        load.id,
-        "passed {words.name_in(setup.loads, load.id)}",
+        id,
+        "passed {words.name_in(setup.loads, id)}",
         numeric: true,
         has_data: false,
       )

@@ -7,6 +7,9 @@
 .bar { display: flex; flex-direction: column-reverse; height: calc(var(--share) * 0.012rem); border-radius: 0.2rem; overflow: hidden }
 .bar span { background: var(--load); print-color-adjust: exact }
 
+@media print, (width >= 48rem) {
+  .long-counts .count { align-self: center; writing-mode: vertical-rl; rotate: 180deg }
+}
 @media screen and (width < 48rem) {
   .hours { grid-template-columns: 1fr; gap: 0.15rem }
   .hours li { flex-direction: row; align-items: center; gap: 0.5rem; font-variant-numeric: tabular-nums }

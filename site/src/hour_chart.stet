@@ -13,7 +13,7 @@ pub view HourChart(found: Evidence, setup: Setup) {
   live totals = hour_totals(found)
   live most = max(1, @totals.max() else 0)
 
-  <ol class="hours" aria-label="Overtakings by hour">
+  <ol class="hours" class.long-counts={@most >= 1_000} aria-label="Overtakings by hour">
     for hour, total in @totals key hour {
       <li>
         <span class="hour">{hour.zero_pad(2)}</span>
