@@ -1,3 +1,4 @@
+import tasks
 import test_tabs { css, open_tab }
 import server/scenarios { TestClient, anonymous, becomes_true, checkpoint, wait }
 import ./account { join_by_form, joined, mailed_code, signed_in }
@@ -86,5 +87,37 @@ test "a secretary can disable another, even the first, but not themselves" with 
     ama.send(Server.people.set_disabled(id_of(ama, "secretary"), true))
     expect first.send(Server.people.list()) fails e and e.kind is :signed_out
     expect ama.send(Server.people.set_disabled(ama_id, true)) fails e and e.kind is :forbidden
+  })
+}
+
+test "when two secretaries remove each other at once, one is left" with scenarios {
+  is_disabling = each(true, false)
+  play(() => {
+    simulate(only: [], () => {
+      both = [invited("ama", :secretary), invited("esi", :secretary)]
+      replies = tasks.map_index(2, i => {
+        (caller, other_id) = (both[i].0, both[1 - i].1)
+        if is_disabling {
+          return caller.post_call(Server.people.set_disabled(other_id, true))
+        }
+
+        caller.post_call(Server.people.set_role(other_id, :driver))
+      })
+
+      expect replies.count(reply => reply.status() == 200) == 1
+    })
+  })
+}
+
+// The office finds a trip's driver by their account, so that has to stay.
+test "an invitation can be withdrawn, but not an account that has been used" with scenarios {
+  play(() => {
+    ((_, kofi_id), office, since) = (invited("kofi"), secretary(), checkpoint())
+    office.send(Server.people.invite("ama", "ama@example.com", :driver))
+    code = mailed_code("ama", since)
+    office.send(Server.people.withdraw(id_of(office, "ama")))
+    expect anonymous().send(Server.reset.set_password(code, "a-password")) fails _
+    expect office.send(Server.people.withdraw(kofi_id)) fails e and e.code == "in_use"
+    expect office.send(Server.people.list()).map(it => it.name) == ["Secretary", "kofi"]
   })
 }
