@@ -24,7 +24,7 @@ The proofs take Stet's store at its word, and say nothing of a call that panics.
 - Only the secretary changes the port's name, clock, gates and kinds of load, and no gate or kind is ever removed.
 - Only someone who has been let in reports a trip, and only in their own name. Its gate and load are listed ones.
 - Only its driver changes a trip's times, gate or load, or deletes it. Only the secretary sets it aside or counts it again.
-- Any evidence that loses a trip by its being set aside counts it as set aside. The trip can't then be deleted, and no correction moves it out of that count. This stops at that one trip: its driver can report the same wait with another minute of joining, which counts until it's set aside too.
+- A trip that's set aside can't be deleted, and no correction moves it out of the evidence's count of those set aside. This stops at that one trip: its driver can report the same wait with another minute of joining, which counts until it's set aside too.
 - No time that's saved is in the future.
 
 **Who sees what.** Proved of each query and mutation that a driver has for the port and its trips:
@@ -32,11 +32,12 @@ The proofs take Stet's store at its word, and say nothing of a call that panics.
 - A newcomer is refused each of those queries, and a member is never refused the evidence or the drawing for a listed gate.
 
 **What counts.** One truck overtakes another exactly when it joined strictly later at the same gate, and got in strictly before the other got in or gave up, or while the other is still waiting. No two trucks overtake each other. The server's replies are proved to agree with trying that rule on every pair of saved trips that aren't set aside:
-- The evidence counts each overtaking in its period exactly once: under its gate, the passing truck's load and hour, and the pair of loads. The totals by gate, by load, by hour and by pair each add up to the headline number. Its counts of trips, and of trips set aside, are right too.
+- The evidence counts each overtaking in its period exactly once: under its gate, the passing truck's load and hour, and the pair of loads. The totals by gate, by load, by hour and by pair each add up to the headline number. Its count of trips is right too.
+- When a trip is set aside, the evidence for each gate and period that had it until then counts it as set aside, and no other evidence for those days does. For a trip that an earlier release set aside while it was waiting, or that was corrected afterward, only the day of joining does.
 - A day's line has each truck that was in it once, with that day's number of overtakings, and none that's set aside.
 - A trip's two counts, of the trucks that passed it and that it passed, are right in the drawing and in its driver's own list.
 
-The last two, and the dots below, suppose that no saved time is later than the server's clock, which can only be false if that's put back.
+The last three, and the dots below, suppose that no saved time is later than the server's clock, which can only be false if that's put back.
 
 **The drawing.** Proved for whatever trucks the page is given:
 - There's one dot for each of the day's overtakings, including those of trucks that later gave up, and no other.
@@ -54,7 +55,7 @@ The last two, and the dots below, suppose that no saved time is later than the s
 - **That a visitor is refused, and that only the secretary can use the office's exports.** A test finds every export by itself. Others play a scene twice with different drivers, who type, press, correct, delete and are set aside, and fail if any reply to an outsider differs.
 - **That a trip's id doesn't say when it was saved,** which would show which trips were typed together. Those of 32 digits, from an earlier release, still do.
 - **That a true report is accepted,** and saved as it was typed.
-- **The screens and the spreadsheet,** including how places become pixels and totals become tables, and what happens on a lost reply, a stale screen, two presses at once or a crash.
+- **The screens and the spreadsheet,** including how places become pixels and totals become tables, that the printout fits on A4, and what happens on a lost reply, a stale screen, two presses at once or a crash.
 - **A month of 12,000 trips** on the built server, against an independent count, and that counting needs no memory for each overtaking.
 
 ## Finding your way
