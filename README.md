@@ -33,7 +33,7 @@ The proofs take Stet's store at its word, and say nothing of a call that panics.
 
 **What counts.** One truck overtakes another exactly when it joined strictly later at the same gate, and got in strictly before the other got in or gave up, or while the other is still waiting. No two trucks overtake each other. The server's replies are proved to agree with trying that rule on every pair of saved trips that aren't set aside:
 - The evidence counts each overtaking in its period exactly once: under its gate, the passing truck's load and hour, and the pair of loads. The totals by gate, by load, by hour and by pair each add up to the headline number. Its count of trips is right too.
-- When a trip is set aside, the evidence for each gate and period that had it until then counts it as set aside, and no other evidence for those days does. For a trip that an earlier release set aside while it was waiting, or that was corrected afterward, only the day of joining does.
+- When a trip is set aside, the evidence for each gate and period that had it until then counts it as set aside, and no other evidence for those days does. An earlier release saved less, so a trip that it set aside may be counted only on its day of joining.
 - A day's line has each truck that was in it once, with that day's number of overtakings, and none that's set aside.
 - A trip's two counts, of the trucks that passed it and that it passed, are right in the drawing and in its driver's own list.
 

@@ -110,12 +110,7 @@ view PairTable(found: Evidence, setup: Setup, passed_ids: [Text]) {
   live table =
     data_table.table(@rows, row => row.id, pair_columns(passed_ids, setup), is_paged: false)
 
-  <data_table.Table
-    table={@table}
-    label="Who passed whom"
-    cards={false}
-    class="pin-first"
-  >
+  <data_table.Table table={@table} label="Who passed whom" cards={false} class="pin-first">
     view cell(row, field) {
       if found.loads.find_where(load => load.id == field) is some(at) {
         count = row.counts.get(at) else 0
@@ -131,12 +126,7 @@ fn pair_columns(passed_ids: [Text], setup: Setup) -> List<Column> {
   var columns: List<Column> = [column("id", "Trucks carrying", sortable: false)]
   for id in passed_ids {
     columns.push(
-      column(
-        id,
-        "passed {words.name_in(setup.loads, id)}",
-        numeric: true,
-        has_data: false,
-      )
+      column(id, "passed {words.name_in(setup.loads, id)}", numeric: true, has_data: false)
     )
   }
 
