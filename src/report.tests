@@ -1,13 +1,14 @@
 // Trips that are typed in after the fact, and corrections.
 import calls { Edit, Seen }
-import test_tabs { css, open_blank_tab }
+import test_tabs { BrowserTab, css, open_blank_tab }
 import server/scenarios { TestClient, wait }
 import ./account { sign_in_by_form }
 import ./main { play }
 import ./my_trips
 import ./people { driver, secretary }
-import ./port { move_to_lagos, open_port, retire }
+import ./port { Ids, move_to_lagos, open_port, retire }
 import ./reporting { current, get_in }
+import ./evidence
 
 // Scenes start on Monday 1 March 2027, just after 09:00 GMT.
 
@@ -192,5 +193,43 @@ test "a driver's list has only their own trips, newest first, ten to a page"
       == [20, 19, 18, 17, 16, 15, 14, 13, 12, 11].map(wait => "Waited {wait} min at East Gate")
     tab.visit("/?page=2")
     expect tab.texts(css("li strong")) == ["Waited 10 min at East Gate"]
+  })
+}
+
+// ## The last day
+
+// Opens the form for an earlier trip, and fills in all but its days.
+pub fn open_form(member: TestClient, ids: Ids, joined_at: Str, ended_at: Str) -> BrowserTab {
+  tab = member.open_tab("/trips/new")
+  tab.type("Gate", ids.east)
+  tab.type("Load", ids.cocoa)
+  tab.type("Time you joined", joined_at)
+  tab.type("Time you got in", ended_at)
+  tab
+}
+
+// A truck waits at East Gate from 08:00 to 11:00 on each of the last ten days.
+pub fn report_ten_trucks(ids: Ids) {
+  esi = driver("esi")
+  for day in 19..=28 {
+    report_trip(esi, typed(ids.east, ids.reefer, "02-{day} 08:00", ended: "02-{day} 11:00"))
+  }
+}
+
+pub fn overtakings_in_twelve_days() -> Int {
+  from = day_in("02-18")
+  secretary().send(Server.evidence.report(none, from, none)).totals.times_passed
+}
+
+test "a driver who changes only the day of joining reports a wait on that day"
+    with scenarios, test_tabs {
+  play(() => {
+    ids = open_port()
+    report_ten_trucks(ids)
+    tab = open_form(driver("ama"), ids, "06:00", "09:00")
+    tab.type("Day you joined", "2027-02-18")
+    tab.click("Save trip")
+    expect overtakings_in_twelve_days() == 0
+    expect tab.is_visible("Waited 3 h at East Gate")
   })
 }
