@@ -62,6 +62,7 @@ test "a driver reports an overnight wait, mends the day, corrects it and deletes
     tab.click("Save trip")
     expect tab.is_visible("Your wait can't end before you joined. Was it the next day?")
     tab.type("Day you joined", "2027-02-28")
+    tab.type("Day you got in", "2027-03-01")
     tab.click("Save trip")
     expect tab.is_visible("Waited 19 h 40 min at East Gate")
     expect tab.is_visible("Joined Sun 28 Feb, 08:30 · Reefer")
@@ -231,5 +232,60 @@ test "a driver who changes only the day of joining reports a wait on that day"
     tab.click("Save trip")
     expect overtakings_in_twelve_days() == 0
     expect tab.is_visible("Waited 3 h at East Gate")
+  })
+}
+
+// Something that a driver does in the form. Each number is a day in February.
+type FormDay = Int where 20 <= it <= 23
+
+type FormStep =
+  | set_joining(FormDay)
+  | set_last(FormDay)
+  | set_joining_while_waiting(FormDay)
+  | reload
+
+test "the last day is the one that the driver set, or else the day of joining" (
+  steps: [FormStep; 6],
+) with scenarios, test_tabs {
+  set_time_limit(2m)
+  play(() => {
+    tab = open_form(driver("ama"), open_port(), "06:00", "09:00")
+    var joining: Text = "2027-03-01", chosen: Text? = none
+    for step in steps {
+      match step {
+        :set_joining(day) => {
+          joining = "2027-02-{day}"
+          tab.type("Day you joined", joining)
+        }
+        :set_joining_while_waiting(day) => {
+          joining = "2027-02-{day}"
+          tab.type("What happened?", "waiting")
+          tab.type("Day you joined", joining)
+          tab.type("What happened?", "entered")
+        }
+        :set_last(day) => {
+          // A browser tells the page nothing if the day that's picked is already there.
+          if tab.value("Day you got in") != "2027-02-{day}" { chosen = "2027-02-{day}" }
+          tab.type("Day you got in", "2027-02-{day}")
+        }
+        :reload => tab.reload()
+      }
+
+      expect tab.value("Day you joined") == joining
+      expect tab.value("Day you got in") == (chosen else joining)
+    }
+  })
+}
+
+test "the last day still follows in a form that was opened before midnight"
+    with scenarios, test_tabs {
+  play(() => {
+    (_, ama) = (open_port(), driver("ama"))
+    wait(14h + 58m)
+    tab = ama.open_tab("/trips/new")
+    wait(5m)
+    expect tab.value("Day you got in") == "2027-03-02"
+    tab.type("Day you joined", "2027-02-18")
+    expect tab.value("Day you got in") == "2027-02-18"
   })
 }
