@@ -2,6 +2,7 @@
 import calls
 import editing { Draft }
 import router
+import time
 import widgets/dialog
 import widgets/toasts
 import ../../src/port { Listed, Setup }
@@ -17,6 +18,22 @@ view NewTripScreen() at "/trips/new" in Shell {
     new.joined_on.set(@today)
     new.ended_on.set(@today)
   })
+
+  // The last day as the form filled it in, or none once the driver has set it.
+  var suggested: time.Date? = @today
+
+  // With handlers on the two fields instead, a reload wouldn't put back what was typed.
+  task follow_day_of_joining {
+    restart on @draft.joined_on.value(), @draft.ended_on.value()
+
+    (first, last) = (@draft.joined_on.value(), @draft.ended_on.value())
+    is_preset = first == @today and last == @today  // Midnight moves both, in an untouched form.
+    if last != @suggested and not is_preset { @suggested = none }
+    if @suggested is not none and first is some(day) {
+      @draft.ended_on.set(day)
+      @suggested = day
+    }
+  }
 
   <title>"Report an earlier trip"</title>
   <form
