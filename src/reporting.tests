@@ -6,6 +6,9 @@ import ./main { play }
 import ./my_trips
 import ./people { driver }
 import ./port { open_port, retire }
+import ./report {
+  newest, open_form, overtakings_in_twelve_days, report_ten_trucks, report_trip, typed,
+}
 
 // Scenes start on Monday 1 March 2027, just after 09:00 GMT.
 
@@ -194,5 +197,49 @@ test "a stranger can't join a line, and nobody can end another's trip" with scen
     ama.send(joining)
     expect driver("kofi").send(Server.reporting.finish(Seen.of(current(ama)), true)) fails e
       and e.kind is :not_found
+  })
+}
+
+// ## Long waits
+
+fn is_asked(tab: BrowserTab, length: Str) -> Bool {
+  tab.count(css("dialog"), showing: "Did you really wait {length}?") == 1
+}
+
+test "a typed wait of ten days is saved only once its driver confirms it"
+    with scenarios, test_tabs {
+  play(() => {
+    (ids, ama) = (open_port(), driver("ama"))
+    report_ten_trucks(ids)
+    tab = open_form(ama, ids, "06:00", "12:00")
+    tab.type("Day you joined", "2027-02-18")
+    tab.type("Day you got in", "2027-02-28")
+    as_left = tab.screen()
+    tab.click("Save trip")
+    expect trip_count(ama) == 0
+    expect is_asked(tab, "246 hours (10 days and 6 hours)")
+    tab.click("No, go back")
+    expect trip_count(ama) == 0 and tab.screen() == as_left
+
+    tab.click("Save trip")
+    tab.click("Yes, save it")
+    expect tab.is_visible("Waited 246 h at East Gate") and overtakings_in_twelve_days() == 10
+  })
+}
+
+test "a driver who presses that they got in after 30 hours stays in line unless they confirm"
+    with scenarios, test_tabs {
+  play(() => {
+    (ids, yaw) = (open_port(), driver("yaw"))
+    report_trip(yaw, typed(ids.east, ids.cocoa, "02-28 03:00"))
+    tab = yaw.open_tab("/")
+    tab.click("I've just got in")
+    expect is_asked(tab, "30 hours (1 day and 6 hours)")
+    tab.click("No, go back")
+    expect current(yaw).stay.ending is :waiting and not tab.has_text(css("body"), "is saved")
+
+    tab.click("I've just got in")
+    tab.click("Yes, save it")
+    expect tab.is_visible("Waited 30 h at East Gate")
   })
 }
