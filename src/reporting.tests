@@ -243,3 +243,66 @@ test "a driver who presses that they got in after 30 hours stays in line unless 
     expect tab.is_visible("Waited 30 h at East Gate")
   })
 }
+
+// Each way in which a driver can save the end of a wait.
+type Way = typing | correcting_start | correcting_end | editing_while_in_line | pressing
+
+// Gets ready to save a wait that ends now, and returns the button that's left to press.
+fn about_to_save(
+  ama: TestClient,
+  way: Way,
+  joined_at: Str,
+  outcome: report.Outcome,
+) -> (BrowserTab, Text) {
+  ids = open_port()
+  (start, end): (Text, Str?) = match way {
+    :typing => ("02-20 06:00", "02-20 07:00")
+    :correcting_start => ("02-28 12:00", "03-01 09:00")
+    :correcting_end => ("02-28 {joined_at}", "02-28 12:00")
+    :editing_while_in_line | :pressing => ("02-28 {joined_at}", none)
+  }
+
+  report_trip(ama, typed(ids.east, ids.cocoa, start, ended: end))
+  tab = match way {
+    :typing => open_form(ama, ids, joined_at, "09:00")
+    :correcting_start | :correcting_end => ama.open_tab("/trips/{newest(ama).id}/correct")
+    :editing_while_in_line => ama.open_tab("/trips/{current(ama).id}/correct")
+    :pressing => ama.open_tab("/")
+  }
+
+  if way is :pressing {
+    if outcome is :entered { return (tab, "I've just got in") }
+    tab.click("I gave up")
+    return (tab, "Yes, I've left")
+  }
+
+  tab.type("What happened?", "entered")
+  tab.type("Day you joined", "2027-02-28")
+  tab.type("Time you joined", joined_at)
+  tab.type("Day you got in", "2027-03-01")
+  tab.type("Time you got in", "09:00")
+  tab.type("What happened?", outcome.name)
+  (tab, "Save trip")
+}
+
+test "however a wait is saved, its driver is asked first just when it's over 24 hours"
+    with scenarios, test_tabs {
+  set_time_limit(2m)
+  (way, outcome) = (each(Way.all), each(report.Outcome.entered, report.Outcome.gave_up))
+  is_long = each(false, true)
+  play(() => {
+    ama = driver("ama")
+    (tab, button) = about_to_save(ama, way, if is_long { "08:59" } else { "09:00" }, outcome)
+    before = ama.send(Server.my_trips.history(1))
+    tab.click(button)
+    expect is_asked(tab, "24 hours and 1 minute (1 day and 1 minute)") == is_long
+    if is_long {
+      expect ama.send(Server.my_trips.history(1)) == before
+      tab.click("Yes, save it")
+    }
+
+    stay = newest(ama).stay
+    expect stay.ended() == stay.joined + (if is_long { 1_441 } else { 1_440 })
+    expect (stay.entered() is not none) == (outcome is :entered)
+  })
+}
