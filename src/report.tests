@@ -237,12 +237,7 @@ test "a driver who changes only the day of joining reports a wait on that day"
 
 // Something that a driver does in the form. Each number is a day in February.
 type FormDay = Int where 20 <= it <= 23
-
-type FormStep =
-  | set_joining(FormDay)
-  | set_last(FormDay)
-  | set_joining_while_waiting(FormDay)
-  | reload
+type FormStep = set_joining(FormDay) | set_last(FormDay) | set_joining_while_waiting(FormDay)
 
 test "the last day is the one that the driver set, or else the day of joining" (
   steps: [FormStep; 6],
@@ -265,15 +260,29 @@ test "the last day is the one that the driver set, or else the day of joining" (
         }
         :set_last(day) => {
           // A browser tells the page nothing if the day that's picked is already there.
-          if tab.value("Day you got in") != "2027-02-{day}" { chosen = "2027-02-{day}" }
+          if tab.value("Day you got in") == "2027-02-{day}" { continue }
+          chosen = "2027-02-{day}"
           tab.type("Day you got in", "2027-02-{day}")
         }
-        :reload => tab.reload()
       }
 
       expect tab.value("Day you joined") == joining
       expect tab.value("Day you got in") == (chosen else joining)
     }
+  })
+}
+
+test "a reload puts back both days, whether the last one followed or was set" with scenarios, test_tabs {
+  chosen: Str? = each(none, some("2027-02-21"), some("2027-03-01"))
+  play(() => {
+    tab = open_form(driver("ama"), open_port(), "06:00", "09:00")
+    tab.type("Day you joined", "2027-02-20")
+    if chosen is some(day) { tab.type("Day you got in", day) }
+    tab.reload()
+    expect tab.value("Day you joined") == "2027-02-20" and tab.value("Time you joined") == "06:00"
+    expect tab.value("Day you got in") == (chosen else "2027-02-20")
+    tab.type("Day you joined", "2027-02-19")
+    expect tab.value("Day you got in") == (chosen else "2027-02-19")
   })
 }
 
