@@ -1,6 +1,6 @@
 // What counts as one truck overtaking another. Every drawing and every total goes by this.
 import json { Json }
-import ./clock { Minute, Period }
+import ./clock { Minute, minutes_per_day, Period }
 
 pub type Ending = waiting | entered(Minute) | gave_up(Minute)
 
@@ -27,6 +27,12 @@ pub fn Stay.ended(self) -> Minute? {
     :waiting => none
     :entered(minute) | :gave_up(minute) => minute
   }
+}
+
+// How many minutes it lasted, if it ended more than 24 hours after it began.
+pub fn Stay.long_wait(self) -> Int? {
+  minutes = (try @ended()) - @joined
+  if minutes > minutes_per_day { minutes } else { none }
 }
 
 // Whether it was still waiting once that minute was over.

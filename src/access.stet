@@ -62,21 +62,44 @@ pub fn State.own_trip(self, owner: Member, id: Str) -> Trip {
 }
 
 // Saves a trip in the name of whoever is making the change.
-pub fn State.add_trip(edit self, edit tx: saved_state.Tx, take trip: Trip) {
+pub fn State.add_trip(edit self, edit tx: saved_state.Tx, take trip: Trip, confirmed: Int?) {
+  claim if succeeds { is_agreed(trip.stay, confirmed) }
+
+  check_confirmed(trip.stay, confirmed)
+
   // Every driver is sent this, so it leaves out the 14 digits that say when it was made.
   id = Text(tx.new_id()[14..])
   @drivers.insert(id, author(tx).id)
   @trips.insert(id, trip)
 }
 
-pub fn State.correct_trip(edit self, tx: saved_state.Tx, truck: Truck) {
+pub fn State.correct_trip(edit self, tx: saved_state.Tx, truck: Truck, confirmed: Int?) {
+  claim if succeeds and (old @trips).row(truck.id) is some(was) {
+    is_agreed(truck.stay, confirmed)
+      or was.stay.joined == truck.stay.joined and was.stay.ended() == truck.stay.ended()
+  }
+
   saved = @own_trip(author(tx), truck.id)
+  if saved.stay.joined != truck.stay.joined or saved.stay.ended() != truck.stay.ended() {
+    check_confirmed(truck.stay, confirmed)
+  }
+
   @trips.put(truck.id, Trip {
     ..saved,
     gate_id: truck.gate_id,
     load_id: truck.load_id,
     stay: truck.stay,
   })
+}
+
+// `confirmed` is the length, in minutes, that the driver was told and said was right.
+fn check_confirmed(stay: Stay, confirmed: Int?) {
+  if stay.long_wait() is some(minutes) and confirmed != minutes { fail confirming.question(minutes) }
+}
+
+spec fn is_agreed(stay: Stay, confirmed: Int?) -> Bool {
+  end = stay.ended() else return true
+  end - stay.joined <= 24 * 60 or confirmed is some(minutes) and minutes == end - stay.joined
 }
 
 pub fn State.delete_trip(edit self, tx: saved_state.Tx, id: Str) {

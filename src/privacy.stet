@@ -168,6 +168,7 @@ pub fn finishing_names_nobody(
   swap: Swap,
   seen: Seen<Truck>,
   got_in: Bool,
+  confirmed: Int?,
 ) -> ProofOnly<Bool> fails nothing {
   claim result
 
@@ -175,15 +176,15 @@ pub fn finishing_names_nobody(
     db,
     tx,
     swap,
-    (edit it, edit own_tx) => reporting.finish(edit it, edit own_tx, seen, got_in),
+    (edit it, edit own_tx) => reporting.finish(edit it, edit own_tx, seen, got_in, confirmed),
   )
 }
 
-pub fn adding_names_nobody(db: State, tx: Tx, swap: Swap, typed: Report) -> ProofOnly<Bool>
+pub fn adding_names_nobody(db: State, tx: Tx, swap: Swap, typed: Report, confirmed: Int?) -> ProofOnly<Bool>
     fails nothing {
   claim result
 
-  writes_alike(db, tx, swap, (edit it, edit own_tx) => reporting.add(edit it, edit own_tx, typed))
+  writes_alike(db, tx, swap, (edit it, edit own_tx) => reporting.add(edit it, edit own_tx, typed, confirmed))
 }
 
 pub fn correcting_names_nobody(
@@ -192,6 +193,7 @@ pub fn correcting_names_nobody(
   swap: Swap,
   id: Text,
   typed: Edit<Report>,
+  confirmed: Int?,
 ) -> ProofOnly<Bool> fails nothing {
   claim result
 
@@ -199,7 +201,7 @@ pub fn correcting_names_nobody(
     db,
     tx,
     swap,
-    (edit it, edit own_tx) => reporting.correct(edit it, edit own_tx, id, typed),
+    (edit it, edit own_tx) => reporting.correct(edit it, edit own_tx, id, typed, confirmed),
   )
 }
 

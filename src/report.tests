@@ -2,6 +2,7 @@
 import calls { Edit, Seen }
 import test_tabs { BrowserTab, css, open_blank_tab }
 import server/scenarios { TestClient, wait }
+import ../share/confirming
 import ./account { sign_in_by_form }
 import ./main { play }
 import ./my_trips
@@ -40,6 +41,17 @@ fn time_in(text: Str) -> time.TimeOfDay {
 }
 
 pub fn report_trip(member: TestClient, report: Report) { member.send(Server.reporting.add(report)) }
+
+// Reports a long wait, and confirms it when asked.
+pub fn report_long(member: TestClient, report: Report) {
+  expect report_trip(member, report) fails question and confirming.minutes_in(question) is not none
+  member.send(Server.reporting.add(report, confirmed: length_of(report)))
+}
+
+pub fn length_of(report: Report) -> Int? {
+  stay = report.stay(:gmt, Int.max_value())
+  stay.ended().map(end => end - stay.joined)
+}
 
 pub fn newest(member: TestClient) -> Truck {
   copy member.send(Server.my_trips.history(1)).trips[0].truck
@@ -121,7 +133,7 @@ test "times that can't be true are refused, with the reason" with scenarios {
     no_end = Report { ..typed(ids.east, ids.cocoa, "03-01 08:00"), outcome: :entered }
     expect report_trip(ama, no_end) fails e and e.message.contains("Enter the day and the time")
     report_trip(ama, typed(ids.east, ids.cocoa, "01-30 09:00", ended: "01-30 12:00"))
-    report_trip(ama, typed(ids.east, ids.cocoa, "02-27 14:00", ended: "03-01 09:00"))
+    report_long(ama, typed(ids.east, ids.cocoa, "02-27 14:00", ended: "03-01 09:00"))
   })
 }
 
@@ -272,7 +284,8 @@ test "the last day is the one that the driver set, or else the day of joining" (
   })
 }
 
-test "a reload puts back both days, whether the last one followed or was set" with scenarios, test_tabs {
+test "a reload puts back both days, whether the last one followed or was set"
+    with scenarios, test_tabs {
   chosen: Str? = each(none, some("2027-02-21"), some("2027-03-01"))
   play(() => {
     tab = open_form(driver("ama"), open_port(), "06:00", "09:00")

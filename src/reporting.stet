@@ -11,10 +11,17 @@ export mutation join(edit db: State, edit tx: Tx, gate_id: Text, load_id: Text) 
   stay = Stay { joined: minute_of(tx.now), ending: :waiting }
   trip = Trip { gate_id, load_id, stay }
   check_trip(db, tx, trip, replaced: none)
-  db.add_trip(edit tx, trip)
+  db.add_trip(edit tx, trip, confirmed: none)
 }
 
-export mutation finish(edit db: State, edit tx: Tx, seen: Seen<Truck>, got_in: Bool) {
+// Here and below, a long wait is refused until its length in minutes is sent as `confirmed`.
+export mutation finish(
+  edit db: State,
+  edit tx: Tx,
+  seen: Seen<Truck>,
+  got_in: Bool,
+  confirmed: Int? = none,
+) {
   (id, now) = (seen.value.id, minute_of(tx.now))
   truck = db.own_trip(state.author(tx), id).truck(id)
   if truck.stay.ending is not :waiting { fail calls.invalid("That trip has already ended.") }
@@ -22,14 +29,23 @@ export mutation finish(edit db: State, edit tx: Tx, seen: Seen<Truck>, got_in: B
 
   // This only happens if the server's clock has been put back.
   if now < truck.stay.joined { fail calls.invalid("Wait a minute, and try again.") }
-  ending: overtaking.Ending = if got_in { :entered(now) } else { :gave_up(now) }
-  db.correct_trip(tx, Truck { ..truck, stay: Stay { joined: truck.stay.joined, ending } })
+
+  // A long wait ends when its driver pressed, however long they then took to confirm it.
+  joined = truck.stay.joined
+  end = if confirmed is some(minutes) and 0 <= minutes <= now - joined {
+    joined + minutes
+  } else {
+    now
+  }
+
+  ending: overtaking.Ending = if got_in { :entered(end) } else { :gave_up(end) }
+  db.correct_trip(tx, Truck { ..truck, stay: Stay { joined, ending } }, confirmed)
 }
 
-export mutation add(edit db: State, edit tx: Tx, typed: Report) {
+export mutation add(edit db: State, edit tx: Tx, typed: Report, confirmed: Int? = none) {
   trip = trip_from(db, tx, typed)
   check_trip(db, tx, trip, replaced: none)
-  db.add_trip(edit tx, trip)
+  db.add_trip(edit tx, trip, confirmed)
 }
 
 pub data Correctable { truck: Truck, report: Report, may_delete: Bool }
@@ -42,11 +58,17 @@ export query to_correct(user: User, db: State, id: Text) -> Correctable {
   Correctable { report: report_of(truck, db.port.clock), truck, may_delete: trip.set_aside is none }
 }
 
-export mutation correct(edit db: State, edit tx: Tx, id: Text, typed: Edit<Report>) -> Report {
+export mutation correct(
+  edit db: State,
+  edit tx: Tx,
+  id: Text,
+  typed: Edit<Report>,
+  confirmed: Int? = none,
+) -> Report {
   saved = db.own_trip(state.author(tx), id).truck(id)
   trip = trip_from(db, tx, typed.over(report_of(saved, db.port.clock)))
   check_trip(db, tx, trip, replaced: saved)
-  db.correct_trip(tx, trip.truck(id))
+  db.correct_trip(tx, trip.truck(id), confirmed)
   report_of(trip.truck(id), db.port.clock)
 }
 

@@ -1,13 +1,14 @@
 import tasks
 import test_tabs { BrowserTab, css }
 import server/scenarios { TestClient, anonymous, becomes_true, kill, start, wait }
+import ../share/confirming
 import ./account { joined }
 import ./main { play }
 import ./my_trips
 import ./people { driver }
 import ./port { open_port, retire }
 import ./report {
-  newest, open_form, overtakings_in_twelve_days, report_ten_trucks, report_trip, typed,
+  newest, open_form, overtakings_in_twelve_days, report_long, report_ten_trucks, report_trip, typed,
 }
 
 // Scenes start on Monday 1 March 2027, just after 09:00 GMT.
@@ -304,5 +305,39 @@ test "however a wait is saved, its driver is asked first just when it's over 24 
     stay = newest(ama).stay
     expect stay.ended() == stay.joined + (if is_long { 1_441 } else { 1_440 })
     expect (stay.entered() is not none) == (outcome is :entered)
+  })
+}
+
+test "a correction that changes neither time doesn't ask" with scenarios, test_tabs {
+  play(() => {
+    (ids, ama) = (open_port(), driver("ama"))
+    report_long(ama, typed(ids.east, ids.cocoa, "02-18 06:00", ended: "02-28 12:00"))
+    tab = ama.open_tab("/trips/{newest(ama).id}/correct")
+    tab.type("Gate", ids.west)
+    tab.type("Load", ids.empty)
+    tab.type("What happened?", "gave_up")
+    tab.click("Save trip")
+    expect tab.is_visible("Gave up after 246 h at West Gate")
+  })
+}
+
+test "what's saved is the length that the driver was told, however late they answer"
+    with scenarios, test_tabs {
+  play(() => {
+    (ids, yaw) = (open_port(), driver("yaw"))
+    report_trip(yaw, typed(ids.east, ids.cocoa, "02-28 03:00"))
+    for other in [-1, 1_801, 1 << 50] {
+      expect yaw.send(
+        Server.reporting.finish(Seen.of(current(yaw)), true, confirmed: other)
+      ) fails e and confirming.minutes_in(e) == 1_800
+    }
+
+    tab = yaw.open_tab("/")
+    tab.click("I've just got in")
+    wait(5h)
+    tab.set_network(:lost_reply(1))
+    tab.click("Yes, save it")
+    wait(45s)
+    expect tab.is_visible("Waited 30 h at East Gate") and trip_count(yaw) == 1
   })
 }

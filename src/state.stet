@@ -12,6 +12,7 @@ import server/members
 import server/saved_state
 import server/store
 import ../share/clock { Minute, minute_of, minutes_per_day, Period, PortClock }
+import ../share/confirming
 import ../share/overtaking { are_apart, Stay, Truck }
 import ./roles { Role }
 

@@ -7,6 +7,7 @@ import ../../share/clock { minutes_per_day }
 import ../../src/my_trips { GateNow, OwnTrip, Present }
 import ../../src/port { Setup }
 import ../../src/reporting
+import ./long_wait
 import ./parts { LoadName, Stat }
 import ./words
 
@@ -53,6 +54,15 @@ pub view CurrentTrip(own: OwnTrip, present: Present, setup: Setup) {
   live truck = own.truck
   live decision = calls.deciding_on(@truck)
 
+  fn finish(got_in: Bool) {
+    await Server.reporting.finish(@decision.seen, got_in) catch refusal {
+      minutes = await long_wait.ask(refusal) else return
+      await Server.reporting.finish(@decision.seen, got_in, confirmed: minutes)
+    }
+
+    if got_in { toasts.show("Your trip is saved. Safe journey!", kind: :success) }
+  }
+
   <section class="card stack">
     <div class="timer">
       <h1>"You're in line at {words.name_in(setup.gates, @truck.gate_id)}"</h1>
@@ -74,13 +84,7 @@ pub view CurrentTrip(own: OwnTrip, present: Present, setup: Setup) {
       </dl>
       <small class="muted">"These count only the trucks whose drivers report here."</small>
     }
-    <button
-      class="primary big"
-      on.click={
-        await Server.reporting.finish(@decision.seen, true)
-        toasts.show("Your trip is saved. Safe journey!", kind: :success)
-      }
-    >
+    <button class="primary big" on.click={await finish(got_in: true)}>
       <Icon name={icons.check}/>
       "I've just got in"
     </button>
@@ -96,7 +100,7 @@ pub view CurrentTrip(own: OwnTrip, present: Present, setup: Setup) {
             detail,
             accept: "Yes, I've left",
           ) {
-            await Server.reporting.finish(@decision.seen, false)
+            await finish(got_in: false)
           }
         }
       >

@@ -9,6 +9,7 @@ import ../../src/port { Listed, Setup }
 import ../../src/report { Outcome, Report }
 import ../../src/reporting
 import ./layout { Field, Shell }
+import ./long_wait
 
 view NewTripScreen() at "/trips/new" in Shell {
   live setup = await Server.port.setup()
@@ -41,7 +42,10 @@ view NewTripScreen() at "/trips/new" in Shell {
     edits={edit @draft}
     key={1}
     on.submit={
-      await Server.reporting.add(form)
+      await Server.reporting.add(form, confirmed: none) catch refusal {
+        minutes = await long_wait.ask(refusal) else return
+        await Server.reporting.add(form, confirmed: minutes)
+      }
       form.reset()
       go_home("Your trip is saved.")
     }
@@ -67,7 +71,10 @@ view CorrectTripScreen(id: Text) at "/trips/{id}/correct" in Shell {
     edits={edit @draft}
     key={id}
     on.submit={
-      await Server.reporting.correct(id, form)
+      await Server.reporting.correct(id, form, confirmed: none) catch refusal {
+        minutes = await long_wait.ask(refusal) else return
+        await Server.reporting.correct(id, form, confirmed: minutes)
+      }
       go_home("Your correction is saved.")
     }
   >

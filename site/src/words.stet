@@ -43,6 +43,19 @@ pub fn length(minutes: Int) -> Text {
   }
 }
 
+// Such as 246 hours (10 days and 6 hours), for a wait of over a day.
+pub fn long_length(minutes: Int) -> Text {
+  (hours, rest) = (minutes / 60, minutes % 60)
+  "{spelled_out(0, hours, rest)} ({spelled_out(hours / 24, hours % 24, rest)})"
+}
+
+fn spelled_out(days: Int, hours: Int, minutes: Int) -> Text {
+  parts = [(days, "day"), (hours, "hour"), (minutes, "minute")]
+    .filter(((count, _)) => count > 0)
+    .map(((count, unit)) => count.with_noun(unit, "{unit}s"))
+  if parts is [a, b, c] { "{a}, {b} and {c}" } else { parts.join(" and ") }
+}
+
 pub fn length_if_any(minutes: Int?) -> Text { minutes.map(it => length(it)) else "–" }
 
 // To the nearest percent.

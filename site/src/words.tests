@@ -7,3 +7,8 @@ test "a length of time is in hours and minutes, until it's a hundred hours" {
 test "a share is rounded to the nearest percent" {
   expect share(1, 3) == "33%" and share(2, 3) == "67%" and share(0, 0) == "0%"
 }
+
+test "a long wait is spelled out to the minute, in hours and in days" {
+  expect long_length(2_880) == "48 hours (2 days)"
+  expect long_length(14_761) == "246 hours and 1 minute (10 days, 6 hours and 1 minute)"
+}
