@@ -6,7 +6,10 @@ import ./evidence { report_the_night }
 import ./main { play }
 import ./people { driver, invited, secretary }
 import ./port { Ids, open_port }
-import ./report { correct_trip, newest, report_trip, typed }
+import ./report {
+  correct_trip, newest, overtakings_in_twelve_days, report_long, report_ten_trucks, report_trip,
+  typed,
+}
 import ./reporting { current, get_in }
 import ./lines
 
@@ -254,5 +257,35 @@ test "whatever the printout says of how it was counted, the spreadsheet says too
     notes = tab.texts(css(".method :is(p, li)"))
     expect not notes.is_empty()
     expect notes.filter(note => not sheet.contains(note)) == []
+  })
+}
+
+// ## To check
+
+// Each entry's driver, address and reasons.
+fn listed(tab: BrowserTab) -> List<Text> { tab.texts(css("#to-check :is(a, .email, .concern)")) }
+
+fn office_list() -> List<Text> {
+  tab = secretary().open_tab("/office/trips")
+  entries = listed(tab)
+  tab.close()
+  entries
+}
+
+// Ama says that she waited while the ten trucks came and went.
+fn report_ten_days(ids: Ids) -> TestClient {
+  ama = driver("ama")
+  report_ten_trucks(ids)
+  report_long(ama, typed(ids.east, ids.cocoa, "02-18 06:00", ended: "02-28 12:00"))
+  ama
+}
+
+test "the office points out a long wait, even one that joined before its seven days"
+    with scenarios, test_tabs {
+  play(() => {
+    _ = report_ten_days(open_port())
+    expect office_list()
+      == ["ama", "ama@example.com", "A long wait: 246 hours (10 days and 6 hours)"]
+    expect overtakings_in_twelve_days() == 10
   })
 }
