@@ -1,14 +1,16 @@
 // These use the night that's set out in evidence.tests.
 import test_tabs { BrowserTab, css }
 import server/scenarios { TestClient, wait }
+import ../share/clock { PortClock }
+import ../share/overtaking { FewMinutes, Sketch, Stay, trucks_of }
 import ./account { signed_in }
 import ./evidence { report_the_night }
 import ./main { play }
 import ./people { driver, invited, secretary }
 import ./port { Ids, open_port }
 import ./report {
-  correct_trip, newest, overtakings_in_twelve_days, report_long, report_ten_trucks, report_trip,
-  typed,
+  correct_trip, length_of, newest, overtakings_in_twelve_days, report_long, report_ten_trucks,
+  report_trip, typed,
 }
 import ./reporting { current, get_in }
 import ./lines
@@ -287,5 +289,91 @@ test "the office points out a long wait, even one that joined before its seven d
     expect office_list()
       == ["ama", "ama@example.com", "A long wait: 246 hours (10 days and 6 hours)"]
     expect overtakings_in_twelve_days() == 10
+  })
+}
+
+// Each number picks one of the trips so far.
+type Step =
+  | report(Sketch, Bool)
+  | correct(FewMinutes, Sketch)
+  | set_aside(FewMinutes)
+  | count_again(FewMinutes)
+
+// What the test knows of a trip. `doubted` is what it said when it was set aside.
+data Known { truck: Truck, is_kofis: Bool, doubted: Stay? = none }
+
+fn should_be_listed(trip: Known) -> Bool {
+  stay = trip.truck.stay
+  trip.doubted is none and (stay.ended() else stay.joined) > stay.joined + 24 * 60
+}
+
+// Each of a sketch's minutes is four hours here, counted from 24 February.
+fn truck_from(sketch: Sketch, ids: Ids) -> Truck {
+  start = PortClock.gmt.start_of(time.Date.parse("2027-02-24") else panic("not a day"))
+  Truck {
+    ..trucks_of([sketch], start, step: 240)[0],
+    gate_id: if sketch.is_west { ids.west } else { ids.east },
+    load_id: if sketch.is_reefer { ids.reefer } else { ids.cocoa },
+  }
+}
+
+fn take_step(edit trips: List<Known>, step: Step, ids: Ids, people: [TestClient]) {
+  office = people[2]
+  if step is :report(sketch, is_kofis) {
+    truck = truck_from(sketch, ids)
+    times = report.report_of(truck, :gmt)
+    people[if is_kofis { 1 } else { 0 }].send(Server.reporting.add(times, length_of(times)))
+    saved = office.send(Server.review.week(none)).trips.map(it => it.case.truck.id)
+    id = saved.first_where(it => trips.all(known => known.truck.id != it)) else panic("not saved")
+    return trips.push(Known { truck: Truck { ..truck, id }, is_kofis })
+  }
+
+  if trips.is_empty() { return }
+  match step {
+    :report(_, _) => {}
+    :correct(pick, sketch) => {
+      edit trip = trips[pick % trips.size]
+      truck = Truck { ..truck_from(sketch, ids), id: trip.truck.id }
+      (was, times) = (report.report_of(trip.truck, :gmt), report.report_of(truck, :gmt))
+      _ = people[if trip.is_kofis { 1 } else { 0 }].send(
+        Server.reporting.correct(truck.id, calls.Edit.of(was, times), length_of(times))
+      )
+      trip.truck = truck
+    }
+    :set_aside(pick) => {
+      edit trip = trips[pick % trips.size]
+      office.send(Server.review.set_aside(case_for(trip.truck.id), "Doubtful"))
+      trip.doubted = trip.doubted else trip.truck.stay
+    }
+    :count_again(pick) => {
+      edit trip = trips[pick % trips.size]
+      office.send(Server.review.count_again(case_for(trip.truck.id)))
+      trip.doubted = none
+    }
+  }
+}
+
+test "whatever has been done to the trips, the office lists just those that need checking" (
+  steps: [Step; 20],
+) with scenarios, test_tabs {
+  set_time_limit(3m)
+  play(() => {
+    (ids, people) = (open_port(), [driver("ama"), driver("kofi"), secretary()])
+    var trips = List<Known>()
+    for step in steps {
+      take_step(edit trips, step, ids, people) catch refusal {
+        expect refusal.message.contains("in line at") or refusal.message.contains("set aside your")
+      }
+    }
+
+    expected = trips
+      .filter(it => should_be_listed(it))
+      .sorted_by(it => (-it.truck.stay.joined, it.truck.id[..]))
+    tab = people[2].open_tab("/office/trips")
+    expect tab.count(css("#to-check li")) == expected.size
+    for place, trip in expected {
+      link = css("#to-check li:nth-child({place + 1}) a")
+      expect tab.attribute(link, "href") == "/office/trips/{trip.truck.id}"
+    }
   })
 }
