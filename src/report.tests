@@ -244,6 +244,7 @@ test "a driver who changes only the day of joining reports a wait on that day"
     tab.click("Save trip")
     expect overtakings_in_twelve_days() == 0
     expect tab.is_visible("Waited 3 h at East Gate")
+    expect secretary().open_tab("/office/trips").is_visible("No trip needs checking.")
   })
 }
 

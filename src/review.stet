@@ -5,7 +5,7 @@ import server/backend { Now, Staff }
 import ../share/clock { Minute, minute_of, minutes_per_day }
 import ../share/overtaking { Truck }
 import ./account
-import ./state { database, State, Trip }
+import ./state { Concerns, database, State, Trip }
 
 pub type Reason = state.Reason
 
@@ -27,7 +27,7 @@ pub data Week {
   overdue: List<NamedTrip>,
 }
 
-// These two queries read the accounts as well, so they can't take `db`.
+// These queries read the accounts as well, so they can't take `db`.
 export query week(staff: Staff, at: Now, until: time.Date?) -> Week {
   db = database.state()
   (clock, now) = (db.port.clock, minute_of(at))
@@ -47,6 +47,28 @@ export query week(staff: Staff, at: Now, until: time.Date?) -> Week {
 export query one(staff: Staff, id: Text) -> NamedTrip {
   db = database.state()
   named(db, staff, id, db.any_trip(staff, id))
+}
+
+pub data Doubtful { case: Case, concerns: Concerns }
+pub data Entry { doubtful: Doubtful, driver: Driver }
+
+// One page of "To check". `total` counts the entries on all of them.
+pub data Checklist { entries: List<Entry>, total: Size, page: Size, page_count: Size }
+
+const page_size = 20
+
+// A page that doesn't exist gives the nearest one.
+export query to_check(staff: Staff, page: Int) -> Checklist {
+  db = database.state()
+  flagged = db.to_check(staff)
+  page_count = max(1, flagged.size.ceil_div(page_size))
+  shown = page.clamp(1, page_count)
+  entries = flagged[(shown - 1) * page_size..min(shown * page_size, flagged.size)].map(it => {
+    NamedTrip { case, driver } = named(db, staff, it.id, it.trip)
+    Entry { doubtful: Doubtful { case, concerns: it.concerns }, driver }
+  })
+
+  Checklist { entries, total: flagged.size, page: shown, page_count }
 }
 
 fn named(db: State, staff: Staff, id: Str, trip: Trip) -> NamedTrip {

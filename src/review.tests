@@ -134,6 +134,7 @@ test "a driver can't bring a trip back by correcting it, or decide on any trip" 
     expect ama.send(Server.evidence.report(none, none, none)).totals.trips == 6
     expect ama.send(Server.review.one(id)) fails e and e.kind is :forbidden
     expect ama.send(Server.review.week(none)) fails e and e.kind is :forbidden
+    expect ama.send(Server.review.to_check(1)) fails e and e.kind is :forbidden
   })
 }
 
@@ -375,5 +376,52 @@ test "whatever has been done to the trips, the office lists just those that need
       link = css("#to-check li:nth-child({place + 1}) a")
       expect tab.attribute(link, "href") == "/office/trips/{trip.truck.id}"
     }
+  })
+}
+
+test "a wait of just 24 hours isn't listed, and one of a minute more is, however it ended"
+    with scenarios, test_tabs {
+  outcome = each(report.Outcome.entered, report.Outcome.gave_up)
+  play(() => {
+    ids = open_port()
+    report_trip(driver("ama"), typed(ids.east, ids.cocoa, "02-26 06:00", "02-27 06:00", outcome))
+    report_long(driver("kofi"), typed(ids.east, ids.cocoa, "02-26 06:00", "02-27 06:01", outcome))
+    expect office_list()
+      == ["kofi", "kofi@example.com", "A long wait: 24 hours and 1 minute (1 day and 1 minute)"]
+  })
+}
+
+test "a trip that ends after 30 hours moves from the overdue to those to check, and stays there"
+    with scenarios, test_tabs {
+  play(() => {
+    (ids, yaw) = (open_port(), driver("yaw"))
+    report_trip(yaw, typed(ids.east, ids.cocoa, "02-28 03:00"))
+    tab = secretary().open_tab("/office/trips")
+    expect tab.texts(css("#overdue a")) == ["yaw"] and listed(tab) == []
+    yaw.send(Server.reporting.finish(Seen.of(current(yaw)), true, confirmed: 1_800))
+    wait(5s)
+    expect not tab.is_visible("Waiting for over a day") and listed(tab)[0] == "yaw"
+    tab.close()
+    wait(2_400h)
+    expect office_list()[0] == "yaw"
+  })
+}
+
+test "a long list goes on over pages" with scenarios, test_tabs {
+  play(() => {
+    ids = open_port()
+    for (name, hour) in [("ama", "06"), ("kofi", "07"), ("yaw", "08")] {
+      member = driver(name)
+      for day in 10..24 by 2 {
+        report_long(member, typed(ids.east, ids.cocoa, "02-{day} {hour}:00", "02-{day + 1} 12:00"))
+      }
+    }
+
+    tab = secretary().open_tab("/office/trips")
+    expect tab.has_text(css("main"), "21 trips look doubtful")
+      and tab.count(css("#to-check li")) == 20
+    tab.click("Next page")
+    expect listed(tab) == ["ama", "ama@example.com", "A long wait: 30 hours (1 day and 6 hours)"]
+    expect tab.is_visible("East Gate · Joined Wed 10 Feb, 06:00 · Got in Thu 11 Feb, 12:00")
   })
 }

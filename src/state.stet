@@ -1,6 +1,7 @@
 // What the server saves. Rows are held in memory, and each change is synced to a log on disk before
 // the reply is sent. rules.stet says how they may change, and access.stet who may see them.
 part access
+part checking
 part finding
 part privacy
 part rules
@@ -86,6 +87,7 @@ pub data TripIndexes {
   ended: store.Index<(Text, Int)>,  // one that counts, by its gate and each day in line
   waiting: store.Index<Text>,       // one that counts, by its gate
   set_aside: store.Index<Text>,     // by the gate that was doubted
+  long: store.Index<Minute>,        // a long wait that counts, by when it joined
 }
 
 pub TripIndexes is store.Indexes<Text, Trip> {
@@ -109,9 +111,16 @@ pub TripIndexes is store.Indexes<Text, Trip> {
         == ((old self).set_aside.has(gate_id) or trip.set_aside?.gate_id == gate_id)
     }
 
+    claim every minute: Minute {
+      @long.has(minute)
+        == ((old self).long.has(minute)
+          or trip.set_aside is none and trip.stay.long_wait() is not none and trip.stay.joined == minute)
+    }
+
     @joined.add(trip.stay.joined)
     if trip.set_aside is some(doubt) { return @set_aside.add(doubt.gate_id) }
     end = trip.stay.ended() else return @waiting.add(trip.gate_id)
+    if trip.stay.long_wait() is not none { @long.add(trip.stay.joined) }
     for day in utc_day(trip.stay.joined)..utc_day(end) + 1 {
       invariant every key: (Text, Int) {
         @ended.has(key)

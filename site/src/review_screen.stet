@@ -6,14 +6,17 @@ import ../../share/clock { Minute }
 import ../../src/port { Setup }
 import ../../src/review { NamedTrip, Week }
 import ./office { Office }
+import ./to_check { ToCheck }
 import ./words
 
-view ReviewScreen(until: time.Date? = none) at "/office/trips" in Office {
+view ReviewScreen(until: time.Date? = none, edit check_page: Int = 1) at "/office/trips" in Office {
   live setup = await Server.port.setup()
   live week = await Server.review.week(until)
+  live checklist = await Server.review.to_check(@check_page)
 
   <title>"Trips"</title>
   if not @week.overdue.is_empty() { <Overdue week={@week} setup={@setup}/> }
+  <ToCheck list={@checklist} setup={@setup} on.turn={@check_page = value}/>
   <section>
     <header>
       <h2>"The seven days to {words.long_day(@week.last_day)}"</h2>
