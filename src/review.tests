@@ -425,3 +425,25 @@ test "a long list goes on over pages" with scenarios, test_tabs {
     expect tab.is_visible("East Gate · Joined Wed 10 Feb, 06:00 · Got in Thu 11 Feb, 12:00")
   })
 }
+
+test "a set-aside wait that's typed again counts, and is listed with the secretary's reason"
+    with scenarios, test_tabs {
+  play(() => {
+    (ids, kofi) = (open_port(), driver("kofi"))
+    report_trip(kofi, typed(ids.east, ids.cocoa, "02-28 06:00", ended: "02-28 15:00"))
+    id = newest(kofi).id
+    secretary().send(Server.review.set_aside(case_for(id), "Not seen in line"))
+    correct_trip(kofi, id, typed(ids.east, ids.cocoa, "02-24 06:00", ended: "02-24 15:00"))
+    again = typed(ids.west, ids.cocoa, "02-28 06:01", ended: "02-28 15:00")
+    report_trip(kofi, again)
+    expect counted_and_aside(kofi, ids.west) == (1, 0)
+
+    report_trip(kofi, typed(ids.east, ids.cocoa, "02-28 03:00", ended: "02-28 06:00"))
+    report_trip(kofi, typed(ids.east, ids.cocoa, "02-28 15:00", ended: "02-28 18:00"))
+    report_trip(driver("ama"), again)
+    expect office_list()
+      == ["kofi", "kofi@example.com", "Overlaps their trip that was set aside: Not seen in line"]
+    secretary().send(Server.review.count_again(case_for(id)))
+    expect office_list() == []
+  })
+}
