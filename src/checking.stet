@@ -9,8 +9,19 @@ pub data Flagged { id: Text, trip: Trip, concerns: Concerns }
 spec fn State.needs_checking(self, id: Str) -> Bool {
   @trips.row(id) is some(trip)
     and trip.set_aside is none
-    and trip.stay.ended() is some(end)
-    and end - trip.stay.joined > 24 * 60
+    and (trip.stay.ended() is some(end) and end - trip.stay.joined > 24 * 60
+      or any other_id: Text { @brings_back(id, other_id) })
+}
+
+// Whether a trip overlaps the time that another of its driver's had when that was set aside.
+spec fn State.brings_back(self, id: Str, other_id: Str) -> Bool {
+  @drivers.row(id) is some(driver_id)
+    and @drivers.row(other_id) == driver_id
+    and @trips.row(id) is some(trip)
+    and @trips.row(other_id) is some(other)
+    and other.set_aside is some(doubt)
+    and trip.stay.joined < doubt.in_line.last
+    and not (trip.stay.ended() is some(end) and end <= doubt.in_line.first)
 }
 
 // The latest to join comes first.

@@ -303,10 +303,19 @@ type Step =
 // What the test knows of a trip. `doubted` is what it said when it was set aside.
 data Known { truck: Truck, is_kofis: Bool, doubted: Stay? = none }
 
-fn should_be_listed(trip: Known) -> Bool {
+fn should_be_listed(trip: Known, trips: [Known]) -> Bool {
   stay = trip.truck.stay
-  trip.doubted is none and (stay.ended() else stay.joined) > stay.joined + 24 * 60
+  is_long = (stay.ended() else stay.joined) > stay.joined + 24 * 60
+  overlaps = trips.any(
+    other => other.is_kofis == trip.is_kofis
+      and other.doubted is some(doubted)
+      and not is_over_by(stay, doubted.joined)
+      and not is_over_by(doubted, stay.joined)
+  )
+  trip.doubted is none and (is_long or overlaps)
 }
+
+fn is_over_by(stay: Stay, minute: Minute) -> Bool { stay.ended() is some(end) and end <= minute }
 
 // Each of a sketch's minutes is four hours here, counted from 24 February.
 fn truck_from(sketch: Sketch, ids: Ids) -> Truck {
@@ -355,12 +364,20 @@ fn take_step(edit trips: List<Known>, step: Step, ids: Ids, people: [TestClient]
 }
 
 test "whatever has been done to the trips, the office lists just those that need checking" (
-  steps: [Step; 20],
+  doubted: Sketch,
+  steps: [Step; 19],
 ) with scenarios, test_tabs {
   set_time_limit(3m)
   play(() => {
     (ids, people) = (open_port(), [driver("ama"), driver("kofi"), secretary()])
     var trips = List<Known>()
+
+    // Kofi starts with a trip that's set aside and moved away, which chance would seldom arrange.
+    away = Sketch { ..doubted, joined: 0, wait: 0, fate: :enters }
+    for step in [Step.report(doubted, true), Step.set_aside(0), Step.correct(0, away)] {
+      take_step(edit trips, step, ids, people)
+    }
+
     for step in steps {
       take_step(edit trips, step, ids, people) catch refusal {
         expect refusal.message.contains("in line at") or refusal.message.contains("set aside your")
@@ -368,7 +385,7 @@ test "whatever has been done to the trips, the office lists just those that need
     }
 
     expected = trips
-      .filter(it => should_be_listed(it))
+      .filter(it => should_be_listed(it, trips))
       .sorted_by(it => (-it.truck.stay.joined, it.truck.id[..]))
     tab = people[2].open_tab("/office/trips")
     expect tab.count(css("#to-check li")) == expected.size
