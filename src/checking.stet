@@ -1,13 +1,15 @@
 // Which of the trips that count the secretary is asked to check.
 part of state
 
-// Why a trip should be checked. `long_wait` is in minutes.
-pub data Concerns { long_wait: Int? }
+// Why a trip should be checked. `long_wait` is in minutes, and `earlier_reasons` has the secretary's
+// reason for each set-aside trip that it overlaps.
+pub data Concerns { long_wait: Int?, earlier_reasons: List<Text> }
 
 pub data Flagged { id: Text, trip: Trip, concerns: Concerns }
 
 spec fn State.needs_checking(self, id: Str) -> Bool {
   @trips.row(id) is some(trip)
+    and @drivers.row(id) is not none
     and trip.set_aside is none
     and (trip.stay.ended() is some(end) and end - trip.stay.joined > 24 * 60
       or any other_id: Text { @brings_back(id, other_id) })
@@ -31,8 +33,28 @@ pub fn State.to_check(self, _secretary: Staff) -> List<Flagged> {
     if @needs_checking(id) { result.any(entry => entry.id == id) }
   }
 
-  @trips.all_by(it => it.long)
-    .to_list()
-    .map(((id, trip)) => Flagged { id, trip, concerns: Concerns { long_wait: trip.stay.long_wait() } })
-    .sorted_by(entry => (-entry.trip.stay.joined, entry.id[..]))
+  var found = List<Flagged>()
+  for driver_id in @drivers_to_check() { found.append(@flagged_of(driver_id)) }
+
+  found.sorted_by(entry => (-entry.trip.stay.joined, entry.id[..]))
+}
+
+// Nobody else can have a trip on the list, so their trips needn't be read.
+fn State.drivers_to_check(self) -> Set<Text> {
+  Set.of(@trips.all_with_key(it => it.suspect, true).keys().filter_map(id => @drivers.get(id)))
+}
+
+fn State.flagged_of(self, driver_id: Str) -> List<Flagged> {
+  own = @trips_of(driver_id)
+  doubts = own.filter_map(((_, trip)) => trip.set_aside)
+  own.filter_map(((id, trip)) => concerns_about(trip, doubts).map(concerns => Flagged { id, trip, concerns }))
+}
+
+// `doubts` are those about the same driver's trips.
+fn concerns_about(trip: Trip, doubts: [Doubt]) -> Concerns? {
+  if trip.set_aside is not none { return none }
+  (stay, long_wait) = (trip.stay, trip.stay.long_wait())
+  overlapped = doubts.filter(it => stay.joined < it.in_line.last and stay.outlasts(it.in_line.first))
+  if long_wait is none and overlapped.is_empty() { return none }
+  Concerns { long_wait, earlier_reasons: overlapped.map(it => it.reason) }
 }

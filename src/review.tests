@@ -464,3 +464,31 @@ test "a set-aside wait that's typed again counts, and is listed with the secreta
     expect office_list() == []
   })
 }
+
+test "a trip is listed once with all its reasons, even while it's waiting, until it's set aside"
+    with scenarios, test_tabs {
+  play(() => {
+    (ids, kofi) = (open_port(), driver("kofi"))
+    for (day, reason) in [("27", "Seen at home"), ("28", "Not seen in line")] {
+      report_trip(kofi, typed(ids.east, ids.cocoa, "02-{day} 10:00", ended: "02-{day} 15:00"))
+      id = newest(kofi).id
+      secretary().send(Server.review.set_aside(case_for(id), Reason.of(reason) else panic("blank")))
+      correct_trip(kofi, id, typed(ids.east, ids.cocoa, "02-20 10:{day}", ended: "02-20 10:{day}"))
+    }
+
+    report_trip(kofi, typed(ids.east, ids.cocoa, "02-27 09:00"))
+    overlapping: List<Text> = [
+      "Overlaps their trip that was set aside: Not seen in line",
+      "Overlaps their trip that was set aside: Seen at home",
+      "kofi",
+      "kofi@example.com",
+    ]
+
+    expect office_list().sorted() == overlapping
+    kofi.send(Server.reporting.finish(Seen.of(current(kofi)), true, confirmed: 2_880))
+    entry = office_list().sorted()
+    expect entry[0] == "A long wait: 48 hours (2 days)" and entry[1..] == overlapping
+    secretary().send(Server.review.set_aside(case_for(newest(kofi).id), "Again"))
+    expect office_list() == []
+  })
+}

@@ -87,7 +87,7 @@ pub data TripIndexes {
   ended: store.Index<(Text, Int)>,  // one that counts, by its gate and each day in line
   waiting: store.Index<Text>,       // one that counts, by its gate
   set_aside: store.Index<Text>,     // by the gate that was doubted
-  long: store.Index<Minute>,        // a long wait that counts, by when it joined
+  suspect: store.Index<Bool>,       // under true, each one that `is_suspect`
 }
 
 pub TripIndexes is store.Indexes<Text, Trip> {
@@ -111,16 +111,12 @@ pub TripIndexes is store.Indexes<Text, Trip> {
         == ((old self).set_aside.has(gate_id) or trip.set_aside?.gate_id == gate_id)
     }
 
-    claim every minute: Minute {
-      @long.has(minute)
-        == ((old self).long.has(minute)
-          or trip.set_aside is none and trip.stay.long_wait() is not none and trip.stay.joined == minute)
-    }
+    claim @suspect.has(true) == ((old self).suspect.has(true) or trip.is_suspect())
 
+    if trip.is_suspect() { @suspect.add(true) }
     @joined.add(trip.stay.joined)
     if trip.set_aside is some(doubt) { return @set_aside.add(doubt.gate_id) }
     end = trip.stay.ended() else return @waiting.add(trip.gate_id)
-    if trip.stay.long_wait() is not none { @long.add(trip.stay.joined) }
     for day in utc_day(trip.stay.joined)..utc_day(end) + 1 {
       invariant every key: (Text, Int) {
         @ended.has(key)
@@ -132,6 +128,9 @@ pub TripIndexes is store.Indexes<Text, Trip> {
     }
   }
 }
+
+// Whether it may put one of its driver's trips under "To check".
+fn Trip.is_suspect(self) -> Bool { @set_aside is not none or @stay.long_wait() is not none }
 
 spec fn Trip.counts_at(self, gate_id: Str) -> Bool { @set_aside is none and @gate_id == gate_id }
 

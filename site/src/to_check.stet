@@ -41,6 +41,9 @@ view EntryRow(entry: Entry, setup: Setup) {
       if concerns.long_wait is some(minutes) {
         <p class="concern warning">"A long wait: {words.long_length(minutes)}"</p>
       }
+      for i, reason in concerns.earlier_reasons key i {
+        <p class="concern warning">"Overlaps their trip that was set aside: {reason}"</p>
+      }
     </div>
   </li>
 }
