@@ -89,12 +89,15 @@ pub fn State.correct_trip(edit self, tx: saved_state.Tx, truck: Truck, confirmed
     gate_id: truck.gate_id,
     load_id: truck.load_id,
     stay: truck.stay,
+    looks_right: saved.looks_right and saved.stay == truck.stay and saved.gate_id == truck.gate_id,
   })
 }
 
 // `confirmed` is the length, in minutes, that the driver was told and said was right.
 fn check_confirmed(stay: Stay, confirmed: Int?) {
-  if stay.long_wait() is some(minutes) and confirmed != minutes { fail confirming.question(minutes) }
+  if stay.long_wait() is some(minutes) and confirmed != minutes {
+    fail confirming.question(minutes)
+  }
 }
 
 spec fn is_agreed(stay: Stay, confirmed: Int?) -> Bool {
@@ -128,6 +131,21 @@ pub fn State.trips_joined(self, _secretary: Staff, period: Period) -> List<(Text
 
 pub fn State.trips_waiting(self, _secretary: Staff) -> List<(Text, Trip)> {
   @trips.all_by(it => it.waiting).to_list()
+}
+
+pub fn State.mark_as_right(edit self, secretary: Staff, id: Str) {
+  // All that a drawing or a total goes by stays as it was.
+  claim identical(self, State { ..old self, trips: @trips })
+  claim every other: Text {
+    match ((old @trips).row(other), @trips.row(other)) {
+      (some(was), some(now)) =>
+        now.truck(other) == was.truck(other) and now.set_aside == was.set_aside
+      (was, now) => was is none and now is none
+    }
+  }
+
+  saved = @any_trip(secretary, id)
+  @trips.put(id, Trip { ..saved, looks_right: true })
 }
 
 // With no reason, the trip counts again.

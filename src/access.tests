@@ -7,7 +7,7 @@ import ./account { joined }
 import ./main { play }
 import ./people { driver, invited, secretary }
 import ./port { Ids, open_port }
-import ./report { correct_trip, newest, report_trip, typed }
+import ./report { correct_trip, newest, report_long, report_trip, typed }
 import ./reporting { current, get_in }
 import ./review { case_for }
 import ./lines
@@ -228,12 +228,13 @@ fn set_up_users(name: Str) -> Customer {
   }
 }
 
-// This also gives the search a trip that's set aside, which it seldom reaches by chance.
+// This also gives the search a trip that's set aside and a long wait, which it seldom reaches.
 fn set_up_with_a_doubt(name: Str) -> Customer {
   (customer, ids) = (set_up_users(name), open_port())
   user = customer.people[0]
   report_trip(user, typed(ids.east, ids.cocoa, "02-27 06:00", ended: "02-27 09:00"))
   id = copy user.send(Server.my_trips.history(1)).trips[2].truck.id
   customer.staff[0].send(Server.review.set_aside(case_for(id), "Wrong day"))
+  report_long(user, typed(ids.east, ids.cocoa, "02-20 06:00", ended: "02-22 09:00"))
   customer
 }

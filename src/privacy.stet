@@ -180,11 +180,21 @@ pub fn finishing_names_nobody(
   )
 }
 
-pub fn adding_names_nobody(db: State, tx: Tx, swap: Swap, typed: Report, confirmed: Int?) -> ProofOnly<Bool>
-    fails nothing {
+pub fn adding_names_nobody(
+  db: State,
+  tx: Tx,
+  swap: Swap,
+  typed: Report,
+  confirmed: Int?,
+) -> ProofOnly<Bool> fails nothing {
   claim result
 
-  writes_alike(db, tx, swap, (edit it, edit own_tx) => reporting.add(edit it, edit own_tx, typed, confirmed))
+  writes_alike(
+    db,
+    tx,
+    swap,
+    (edit it, edit own_tx) => reporting.add(edit it, edit own_tx, typed, confirmed),
+  )
 }
 
 pub fn correcting_names_nobody(

@@ -49,6 +49,7 @@ export query one(staff: Staff, id: Text) -> NamedTrip {
   named(db, staff, id, db.any_trip(staff, id))
 }
 
+// All that a decision that a trip looks right depends on.
 pub data Doubtful { case: Case, concerns: Concerns }
 pub data Entry { doubtful: Doubtful, driver: Driver }
 
@@ -89,6 +90,14 @@ export mutation set_aside(staff: Staff, edit db: State, at: Now, seen: Seen<Case
 
 export mutation count_again(staff: Staff, edit db: State, at: Now, seen: Seen<Case>) {
   decide(edit db, staff, at, seen, none)
+}
+
+// Takes a trip out of "To check".
+export mutation looks_right(staff: Staff, edit db: State, seen: Seen<Doubtful>) {
+  id = seen.value.case.truck.id
+  case = case_of(id, db.any_trip(staff, id))
+  seen.check_unchanged(Doubtful { case, concerns: db.concerns(staff, id) })
+  db.mark_as_right(staff, id)
 }
 
 fn decide(edit db: State, staff: Staff, at: Now, seen: Seen<Case>, reason: Reason?) {

@@ -1,6 +1,7 @@
 // These use the night that's set out in evidence.tests.
+import tasks
 import test_tabs { BrowserTab, css }
-import server/scenarios { TestClient, wait }
+import server/scenarios { TestClient, kill, start, wait }
 import ../share/clock { PortClock }
 import ../share/overtaking { FewMinutes, Sketch, Stay, trucks_of }
 import ./account { signed_in }
@@ -299,9 +300,10 @@ type Step =
   | correct(FewMinutes, Sketch)
   | set_aside(FewMinutes)
   | count_again(FewMinutes)
+  | mark(FewMinutes)
 
 // What the test knows of a trip. `doubted` is what it said when it was set aside.
-data Known { truck: Truck, is_kofis: Bool, doubted: Stay? = none }
+data Known { truck: Truck, is_kofis: Bool, doubted: Stay? = none, is_marked: Bool = false }
 
 fn should_be_listed(trip: Known, trips: [Known]) -> Bool {
   stay = trip.truck.stay
@@ -312,16 +314,16 @@ fn should_be_listed(trip: Known, trips: [Known]) -> Bool {
       and not is_over_by(stay, doubted.joined)
       and not is_over_by(doubted, stay.joined)
   )
-  trip.doubted is none and (is_long or overlaps)
+  trip.doubted is none and not trip.is_marked and (is_long or overlaps)
 }
 
 fn is_over_by(stay: Stay, minute: Minute) -> Bool { stay.ended() is some(end) and end <= minute }
 
 // Each of a sketch's minutes is four hours here, counted from 24 February.
 fn truck_from(sketch: Sketch, ids: Ids) -> Truck {
-  start = PortClock.gmt.start_of(time.Date.parse("2027-02-24") else panic("not a day"))
+  first = PortClock.gmt.start_of(time.Date.parse("2027-02-24") else panic("not a day"))
   Truck {
-    ..trucks_of([sketch], start, step: 240)[0],
+    ..trucks_of([sketch], first, step: 240)[0],
     gate_id: if sketch.is_west { ids.west } else { ids.east },
     load_id: if sketch.is_reefer { ids.reefer } else { ids.cocoa },
   }
@@ -348,6 +350,7 @@ fn take_step(edit trips: List<Known>, step: Step, ids: Ids, people: [TestClient]
       _ = people[if trip.is_kofis { 1 } else { 0 }].send(
         Server.reporting.correct(truck.id, calls.Edit.of(was, times), length_of(times))
       )
+      if Truck { ..trip.truck, load_id: truck.load_id } != truck { trip.is_marked = false }
       trip.truck = truck
     }
     :set_aside(pick) => {
@@ -359,6 +362,15 @@ fn take_step(edit trips: List<Known>, step: Step, ids: Ids, people: [TestClient]
       edit trip = trips[pick % trips.size]
       office.send(Server.review.count_again(case_for(trip.truck.id)))
       trip.doubted = none
+    }
+    :mark(pick) => {
+      entries = office.send(Server.review.to_check(1)).entries
+      if entries.is_empty() { return }
+      shown = entries[pick % entries.size].doubtful
+      office.send(Server.review.looks_right(Seen.of(shown)))
+      for edit trip in trips {
+        if trip.truck.id == shown.case.truck.id { trip.is_marked = true }
+      }
     }
   }
 }
@@ -490,5 +502,65 @@ test "a trip is listed once with all its reasons, even while it's waiting, until
     expect entry[0] == "A long wait: 48 hours (2 days)" and entry[1..] == overlapping
     secretary().send(Server.review.set_aside(case_for(newest(kofi).id), "Again"))
     expect office_list() == []
+  })
+}
+
+fn first_listed() -> Seen<Doubtful> {
+  Seen.of(secretary().send(Server.review.to_check(1)).entries[0].doubtful)
+}
+
+test "a trip that looks right leaves the list, until its driver changes a time"
+    with scenarios, test_tabs {
+  play(() => {
+    ids = open_port()
+    (ama, tab) = (report_ten_days(ids), secretary().open_tab("/office/trips"))
+    (stale, drawing) =
+      (first_listed(), Server.lines.on_day(ids.east, time.Date.parse("2027-02-28")))
+    drawn = ama.send(drawing)
+    expect ama.send(Server.review.looks_right(stale)) fails e and e.kind is :forbidden
+    tab.click("Looks right: ama@example.com, Thu 18 Feb, 06:00")
+    expect tab.is_visible("No trip needs checking.") and ama.send(drawing) == drawn
+    tab.close()
+    kill()
+    start([])
+    expect office_list() == [] and overtakings_in_twelve_days() == 10
+
+    phone = ama.open_tab("/trips/{newest(ama).id}/correct", browser: "ama's")
+    phone.type("Load", ids.empty)
+    phone.click("Save trip")
+    expect newest(ama).load_id == ids.empty and office_list() == []
+
+    phone.click("Edit the trip of Thu 18 Feb, 06:00")
+    phone.type("Time you got in", "12:01")
+    phone.click("Save trip")
+    phone.click("No, go back")
+    expect phone.value("Time you got in") == "12:01" and office_list() == []
+    phone.click("Save trip")
+    phone.click("Yes, save it")
+    expect secretary().send(Server.review.looks_right(stale)) fails e
+      and e.code == "changed_elsewhere"
+    expect office_list()[0] == "ama"
+  })
+}
+
+test "a trip that's corrected just as it's marked stays on the list" with scenarios {
+  play(() => {
+    (ids, ama, office) = (open_port(), driver("ama"), secretary())
+    times = typed(ids.east, ids.cocoa, "02-18 06:00", ended: "02-28 12:00")
+    later = typed(ids.east, ids.cocoa, "02-18 06:00", ended: "02-28 12:01")
+    report_long(ama, times)
+    marking = Server.review.looks_right(first_listed())
+    correcting =
+      Server.reporting.correct(newest(ama).id, calls.Edit.of(times, later), length_of(later))
+    _ = simulate(only: [], () => {
+      tasks.map_index(2, i => if i == 0 {
+        ama.post_call(correcting)
+      } else {
+        office.post_call(marking)
+      })
+    })
+
+    expect office.send(Server.review.to_check(1)).entries.map(it => it.doubtful.concerns.long_wait)
+      == [length_of(later)]
   })
 }

@@ -65,6 +65,24 @@ pub State is saved_state.Stored {
     kept_doubts = tx.keeps_rule("a trip that's set aside stays on record as it was", doubts_stay)
     proved require kept_doubts
 
+    no_new_marks = trips.all_changes(before.trips, (_, old_trip, new_trip) => {
+      new_trip?.looks_right != true or old_trip?.looks_right == true
+    })
+
+    kept_marking = tx.keeps_rule("only the secretary marks a trip", is_secretary or no_new_marks)
+    proved require kept_marking
+
+    marks_lapse = trips.all_changes(before.trips, (_, old_trip, new_trip) => {
+      was = old_trip else return true
+      trip = new_trip else return true
+      not was.looks_right
+        or trip.looks_right == (trip.stay == was.stay and trip.gate_id == was.gate_id)
+    })
+
+    kept_marks =
+      tx.keeps_rule("a mark stands until the trip's times, outcome or gate change", marks_lapse)
+    proved require kept_marks
+
     now = minute_of(tx.now)
     has_happened = trips.all_new_values(
       before.trips,
@@ -112,5 +130,5 @@ pub State is saved_state.Stored {
 fn tell_the_same(old_trip: Trip?, new_trip: Trip?) -> Bool {
   old_trip is some(was)
     and new_trip is some(now)
-    and Trip { ..was, set_aside: now.set_aside } == now
+    and Trip { ..was, set_aside: now.set_aside, looks_right: now.looks_right } == now
 }

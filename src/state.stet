@@ -48,7 +48,13 @@ pub type Reason = Text
 pub data Doubt { reason: Reason, gate_id: Text, in_line: Period }
 
 // Who made a trip is kept in another table, so code that draws or totals trips never holds it.
-pub data Trip { gate_id: Text, load_id: Text, stay: Stay, set_aside: Doubt? = none }
+pub data Trip {
+  gate_id: Text,
+  load_id: Text,
+  stay: Stay,
+  set_aside: Doubt? = none,
+  looks_right: Bool = false,  // The secretary's mark, which only keeps it out of "To check".
+}
 
 pub Trip is store.Row {
   version = 2
@@ -130,7 +136,9 @@ pub TripIndexes is store.Indexes<Text, Trip> {
 }
 
 // Whether it may put one of its driver's trips under "To check".
-fn Trip.is_suspect(self) -> Bool { @set_aside is not none or @stay.long_wait() is not none }
+fn Trip.is_suspect(self) -> Bool {
+  @set_aside is not none or @stay.long_wait() is not none and not @looks_right
+}
 
 spec fn Trip.counts_at(self, gate_id: Str) -> Bool { @set_aside is none and @gate_id == gate_id }
 

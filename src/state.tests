@@ -11,15 +11,18 @@ fn broken_rule(user_id: Str, role: Role, make_edit: fn(edit State)) -> Text? {
   tx.broken_rule.map(rule => "{rule.text()}")
 }
 
-// It's minute 1,000. Ama has made one trip, and Yaw has made one that's set aside.
+// It's minute 1,000. Ama has made one trip, Yaw one that's set aside, and Esi one that's marked.
 fn sample_state() -> State {
   var sample = State {}
   sample.gates.insert("east", Listing { name: "East Gate" })
   sample.loads.insert("cocoa", Listing { name: "Cocoa" })
   force_trip(edit sample, "first", "ama", trip(100, :entered(200)))
   force_trip(edit sample, "doubtful", "yaw", doubtful_trip())
+  force_trip(edit sample, "marked", "esi", marked(trip(100, :entered(200))))
   sample
 }
+
+fn marked(plain: Trip) -> Trip { Trip { ..plain, looks_right: true } }
 
 // It said that it was in line from minute 400 to 450, and has been corrected since.
 fn doubtful_trip() -> Trip {
@@ -106,6 +109,25 @@ test "a trip that's set aside stays on record as it was" {
     db.trips.remove("doubtful")
     db.drivers.remove("doubtful")
   }) == rule
+}
+
+test "only the secretary marks a trip" {
+  (rule, checked) = ("only the secretary marks a trip", marked(trip(100, :entered(200))))
+  expect broken_rule("sec", :secretary, db => db.trips.put("first", checked)) is none
+  expect broken_rule(each("ama", "kofi"), :driver, db => db.trips.put("first", checked)) == rule
+  expect broken_rule("kofi", :driver, db => force_trip(edit db, "2", "kofi", checked)) == rule
+}
+
+test "a mark stands until the trip's times, outcome or gate change" {
+  (rule, usual) =
+    ("a mark stands until the trip's times, outcome or gate change", trip(100, :entered(200)))
+  changed = each(trip(101, :entered(200)), trip(100, :entered(201)), trip(100, :gave_up(200)))
+  expect broken_rule("esi", :driver, db => db.trips.put("marked", changed)) is none
+  for kept in [changed, Trip { ..usual, gate_id: "west" }] {
+    expect broken_rule("esi", :secretary, db => db.trips.put("marked", marked(kept))) == rule
+  }
+
+  expect broken_rule("kofi", :driver, db => db.trips.put("marked", usual)) == rule
 }
 
 test "no driver reports again a trip that's set aside" {

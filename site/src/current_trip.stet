@@ -60,7 +60,9 @@ pub view CurrentTrip(own: OwnTrip, present: Present, setup: Setup) {
       await Server.reporting.finish(@decision.seen, got_in, confirmed: minutes)
     }
 
-    if got_in { toasts.show("Your trip is saved. Safe journey!", kind: :success) }
+    if got_in {
+      toasts.show("Your trip is saved. Safe journey!", kind: :success)
+    }
   }
 
   <section class="card stack">

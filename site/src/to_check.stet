@@ -1,4 +1,5 @@
 // The office's list of the trips that count, but look doubtful.
+import calls
 import extra/data_table/pagination { Pagination }
 import ../../src/port { Setup }
 import ../../src/review { Checklist, Entry }
@@ -18,7 +19,9 @@ pub view ToCheck(list: Checklist, setup: Setup, on.turn: Int) {
     </hgroup>
     if list.total > 0 {
       <ul class="list" id="to-check">
-        for entry in list.entries key entry.doubtful.case.truck.id { <EntryRow entry={entry} setup={setup}/> }
+        for entry in list.entries key entry.doubtful.case.truck.id {
+          <EntryRow entry={entry} setup={setup}/>
+        }
       </ul>
     }
     if list.page_count > 1 {
@@ -28,6 +31,8 @@ pub view ToCheck(list: Checklist, setup: Setup, on.turn: Int) {
 }
 
 view EntryRow(entry: Entry, setup: Setup) {
+  live decision = calls.deciding_on(entry.doubtful)
+
   (truck, concerns, clock) = (entry.doubtful.case.truck, entry.doubtful.concerns, setup.port.clock)
   joined = words.day_and_time(clock, truck.stay.joined)
 
@@ -45,5 +50,12 @@ view EntryRow(entry: Entry, setup: Setup) {
         <p class="concern warning">"Overlaps their trip that was set aside: {reason}"</p>
       }
     </div>
+    <button
+      class="small"
+      aria-label="Looks right: {entry.driver.email}, {joined}"
+      on.click={await Server.review.looks_right(@decision.seen)}
+    >
+      "Looks right"
+    </button>
   </li>
 }
