@@ -288,3 +288,35 @@ test "the hours' counts don't run into each other on paper" with scenarios, test
     expect not tab.overflows_horizontally(css(".hours li"))
   })
 }
+
+// Brings the kinds of load up to sixteen, and has a truck of each pass Kofi's.
+pub fn pass_with_sixteen_loads() -> TestClient {
+  (ids, office, ama) = (open_port(), secretary(), driver("ama"))
+  for i in 4..=16 { office.send(Server.port.add(:loads, "Load {i}")) }
+  report_trip(driver("kofi"), typed(ids.east, ids.cocoa, "02-28 01:00", "02-28 20:00", :gave_up))
+  for i, load in office.send(Server.port.setup()).loads {
+    hour = (2 + i).zero_pad(2)
+    report_trip(ama, typed(ids.east, load.id, "02-28 {hour}:00", ended: "02-28 {hour}:50"))
+  }
+
+  ama
+}
+
+test "sixteen kinds of load each have a look of their own, wherever they're shown"
+    with scenarios, test_tabs {
+  play(() => {
+    tab = pass_with_sixteen_loads().open_tab("/line?day=2027-02-28")
+    for kind in 0..16 {
+      expect tab.count(css(".legend .load-{kind}")) == 1
+      expect tab.count(css(".truck.load-{kind}:nth-child({kind + 2} of .truck)")) == 1
+    }
+
+    expect tab.count(css("figure .trip.gave-up")) == 1
+    tab.visit("/evidence")
+    tab.set_printing(true)
+    for kind in 0..16 {
+      expect tab.count(css(".legend .load-{kind}:nth-child({kind + 1})")) == 1
+      expect tab.is_visible(css(".hours li:nth-child({kind + 3}) .load-{kind}"))
+    }
+  })
+}
