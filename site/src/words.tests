@@ -1,3 +1,5 @@
+import colors
+
 test "a length of time is in hours and minutes, until it's a hundred hours" {
   expect [0, 59, 60, 200, 5_999].map(length)
     == ["0 min", "59 min", "1 h", "3 h 20 min", "99 h 59 min"]
@@ -11,4 +13,29 @@ test "a share is rounded to the nearest percent" {
 test "a long wait is spelled out to the minute, in hours and in days" {
   expect long_length(2_880) == "48 hours (2 days)"
   expect long_length(14_761) == "246 hours and 1 minute (10 days, 6 hours and 1 minute)"
+}
+
+const style_sheet: Str = embed "../style.css"
+
+// The two colors that the sheet gives a class. The first is for light screens and for paper.
+fn light_and_dark(number: Int) -> List<colors.Color> {
+  rule = style_sheet.cut_text(".load-{number} \{ --load: light-dark(").1 else panic("no such rule")
+  rule.cut(')').0.split(',').list().map(it => colors.parse(it.trim()) else panic("not a color"))
+}
+
+// In Oklab, where about 0.02 can just be seen.
+fn distance(first: colors.Color, second: colors.Color) -> F64 {
+  (a, b) = (first.to_oklab(), second.to_oklab())
+  [a.0 - b.0, a.1 - b.1, a.2 - b.2].sum(gap => gap * gap).sqrt()
+}
+
+test "no two of the first sixteen kinds of load have colors that are close" {
+  loads = List.filled_by(16, i => Listed { id: "{i}", name: "Load", is_retired: i % 3 == 0 })
+  setup = Setup { port: port.About { name: "Tema", clock: :gmt }, gates: [], loads }
+  looks = loads.map(load => light_and_dark(color_of(setup, load.id)))
+  for i, look in looks {
+    for other in looks[..i] {
+      expect distance(look[0], other[0]) >= 0.1 and distance(look[1], other[1]) >= 0.08
+    }
+  }
 }
