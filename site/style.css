@@ -17,6 +17,17 @@
 .load-5 { --load: light-dark(#cc3a82, #f58bbd) }
 .load-6 { --load: light-dark(#5b6670, #aab4bd) }
 .load-7 { --load: light-dark(#6b8e16, #b3d95c) }
+.load-8 { --load: light-dark(#85140f, #d4504b) }
+.load-9 { --load: light-dark(#7f9bdc, #78ffff) }
+.load-10 { --load: light-dark(#14520a, #5a961e) }
+.load-11 { --load: light-dark(#dc6fdc, #ffd2f0) }
+.load-12 { --load: light-dark(#2f1fa0, #7d69e1) }
+.load-13 { --load: light-dark(#00bd8e, #0091af) }
+.load-14 { --load: light-dark(#870f78, #c84fb0) }
+.load-15 { --load: light-dark(#e8877a, #a59650) }
+
+/* So many colors are hard to tell apart, so these also have a stripe down the middle. */
+.load-8, .load-9, .load-10, .load-11, .load-12, .load-13, .load-14, .load-15 { --stripe: var(--card) }
 .load-name::before {
   content: "";
   display: inline-block;
@@ -24,7 +35,7 @@
   height: 0.7em;
   margin-inline-end: 0.4em;
   border-radius: 0.2em;
-  background: var(--load);
+  background: linear-gradient(90deg, transparent 40%, var(--stripe, transparent) 0 60%, transparent 0) var(--load);
   print-color-adjust: exact;
 }
 

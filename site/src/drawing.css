@@ -13,10 +13,13 @@ text { fill: var(--muted-foreground); font-size: 12px; dominant-baseline: middle
 .truck circle { fill: var(--load) }
 .truck circle.open { fill: var(--card); stroke: var(--load); stroke-width: 1.5 }
 .reach { stroke: transparent; stroke-width: 12 }
-.trip { stroke: var(--load, var(--muted-foreground)); stroke-width: 1.6 }
+.trip { stroke: var(--load, var(--muted-foreground)); stroke-width: var(--width); --width: 1.6px }
+.striped { stroke-width: calc(var(--width) + 2px) }
+.stripe { stroke: var(--stripe); stroke-width: 1.2 }
 .waiting { stroke-dasharray: 7 4 }
-.gave-up { stroke-dasharray: 0.1 5; stroke-linecap: round; stroke-width: 2.4 }
-.mine .trip, .picked .trip, .truck:hover .trip { stroke-width: 4 }
+.gave-up { stroke-dasharray: 0.1 5; stroke-linecap: round; --width: 2.4px }
+.striped.gave-up, .stripe.dotted { stroke-dasharray: 0.1 9; stroke-linecap: round }
+.mine .trip, .picked .trip, .truck:hover .trip { --width: 4px }
 .faded { opacity: 0.2 }
 .you { fill: var(--foreground); stroke: var(--card); stroke-width: 4; paint-order: stroke; font-weight: 700 }
 
@@ -29,5 +32,5 @@ text { fill: var(--muted-foreground); font-size: 12px; dominant-baseline: middle
 /* A printout gets handed round, so it doesn't say whose it is. */
 @media print {
   .you { display: none }
-  .mine:not(.picked) .trip { stroke-width: 1.6 }
+  .mine:not(.picked) .trip { --width: 1.6px }
 }

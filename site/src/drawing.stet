@@ -61,15 +61,16 @@ pub view Drawing(line: Line, setup: Setup, picked: Text?, on.pick: Text) {
     >
       <Rulers paper={@paper} clock={setup.port.clock}/>
       for drawn in line.trucks key drawn.truck.id {
+        color = words.color_of(setup, drawn.truck.load_id)
         <g
-          class="truck load-{words.color_of(setup, drawn.truck.load_id)}"
+          class="truck load-{color}"
           role="presentation"
           class.mine={drawn.is_mine}
           class.picked={picked == drawn.truck.id}
           class.faded={@focus is some(ids) and not ids.has(drawn.truck.id)}
           on.click={on.pick(drawn.truck.id)}
         >
-          <TripLine drawn={drawn} paper={@paper}/>
+          <TripLine drawn={drawn} paper={@paper} is_striped={color >= 8}/>
         </g>
       }
       for i, dot in @shown_dots key i {
@@ -84,7 +85,8 @@ pub view Drawing(line: Line, setup: Setup, picked: Text?, on.pick: Text) {
   </figure>
 }
 
-view TripLine(drawn: Drawn, paper: Paper) {
+// A striped line goes with the stripe that style.css gives the second eight colors.
+view TripLine(drawn: Drawn, paper: Paper, is_striped: Bool) {
   (scales, truck) = (paper.scales, drawn.truck)
   (left, right) = (paper.y_of(scales.left(truck)), paper.y_of(scales.right(truck)))
   is_waiting = truck.stay.outlasts(scales.period.last)
@@ -93,6 +95,7 @@ view TripLine(drawn: Drawn, paper: Paper) {
   <line class="reach" x1="0" y1={left} x2="100%" y2={right}/>
   <line
     class="trip"
+    class.striped={is_striped}
     class.waiting={is_waiting}
     class.gave-up={gave_up}
     x1="0"
@@ -100,6 +103,9 @@ view TripLine(drawn: Drawn, paper: Paper) {
     x2="100%"
     y2={right}
   />
+  if is_striped {
+    <line class="stripe" class.dotted={gave_up} x1="0" y1={left} x2="100%" y2={right}/>
+  }
   <circle cx="0" cy={left} r="3"/>
   <circle class.open={is_waiting or gave_up} cx="100%" cy={right} r="3"/>
   if drawn.is_mine { <text class="you" x="9" y={left} dy="-6">"You"</text> }

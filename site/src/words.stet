@@ -78,5 +78,5 @@ pub fn name_in(list: [Listed], id: Str) -> Text {
 
 // Which of style.css's colors a kind of load has. The list only grows, so that never changes.
 pub fn color_of(setup: Setup, load_id: Str) -> Int {
-  (setup.loads.find_where(it => it.id == load_id) else 0) % 8
+  (setup.loads.find_where(it => it.id == load_id) else 0) % 16
 }
