@@ -85,3 +85,14 @@ test "a driver can't set up the port, or open that screen" with scenarios, test_
     expect not kofi.open_tab("/office/setup").is_visible("Add gate")
   })
 }
+
+test "a name with two spaces isn't a new name" with scenarios {
+  play(() => {
+    (ids, office) = (open_port(), secretary())
+    taken = "“East Gate” is already on the list."
+    expect office.send(Server.port.add(:gates, "east  gate")) fails e and e.message == taken
+    expect change_as(office, :gates, ids.west, it => { it.name = "East  Gate" }) fails e
+      and e.message == taken
+    office.send(Server.port.add(:gates, "EastGate"))
+  })
+}
