@@ -96,3 +96,46 @@ test "a name with two spaces isn't a new name" with scenarios {
     office.send(Server.port.add(:gates, "EastGate"))
   })
 }
+
+// A phone's keyboard, or a paste, may give any of these.
+table Space | text: Str {
+  plain     | " "
+  no_break  | "\u{a0}"
+  tab       | "\t"
+}
+
+type FewSpaces = Int where 1 <= it <= 3
+
+// How one word is typed, and the gap that follows it.
+data Typing { is_upper: Bool, space: Space, spaces: FewSpaces }
+
+fn spelled(typings: [Typing; 3]) -> Label {
+  var name = ""
+  for i, word in ["côte", "nord", "b"] {
+    name.add(if typings[i].is_upper { unicode.upper(word) } else { Text(word) })
+    name.add(typings[i].space.text.repeat(typings[i].spaces))
+  }
+
+  Label.of(name) else panic("it's short enough")
+}
+
+test "the same words are one name, whatever their capitals and the spaces between them" (
+  list: ListName,
+  first: [Typing; 3],
+  second: [Typing; 3],
+) with scenarios {
+  play(() => {
+    (ids, office) = (open_port(), secretary())
+    office.send(Server.port.add(list, spelled(first)))
+    taken: Text = "“{spelled(first)}” is already on the list."
+    expect office.send(Server.port.add(list, spelled(second))) fails e and e.message == taken
+    other_id = if list is :gates { ids.west } else { ids.cocoa }
+    expect change_as(office, list, other_id, it => { it.name = spelled(second) }) fails e
+      and e.message == taken
+
+    // It can be respelled itself.
+    Setup { gates, loads, .. } = office.send(Server.port.setup())
+    own_id = if list is :gates { gates[2].id } else { loads[3].id }
+    change_as(office, list, own_id, it => { it.name = spelled(second) })
+  })
+}
