@@ -1,7 +1,6 @@
 // What the secretary sets up: the port's name and clock, its gates and its kinds of load.
 import calls { Edit }
 import time
-import unicode
 import server/backend { Now, Staff, Tx, User }
 import ../share/clock { minute_of, PortClock }
 import ./state { Label, Listing, Listings, Port, State }
@@ -69,8 +68,9 @@ export mutation change(
 }
 
 fn check_name_is_free(listings: Listings, id: Str, name: Str) {
-  if listings.find(it => it.name, unicode.name_key(name)) is some((other_id, other))
-      and other_id != id {
-    fail calls.invalid("“{other.name}” is already on the list.")
+  // One of a pair that an earlier release accepted can still be retired, or brought back.
+  if listings.get(id)?.name == name { return }
+  for (other_id, other) in listings.all_with_key(it => it.name, state.name_key(name)).to_list() {
+    if other_id != id { fail calls.invalid("“{other.name}” is already on the list.") }
   }
 }

@@ -1,5 +1,7 @@
 import test_tabs { css }
+import unicode
 import server/scenarios { TestClient }
+import server/store
 import ./main { play }
 import ./people { driver, secretary }
 
@@ -138,4 +140,17 @@ test "the same words are one name, whatever their capitals and the spaces betwee
     own_id = if list is :gates { gates[2].id } else { loads[3].id }
     change_as(office, list, own_id, it => { it.name = spelled(second) })
   })
+}
+
+test "each of a pair that's already listed can keep its name, or take a free one" {
+  var gates: Listings = store.Table()
+  gates.insert("1", Listing { name: "East Gate" })
+  gates.insert("2", Listing { name: "East  Gate" })
+  for (id, name) in [("1", "East Gate"), ("2", "East  Gate"), ("2", "Old East Gate")] {
+    check_name_is_free(gates, id, name)
+  }
+
+  for (id, name) in [("1", "East  Gate"), ("2", "East Gate"), ("3", "East   Gate")] {
+    expect check_name_is_free(gates, id, name) fails e and e.message.contains("already on")
+  }
 }

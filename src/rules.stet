@@ -26,6 +26,11 @@ pub State is saved_state.Stored {
     kept_listings = tx.keeps_rule("a gate or a kind of load is never removed", listings_stay)
     proved require kept_listings
 
+    tx.guard_rule(
+      "a new name for a gate or a kind of load isn't another's",
+      new_names_are_free(before.gates, gates) and new_names_are_free(before.loads, loads),
+    )
+
     in_own_name = drivers.all_old_rows(before.drivers, id => id == tx.user_id)
       and drivers.all_new_values(
         before.drivers,
@@ -124,6 +129,14 @@ pub State is saved_state.Stored {
       and drivers.all_changes(before.drivers, (id, _, _) => trips.has(id) == drivers.has(id))
     checks.guard_rule("each trip has a driver", have_drivers)
   }
+}
+
+fn new_names_are_free(before: Listings, after: Listings) -> Bool {
+  after.all_new_values(
+    before,
+    listing => listing.name,
+    name => after.count_by(it => it.name, name_key(name)) == 1,
+  )
 }
 
 // Whether a trip is there both times, with all that its driver reported unchanged.

@@ -27,12 +27,14 @@ pub type Label = Text
 // A gate or a kind of load. One that's retired takes no new trips, and stays for the old ones.
 pub data Listing { name: Label, is_retired: Bool = false }
 
+// Names are the same if they differ only in capitals, or in the spaces around their words.
+pub fn name_key(name: Str) -> Text { unicode.name_key(unicode.words(name).join(" ")) }
+
+// This isn't unique, since an earlier release may have saved two names with one key.
 pub data ListingIndexes { name: store.Index<Text> }
 
 pub ListingIndexes is store.Indexes<Text, Listing> {
-  fn add_keys(edit self, _id: Text, listing: Listing) {
-    @name.add_unique(unicode.name_key(listing.name))
-  }
+  fn add_keys(edit self, _id: Text, listing: Listing) { @name.add(name_key(listing.name)) }
 }
 
 pub type Listings = store.Table<Text, Listing, store.InMemory, ListingIndexes>

@@ -15,6 +15,7 @@ fn broken_rule(user_id: Str, role: Role, make_edit: fn(edit State)) -> Text? {
 fn sample_state() -> State {
   var sample = State {}
   sample.gates.insert("east", Listing { name: "East Gate" })
+  sample.gates.insert("twin", Listing { name: "East  Gate" })  // An earlier release allowed this.
   sample.loads.insert("cocoa", Listing { name: "Cocoa" })
   force_trip(edit sample, "first", "ama", trip(100, :entered(200)))
   force_trip(edit sample, "doubtful", "yaw", doubtful_trip())
@@ -61,6 +62,15 @@ test "a gate or a kind of load is never removed" {
   rule = "a gate or a kind of load is never removed"
   expect broken_rule("sec", :secretary, db => db.gates.remove("east")) == rule
   expect broken_rule("sec", :secretary, db => db.loads.remove("cocoa")) == rule
+}
+
+test "a new name for a gate or a kind of load isn't another's" {
+  rule = "a new name for a gate or a kind of load isn't another's"
+  expect broken_rule("sec", :secretary, db => db.gates.put("3", Listing { name: "east   gate" }))
+    == rule
+  expect broken_rule("sec", :secretary, db => db.loads.put("2", Listing { name: "COCOA" })) == rule
+  retired = Listing { name: "East  Gate", is_retired: true }
+  expect broken_rule("sec", :secretary, db => db.gates.put("twin", retired)) is none
 }
 
 test "only a member reports a trip, and only in their own name" {
