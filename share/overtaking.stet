@@ -29,10 +29,14 @@ pub fn Stay.ended(self) -> Minute? {
   }
 }
 
-// How many minutes it lasted, if it ended more than 24 hours after it began.
+// Whether it ended more than 24 hours after it began.
+pub fn Stay.is_long(self) -> Bool {
+  @ended() is some(end) and i128(end) - i128(@joined) > minutes_per_day
+}
+
+// How many minutes it lasted, if it was long.
 pub fn Stay.long_wait(self) -> Int? {
-  minutes = (try @ended()) - @joined
-  if minutes > minutes_per_day { minutes } else { none }
+  if @is_long() { @ended().map(end => end - @joined) } else { none }
 }
 
 // Whether it was still waiting once that minute was over.

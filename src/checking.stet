@@ -61,7 +61,21 @@ fn State.drivers_to_check(self) -> Set<Text> {
     if @needs_checking(id) and @drivers.row(id) is some(maker) { result.has(maker) }
   }
 
-  Set.of(@trips.all_with_key(it => it.suspect, true).keys().filter_map(id => @drivers.get(id)))
+  ids = @trips.all_with_key(it => it.suspect, true).keys()
+  prove every id: Text {
+    if @trips.row(id) is some(trip) and trip.is_suspect() { ids.has(id) }
+  }
+
+  var found = Set<Text>()
+  for at, id in ids {
+    invariant every done in ids[..at] {
+      if @drivers.row(done) is some(maker) { found.has(maker) }
+    }
+
+    if @drivers.get(id) is some(maker) { found.add(maker) }
+  }
+
+  found
 }
 
 fn State.flagged_of(self, driver_id: Str) -> List<Flagged> {
@@ -71,20 +85,74 @@ fn State.flagged_of(self, driver_id: Str) -> List<Flagged> {
   }
 
   own = @trips_of(driver_id)
+  prove every row in own {
+    @trips.row(row.0) == row.1 and @drivers.row(row.0) == driver_id
+  }
+
+  prove every id: Text {
+    if @trips.row(id) is some(trip) and @drivers.row(id) == driver_id { own.has((id, trip)) }
+  }
+
   doubts = doubts_in(own)
-  own
-    .filter(((_, trip)) => trip.set_aside is none and not trip.looks_right)
-    .map(((id, trip)) => Flagged { id, trip, concerns: concerns_about(trip.stay, doubts) })
-    .filter(it => it.concerns.long_wait is not none or not it.concerns.earlier_reasons.is_empty())
+  var found = List<Flagged>()
+  for at, (id, trip) in own {
+    invariant every entry in found { @needs_checking(entry.id) }
+    invariant every done in own[..at] {
+      if @needs_checking(done.0) { found.any(entry => entry.id == done.0) }
+    }
+
+    if trip.set_aside is not none or trip.looks_right { continue }
+    concerns = concerns_about(trip.stay, doubts)
+    proof overlaps_own(self, driver_id, id, trip, own)
+    if concerns.long_wait is not none or not concerns.earlier_reasons.is_empty() {
+      found.push(Flagged { id, trip, concerns })
+    }
+  }
+
+  found
 }
 
 fn doubts_in(trips: [(Text, Trip)]) -> List<Doubt> {
+  claim every stay: Stay {
+    result.any(doubt => doubt.overlaps(stay))
+      == trips.any(row => row.1.set_aside is some(doubt) and doubt.overlaps(stay))
+  }
+
   trips.filter_map(((_, trip)) => trip.set_aside)
 }
 
 // `doubts` are those about the same driver's trips.
 fn concerns_about(stay: Stay, doubts: [Doubt]) -> Concerns {
-  overlapped =
-    doubts.filter(it => stay.joined < it.in_line.last and stay.outlasts(it.in_line.first))
+  claim result.long_wait == stay.long_wait()
+  claim result.earlier_reasons.is_empty() != doubts.any(doubt => doubt.overlaps(stay))
+
+  overlapped = doubts.filter(doubt => doubt.overlaps(stay))
   Concerns { long_wait: stay.long_wait(), earlier_reasons: overlapped.map(it => it.reason) }
+}
+
+// One may begin in the minute that the other ends.
+fn Doubt.overlaps(self, stay: Stay) -> Bool {
+  stay.joined < @in_line.last and stay.outlasts(@in_line.first)
+}
+
+// ## Lemmas
+
+proof fn overlaps_own(db: State, driver_id: Str, id: Str, trip: Trip, own: [(Text, Trip)]) {
+  require db.trips.row(id) == trip and db.drivers.row(id) == driver_id
+  require every row in own {
+    db.trips.row(row.0) == row.1 and db.drivers.row(row.0) == driver_id
+  }
+
+  require every other_id: Text {
+    if db.trips.row(other_id) is some(other) and db.drivers.row(other_id) == driver_id {
+      own.has((other_id, other))
+    }
+  }
+
+  claim (any other_id: Text { db.brings_back(id, other_id) })
+    == own.any(row => row.1.set_aside is some(doubt) and doubt.overlaps(trip.stay))
+
+  prove every row in own {
+    db.brings_back(id, row.0) == (row.1.set_aside is some(doubt) and doubt.overlaps(trip.stay))
+  }
 }

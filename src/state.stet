@@ -139,7 +139,7 @@ pub TripIndexes is store.Indexes<Text, Trip> {
 
 // Whether it may put one of its driver's trips under "To check".
 fn Trip.is_suspect(self) -> Bool {
-  @set_aside is not none or @stay.long_wait() is not none and not @looks_right
+  @set_aside is not none or @stay.is_long() and not @looks_right
 }
 
 spec fn Trip.counts_at(self, gate_id: Str) -> Bool { @set_aside is none and @gate_id == gate_id }
