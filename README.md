@@ -3,10 +3,12 @@
 Truck drivers outside a West African container port say when they joined a gate's line and when they got in. Each trip is drawn as a line between two time scales, so a crossing is one truck passing another. The app totals those crossings by kind of load and by hour, and estimates the waiting that they caused, as evidence for the drivers' association to take to the port.
 
 - **A driver** presses one button on joining and another on getting in, or types the times later. They see who's ahead, how many have passed them, and the drawing for any gate and day.
-- **The secretary** lists the gates and the kinds of load, lets new drivers in, and sets doubtful trips aside. Only the secretary and a trip's own driver see who made it.
+- **The secretary** lists the gates and the kinds of load, lets new drivers in, and sets doubtful trips aside. "To check" points out waits of over 24 hours, and trips that overlap one of their driver's that was set aside. Only the secretary and a trip's own driver see who made it.
 - **The evidence** can be printed or downloaded. It has only totals.
 
-NOTES.md has the rules, and the questions that the brief left open.
+The first sixteen kinds of load, counting retired ones, each have a look of their own, on a screen or printed in color. The seventeenth looks like the first.
+
+NOTES.md has the rules, the owner's decisions, and the questions that are still open.
 
 ## Starting it
 
@@ -24,7 +26,8 @@ The proofs take Stet's store at its word, and say nothing of a call that panics.
 - Only the secretary changes the port's name, clock, gates and kinds of load, and no gate or kind is ever removed.
 - Only someone who has been let in reports a trip, and only in their own name. Its gate and load are listed ones.
 - Only its driver changes a trip's times, gate or load, or deletes it. Only the secretary sets it aside or counts it again.
-- A trip that's set aside can't be deleted, and no correction moves it out of the evidence's count of those set aside. This stops at that one trip: its driver can report the same wait with another minute of joining, which counts until it's set aside too.
+- A trip that's set aside can't be deleted, and no correction moves it out of the evidence's count of those set aside. This stops at that one trip: its driver can report the same wait with another minute of joining, which counts, and goes under "To check".
+- Only the secretary marks a trip "Looks right". The mark stands until the trip's times, outcome or gate change, and no longer.
 - No time that's saved is in the future.
 
 **Who sees what.** Proved of each query and mutation that a driver has for the port and its trips:
@@ -39,6 +42,11 @@ The proofs take Stet's store at its word, and say nothing of a call that panics.
 
 The last three, and the dots below, suppose that no saved time is later than the server's clock, which can only be false if that's put back.
 
+**Doubtful waits.** Proved of the functions that the exports call, in src/access.stet and src/checking.stet:
+- A long wait is added, or has a time corrected, only if its exact length is confirmed.
+- The trips that are found for "To check" are just those that count, aren't marked, and are long waits or overlap their driver's set-aside time. For a trip that the earliest release set aside, that time may be only its minute of joining.
+- Marking a trip changes no trip's gate, load or times, nor whether it counts, and nothing else that's saved.
+
 **The drawing.** Proved for whatever trucks the page is given:
 - There's one dot for each of the day's overtakings, including those of trucks that later gave up, and no other.
 - A line is placed to climb across another exactly when its truck overtook that one that day. That leaves out the dotted line of a truck that gave up.
@@ -47,13 +55,16 @@ The last three, and the dots below, suppose that no saved time is later than the
 - A truck that nobody overtook has lost no time, and none loses more than it waited.
 - A truck starts to lose time only once the gate has let in more trucks than it found in line, counting those that later gave up. It starts no later than that, unless others joined in the same minute. So the estimate errs low for the line as the truck found it. It isn't a lower bound on what a gate that had been fair all day would have saved (NOTES.md).
 
-**Checked on every save,** and not proved: no driver is in two lines at once, or reports another trip that begins in the same minute as one of theirs that's set aside. No trip ends before it begins, each trip has a driver, no two gates or kinds of load share a name, and only the secretary sets someone else's name.
+**Checked on every save,** and not proved: no driver is in two lines at once, or reports another trip that begins in the same minute as one of theirs that's set aside. No trip ends before it begins, each trip has a driver, no gate or kind of load is given another's name, and only the secretary sets someone else's name.
 
 **Only tested:**
 - **The other figures:** the minutes waited and lost, the typical wait, how many trucks were overtaken, and how many overtakings are of trucks still waiting. They're compared with a plain count of generated trips, and the estimate with replays of a fair gate, in which trucks also give up. The number ahead of a driver is tested by example.
 - **Dates:** which days a request covers, and which minutes a day has.
 - **That a visitor is refused, and that only the secretary can use the office's exports.** A test finds every export by itself. Others play a scene twice with different drivers, who type, press, correct, delete and are set aside, and fail if any reply to an outsider differs.
 - **That a trip's id doesn't say when it was saved,** which would show which trips were typed together. Those of 32 digits, from an earlier release, still do.
+- **The rest of "To check":** its order, its pages, its reasons, and that no trip is in it twice. The screen is compared with a plain model after drawn reports, corrections and decisions.
+- **That a driver is asked about a long wait,** and about no other, and that the form's last day follows the day of joining.
+- **That the sixteen loads' colors are far apart.** The stripes on the second eight were only looked at.
 - **That a true report is accepted,** and saved as it was typed.
 - **The screens and the spreadsheet,** including how places become pixels and totals become tables, that the printout fits on A4, and what happens on a lost reply, a stale screen, two presses at once or a crash.
 - **A month of 12,000 trips** on the built server, against an independent count, and that counting needs no memory for each overtaking.
@@ -63,7 +74,7 @@ The last three, and the dots below, suppose that no saved time is later than the
 - src/ is the server. state.stet has the saved data, rules.stet how it may change, and access.stet who may see it. counting.stet says plainly what each total has to come to.
 - site/ is the page. Each screen is a file that site/src/app.stet imports.
 
-The page uses Stet's look, data table, pagination, dialog, toasts, icons and avatar. It leaves three parts that might have fitted. extra/zoomable would zoom the hour labels out of the frame, so the drawing grows taller with the number of trucks instead. The tabs widget would hide that each gate and each office screen has an address, so those are links. And a truck is picked with the phone's own select, where a combobox would need typing.
+The page uses Stet's look, data table, pagination, dialog, toasts, icons and avatar. It leaves three parts that might have fitted. extra/zoomable would zoom the hour labels out of the frame, so the drawing grows taller with the number of trucks instead. The tabs widget would hide that each gate and each office screen has an address, so those are links. And a truck is picked with the phone's own select, where a combobox would need typing. "To check" is a list and not a data table, since its order is fixed and its reasons are sentences.
 
 ## Putting it online
 Stet's pages are experimental, and `stet doc KNOWN.pages` lists their known bugs.
