@@ -149,6 +149,14 @@ def check_month(read_log):
     timed(drivers[-1], "my_trips/history", page=1)
     timed(office, "review/week")
 
+    # The forgetful drivers say at last that they got in, after four weeks.
+    for trip in trips[:FORGETFUL]:
+        driver, ended = drivers[trip.driver], trip._replace(entered=trip.joined + 28 * 1440)
+        trip_id = driver.call("my_trips/present")["current"]["truck"]["id"]
+        change = {"was": typed(trip), "now": typed(ended)}
+        driver.call("reporting/correct", id=trip_id, typed=change, confirmed=ended.entered - ended.joined)
+    assert timed(office, "review/to_check", page=1)["total"] == FORGETFUL
+
 
 with tempfile.TemporaryDirectory() as folder, open(f"{folder}/log", "w") as log:
     settings = {
