@@ -26,7 +26,7 @@ The proofs take Stet's store at its word, and say nothing of a call that panics.
 - Only the secretary changes the port's name, clock, gates and kinds of load, and no gate or kind is ever removed.
 - Only someone who has been let in reports a trip, and only in their own name. Its gate and load are listed ones.
 - Only its driver changes a trip's times, gate or load, or deletes it. Only the secretary sets it aside or counts it again.
-- A trip that's set aside can't be deleted, and no correction moves it out of the evidence's count of those set aside. This stops at that one trip: its driver can report the same wait with another minute of joining, which counts, and goes under "To check".
+- A trip that's set aside can't be deleted, and no correction moves it out of the evidence's count of those set aside. This stops at that one trip: its driver can report the same wait with another minute of joining, which counts. If it overlaps the time that was set aside, it goes under "To check".
 - Only the secretary marks a trip "Looks right". The mark stands until the trip's times, outcome or gate change, and no longer.
 - No time that's saved is in the future.
 
