@@ -1,8 +1,9 @@
 # Notes
 
 ## Open questions
-- **Will the evidence be printed in black and white?** The sixteen kinds of load are told apart by color, and by a stripe on the second eight, so the bars need a color printer. The tables and the spreadsheet go by name.
-- **Should the secretary be able to take back "Looks right"?** They can't. The trip can still be found in its week, and set aside.
+- **Should a pressed end count again once its wait stops being long?** It doesn't. If a corrected time of joining makes a wait long, its end is typed for good, even if that correction is then undone. This errs toward fewer firm overtakings.
+- **May a driver press the end of a trip that they corrected back to still waiting?** They may, and it's pressed, since it's a new time from the server's clock. Like any late press, it can't be told from a prompt one.
+- **Should other drivers see which times are pressed?** They don't, nor a truck's last "I'm still here". They do see which dots are firm, from which some of that can be worked out.
 
 ## Decisions
 The owner has settled these.
@@ -15,6 +16,8 @@ The owner has settled these.
 - **No trip is ever final.** Its driver can delete it, or change anything but its time of joining, months later, so evidence that the port already has may not come out the same again.
 - **The port gets only totals.** The drawing has no names, but the port could match its times to the gate's log. So the printout and the spreadsheet have only totals, and the drawing's screen says to keep it within the association.
 - **Small totals are shown.** If a kind of load had one trip in the period, the evidence gives its wait to the minute, and its hour if it passed anyone, which may be enough for the port to find the truck. Hiding such rows would stop the tables from adding up.
+- **The bars need a color printer.** The tables and the spreadsheet go by name.
+- **"Looks right" can't be taken back.** The trip can still be found in its week, and set aside.
 - **People sign in by email, and the app is in English only.**
 
 ## Rules that always hold
@@ -25,10 +28,11 @@ Who sees what:
 - Only the secretary sees "To check".
 
 Who changes what:
-- Only the secretary lists the gates and the kinds of load, and sets the port's name and clock.
+- Only the secretary lists the gates and the kinds of load, and sets the port's name, its clock and the allowance.
 - A gate or a kind of load is never removed, so old trips keep their meaning.
 - Nobody reports a trip in someone else's name.
 - Only its driver can correct or delete a trip. The secretary can't alter anyone's times.
+- Only its driver can say "I'm still here" of a trip, and only while it's waiting.
 - Only the secretary can set a trip aside, count it again, or mark it "Looks right".
 - A trip that's set aside can't be deleted, and its driver can't report another that begins in the same minute.
 
@@ -36,6 +40,7 @@ What a trip can say:
 - No truck gets in, or gives up, before it has joined.
 - No reported time is in the future.
 - No driver is in two lines at once.
+- No driver, whatever they send, can make a time of their own choosing count as pressed.
 
 What counts:
 - One truck overtakes another only if it joined strictly later and got in strictly earlier, at the same gate.
@@ -44,6 +49,9 @@ What counts:
 - A truck that nobody overtook has lost no time, and no truck loses more time than it waited.
 - Every counted trip that's a long wait, or overlaps its driver's set-aside time, is in "To check", unless the secretary's mark on it still stands.
 - Being listed or marked changes no drawing and no total.
+- A firm overtaking is still an overtaking however the typed times are moved within the allowance, and whenever a waiting truck really left, from its last "I'm still here" on.
+- No figure for all overtakings depends on the allowance, on which times are pressed, or on "I'm still here".
+- No firm count or time lost exceeds its counterpart, and each firm table adds up to the firm headline.
 
 ## Other rules that a user would notice
 - Times are kept to the minute. Trucks that joined in the same minute, or got in in the same minute, don't overtake each other.
@@ -64,3 +72,11 @@ What counts:
 - A day's drawing has every truck that was in the line that day, as things stood when the day ended.
 - A period's totals have only the waiting and the overtakings that fall within it. The evidence covers seven days unless others are chosen, and at most 92.
 - The evidence holds still while it's on the screen, and is counted again on coming back to its tab. The printout and the spreadsheet each say when they were counted. The other screens follow new reports.
+- A time is pressed if it came from "I've just joined the line", "I've just got in" or "I gave up". Every other is typed, as are those saved before this was kept, and the end of any long wait. A correction makes each time that it changes typed for good, and changing the outcome makes the end typed. Changing the gate or load does neither. A trip's driver sees which are pressed, and so does the secretary, on the trip's page.
+- The allowance is how far a typed time may be off, either way: 0 to 60 whole minutes, at first 15. It applies to all days. A pressed time is taken as exact.
+- "I'm still here" takes the server's time. It changes no trip's times or mark, outlasts a correction that leaves the truck waiting, and is forgotten once the trip ends. Its driver sees the last press, and so does the secretary, under "Waiting for over a day".
+- A truck was surely in line until the earliest that its wait could have ended. If it's still waiting, that's until its last "I'm still here", and without one, never.
+- An overtaking is firm if the earliest that the passing truck could have joined is strictly after the latest that the other could have, and the latest that it could have got in is strictly before the minute until which the other was surely in line. This goes by what's known now, for earlier days too. Its day and hour stay as reported.
+- A truck's firm time lost is the part of its time lost between the reported minute that it was first firmly overtaken and the minute until which it was surely in line. So a day may have firm time lost and no firm overtaking.
+- The evidence counts "All overtakings" unless "Firm only" is chosen, which its address keeps and its title names. Trips, minutes waited and typical waits are the same in both. Either way the screen, the printout and the spreadsheet say how many of all the overtakings are firm, and what that means, with the allowance. A load's share of the firm overtakings may be larger than its share of them all.
+- The drawing tells firm dots from the others, and gives the day's firm count. Wherever a truck's "passed by" count is shown, so is how many were firm.
