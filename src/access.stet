@@ -73,7 +73,13 @@ pub fn State.add_trip(edit self, edit tx: saved_state.Tx, take trip: Trip, confi
   @trips.insert(id, trip)
 }
 
-pub fn State.correct_trip(edit self, tx: saved_state.Tx, truck: Truck, confirmed: Int?) {
+pub fn State.correct_trip(
+  edit self,
+  tx: saved_state.Tx,
+  truck: Truck,
+  confirmed: Int?,
+  is_end_pressed: Bool = false,
+) {
   claim if succeeds and (old @trips).row(truck.id) is some(was) {
     is_agreed(truck.stay, confirmed)
       or was.stay.joined == truck.stay.joined and was.stay.ended() == truck.stay.ended()
@@ -84,8 +90,11 @@ pub fn State.correct_trip(edit self, tx: saved_state.Tx, truck: Truck, confirmed
     check_confirmed(truck.stay, confirmed)
   }
 
+  var presses = saved.presses.after_correction(saved.stay, truck.stay)
+  if is_end_pressed { presses.ended = true }
   @trips.put(truck.id, Trip {
     ..saved,
+    presses,
     gate_id: truck.gate_id,
     load_id: truck.load_id,
     stay: truck.stay,

@@ -2,11 +2,12 @@
 import server/backend { Now, User }
 import ../share/clock { Minute, minute_of, minutes_per_day, Period }
 import ../share/overtaking { have_happened, overtakes, Truck }
+import ./presses { Presses }
 import ./standing { Standing, standing }
 import ./state { Member, State, Trip }
 
 // `set_aside` is the secretary's reason, if the trip doesn't count.
-pub data OwnTrip { truck: Truck, standing: Standing, set_aside: Text? }
+pub data OwnTrip { truck: Truck, presses: Presses, standing: Standing, set_aside: Text? }
 
 // `last_wait` is the minutes waited by the last truck to get in, if one has in the past day.
 pub data GateNow { key id: Text, waiting: Int, last_wait: Int? }
@@ -52,7 +53,7 @@ fn describe(db: State, me: Member, id: Str, trip: Trip, until: Minute) -> OwnTri
     standing.trip_is_enough(truck, db.counted(), span, line, until)
   }
 
-  OwnTrip { standing: standing(truck, line, until), truck, set_aside: trip.set_aside?.reason }
+  OwnTrip { standing: standing(truck, line, until), truck, presses: trip.presses, set_aside: trip.set_aside?.reason }
 }
 
 fn still_ahead(db: State, me: Member, truck: Truck, now: Minute) -> Int {

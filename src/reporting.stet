@@ -3,13 +3,14 @@ import calls { Edit, Seen }
 import server/backend { Tx, User }
 import ../share/clock { minute_of, minutes_per_day }
 import ../share/overtaking { are_apart, Stay, Truck }
+import ./presses { Presses }
 import ./report { Report, report_of }
 import ./state { Listings, State, Trip }
 
 // "Now" is the server's, so a phone with the wrong time can't put a truck in the wrong place.
 export mutation join(edit db: State, edit tx: Tx, gate_id: Text, load_id: Text) {
   stay = Stay { joined: minute_of(tx.now), ending: :waiting }
-  trip = Trip { gate_id, load_id, stay }
+  trip = Trip { gate_id, load_id, stay, presses: Presses { joined: true } }
   check_trip(db, tx, trip, replaced: none)
   db.add_trip(edit tx, trip, confirmed: none)
 }
@@ -39,7 +40,11 @@ export mutation finish(
   }
 
   ending: overtaking.Ending = if got_in { :entered(end) } else { :gave_up(end) }
-  db.correct_trip(tx, Truck { ..truck, stay: Stay { joined, ending } }, confirmed)
+  stay = Stay { joined, ending }
+
+  // Any other end came from `confirmed`, which the driver could have made up.
+  is_end_pressed = end == now and not stay.is_long()
+  db.correct_trip(tx, Truck { ..truck, stay }, confirmed, is_end_pressed)
 }
 
 export mutation add(edit db: State, edit tx: Tx, typed: Report, confirmed: Int? = none) {
@@ -48,14 +53,19 @@ export mutation add(edit db: State, edit tx: Tx, typed: Report, confirmed: Int? 
   db.add_trip(edit tx, trip, confirmed)
 }
 
-pub data Correctable { truck: Truck, report: Report, may_delete: Bool }
+pub data Correctable { truck: Truck, report: Report, presses: Presses, may_delete: Bool }
 
 export query to_correct(user: User, db: State, id: Text) -> Correctable {
   claim if succeeds { state.is_let_in(user) }
 
   trip = db.own_trip(state.member(user), id)
   truck = trip.truck(id)
-  Correctable { report: report_of(truck, db.port.clock), truck, may_delete: trip.set_aside is none }
+  Correctable {
+    report: report_of(truck, db.port.clock),
+    truck,
+    presses: trip.presses,
+    may_delete: trip.set_aside is none,
+  }
 }
 
 export mutation correct(

@@ -5,6 +5,7 @@ import server/backend { Now, Staff }
 import ../share/clock { Minute, minute_of, minutes_per_day }
 import ../share/overtaking { Truck }
 import ./account
+import ./presses { Presses }
 import ./state { Concerns, database, State, Trip }
 
 pub type Reason = state.Reason
@@ -15,7 +16,7 @@ pub data Case { truck: Truck, set_aside: Text? }
 // People choose their names, and may share one, so it's the address that says who this is.
 pub data Driver { name: Text, email: Text }
 
-pub data NamedTrip { case: Case, driver: Driver }
+pub data NamedTrip { case: Case, presses: Presses, driver: Driver }
 
 // `trips` joined a line on the seven days up to `last_day`. `overdue` are still waiting after more
 // than a day, however long ago they joined, and their drivers may have forgotten them.
@@ -65,7 +66,7 @@ export query to_check(staff: Staff, page: Int) -> Checklist {
   page_count = max(1, flagged.size.ceil_div(page_size))
   shown = page.clamp(1, page_count)
   entries = flagged[(shown - 1) * page_size..min(shown * page_size, flagged.size)].map(it => {
-    NamedTrip { case, driver } = named(db, staff, it.id, it.trip)
+    NamedTrip { case, driver, .. } = named(db, staff, it.id, it.trip)
     Entry { doubtful: Doubtful { case, concerns: it.concerns }, driver }
   })
 
@@ -76,7 +77,7 @@ fn named(db: State, staff: Staff, id: Str, trip: Trip) -> NamedTrip {
   driver_id = db.driver_of(staff, id)
   member = database.members().get(driver_id) else panic("an account that was used is never removed")
   driver = Driver { name: account.name_of(db, driver_id), email: member.name }
-  NamedTrip { case: case_of(id, trip), driver }
+  NamedTrip { case: case_of(id, trip), presses: trip.presses, driver }
 }
 
 fn case_of(id: Str, trip: Trip) -> Case {

@@ -97,6 +97,14 @@ pub State is saved_state.Stored {
     kept_to_the_past = tx.keeps_rule("no reported time is in the future", has_happened)
     proved require kept_to_the_past
 
+    presses_are_true = trips.all_changes(before.trips, (_, old_trip, new_trip) => {
+      trip = new_trip else return true
+      is_pressed_fairly(old_trip, trip, now)
+    })
+
+    kept_presses = tx.keeps_rule("only the server's clock gives a pressed time", presses_are_true)
+    proved require kept_presses
+
     one_line_at_a_time = trips.all_changes(before.trips, (id, _, new_trip) => {
       trip = new_trip else return true
       others = after.trips_of(drivers.get(id) else "")
@@ -137,6 +145,19 @@ fn new_names_are_free(before: Listings, after: Listings) -> Bool {
     listing => listing.name,
     name => after.count_by(it => it.name, name_key(name)) == 1,
   )
+}
+
+// Whether each pressed time was pressed already and hasn't changed, or is new and is the present
+// minute. No change leaves a long wait with a pressed end.
+fn is_pressed_fairly(old_trip: Trip?, trip: Trip, now: Minute) -> Bool {
+  (stay, presses) = (trip.stay, trip.presses)
+  was = old_trip else return not presses.ended and (not presses.joined or stay.joined == now)
+  is_same_start = was.presses.joined and stay.joined == was.stay.joined
+  is_same_end = was.presses.ended and stay.ending == was.stay.ending
+  has_just_ended = was.stay.ending is :waiting and stay.ended() == now
+  (not presses.joined or is_same_start)
+    and (not presses.ended or is_same_end or has_just_ended)
+    and not (presses.ended and stay.is_long() and stay != was.stay)
 }
 
 // Whether a trip is there both times, with all that its driver reported unchanged.

@@ -15,6 +15,7 @@ import server/store
 import ../share/clock { Minute, minute_of, minutes_per_day, Period, PortClock }
 import ../share/confirming
 import ../share/overtaking { are_apart, Stay, Truck }
+import ./presses { Presses }
 import ./roles { Role }
 
 // A form shows the message that follows each `where`.
@@ -56,6 +57,7 @@ pub data Trip {
   stay: Stay,
   set_aside: Doubt? = none,
   looks_right: Bool = false,  // The secretary's mark, which only keeps it out of "To check".
+  presses: Presses = Presses {},
 }
 
 pub Trip is store.Row {

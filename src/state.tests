@@ -4,7 +4,10 @@ import ../share/overtaking { FewMinutes, Sketch, trucks_of }
 
 // Returns the rule that stops `user_id` from making this edit, or none if it's allowed.
 fn broken_rule(user_id: Str, role: Role, make_edit: fn(edit State)) -> Text? {
-  before = sample_state()
+  broken_rule_in(sample_state(), user_id, role, make_edit)
+}
+
+fn broken_rule_in(before: State, user_id: Str, role: Role, make_edit: fn(edit State)) -> Text? {
   var after = copy before, tx = saved_state.fake_tx(user_id, Moment.epoch() + 1_000m, role.rank())
   make_edit(edit after)
   saved_state.run_rules(before, after, edit tx)
@@ -152,6 +155,39 @@ test "no reported time is in the future" {
   expect broken_rule("ama", :driver, db => db.trips.put("first", trip(1_000, :waiting))) is none
   expect broken_rule("ama", :driver, db => db.trips.put("first", early))
     == "no reported time is in the future"
+}
+
+fn pressed(plain: Trip, joined: Bool = false, ended: Bool = false) -> Trip {
+  Trip { ..plain, presses: Presses { joined, ended } }
+}
+
+// The rule that stops Kofi's trip from going from one to the other.
+fn rule_against(was: Trip?, now: Trip) -> Text? {
+  var before = sample_state()
+  if was is some(saved) { force_trip(edit before, "2", "kofi", saved) }
+  broken_rule_in(before, "kofi", :driver, db => force_trip(edit db, "2", "kofi", now))
+}
+
+test "only the server's clock gives a pressed time" {
+  (waiting, done) = (trip(100, :waiting), pressed(trip(100, :entered(200)), true, true))
+  expect rule_against(none, pressed(trip(1_000, :waiting), joined: true)) is none
+  expect rule_against(waiting, pressed(trip(100, :gave_up(1_000)), ended: true)) is none
+  expect rule_against(done, pressed(trip(99, :entered(200)), ended: true)) is none
+  forgeries: List<(Trip?, Trip)> = [
+    (none, pressed(trip(999, :waiting), joined: true)),
+    (none, pressed(trip(100, :entered(200)), ended: true)),
+    (waiting, pressed(waiting, joined: true)),
+    (waiting, pressed(trip(100, :entered(999)), ended: true)),
+    (trip(-441, :waiting), pressed(trip(-441, :entered(1_000)), ended: true)),
+    (trip(100, :entered(200)), pressed(trip(100, :entered(200)), ended: true)),
+    (done, pressed(trip(99, :entered(200)), joined: true)),
+    (done, pressed(trip(100, :entered(1_000)), ended: true)),
+    (done, pressed(trip(100, :gave_up(200)), ended: true)),
+    (done, pressed(trip(-1_241, :entered(200)), ended: true)),
+  ]
+  for (was, now) in forgeries {
+    expect rule_against(was, now) == "only the server's clock gives a pressed time"
+  }
 }
 
 test "no driver is in two lines at once" {

@@ -23,6 +23,7 @@ view CaseScreen(id: Text) at "/office/trips/{id}" in Office {
     <ul class="list">
       <li>"Joined {words.day_and_time(clock, truck.stay.joined)}"</li>
       <li>{words.ending(clock, truck.stay)}</li>
+      <li>{words.sources(truck.stay, @trip.presses)}</li>
     </ul>
     if @trip.case.set_aside is some(reason) {
       <p class="alert warning">"Set aside: {reason}"</p>

@@ -72,6 +72,7 @@ pub view CurrentTrip(own: OwnTrip, present: Present, setup: Setup) {
       <p>
         "Joined {words.day_and_time(setup.port.clock, @truck.stay.joined)} · {words.name_in(setup.loads, @truck.load_id)}"
       </p>
+      <small class="presses">{words.sources(@truck.stay, own.presses)}</small>
     </div>
     if present.now - @truck.stay.joined > minutes_per_day {
       <p class="alert">"Still there? If you got in earlier, press Edit and enter the real time."</p>

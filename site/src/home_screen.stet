@@ -74,6 +74,7 @@ view TripRow(own: OwnTrip, setup: Setup) {
         "Joined {joined} · "
         <LoadName setup={setup} id={truck.load_id}/>
       </small>
+      <small class="presses">{words.sources(stay, own.presses)}</small>
       <Verdict own={own}/>
     </div>
     <a class="button small" href="/trips/{truck.id}/correct" aria-label="Edit the trip of {joined}">

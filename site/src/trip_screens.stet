@@ -10,6 +10,7 @@ import ../../src/report { Outcome, Report }
 import ../../src/reporting
 import ./layout { Field, Shell }
 import ./long_wait
+import ./words
 
 view NewTripScreen() at "/trips/new" in Shell {
   live setup = await Server.port.setup()
@@ -79,6 +80,9 @@ view CorrectTripScreen(id: Text) at "/trips/{id}/correct" in Shell {
     }
   >
     <h1>"Correct your trip"</h1>
+    <p class="muted">
+      "{words.sources(@saved.truck.stay, @saved.presses)}. A time that you change counts as typed from then on."
+    </p>
     <ReportFields draft={edit @draft} setup={@setup} saved={@saved.report}/>
     <footer>
       if @saved.may_delete {

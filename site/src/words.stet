@@ -4,6 +4,7 @@ import time
 import ../../share/clock { Minute, PortClock }
 import ../../share/overtaking { Stay }
 import ../../src/port { Listed, Setup }
+import ../../src/presses { Presses }
 
 // Such as 06:40.
 pub fn clock_time(clock: PortClock, minute: Minute) -> Text {
@@ -31,6 +32,14 @@ pub fn ending(clock: PortClock, stay: Stay) -> Text {
     :gave_up(minute) => "Gave up {day_and_time(clock, minute)}"
   }
 }
+
+// Such as Start pressed · End typed.
+pub fn sources(stay: Stay, presses: Presses) -> Text {
+  start: Text = "Start {source(presses.joined)}"
+  if stay.ending is :waiting { start } else { "{start} · End {source(presses.ended)}" }
+}
+
+fn source(is_pressed: Bool) -> Str { if is_pressed { "pressed" } else { "typed" } }
 
 // Such as 3 h 20 min. Drivers count even a wait of days in hours, and a large total needs no
 // minutes.
