@@ -1,8 +1,10 @@
-// What the secretary sets up: the port's name and clock, its gates and its kinds of load.
+// What the secretary sets up: the port's name and clock, its gates, its kinds of load and the
+// allowance.
 import calls { Edit }
 import time
 import server/backend { Now, Staff, Tx, User }
 import ../share/clock { minute_of, PortClock }
+import ../share/firm { Allowance }
 import ./state { Label, Listing, Listings, Port, State }
 
 pub type ListName = gates | loads
@@ -11,13 +13,18 @@ pub data Listed { key id: Text, name: Label, is_retired: Bool }
 pub data About { name: Label, clock: PortClock }
 
 // Each list is in the order that it was made, and includes what's retired.
-pub data Setup { port: About, gates: List<Listed>, loads: List<Listed> }
+pub data Setup { port: About, gates: List<Listed>, loads: List<Listed>, allowance: Allowance }
 
 export query setup(user: User, db: State) -> Setup {
   claim succeeds == state.is_let_in(user)
 
   _ = state.member(user)
-  Setup { port: about(db.port), gates: all_listed(db.gates), loads: all_listed(db.loads) }
+  Setup {
+    port: about(db.port),
+    gates: all_listed(db.gates),
+    loads: all_listed(db.loads),
+    allowance: db.port.allowance,
+  }
 }
 
 // The port's date, which a phone may have wrong.
@@ -40,8 +47,13 @@ fn all_listed(listings: Listings) -> List<Listed> {
 
 export mutation describe(_: Staff, edit db: State, typed: Edit<About>) -> About {
   About { name, clock } = typed.over(about(db.port))
-  db.port = Port { name, clock }
+  db.port = Port { ..db.port, name, clock }
   about(db.port)
+}
+
+export mutation set_allowance(_: Staff, edit db: State, typed: Edit<Allowance>) -> Allowance {
+  db.port.allowance = typed.over(db.port.allowance)
+  db.port.allowance
 }
 
 export mutation add(_: Staff, edit db: State, edit tx: Tx, list: ListName, name: Label) {

@@ -44,6 +44,48 @@ pub fn move_to_lagos(caller: TestClient) {
   _ = caller.send(Server.port.describe(Edit.of(saved, About { name: "Apapa", clock: :wat })))
 }
 
+pub fn allow(minutes: Allowance) {
+  _ = secretary().send(Server.port.set_allowance(Edit.of(allowance(), minutes)))
+}
+
+fn allowance() -> Allowance { secretary().send(Server.port.setup()).allowance }
+
+test "the secretary sets the allowance, which is 15 at first and outlasts a change of clock"
+    with scenarios, test_tabs {
+  play(() => {
+    (tab, label) = (secretary().open_tab("/office/setup"), "Minutes that a typed time may be off")
+    expect tab.value(label) == "15"
+    for wrong in ["61", "-1"] {
+      tab.type(label, wrong)
+      tab.click("Save the allowance")
+      expect tab.is_visible("Enter a whole number of minutes from 0 to 60.") and allowance() == 15
+    }
+
+    for minutes in [0, 60] {
+      tab.type(label, "{minutes}")
+      tab.click("Save the allowance")
+      expect allowance() == minutes
+    }
+
+    move_to_lagos(secretary())
+    expect allowance() == 60
+  })
+}
+
+test "an allowance is refused if it's out of range, or from a driver" with scenarios {
+  play(() => {
+    office = secretary().with_header("idempotency-key", "an-allowance")
+    for (minutes, status) in [("61", 400), ("-1", 400), ("14.5", 400), ("14", 200)] {
+      body: Text = "\{\"typed\": \{\"was\": 15, \"now\": {minutes}}}"
+      expect office.post("/_calls/port/set_allowance", body).status() == status
+    }
+
+    expect driver("kofi").send(Server.port.set_allowance(Edit.of(14, 20))) fails e
+      and e.kind is :forbidden
+    expect allowance() == 14
+  })
+}
+
 test "the secretary sets up the port" with scenarios, test_tabs {
   play(() => {
     tab = secretary().open_tab("/office/setup")

@@ -14,6 +14,7 @@ import server/saved_state
 import server/store
 import ../share/clock { Minute, minute_of, minutes_per_day, Period, PortClock }
 import ../share/confirming
+import ../share/firm { Allowance }
 import ../share/overtaking { are_apart, Stay, Truck }
 import ./presses { Presses }
 import ./roles { Role }
@@ -40,7 +41,7 @@ pub ListingIndexes is store.Indexes<Text, Listing> {
 
 pub type Listings = store.Table<Text, Listing, store.InMemory, ListingIndexes>
 
-pub data Port { name: Label = "the port", clock: PortClock = :gmt }
+pub data Port { name: Label = "the port", clock: PortClock = :gmt, allowance: Allowance = 15 }
 
 pub type Reason = Text
   where not it.is_blank() and it.char_count() <= 200, "Give a reason of up to 200 characters."

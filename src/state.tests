@@ -59,6 +59,7 @@ test "only the secretary sets up the port" {
   expect broken_rule("ama", :driver, db => db.gates.put("west", other)) == rule
   expect broken_rule("ama", :driver, db => db.loads.put("cocoa", other)) == rule
   expect broken_rule("ama", :driver, db => { db.port.clock = :wat }) == rule
+  expect broken_rule("ama", :driver, db => { db.port.allowance = 0 }) == rule
 }
 
 test "a gate or a kind of load is never removed" {

@@ -1,7 +1,8 @@
-// Where the secretary names the port, and lists its gates and its kinds of load.
+// Where the secretary names the port, lists its gates and its kinds of load, and sets the allowance.
 import editing { Draft }
 import widgets/toasts
 import ../../share/clock { PortClock }
+import ../../share/firm { Allowance }
 import ../../src/port { About, Listed, ListName }
 import ./layout { Field }
 import ./office { Office }
@@ -14,6 +15,7 @@ view SetupScreen() at "/office/setup" in Office {
     <ListEditor list={:gates} title="Gates" noun="gate" items={@setup.gates}/>
     <ListEditor list={:loads} title="Kinds of load" noun="kind of load" items={@setup.loads}/>
     <PortEditor saved={@setup.port}/>
+    <AllowanceEditor saved={@setup.allowance}/>
   </div>
 }
 
@@ -98,6 +100,28 @@ view PortEditor(saved: About) {
         </small>
       </label>
       <button>"Save the port"</button>
+    </form>
+  </section>
+}
+
+view AllowanceEditor(saved: Allowance) {
+  var draft = Draft.of(saved)
+
+  <section class="card stack">
+    <h2>"The allowance"</h2>
+    <form
+      edits={edit @draft}
+      key={1}
+      on.submit={
+        await Server.port.set_allowance(form)
+        toasts.show("The allowance is saved.", kind: :success)
+      }
+    >
+      <Field label="Minutes that a typed time may be off" inputmode="numeric" value={edit @draft} required/>
+      <small class="muted">
+        "From 0 to 60, either way. An overtaking is firm only if it stands despite that. It applies to all days, including earlier ones."
+      </small>
+      <button>"Save the allowance"</button>
     </form>
   </section>
 }

@@ -39,7 +39,9 @@ pub fn sources(stay: Stay, presses: Presses) -> Text {
   if stay.ending is :waiting { start } else { "{start} · End {source(presses.ended)}" }
 }
 
-fn source(is_pressed: Bool) -> Str { if is_pressed { "pressed" } else { "typed" } }
+fn source(is_pressed: Bool) -> Str {
+  if is_pressed { "pressed" } else { "typed" }
+}
 
 // Such as 3 h 20 min. Drivers count even a wait of days in hours, and a large total needs no
 // minutes.

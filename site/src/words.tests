@@ -31,7 +31,7 @@ fn distance(first: colors.Color, second: colors.Color) -> F64 {
 
 test "no two of the first sixteen kinds of load have colors that are close" {
   loads = List.filled_by(16, i => Listed { id: "{i}", name: "Load", is_retired: i % 3 == 0 })
-  setup = Setup { port: port.About { name: "Tema", clock: :gmt }, gates: [], loads }
+  setup = Setup { port: port.About { name: "Tema", clock: :gmt }, gates: [], loads, allowance: 15 }
   looks = loads.map(load => light_and_dark(color_of(setup, load.id)))
   for i, look in looks {
     for other in looks[..i] {
