@@ -114,6 +114,25 @@ spec fn is_agreed(stay: Stay, confirmed: Int?) -> Bool {
   end - stay.joined <= 24 * 60 or confirmed is some(minutes) and minutes == end - stay.joined
 }
 
+pub fn State.confirm_waiting(edit self, tx: saved_state.Tx, id: Str) {
+  // The press is all that changes.
+  claim identical(self, State { ..old self, trips: @trips })
+  claim every other: Text {
+    match ((old @trips).row(other), @trips.row(other)) {
+      (some(was), some(now)) => Trip {
+        ..now,
+        presses: Presses { ..now.presses, still_here: was.presses.still_here },
+      } == was
+      (was, now) => was is none and now is none
+    }
+  }
+
+  var trip = @own_trip(author(tx), id)
+  if trip.stay.ending is not :waiting { fail calls.invalid("That trip has already ended.") }
+  trip.presses.still_here = minute_of(tx.now)
+  @trips.put(id, trip)
+}
+
 pub fn State.delete_trip(edit self, tx: saved_state.Tx, id: Str) {
   if @own_trip(author(tx), id).set_aside is not none {
     fail calls.invalid("The secretary has set this trip aside, so it can't be deleted.")

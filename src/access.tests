@@ -7,6 +7,7 @@ import ./account { joined }
 import ./main { play }
 import ./people { driver, invited, secretary }
 import ./port { Ids, open_port }
+import ./presses { say_still_here }
 import ./report { correct_trip, newest, report_long, report_trip, typed }
 import ./reporting { current, get_in }
 import ./review { case_for }
@@ -42,6 +43,7 @@ test "only the secretary can tell what a driver's email address is" with scenari
       () => office.post_call(Server.people.invite("Ama", "esi@example.com", :driver)),
     )
     kofi.send(Server.reporting.join(ids.east, ids.cocoa))
+    say_still_here(kofi)
     get_in(kofi)
     report_trip(kofi, typed(ids.east, ids.cocoa, "02-28 06:00", ended: "02-28 09:00"))
   })
@@ -66,6 +68,7 @@ test "no other driver can tell who made a trip" with scenarios {
     report_trip(yaw, typed(ids.east, ids.reefer, "03-01 03:00", ended: "03-01 04:00"))
     yaw.send(Server.reporting.join(ids.east, ids.reefer))
     expect yaw.send(Server.lines.on_day(ids.east, none))?.trucks.size == 3
+    say_still_here(yaw)
     get_in(yaw)
   })
 }
@@ -75,6 +78,7 @@ fn press_buttons(maker: TestClient, ids: Ids) -> Reply {
   for got_in in [true, false] {
     maker.send(Server.reporting.join(ids.east, ids.cocoa))
     wait(1m)
+    say_still_here(maker)
     maker.send(Server.reporting.finish(Seen.of(current(maker)), got_in))
   }
 
@@ -120,9 +124,11 @@ fn swap_the_maker(make_trips: concurrent fn(TestClient, Ids) -> Reply fails call
       expect yaw.send(Server.reporting.finish(seen, true)) fails e and e.kind is :not_found
       expect yaw.send(Server.reporting.correct(drawn.truck.id, change)) fails e
         and e.kind is :not_found
+      expect yaw.send(Server.reporting.still_here(drawn.truck.id)) fails e and e.kind is :not_found
       expect yaw.send(Server.reporting.delete(seen)) fails e and e.kind is :not_found
     }
 
+    say_still_here(yaw)
     get_in(yaw)
     yaw.send(Server.reporting.join(ids.east, ids.reefer))
   })

@@ -1,11 +1,13 @@
 import calls { Seen }
+import tasks
 import test_tabs { css }
-import server/scenarios { TestClient, wait }
+import server/scenarios { TestClient, kill, start, wait }
 import ./main { play }
 import ./people { driver, secretary }
 import ./port { open_port }
 import ./report { correct_trip, newest, report_trip, typed }
 import ./reporting { current, get_in }
+import ./review { case_for }
 import ./my_trips
 
 // Scenes start on Monday 1 March 2027, just after 09:00 GMT.
@@ -96,5 +98,123 @@ test "a trip's driver and the secretary see which times are pressed" with scenar
     expect secretary()
       .open_tab("/office/trips/{newest(ama).id}", browser: "office")
       .is_visible(first)
+  })
+}
+
+// ## "I'm still here"
+
+pub fn say_still_here(member: TestClient) {
+  member.send(Server.reporting.still_here(current(member).id))
+}
+
+fn last_press(member: TestClient) -> Minute? {
+  member.send(Server.my_trips.present()).current?.presses.still_here
+}
+
+test "a waiting driver says that they're still here, and sees when they last did"
+    with scenarios, test_tabs {
+  play(() => {
+    (ids, yaw) = (open_port(), driver("yaw"))
+    yaw.send(Server.reporting.join(ids.east, ids.cocoa))
+    tab = yaw.open_tab("/")
+    expect tab.has_text(css(".still-here"), "You haven't pressed it yet.")
+    for shown in ["09:02", "09:04"] {
+      wait(2m)
+      tab.click("I'm still here")
+      expect tab.is_visible("You last pressed it on Mon 1 Mar, {shown}.")
+    }
+
+    tab.click("I've just got in")
+    expect tab.is_visible("Waited 4 min at East Gate") and not tab.is_visible("I'm still here")
+  })
+}
+
+test "the press outlasts a restart and a correction, and is forgotten once the trip ends"
+    with scenarios {
+  is_ended_by_button = each(true, false)
+  play(() => {
+    (ids, yaw) = (open_port(), driver("yaw"))
+    report_trip(yaw, typed(ids.east, ids.cocoa, "03-01 08:00"))
+    say_still_here(yaw)
+    (id, now) = (current(yaw).id, yaw.send(Server.my_trips.present()).now)
+    wait(5m)
+    kill()
+    start([])
+    waiting = typed(ids.west, ids.empty, "03-01 07:00")
+    correct_trip(yaw, id, waiting)
+    expect last_press(yaw) == now
+
+    if is_ended_by_button {
+      get_in(yaw)
+    } else {
+      correct_trip(yaw, id, typed(ids.west, ids.empty, "03-01 07:00", "03-01 09:02", :gave_up))
+    }
+
+    expect yaw.send(Server.reporting.still_here(id)) fails e
+      and e.message == "That trip has already ended."
+    correct_trip(yaw, id, waiting)
+    expect last_press(yaw) is none
+  })
+}
+
+test "only its driver can say so, which changes no time or mark and stops no decision"
+    with scenarios {
+  play(() => {
+    (ids, yaw, office) = (open_port(), driver("yaw"), secretary())
+    report_trip(yaw, typed(ids.east, ids.cocoa, "03-01 06:00", ended: "03-01 08:00"))
+    office.send(Server.review.set_aside(case_for(newest(yaw).id), "Seen at home"))
+    correct_trip(yaw, newest(yaw).id, typed(ids.east, ids.cocoa, "03-01 06:00", "03-01 06:30"))
+    report_trip(yaw, typed(ids.east, ids.cocoa, "03-01 07:00"))
+    office.send(
+      Server.review.looks_right(Seen.of(office.send(Server.review.to_check(1)).entries[0].doubtful))
+    )
+    (truck, case) = (current(yaw), case_for(current(yaw).id))
+    for other in [driver("kofi"), copy office] {
+      expect other.send(Server.reporting.still_here(truck.id)) fails e and e.kind is :not_found
+    }
+
+    expect last_press(yaw) is none
+    say_still_here(yaw)
+    expect current(yaw) == truck and office.send(Server.review.to_check(1)).total == 0
+    office.send(Server.review.set_aside(case, "Seen at home again"))
+  })
+}
+
+test "a press that races the end of its trip is never kept" with scenarios {
+  play(() => {
+    simulate(only: [], () => {
+      (ids, yaw) = (open_port(), driver("yaw"))
+      yaw.send(Server.reporting.join(ids.east, ids.cocoa))
+      truck = current(yaw)
+      replies = tasks.map_index(3, i => {
+        if i == 1 {
+          yaw.post_call(Server.reporting.finish(Seen.of(truck), true))
+        } else {
+          yaw.post_call(Server.reporting.still_here(truck.id))
+        }
+      })
+
+      expect replies[1].status() == 200
+      expect replies.all(reply => reply.status() == 200 or reply.contains("already ended"))
+      expect yaw.send(Server.my_trips.history(1)).trips[0].presses
+        == Presses { joined: true, ended: true }
+    })
+  })
+}
+
+test "the office shows the last press of each truck that has waited for over a day"
+    with scenarios, test_tabs {
+  play(() => {
+    (ids, ama, yaw) = (open_port(), driver("ama"), driver("yaw"))
+    report_trip(ama, typed(ids.east, ids.cocoa, "02-28 06:00"))
+    report_trip(yaw, typed(ids.west, ids.cocoa, "02-28 06:00"))
+    say_still_here(yaw)
+    wait(1h)
+    expect secretary().open_tab("/office/trips").texts(css("#overdue :is(a, .still-here)")) == [
+      "ama",
+      "Has never said “I'm still here”",
+      "yaw",
+      "Last said “I'm still here” on Mon 1 Mar, 09:00",
+    ]
   })
 }

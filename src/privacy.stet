@@ -162,6 +162,18 @@ pub fn joining_names_nobody(
   )
 }
 
+pub fn staying_names_nobody(db: State, tx: Tx, swap: Swap, id: Text) -> ProofOnly<Bool>
+    fails nothing {
+  claim result
+
+  writes_alike(
+    db,
+    tx,
+    swap,
+    (edit it, edit own_tx) => reporting.still_here(edit it, edit own_tx, id),
+  )
+}
+
 pub fn finishing_names_nobody(
   db: State,
   tx: Tx,

@@ -15,6 +15,8 @@ export mutation join(edit db: State, edit tx: Tx, gate_id: Text, load_id: Text) 
   db.add_trip(edit tx, trip, confirmed: none)
 }
 
+export mutation still_here(edit db: State, edit tx: Tx, id: Text) { db.confirm_waiting(tx, id) }
+
 // Here and below, a long wait is refused until its length in minutes is sent as `confirmed`.
 export mutation finish(
   edit db: State,

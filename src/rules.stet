@@ -105,6 +105,18 @@ pub State is saved_state.Stored {
     kept_presses = tx.keeps_rule("only the server's clock gives a pressed time", presses_are_true)
     proved require kept_presses
 
+    sightings_are_true = trips.all_changes(before.trips, (_, old_trip, new_trip) => {
+      trip = new_trip else return true
+      at = trip.presses.still_here else return true
+      trip.stay.ending is :waiting and (at == now or old_trip?.presses.still_here == at)
+    })
+
+    kept_sightings = tx.keeps_rule(
+      "only a waiting truck is still here, and by the server's clock",
+      sightings_are_true,
+    )
+    proved require kept_sightings
+
     one_line_at_a_time = trips.all_changes(before.trips, (id, _, new_trip) => {
       trip = new_trip else return true
       others = after.trips_of(drivers.get(id) else "")

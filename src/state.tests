@@ -191,6 +191,24 @@ test "only the server's clock gives a pressed time" {
   }
 }
 
+fn seen_at(minute: Minute, plain: Trip) -> Trip {
+  Trip { ..plain, presses: Presses { still_here: minute } }
+}
+
+test "only a waiting truck is still here, and by the server's clock" {
+  (rule, waiting) =
+    ("only a waiting truck is still here, and by the server's clock", trip(100, :waiting))
+  expect rule_against(waiting, seen_at(1_000, waiting)) is none
+  expect rule_against(seen_at(500, waiting), seen_at(500, trip(90, :waiting))) is none
+  expect rule_against(seen_at(500, waiting), seen_at(each(999, 1_001), waiting)) == rule
+  expect rule_against(seen_at(500, waiting), seen_at(500, trip(100, :entered(600)))) == rule
+
+  var before = sample_state()
+  force_trip(edit before, "2", "kofi", waiting)
+  expect broken_rule_in(before, "sec", :secretary, db => db.trips.put("2", seen_at(1_000, waiting)))
+    == "only its driver can correct or delete a trip"
+}
+
 test "no driver is in two lines at once" {
   during = trip(150, :waiting)
   expect broken_rule("kofi", :driver, db => force_trip(edit db, "2", "kofi", during)) is none

@@ -1,4 +1,4 @@
-// The two things that a driver does from the cab: join a line, and say how the wait ended.
+// What a driver does from the cab: join a line, say that they're still in it, and say how it ended.
 import calls
 import icons { Icon }
 import widgets/dialog
@@ -91,6 +91,17 @@ pub view CurrentTrip(own: OwnTrip, present: Present, setup: Setup) {
       <Icon name={icons.check}/>
       "I've just got in"
     </button>
+    <button class="big" on.click={await Server.reporting.still_here(@truck.id)}>
+      <Icon name={icons.hand}/>
+      "I'm still here"
+    </button>
+    <small class="muted still-here" role="status">
+      if own.presses.still_here is some(at) {
+        "You last pressed it on {words.day_and_time(setup.port.clock, at)}."
+      } else {
+        "You haven't pressed it yet. It shows that you were here when others got in."
+      }
+    </small>
     <div class="row">
       <a class="button" href="/line?gate={@truck.gate_id}&trip={@truck.id}">"See the line"</a>
       <a class="button" href="/trips/{@truck.id}/correct">"Edit"</a>

@@ -48,6 +48,13 @@ view Overdue(week: Week, setup: Setup) {
           <div>
             <a href="/office/trips/{truck.id}">{trip.driver.name}</a>
             <small>{trip.driver.email}</small>
+            <p class="still-here">
+              if trip.presses.still_here is some(at) {
+                "Last said “I'm still here” on {words.day_and_time(setup.port.clock, at)}"
+              } else {
+                "Has never said “I'm still here”"
+              }
+            </p>
           </div>
           <span class="end">
             "{words.length(week.now - truck.stay.joined)} at {words.name_in(setup.gates, truck.gate_id)}"
