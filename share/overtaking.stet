@@ -1,6 +1,7 @@
 // What counts as one truck overtaking another. Every drawing and every total goes by this.
 import json { Json }
 import ./clock { Minute, minutes_per_day, Period }
+import ./firm { Leeway }
 
 pub type Ending = waiting | entered(Minute) | gave_up(Minute)
 
@@ -14,8 +15,11 @@ pub data Stay { joined: Minute, ending: Ending }
 pub Ending is Json
 pub Stay is Json
 
-// A trip as any member may see it, with no driver.
-pub data Truck { key id: Text, gate_id: Text, load_id: Text, stay: Stay }
+// A trip as any member may see it, with no driver. The server gives it a `leeway` for counting.
+// That's never sent, since it would show other drivers which times were pressed.
+pub data Truck { key id: Text, gate_id: Text, load_id: Text, stay: Stay, leeway: Leeway? = none }
+
+pub Truck is Json { skip leeway }
 
 pub fn Stay.entered(self) -> Minute? {
   if @ending is :entered(minute) { minute } else { none }

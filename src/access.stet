@@ -25,7 +25,7 @@ fn let_through(id: Str, rank: Int) -> Member {
 // ## What every member sees
 
 // Every trip that isn't set aside. The claims about drawings and totals are in terms of this.
-pub spec fn State.counted(self) -> List<Truck> { counted_in(@trips) }
+pub spec fn State.counted(self) -> List<Truck> { counted_in(@trips, @port.allowance) }
 
 // The trucks that count, and were in a gate's line at some time in the period.
 pub fn State.line(self, _member: Member, gate_id: Str, period: Period) -> List<Truck> {
@@ -34,7 +34,7 @@ pub fn State.line(self, _member: Member, gate_id: Str, period: Period) -> List<T
     @counted().filter(truck => truck.gate_id == gate_id and truck.stay.touches(period)),
   )
 
-  line_in(@trips, gate_id, period)
+  line_in(@trips, @port.allowance, gate_id, period)
 }
 
 // How many trips were set aside that said they were in a gate's line at some time in the period.
@@ -166,8 +166,9 @@ pub fn State.mark_as_right(edit self, secretary: Staff, id: Str) {
   claim identical(self, State { ..old self, trips: @trips })
   claim every other: Text {
     match ((old @trips).row(other), @trips.row(other)) {
-      (some(was), some(now)) =>
-        now.truck(other) == was.truck(other) and now.set_aside == was.set_aside
+      (some(was), some(now)) => now.truck(other) == was.truck(other)
+        and now.set_aside == was.set_aside
+        and now.presses == was.presses
       (was, now) => was is none and now is none
     }
   }

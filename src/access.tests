@@ -73,6 +73,30 @@ test "no other driver can tell who made a trip" with scenarios {
   })
 }
 
+// Ama's truck has passed nobody and nobody has passed it, so no firm count gives this away.
+test "no other driver is told which times were pressed, or when a driver was still there"
+    with scenarios {
+  set_time_limit(5m)
+  two_worlds.run(play, worlds => {
+    (ids, ama, yaw) = (open_port(), driver("ama"), driver("yaw"))
+    _ = worlds.secretly_either(
+      owner: ama,
+      outsiders: [copy yaw],
+      () => {
+        reply = ama.post_call(Server.reporting.join(ids.east, ids.cocoa))
+        say_still_here(ama)
+        reply
+      },
+      () => ama.post_call(Server.reporting.add(typed(ids.east, ids.cocoa, "03-01 09:00"))),
+    )
+
+    yaw.send(Server.reporting.join(ids.east, ids.reefer))
+    expect yaw.send(Server.lines.on_day(ids.east, none))?.trucks.size == 2
+    say_still_here(yaw)
+    get_in(yaw)
+  })
+}
+
 // Gets in once, gives up once, and is left waiting.
 fn press_buttons(maker: TestClient, ids: Ids) -> Reply {
   for got_in in [true, false] {

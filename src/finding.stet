@@ -1,14 +1,17 @@
 // Finds trips by their indexes, and proves that this finds what reading the whole table would.
 part of state
 
-spec fn counted_in(trips: Trips) -> List<Truck> {
-  trips.entries().filter(((_, trip)) => trip.set_aside is none).map(((id, trip)) => trip.truck(id))
+spec fn counted_in(trips: Trips, allowance: Allowance) -> List<Truck> {
+  trips.entries()
+    .filter(((_, trip)) => trip.set_aside is none)
+    .map(((id, trip)) => trip.timed_truck(id, allowance))
 }
 
-fn line_in(trips: Trips, gate_id: Str, period: Period) -> List<Truck> {
+fn line_in(trips: Trips, allowance: Allowance, gate_id: Str, period: Period) -> List<Truck> {
   claim is_permutation(
     result,
-    counted_in(trips).filter(truck => truck.gate_id == gate_id and truck.stay.touches(period)),
+    counted_in(trips, allowance)
+      .filter(truck => truck.gate_id == gate_id and truck.stay.touches(period)),
   )
 
   ids = ids_near(trips, gate_id, period)
@@ -21,17 +24,17 @@ fn line_in(trips: Trips, gate_id: Str, period: Period) -> List<Truck> {
           and not _rest.has(done)
           and trips.row(done) is some(trip)
           and trip.stay.touches(period) {
-        found.has(trip.truck(done))
+        found.has(trip.timed_truck(done, allowance))
       }
     }
 
     trip = trips.get(id) else panic("an index has only saved trips")
-    if trip.stay.touches(period) { found.push(trip.truck(id)) }
+    if trip.stay.touches(period) { found.push(trip.timed_truck(id, allowance)) }
   }
 
-  spec wanted =
-    counted_in(trips).filter(truck => truck.gate_id == gate_id and truck.stay.touches(period))
-  proof counted_trucks(trips)
+  spec wanted = counted_in(trips, allowance)
+    .filter(truck => truck.gate_id == gate_id and truck.stay.touches(period))
+  proof counted_trucks(trips, allowance)
   prove wanted.all_distinct(truck => truck.id)
   prove every truck in wanted { found.has(truck) }
   proof same_members(found, wanted, truck => truck.id)
@@ -114,15 +117,17 @@ fn State.trips_of(self, driver_id: Str) -> List<(Text, Trip)> {
 
 // ## Lemmas
 
-spec fn is_counted(trips: Trips, truck: Truck) -> Bool {
-  trips.row(truck.id) is some(trip) and trip.set_aside is none and truck == trip.truck(truck.id)
+spec fn is_counted(trips: Trips, allowance: Allowance, truck: Truck) -> Bool {
+  trips.row(truck.id) is some(trip)
+    and trip.set_aside is none
+    and truck == trip.timed_truck(truck.id, allowance)
 }
 
-proof fn counted_trucks(trips: Trips) {
-  claim counted_in(trips).all_distinct(truck => truck.id)
-  claim every truck in counted_in(trips) { is_counted(trips, truck) }
+proof fn counted_trucks(trips: Trips, allowance: Allowance) {
+  claim counted_in(trips, allowance).all_distinct(truck => truck.id)
+  claim every truck in counted_in(trips, allowance) { is_counted(trips, allowance, truck) }
   claim every truck: Truck {
-    if is_counted(trips, truck) { counted_in(trips).has(truck) }
+    if is_counted(trips, allowance, truck) { counted_in(trips, allowance).has(truck) }
   }
 }
 

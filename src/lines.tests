@@ -66,7 +66,7 @@ test "a driver follows their trip into the drawing, and reads its story" with sc
     tab = report_the_night(open_port()).open_tab("/")
     tab.click("Waited 10 h at East Gate")
     expect tab.texts(css("aside section li")).join("|")
-      == "Joined Sun 28 Feb, 20:00|Got in Mon 1 Mar, 06:00|Waited 10 h|Passed by 2 trucks (1 on this day)|Lost about 6 h 30 min"
+      == "Joined Sun 28 Feb, 20:00|Got in Mon 1 Mar, 06:00|Waited 10 h|Passed by 2 trucks, 2 firmly (1 on this day)|Lost about 6 h 30 min"
     expect tab.count(css("figure .overtaking")) == 1 and tab.count(css(".faded")) == 3
 
     // Esi joined 300 minutes after her, and got in 225 minutes sooner.
@@ -104,8 +104,9 @@ test "a drawn truck's time lost covers its whole trip" (sketches: List<Sketch>, 
   (db, me) = saved_trucks(trucks, _ => false)
   (drawn, _) = draw(db, me, "east", Period { first: start * 240, last: start * 240 + 1_439 }, now)
   for it in drawn {
-    end = it.truck.stay.ended() else now
-    expect it.standing.minutes_lost == end - (missed_turn(it.truck, trucks) else end)
+    truck = Truck { ..it.truck, leeway: none }  // as it is in `trucks`
+    end = truck.stay.ended() else now
+    expect it.standing.minutes_lost == end - (missed_turn(truck, trucks) else end)
   }
 }
 

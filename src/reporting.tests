@@ -45,17 +45,17 @@ test "a driver joins a line, watches a truck pass, and gets in" with scenarios, 
     wait(10m)
     kofi.send(Server.reporting.join(ids.east, ids.reefer))
     yaw.send(Server.reporting.join(ids.west, ids.reefer))
-    expect kofi.open_tab("/", browser: "kofi's").texts(css("dd")) == ["1", "0", "0 min"]
+    expect kofi.open_tab("/", browser: "kofi's").texts(css("dd")) == ["1", "0", "0 firmly", "0 min"]
     wait(5m)
     for other in [kofi, yaw] { get_in(other) }
     wait(7m)
     tab.show()
-    expect becomes_true(5s, () => tab.texts(css("dd")) == ["0", "1", "7 min"])
+    expect becomes_true(5s, () => tab.texts(css("dd")) == ["0", "1", "0 firmly", "7 min"])
     expect tab.texts(css("[role=timer]")) == ["22 min"]
 
     tab.click("I've just got in")
     expect tab.is_visible("Waited 22 min at East Gate")
-    expect tab.is_visible("Passed by 1 truck, costing about 7 min")
+    expect tab.is_visible("Passed by 1 truck, 1 firmly, costing about 7 min")
     expect tab.is_visible("0 waiting · last in took 22 min")
     expect tab.is_visible("0 waiting · last in took 5 min")
   })

@@ -93,6 +93,11 @@ pub fn Trip.truck(self, id: Str) -> Truck {
   Truck { id, gate_id: @gate_id, load_id: @load_id, stay: @stay }
 }
 
+// The same, with what it takes to tell which overtakings are firm.
+pub fn Trip.timed_truck(self, id: Str, allowance: Allowance) -> Truck {
+  Truck { ..@truck(id), leeway: @presses.leeway(allowance) }
+}
+
 pub data TripIndexes {
   joined: store.Index<Minute>,      // every trip
   ended: store.Index<(Text, Int)>,  // one that counts, by its gate and each day in line

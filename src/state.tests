@@ -1,5 +1,6 @@
 // These tests break each rule in `State.rules` on purpose. The mutations never do, so nothing else
 // would notice if a rule were weakened or removed.
+import ../share/firm { with_leeway }
 import ../share/overtaking { FewMinutes, Sketch, trucks_of }
 
 // Returns the rule that stops `user_id` from making this edit, or none if it's allowed.
@@ -264,7 +265,7 @@ test "the indexes find just the trucks that were in a line, and count those set 
     is_aside = sketches[i].1
     if it.gate_id != "east" or it.stay.joined > to { continue }
     if (it.stay.ended() else to) < from { continue }
-    if is_aside { expected_aside += 1 } else { expected.push(it) }
+    if is_aside { expected_aside += 1 } else { expected.push(with_leeway(it, 15, 15)) }
   }
 
   period = Period { first: from, last: to }

@@ -82,7 +82,11 @@ pub view CurrentTrip(own: OwnTrip, present: Present, setup: Setup) {
     } else {
       <dl class="stats">
         <Stat label="Ahead of you" value="{present.ahead}"/>
-        <Stat label="Passed you" value="{own.standing.passed_by}"/>
+        <Stat
+          label="Passed you"
+          value="{own.standing.passed_by}"
+          note="{own.standing.firmly_passed_by} firmly"
+        />
         <Stat label="Time lost" value={words.length(own.standing.minutes_lost)}/>
       </dl>
       <small class="muted">"These count only the trucks whose drivers report here."</small>

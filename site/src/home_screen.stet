@@ -90,7 +90,7 @@ view Verdict(own: OwnTrip) {
     <p class="verdict muted">"Nobody passed you"</p>
   } else {
     <p class="verdict passing">
-      "Passed by {words.trucks(own.standing.passed_by)}"
+      {words.passed_by(own.standing)}
       if own.standing.minutes_lost > 0 {
         ", costing about {words.length(own.standing.minutes_lost)}"
       }

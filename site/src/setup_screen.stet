@@ -1,4 +1,5 @@
-// Where the secretary names the port, lists its gates and its kinds of load, and sets the allowance.
+// Where the secretary names the port, lists its gates and its kinds of load, and sets the
+// allowance.
 import editing { Draft }
 import widgets/toasts
 import ../../share/clock { PortClock }
@@ -117,7 +118,12 @@ view AllowanceEditor(saved: Allowance) {
         toasts.show("The allowance is saved.", kind: :success)
       }
     >
-      <Field label="Minutes that a typed time may be off" inputmode="numeric" value={edit @draft} required/>
+      <Field
+        label="Minutes that a typed time may be off"
+        inputmode="numeric"
+        value={edit @draft}
+        required
+      />
       <small class="muted">
         "From 0 to 60, either way. An overtaking is firm only if it stands despite that. It applies to all days, including earlier ones."
       </small>

@@ -25,11 +25,7 @@ pub view TruckCard(drawn: Drawn, line: Line, setup: Setup, on.close) {
       <li>{words.ending(clock, truck.stay)}</li>
       <li>"Waited {words.length((truck.stay.ended() else line.now) - truck.stay.joined)}"</li>
       <li class.passing={standing.passed_by > 0}>
-        if standing.passed_by == 0 {
-          "Nobody passed it"
-        } else {
-          "Passed by {words.trucks(standing.passed_by)}"
-        }
+        if standing.passed_by == 0 { "Nobody passed it" } else { "{words.passed_by(standing)}" }
         if that_day < standing.passed_by { " ({that_day} on this day)" }
       </li>
       if standing.minutes_lost > 0 {

@@ -5,6 +5,7 @@ import ../../share/clock { Minute, PortClock }
 import ../../share/overtaking { Stay }
 import ../../src/port { Listed, Setup }
 import ../../src/presses { Presses }
+import ../../src/standing { Standing }
 
 // Such as 06:40.
 pub fn clock_time(clock: PortClock, minute: Minute) -> Text {
@@ -81,6 +82,11 @@ pub fn scope(setup: Setup, gate_id: Text?, from: time.Date, to: time.Date) -> Te
 }
 
 pub fn trucks(count: Int) -> Text { count.with_noun("truck", "trucks") }
+
+// Such as Passed by 3 trucks, 1 firmly.
+pub fn passed_by(standing: Standing) -> Text {
+  "Passed by {trucks(standing.passed_by)}, {standing.firmly_passed_by.with_commas()} firmly"
+}
 
 // This is blank for the moment between a new listing's first trip and the list's refresh.
 pub fn name_in(list: [Listed], id: Str) -> Text {
