@@ -38,3 +38,14 @@ pub fn firmly_overtakes(passer: Truck, passed: Truck) -> Bool {
   i128(passer.stay.joined) - theirs.joined > i128(passed.stay.joined) + ours.joined
     and i128(entry) + theirs.ended < until
 }
+
+// Which overtakings some figures count.
+pub table Basis | title: Str {
+  reported      | "All overtakings"
+  firm          | "Firm only"
+}
+
+// Whether it counts this overtaking, given that it is one.
+pub fn Basis.keeps(self, passer: Truck, passed: Truck) -> Bool {
+  self is :reported or firmly_overtakes(passer, passed)
+}

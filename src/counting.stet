@@ -1,6 +1,7 @@
 // What each count of overtakings has to come to, written plainly. The claims about totals compare
 // the code with this, so it mustn't use the code that adds them up.
 import ../share/clock { Period, PortClock }
+import ../share/firm { Basis, firmly_overtakes }
 import ../share/overtaking { Truck }
 import ./waits { Wait }
 
@@ -9,13 +10,15 @@ pub spec data Scope { trucks: List<Truck>, gate_ids: List<Text>, period: Period 
 
 // Which overtakings a figure is about. A part that's none leaves none out.
 pub spec data Heading {
+  basis: Basis,
   passer_load: Text? = none,
   passed_load: Text? = none,
   hour: (PortClock, Int)? = none,  // in which the passing truck got in
 }
 
 pub spec fn Heading.covers(self, passer: Truck, passed: Truck) -> Bool {
-  (@passer_load is none or @passer_load == passer.load_id)
+  (@basis is :reported or firmly_overtakes(passer, passed))
+    and (@passer_load is none or @passer_load == passer.load_id)
     and (@passed_load is none or @passed_load == passed.load_id)
     and if @hour is some((clock, hour)) {
       passer.stay.ending is :entered(entry) and clock.hour_of(entry) == hour
@@ -91,14 +94,14 @@ proof fn only_present_are_passed(scope: Scope, present: [Truck], heading: Headin
 }
 
 // With no load, this is about all the waits.
-pub proof fn waits_count_each_overtaking(scope: Scope, waits: [Wait], load_id: Text?) {
+pub proof fn waits_count_each_overtaking(scope: Scope, waits: [Wait], load_id: Text?, basis: Basis) {
   require scope.has_waits(waits)
-  claim waits.sum(wait => share_of(wait, load_id))
-    == scope.overtakings(Heading { passed_load: load_id })
+  claim waits.sum(wait => share_of(wait, load_id, basis))
+    == scope.overtakings(Heading { basis, passed_load: load_id })
 
-  heading = Heading { passed_load: load_id }
+  heading = Heading { basis, passed_load: load_id }
   prove every wait in waits {
-    share_of(wait, load_id) == scope.passers_of(wait.truck, heading)
+    share_of(wait, load_id, basis) == scope.passers_of(wait.truck, heading)
   } by {
     prove scope.present().has(wait.truck)
   }
@@ -149,6 +152,13 @@ pub proof fn line_is_enough(
       other => other.overtakes_within(wait.truck, period),
       other => other.overtakes_within(wait.truck, period),
     )
+    permutation_filter(line, wide, other => other.overtakes_within(wait.truck, period) and firmly_overtakes(other, wait.truck))
+    filter_twice(
+      trucks,
+      truck => truck.gate_id == gate_id and truck.stay.touches(span),
+      other => other.overtakes_within(wait.truck, period) and firmly_overtakes(other, wait.truck),
+      other => other.overtakes_within(wait.truck, period) and firmly_overtakes(other, wait.truck),
+    )
   }
 }
 
@@ -174,21 +184,21 @@ pub proof fn gates_join(scope: Scope, waits: [Wait], gate_id: Text, more: [Wait]
   prove is_permutation(scope.present() + one.present(), both.present())
 }
 
-pub proof fn loads_share_out(waits: [Wait], load_ids: [Text]) {
+pub proof fn loads_share_out(waits: [Wait], load_ids: [Text], basis: Basis) {
   require load_ids.all_distinct(id => id)
     and every wait in waits { load_ids.has(wait.truck.load_id) }
-  claim load_ids.sum(id => waits.sum(wait => share_of(wait, id)))
-    == waits.sum(wait => wait.times_passed)
+  claim load_ids.sum(id => waits.sum(wait => share_of(wait, id, basis)))
+    == waits.sum(wait => wait.passed(basis))
 
   sum_by_rows_or_columns(
     load_ids,
     waits,
-    (id, wait) => share_of(wait, id),
-    id => waits.sum(wait => share_of(wait, id)),
-    wait => wait.times_passed,
+    (id, wait) => share_of(wait, id, basis),
+    id => waits.sum(wait => share_of(wait, id, basis)),
+    wait => wait.passed(basis),
   )
 }
 
-pub spec fn share_of(wait: Wait, load_id: Text?) -> Int {
-  if load_id is none or load_id == wait.truck.load_id { wait.times_passed } else { 0 }
+pub spec fn share_of(wait: Wait, load_id: Text?, basis: Basis) -> Int {
+  if load_id is none or load_id == wait.truck.load_id { wait.passed(basis) } else { 0 }
 }

@@ -3,6 +3,7 @@ import calls
 import time
 import server/backend { Now, User }
 import ../share/clock { Minute, minute_of, Period, PortClock }
+import ../share/firm { Allowance, Basis }
 import ./counting { Heading, pairs, Scope, share_of }
 import ./state { Member, State }
 import ./totals { Passes, passes_by_load, Totals, totals_of }
@@ -11,11 +12,16 @@ import ./waits { span_of, Wait, waits_in }
 pub data LoadTotals { key id: Text, totals: Totals, passes: Passes }
 pub data GateTotals { key id: Text, totals: Totals }
 
-// `loads` has every kind, in the order that they're listed.
+// `loads` has every kind, in the order that they're listed. The figures count the overtakings
+// that `basis` says, apart from `all_overtakings` and `firm_overtakings`.
 pub data Evidence {
   from: time.Date,
   to: time.Date,
   now: Minute,
+  basis: Basis,
+  allowance: Allowance,
+  all_overtakings: Int,
+  firm_overtakings: Int,
   totals: Totals,
   loads: List<LoadTotals>,
   gates: List<GateTotals>,
@@ -34,9 +40,14 @@ export query report(
   gate_id: Text?,
   from: time.Date?,
   to: time.Date?,
+  basis: Basis = :reported,
 ) -> Evidence {
   claim succeeds
     == (state.is_let_in(user) and if gate_id is some(id) { db.gates.row(id) is not none })
+  claim if succeeds {
+    result.basis == basis and result.allowance == db.port.allowance
+  }
+
   claim if succeeds { result.lists_all(db, gate_id) }
   claim if succeeds { result.counts_each_overtaking_once(db) }
   claim if succeeds { result.adds_up() }
@@ -47,8 +58,8 @@ export query report(
   (first_day, last_day) = days_covered(from, to, today: clock.day_of(now))
   period = clock.days(first_day, last_day)
   gate_ids: List<Text> = if gate_id is some(id) { [id] } else { db.gates.all().keys() }
-  (gates, waits) = by_gate(db, me, gate_ids, period, now)
-  loads = by_load(waits, db.loads.all().keys(), db.port.clock, period)
+  (gates, waits) = by_gate(db, me, gate_ids, period, now, basis)
+  loads = by_load(waits, db.loads.all().keys(), db.port.clock, period, basis)
 
   spec scope = Scope { trucks: db.counted(), gate_ids, period }
   spec trucks = waits.map(wait => wait.truck)
@@ -59,18 +70,23 @@ export query report(
   }
 
   prove every load in loads {
-    load.totals.times_passed == scope.overtakings(Heading { passed_load: load.id })
+    load.totals.times_passed == scope.overtakings(Heading { basis, passed_load: load.id })
   } by {
-    counting.waits_count_each_overtaking(scope, waits, load.id)
+    counting.waits_count_each_overtaking(scope, waits, load.id, basis)
   }
 
-  proof counting.waits_count_each_overtaking(scope, waits, none)
+  proof counting.waits_count_each_overtaking(scope, waits, none, :reported)
+  proof counting.waits_count_each_overtaking(scope, waits, none, :firm)
 
   Evidence {
     from: first_day,
     to: last_day,
     now,
-    totals: totals_of(waits, period),
+    basis,
+    allowance: db.port.allowance,
+    all_overtakings: waits.sum(wait => wait.times_passed),
+    firm_overtakings: waits.sum(wait => wait.firmly_passed),
+    totals: totals_of(waits, period, basis),
     loads,
     set_aside: gates.sum(gate => db.count_set_aside(me, gate.id, period)),
     gates,
@@ -86,7 +102,7 @@ spec fn Evidence.lists_all(self, db: State, gate_id: Text?) -> Bool {
 
 // Each count is what trying every pair of trips would give, among those that aren't set aside.
 spec fn Evidence.counts_each_overtaking_once(self, db: State) -> Bool {
-  clock = db.port.clock
+  (clock, basis) = (db.port.clock, @basis)
   scope = Scope {
     trucks: db.counted(),
     gate_ids: @gates.map(gate => gate.id),
@@ -95,20 +111,23 @@ spec fn Evidence.counts_each_overtaking_once(self, db: State) -> Bool {
 
   @totals.trips == scope.present().size
     and @set_aside == @gates.sum(gate => db.doubted_at(gate.id, scope.period))
-    and @totals.times_passed == scope.overtakings(Heading {})
+    and @all_overtakings == scope.overtakings(Heading { basis: :reported })
+    and @firm_overtakings == scope.overtakings(Heading { basis: :firm })
+    and @totals.times_passed == scope.overtakings(Heading { basis })
     and (every gate in @gates {
-      gate.totals.times_passed == Scope { ..scope, gate_ids: [gate.id] }.overtakings(Heading {})
+      gate.totals.times_passed
+        == Scope { ..scope, gate_ids: [gate.id] }.overtakings(Heading { basis })
     })
     and every load in @loads {
-      load.totals.times_passed == scope.overtakings(Heading { passed_load: load.id })
+      load.totals.times_passed == scope.overtakings(Heading { basis, passed_load: load.id })
         and load.passes.by_hour.size == 24
         and load.passes.by_load.size == @loads.size
         and (every hour, count in load.passes.by_hour {
-          count == scope.overtakings(Heading { passer_load: load.id, hour: (clock, hour) })
+          count == scope.overtakings(Heading { basis, passer_load: load.id, hour: (clock, hour) })
         })
         and every j, passed in @loads {
           load.passes.by_load[j]
-            == scope.overtakings(Heading { passer_load: load.id, passed_load: passed.id })
+            == scope.overtakings(Heading { basis, passer_load: load.id, passed_load: passed.id })
         }
     }
 }
@@ -137,16 +156,17 @@ fn by_gate(
   gate_ids: [Text],
   period: Period,
   now: Minute,
+  basis: Basis,
 ) -> (List<GateTotals>, List<Wait>) {
   proved require gate_ids.all_distinct(id => id)
   claim result.0.map(gate => gate.id) == gate_ids
   claim Scope { trucks: db.counted(), gate_ids, period }.has_waits(result.1)
   claim every gate in result.0 {
     gate.totals.times_passed
-      == Scope { trucks: db.counted(), gate_ids: [gate.id], period }.overtakings(Heading {})
+      == Scope { trucks: db.counted(), gate_ids: [gate.id], period }.overtakings(Heading { basis })
   }
 
-  claim result.0.sum(gate => gate.totals.times_passed) == result.1.sum(wait => wait.times_passed)
+  claim result.0.sum(gate => gate.totals.times_passed) == result.1.sum(wait => wait.passed(basis))
 
   var waits = List<Wait>(), gates = List<GateTotals>()
   for done, id in gate_ids {
@@ -157,6 +177,7 @@ fn by_gate(
       Scope { trucks: db.counted(), gate_ids: [id], period },
       at_gate,
       none,
+      basis,
     )
     proof counting.gates_join(
       Scope { trucks: db.counted(), gate_ids: gate_ids[..done], period },
@@ -164,7 +185,7 @@ fn by_gate(
       id,
       at_gate,
     )
-    gates.push(GateTotals { id, totals: totals_of(at_gate, period) })
+    gates.push(GateTotals { id, totals: totals_of(at_gate, period, basis) })
     waits.append(at_gate)
   }
 
@@ -183,39 +204,53 @@ fn waits_at(db: State, me: Member, gate_id: Text, period: Period, now: Minute) -
   waits
 }
 
-fn by_load(waits: [Wait], ids: [Text], clock: PortClock, period: Period) -> List<LoadTotals> {
+fn by_load(
+  waits: [Wait],
+  ids: [Text],
+  clock: PortClock,
+  period: Period,
+  basis: Basis,
+) -> List<LoadTotals> {
   proved require ids.all_distinct(id => id)
   spec trucks = waits.map(wait => wait.truck)
   claim result.map(load => load.id) == ids
   claim every load in result {
-    load.totals.times_passed == waits.sum(wait => share_of(wait, load.id))
+    load.totals.times_passed == waits.sum(wait => share_of(wait, load.id, basis))
       and load.passes.by_hour.size == 24
       and load.passes.by_load.size == result.size
       and (every hour, count in load.passes.by_hour {
-        count
-          == pairs(trucks, trucks, period, Heading { passer_load: load.id, hour: (clock, hour) })
+        count == pairs(trucks, trucks, period, Heading {
+          basis,
+          passer_load: load.id,
+          hour: (clock, hour),
+        })
       })
       and every j, passed in result {
-        load.passes.by_load[j]
-          == pairs(trucks, trucks, period, Heading { passer_load: load.id, passed_load: passed.id })
+        load.passes.by_load[j] == pairs(trucks, trucks, period, Heading {
+          basis,
+          passer_load: load.id,
+          passed_load: passed.id,
+        })
       }
   }
 
-  claim result.sum(load => load.totals.times_passed) == waits.sum(wait => wait.times_passed)
-  claim result.sum(load => load.passes.by_hour.sum()) == pairs(trucks, trucks, period, Heading {})
-  claim result.sum(load => load.passes.by_load.sum()) == pairs(trucks, trucks, period, Heading {})
+  claim result.sum(load => load.totals.times_passed) == waits.sum(wait => wait.passed(basis))
+  claim result.sum(load => load.passes.by_hour.sum())
+    == pairs(trucks, trucks, period, Heading { basis })
+  claim result.sum(load => load.passes.by_load.sum())
+    == pairs(trucks, trucks, period, Heading { basis })
 
-  passes = passes_by_load(waits.map(wait => wait.truck), period, ids, clock)
+  passes = passes_by_load(waits.map(wait => wait.truck), period, ids, clock, basis)
   loads = List.filled_by(ids.size, i => LoadTotals {
     id: ids[i],
-    totals: totals_of(waits.filter(wait => wait.truck.load_id == ids[i]), period),
+    totals: totals_of(waits.filter(wait => wait.truck.load_id == ids[i]), period, basis),
     passes: passes[i],
   })
 
   prove every load in loads {
-    load.totals.times_passed == waits.sum(wait => share_of(wait, load.id))
+    load.totals.times_passed == waits.sum(wait => share_of(wait, load.id, basis))
   }
 
-  proof counting.loads_share_out(waits, ids)
+  proof counting.loads_share_out(waits, ids, basis)
   loads
 }

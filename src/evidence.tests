@@ -1,6 +1,7 @@
 import tasks
 import test_tabs { BrowserTab, css }
 import server/scenarios { TestClient }
+import ../share/firm { plainly_firm_at, plainly_sure_until, Pressing, timed_trucks_of, with_leeway }
 import ../share/overtaking { convoys_of, FewMinutes, overtakes, Sketch, Truck, trucks_of }
 import ../share/turns { missed_turn }
 import ./main { play }
@@ -141,22 +142,86 @@ test "the minutes and the other totals match a plain count of the trips that are
   (db, me) = saved_trucks(trucks, i => i % 4 == 3)
   counted = trucks.filter(it => (it.id.to_int() else 0) % 4 != 3)
   (period, now) = (Period { first: start * 240, last: start * 240 + 1_439 }, 24 * 240)
-  (gates, waits) = by_gate(db, me, ["east", "west"], period, now)
-  expect totals_of(waits, period) == plain_totals(counted, period.first, period.last, now)
+  (gates, waits) = by_gate(db, me, ["east", "west"], period, now, :reported)
+  expect totals_of(waits, period, :reported)
+    == plain_totals(counted, period.first, period.last, now)
   for gate in gates {
     expect gate.totals
       == plain_totals(counted.filter(it => it.gate_id == gate.id), period.first, period.last, now)
   }
 }
 
+// Goes through the period a minute at a time. What isn't about overtakings comes from `all`.
+fn plain_firm_totals(all: Totals, trucks: [Truck], period: Period) -> Totals {
+  var totals = Totals {
+    ..all,
+    trips_passed: 0,
+    times_passed: 0,
+    times_passed_waiting: 0,
+    minutes_lost: 0,
+  }
+
+  for truck in trucks {
+    entries = trucks.filter_map(other => plainly_firm_at(other, truck))
+    passers = entries.count(entry => period.first <= entry <= period.last)
+    totals.times_passed += passers
+    if passers > 0 { totals.trips_passed += 1 }
+    if truck.stay.ending is :waiting { totals.times_passed_waiting += passers }
+
+    turn = missed_turn(truck, trucks) else continue
+    for minute in period.first..=period.last {
+      if turn <= minute < plainly_sure_until(truck) and entries.any(entry => entry <= minute) {
+        totals.minutes_lost += 1
+      }
+    }
+  }
+
+  totals
+}
+
+// Each of a sketch's minutes is five here, so an allowance of a few of them often ends on a tie.
+test "the firm totals match a plain count, and the others don't depend on what's pressed" (
+  sketches: List<(Sketch, Pressing)>,
+  start: FewMinutes,
+  slack: FewMinutes,
+) {
+  allowance = Allowance(slack % 4 * 5)
+  trucks = timed_trucks_of(sketches, allowance, step: 5)
+  var (db, me) = saved_trucks(trucks, i => i % 4 == 3)
+  db.port.allowance = allowance
+  counted = trucks.filter(it => (it.id.to_int() else 0) % 4 != 3)
+  (period, now) = (Period { first: start * 5, last: start * 5 + 39 }, 24 * 5)
+  all = plain_totals(
+    counted.map(it => Truck { ..it, leeway: none }),
+    period.first,
+    period.last,
+    now,
+  )
+  for basis in Basis.all {
+    (gates, waits) = by_gate(db, me, ["east", "west"], period, now, basis)
+    expected = if basis is :firm { plain_firm_totals(all, counted, period) } else { all }
+    expect totals_of(waits, period, basis) == expected
+    expect expected.minutes_lost <= all.minutes_lost and expected.trips_passed <= all.trips_passed
+
+    loads = by_load(waits, ["cocoa", "reefer"], :gmt, period, basis)
+    for parts in [gates.map(it => it.totals), loads.map(it => it.totals)] {
+      expect parts.sum(it => it.minutes_lost) == expected.minutes_lost
+      expect parts.sum(it => it.times_passed) == expected.times_passed
+    }
+
+    expect loads.sum(it => it.passes.by_hour.sum()) == expected.times_passed
+  }
+}
+
 test "the evidence needs memory for each trip, and none for each overtaking" (
   sketches: [Sketch; 4],
+  basis: Basis,
 ) {
-  trucks = convoys_of(sketches)
+  trucks = convoys_of(sketches).map(it => with_leeway(it, 0, 0, still_here: 60))
   ((db, me), period) = (saved_trucks(trucks, _ => false), Period { first: 0, last: 1_439 })
   loads = tasks.isolated(limits: tasks.Limits { memory: trucks.size * 4_000 }, () => {
-    (_, waits) = by_gate(db, me, ["east", "west"], period, 60)
-    by_load(waits, ["cocoa", "reefer"], :gmt, period)
+    (_, waits) = by_gate(db, me, ["east", "west"], period, 60, basis)
+    by_load(waits, ["cocoa", "reefer"], :gmt, period, basis)
   })
 
   expect loads.sum(load => load.totals.trips) == trucks.size

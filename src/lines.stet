@@ -56,7 +56,7 @@ spec fn is_true_to(drawn: [Drawn], totals: Totals, scope: Scope) -> Bool {
   is_permutation(drawn.map(it => it.truck), scope.present())
     and (every it in drawn { it.standing.is_true_to(it.truck, scope.trucks) })
     and totals.trips == drawn.size
-    and totals.times_passed == scope.overtakings(Heading {})
+    and totals.times_passed == scope.overtakings(Heading { basis: :reported })
 }
 
 fn draw(
@@ -92,9 +92,9 @@ fn draw(
   }
 
   prove if have_happened(scope.trucks, now) {
-    waits.sum(wait => wait.times_passed) == scope.overtakings(Heading {})
+    waits.sum(wait => wait.times_passed) == scope.overtakings(Heading { basis: :reported })
   } by {
-    counting.waits_count_each_overtaking(scope, waits, none)
+    counting.waits_count_each_overtaking(scope, waits, none, :reported)
   }
 
   prove trucks.map(it => it.truck) == waits.map(it => it.truck)
@@ -106,7 +106,7 @@ fn draw(
     standing.trip_is_enough(it.truck, scope.trucks, span, line, now)
   }
 
-  (trucks, totals_of(waits, period))
+  (trucks, totals_of(waits, period, :reported))
 }
 
 // Where the member last joined, or else the first gate that's in use.

@@ -5,6 +5,7 @@ part of state
 import calls { Edit, Seen }
 import time
 import server/backend { Now, Tx }
+import ../share/firm { Basis }
 import ./account
 import ./evidence
 import ./lines
@@ -67,10 +68,11 @@ pub fn evidence_names_nobody(
   gate_id: Text?,
   from: time.Date?,
   to: time.Date?,
+  basis: Basis,
 ) -> ProofOnly<Bool> fails nothing {
   claim result
 
-  reads_alike(db, user, swap, it => evidence.report(user, it, at, gate_id, from, to))
+  reads_alike(db, user, swap, it => evidence.report(user, it, at, gate_id, from, to, basis))
 }
 
 pub fn drawing_names_nobody(

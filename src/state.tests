@@ -237,10 +237,17 @@ test "a trip that version 1 had set aside stays so, at the gate and from the tim
 }
 
 // Saves the trucks, and long afterward sets aside those that `is_aside` picks by their positions.
+// A time with no leeway is saved as pressed.
 pub fn saved_trucks(trucks: [Truck], is_aside: fn(Int) -> Bool) -> (State, Member) {
   var db = State {}
   for i, it in trucks {
-    counted = Trip { gate_id: it.gate_id, load_id: it.load_id, stay: it.stay }
+    presses = Presses {
+      joined: it.leeway?.joined == 0,
+      ended: it.leeway?.ended == 0,
+      still_here: if it.stay.ending is :waiting { it.leeway?.still_here } else { none },
+    }
+
+    counted = Trip { gate_id: it.gate_id, load_id: it.load_id, stay: it.stay, presses }
     db.trips.put(it.id, counted)
     if is_aside(i) {
       db.trips.put(it.id, Trip { ..counted, set_aside: doubt_of(counted, "Doubtful", 100_000) })

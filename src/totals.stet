@@ -1,5 +1,6 @@
 // Adds up waits and overtakings, by kind of load and by hour.
 import ../share/clock { Period, PortClock }
+import ../share/firm { Basis }
 import ../share/overtaking { Truck }
 import ./counting { Heading, pairs, passers_among }
 import ./waits { batch_size, neighbors_of, Wait }
@@ -15,22 +16,22 @@ pub data Totals {
   typical_wait: Int?,  // the median, among those that got in during the period
 }
 
-pub fn totals_of(waits: [Wait], period: Period) -> Totals {
+pub fn totals_of(waits: [Wait], period: Period, basis: Basis) -> Totals {
   claim result.trips == waits.size
-  claim result.times_passed == waits.sum(wait => wait.times_passed)
-  claim if every wait in waits { 0 <= wait.minutes_lost <= wait.minutes } {
+  claim result.times_passed == waits.sum(wait => wait.passed(basis))
+  claim if every wait in waits { 0 <= wait.lost(basis) <= wait.minutes } {
     0 <= result.minutes_lost <= result.minutes
   }
 
   Totals {
     trips: waits.size,
-    trips_passed: waits.count(wait => wait.times_passed > 0),
-    times_passed: waits.sum(wait => wait.times_passed),
+    trips_passed: waits.count(wait => wait.passed(basis) > 0),
+    times_passed: waits.sum(wait => wait.passed(basis)),
     times_passed_waiting: waits.sum(wait => {
-      if wait.truck.stay.ending is :waiting { wait.times_passed } else { 0 }
+      if wait.truck.stay.ending is :waiting { wait.passed(basis) } else { 0 }
     }),
     minutes: waits.sum(wait => wait.minutes),
-    minutes_lost: waits.sum(wait => wait.minutes_lost),
+    minutes_lost: waits.sum(wait => wait.lost(basis)),
     typical_wait: median(waits.filter_map(wait => whole_wait(wait, period))),
   }
 }
@@ -59,9 +60,11 @@ pub fn passes_by_load(
   period: Period,
   load_ids: [Text],
   clock: PortClock,
+  basis: Basis,
 ) -> List<Passes> {
   proved require load_ids.all_distinct(id => id)
-  claim fit(result, load_ids) and count_pairs(result, trucks, trucks, period, load_ids, clock)
+  claim fit(result, load_ids)
+    and count_pairs(result, trucks, trucks, period, load_ids, clock, basis)
   claim every truck in trucks { load_ids.has(truck.load_id) }
 
   var passes = load_ids.map(_ => Passes {
@@ -72,13 +75,14 @@ pub fn passes_by_load(
   spec var done: List<Truck> = []
   for batch in trucks.chunks(batch_size) {
     invariant done + _rest.remaining().flat_map(part => part) == trucks
-    invariant fit(passes, load_ids) and count_pairs(passes, trucks, done, period, load_ids, clock)
+    invariant fit(passes, load_ids)
+      and count_pairs(passes, trucks, done, period, load_ids, clock, basis)
     invariant every truck in done { load_ids.has(truck.load_id) }
 
     neighbors = neighbors_of(batch, trucks, period)
     for at, passed in batch {
       invariant fit(passes, load_ids)
-        and count_pairs(passes, trucks, done + batch[..at], period, load_ids, clock)
+        and count_pairs(passes, trucks, done + batch[..at], period, load_ids, clock, basis)
       invariant every truck in batch[..at] { load_ids.has(truck.load_id) }
 
       prove every heading: Heading {
@@ -92,7 +96,7 @@ pub fn passes_by_load(
             + passers_among(neighbors, passed, period, heading)
       }
 
-      add_passers(edit passes, neighbors, passed, period, load_ids, clock)
+      add_passers(edit passes, neighbors, passed, period, load_ids, clock, basis)
     }
 
     spec done = done + batch
@@ -116,23 +120,30 @@ spec fn count_pairs(
   period: Period,
   load_ids: [Text],
   clock: PortClock,
+  basis: Basis,
 ) -> Bool {
   require fit(passes, load_ids)
 
   (every i, made in passes {
     every hour in 0..24 {
-      made.by_hour[hour]
-        == pairs(passers, passed, period, Heading { passer_load: load_ids[i], hour: (clock, hour) })
+      made.by_hour[hour] == pairs(passers, passed, period, Heading {
+        basis,
+        passer_load: load_ids[i],
+        hour: (clock, hour),
+      })
     }
   })
     and (every i, made in passes {
       every j, id in load_ids {
-        made.by_load[j]
-          == pairs(passers, passed, period, Heading { passer_load: load_ids[i], passed_load: id })
+        made.by_load[j] == pairs(passers, passed, period, Heading {
+          basis,
+          passer_load: load_ids[i],
+          passed_load: id,
+        })
       }
     })
-    and passes.sum(made => made.by_hour.sum()) == pairs(passers, passed, period, Heading {})
-    and passes.sum(made => made.by_load.sum()) == pairs(passers, passed, period, Heading {})
+    and passes.sum(made => made.by_hour.sum()) == pairs(passers, passed, period, Heading { basis })
+    and passes.sum(made => made.by_load.sum()) == pairs(passers, passed, period, Heading { basis })
 }
 
 fn add_passers(
@@ -142,17 +153,18 @@ fn add_passers(
   period: Period,
   load_ids: [Text],
   clock: PortClock,
+  basis: Basis,
 ) {
   proved require load_ids.all_distinct(id => id) and fit(passes, load_ids)
   claim fit(passes, load_ids) and load_ids.has(passed.load_id)
-  claim are_added(passes, old passes, others, passed, period, load_ids, clock)
+  claim are_added(passes, old passes, others, passed, period, load_ids, clock, basis)
 
   passed_load = load_ids.find(passed.load_id) else panic("a trip's load is listed")
   for done, passer in others {
     invariant fit(passes, load_ids)
-    invariant are_added(passes, old passes, others[..done], passed, period, load_ids, clock)
+    invariant are_added(passes, old passes, others[..done], passed, period, load_ids, clock, basis)
 
-    if not passer.overtakes_within(passed, period) { continue }
+    if not passer.overtakes_within(passed, period) or not basis.keeps(passer, passed) { continue }
     entry = passer.stay.entered() else panic("a truck that overtook has got in")
     edit made = passes[load_ids.find(passer.load_id) else panic("a trip's load is listed")]
     made.by_hour[clock.hour_of(entry)] += 1
@@ -169,14 +181,16 @@ spec fn are_added(
   period: Period,
   load_ids: [Text],
   clock: PortClock,
+  basis: Basis,
 ) -> Bool {
   require fit(after, load_ids) and fit(before, load_ids)
 
-  added = passers_among(others, passed, period, Heading {})
+  added = passers_among(others, passed, period, Heading { basis })
   (every i, made in after {
     every hour in 0..24 {
       made.by_hour[hour]
         == before[i].by_hour[hour] + passers_among(others, passed, period, Heading {
+          basis,
           passer_load: load_ids[i],
           hour: (clock, hour),
         })
@@ -186,6 +200,7 @@ spec fn are_added(
       every j, id in load_ids {
         made.by_load[j]
           == before[i].by_load[j] + passers_among(others, passed, period, Heading {
+            basis,
             passer_load: load_ids[i],
             passed_load: id,
           })

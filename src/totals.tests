@@ -33,9 +33,10 @@ test "the totals by load and by hour match a plain count" (
   (trucks, loads) = (trucks_of(sketches, step: 90), ["reefer", "cocoa"].map(name => Text(name)))
   period = Period { first: first * 90, last: first * 90 + 1_439 }
   waits = waits_in(trucks, period, 9_000)
-  expect totals_of(waits, period).times_passed == plain_count(trucks, period, (_, _, _) => true)
+  expect totals_of(waits, period, :reported).times_passed
+    == plain_count(trucks, period, (_, _, _) => true)
 
-  for i, passes in passes_by_load(trucks, period, loads, clock) {
+  for i, passes in passes_by_load(trucks, period, loads, clock, :reported) {
     own = trucks.filter(it => it.load_id == loads[i]).map(it => it.id)
     for j, count in passes.by_load {
       expect count == plain_count(

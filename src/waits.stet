@@ -1,18 +1,39 @@
 // What happened to each truck within a period. A wait is cut off at the period's ends, and each
 // overtaking belongs to one minute, so days add up to weeks.
 import ../share/clock { Minute, Period }
+import ../share/firm { Basis, firmly_overtakes, surely_until }
 import ../share/overtaking { overtakes, Truck }
 import ../share/turns { missed_turn }
 
 // It doesn't list its passers, since a busy season has millions of overtakings.
-pub data Wait { truck: Truck, times_passed: Int, minutes: Int, minutes_lost: Int }
+pub data Wait {
+  truck: Truck,
+  times_passed: Int,
+  firmly_passed: Int,
+  minutes: Int,
+  minutes_lost: Int,
+  firmly_lost: Int,
+}
+
+pub fn Wait.passed(self, basis: Basis) -> Int {
+  if basis is :firm { @firmly_passed } else { @times_passed }
+}
+
+pub fn Wait.lost(self, basis: Basis) -> Int {
+  if basis is :firm { @firmly_lost } else { @minutes_lost }
+}
 
 // It counts just those of `trucks` that overtook it in the period, each once. What it lost is
-// part of its wait, and is nothing if none of them ever overtook it.
+// part of its wait, and is nothing if none of them ever overtook it. The same goes for the firm
+// ones.
 pub spec fn Wait.is_true_to(self, trucks: [Truck], period: Period) -> Bool {
   @times_passed == trucks.count(other => other.overtakes_within(@truck, period))
-    and 0 <= @minutes_lost <= @minutes
+    and @firmly_passed == trucks.count(
+      other => other.overtakes_within(@truck, period) and firmly_overtakes(other, @truck)
+    )
+    and 0 <= @firmly_lost <= @minutes_lost <= @minutes
     and (@minutes_lost == 0 or any other in trucks { overtakes(other, @truck) })
+    and (@firmly_lost == 0 or any other in trucks { firmly_overtakes(other, @truck) })
 }
 
 // `line` has to have every truck that waited beside this one, up to the period's end.
@@ -24,15 +45,33 @@ pub fn wait_of(truck: Truck, line: [Truck], period: Period, now: Minute) -> Wait
       and period.first <= at <= period.last
   })
 
-  claim 0 <= result.minutes_lost <= result.minutes
+  claim result.firmly_passed
+    == line.count(other => other.overtakes_within(truck, period) and firmly_overtakes(other, truck))
+  claim 0 <= result.firmly_lost <= result.minutes_lost <= result.minutes
   claim if line.count(other => overtakes(other, truck)) == 0 { result.minutes_lost == 0 }
+  claim result.firmly_lost == 0 or any other in line { firmly_overtakes(other, truck) }
 
   end = truck.stay.ended() else now
+  turn = missed_turn(truck, line) else end
+  firm_entries = line.filter_map(other => if firmly_overtakes(other, truck) {
+    other.stay.entered()
+  } else {
+    none
+  })
+
+  firmly_lost = if firm_entries.min() is some(first) and surely_until(truck) is some(until) {
+    period.minutes_between(max(turn, first), min(end, Int(until)))
+  } else {
+    0
+  }
+
   Wait {
     truck,
     times_passed: line.count(other => other.overtakes_within(truck, period)),
+    firmly_passed: firm_entries.count(entry => period.has(entry)),
     minutes: period.minutes_between(truck.stay.joined, end),
-    minutes_lost: period.minutes_between(missed_turn(truck, line) else end, end),
+    minutes_lost: period.minutes_between(turn, end),
+    firmly_lost,
   }
 }
 
