@@ -4,9 +4,10 @@ import server/scenarios { TestClient }
 import ../share/firm { plainly_firm_at, plainly_sure_until, Pressing, timed_trucks_of, with_leeway }
 import ../share/overtaking { convoys_of, FewMinutes, overtakes, Sketch, Truck, trucks_of }
 import ../share/turns { missed_turn }
+import ./firm_cases { report_four_trips }
 import ./main { play }
 import ./people { driver, secretary }
-import ./port { Ids, move_to_lagos, open_port }
+import ./port { allow, Ids, move_to_lagos, open_port }
 import ./report { report_trip, typed }
 import ./state { saved_trucks }
 
@@ -276,10 +277,78 @@ test "choosing a gate and days narrows the screen and its spreadsheet" with scen
     expect lines[2..6].join("|")
       == "Cocoa,2,0,3,900,765|Reefer,1,3,0,75,0|Empty,2,1,1,300,0|Hour,Overtakings,By Cocoa,By Reefer,By Empty"
     expect lines[8] == "2,3,0,3,0" and lines[12] == "6,1,0,0,1"
-    expect lines[30] == "How this was counted" and lines.size == 36
+    expect lines[30] == "How this was counted" and lines.size == 38
 
     tab.visit("/evidence?from=2027-01-01&to=2027-01-31")
     expect tab.is_visible("No trips were reported for these days.")
+  })
+}
+
+fn last_sheet(tab: BrowserTab) -> List<Text> {
+  tab.click("Spreadsheet")
+  sheet = tab.downloads().last()?.text() else panic("nothing was downloaded")
+  sheet.lines().map(line => Text(line.trim()))
+}
+
+const one_of_three =
+  "1 of 3 overtakings is firm, allowing 15 minutes either way on each typed time."
+
+test "the screen, the printout and the spreadsheet follow Firm only, which a reload keeps"
+    with scenarios, test_tabs {
+  play(() => {
+    tab = report_four_trips(open_port()).open_tab("/evidence")
+    tab.click("Firm only")
+    tab.reload()
+    expect tab.attribute("Firm only", "aria-pressed") == "true"
+    sheet = last_sheet(tab)
+    expect sheet[0].contains("Overtaking at the port: Firm only")
+    expect sheet[2..5] == ["Cocoa,1,0,1,360,16", "Reefer,2,1,0,448,0", "Empty,1,0,0,270,0"]
+    expect sheet[15] == "9,0,0,0,0" and sheet[17] == "11,1,0,1,0"
+    expect sheet[31].contains(one_of_three)
+
+    for is_printing in [false, true] {
+      tab.set_printing(is_printing)
+      expect tab.is_visible("Overtaking at the port: Firm only") and tab.is_visible(one_of_three)
+      expect tab.texts(css("dd")).join("|")
+        == "1|in 4 trips|1|25% of the trips|16 min|1% of all the waiting|4 h 44 min|17 h 58 min waited in all"
+      expect tab.texts(css(".finding")) == [
+        "Reefer trucks made 50% of the trips, and 100% of the firm overtakings. The worst hour was from 11:00 to 11:59, with 1.",
+      ]
+      expect cells(tab, "by-load")
+        == "Reefer|2|1|0|3 h 44 min|0 min|Cocoa|1|0|1|6 h|16 min|Empty|1|0|0|4 h 30 min|0 min"
+      expect cells(tab, "by-pair") == "Cocoa|0|0|0|Reefer|1|0|0|Empty|0|0|0"
+      expect cells(tab, "by-gate") == "East Gate|4|1|4 h 44 min|16 min|West Gate|0|0|–|0 min"
+      expect tab.texts(css(".hours .count")).join("") == "000000000001000000000000"
+      expect tab.texts(css(".method p")).all(note => sheet.any(line => line.contains(note)))
+    }
+  })
+}
+
+test "either choice says how many overtakings are firm, and outlasts a change of days"
+    with scenarios, test_tabs {
+  play(() => {
+    ama = report_the_night(open_port())
+    allow(1)
+    tab = ama.open_tab("/evidence")
+    for (choice, caution) in [
+      ("All overtakings", "Overtakings of trucks that are still waiting: 3"),
+      ("Firm only", "Firm overtakings of trucks that are still waiting: 0"),
+    ] {
+      tab.click(choice)
+      expect tab.is_visible("Overtaking at the port: {choice}") and tab.is_visible(caution)
+      expect tab.title() == "Evidence: {choice}"
+      for told in [tab.screen(), last_sheet(tab).join("\n")] {
+        expect told.contains("3 of 6 overtakings are firm, allowing 1 minute either way")
+        expect told.contains(
+          "stands even if each time that a driver typed is off by up to 1 minute,"
+        )
+        expect told.contains(caution)
+      }
+    }
+
+    tab.type("From", "2027-03-01")
+    tab.click("Show")
+    expect tab.is_visible("Overtaking at the port: Firm only") and tab.texts(css("dd"))[0] == "2"
   })
 }
 

@@ -2,6 +2,7 @@
 import icons { Icon }
 import router
 import time
+import ../../share/firm { Basis }
 import ../../src/evidence { Evidence }
 import ../../src/port { Setup }
 import ./evidence_notes
@@ -16,14 +17,15 @@ view EvidenceScreen(
   gate: Text? = none,
   from: time.Date? = none,
   to: time.Date? = none,
+  edit basis: Basis = :reported,
 ) at "/evidence" in Shell {
   live setup = await Server.port.setup()
-  live found = await Server.evidence.report(gate, from, to)
+  live found = await Server.evidence.report(gate, from, to, @basis)
   live scope = words.scope(@setup, gate, @found.from, @found.to)
 
-  <title>"Evidence"</title>
+  <title>"Evidence: {@found.basis.title}"</title>
   <header>
-    <hgroup><h1>"Overtaking at {@setup.port.name}"</h1><p>{@scope}</p></hgroup>
+    <hgroup><h1>{evidence_notes.title(@found, @setup)}</h1><p>{@scope}</p></hgroup>
     <div class="row screen-only">
       <button on.click={Files.download(evidence_sheet.file(@found, @setup, @scope))}>
         <Icon name={icons.download}/>"Spreadsheet"
@@ -31,7 +33,8 @@ view EvidenceScreen(
       <button class="primary" on.click={Window.print()}><Icon name={icons.printer}/>"Print"</button>
     </div>
   </header>
-  <Filters setup={@setup} gate={gate} from={@found.from} to={@found.to} key={@scope}/>
+  <Filters setup={@setup} gate={gate} from={@found.from} to={@found.to} basis={@basis} key={@scope}/>
+  <BasisPicker basis={edit @basis}/>
   if @found.totals.trips == 0 and @found.set_aside > 0 {
     <p class="empty">
       "No trips count for these days. The secretary set aside {@found.set_aside.with_commas()} as doubtful."
@@ -41,6 +44,7 @@ view EvidenceScreen(
   } else {
     if @found.totals.times_passed > 0 { <Finding found={@found} setup={@setup}/> }
     <Headline found={@found}/>
+    <p class="firm-count">{evidence_notes.firm_count(@found)}</p>
     <section><h2>"By kind of load"</h2><LoadTable found={@found} setup={@setup}/></section>
     <section>
       <hgroup>
@@ -56,16 +60,16 @@ view EvidenceScreen(
   }
 }
 
-action show(gate: Text?, from: time.Date, to: time.Date) {
+action show(basis: Basis, gate: Text?, from: time.Date, to: time.Date) {
   if gate is some(id) {
-    router.push("/evidence?gate={id}&from={from}&to={to}")
+    router.push("/evidence?gate={id}&from={from}&to={to}&basis={basis.name}")
   } else {
-    router.push("/evidence?from={from}&to={to}")
+    router.push("/evidence?from={from}&to={to}&basis={basis.name}")
   }
 }
 
-view Filters(setup: Setup, gate: Text?, from: time.Date, to: time.Date) {
-  <form class="filters screen-only" on.submit={show(form)}>
+view Filters(setup: Setup, gate: Text?, from: time.Date, to: time.Date, basis: Basis) {
+  <form class="filters screen-only" on.submit={show(basis, form)}>
     <label>
       "Gate"
       <select name="gate" value={gate else ""}>
@@ -80,6 +84,16 @@ view Filters(setup: Setup, gate: Text?, from: time.Date, to: time.Date) {
   </form>
 }
 
+view BasisPicker(edit basis: Basis) {
+  <div class="screen-only">
+    <div class="segmented" role="group" aria-label="What to count">
+      for choice in Basis.all {
+        <button aria-pressed={choice == @basis} on.click={@basis = choice}>{choice.title}</button>
+      }
+    </div>
+  </div>
+}
+
 // The kind of load and the hour that had the most overtakings.
 view Finding(found: Evidence, setup: Setup) {
   load = found.loads.max_by(it => it.passes.by_hour.sum()) else return
@@ -88,30 +102,31 @@ view Finding(found: Evidence, setup: Setup) {
   hour = by_hour.find(most) else return
   of_trips = words.share(load.totals.trips, found.totals.trips)
   of_passes = words.share(load.passes.by_hour.sum(), found.totals.times_passed)
+  counted = if found.basis is :firm { "firm overtakings" } else { "overtakings" }
 
   <p class="finding">
     <strong>{words.name_in(setup.loads, load.id)}</strong>
-    " trucks made {of_trips} of the trips, and {of_passes} of the overtakings. "
+    " trucks made {of_trips} of the trips, and {of_passes} of the {counted}. "
     "The worst hour was from {hour.zero_pad(2)}:00 to {hour.zero_pad(2)}:59, with {most.with_commas()}."
   </p>
 }
 
 view Headline(found: Evidence) {
-  totals = found.totals
+  (totals, is_firm) = (found.totals, found.basis is :firm)
 
   <dl class="stats">
     <Stat
-      label="Overtakings"
+      label={if is_firm { "Firm overtakings" } else { "Overtakings" }}
       value={totals.times_passed.with_commas()}
       note="in {totals.trips.with_noun("trip", "trips")}"
     />
     <Stat
-      label="Trucks overtaken"
+      label={if is_firm { "Trucks firmly overtaken" } else { "Trucks overtaken" }}
       value={totals.trips_passed.with_commas()}
       note="{words.share(totals.trips_passed, totals.trips)} of the trips"
     />
     <Stat
-      label="Time lost to overtaking"
+      label={if is_firm { "Firm time lost" } else { "Time lost to overtaking" }}
       value={words.length(totals.minutes_lost)}
       note="{words.share(totals.minutes_lost, totals.minutes)} of all the waiting"
     />
@@ -126,7 +141,7 @@ view Headline(found: Evidence) {
 view Method(found: Evidence, setup: Setup) {
   <section class="method">
     <h2>{evidence_notes.heading}</h2>
-    for paragraph in evidence_notes.method { <p>{paragraph}</p> }
+    for paragraph in evidence_notes.method(found) { <p>{paragraph}</p> }
     <ul>
       for i, caution in evidence_notes.cautions(found, setup) key i { <li>{caution}</li> }
     </ul>

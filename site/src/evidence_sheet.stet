@@ -11,17 +11,19 @@ import ./words
 
 pub fn file(found: Evidence, setup: Setup, scope: Str) -> File {
   var sheet = csv.Writer.for_people(',')
-  sheet.write_row(["Overtaking at {setup.port.name}", scope])
+  sheet.write_row([evidence_notes.title(found, setup), Text(scope)])
   write_loads(edit sheet, found, setup)
   write_hours(edit sheet, found, setup)
   sheet.write_row([evidence_notes.heading])
-  for note in evidence_notes.method + evidence_notes.cautions(found, setup) {
+  sheet.write_row([evidence_notes.firm_count(found)])
+  for note in evidence_notes.method(found) + evidence_notes.cautions(found, setup) {
     sheet.write_row([note])
   }
 
   // Without the first character, Excel garbles accented letters.
   text: Text = "\u{feff}{sheet.take_text()}"
-  File([text], "overtaking-{found.from}-to-{found.to}.csv")
+  prefix = if found.basis is :firm { "firm-" } else { "" }
+  File([text], "{prefix}overtaking-{found.from}-to-{found.to}.csv")
 }
 
 fn write_loads(edit sheet: csv.Writer, found: Evidence, setup: Setup) {

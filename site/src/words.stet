@@ -81,6 +81,8 @@ pub fn scope(setup: Setup, gate_id: Text?, from: time.Date, to: time.Date) -> Te
   if from == to { "{place}, {long_day(to)}" } else { "{place}, {long_day(from)} to {long_day(to)}" }
 }
 
+pub fn minutes(count: Int) -> Text { count.with_noun("minute", "minutes") }
+
 pub fn trucks(count: Int) -> Text { count.with_noun("truck", "trucks") }
 
 // Such as Passed by 3 trucks, 1 firmly.
