@@ -1,16 +1,20 @@
 // One gate's line on one day, for drawing. It says which trips are the caller's, and no more.
+import bitset { BitSet }
 import calls
 import time
 import server/backend { Now, User }
 import ../share/clock { Minute, minute_of, Period }
+import ../share/firm { firmly_overtakes }
 import ../share/overtaking { have_happened, Truck }
 import ./counting { Heading, Scope }
 import ./standing { Standing, standing }
 import ./state { Member, State }
 import ./totals { Totals, totals_of }
-import ./waits { span_of, waits_in }
+import ./waits { span_of, Wait, waits_in }
 
-pub data Drawn { truck: Truck, standing: Standing, is_mine: Bool }
+// `firm_passers` has the indexes, among the line's trucks, of those that firmly overtook it that
+// day. The page can't work that out, since it isn't told which times were pressed.
+pub data Drawn { truck: Truck, standing: Standing, firm_passers: BitSet, is_mine: Bool }
 
 // `trucks` has those that were in the line at any time that day, in the order that they joined.
 pub data Line {
@@ -21,6 +25,7 @@ pub data Line {
   period: Period,
   trucks: List<Drawn>,
   totals: Totals,
+  firm_overtakings: Int,
 }
 
 // It's none if no gate has been listed. A day that hasn't come yet gives today.
@@ -35,7 +40,7 @@ export query on_day(user: User, db: State, at: Now, gate: Text?, day: time.Date?
   }
 
   claim if succeeds and result is some(line) and have_happened(db.counted(), line.now) {
-    is_true_to(line.trucks, line.totals, Scope {
+    is_true_to(line.trucks, line.totals, line.firm_overtakings, Scope {
       trucks: db.counted(),
       gate_ids: [line.gate_id],
       period: line.period,
@@ -47,16 +52,24 @@ export query on_day(user: User, db: State, at: Now, gate: Text?, day: time.Date?
   if not db.gates.has(gate_id) { fail calls.not_found("There's no such gate.") }
   (shown, today) = (clock.nearest_day(day, now), clock.day_of(now))
   period = clock.days(shown, shown)
-  (trucks, totals) = draw(db, me, gate_id, period, now)
-  Line { gate_id, day: shown, today, now, period, trucks, totals }
+  (trucks, totals, firm_overtakings) = draw(db, me, gate_id, period, now)
+  Line { gate_id, day: shown, today, now, period, trucks, totals, firm_overtakings }
 }
 
 // Each trip that counts and was in the line is drawn once, with its own figures, and no other is.
-spec fn is_true_to(drawn: [Drawn], totals: Totals, scope: Scope) -> Bool {
+spec fn is_true_to(drawn: [Drawn], totals: Totals, firm_overtakings: Int, scope: Scope) -> Bool {
   is_permutation(drawn.map(it => it.truck), scope.present())
     and (every it in drawn { it.standing.is_true_to(it.truck, scope.trucks) })
     and totals.trips == drawn.size
     and totals.times_passed == scope.overtakings(Heading { basis: :reported })
+    and firm_overtakings == scope.overtakings(Heading { basis: :firm })
+    and every it in drawn {
+      every i, other in drawn {
+        it.firm_passers.has(i)
+          == (other.truck.overtakes_within(it.truck, scope.period)
+            and firmly_overtakes(other.truck, it.truck))
+      }
+    }
 }
 
 fn draw(
@@ -65,9 +78,13 @@ fn draw(
   gate_id: Text,
   period: Period,
   now: Minute,
-) -> (List<Drawn>, Totals) {
+) -> (List<Drawn>, Totals, Int) {
   claim if have_happened(db.counted(), now) {
-    is_true_to(result.0, result.1, Scope { trucks: db.counted(), gate_ids: [gate_id], period })
+    is_true_to(result.0, result.1, result.2, Scope {
+      trucks: db.counted(),
+      gate_ids: [gate_id],
+      period,
+    })
   }
 
   // A truck's standing covers its whole trip, which may reach into other days.
@@ -79,6 +96,7 @@ fn draw(
   trucks = waits.map(wait => Drawn {
     truck: wait.truck,
     standing: standing(wait.truck, line, now),
+    firm_passers: firm_passers_of(wait.truck, waits, period),
     is_mine: own_ids.has(wait.truck.id),
   })
 
@@ -93,8 +111,10 @@ fn draw(
 
   prove if have_happened(scope.trucks, now) {
     waits.sum(wait => wait.times_passed) == scope.overtakings(Heading { basis: :reported })
+      and waits.sum(wait => wait.firmly_passed) == scope.overtakings(Heading { basis: :firm })
   } by {
     counting.waits_count_each_overtaking(scope, waits, none, :reported)
+    counting.waits_count_each_overtaking(scope, waits, none, :firm)
   }
 
   prove trucks.map(it => it.truck) == waits.map(it => it.truck)
@@ -106,7 +126,30 @@ fn draw(
     standing.trip_is_enough(it.truck, scope.trucks, span, line, now)
   }
 
-  (trucks, totals_of(waits, period, :reported))
+  (trucks, totals_of(waits, period, :reported), waits.sum(wait => wait.firmly_passed))
+}
+
+fn firm_passers_of(truck: Truck, waits: [Wait], period: Period) -> BitSet {
+  claim every i, other in waits {
+    result.has(i)
+      == (other.truck.overtakes_within(truck, period) and firmly_overtakes(other.truck, truck))
+  }
+
+  var found = BitSet.new()
+  for at, other in waits {
+    invariant every i, done in waits {
+      found.has(i)
+        == (i < at
+          and done.truck.overtakes_within(truck, period)
+          and firmly_overtakes(done.truck, truck))
+    }
+
+    if other.truck.overtakes_within(truck, period) and firmly_overtakes(other.truck, truck) {
+      found.add(at)
+    }
+  }
+
+  found
 }
 
 // Where the member last joined, or else the first gate that's in use.

@@ -2,12 +2,14 @@
 import tasks
 import test_tabs { BrowserTab, css }
 import server/scenarios { becomes_true, wait }
+import ../share/firm { plainly_firm_at, Pressing, timed_trucks_of, with_leeway }
 import ../share/overtaking { convoys_of, FewMinutes, Sketch, trucks_of }
 import ../share/turns { missed_turn }
 import ./evidence { report_the_night }
+import ./firm_cases { report_four_trips }
 import ./main { play }
 import ./people { driver }
-import ./port { open_port }
+import ./port { allow, open_port }
 import ./reporting { get_in }
 import ./state { saved_trucks }
 
@@ -31,7 +33,7 @@ test "the drawing's lines meet the right hours, and cross where trucks passed"
   play(() => {
     tab = report_the_night(open_port()).open_tab("/line")
     expect tab.is_visible("The line at East Gate") and tab.is_visible("1 March 2027")
-    expect tab.texts(css("dd")) == ["5", "4", "12 h 45 min", "60% of the day's waiting"]
+    expect tab.texts(css("dd")) == ["5", "4", "2 firm", "12 h 45 min", "60% of the day's waiting"]
 
     // They're Ama, Kofi, Abla, Esi and Femi. Yaw got in yesterday.
     ends = [1, 2, 3, 4, 5].map(number => ends_of(tab, number))
@@ -54,7 +56,7 @@ test "an earlier day is drawn as it stood at midnight" with scenarios, test_tabs
     tab = report_the_night(open_port()).open_tab("/line?day=9999-01-01")
     expect tab.is_disabled("Day after")
     tab.click("Day before")
-    expect tab.texts(css("dd")) == ["4", "2", "30 min", "5% of the day's waiting"]
+    expect tab.texts(css("dd")) == ["4", "2", "1 firm", "30 min", "5% of the day's waiting"]
     expect tab.count(css("figure .overtaking")) == 2 and tab.count(css("figure .waiting")) == 3
     tab.click("West Gate")
     expect tab.is_visible("Nobody has reported waiting here on this day.")
@@ -66,7 +68,7 @@ test "a driver follows their trip into the drawing, and reads its story" with sc
     tab = report_the_night(open_port()).open_tab("/")
     tab.click("Waited 10 h at East Gate")
     expect tab.texts(css("aside section li")).join("|")
-      == "Joined Sun 28 Feb, 20:00|Got in Mon 1 Mar, 06:00|Waited 10 h|Passed by 2 trucks, 2 firmly (1 on this day)|Lost about 6 h 30 min"
+      == "Joined Sun 28 Feb, 20:00|Got in Mon 1 Mar, 06:00|Waited 10 h|Passed by 2 trucks, 2 firmly (1 on this day, 1 firmly)|Lost about 6 h 30 min"
     expect tab.count(css("figure .overtaking")) == 1 and tab.count(css(".faded")) == 3
 
     // Esi joined 300 minutes after her, and got in 225 minutes sooner.
@@ -76,6 +78,26 @@ test "a driver follows their trip into the drawing, and reads its story" with sc
     expect tab.is_visible("Passed 3 trucks itself") and not tab.is_visible("Yours")
     tab.click("Close")
     expect tab.count(css(".faded")) == 0
+  })
+}
+
+test "the drawing tells the one firm dot from the other two" with scenarios, test_tabs {
+  play(() => {
+    tab = report_four_trips(open_port()).open_tab("/")
+    expect tab.is_visible("Passed by 3 trucks, 1 firmly, costing about 3 h")
+    tab.click("Waited 6 h at East Gate")
+    expect tab.is_visible("Passed by 3 trucks, 1 firmly") and tab.is_visible("1 firm")
+    expect tab.count(css("figure .overtaking")) == 3 and tab.count(css("figure .firm")) == 1
+
+    // The second reefer joined 31 minutes later, and got in 31 minutes sooner.
+    expect tab.attribute(css("figure .firm"), "cx") == "50.00%"
+    expect tab.texts(css(".key li"))[..2] == [
+      "A firm overtaking, even if typed times are 15 minutes off",
+      "An overtaking that isn't firm",
+    ]
+
+    allow(14)
+    expect becomes_true(5s, () => tab.count(css("figure .firm")) == 3 and tab.is_visible("3 firm"))
   })
 }
 
@@ -102,7 +124,8 @@ test "with no gates, the screen says so" with scenarios, test_tabs {
 test "a drawn truck's time lost covers its whole trip" (sketches: List<Sketch>, start: FewMinutes) {
   (trucks, now) = (trucks_of(sketches, step: 240), 24 * 240)
   (db, me) = saved_trucks(trucks, _ => false)
-  (drawn, _) = draw(db, me, "east", Period { first: start * 240, last: start * 240 + 1_439 }, now)
+  (drawn, _, _) =
+    draw(db, me, "east", Period { first: start * 240, last: start * 240 + 1_439 }, now)
   for it in drawn {
     truck = Truck { ..it.truck, leeway: none }  // as it is in `trucks`
     end = truck.stay.ended() else now
@@ -110,12 +133,31 @@ test "a drawn truck's time lost covers its whole trip" (sketches: List<Sketch>, 
   }
 }
 
-test "a day's line needs memory for each trip, and none for each overtaking" (
+test "a day's firm passers and counts match trying every pair" (
+  sketches: List<(Sketch, Pressing)>,
+  start: FewMinutes,
+) {
+  trucks = timed_trucks_of(sketches, 15, step: 15)
+  ((db, me), period) =
+    (saved_trucks(trucks, _ => false), Period { first: start * 15, last: start * 15 + 119 })
+  (drawn, _, firm_overtakings) = draw(db, me, "east", period, 24 * 15)
+  expect firm_overtakings == drawn.sum(it => it.firm_passers.count())
+  for it in drawn {
+    expect it.standing.firmly_passed_by
+      == trucks.count(other => plainly_firm_at(other, it.truck) is not none)
+    for i, other in drawn {
+      expect it.firm_passers.has(i)
+        == (plainly_firm_at(other.truck, it.truck) is some(at) and period.has(at))
+    }
+  }
+}
+
+test "a day's line needs memory for each trip, and only a bit for each pair of trucks" (
   sketches: [Sketch; 4],
 ) {
-  trucks = convoys_of(sketches)
+  trucks = convoys_of(sketches).map(it => with_leeway(it, 0, 0, still_here: 60))
   ((db, me), period) = (saved_trucks(trucks, _ => false), Period { first: 0, last: 1_439 })
-  (drawn, _) = tasks.isolated(
+  (drawn, _, _) = tasks.isolated(
     limits: tasks.Limits { memory: trucks.size * 4_000 },
     () => draw(db, me, "east", period, 60),
   )

@@ -89,7 +89,7 @@ test "only the secretary can go from a drawn line to its driver" with scenarios,
     expect tab.is_visible("kofi at East Gate") and tab.is_visible("Joined Sun 28 Feb, 21:00")
 
     other = ama.open_tab(address, browser: "ama's")
-    expect other.is_visible("Passed by 3 trucks, 0 firmly (2 on this day)")
+    expect other.is_visible("Passed by 3 trucks, 0 firmly (2 on this day, 0 firmly)")
       and not other.is_visible("Who made this trip?")
     other.visit(tab.address())
     expect not other.received_text().contains("kofi")

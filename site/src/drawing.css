@@ -23,10 +23,12 @@ text { fill: var(--muted-foreground); font-size: 12px; dominant-baseline: middle
 .faded { opacity: 0.2 }
 .you { fill: var(--foreground); stroke: var(--card); stroke-width: 4; paint-order: stroke; font-weight: 700 }
 
-.overtaking { fill: var(--foreground); stroke: var(--card); pointer-events: none }
+.overtaking { fill: var(--card); stroke: var(--foreground); pointer-events: none }
+.overtaking.firm { fill: var(--foreground); stroke: var(--card) }
 .crowded .overtaking { r: 2.4px }
 
 .key { display: grid; gap: 0.3rem; padding: 0; list-style: none; font-size: 0.88rem }
+.key svg { flex: none }
 .key li { display: flex; align-items: center; gap: 0.5rem; margin: 0 }
 
 /* A printout gets handed round, so it doesn't say whose it is. */

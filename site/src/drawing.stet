@@ -46,7 +46,7 @@ fn in_focus(all_dots: [Dot], picked: Text?) -> Set<Text>? {
 // The lines are only for a pointer. A keyboard picks a truck from the list beside them.
 pub view Drawing(line: Line, setup: Setup, picked: Text?, on.pick: Text) {
   live paper = Paper(line)
-  live all_dots = dots(line.trucks.map(drawn => drawn.truck), line.period, line.now)
+  live all_dots = dots(line.trucks.map(drawn => drawn.truck), line.period, line.now, (passer, passed) => line.trucks[passed].firm_passers.has(passer))
   live shown_dots =
     @all_dots.filter(dot => picked is none or picked == dot.passer_id or picked == dot.passed_id)
   live focus = in_focus(@all_dots, picked)
@@ -57,7 +57,7 @@ pub view Drawing(line: Line, setup: Setup, picked: Text?, on.pick: Text) {
       width="100%"
       height={@paper.height}
       role="img"
-      aria-label="{words.trucks(line.trucks.size)}, with {@all_dots.size.with_noun("overtaking", "overtakings")}"
+      aria-label="{words.trucks(line.trucks.size)}, with {@all_dots.size.with_noun("overtaking", "overtakings")}, {line.firm_overtakings} firm"
     >
       <Rulers paper={@paper} clock={setup.port.clock}/>
       for drawn in line.trucks key drawn.truck.id {
@@ -76,6 +76,7 @@ pub view Drawing(line: Line, setup: Setup, picked: Text?, on.pick: Text) {
       for i, dot in @shown_dots key i {
         <circle
           class="overtaking"
+          class.firm={dot.is_firm}
           cx="{(dot.at.across * 100.0).to_fixed(2)}%"
           cy={@paper.y(dot.at.place)}
           r="3.5"
@@ -144,11 +145,15 @@ view Rulers(paper: Paper, clock: PortClock) {
 }
 
 // What the drawing's marks mean.
-pub view Key() {
+pub view Key(allowance: Int) {
   <ul class="key">
     <li>
+      <svg width="28" height="10"><circle class="overtaking firm" cx="14" cy="5" r="3.5"/></svg>
+      "A firm overtaking, even if typed times are {words.minutes(allowance)} off"
+    </li>
+    <li>
       <svg width="28" height="10"><circle class="overtaking" cx="14" cy="5" r="3.5"/></svg>
-      "One truck passing another"
+      "An overtaking that isn't firm"
     </li>
     <li>
       <svg width="28" height="10"><line class="trip waiting" x1="0" y1="5" x2="28" y2="5"/></svg>

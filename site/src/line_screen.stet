@@ -85,7 +85,7 @@ view Board(line: Line, setup: Setup, edit trip: Text) {
 
   <dl class="stats">
     <Stat label="Trucks" value="{totals.trips}"/>
-    <Stat label="Overtakings" value={totals.times_passed.with_commas()}/>
+    <Stat label="Overtakings" value={totals.times_passed.with_commas()} note="{line.firm_overtakings.with_commas()} firm"/>
     <Stat
       label="Time lost"
       value={words.length(totals.minutes_lost)}
@@ -107,7 +107,7 @@ view Board(line: Line, setup: Setup, edit trip: Text) {
           <LoadName setup={setup} id={load.id}/>
         }
       </p>
-      <Key/>
+      <Key allowance={setup.allowance}/>
       <label class="screen-only">
         "Tap a line, or pick a truck"
         <select value={@picked?.truck.id else ""} on.change={@trip = value}>

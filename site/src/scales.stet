@@ -94,9 +94,15 @@ pub fn Scales.crossing(self, passer: Truck, passed: Truck) -> Point? {
   Point { across, place: F64(@left(passer)) + across * F64(@right(passer) - @left(passer)) }
 }
 
-pub data Dot { passer_id: Text, passed_id: Text, at: Point }
+pub data Dot { passer_id: Text, passed_id: Text, at: Point, is_firm: Bool }
 
-pub fn dots(trucks: [Truck], day: Period, now: Minute) -> List<Dot> {
+// `is_firm` is given the indexes of a passing truck and of the one that it passed.
+pub fn dots(
+  trucks: [Truck],
+  day: Period,
+  now: Minute,
+  is_firm: fn(Size, Size) -> Bool,
+) -> List<Dot> {
   // Each of the day's overtakings has one dot, and nothing else has any. So a truck that gave up
   // has one where it was passed, and none where its own line climbs across another.
   claim if have_happened(trucks, now) {
@@ -121,7 +127,7 @@ pub fn dots(trucks: [Truck], day: Period, now: Minute) -> List<Dot> {
 
       if not passer.overtakes_within(passed, day) { continue }
       at = scales.crossing(passer, passed) else continue
-      found.push(Dot { passer_id: passer.id, passed_id: passed.id, at })
+      found.push(Dot { passer_id: passer.id, passed_id: passed.id, at, is_firm: is_firm(i, j) })
     }
   }
 

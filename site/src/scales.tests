@@ -22,7 +22,8 @@ test "a truck that gave up has a dot where it was passed, and none where its lin
   day = Period { first: 0, last: 1_439 }
   trucks = [truck(0, :entered(400)), truck(100, :gave_up(300)), truck(150, :entered(200))]
   expect Scales(trucks, day, 500).crossing(trucks[1], trucks[0]) is not none
-  expect dots(trucks, day, 500).map(dot => "{dot.passer_id} passed {dot.passed_id}")
+  expect dots(trucks, day, 500, (_, _) => false)
+      .map(dot => "{dot.passer_id} passed {dot.passed_id}")
     == ["150 passed 0", "150 passed 100"]
 }
 
