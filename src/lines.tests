@@ -84,7 +84,7 @@ test "a driver follows their trip into the drawing, and reads its story" with sc
 test "the drawing tells the one firm dot from the other two" with scenarios, test_tabs {
   play(() => {
     tab = report_four_trips(open_port()).open_tab("/")
-    expect tab.is_visible("Passed by 3 trucks, 1 firmly, costing about 3 h")
+    expect tab.is_visible("Passed by 3 trucks, 1 firmly, costing about 3 h in all")
     tab.click("Waited 6 h at East Gate")
     expect tab.is_visible("Passed by 3 trucks, 1 firmly") and tab.is_visible("1 firm")
     expect tab.count(css("figure .overtaking")) == 3 and tab.count(css("figure .firm")) == 1

@@ -55,7 +55,7 @@ test "a driver joins a line, watches a truck pass, and gets in" with scenarios, 
 
     tab.click("I've just got in")
     expect tab.is_visible("Waited 22 min at East Gate")
-    expect tab.is_visible("Passed by 1 truck, 1 firmly, costing about 7 min")
+    expect tab.is_visible("Passed by 1 truck, 1 firmly, costing about 7 min in all")
     expect tab.is_visible("0 waiting · last in took 22 min")
     expect tab.is_visible("0 waiting · last in took 5 min")
   })

@@ -24,8 +24,9 @@ text { fill: var(--muted-foreground); font-size: 12px; dominant-baseline: middle
 .you { fill: var(--foreground); stroke: var(--card); stroke-width: 4; paint-order: stroke; font-weight: 700 }
 
 .overtaking { fill: var(--card); stroke: var(--foreground); pointer-events: none }
-.overtaking.firm { fill: var(--foreground); stroke: var(--card) }
-.crowded .overtaking { r: 2.4px }
+.overtaking.firm { r: 5px; fill: var(--foreground); stroke: var(--card) }
+.crowded .overtaking { r: 2px }
+.crowded .overtaking.firm { r: 3px }
 
 .key { display: grid; gap: 0.3rem; padding: 0; list-style: none; font-size: 0.88rem }
 .key svg { flex: none }

@@ -92,7 +92,7 @@ view Verdict(own: OwnTrip) {
     <p class="verdict passing">
       {words.passed_by(own.standing)}
       if own.standing.minutes_lost > 0 {
-        ", costing about {words.length(own.standing.minutes_lost)}"
+        ", costing about {words.length(own.standing.minutes_lost)} in all"
       }
     </p>
   }
