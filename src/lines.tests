@@ -10,6 +10,7 @@ import ./firm_cases { report_four_trips }
 import ./main { play }
 import ./people { driver }
 import ./port { allow, open_port }
+import ./report { report_trip, typed }
 import ./reporting { get_in }
 import ./state { saved_trucks }
 
@@ -98,6 +99,24 @@ test "the drawing tells the one firm dot from the other two" with scenarios, tes
 
     allow(14)
     expect becomes_true(5s, () => tab.count(css("figure .firm")) == 3 and tab.is_visible("3 firm"))
+  })
+}
+
+// The page is sent 64 trucks' bits in each number, which is more than JavaScript's own can hold.
+test "the right dots are firm when there are over 64 trucks" with scenarios, test_tabs {
+  set_time_limit(2m)
+  play(() => {
+    (ids, ama) = (open_port(), driver("ama"))
+    report_trip(driver("kofi"), typed(ids.east, ids.cocoa, "03-01 02:00", ended: "03-01 08:00"))
+    for minute in 25..100 {
+      at: Text = "03-01 0{2 + minute / 60}:{(minute % 60).zero_pad(2)}"
+      report_trip(ama, typed(ids.east, ids.reefer, at, ended: at))
+    }
+
+    // The six that joined by 02:30 aren't firm.
+    tab = ama.open_tab("/line")
+    expect tab.count(css("figure .overtaking")) == 75 and tab.count(css("figure .firm")) == 69
+    expect tab.count(css("figure .overtaking:nth-child(n + 7 of .overtaking).firm")) == 69
   })
 }
 
