@@ -7,6 +7,7 @@ It has well over a million overtakings.
 import collections
 import datetime
 import http.client
+import itertools
 import json
 import os
 import random
@@ -113,6 +114,24 @@ def count_overtakings(trips):
     return counts
 
 
+def count_firm(trips, still_here, allowance):
+    """The same, for the firm ones. Every time is typed, and `still_here` is by driver."""
+    counts = collections.Counter()
+    line = sorted(trips, key=lambda trip: trip.joined)
+    for place, passed in enumerate(line):
+        latest_join = passed.joined + allowance
+        sure_until = passed.entered - allowance if passed.entered else still_here.get(passed.driver, 0)
+        counts.update(
+            (passer.load, passer.entered // 60 % 24)
+            for passer in itertools.takewhile(lambda trip: trip.joined < sure_until, line[place:])
+            if passer.joined - allowance > latest_join
+            and passer.entered
+            and passer.entered + allowance < sure_until
+            and passer.gate == passed.gate
+        )
+    return counts
+
+
 def timed(client, export, **arguments):
     began = time.monotonic()
     result = client.call(export, **arguments)
@@ -143,7 +162,20 @@ def check_month(read_log):
     for load in evidence["loads"]:
         assert load["passes"]["by_hour"] == [expected[load["id"], hour] for hour in range(24)]
 
-    print(f"{len(trips)} trips, {sum(expected.values())} overtakings")
+    # Half of those who are still waiting say so.
+    still_here = {}
+    for number, driver in enumerate(drivers[: FORGETFUL // 2]):
+        driver.call("reporting/still_here", id=driver.call("my_trips/present")["current"]["truck"]["id"])
+        still_here[number] = driver.call("my_trips/present")["current"]["presses"]["still_here"]
+
+    evidence = timed(drivers[-1], "evidence/report", basis="firm", **{"from": "2000-01-01"})
+    firm = count_firm(trips, still_here, allowance=15)
+    assert evidence["all_overtakings"] == sum(expected.values())
+    assert evidence["firm_overtakings"] == evidence["totals"]["times_passed"] == sum(firm.values())
+    for load in evidence["loads"]:
+        assert load["passes"]["by_hour"] == [firm[load["id"], hour] for hour in range(24)]
+
+    print(f"{len(trips)} trips, {sum(expected.values())} overtakings, {sum(firm.values())} firm")
     timed(drivers[-1], "lines/on_day", gate=gates[0])
     timed(drivers[0], "my_trips/present")
     timed(drivers[-1], "my_trips/history", page=1)
@@ -158,16 +190,22 @@ def check_month(read_log):
     assert timed(office, "review/to_check", page=1)["total"] == FORGETFUL
 
 
-with tempfile.TemporaryDirectory() as folder, open(f"{folder}/log", "w") as log:
-    settings = {
-        "DATA": f"{folder}/data",
-        "ADMIN_EMAIL": "secretary@example.com",
-        "ADMIN_PASSWORD": PASSWORD,
-        "SMTP": "log",
-    }
-    server = subprocess.Popen([os.environ["PROGRAM"]], env=os.environ | settings, stdout=log, stderr=log)
-    try:
-        check_month(lambda: open(log.name).read())
-    finally:
-        server.terminate()
-        server.wait()
+def run_server(check, fill_data=lambda folder: None):
+    with tempfile.TemporaryDirectory() as folder, open(f"{folder}/log", "w") as log:
+        fill_data(f"{folder}/data")
+        settings = {
+            "DATA": f"{folder}/data",
+            "ADMIN_EMAIL": "secretary@example.com",
+            "ADMIN_PASSWORD": PASSWORD,
+            "SMTP": "log",
+        }
+        server = subprocess.Popen([os.environ["PROGRAM"]], env=os.environ | settings, stdout=log, stderr=log)
+        try:
+            check(lambda: open(log.name).read())
+        finally:
+            server.terminate()
+            server.wait()
+
+
+if __name__ == "__main__":
+    run_server(check_month)
