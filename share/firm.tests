@@ -35,7 +35,11 @@ test "a waiting truck was surely in line only until its driver last said so" {
 // Which of a sketch's times are pressed, and how long after joining it was last said to be there.
 pub data Pressing { joined: Bool, ended: Bool, still_here: FewMinutes? }
 
-pub fn timed_trucks_of(sketches: [(Sketch, Pressing)], allowance: Allowance, step: Int) -> List<Truck> {
+pub fn timed_trucks_of(
+  sketches: [(Sketch, Pressing)],
+  allowance: Allowance,
+  step: Int,
+) -> List<Truck> {
   plain = trucks_of(sketches.map(it => it.0), step: step)
   List.filled_by(plain.size, i => {
     pressing = sketches[i].1

@@ -46,7 +46,12 @@ fn in_focus(all_dots: [Dot], picked: Text?) -> Set<Text>? {
 // The lines are only for a pointer. A keyboard picks a truck from the list beside them.
 pub view Drawing(line: Line, setup: Setup, picked: Text?, on.pick: Text) {
   live paper = Paper(line)
-  live all_dots = dots(line.trucks.map(drawn => drawn.truck), line.period, line.now, (passer, passed) => line.trucks[passed].firm_passers.has(passer))
+  live all_dots = dots(
+    line.trucks.map(drawn => drawn.truck),
+    line.period,
+    line.now,
+    (passer, passed) => line.trucks[passed].firm_passers.has(passer),
+  )
   live shown_dots =
     @all_dots.filter(dot => picked is none or picked == dot.passer_id or picked == dot.passed_id)
   live focus = in_focus(@all_dots, picked)

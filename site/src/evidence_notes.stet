@@ -9,7 +9,8 @@ pub fn title(found: Evidence, setup: Setup) -> Text {
 
 // Such as 1 of 3 overtakings is firm, allowing 15 minutes either way on each typed time.
 pub fn firm_count(found: Evidence) -> Text {
-  (firm, all) = (found.firm_overtakings, found.all_overtakings.with_noun("overtaking", "overtakings"))
+  (firm, all) =
+    (found.firm_overtakings, found.all_overtakings.with_noun("overtaking", "overtakings"))
   verb = if firm == 1 { "is" } else { "are" }
   "{firm.with_commas()} of {all} {verb} firm, allowing {words.minutes(found.allowance)} either way on each typed time."
 }
@@ -23,9 +24,13 @@ const usual_method: List<Text> = [
 
 pub fn method(found: Evidence) -> List<Text> {
   var paragraphs = copy usual_method
-  paragraphs.push("A firm overtaking stands even if each time that a driver typed is off by up to {words.minutes(found.allowance)}, either way. A time that came from pressing a button in the app is taken as exact, unless it ended a wait of over 24 hours. A truck that's still waiting is firmly overtaken only before its driver last pressed “I'm still here”.")
+  paragraphs.push(
+    "A firm overtaking stands even if each time that a driver typed is off by up to {words.minutes(found.allowance)}, either way. A time that came from pressing a button in the app is taken as exact, unless it ended a wait of over 24 hours. A truck that's still waiting is firmly overtaken only before its driver last pressed “I'm still here”."
+  )
   if found.basis is :firm {
-    paragraphs.push("These figures count only the firm overtakings. A truck's time lost counts only from when it was first firmly overtaken, and for as long as it was surely in line. The trips and their waits are all counted.")
+    paragraphs.push(
+      "These figures count only the firm overtakings. A truck's time lost counts only from when it was first firmly overtaken, and for as long as it was surely in line. The trips and their waits are all counted."
+    )
   }
 
   paragraphs

@@ -33,7 +33,14 @@ view EvidenceScreen(
       <button class="primary" on.click={Window.print()}><Icon name={icons.printer}/>"Print"</button>
     </div>
   </header>
-  <Filters setup={@setup} gate={gate} from={@found.from} to={@found.to} basis={@basis} key={@scope}/>
+  <Filters
+    setup={@setup}
+    gate={gate}
+    from={@found.from}
+    to={@found.to}
+    basis={@basis}
+    key={@scope}
+  />
   <BasisPicker basis={edit @basis}/>
   if @found.totals.trips == 0 and @found.set_aside > 0 {
     <p class="empty">

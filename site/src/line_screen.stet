@@ -85,7 +85,11 @@ view Board(line: Line, setup: Setup, edit trip: Text) {
 
   <dl class="stats">
     <Stat label="Trucks" value="{totals.trips}"/>
-    <Stat label="Overtakings" value={totals.times_passed.with_commas()} note="{line.firm_overtakings.with_commas()} firm"/>
+    <Stat
+      label="Overtakings"
+      value={totals.times_passed.with_commas()}
+      note="{line.firm_overtakings.with_commas()} firm"
+    />
     <Stat
       label="Time lost"
       value={words.length(totals.minutes_lost)}

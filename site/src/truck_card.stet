@@ -26,7 +26,9 @@ pub view TruckCard(drawn: Drawn, line: Line, setup: Setup, on.close) {
       <li>"Waited {words.length((truck.stay.ended() else line.now) - truck.stay.joined)}"</li>
       <li class.passing={standing.passed_by > 0}>
         if standing.passed_by == 0 { "Nobody passed it" } else { "{words.passed_by(standing)}" }
-        if that_day < standing.passed_by { " ({that_day} on this day, {drawn.firm_passers.count()} firmly)" }
+        if that_day < standing.passed_by {
+          " ({that_day} on this day, {drawn.firm_passers.count()} firmly)"
+        }
       </li>
       if standing.minutes_lost > 0 {
         <li class="passing">"Lost about {words.length(standing.minutes_lost)}"</li>
