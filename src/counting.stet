@@ -57,6 +57,12 @@ pub spec fn pairs(passers: [Truck], passed: [Truck], period: Period, heading: He
   passed.sum(truck => passers_among(passers, truck, period, heading))
 }
 
+// No count of firm overtakings is more than its counterpart, under any heading.
+pub proof fn firm_are_fewer(scope: Scope, heading: Heading) {
+  claim scope.overtakings(Heading { ..heading, basis: :firm })
+    <= scope.overtakings(Heading { ..heading, basis: :reported })
+}
+
 // ## Lemmas
 
 // Both trucks in an overtaking were present.
@@ -94,7 +100,12 @@ proof fn only_present_are_passed(scope: Scope, present: [Truck], heading: Headin
 }
 
 // With no load, this is about all the waits.
-pub proof fn waits_count_each_overtaking(scope: Scope, waits: [Wait], load_id: Text?, basis: Basis) {
+pub proof fn waits_count_each_overtaking(
+  scope: Scope,
+  waits: [Wait],
+  load_id: Text?,
+  basis: Basis,
+) {
   require scope.has_waits(waits)
   claim waits.sum(wait => share_of(wait, load_id, basis))
     == scope.overtakings(Heading { basis, passed_load: load_id })
@@ -152,7 +163,11 @@ pub proof fn line_is_enough(
       other => other.overtakes_within(wait.truck, period),
       other => other.overtakes_within(wait.truck, period),
     )
-    permutation_filter(line, wide, other => other.overtakes_within(wait.truck, period) and firmly_overtakes(other, wait.truck))
+    permutation_filter(
+      line,
+      wide,
+      other => other.overtakes_within(wait.truck, period) and firmly_overtakes(other, wait.truck),
+    )
     filter_twice(
       trucks,
       truck => truck.gate_id == gate_id and truck.stay.touches(span),

@@ -23,3 +23,20 @@ pub fn Presses.leeway(self, allowance: Allowance) -> Leeway {
     still_here: @still_here,
   }
 }
+
+// Whether `real` is what might have happened to a truck that was reported so. One that's still
+// waiting may have left at any time, but not before its driver last said that it was there.
+pub spec fn Presses.permit(self, reported: Stay, real: Stay, allowance: Allowance) -> Bool {
+  is_near(real.joined, reported.joined, @joined, allowance)
+    and match (reported.ending, real.ending) {
+      (:entered(said), :entered(end)) | (:gave_up(said), :gave_up(end)) =>
+        is_near(end, said, @ended, allowance)
+      (:waiting, :waiting) => true
+      (:waiting, :entered(end)) | (:waiting, :gave_up(end)) => (@still_here else end) <= end
+      else => false
+    }
+}
+
+spec fn is_near(real: Minute, said: Minute, is_pressed: Bool, allowance: Allowance) -> Bool {
+  real == said or not is_pressed and said - allowance <= real <= said + allowance
+}

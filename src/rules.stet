@@ -108,7 +108,12 @@ pub State is saved_state.Stored {
     sightings_are_true = trips.all_changes(before.trips, (_, old_trip, new_trip) => {
       trip = new_trip else return true
       at = trip.presses.still_here else return true
-      trip.stay.ending is :waiting and (at == now or old_trip?.presses.still_here == at)
+      is_kept = old_trip?.presses.still_here == at
+      if trip.stay.ending is :waiting {
+        at == now or is_kept
+      } else {
+        is_kept and old_trip?.stay == trip.stay
+      }
     })
 
     kept_sightings = tx.keeps_rule(

@@ -14,8 +14,8 @@ import server/saved_state
 import server/store
 import ../share/clock { Minute, minute_of, minutes_per_day, Period, PortClock }
 import ../share/confirming
-import ../share/firm { Allowance }
-import ../share/overtaking { are_apart, Stay, Truck }
+import ../share/firm { Allowance, firmly_overtakes }
+import ../share/overtaking { are_apart, overtakes, Stay, Truck }
 import ./presses { Presses }
 import ./roles { Role }
 
@@ -95,7 +95,32 @@ pub fn Trip.truck(self, id: Str) -> Truck {
 
 // The same, with what it takes to tell which overtakings are firm.
 pub fn Trip.timed_truck(self, id: Str, allowance: Allowance) -> Truck {
+  // The claims about totals and the code that they judge both call this.
+  claim Truck { ..result, leeway: none } == @truck(id)
+  claim result.leeway is some(leeway)
+    and leeway.joined == (if @presses.joined { 0 } else { allowance })
+    and leeway.ended == (if @presses.ended { 0 } else { allowance })
+    and leeway.still_here == @presses.still_here
+
   Truck { ..@truck(id), leeway: @presses.leeway(allowance) }
+}
+
+// The port can't blame a firm overtaking on the drivers' memories: it's still an overtaking,
+// whatever really happened within the allowance.
+pub proof fn firm_overtakings_stand(
+  passer: Trip,
+  passed: Trip,
+  allowance: Allowance,
+  passer_really: Stay,
+  passed_really: Stay,
+) {
+  require firmly_overtakes(passer.timed_truck("a", allowance), passed.timed_truck("b", allowance))
+  require passer.presses.permit(passer.stay, passer_really, allowance)
+  require passed.presses.permit(passed.stay, passed_really, allowance)
+  claim overtakes(
+    Truck { ..passer.truck("a"), stay: passer_really },
+    Truck { ..passed.truck("b"), stay: passed_really },
+  )
 }
 
 pub data TripIndexes {

@@ -36,6 +36,20 @@ pub fn totals_of(waits: [Wait], period: Period, basis: Basis) -> Totals {
   }
 }
 
+// For the same waits, the firm figures are no larger, and the rest are no different.
+pub proof fn firm_totals_are_part(waits: [Wait], trucks: [Truck], period: Period) {
+  require every wait in waits { wait.is_true_to(trucks, period) }
+
+  spec firm = totals_of(waits, period, :firm)
+  spec all = totals_of(waits, period, :reported)
+  claim (firm.trips, firm.minutes, firm.typical_wait) == (all.trips, all.minutes, all.typical_wait)
+  claim firm.trips_passed <= all.trips_passed and firm.times_passed <= all.times_passed
+  claim firm.times_passed_waiting <= all.times_passed_waiting
+    and firm.minutes_lost <= all.minutes_lost
+
+  prove every wait in waits { wait.firmly_passed <= wait.times_passed }
+}
+
 fn whole_wait(wait: Wait, period: Period) -> Int? {
   entry = try wait.truck.stay.entered()
   if period.has(entry) { entry - wait.truck.stay.joined } else { none }

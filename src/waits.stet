@@ -108,6 +108,20 @@ fn waits_of(batch: [Truck], line: [Truck], period: Period, now: Minute) -> List<
   claim every wait in result { wait.is_true_to(line, period) }
 
   neighbors = neighbors_of(batch, line, period)
+  prove every truck in batch {
+    neighbors.count(
+      other => other.overtakes_within(truck, period) and firmly_overtakes(other, truck)
+    )
+      == line.count(
+        other => other.overtakes_within(truck, period) and firmly_overtakes(other, truck)
+      )
+  }
+
+  prove every truck in batch {
+    neighbors.count(other => other.overtakes_within(truck, period))
+      == line.count(other => other.overtakes_within(truck, period))
+  }
+
   batch.map(truck => wait_of(truck, neighbors, period, now))
 }
 
