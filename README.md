@@ -2,9 +2,11 @@
 
 Truck drivers outside a West African container port say when they joined a gate's line and when they got in. Each trip is drawn as a line between two time scales, so a crossing is one truck passing another. The app totals those crossings by kind of load and by hour, and estimates the waiting that they caused, as evidence for the drivers' association to take to the port.
 
-- **A driver** presses one button on joining and another on getting in, or types the times later. They see who's ahead, how many have passed them, and the drawing for any gate and day.
-- **The secretary** lists the gates and the kinds of load, lets new drivers in, and sets doubtful trips aside. "To check" points out waits of over 24 hours, and trips that overlap one of their driver's that was set aside. Only the secretary and a trip's own driver see who made it.
-- **The evidence** can be printed or downloaded. It has only totals.
+- **A driver** presses one button on joining and another on getting in, or types the times later. While waiting they can press "I'm still here". They see who's ahead, how many have passed them, and the drawing for any gate and day.
+- **The secretary** lists the gates and the kinds of load, sets the allowance, lets new drivers in, and sets doubtful trips aside. "To check" points out waits of over 24 hours, and trips that overlap one of their driver's that was set aside. Only the secretary and a trip's own driver see who made it.
+- **The evidence** can be printed or downloaded. It has only totals, of all overtakings or of the firm ones alone.
+
+**A firm overtaking** stands even if every typed time is off by the allowance, which is 15 minutes at first, and even if a waiting truck left just after its last "I'm still here". A time that came from a button is taken as exact. **A late press can't be detected:** a driver who presses an hour after getting in has a pressed time that's an hour late. Nor can the app tell whether a driver who presses is really at the gate.
 
 The first sixteen kinds of load, counting retired ones, each have a look of their own, on a screen or printed in color. The seventeenth looks like the first.
 
@@ -16,31 +18,38 @@ NOTES.md has the rules, the owner's decisions, and the questions that are still 
 
 Open http://127.0.0.1:8081 and sign in with those, which makes you the secretary. Under Office, choose the port's clock, and list a gate and a kind of load. `stet run` prints the mail that it would send, such as a new driver's code. It needs Node 22.15 or later.
 
-`stet prove` checks the proofs. `stet test --scripts` runs the tests, which need Chromium, and Python 3 for one script.
+`stet prove` checks the proofs. `stet test --scripts` runs the tests, which need Chromium, and Python 3 for two scripts.
 
 ## What's proved, and what's only tested
 
 The proofs take Stet's store at its word, and say nothing of a call that panics.
 
 **Who changes what.** Proved of every mutation, in src/rules.stet:
-- Only the secretary changes the port's name, clock, gates and kinds of load, and no gate or kind is ever removed.
+- Only the secretary changes the port's name, clock, allowance, gates and kinds of load, and no gate or kind is ever removed.
 - Only someone who has been let in reports a trip, and only in their own name. Its gate and load are listed ones.
 - Only its driver changes a trip's times, gate or load, or deletes it. Only the secretary sets it aside or counts it again.
 - A trip that's set aside can't be deleted, and no correction moves it out of the evidence's count of those set aside. This stops at that one trip: its driver can report the same wait with another minute of joining, which counts. If it overlaps the time that was set aside, it goes under "To check".
 - Only the secretary marks a trip "Looks right". The mark stands until the trip's times, outcome or gate change, and no longer.
 - No time that's saved is in the future.
+- A time becomes pressed only if it's the server's present minute, and stays so only while it's unchanged. No change leaves a long wait with a pressed end.
+- Only its driver says "I'm still here" of a trip. It takes the server's present minute, and is gone once the trip ends. Of the function that saves it, it's also proved that nothing else changes.
 
 **Who sees what.** Proved of each query and mutation that a driver has for the port and its trips:
 - No reply or refusal depends on who made someone else's trip (src/privacy.stet). That leaves out the secretary's exports, signing in, how long a reply takes, and any export that's added without its own proof there. Someone who watched the gate may still recognize a truck by its times, and someone who watches the drawing sees when a trip is added.
 - A newcomer is refused each of those queries, and a member is never refused the evidence or the drawing for a listed gate.
 
 **What counts.** One truck overtakes another exactly when it joined strictly later at the same gate, and got in strictly before the other got in or gave up, or while the other is still waiting. No two trucks overtake each other. The server's replies are proved to agree with trying that rule on every pair of saved trips that aren't set aside:
-- The evidence counts each overtaking in its period exactly once: under its gate, the passing truck's load and hour, and the pair of loads. The totals by gate, by load, by hour and by pair each add up to the headline number. Its count of trips is right too.
+- The evidence counts each overtaking in its period exactly once, or each firm one if that's chosen: under its gate, the passing truck's load and hour, and the pair of loads. The totals by gate, by load, by hour and by pair each add up to the headline number. Its count of trips is right too, and so is how many of all the overtakings it says are firm.
 - When a trip is set aside, the evidence for each gate and period that had it until then counts it as set aside, and no other evidence for those days does. An earlier release saved less, so a trip that it set aside may be counted only on its day of joining.
-- A day's line has each truck that was in it once, with that day's number of overtakings, and none that's set aside.
-- A trip's two counts, of the trucks that passed it and that it passed, are right in the drawing and in its driver's own list.
+- A day's line has each truck that was in it once, and none that's set aside. It has that day's number of overtakings, how many are firm, and which.
+- A trip's counts, of the trucks that passed it, that did so firmly, and that it passed, are right in the drawing and in its driver's own list.
 
 The last three, and the dots below, suppose that no saved time is later than the server's clock, which can only be false if that's put back.
+
+**What's firm.** The test for it is proved to be the rule in NOTES.md, and also:
+- A firm overtaking is still an overtaking however the two trips' typed times are moved within the allowance, and whenever a waiting truck really left, from its last "I'm still here" on.
+- No firm count of overtakings exceeds its counterpart, for any gate, load, hour or pair of loads.
+- For the same waits, the firm totals have the same trips, minutes waited and typical wait, and no more trucks overtaken or time lost. A truck that nobody firmly overtook has no firm time lost.
 
 **Doubtful waits.** Proved of the functions that the exports call, in src/access.stet and src/checking.stet:
 - A long wait is added, or has a time corrected, only if its exact length is confirmed.
@@ -58,19 +67,21 @@ The last three, and the dots below, suppose that no saved time is later than the
 **Checked on every save,** and not proved: no driver is in two lines at once, or reports another trip that begins in the same minute as one of theirs that's set aside. No trip ends before it begins, each trip has a driver, no gate or kind of load is given another's name, and only the secretary sets someone else's name.
 
 **Only tested:**
-- **The other figures:** the minutes waited and lost, the typical wait, how many trucks were overtaken, and how many overtakings are of trucks still waiting. They're compared with a plain count of generated trips, and the estimate with replays of a fair gate, in which trucks also give up. The number ahead of a driver is tested by example.
+- **The other figures:** the minutes waited, lost and firmly lost, that those add up across the tables, the typical wait, how many trucks were overtaken, and how many overtakings are of trucks still waiting. They're compared with a plain count of generated trips, and the estimate with replays of a fair gate, in which trucks also give up. The same test shows that the figures for all overtakings don't depend on the allowance or on any press. The number ahead of a driver is tested by example.
 - **Dates:** which days a request covers, and which minutes a day has.
 - **That a visitor is refused, and that only the secretary can use the office's exports.** A test finds every export by itself. Others play a scene twice with different drivers, who type, press, correct, delete and are set aside, and fail if any reply to an outsider differs.
+- **That a button's time is pressed and the form's is typed,** that a correction leaves the other time pressed, and that another driver isn't sent which are pressed. The firm dots may still let them work some of that out.
 - **That a trip's id doesn't say when it was saved,** which would show which trips were typed together. Those of 32 digits, from an earlier release, still do.
 - **The rest of "To check":** its order, its pages, its reasons, and that no trip is in it twice. The screen is compared with a plain model after drawn reports, corrections and decisions.
 - **That a driver is asked about a long wait,** and about no other, and that the form's last day follows the day of joining.
 - **That the sixteen loads' colors are far apart.** The stripes on the second eight were only looked at.
 - **That a true report is accepted,** and saved as it was typed.
-- **The screens and the spreadsheet,** including how places become pixels and totals become tables, that the printout fits on A4, and what happens on a lost reply, a stale screen, two presses at once or a crash.
-- **A month of 12,000 trips** on the built server, against an independent count, and that counting needs no memory for each overtaking.
+- **The screens and the spreadsheet,** including which dots are drawn as firm, how places become pixels and totals become tables, that the printout fits on A4, and what happens on a lost reply, a stale screen, two presses at once or a crash.
+- **A month of 12,000 trips** on the built server, against an independent count of all and of firm overtakings. The evidence needs no memory for each overtaking, and a day's line only a bit for each pair of its trucks.
+- **That data from before presses were kept opens,** with every time typed and an allowance of 15.
 
 ## Finding your way
-- share/ has the rule of overtaking, the estimate of time lost and the port's clock.
+- share/ has the rule of overtaking, which ones are firm, the estimate of time lost and the port's clock.
 - src/ is the server. state.stet has the saved data, rules.stet how it may change, and access.stet who may see it. counting.stet says plainly what each total has to come to.
 - site/ is the page. Each screen is a file that site/src/app.stet imports.
 
