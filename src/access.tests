@@ -94,6 +94,7 @@ test "no other driver is told which times were pressed, or when a driver was sti
     expect yaw.send(Server.lines.on_day(ids.east, none))?.trucks.size == 2
     say_still_here(yaw)
     get_in(yaw)
+    report_trip(yaw, typed(ids.east, ids.reefer, "03-01 03:00", ended: "03-01 04:00"))
   })
 }
 
