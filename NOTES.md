@@ -1,9 +1,8 @@
 # Notes
 
 ## Open questions
-- **Should a pressed end count again once its wait stops being long?** It doesn't. If a corrected time of joining makes a wait long, its end is typed for good, even if that correction is then undone. This errs toward fewer firm overtakings.
-- **May a driver press the end of a trip that they corrected back to still waiting?** They may, and it's pressed, since it's a new time from the server's clock. Like any late press, it can't be told from a prompt one.
-- **Should other drivers see which times are pressed?** They don't, nor a truck's last "I'm still here". They do see which dots are firm, from which some of that can be worked out.
+- **Should a driver's evidence have the numbers of drivers too?** It doesn't: only the secretary's screen, printout and spreadsheet have them. A driver sees every line, and can choose the gate and days. So "2 trips by 1 driver" would tell one who had recognized either truck who made the other trip, and so would a number that stays put as a trip is added. That breaks "Only a trip's driver and the secretary can find out who made it", so that rule was kept.
+- **Should the numbers of drivers be left out when there are few trips?** They aren't, like other small totals. But whoever is handed "2 trips by 1 driver" learns that the two had one driver, so the secretary should think before passing on the evidence for a quiet gate or day.
 
 ## Decisions
 The owner has settled these.
@@ -18,13 +17,17 @@ The owner has settled these.
 - **Small totals are shown.** If a kind of load had one trip in the period, the evidence gives its wait to the minute, and its hour if it passed anyone, which may be enough for the port to find the truck. Hiding such rows would stop the tables from adding up.
 - **The bars need a color printer.** The tables and the spreadsheet go by name.
 - **"Looks right" can't be taken back.** The trip can still be found in its week, and set aside.
+- **A pressed end that became part of a long wait stays typed,** even if the correction that made the wait long is undone. This errs toward fewer firm overtakings.
+- **A driver may press the end of a trip that they corrected back to still waiting.** It's pressed, since it's a new time from the server's clock. Like any late press, it can't be told from a prompt one.
+- **Other drivers don't see which times are pressed,** nor a truck's last "I'm still here". They do see which dots are firm, from which some of that can be worked out.
 - **People sign in by email, and the app is in English only.**
 
 ## Rules that always hold
 Who sees what:
 - Only a trip's driver and the secretary can find out who made it.
 - A visitor, or a newcomer who hasn't been let in, sees nothing of the port and can report nothing.
-- A driver sees every line and every total, with no names.
+- A driver sees every line, and every total of trips, overtakings and time, with no names.
+- Only the secretary is told how many different drivers there were.
 - Only the secretary sees "To check".
 
 Who changes what:
@@ -52,6 +55,8 @@ What counts:
 - A firm overtaking is still an overtaking however the typed times are moved within the allowance, and whenever a waiting truck really left, from its last "I'm still here" on.
 - No figure for all overtakings depends on the allowance, on which times are pressed, or on "I'm still here".
 - No firm count or time lost exceeds its counterpart, and each firm table adds up to the firm headline.
+- In the numbers of drivers, no driver is counted twice, and none is left out.
+- There are never more drivers than trips, nor more drivers overtaken than drivers or than trucks overtaken.
 
 ## Other rules that a user would notice
 - Times are kept to the minute. Trucks that joined in the same minute, or got in in the same minute, don't overtake each other.
@@ -79,4 +84,6 @@ What counts:
 - An overtaking is firm if the earliest that the passing truck could have joined is strictly after the latest that the other could have, and the latest that it could have got in is strictly before the minute until which the other was surely in line. This goes by what's known now, for earlier days too. Its day and hour stay as reported.
 - A truck's firm time lost is the part of its time lost between the reported minute that it was first firmly overtaken and the minute until which it was surely in line. So a day may have firm time lost and no firm overtaking.
 - The evidence counts "All overtakings" unless "Firm only" is chosen, which its address keeps and its title names. Trips, minutes waited and typical waits are the same in both. Either way the screen, the printout and the spreadsheet say how many of all the overtakings are firm, and what that means, with the allowance. A load's share of the firm overtakings may be larger than its share of them all.
+- The secretary's evidence says how many different drivers made the trips that it counts, and how many had a truck overtaken, or firmly overtaken under "Firm only". Each goes by the same trips as the number beside it. A driver is an account, so namesakes are two, and a disabled account or a secretary's counts. The tables have no such numbers.
+- The spreadsheet begins with the trips and the trucks overtaken, and in the secretary's each is followed by its drivers. With no trips, it has none of those rows.
 - The drawing tells firm dots from the others, and gives the day's firm count. Wherever a truck's "passed by" count is shown, so is how many were firm.
