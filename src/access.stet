@@ -4,7 +4,7 @@ part of state
 
 // Someone whom the secretary has let in. Only this module can make one, so code that needs one
 // can't skip the check, or ask as someone else.
-pub check Member { pub readonly id: Text }
+pub check Member { pub readonly id: Text, is_secretary: Bool }
 
 // The claims go by this, and not by the check below.
 pub spec fn is_let_in(user: User) -> Bool { user.role >= Role.driver.rank() }
@@ -19,7 +19,7 @@ fn let_through(id: Str, rank: Int) -> Member {
     fail calls.forbidden("The secretary hasn't let you in yet.").with_code("not_let_in")
   }
 
-  Member { id }
+  Member { id, is_secretary: rank >= Role.secretary.rank() }
 }
 
 // ## What every member sees
@@ -147,6 +147,13 @@ pub fn State.delete_trip(edit self, tx: saved_state.Tx, id: Str) {
 // Nothing else tells anyone who made a trip that isn't their own.
 pub fn State.driver_of(self, _secretary: Staff, id: Str) -> Text {
   @drivers.get(id) else panic("each trip has a driver")
+}
+
+// How many different drivers made these trucks' trips. Nobody but the secretary is told, since
+// "2 trips by 1 driver" names the maker of one trip to whoever recognized the other's truck.
+pub fn State.count_drivers(self, asker: Member, trucks: [Truck]) -> Int? {
+  if not asker.is_secretary { return none }
+  Set.of(trucks.map(truck => @drivers.get(truck.id) else panic("each trip has a driver"))).size
 }
 
 pub fn State.any_trip(self, _secretary: Staff, id: Str) -> Trip {

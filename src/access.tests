@@ -11,6 +11,7 @@ import ./presses { say_still_here }
 import ./report { correct_trip, newest, report_long, report_trip, typed }
 import ./reporting { current, get_in }
 import ./review { case_for }
+import ./evidence
 import ./lines
 import ./my_trips
 
@@ -68,6 +69,33 @@ test "no other driver can tell who made a trip" with scenarios {
     report_trip(yaw, typed(ids.east, ids.reefer, "03-01 03:00", ended: "03-01 04:00"))
     yaw.send(Server.reporting.join(ids.east, ids.reefer))
     expect yaw.send(Server.lines.on_day(ids.east, none))?.trucks.size == 3
+    say_still_here(yaw)
+    get_in(yaw)
+  })
+}
+
+// Ama made the first trip, and the second is hers in one world and Kofi's in the other. Yaw passes
+// both, so either number of drivers would tell him which.
+test "no other driver can tell whether two trips had one driver" with scenarios {
+  set_time_limit(5m)
+  two_worlds.run(play, worlds => {
+    (ids, ama, kofi, yaw) = (open_port(), driver("ama"), driver("kofi"), driver("yaw"))
+    report_trip(ama, typed(ids.east, ids.cocoa, "03-01 00:00", ended: "03-01 03:00"))
+    second = Server.reporting.add(typed(ids.east, ids.cocoa, "03-01 04:00", ended: "03-01 07:00"))
+    _ = worlds.secretly_either(
+      owner: secretary(),
+      outsiders: [copy yaw],
+      () => ama.post_call(second),
+      () => kofi.post_call(second),
+    )
+
+    for hour in ["01", "05"] {
+      report_trip(yaw, typed(ids.east, ids.reefer, "03-01 {hour}:00", ended: "03-01 {hour}:30"))
+    }
+
+    found = yaw.send(Server.evidence.report(none, none, none))
+    expect found.totals.trips_passed == 2 and found.drivers is none
+    yaw.send(Server.reporting.join(ids.east, ids.reefer))
     say_still_here(yaw)
     get_in(yaw)
   })

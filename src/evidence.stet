@@ -12,6 +12,9 @@ import ./waits { span_of, Wait, waits_in }
 pub data LoadTotals { key id: Text, totals: Totals, passes: Passes }
 pub data GateTotals { key id: Text, totals: Totals }
 
+// How many different drivers made the trips, and how many of them had a truck overtaken.
+pub data Drivers { all: Int, passed: Int }
+
 // `loads` has every kind, in the order that they're listed. The figures count the overtakings
 // that `basis` says, apart from `all_overtakings` and `firm_overtakings`.
 pub data Evidence {
@@ -23,6 +26,7 @@ pub data Evidence {
   all_overtakings: Int,
   firm_overtakings: Int,
   totals: Totals,
+  drivers: Drivers?,  // only for the secretary
   loads: List<LoadTotals>,
   gates: List<GateTotals>,
   set_aside: Int,
@@ -87,6 +91,7 @@ export query report(
     all_overtakings: waits.sum(wait => wait.times_passed),
     firm_overtakings: waits.sum(wait => wait.firmly_passed),
     totals: totals_of(waits, period, basis),
+    drivers: drivers_of(db, me, waits, basis),
     loads,
     set_aside: gates.sum(gate => db.count_set_aside(me, gate.id, period)),
     gates,
@@ -147,6 +152,14 @@ fn days_covered(from: time.Date?, to: time.Date?, today: time.Date) -> (time.Dat
   last = max(start, end).clamp(0, today.day_number())
   first = min(start, end).clamp(last - most_days + 1, last)
   (time.Date.from_day_number(first), time.Date.from_day_number(last))
+}
+
+fn drivers_of(db: State, me: Member, waits: [Wait], basis: Basis) -> Drivers? {
+  passed = waits.filter(wait => wait.passed(basis) > 0)
+  Drivers {
+    all: try db.count_drivers(me, waits.map(wait => wait.truck)),
+    passed: try db.count_drivers(me, passed.map(wait => wait.truck)),
+  }
 }
 
 // Each gate's totals, and the waits at all of them.

@@ -9,7 +9,7 @@ import ./main { play }
 import ./people { driver, secretary }
 import ./port { allow, Ids, move_to_lagos, open_port }
 import ./report { report_trip, typed }
-import ./state { saved_trucks }
+import ./state { give_trip, office_member, saved_trucks }
 
 // Reports these trips, and returns Ama. It's now 09:00 on Monday 1 March.
 //
@@ -212,6 +212,57 @@ test "the firm totals match a plain count, and the others don't depend on what's
 
     expect loads.sum(it => it.passes.by_hour.sum()) == expected.times_passed
   }
+}
+
+// Goes through the drivers one at a time. `makers` has the driver of each of `trucks`.
+fn plain_drivers(trucks: [Truck], makers: [Int], period: Period, basis: Basis) -> Drivers {
+  var drivers = Drivers { all: 0, passed: 0 }
+  for maker in 0..=12 {
+    var was_there = false, was_passed = false
+    for i, truck in trucks {
+      if makers[i] != maker { continue }
+      if truck.stay.joined <= period.last
+          and period.first <= (truck.stay.ended() else period.last) {
+        was_there = true
+      }
+
+      entries = trucks.filter_map(other => match basis {
+        :firm => plainly_firm_at(other, truck)
+        :reported => if overtakes(other, truck) { other.stay.entered() } else { none }
+      })
+
+      if entries.any(entry => period.first <= entry <= period.last) { was_passed = true }
+    }
+
+    if was_there { drivers.all += 1 }
+    if was_passed { drivers.passed += 1 }
+  }
+
+  drivers
+}
+
+test "the numbers of drivers match a plain count" (
+  sketches: List<((Sketch, Pressing), FewMinutes)>,
+  start: FewMinutes,
+  basis: Basis,
+  is_east_only: Bool,
+) {
+  trucks = timed_trucks_of(sketches.map(it => it.0), 15, step: 20)
+  var (db, me) = saved_trucks(trucks, i => i % 4 == 3)
+  var counted = List<Truck>(), makers = List<Int>()
+  for i, (_, maker) in sketches {
+    give_trip(edit db, trucks[i].id, "driver {maker}")
+    if i % 4 == 3 or is_east_only and trucks[i].gate_id != "east" { continue }
+    counted.push(trucks[i])
+    makers.push(maker)
+  }
+
+  gate_ids: List<Text> = if is_east_only { ["east"] } else { ["east", "west"] }
+  period = Period { first: start * 20, last: start * 20 + 159 }
+  (_, waits) = by_gate(db, me, gate_ids, period, 24 * 20, basis)
+  expect drivers_of(db, office_member(), waits, basis)
+    == plain_drivers(counted, makers, period, basis)
+  expect drivers_of(db, me, waits, basis) is none
 }
 
 test "the evidence needs memory for each trip, and none for each overtaking" (

@@ -7,7 +7,7 @@ import time
 import server/backend { Now, Tx }
 import ../share/firm { Basis }
 import ./account
-import ./evidence
+import ./evidence { Evidence }
 import ./lines
 import ./my_trips
 import ./port
@@ -72,7 +72,12 @@ pub fn evidence_names_nobody(
 ) -> ProofOnly<Bool> fails nothing {
   claim result
 
-  reads_alike(db, user, swap, it => evidence.report(user, it, at, gate_id, from, to, basis))
+  // The secretary is meant to be told how many drivers there were. Anyone else's whole reply is
+  // compared.
+  reads_alike(db, user, swap, it => {
+    found = evidence.report(user, it, at, gate_id, from, to, basis)
+    if user.role >= Role.secretary.rank() { Evidence { ..found, drivers: none } } else { found }
+  })
 }
 
 pub fn drawing_names_nobody(

@@ -254,8 +254,12 @@ pub fn saved_trucks(trucks: [Truck], is_aside: fn(Int) -> Bool) -> (State, Membe
     }
   }
 
-  (db, Member { id: "ama" })
+  (db, Member { id: "ama", is_secretary: false })
 }
+
+pub fn office_member() -> Member { Member { id: "office", is_secretary: true } }
+
+pub fn give_trip(edit db: State, id: Str, driver_id: Str) { db.drivers.put(id, driver_id) }
 
 // Each of a sketch's minutes is six hours here, so trips span days and end on their edges. Any of
 // them may be set aside, however it ended.

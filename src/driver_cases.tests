@@ -1,0 +1,105 @@
+// The cases from the ticket on how many drivers stand behind the evidence. Scenes start on Monday
+// 1 March 2027, so yesterday is 28 February.
+import time
+import server/scenarios { TestClient }
+import ../share/firm { Basis }
+import ./account { signed_in }
+import ./evidence
+import ./main { play }
+import ./my_trips
+import ./people { driver, invited, secretary }
+import ./port { Ids, open_port }
+import ./report { newest, report_trip, typed }
+import ./review { case_for }
+
+// The trips, their drivers, the trucks overtaken and their drivers, as the secretary is told them.
+fn figures(
+  gate_id: Text? = none,
+  from: Str? = none,
+  to: Str? = none,
+  basis: Basis = :reported,
+) -> (Int, Int, Int, Int) {
+  found = secretary().send(Server.evidence.report(gate_id, date(from), date(to), basis))
+  drivers = found.drivers else panic("the secretary is told")
+  (found.totals.trips, drivers.all, found.totals.trips_passed, drivers.passed)
+}
+
+fn date(day: Str?) -> time.Date? { time.Date.parse("2027-{try day}") else panic("not a day") }
+
+fn wait_yesterday(member: TestClient, gate_id: Str, load_id: Str, from: Str, to: Str) {
+  report_trip(member, typed(gate_id, load_id, "02-28 {from}", ended: "02-28 {to}"))
+}
+
+// Kofi passes both of Ama's trucks firmly, and Esi's but not firmly. Returns Ama's account's id.
+fn report_five_trips(ids: Ids) -> Text {
+  ((ama, ama_id), kofi) = (invited("ama"), driver("kofi"))
+  wait_yesterday(ama, ids.east, ids.cocoa, "06:00", "10:00")
+  wait_yesterday(ama, ids.east, ids.cocoa, "12:00", "16:00")
+  wait_yesterday(kofi, ids.east, ids.cocoa, "07:00", "08:00")
+  wait_yesterday(kofi, ids.east, ids.cocoa, "13:00", "14:00")
+  wait_yesterday(driver("esi"), ids.east, ids.cocoa, "06:50", "10:30")
+  ama_id
+}
+
+// The same, and Yaw passes Ama at the other gate.
+fn report_seven_trips(ids: Ids) -> Text {
+  ama_id = report_five_trips(ids)
+  wait_yesterday(signed_in("ama"), ids.west, ids.reefer, "17:00", "19:00")
+  wait_yesterday(driver("yaw"), ids.west, ids.cocoa, "17:40", "18:00")
+  ama_id
+}
+
+test "a driver counts once, and under Firm only is overtaken only if firmly" with scenarios {
+  play(() => {
+    _ = report_five_trips(open_port())
+    expect figures() == (5, 3, 3, 2) and figures(basis: :firm) == (5, 3, 2, 1)
+  })
+}
+
+test "a driver counts once across gates and loads" with scenarios {
+  play(() => {
+    ids = open_port()
+    _ = report_seven_trips(ids)
+    expect figures(gate_id: ids.west) == (2, 2, 1, 1) and figures() == (7, 4, 4, 2)
+  })
+}
+
+test "a trip that's set aside adds no driver, but its driver's others do" with scenarios {
+  play(() => {
+    _ = report_seven_trips(open_port())
+    (office, esis) = (secretary(), newest(signed_in("esi")).id)
+    office.send(Server.review.set_aside(case_for(esis), "Seen at home"))
+    expect figures() == (6, 3, 3, 1)
+    office.send(Server.review.count_again(case_for(esis)))
+    expect figures() == (7, 4, 4, 2)
+
+    amas_first = copy signed_in("ama").send(Server.my_trips.history(1)).trips[2].truck.id
+    office.send(Server.review.set_aside(case_for(amas_first), "Seen at home"))
+    expect figures() == (6, 4, 3, 2)
+  })
+}
+
+test "a namesake is another driver, and a disabled account and a secretary count" with scenarios {
+  play(() => {
+    (ids, office) = (open_port(), secretary())
+    ama_id = report_seven_trips(ids)
+    wait_yesterday(invited("kofi2", called: "kofi").0, ids.west, ids.cocoa, "20:00", "21:00")
+    office.send(Server.people.set_disabled(ama_id, true))
+    expect figures() == (8, 5, 4, 2)
+    wait_yesterday(office, ids.west, ids.cocoa, "19:30", "22:00")
+    expect figures() == (9, 6, 5, 3)
+  })
+}
+
+test "a driver counts on each day in line, and as overtaken on the day that it happened"
+    with scenarios {
+  play(() => {
+    ids = open_port()
+    report_trip(driver("yaw"), typed(ids.east, ids.cocoa, "02-27 22:00", ended: "02-28 03:00"))
+    report_trip(driver("kofi"), typed(ids.east, ids.cocoa, "02-27 22:40", ended: "02-27 23:00"))
+    expect figures(from: "02-27", to: "02-27") == (2, 2, 1, 1)
+    expect figures(from: "02-28", to: "02-28") == (1, 1, 0, 0)
+    expect figures(from: "02-27", to: "02-28") == (2, 2, 1, 1)
+    expect figures(from: "03-01", to: "03-01") == (0, 0, 0, 0)
+  })
+}
