@@ -1,10 +1,11 @@
 // The cases from the ticket on how many drivers stand behind the evidence. Scenes start on Monday
 // 1 March 2027, so yesterday is 28 February.
+import test_tabs { css }
 import time
 import server/scenarios { TestClient }
 import ../share/firm { Basis }
 import ./account { signed_in }
-import ./evidence
+import ./evidence { count_off_the_paper, last_sheet, printout }
 import ./main { play }
 import ./my_trips
 import ./people { driver, invited, secretary }
@@ -101,5 +102,61 @@ test "a driver counts on each day in line, and as overtaken on the day that it h
     expect figures(from: "02-28", to: "02-28") == (1, 1, 0, 0)
     expect figures(from: "02-27", to: "02-28") == (2, 2, 1, 1)
     expect figures(from: "03-01", to: "03-01") == (0, 0, 0, 0)
+  })
+}
+
+// ## Through the page
+
+test "the screen, the printout and the spreadsheet have the drivers, under either choice"
+    with scenarios, test_tabs {
+  play(() => {
+    _ = report_five_trips(open_port())
+    tab = secretary().open_tab("/evidence")
+    for (choice, headline, rows) in [
+      (
+        "All overtakings",
+        "3|in 5 trips by 3 drivers|3|with 2 drivers, in 60% of the trips",
+        "Trips,5|Drivers,3|Trucks overtaken,3|Drivers overtaken,2",
+      ),
+      (
+        "Firm only",
+        "2|in 5 trips by 3 drivers|2|with 1 driver, in 40% of the trips",
+        "Trips,5|Drivers,3|Trucks firmly overtaken,2|Drivers firmly overtaken,1",
+      ),
+    ] {
+      tab.click(choice)
+      expect last_sheet(tab)[1..5].join("|") == rows
+      for is_printing in [true, false] {
+        tab.set_printing(is_printing)
+        expect tab.texts(css("dd"))[..4].join("|") == headline
+      }
+    }
+  })
+}
+
+test "the page says 1 driver, and has no numbers for days with no trips" with scenarios, test_tabs {
+  play(() => {
+    ids = open_port()
+    wait_yesterday(driver("yaw"), ids.east, ids.cocoa, "01:00", "03:00")
+    tab = secretary().open_tab("/evidence")
+    expect tab.texts(css("dd"))[..4].join("|")
+      == "0|in 1 trip by 1 driver|0|with 0 drivers, in 0% of the trips"
+
+    tab.visit("/evidence?from=2027-03-01&to=2027-03-01")
+    expect tab.is_visible("No trips were reported for these days.") and tab.count(css("dd")) == 0
+    sheet = last_sheet(tab)
+    expect sheet[1].starts_with("Load,Trips,") and sheet[2] == "Hour,Overtakings"
+  })
+}
+
+test "the secretary's printout fits on the paper with its drivers" with scenarios, test_tabs {
+  set_time_limit(2m)
+  play(() => {
+    _ = report_seven_trips(open_port())
+    tab = printout(secretary())
+    expect tab.is_visible("in 7 trips by 4 drivers")
+    expect tab.is_visible("with 2 drivers, in 57% of the trips")
+    expect count_off_the_paper(tab, "main :is(th, td, dd, li, p)") == 0
+    expect not tab.overflows_horizontally(css("html")) and not tab.overflows_horizontally(css("dd"))
   })
 }

@@ -325,17 +325,18 @@ test "choosing a gate and days narrows the screen and its spreadsheet" with scen
 
     tab.click("Spreadsheet")
     lines = tab.downloads()[0].text().lines().map(line => Text(line.trim()))
-    expect lines[2..6].join("|")
+    expect lines[1..3] == ["Trips,5", "Trucks overtaken,3"]
+    expect lines[4..8].join("|")
       == "Cocoa,2,0,3,900,765|Reefer,1,3,0,75,0|Empty,2,1,1,300,0|Hour,Overtakings,By Cocoa,By Reefer,By Empty"
-    expect lines[8] == "2,3,0,3,0" and lines[12] == "6,1,0,0,1"
-    expect lines[30] == "How this was counted" and lines.size == 38
+    expect lines[10] == "2,3,0,3,0" and lines[14] == "6,1,0,0,1"
+    expect lines[32] == "How this was counted" and lines.size == 40
 
     tab.visit("/evidence?from=2027-01-01&to=2027-01-31")
     expect tab.is_visible("No trips were reported for these days.")
   })
 }
 
-fn last_sheet(tab: BrowserTab) -> List<Text> {
+pub fn last_sheet(tab: BrowserTab) -> List<Text> {
   tab.click("Spreadsheet")
   sheet = tab.downloads().last()?.text() else panic("nothing was downloaded")
   sheet.lines().map(line => Text(line.trim()))
@@ -353,9 +354,10 @@ test "the screen, the printout and the spreadsheet follow Firm only, which a rel
     expect tab.attribute("Firm only", "aria-pressed") == "true"
     sheet = last_sheet(tab)
     expect sheet[0].contains("Overtaking at the port: Firm only")
-    expect sheet[2..5] == ["Cocoa,1,0,1,360,16", "Reefer,2,1,0,448,0", "Empty,1,0,0,270,0"]
-    expect sheet[15] == "9,0,0,0,0" and sheet[17] == "11,1,0,1,0"
-    expect sheet[31].contains(one_of_three)
+    expect sheet[1..3] == ["Trips,4", "Trucks firmly overtaken,1"]
+    expect sheet[4..7] == ["Cocoa,1,0,1,360,16", "Reefer,2,1,0,448,0", "Empty,1,0,0,270,0"]
+    expect sheet[17] == "9,0,0,0,0" and sheet[19] == "11,1,0,1,0"
+    expect sheet[33].contains(one_of_three)
 
     for is_printing in [false, true] {
       tab.set_printing(is_printing)
@@ -408,7 +410,7 @@ test "either choice says how many overtakings are firm, and outlasts a change of
 // A4, less its margins, in CSS pixels.
 const paper_width = 718
 
-fn printout(member: TestClient) -> BrowserTab {
+pub fn printout(member: TestClient) -> BrowserTab {
   tab = member.open_tab("/evidence")
   tab.resize(paper_width, 1_040)
   tab.set_printing(true)
@@ -426,7 +428,7 @@ fn carry_each(names: [Text]) -> TestClient {
   ama
 }
 
-fn count_off_the_paper(tab: BrowserTab, target: Str) -> Int {
+pub fn count_off_the_paper(tab: BrowserTab, target: Str) -> Int {
   tab.bounding_boxes(css(target)).count(box => box.x + box.width > F64(paper_width))
 }
 

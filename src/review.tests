@@ -109,7 +109,7 @@ test "a forgotten trip is pointed out, set aside with a reason, and counted agai
     tab.click("Set it aside")
 
     tab.visit("/evidence")
-    expect tab.is_visible("in 6 trips") and tab.texts(css("dd"))[0] == "3"
+    expect tab.is_visible("in 6 trips by 5 drivers") and tab.texts(css("dd"))[0] == "3"
     expect tab.is_visible("Trips that the secretary set aside as doubtful: 1")
     expect ama.send(Server.lines.on_day(none, none))?.trucks.size == 4
     expect signed_in("kofi")

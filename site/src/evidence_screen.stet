@@ -120,17 +120,19 @@ view Finding(found: Evidence, setup: Setup) {
 
 view Headline(found: Evidence) {
   (totals, is_firm) = (found.totals, found.basis is :firm)
+  by_drivers = found.drivers.map(it => " by {words.drivers(it.all)}") else ""
+  with_drivers = found.drivers.map(it => "with {words.drivers(it.passed)}, in ") else ""
 
   <dl class="stats">
     <Stat
       label={if is_firm { "Firm overtakings" } else { "Overtakings" }}
       value={totals.times_passed.with_commas()}
-      note="in {totals.trips.with_noun("trip", "trips")}"
+      note="in {totals.trips.with_noun("trip", "trips")}{by_drivers}"
     />
     <Stat
       label={if is_firm { "Trucks firmly overtaken" } else { "Trucks overtaken" }}
       value={totals.trips_passed.with_commas()}
-      note="{words.share(totals.trips_passed, totals.trips)} of the trips"
+      note="{with_drivers}{words.share(totals.trips_passed, totals.trips)} of the trips"
     />
     <Stat
       label={if is_firm { "Firm time lost" } else { "Time lost to overtaking" }}

@@ -12,6 +12,7 @@ import ./words
 pub fn file(found: Evidence, setup: Setup, scope: Str) -> File {
   var sheet = csv.Writer.for_people(',')
   sheet.write_row([evidence_notes.title(found, setup), Text(scope)])
+  if found.totals.trips > 0 { write_counts(edit sheet, found) }
   write_loads(edit sheet, found, setup)
   write_hours(edit sheet, found, setup)
   sheet.write_row([evidence_notes.heading])
@@ -24,6 +25,14 @@ pub fn file(found: Evidence, setup: Setup, scope: Str) -> File {
   text: Text = "\u{feff}{sheet.take_text()}"
   prefix = if found.basis is :firm { "firm-" } else { "" }
   File([text], "{prefix}overtaking-{found.from}-to-{found.to}.csv")
+}
+
+fn write_counts(edit sheet: csv.Writer, found: Evidence) {
+  overtaken = if found.basis is :firm { "firmly overtaken" } else { "overtaken" }
+  sheet.write_row(["Trips", "{found.totals.trips}"])
+  if found.drivers is some(drivers) { sheet.write_row(["Drivers", "{drivers.all}"]) }
+  sheet.write_row(["Trucks {overtaken}", "{found.totals.trips_passed}"])
+  if found.drivers is some(drivers) { sheet.write_row(["Drivers {overtaken}", "{drivers.passed}"]) }
 }
 
 fn write_loads(edit sheet: csv.Writer, found: Evidence, setup: Setup) {

@@ -85,6 +85,8 @@ pub fn minutes(count: Int) -> Text { count.with_noun("minute", "minutes") }
 
 pub fn trucks(count: Int) -> Text { count.with_noun("truck", "trucks") }
 
+pub fn drivers(count: Int) -> Text { count.with_noun("driver", "drivers") }
+
 // Such as Passed by 3 trucks, 1 firmly.
 pub fn passed_by(standing: Standing) -> Text {
   "Passed by {trucks(standing.passed_by)}, {standing.firmly_passed_by.with_commas()} firmly"
