@@ -9,6 +9,7 @@ import datetime
 import http.client
 import itertools
 import json
+import math
 import os
 import random
 import re
@@ -132,6 +133,23 @@ def count_firm(trips, still_here, allowance):
     return counts
 
 
+def count_drivers(trips, still_here, allowance):
+    """With no allowance, and every waiting truck still here, this goes by all overtakings."""
+    overtaken = set()
+    line = sorted(trips, key=lambda trip: trip.joined)
+    for place, passed in enumerate(line):
+        sure_until = passed.entered - allowance if passed.entered else still_here.get(passed.driver, 0)
+        if any(
+            passer.gate == passed.gate
+            and passer.joined - allowance > passed.joined + allowance
+            and passer.entered
+            and passer.entered + allowance < sure_until
+            for passer in itertools.takewhile(lambda trip: trip.joined < sure_until, line[place:])
+        ):
+            overtaken.add(passed.driver)
+    return {"all": len({trip.driver for trip in trips}), "passed": len(overtaken)}
+
+
 def timed(client, export, **arguments):
     began = time.monotonic()
     result = client.call(export, **arguments)
@@ -162,6 +180,10 @@ def check_month(read_log):
     for load in evidence["loads"]:
         assert load["passes"]["by_hour"] == [expected[load["id"], hour] for hour in range(24)]
 
+    assert "drivers" not in evidence
+    told = timed(office, "evidence/report", **{"from": "2000-01-01"})
+    assert told["drivers"] == count_drivers(trips, dict.fromkeys(range(FORGETFUL), math.inf), allowance=0)
+
     # Half of those who are still waiting say so.
     still_here = {}
     for number, driver in enumerate(drivers[: FORGETFUL // 2]):
@@ -174,6 +196,9 @@ def check_month(read_log):
     assert evidence["firm_overtakings"] == evidence["totals"]["times_passed"] == sum(firm.values())
     for load in evidence["loads"]:
         assert load["passes"]["by_hour"] == [firm[load["id"], hour] for hour in range(24)]
+
+    told = timed(office, "evidence/report", basis="firm", **{"from": "2000-01-01"})
+    assert told["drivers"] == count_drivers(trips, still_here, allowance=15)
 
     print(f"{len(trips)} trips, {sum(expected.values())} overtakings, {sum(firm.values())} firm")
     timed(drivers[-1], "lines/on_day", gate=gates[0])
