@@ -4,7 +4,7 @@ part of state
 
 // Someone whom the secretary has let in. Only this module can make one, so code that needs one
 // can't skip the check, or ask as someone else.
-pub check Member { pub readonly id: Text, is_secretary: Bool }
+pub check Member { pub readonly id: Text, pub readonly is_secretary: Bool }
 
 // The claims go by this, and not by the check below.
 pub spec fn is_let_in(user: User) -> Bool { user.role >= Role.driver.rank() }
@@ -149,11 +149,32 @@ pub fn State.driver_of(self, _secretary: Staff, id: Str) -> Text {
   @drivers.get(id) else panic("each trip has a driver")
 }
 
+// Whether `roll` has the driver of each of these trucks just once, and nobody else.
+spec fn State.is_roll_of(self, trucks: [Truck], roll: [Text]) -> Bool {
+  roll.all_distinct(id => id)
+    and (every truck in trucks { @drivers.row(truck.id) is some(id) and roll.has(id) })
+    and every id in roll {
+      any truck in trucks { @drivers.row(truck.id) == id }
+    }
+}
+
+// Whether just that many different drivers made these trucks' trips.
+pub spec fn State.has_drivers(self, trucks: [Truck], count: Int) -> Bool {
+  opaque
+
+  any roll: List<Text> { @is_roll_of(trucks, roll) and roll.size == count }
+}
+
 // How many different drivers made these trucks' trips. Nobody but the secretary is told, since
 // "2 trips by 1 driver" names the maker of one trip to whoever recognized the other's truck.
 pub fn State.count_drivers(self, asker: Member, trucks: [Truck]) -> Int? {
+  claim (result is not none) == asker.is_secretary
+  claim if result is some(count) { @has_drivers(trucks, count) and count <= trucks.size }
+
   if not asker.is_secretary { return none }
-  Set.of(trucks.map(truck => @drivers.get(truck.id) else panic("each trip has a driver"))).size
+  roll = Set.of(trucks.map(truck => @drivers.get(truck.id) else panic("each trip has a driver")))
+  prove @is_roll_of(trucks, roll.keys())
+  roll.size
 }
 
 pub fn State.any_trip(self, _secretary: Staff, id: Str) -> Trip {
@@ -216,4 +237,30 @@ fn doubt_of(trip: Trip, reason: Reason, now: Minute) -> Doubt {
   first = trip.stay.joined
   in_line = Period { first, last: trip.stay.ended() else max(first, now) }
   Doubt { reason, gate_id: trip.gate_id, in_line }
+}
+
+// ## Lemmas
+
+pub proof fn same_drivers(db: State, trucks: [Truck], reordered: [Truck], count: Int) {
+  require db.has_drivers(trucks, count) and is_permutation(trucks, reordered)
+  claim db.has_drivers(reordered, count)
+
+  prove every truck in trucks { reordered.has(truck) }
+  prove every truck in reordered { trucks.has(truck) }
+  prove every roll: List<Text> {
+    if db.is_roll_of(trucks, roll) { db.is_roll_of(reordered, roll) }
+  }
+}
+
+// Some of the trucks have no more drivers than all of them do.
+pub proof fn fewer_drivers(db: State, part: [Truck], of_part: Int, whole: [Truck], of_whole: Int) {
+  require db.has_drivers(part, of_part) and db.has_drivers(whole, of_whole)
+  require every truck in part { whole.has(truck) }
+  claim of_part <= of_whole
+
+  prove every few: List<Text>, many: List<Text> {
+    if db.is_roll_of(part, few) and db.is_roll_of(whole, many) { few.size <= many.size }
+  } by {
+    if db.is_roll_of(part, few) and db.is_roll_of(whole, many) { pigeonhole(few, id => id, many) }
+  }
 }

@@ -46,6 +46,11 @@ pub spec fn Scope.present(self) -> List<Truck> {
   @trucks.filter(truck => @gate_ids.has(truck.gate_id) and truck.stay.touches(@period))
 }
 
+// Those of them that were overtaken at least once in the period.
+pub spec fn Scope.overtaken(self, basis: Basis) -> List<Truck> {
+  @present().filter(truck => @passers_of(truck, Heading { basis }) > 0)
+}
+
 // Whether there's one wait for each truck that was present, and it's right.
 pub spec fn Scope.has_waits(self, waits: [Wait]) -> Bool {
   is_permutation(waits.map(wait => wait.truck), @present())
@@ -118,6 +123,20 @@ pub proof fn waits_count_each_overtaking(
   }
 
   only_present_are_passed(scope, waits.map(wait => wait.truck), heading)
+}
+
+pub proof fn waits_find_the_overtaken(scope: Scope, waits: [Wait], basis: Basis) {
+  require scope.has_waits(waits)
+  claim is_permutation(
+    waits.filter(wait => wait.passed(basis) > 0).map(wait => wait.truck),
+    scope.overtaken(basis),
+  )
+
+  prove every wait in waits {
+    wait.passed(basis) == scope.passers_of(wait.truck, Heading { basis })
+  } by {
+    prove scope.present().has(wait.truck)
+  }
 }
 
 // Waits that were worked out from one gate's line are right about all the trips, if that line's

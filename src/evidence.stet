@@ -5,6 +5,7 @@ import server/backend { Now, User }
 import ../share/clock { Minute, minute_of, Period, PortClock }
 import ../share/firm { Allowance, Basis }
 import ./counting { Heading, pairs, Scope, share_of }
+import ./roles { Role }
 import ./state { Member, State }
 import ./totals { Passes, passes_by_load, Totals, totals_of }
 import ./waits { span_of, Wait, waits_in }
@@ -56,6 +57,16 @@ export query report(
   claim if succeeds { result.counts_each_overtaking_once(db) }
   claim if succeeds { result.adds_up() }
   claim if succeeds { 0 <= result.totals.minutes_lost <= result.totals.minutes }
+  claim if succeeds {
+    (result.drivers is not none) == (user.role >= Role.secretary.rank())
+  }
+
+  claim if succeeds { result.counts_each_driver_once(db) }
+  claim if succeeds and result.drivers is some(told) {
+    told.all <= result.totals.trips
+      and told.passed <= told.all
+      and told.passed <= result.totals.trips_passed
+  }
 
   (me, clock, now) = (state.member(user), db.port.clock, minute_of(at))
   if gate_id is some(id) and not db.gates.has(id) { fail calls.not_found("There's no such gate.") }
@@ -82,7 +93,15 @@ export query report(
   proof counting.waits_count_each_overtaking(scope, waits, none, :reported)
   proof counting.waits_count_each_overtaking(scope, waits, none, :firm)
 
-  Evidence {
+  (totals, drivers) = (totals_of(waits, period, basis), drivers_of(db, me, waits, basis))
+  prove totals.times_passed == scope.overtakings(Heading { basis })
+  prove totals.trips == scope.present().size
+  prove totals.trips_passed == scope.overtaken(basis).size by {
+    counting.waits_find_the_overtaken(scope, waits, basis)
+  }
+
+  prove gates.map(gate => gate.id) == gate_ids
+  found = Evidence {
     from: first_day,
     to: last_day,
     now,
@@ -90,12 +109,15 @@ export query report(
     allowance: db.port.allowance,
     all_overtakings: waits.sum(wait => wait.times_passed),
     firm_overtakings: waits.sum(wait => wait.firmly_passed),
-    totals: totals_of(waits, period, basis),
-    drivers: drivers_of(db, me, waits, basis),
+    totals,
+    drivers,
     loads,
     set_aside: gates.sum(gate => db.count_set_aside(me, gate.id, period)),
     gates,
   }
+
+  prove identical(found.scope(db), scope)
+  found
 }
 
 // It has every kind of load, and every gate or else the one that was asked for.
@@ -105,15 +127,17 @@ spec fn Evidence.lists_all(self, db: State, gate_id: Text?) -> Bool {
       == if gate_id is some(id) { [id] } else { db.gates.entries().map(row => row.0) }
 }
 
-// Each count is what trying every pair of trips would give, among those that aren't set aside.
-spec fn Evidence.counts_each_overtaking_once(self, db: State) -> Bool {
-  (clock, basis) = (db.port.clock, @basis)
-  scope = Scope {
+spec fn Evidence.scope(self, db: State) -> Scope {
+  Scope {
     trucks: db.counted(),
     gate_ids: @gates.map(gate => gate.id),
-    period: clock.days(@from, @to),
+    period: db.port.clock.days(@from, @to),
   }
+}
 
+// Each count is what trying every pair of trips would give, among those that aren't set aside.
+spec fn Evidence.counts_each_overtaking_once(self, db: State) -> Bool {
+  (clock, basis, scope) = (db.port.clock, @basis, @scope(db))
   @totals.trips == scope.present().size
     and @set_aside == @gates.sum(gate => db.doubted_at(gate.id, scope.period))
     and @all_overtakings == scope.overtakings(Heading { basis: :reported })
@@ -137,6 +161,18 @@ spec fn Evidence.counts_each_overtaking_once(self, db: State) -> Bool {
     }
 }
 
+// Each number of drivers goes by the same trips as the number beside it.
+spec fn Evidence.counts_each_driver_once(self, db: State) -> Bool {
+  @totals.trips_passed == @scope(db).overtaken(@basis).size
+    and if @drivers is some(drivers) { drivers.are_true_to(db, @scope(db), @basis) }
+}
+
+spec fn Drivers.are_true_to(self, db: State, scope: Scope, basis: Basis) -> Bool {
+  opaque
+
+  db.has_drivers(scope.present(), @all) and db.has_drivers(scope.overtaken(basis), @passed)
+}
+
 // The port can add up any of the tables, and get the number in the headline.
 spec fn Evidence.adds_up(self) -> Bool {
   total = @totals.times_passed
@@ -154,12 +190,33 @@ fn days_covered(from: time.Date?, to: time.Date?, today: time.Date) -> (time.Dat
   (time.Date.from_day_number(first), time.Date.from_day_number(last))
 }
 
+// It's none unless the secretary is asking.
 fn drivers_of(db: State, me: Member, waits: [Wait], basis: Basis) -> Drivers? {
-  passed = waits.filter(wait => wait.passed(basis) > 0)
-  Drivers {
-    all: try db.count_drivers(me, waits.map(wait => wait.truck)),
-    passed: try db.count_drivers(me, passed.map(wait => wait.truck)),
+  claim (result is not none) == me.is_secretary
+  claim if result is some(drivers) {
+    drivers.passed <= drivers.all <= waits.size
+      and drivers.passed <= waits.count(wait => wait.passed(basis) > 0)
   }
+
+  claim every scope: Scope {
+    if result is some(drivers) and scope.has_waits(waits) { drivers.are_true_to(db, scope, basis) }
+  }
+
+  trucks = waits.map(wait => wait.truck)
+  overtaken = waits.filter(wait => wait.passed(basis) > 0).map(wait => wait.truck)
+  (all, passed) = (try db.count_drivers(me, trucks), try db.count_drivers(me, overtaken))
+  proof state.fewer_drivers(db, overtaken, passed, trucks, all)
+  prove every scope: Scope {
+    if scope.has_waits(waits) { Drivers { all, passed }.are_true_to(db, scope, basis) }
+  } by {
+    if scope.has_waits(waits) {
+      counting.waits_find_the_overtaken(scope, waits, basis)
+      state.same_drivers(db, trucks, scope.present(), all)
+      state.same_drivers(db, overtaken, scope.overtaken(basis), passed)
+    }
+  }
+
+  Drivers { all, passed }
 }
 
 // Each gate's totals, and the waits at all of them.

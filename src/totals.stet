@@ -18,6 +18,7 @@ pub data Totals {
 
 pub fn totals_of(waits: [Wait], period: Period, basis: Basis) -> Totals {
   claim result.trips == waits.size
+  claim result.trips_passed == waits.count(wait => wait.passed(basis) > 0)
   claim result.times_passed == waits.sum(wait => wait.passed(basis))
   claim if every wait in waits { 0 <= wait.lost(basis) <= wait.minutes } {
     0 <= result.minutes_lost <= result.minutes
