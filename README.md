@@ -4,7 +4,7 @@ Truck drivers outside a West African container port say when they joined a gate'
 
 - **A driver** presses one button on joining and another on getting in, or types the times later. While waiting they can press "I'm still here". They see who's ahead, how many have passed them, and the drawing for any gate and day.
 - **The secretary** lists the gates and the kinds of load, sets the allowance, lets new drivers in, and sets doubtful trips aside. "To check" points out waits of over 24 hours, and trips that overlap one of their driver's that was set aside. Only the secretary and a trip's own driver see who made it.
-- **The evidence** can be printed or downloaded. It has only totals, of all overtakings or of the firm ones alone.
+- **The evidence** can be printed or downloaded. It has only totals, of all overtakings or of the firm ones alone. The secretary's also says how many different drivers made the trips, and how many had a truck overtaken. A driver's doesn't, since that could show who made a trip.
 
 **A firm overtaking** stands even if every typed time is off by the allowance, which is 15 minutes at first, and even if a waiting truck left just after its last "I'm still here". A time that came from a button is taken as exact. **A late press can't be detected:** a driver who presses an hour after getting in has a pressed time that's an hour late. Nor can the app tell whether a driver who presses is really at the gate.
 
@@ -35,11 +35,13 @@ The proofs take Stet's store at its word, and say nothing of a call that panics.
 - Only its driver says "I'm still here" of a trip. It takes the server's present minute, and is gone once the trip ends. Of the function that saves it, it's also proved that nothing else changes.
 
 **Who sees what.** Proved of each query and mutation that a driver has for the port and its trips:
-- No reply or refusal depends on who made someone else's trip (src/privacy.stet). That leaves out the secretary's exports, signing in, how long a reply takes, and any export that's added without its own proof there. Someone who watched the gate may still recognize a truck by its times, and someone who watches the drawing sees when a trip is added.
+- No reply or refusal depends on who made someone else's trip (src/privacy.stet). That leaves out the secretary's exports, the two numbers of drivers in the secretary's evidence, signing in, how long a reply takes, and any export that's added without its own proof there. Someone who watched the gate may still recognize a truck by its times, and someone who watches the drawing sees when a trip is added.
+- The evidence has the numbers of drivers exactly when the secretary asks for it.
 - A newcomer is refused each of those queries, and a member is never refused the evidence or the drawing for a listed gate.
 
 **What counts.** One truck overtakes another exactly when it joined strictly later at the same gate, and got in strictly before the other got in or gave up, or while the other is still waiting. No two trucks overtake each other. The server's replies are proved to agree with trying that rule on every pair of saved trips that aren't set aside:
-- The evidence counts each overtaking in its period exactly once, or each firm one if that's chosen: under its gate, the passing truck's load and hour, and the pair of loads. The totals by gate, by load, by hour and by pair each add up to the headline number. Its count of trips is right too, and so is how many of all the overtakings it says are firm.
+- The evidence counts each overtaking in its period exactly once, or each firm one if that's chosen: under its gate, the passing truck's load and hour, and the pair of loads. The totals by gate, by load, by hour and by pair each add up to the headline number. Its counts of trips and of trucks overtaken are right too, and so is how many of all the overtakings it says are firm.
+- The secretary's evidence counts each account that made one of those trips exactly once, and no other. The same goes for those that had a truck overtaken, or firmly overtaken if that's chosen. There are never more drivers than trips, nor more drivers overtaken than drivers or than trucks overtaken.
 - When a trip is set aside, the evidence for each gate and period that had it until then counts it as set aside, and no other evidence for those days does. An earlier release saved less, so a trip that it set aside may be counted only on its day of joining.
 - A day's line has each truck that was in it once, and none that's set aside. It has that day's number of overtakings, how many are firm, and which.
 - A trip's counts, of the trucks that passed it, that did so firmly, and that it passed, are right in the drawing and in its driver's own list.
@@ -67,7 +69,7 @@ The last three, and the dots below, suppose that no saved time is later than the
 **Checked on every save,** and not proved: no driver is in two lines at once, or reports another trip that begins in the same minute as one of theirs that's set aside. No trip ends before it begins, each trip has a driver, no gate or kind of load is given another's name, and only the secretary sets someone else's name.
 
 **Only tested:**
-- **The other figures:** the minutes waited, lost and firmly lost, that those add up across the tables, the typical wait, how many trucks were overtaken, and how many overtakings are of trucks still waiting. They're compared with a plain count of generated trips, and the estimate with replays of a fair gate, in which trucks also give up. The same test shows that the figures for all overtakings don't depend on the allowance or on any press. The number ahead of a driver is tested by example.
+- **The other figures:** the minutes waited, lost and firmly lost, that those add up across the tables, the typical wait, and how many overtakings are of trucks still waiting. They're compared with a plain count of generated trips, and the estimate with replays of a fair gate, in which trucks also give up. The same test shows that the figures for all overtakings don't depend on the allowance or on any press. The number ahead of a driver is tested by example.
 - **Dates:** which days a request covers, and which minutes a day has.
 - **That a visitor is refused, and that only the secretary can use the office's exports.** A test finds every export by itself. Others play a scene twice with different drivers, who type, press, correct, delete and are set aside, and fail if any reply to an outsider differs.
 - **That a button's time is pressed and the form's is typed,** that a correction leaves the other time pressed, and that another driver isn't sent which are pressed. The firm dots may still let them work some of that out.
@@ -77,7 +79,7 @@ The last three, and the dots below, suppose that no saved time is later than the
 - **That the sixteen loads' colors are far apart.** The stripes on the second eight were only looked at.
 - **That a true report is accepted,** and saved as it was typed.
 - **The screens and the spreadsheet,** including which dots are drawn as firm, how places become pixels and totals become tables, that the printout fits on A4, and what happens on a lost reply, a stale screen, two presses at once or a crash.
-- **A month of 12,000 trips** on the built server, against an independent count of all and of firm overtakings. The evidence needs no memory for each overtaking, and a day's line only a bit for each pair of its trucks.
+- **A month of 12,000 trips** on the built server, against an independent count of all and of firm overtakings, and of their drivers. The evidence needs no memory for each overtaking, and a day's line only a bit for each pair of its trucks.
 - **That data from before presses were kept opens,** with every time typed and an allowance of 15.
 
 ## Finding your way
