@@ -22,36 +22,38 @@ Open http://127.0.0.1:8081 and sign in with those, which makes you the secretary
 
 ## What's proved, and what's only tested
 
-The proofs take Stet's store at its word, and say nothing of a call that panics.
+The proofs take Stet's store at its word. They say nothing of a call that panics, or that the server stops for using too much time or memory. Some also suppose that the server's clock is never put back.
 
 **Who changes what.** Proved of every mutation, in src/rules.stet:
 - Only the secretary changes the port's name, clock, allowance, gates and kinds of load, and no gate or kind is ever removed.
 - Only someone who has been let in reports a trip, and only in their own name. Its gate and load are listed ones.
 - Only its driver changes a trip's times, gate or load, or deletes it. Only the secretary sets it aside or counts it again.
-- A trip that's set aside can't be deleted, and no correction moves it out of the evidence's count of those set aside. This stops at that one trip: its driver can report the same wait with another minute of joining, which counts. If it overlaps the time that was set aside, it goes under "To check".
+- A trip that's set aside can't be deleted, and the evidence still counts it as set aside however it's corrected. Its driver can report the same wait as a new trip, with another minute of joining. That one counts, and goes under "To check" if it overlaps the time that was set aside.
 - Only the secretary marks a trip "Looks right". The mark stands until the trip's times, outcome or gate change, and no longer.
-- No time that's saved is in the future.
+- No reported time is in the future.
 - A time becomes pressed only if it's the server's present minute, and stays so only while it's unchanged. No change leaves a long wait with a pressed end.
-- Only its driver says "I'm still here" of a trip. It takes the server's present minute, and is gone once the trip ends. Of the function that saves it, it's also proved that nothing else changes.
+- Only its driver says "I'm still here" of a trip. It takes the server's present minute, and is gone once the trip ends. The function that saves it changes nothing else.
 
 **Who sees what.** Proved of each query and mutation that a driver has for the port and its trips:
-- No reply or refusal depends on who made someone else's trip (src/privacy.stet). That leaves out the secretary's exports, the two numbers of drivers in the secretary's evidence, signing in, how long a reply takes, and any export that's added without its own proof there. Someone who watched the gate may still recognize a truck by its times, and someone who watches the drawing sees when a trip is added.
+- No reply or refusal depends on who made someone else's trip, apart from the numbers of drivers in the secretary's evidence (src/privacy.stet).
 - The evidence has the numbers of drivers exactly when the secretary asks for it.
 - A newcomer is refused each of those queries, and a member is never refused the evidence or the drawing for a listed gate.
 
+These proofs don't cover the office, signing in, how long a reply takes, or an export that's added without a proof of its own. Someone who watched the gate may still recognize a truck by its times, and someone who watches the drawing sees when a trip is added.
+
 **What counts.** One truck overtakes another exactly when it joined strictly later at the same gate, and got in strictly before the other got in or gave up, or while the other is still waiting. No two trucks overtake each other. The server's replies are proved to agree with trying that rule on every pair of saved trips that aren't set aside:
-- The evidence counts each overtaking in its period exactly once, or each firm one if that's chosen: under its gate, the passing truck's load and hour, and the pair of loads. The totals by gate, by load, by hour and by pair each add up to the headline number. Its counts of trips and of trucks overtaken are right too, and so is how many of all the overtakings it says are firm.
+- The evidence counts each overtaking in its period exactly once, or each firm one if that's chosen: under its gate, the passing truck's load and hour, and the pair of loads. The totals by gate, by load, by hour and by pair each add up to the headline number.
+- The headline's numbers of trips and of trucks overtaken are right, and so is how many of all the overtakings are firm. The number of trips for each load and each gate is only tested.
 - The secretary's evidence counts each account that made one of those trips exactly once, and no other. The same goes for those that had a truck overtaken, or firmly overtaken if that's chosen. There are never more drivers than trips, nor more drivers overtaken than drivers or than trucks overtaken.
-- When a trip is set aside, the evidence for each gate and period that had it until then counts it as set aside, and no other evidence for those days does. An earlier release saved less, so a trip that it set aside may be counted only on its day of joining.
+- A trip that's set aside is counted as such at its gate, on each day that it was in line up to the secretary's decision, and nowhere else. One that an earlier release set aside may be counted only on its day of joining.
 - A day's line has each truck that was in it once, and none that's set aside. It has that day's number of overtakings, how many are firm, and which.
-- A trip's counts, of the trucks that passed it, that did so firmly, and that it passed, are right in the drawing and in its driver's own list.
+- Each trip in the drawing, or in its driver's own list, says rightly how many trucks passed it, how many did so firmly, and how many it passed. That the list has all of a driver's trips is only tested.
 
-The last three, and the dots below, suppose that no saved time is later than the server's clock, which can only be false if that's put back.
-
-**What's firm.** The test for it is proved to be the rule in NOTES.md, and also:
+**What's firm.** An overtaking is firm exactly when the rule in NOTES.md says so. It's also proved that:
 - A firm overtaking is still an overtaking however the two trips' typed times are moved within the allowance, and whenever a waiting truck really left, from its last "I'm still here" on.
 - No firm count of overtakings exceeds its counterpart, for any gate, load, hour or pair of loads.
-- For the same waits, the firm totals have the same trips, minutes waited and typical wait, and no more trucks overtaken or time lost. A truck that nobody firmly overtook has no firm time lost.
+- Adding up the same waits under "Firm only" gives the same trips, minutes waited and typical wait, and no more trucks overtaken or time lost.
+- A truck that nobody firmly overtook has no firm time lost.
 
 **Doubtful waits.** Proved of the functions that the exports call, in src/access.stet and src/checking.stet:
 - A long wait is added, or has a time corrected, only if its exact length is confirmed.
@@ -59,12 +61,14 @@ The last three, and the dots below, suppose that no saved time is later than the
 - Marking a trip changes no trip's gate, load or times, nor whether it counts, and nothing else that's saved.
 
 **The drawing.** Proved for whatever trucks the page is given:
-- There's one dot for each of the day's overtakings, including those of trucks that later gave up, and no other.
+- There's one dot for each of the day's overtakings, including those of trucks that later gave up, and no other. Where the dot is put is only tested.
 - A line is placed to climb across another exactly when its truck overtook that one that day. That leaves out the dotted line of a truck that gave up.
 
 **Time lost.** Proved for whatever trucks the estimate is given:
 - A truck that nobody overtook has lost no time, and none loses more than it waited.
-- A truck starts to lose time only once the gate has let in more trucks than it found in line, counting those that later gave up. It starts no later than that, unless others joined in the same minute. So the estimate errs low for the line as the truck found it. It isn't a lower bound on what a gate that had been fair all day would have saved (NOTES.md).
+- A truck misses its turn only once the gate has let in more trucks than it found in line, counting those that later gave up. It misses it no later than that, unless others joined in the same minute. That its time lost is the rest of its wait from then on is only tested.
+
+**Time lost isn't a minimum.** The estimate knows only the trucks whose drivers report. If those ahead of a truck don't, it seems to be near the front, and its time lost can be hours too high (REVIEWS.md). Even if all report, it can be more than a gate that had been fair all day would have saved (NOTES.md).
 
 **Checked on every save,** and not proved: no driver is in two lines at once, or reports another trip that begins in the same minute as one of theirs that's set aside. No trip ends before it begins, each trip has a driver, no gate or kind of load is given another's name, and only the secretary sets someone else's name.
 
@@ -77,7 +81,7 @@ The last three, and the dots below, suppose that no saved time is later than the
 - **The rest of "To check":** its order, its pages, its reasons, and that no trip is in it twice. The screen is compared with a plain model after drawn reports, corrections and decisions.
 - **That a driver is asked about a long wait,** and about no other, and that the form's last day follows the day of joining.
 - **That the sixteen loads' colors are far apart.** The stripes on the second eight were only looked at.
-- **That a true report is accepted,** and saved as it was typed.
+- **That a true report is accepted,** and saved as it was typed. REVIEWS.md has a case in which the form changes its day.
 - **The screens and the spreadsheet,** including which dots are drawn as firm, how places become pixels and totals become tables, that the printout fits on A4, and what happens on a lost reply, a stale screen, two presses at once or a crash.
 - **A month of 12,000 trips** on the built server, against an independent count of all and of firm overtakings, and of their drivers. The evidence needs no memory for each overtaking, and a day's line only a bit for each pair of its trucks.
 - **That data from before presses were kept opens,** with every time typed and an allowance of 15.
