@@ -1,8 +1,7 @@
 # Notes
 
 ## Open questions
-- **Should a driver's evidence have the numbers of drivers too?** It doesn't: only the secretary's screen, printout and spreadsheet have them. A driver sees every line, and can choose the gate and days. So "2 trips by 1 driver" would tell one who had recognized either truck who made the other trip, and so would a number that stays put as a trip is added. That breaks "Only a trip's driver and the secretary can find out who made it", so that rule was kept.
-- **Should the numbers of drivers be left out when there are few trips?** They aren't, like other small totals. But whoever is handed "2 trips by 1 driver" learns that the two had one driver, so the secretary should think before passing on the evidence for a quiet gate or day.
+There are none.
 
 ## Decisions
 The owner has settled these.
@@ -15,6 +14,8 @@ The owner has settled these.
 - **No trip is ever final.** Its driver can delete it, or change anything but its time of joining, months later, so evidence that the port already has may not come out the same again.
 - **The port gets only totals.** The drawing has no names, but the port could match its times to the gate's log. So the printout and the spreadsheet have only totals, and the drawing's screen says to keep it within the association.
 - **Small totals are shown.** If a kind of load had one trip in the period, the evidence gives its wait to the minute, and its hour if it passed anyone, which may be enough for the port to find the truck. Hiding such rows would stop the tables from adding up.
+- **Only the secretary's evidence has the numbers of drivers.** A driver sees every line, and can choose the gate and days. So "2 trips by 1 driver" would tell one who had recognized either truck who made the other trip, and so would a number that stays put as a trip is added.
+- **Those numbers are shown however few the trips.** Whoever is handed "2 trips by 1 driver" learns that the two had one driver, so the secretary should think before passing on the evidence for a quiet gate or day.
 - **The bars need a color printer.** The tables and the spreadsheet go by name.
 - **"Looks right" can't be taken back.** The trip can still be found in its week, and set aside.
 - **A pressed end that became part of a long wait stays typed,** even if the correction that made the wait long is undone. This errs toward fewer firm overtakings.
