@@ -312,3 +312,60 @@ test "the last day still follows in a form that was opened before midnight"
     expect tab.value("Day you got in") == "2027-02-18"
   })
 }
+
+// ## A form that's put back
+
+fn days_in(tab: BrowserTab) -> List<Text> {
+  ["Day you joined", "Day you got in"].map(label => tab.value(label))
+}
+
+// The phone is in a pocket meanwhile.
+pub fn put_away(tab: BrowserTab, time: Duration) {
+  tab.hide()
+  wait(time)
+  tab.show()
+}
+
+test "a form that's reloaded the next day saves its trip on the day that it had"
+    with scenarios, test_tabs {
+  had_no_signal = each(false, true)
+  play(() => {
+    (ids, ama) = (open_port(), driver("ama"))
+    report_trip(driver("kofi"), typed(ids.east, ids.cocoa, "03-01 07:00", ended: "03-01 08:00"))
+    wait(9h)
+    tab = open_form(ama, ids, "06:00", "10:00")
+    if had_no_signal {
+      tab.set_network(:offline)
+      tab.click("Save trip")
+      wait(1m)
+      tab.set_network(:ok)
+    }
+
+    put_away(tab, 17h)
+    tab.reload()
+    expect days_in(tab) == ["2027-03-01", "2027-03-01"]
+    tab.click("Save trip")
+    expect tab.is_visible("Joined Mon 1 Mar, 06:00 · Cocoa")
+    expect tab.has_text(css("li.trip"), "Passed by 1 truck,")
+  })
+}
+
+test "a typed day outlasts a reload the next day, and a form that was only opened moves on"
+    with scenarios, test_tabs {
+  is_filled_in = each(true, false)
+  play(() => {
+    (ids, ama) = (open_port(), driver("ama"))
+    wait(9h)
+    tab = if is_filled_in {
+      open_form(ama, ids, "06:00", "10:00")
+    } else {
+      ama.open_tab("/trips/new")
+    }
+
+    if is_filled_in { tab.type("Day you joined", "2027-02-28") }
+    put_away(tab, 17h)
+    tab.reload()
+    day: Text = if is_filled_in { "2027-02-28" } else { "2027-03-02" }
+    expect days_in(tab) == [copy day, day]
+  })
+}
