@@ -369,3 +369,84 @@ test "a typed day outlasts a reload the next day, and a form that was only opene
     expect days_in(tab) == [copy day, day]
   })
 }
+
+// Each way of leaving a form and coming back to it.
+type Comeback = staying | reloading | going_back | following_a_link | opening_a_new_tab
+type Entry = nothing | times | first_day(FormDay) | last_day(FormDay) | save_with_no_signal
+
+fn enter(tab: BrowserTab, entry: Entry) {
+  match entry {
+    :nothing => {}
+    :times => {
+      tab.type("Time you joined", "06:10")
+      tab.type("Time you got in", "08:10")
+    }
+    :first_day(day) => tab.type("Day you joined", "2027-02-{day}")
+    :last_day(day) => tab.type("Day you got in", "2027-02-{day}")
+    :save_with_no_signal => {
+      tab.set_network(:offline, optional: true)
+      tab.click("Save trip")
+      wait(40s)
+      tab.set_network(:ok)
+    }
+  }
+}
+
+fn come_back(member: TestClient, tab: BrowserTab, way: Comeback, after: Duration) -> BrowserTab {
+  address = tab.address()
+  if way is :opening_a_new_tab {
+    tab.close()
+    wait(after)
+    return member.open_tab(address)
+  }
+
+  if way is :going_back | :following_a_link { tab.click("My trips") }
+  put_away(tab, after)
+  if way is :reloading { tab.reload() }
+  if way is :going_back { tab.back() }
+  if way is :following_a_link { tab.click(css("a[href='{address}']")) }
+  copy tab
+}
+
+fn days_and_times(tab: BrowserTab) -> List<Text> {
+  days_in(tab) + ["Time you joined", "Time you got in"].map(label => tab.value(label))
+}
+
+test "a form comes back with the days and times that it was left with, or on today if untouched" (
+  visits: [(Entry, Comeback, Bool); 4],
+) with scenarios, test_tabs {
+  set_time_limit(3m)
+  play(() => {
+    (ids, ama) = (open_port(), driver("ama"))
+    var tab = ama.open_tab("/trips/new"), today = 1, is_begun = false
+    for (entry, way, is_next_day) in visits {
+      if entry is not :nothing {
+        tab.type("Gate", ids.east)
+        tab.type("Load", ids.cocoa)
+        is_begun = true
+      }
+
+      enter(tab, entry)
+      as_left = days_and_times(tab)
+      tab = come_back(ama, tab, way, after: if is_next_day { 24h } else { 1m })
+      if is_next_day { today += 1 }
+      untouched: List<Text> = ["2027-03-0{today}", "2027-03-0{today}", "", ""]
+      expect days_and_times(tab) == if is_begun { as_left } else { untouched }
+    }
+  })
+}
+
+test "a correction that's put back the next day has the days that it was left with"
+    with scenarios, test_tabs {
+  (entry, way) =
+    (each(Entry.nothing, Entry.last_day(21)), each(Comeback.reloading, Comeback.opening_a_new_tab))
+  play(() => {
+    (ids, ama) = (open_port(), driver("ama"))
+    report_trip(ama, typed(ids.east, ids.cocoa, "02-20 06:00", ended: "02-20 08:00"))
+    tab = ama.open_tab("/trips/{newest(ama).id}/correct")
+    enter(tab, :times)
+    enter(tab, entry)
+    as_left = days_and_times(tab)
+    expect days_and_times(come_back(ama, tab, way, after: 20h)) == as_left
+  })
+}
