@@ -44,6 +44,7 @@ What a trip can say:
 - No truck gets in, or gives up, before it has joined.
 - No reported time is in the future.
 - No driver is in two lines at once.
+- The app never changes a day or a time in a driver's report unseen.
 - No driver, whatever they send, can make a time of their own choosing count as pressed.
 
 What counts:
@@ -63,7 +64,8 @@ What counts:
 - Times are kept to the minute. Trucks that joined in the same minute, or got in in the same minute, don't overtake each other.
 - Every time is typed and shown by the port's clock, whatever the phone's is. That's GMT until the secretary chooses GMT+1.
 - A trip can be reported up to 30 days after the truck joined the line.
-- In the form for an earlier trip, the last day follows the day of joining until the driver changes it. In a correction it doesn't.
+- In the form for an earlier trip, the last day follows the day of joining until the driver changes it. In a correction it doesn't. In a form that has been put back, it follows if the two days are the same.
+- That form starts on today. Once it's begun, it comes back with all that it had, both days included, until it's saved, canceled or discarded, or its driver signs out. If it can't go straight back, as while another tab has it, it's listed above a fresh form, with "Continue here". An unsaved correction comes back with the days that the driver typed, or else the saved trip's.
 - A long wait is one that ended, by getting in or giving up, more than 24 hours after joining. There's no limit on a wait.
 - Before a long wait is saved, however that's done, its driver is told its length and asked to confirm. Declining saves nothing, and keeps what was typed. A correction that changes neither time doesn't ask. One that's ended by a button ends when the driver was asked, however late they answer.
 - A gate or a kind of load that's retired takes no new trips, but a truck that's already in that line can finish.

@@ -1,7 +1,7 @@
 // Trips that are typed in after the fact, and corrections.
 import calls { Edit, Seen }
 import test_tabs { BrowserTab, css, open_blank_tab }
-import server/scenarios { TestClient, wait }
+import server/scenarios { TestClient, move_clock, wait }
 import ../share/confirming
 import ./account { sign_in_by_form }
 import ./main { play }
@@ -392,16 +392,18 @@ fn enter(tab: BrowserTab, entry: Entry) {
   }
 }
 
+// Moving the server's date is much quicker than waiting.
 fn come_back(member: TestClient, tab: BrowserTab, way: Comeback, after: Duration) -> BrowserTab {
   address = tab.address()
+  if way is :going_back | :following_a_link { tab.click("My trips") }
+  tab.hide()
+  move_clock(after)
   if way is :opening_a_new_tab {
     tab.close()
-    wait(after)
     return member.open_tab(address)
   }
 
-  if way is :going_back | :following_a_link { tab.click("My trips") }
-  put_away(tab, after)
+  tab.show()
   if way is :reloading { tab.reload() }
   if way is :going_back { tab.back() }
   if way is :following_a_link { tab.click(css("a[href='{address}']")) }
@@ -448,5 +450,46 @@ test "a correction that's put back the next day has the days that it was left wi
     enter(tab, entry)
     as_left = days_and_times(tab)
     expect days_and_times(come_back(ama, tab, way, after: 20h)) == as_left
+  })
+}
+
+test "a second tab starts on today, and can take over the first's form with its days"
+    with scenarios, test_tabs {
+  play(() => {
+    (ids, ama) = (open_port(), driver("ama"))
+    put_away(open_form(ama, ids, "06:00", "08:00"), 20h)
+    tab = ama.open_tab("/trips/new")
+    expect days_and_times(tab) == ["2027-03-02", "2027-03-02", "", ""]
+    tab.click("Continue here")
+    expect days_and_times(tab) == ["2027-03-01", "2027-03-01", "06:00", "08:00"]
+  })
+}
+
+type Finish = saving | canceling | discarding | signing_out
+
+test "once a form is done with, the next starts afresh on today" with scenarios, test_tabs {
+  finish = each(Finish.all)
+  play(() => {
+    tab = open_form(driver("ama"), open_port(), "06:00", "08:00")
+    tab.type("Day you joined", "2027-02-28")
+    tab.type("Day you got in", "2027-03-01")
+    tab.type("Time you got in", "05:00")
+    put_away(tab, 20h)
+    tab.reload()
+    match finish {
+      :saving => tab.click("Save trip")
+      :canceling => tab.click("Cancel")
+      :discarding => tab.click("Discard")
+      :signing_out => {
+        tab.click("Your account")
+        tab.click("Sign out")
+        sign_in_by_form(tab, "ama", "a-password")
+      }
+    }
+
+    if finish is not :discarding { tab.click("Report an earlier trip") }
+    expect days_and_times(tab) == ["2027-03-02", "2027-03-02", "", ""]
+    tab.type("Day you joined", "2027-02-20")
+    expect days_in(tab) == ["2027-02-20", "2027-02-20"]
   })
 }

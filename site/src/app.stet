@@ -14,7 +14,8 @@ import ./setup_screen
 import ./trip_screens
 import ./welcome { NotLetIn, Welcome }
 
-const config = site.Config {}
+// Phones are shared, and a draft of a trip would tell the next person whose it was.
+const config = site.Config { erase_unsent_at_sign_out: true }
 
 // This takes a screen's place if there's no such address, or if a query that the screen awaits is
 // refused.

@@ -1,8 +1,8 @@
 // The forms for reporting a trip after the fact, and for correcting one.
 import calls
+import drafts
 import editing { Draft }
 import router
-import time
 import widgets/dialog
 import widgets/toasts
 import ../../src/port { Listed, Setup }
@@ -10,31 +10,33 @@ import ../../src/report { Outcome, Report }
 import ../../src/reporting
 import ./layout { Field, Shell }
 import ./long_wait
+import ./offered_day { offered_day }
 import ./words
 
 view NewTripScreen() at "/trips/new" in Shell {
   live setup = await Server.port.setup()
   live today = await Server.port.today()
+  live offer = offered_day("/trips/new", @today)
   var draft = Draft<Report>.blank().preset((edit new) => {
     new.outcome.set(:entered)
-    new.joined_on.set(@today)
-    new.ended_on.set(@today)
+    new.joined_on.set(@offer.day)
+    new.ended_on.set(@offer.day)
   })
 
-  // The last day as the form filled it in, or none once the driver has set it.
-  var suggested: time.Date? = @today
+  var is_last_day_set = false
 
-  // With handlers on the two fields instead, a reload wouldn't put back what was typed.
-  task follow_day_of_joining {
-    restart on @draft.joined_on.value(), @draft.ended_on.value()
+  // No handler runs when a draft is put back, so this goes by the days themselves.
+  task notice_last_day {
+    restart on @offer.is_begun, @draft.joined_on.value(), @draft.ended_on.value()
 
-    (first, last) = (@draft.joined_on.value(), @draft.ended_on.value())
-    is_preset = first == @today and last == @today  // Midnight moves both, in an untouched form.
-    if last != @suggested and not is_preset { @suggested = none }
-    if @suggested is not none and first is some(day) {
-      @draft.ended_on.set(day)
-      @suggested = day
+    if not @offer.is_begun { @is_last_day_set = false }
+    if @draft.joined_on.value() is some(first) and @draft.ended_on.value() != first {
+      @is_last_day_set = true
     }
+  }
+
+  fn follow_day_of_joining() {
+    if not @is_last_day_set and @draft.joined_on.value() is some(day) { @draft.ended_on.set(day) }
   }
 
   <title>"Report an earlier trip"</title>
@@ -52,9 +54,23 @@ view NewTripScreen() at "/trips/new" in Shell {
     }
   >
     <h1>"Report an earlier trip"</h1>
-    <ReportFields draft={edit @draft} setup={@setup}/>
+    <drafts.Autosave name="trip"/>
+    <ReportFields
+      draft={edit @draft}
+      setup={@setup}
+      on.first_day={follow_day_of_joining()}
+      on.last_day={@is_last_day_set = true}
+    />
     <footer>
-      <button type="button" on.click={router.push("/")}>"Cancel"</button>
+      <button
+        type="button"
+        on.click={
+          form.reset()
+          router.push("/")
+        }
+      >
+        "Cancel"
+      </button>
       <button class="primary">"Save trip"</button>
     </footer>
   </form>
@@ -116,7 +132,13 @@ action go_home(news: Text) {
   router.replace("/")
 }
 
-view ReportFields(edit draft: Draft<Report>, setup: Setup, saved: Report? = none) {
+view ReportFields(
+  edit draft: Draft<Report>,
+  setup: Setup,
+  saved: Report? = none,
+  on.first_day,
+  on.last_day,
+) {
   live outcome = @draft.outcome.value() else Outcome.entered
 
   <div class="pair">
@@ -124,7 +146,13 @@ view ReportFields(edit draft: Draft<Report>, setup: Setup, saved: Report? = none
     <Choice label="Load" id={edit @draft.load_id} list={setup.loads} kept={saved?.load_id}/>
   </div>
   <div class="pair">
-    <Field label="Day you joined" type="date" value={edit @draft.joined_on} required/>
+    <Field
+      label="Day you joined"
+      type="date"
+      value={edit @draft.joined_on}
+      on.input={on.first_day()}
+      required
+    />
     <Field label="Time you joined" type="time" value={edit @draft.joined_at} required/>
   </div>
   <label>
@@ -138,7 +166,13 @@ view ReportFields(edit draft: Draft<Report>, setup: Setup, saved: Report? = none
   if @outcome is not :waiting {
     verb = if @outcome is :entered { "got in" } else { "left" }
     <div class="pair">
-      <Field label="Day you {verb}" type="date" value={edit @draft.ended_on} required/>
+      <Field
+        label="Day you {verb}"
+        type="date"
+        value={edit @draft.ended_on}
+        on.input={on.last_day()}
+        required
+      />
       <Field label="Time you {verb}" type="time" value={edit @draft.ended_at} required/>
     </div>
   }
