@@ -21,13 +21,13 @@ pub fn get_in(member: TestClient) {
   member.send(Server.reporting.finish(Seen.of(current(member)), true))
 }
 
-fn join_by_page(tab: BrowserTab, gate: Str, load: Str) {
+pub fn join_by_page(tab: BrowserTab, gate: Str, load: Str) {
   tab.click(gate)
   tab.click(load)
   tab.click("I've just joined the line")
 }
 
-fn trip_count(member: TestClient) -> Int {
+pub fn trip_count(member: TestClient) -> Int {
   waiting = if member.send(Server.my_trips.present()).current is none { 0 } else { 1 }
   waiting + member.send(Server.my_trips.history(1)).trips.size
 }
@@ -203,7 +203,7 @@ test "a stranger can't join a line, and nobody can end another's trip" with scen
 
 // ## Long waits
 
-fn is_asked(tab: BrowserTab, length: Str) -> Bool {
+pub fn is_asked(tab: BrowserTab, length: Str) -> Bool {
   tab.count(css("dialog"), showing: "Did you really wait {length}?") == 1
 }
 
