@@ -1,8 +1,11 @@
 // Presses that don't get through. Scenes start on Monday 1 March 2027, just after 09:00 GMT.
+import test_server { every_time }
 import test_tabs { BrowserTab, css }
-import server/scenarios { TestClient, wait }
+import server/scenarios { TestClient, kill, move_clock, start, wait }
+import ../share/clock { Minute }
 import ./evidence
 import ./main { play }
+import ./my_trips
 import ./people { driver }
 import ./port { open_port }
 import ./presses { pressed }
@@ -77,5 +80,93 @@ test "a driver who joined with no signal saves that minute, with the gate and lo
     wait(30m)
     get_in(kofi)
     expect trip_count(ama) == 1 and overtakings(ama) == (0, 0)
+  })
+}
+
+// ## Any press, in any outage
+
+table Button | label: Str {
+  join       | "I've just joined the line"
+  get_in     | "I've just got in"
+  give_up    | "I gave up"
+}
+
+fn press(tab: BrowserTab, button: Button) {
+  if button is :join { return join_by_page(tab, "East Gate", "Cocoa") }
+  tab.click(button.label)
+  if button is :give_up { tab.click("Yes, I've left") }
+}
+
+// On a dead line the phone thinks that it has a signal.
+type Outage = no_signal | dead_line | no_replies | server_down
+
+fn begin(outage: Outage, tab: BrowserTab) {
+  match outage {
+    :no_signal => tab.set_network(:offline)
+    :dead_line => tab.set_network(:lost_request(every_time), only: "/_calls/")
+    :no_replies => tab.set_network(:lost_reply(every_time), only: "/_calls/")
+    :server_down => kill()
+  }
+}
+
+fn end(outage: Outage, tab: BrowserTab) {
+  if outage is :server_down { start([]) } else { tab.set_network(:ok) }
+}
+
+fn now(member: TestClient) -> Minute { member.send(Server.my_trips.present()).now }
+
+// The time that's saved for the button, if any, and whether it's pressed.
+fn saved_time(member: TestClient, button: Button) -> (Minute, Bool)? {
+  if button is :join {
+    own = try member.send(Server.my_trips.present()).current
+    return (own.truck.stay.joined, own.presses.joined)
+  }
+
+  own = copy try member.send(Server.my_trips.history(1)).trips.first()
+  expect (own.truck.stay.ending is :entered(_)) == (button is :get_in)
+  (try own.truck.stay.ended(), own.presses.ended)
+}
+
+type Seconds = Int where 0 <= it <= 150
+type PhoneError = Int where -20_000 <= it <= 20_000  // in seconds
+
+const save_button = ".lost-press button.primary"
+
+// The driver does whatever the page offers, and presses again if it offers nothing.
+test "the minute that's saved is that of the first press, unless its driver dropped it" (
+  button: Button,
+  outage: Outage,
+  phone_error: PhoneError,
+  pause: Seconds,
+  saves_too_soon: Bool,
+  drops_it: Bool,
+) with scenarios, test_tabs {
+  set_time_limit(2m)
+  play(() => {
+    move_clock(1s * phone_error)
+    (ids, ama) = (open_port(), driver("ama"))
+    if button is not :join { ama.send(Server.reporting.join(ids.east, ids.cocoa)) }
+    tab = ama.open_tab("/")
+    wait(1s * pause)
+    first = now(ama)
+    begin(outage, tab)
+    press(tab, button)
+    wait(1m)
+    if saves_too_soon and tab.is_visible(css(save_button)) { tab.click(css(save_button)) }
+    wait(1m)
+    end(outage, tab)
+    wait(20s)
+
+    var expected = (first, outage is :no_replies)
+    if tab.is_visible(css(save_button)) and drops_it {
+      tab.click("Drop it")
+      expected = (now(ama), true)
+    } else if tab.is_visible(css(save_button)) {
+      tab.click(css(save_button))
+    }
+
+    if saved_time(ama, button) is none { press(tab, button) }
+    expect saved_time(ama, button) == expected and trip_count(ama) == 1
+    expect headings(tab) == []
   })
 }
