@@ -15,6 +15,15 @@ import ./evidence
 import ./lines
 import ./my_trips
 
+// Reports a trip as the page does when neither press gets through.
+fn save_two_minutes(member: TestClient, ids: Ids) {
+  wait(1m)
+  now = member.send(Server.my_trips.present()).now
+  member.send(Server.reporting.join_at(ids.east, ids.reefer, now))
+  member.send(Server.reporting.finish_at(current(member).id, true, now))
+  wait(1m)
+}
+
 // This finds each export by itself, and fails if a driver can see or change what's another's, or
 // use what's only for the secretary.
 test "each route keeps users apart" with scenarios {
@@ -46,6 +55,7 @@ test "only the secretary can tell what a driver's email address is" with scenari
     kofi.send(Server.reporting.join(ids.east, ids.cocoa))
     say_still_here(kofi)
     get_in(kofi)
+    save_two_minutes(kofi, ids)
     report_trip(kofi, typed(ids.east, ids.cocoa, "02-28 06:00", ended: "02-28 09:00"))
   })
 }
@@ -71,6 +81,7 @@ test "no other driver can tell who made a trip" with scenarios {
     expect yaw.send(Server.lines.on_day(ids.east, none))?.trucks.size == 3
     say_still_here(yaw)
     get_in(yaw)
+    save_two_minutes(yaw, ids)
   })
 }
 
@@ -98,6 +109,7 @@ test "no other driver can tell whether two trips had one driver" with scenarios 
     yaw.send(Server.reporting.join(ids.east, ids.reefer))
     say_still_here(yaw)
     get_in(yaw)
+    save_two_minutes(yaw, ids)
   })
 }
 
@@ -122,6 +134,7 @@ test "no other driver is told which times were pressed, or when a driver was sti
     expect yaw.send(Server.lines.on_day(ids.east, none))?.trucks.size == 2
     say_still_here(yaw)
     get_in(yaw)
+    save_two_minutes(yaw, ids)
     report_trip(yaw, typed(ids.east, ids.reefer, "03-01 03:00", ended: "03-01 04:00"))
   })
 }
@@ -177,12 +190,16 @@ fn swap_the_maker(make_trips: concurrent fn(TestClient, Ids) -> Reply fails call
       expect yaw.send(Server.reporting.finish(seen, true)) fails e and e.kind is :not_found
       expect yaw.send(Server.reporting.correct(drawn.truck.id, change)) fails e
         and e.kind is :not_found
+      expect yaw.send(
+        Server.reporting.finish_at(drawn.truck.id, true, drawn.truck.stay.joined)
+      ) fails e and e.kind is :not_found
       expect yaw.send(Server.reporting.still_here(drawn.truck.id)) fails e and e.kind is :not_found
       expect yaw.send(Server.reporting.delete(seen)) fails e and e.kind is :not_found
     }
 
     say_still_here(yaw)
     get_in(yaw)
+    save_two_minutes(yaw, ids)
     yaw.send(Server.reporting.join(ids.east, ids.reefer))
   })
 }
@@ -272,7 +289,7 @@ fn set_up_users(name: Str) -> Customer {
   user.send(Server.reporting.join(ids.east, ids.cocoa))
   get_in(user)
   report_trip(user, typed(ids.east, ids.cocoa, "02-28 06:00", ended: "02-28 09:00"))
-  wait(1m)
+  save_two_minutes(user, ids)
   user.send(Server.reporting.join(ids.east, ids.cocoa))
   Customer {
     people: [user],
@@ -280,7 +297,7 @@ fn set_up_users(name: Str) -> Customer {
     staff_only: [
       "/_calls/people/*",
       "/_calls/review/*",
-      "/_calls/port/* except /_calls/port/setup /_calls/port/today",
+      "/_calls/port/* except /_calls/port/setup /_calls/port/today /_calls/port/time_now",
     ],
     refused: [(signed_out, "/_calls/account/me"), (newcomer, only_for_members)],
     leavers: [(leaver, office.new_call(Server.people.set_disabled(leaver_id, true)))],
@@ -292,7 +309,7 @@ fn set_up_with_a_doubt(name: Str) -> Customer {
   (customer, ids) = (set_up_users(name), open_port())
   user = customer.people[0]
   report_trip(user, typed(ids.east, ids.cocoa, "02-27 06:00", ended: "02-27 09:00"))
-  id = copy user.send(Server.my_trips.history(1)).trips[2].truck.id
+  id = copy user.send(Server.my_trips.history(1)).trips[3].truck.id
   customer.staff[0].send(Server.review.set_aside(case_for(id), "Wrong day"))
   report_long(user, typed(ids.east, ids.cocoa, "02-20 06:00", ended: "02-22 09:00"))
   customer

@@ -1,15 +1,18 @@
 // Presses that don't get through. Scenes start on Monday 1 March 2027, just after 09:00 GMT.
+import calls { Seen }
+import tasks
 import test_server { every_time }
 import test_tabs { BrowserTab, css }
 import server/scenarios { TestClient, kill, move_clock, start, wait }
 import ../share/clock { Minute }
+import ../share/confirming
 import ./evidence
 import ./main { play }
 import ./my_trips
 import ./people { driver }
-import ./port { open_port }
+import ./port { open_port, retire }
 import ./presses { pressed }
-import ./reporting { get_in, join_by_page, trip_count }
+import ./reporting { current, get_in, join_by_page, trip_count }
 
 // All of the overtakings, and the firm ones.
 fn overtakings(member: TestClient) -> (Int, Int) {
@@ -168,5 +171,80 @@ test "the minute that's saved is that of the first press, unless its driver drop
     if saved_time(ama, button) is none { press(tab, button) }
     expect saved_time(ama, button) == expected and trip_count(ama) == 1
     expect headings(tab) == []
+  })
+}
+
+// ## Whatever a page sends
+
+test "a minute that a page sends is typed, even if it's the present one" with scenarios {
+  play(() => {
+    (ids, ama) = (open_port(), driver("ama"))
+    ama.send(Server.reporting.join_at(ids.east, ids.cocoa, now(ama)))
+    ama.send(Server.reporting.finish_at(current(ama).id, each(true, false), now(ama)))
+    expect pressed(ama) == (false, false)
+  })
+}
+
+test "a minute that a page sends meets the usual refusals" with scenarios {
+  play(() => {
+    (ids, ama) = (open_port(), driver("ama"))
+    present = now(ama)
+    retire(:gates, ids.west)
+    for (gate_id, joined, reason) in [
+      (ids.east, present + 1, "joined hasn't come yet"),
+      (ids.east, present - 30 * 1_440 - 1, "within 30 days"),
+      (ids.east, Int.min_value(), "within 30 days"),
+      (ids.west, present, "takes no new trips"),
+    ] {
+      expect ama.send(Server.reporting.join_at(gate_id, ids.cocoa, joined)) fails e
+        and e.message.contains(reason)
+    }
+
+    ama.send(Server.reporting.join_at(ids.east, ids.cocoa, present - 1_500))
+    id = current(ama).id
+    for (ended, reason) in [
+      (present + 1, "ended hasn't come yet"),
+      (present - 1_501, "can't end before you joined"),
+      (Int.min_value(), "can't end before you joined"),
+    ] {
+      expect ama.send(Server.reporting.finish_at(id, true, ended)) fails e
+        and e.message.contains(reason)
+    }
+
+    finishing = Server.reporting.finish_at(id, true, present - 59)
+    expect ama.send(finishing) fails e and confirming.minutes_in(e) == 1_441
+    expect driver("kofi").send(finishing) fails e and e.kind is :not_found
+  })
+}
+
+test "if a press races the saving of its minute, just one of them is saved" with scenarios {
+  play(() => {
+    simulate(only: [], () => {
+      (ids, ama) = (open_port(), driver("ama"))
+      present = now(ama)
+      joins = tasks.map_index(2, i => {
+        if i == 0 {
+          ama.post_call(Server.reporting.join(ids.east, ids.cocoa))
+        } else {
+          ama.post_call(Server.reporting.join_at(ids.east, ids.cocoa, present))
+        }
+      })
+
+      truck = current(ama)
+      ends = tasks.map_index(2, i => {
+        if i == 0 {
+          ama.post_call(Server.reporting.finish(Seen.of(truck), true))
+        } else {
+          ama.post_call(Server.reporting.finish_at(truck.id, true, present))
+        }
+      })
+
+      for replies in [joins, ends] {
+        expect replies.map(reply => reply.status()).sorted() == [200, 400]
+      }
+
+      expect trip_count(ama) == 1
+      expect pressed(ama) == (joins[0].status() == 200, ends[0].status() == 200)
+    })
   })
 }

@@ -35,6 +35,14 @@ export query today(user: User, db: State, now: Now) -> time.Date {
   db.port.clock.day_of(minute_of(now))
 }
 
+// The time itself, which the page needs for a press that doesn't get through.
+export query time_now(user: User, now: Now) -> Moment {
+  claim succeeds == state.is_let_in(user)
+
+  _ = state.member(user)
+  now
+}
+
 fn about(saved: Port) -> About { About { name: saved.name, clock: saved.clock } }
 
 fn listed(id: Str, saved: Listing) -> Listed {

@@ -122,7 +122,12 @@ pub fn setup_names_nobody(db: State, user: User, swap: Swap, at: Now) -> ProofOn
     db,
     user,
     swap,
-    it => (account.me(user, it), port.setup(user, it), port.today(user, it, at)),
+    it => (
+      account.me(user, it),
+      port.setup(user, it),
+      port.today(user, it, at),
+      port.time_now(user, at),
+    ),
   )
 }
 
@@ -196,6 +201,43 @@ pub fn finishing_names_nobody(
     tx,
     swap,
     (edit it, edit own_tx) => reporting.finish(edit it, edit own_tx, seen, got_in, confirmed),
+  )
+}
+
+pub fn joining_at_names_nobody(
+  db: State,
+  tx: Tx,
+  swap: Swap,
+  gate_id: Text,
+  load_id: Text,
+  joined: Minute,
+) -> ProofOnly<Bool> fails nothing {
+  claim result
+
+  writes_alike(
+    db,
+    tx,
+    swap,
+    (edit it, edit own_tx) => reporting.join_at(edit it, edit own_tx, gate_id, load_id, joined),
+  )
+}
+
+pub fn finishing_at_names_nobody(
+  db: State,
+  tx: Tx,
+  swap: Swap,
+  id: Text,
+  got_in: Bool,
+  end: Minute,
+  confirmed: Int?,
+) -> ProofOnly<Bool> fails nothing {
+  claim result
+
+  writes_alike(
+    db,
+    tx,
+    swap,
+    (edit it, edit own_tx) => reporting.finish_at(edit it, edit own_tx, id, got_in, end, confirmed),
   )
 }
 

@@ -33,18 +33,25 @@ pub fn report_of(truck: Truck, clock: PortClock) -> Report {
   }
 }
 
-// Fails, with a message for the driver, if the times can't be true.
+// These three fail, with a message for the driver, if the times can't be true.
 pub fn Report.stay(self, clock: PortClock, now: Minute) -> Stay {
-  joined = clock.minute_at(@joined_on, @joined_at)
+  waiting = waiting_since(clock.minute_at(@joined_on, @joined_at), now)
+  if @outcome is :waiting { return waiting }
+
+  (some(day), some(of_day)) = (@ended_on, @ended_at)
+    else fail calls.invalid("Enter the day and the time that your wait ended.")
+  waited_until(waiting.joined, clock.minute_at(day, of_day), got_in: @outcome is :entered, now)
+}
+
+pub fn waiting_since(joined: Minute, now: Minute) -> Stay {
   if joined > now {
     fail calls.invalid("The time that you joined hasn't come yet. Check the day.")
   }
 
-  if @outcome is :waiting { return Stay { joined, ending: :waiting } }
+  Stay { joined, ending: :waiting }
+}
 
-  (some(day), some(of_day)) = (@ended_on, @ended_at)
-    else fail calls.invalid("Enter the day and the time that your wait ended.")
-  end = clock.minute_at(day, of_day)
+pub fn waited_until(joined: Minute, end: Minute, got_in: Bool, now: Minute) -> Stay {
   if end > now {
     fail calls.invalid("The time that your wait ended hasn't come yet. Check the day.")
   }
@@ -53,5 +60,5 @@ pub fn Report.stay(self, clock: PortClock, now: Minute) -> Stay {
     fail calls.invalid("Your wait can't end before you joined. Was it the next day?")
   }
 
-  Stay { joined, ending: if @outcome is :entered { :entered(end) } else { :gave_up(end) } }
+  Stay { joined, ending: if got_in { :entered(end) } else { :gave_up(end) } }
 }

@@ -1,10 +1,10 @@
 // How a driver reports a trip, corrects it or deletes it.
 import calls { Edit, Seen }
 import server/backend { Tx, User }
-import ../share/clock { minute_of, minutes_per_day }
+import ../share/clock { Minute, minute_of, minutes_per_day }
 import ../share/overtaking { are_apart, Stay, Truck }
 import ./presses { Presses }
-import ./report { Report, report_of }
+import ./report { Report, report_of, waited_until, waiting_since }
 import ./state { Listings, State, Trip }
 
 // "Now" is the server's, so a phone with the wrong time can't put a truck in the wrong place.
@@ -26,8 +26,7 @@ export mutation finish(
   confirmed: Int? = none,
 ) {
   (id, now) = (seen.value.id, minute_of(tx.now))
-  truck = db.own_trip(state.author(tx), id).truck(id)
-  if truck.stay.ending is not :waiting { fail calls.invalid("That trip has already ended.") }
+  truck = waiting_truck(db, tx, id)
   seen.check_unchanged(truck)
 
   // This only happens if the server's clock has been put back.
@@ -47,6 +46,33 @@ export mutation finish(
   // Any other end came from `confirmed`, which the driver could have made up.
   is_end_pressed = end == now and not stay.is_long()
   db.correct_trip(tx, Truck { ..truck, stay }, confirmed, is_end_pressed)
+}
+
+// These two save the minute of a press that didn't get through. Only the page vouches for it, so
+// it's typed. If the press did get through, they're refused, as a second press would be.
+export mutation join_at(edit db: State, edit tx: Tx, gate_id: Text, load_id: Text, joined: Minute) {
+  trip = Trip { gate_id, load_id, stay: waiting_since(joined, minute_of(tx.now)) }
+  check_trip(db, tx, trip, replaced: none)
+  db.add_trip(edit tx, trip, confirmed: none)
+}
+
+export mutation finish_at(
+  edit db: State,
+  edit tx: Tx,
+  id: Text,
+  got_in: Bool,
+  end: Minute,
+  confirmed: Int? = none,
+) {
+  truck = waiting_truck(db, tx, id)
+  stay = waited_until(truck.stay.joined, end, got_in, minute_of(tx.now))
+  db.correct_trip(tx, Truck { ..truck, stay }, confirmed)
+}
+
+fn waiting_truck(db: State, tx: Tx, id: Str) -> Truck {
+  truck = db.own_trip(state.author(tx), id).truck(id)
+  if truck.stay.ending is not :waiting { fail calls.invalid("That trip has already ended.") }
+  truck
 }
 
 export mutation add(edit db: State, edit tx: Tx, typed: Report, confirmed: Int? = none) {
