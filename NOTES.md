@@ -80,7 +80,9 @@ What counts:
 - A day's drawing has every truck that was in the line that day, as things stood when the day ended.
 - A period's totals have only the waiting and the overtakings that fall within it. The evidence covers seven days unless others are chosen, and at most 92.
 - The evidence holds still while it's on the screen, and is counted again on coming back to its tab. The printout and the spreadsheet each say when they were counted. The other screens follow new reports.
-- A time is pressed if it came from "I've just joined the line", "I've just got in" or "I gave up". Every other is typed, as are those saved before this was kept, and the end of any long wait. A correction makes each time that it changes typed for good, and changing the outcome makes the end typed. Changing the gate or load does neither. A trip's driver sees which are pressed, and so does the secretary, on the trip's page.
+- A time is pressed if it came from "I've just joined the line", "I've just got in" or "I gave up". Every other is typed, as are those saved before this was kept, a kept minute, and the end of any long wait. A correction makes each time that it changes typed for good, and changing the outcome makes the end typed. Changing the gate or load does neither. A trip's driver sees which are pressed, and so does the secretary, on the trip's page.
+- If one of those three presses has no answer in 30 seconds, or finds the server failing or the session over, "My trips" keeps its minute, by the port's clock. For "I gave up" that's the minute of "Yes, I've left". All three buttons are off from the press until the driver saves that minute or drops it. It's kept through a save that fails or is refused. A press that's itself refused isn't kept.
+- Saving a kept minute meets the same refusals and the same question as a typed time. If the press turns out to have reached the server, in that minute or the next, it stays pressed, and there's nothing left to choose.
 - The allowance is how far a typed time may be off, either way: 0 to 60 whole minutes, at first 15. It applies to all days. A pressed time is taken as exact.
 - "I'm still here" takes the server's time. It changes no trip's times or mark, outlasts a correction that leaves the truck waiting, and is forgotten once the trip ends. Its driver sees the last press, and so does the secretary, under "Waiting for over a day".
 - A truck was surely in line until the earliest that its wait could have ended. If it's still waiting, that's until its last "I'm still here", and without one, never.

@@ -8,6 +8,8 @@ Truck drivers outside a West African container port say when they joined a gate'
 
 **A firm overtaking** stands even if every typed time is off by the allowance, which is 15 minutes at first, and even if a waiting truck left just after its last "I'm still here". A time that came from a button is taken as exact. **A late press can't be detected:** a driver who presses an hour after getting in has a pressed time that's an hour late. Nor can the app tell whether a driver who presses is really at the gate.
 
+**A press with no signal keeps its minute,** which the driver then saves as a typed time, or drops. **That minute doesn't outlast a reload or a closed page.** They then have to type it in the form, since another press would count as exact. It's counted on from the server's last answer, so it's wrong if the phone's clock was changed since then.
+
 The first sixteen kinds of load, counting retired ones, each have a look of their own, on a screen or printed in color. The seventeenth looks like the first.
 
 NOTES.md has the rules, the owner's decisions, and the questions that are still open.
@@ -77,6 +79,7 @@ These proofs don't cover the office, signing in, how long a reply takes, or an e
 - **Dates:** which days a request covers, and which minutes a day has.
 - **That a visitor is refused, and that only the secretary can use the office's exports.** A test finds every export by itself. Others play a scene twice with different drivers, who type, press, correct, delete and are set aside, and fail if any reply to an outsider differs.
 - **That a button's time is pressed and the form's is typed,** that a correction leaves the other time pressed, and that another driver isn't sent which are pressed. The firm dots may still let them work some of that out.
+- **That a press that doesn't get through keeps its minute,** and is saved once and as typed. Buttons, outages and errors in the phone's clock are drawn.
 - **That a trip's id doesn't say when it was saved,** which would show which trips were typed together. Those of 32 digits, from an earlier release, still do.
 - **The rest of "To check":** its order, its pages, its reasons, and that no trip is in it twice. The screen is compared with a plain model after drawn reports, corrections and decisions.
 - **That a driver is asked about a long wait,** and about no other, and that the form's last day follows the day of joining.

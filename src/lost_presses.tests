@@ -6,13 +6,15 @@ import test_tabs { BrowserTab, css }
 import server/scenarios { TestClient, kill, move_clock, start, wait }
 import ../share/clock { Minute }
 import ../share/confirming
+import ./account { sign_in_by_form }
 import ./evidence
 import ./main { play }
 import ./my_trips
-import ./people { driver }
-import ./port { open_port, retire }
+import ./people { driver, secretary }
+import ./port { move_to_lagos, open_port, retire }
 import ./presses { pressed }
-import ./reporting { current, get_in, join_by_page, trip_count }
+import ./report { report_trip, typed }
+import ./reporting { current, get_in, is_asked, join_by_page, trip_count }
 
 // All of the overtakings, and the firm ones.
 fn overtakings(member: TestClient) -> (Int, Int) {
@@ -146,10 +148,13 @@ test "the minute that's saved is that of the first press, unless its driver drop
 ) with scenarios, test_tabs {
   set_time_limit(2m)
   play(() => {
+    // The wait is for the server's clock to catch up with its last change, if it was put back.
     move_clock(1s * phone_error)
+    wait(1s * max(0, -phone_error), jumps: 1)
     (ids, ama) = (open_port(), driver("ama"))
     if button is not :join { ama.send(Server.reporting.join(ids.east, ids.cocoa)) }
     tab = ama.open_tab("/")
+    tab.set_frame_rate(1)
     wait(1s * pause)
     first = now(ama)
     begin(outage, tab)
@@ -170,7 +175,137 @@ test "the minute that's saved is that of the first press, unless its driver drop
 
     if saved_time(ama, button) is none { press(tab, button) }
     expect saved_time(ama, button) == expected and trip_count(ama) == 1
-    expect headings(tab) == []
+    expect headings(tab) == [] and not tab.has_text(css("body"), "may not")
+  })
+}
+
+test "a press whose reply was lost stays as it was saved, whatever its driver chooses"
+    with scenarios, test_tabs {
+  set_time_limit(2m)
+  (choice, is_back) = (each("Save 09:00", "Drop it"), each(false, true))
+  play(() => {
+    (_, ama) = (open_port(), driver("ama"))
+    (tab, first) = (ama.open_tab("/"), now(ama))
+    begin(:no_replies, tab)
+    press(tab, :join)
+    wait(2m)
+    expect headings(tab) == ["09:00 may not be saved"]
+    if is_back { end(:no_replies, tab) }
+    tab.click(choice)
+    wait(40s)
+    end(:no_replies, tab)
+    wait(20s)
+    expect saved_time(ama, :join) == (first, true) and trip_count(ama) == 1
+    expect headings(tab) == [] and not tab.has_text(css("body"), "already in line")
+
+    // Neither of the next two presses is taken for another try at that one.
+    press(tab, :get_in)
+    wait(1m)
+    press(tab, :join)
+    expect saved_time(ama, :join) == (now(ama), true) and trip_count(ama) == 2
+  })
+}
+
+test "a kept minute that ends a long wait is saved only once it's confirmed"
+    with scenarios, test_tabs {
+  set_time_limit(2m)
+  was_asked_first = each(false, true)
+  play(() => {
+    (ids, yaw) = (open_port(), driver("yaw"))
+    report_trip(yaw, typed(ids.east, ids.cocoa, "02-28 03:00"))
+    tab = yaw.open_tab("/")
+    if was_asked_first {
+      tab.click("I've just got in")
+      wait(3m)
+    }
+
+    tab.set_network(:offline)
+    tab.click(if was_asked_first { "Yes, save it" } else { "I've just got in" })
+    wait(2m)
+    tab.set_network(:ok)
+    for answer in ["No, go back", "Yes, save it"] {
+      expect headings(tab) == ["09:00 isn't saved"]
+      tab.click("Save 09:00")
+      expect is_asked(tab, "30 hours (1 day and 6 hours)") and saved_time(yaw, :get_in) is none
+      tab.click(answer)
+    }
+
+    expect tab.is_visible("Waited 30 h at East Gate") and headings(tab) == []
+    expect tab.is_visible("Your time is saved.") and not tab.has_text(css("body"), "may not")
+  })
+}
+
+test "a kept minute is by the port's clock, and outlasts other screens and a refusal"
+    with scenarios, test_tabs {
+  play(() => {
+    (ids, ama) = (open_port(), driver("ama"))
+    move_to_lagos(secretary())
+    tab = ama.open_tab("/")
+    tab.set_network(:offline)
+    press(tab, :join)
+    wait(40s)
+    retire(:gates, ids.east)
+    tab.set_network(:ok)
+    for screen in ["The line", "My trips", "Save 10:00"] { tab.click(screen) }
+    expect tab.is_visible("East Gate takes no new trips.")
+    expect tab.texts(css(".lost-press :is(h2, p)"))[..2] == [
+      "10:00 isn't saved",
+      "You pressed “I've just joined the line” for East Gate with Cocoa on Mon 1 Mar, 10:00, by the port's clock. It didn't get through.",
+    ]
+  })
+}
+
+test "a press that's refused isn't kept, but one that finds the session over is"
+    with scenarios, test_tabs {
+  play(() => {
+    (ids, ama) = (open_port(), driver("ama"))
+    ama.send(Server.reporting.join(ids.east, ids.cocoa))
+    get_in(ama)
+    tab = ama.open_tab("/")
+    press(tab, :join)
+    expect tab.has_text(css("form"), "on another trip") and headings(tab) == []
+
+    wait(1m)
+    expect ama.post("/_calls/sign_out", "").status() == 204
+    tab.click("I've just joined the line")
+    wait(5m)
+    sign_in_by_form(tab, "ama", "a-password")
+    tab.click("Save 09:01")
+    expect tab.is_visible("Joined Mon 1 Mar, 09:01 · Cocoa")
+  })
+}
+
+test "a press is kept even if it waits behind an unanswered one" with scenarios, test_tabs {
+  play(() => {
+    (ids, ama) = (open_port(), driver("ama"))
+    ama.send(Server.reporting.join(ids.east, ids.cocoa))
+    tab = ama.open_tab("/")
+    begin(:dead_line, tab)
+    tab.click("I'm still here")
+    wait(each(5s, 45s))
+    tab.click("I've just got in")
+    expect tab.is_disabled("I gave up")
+    wait(2m)
+    expect headings(tab) == ["09:00 isn't saved"]
+    end(:dead_line, tab)
+    wait(20s)
+    tab.click("Save 09:00")
+    expect tab.is_visible("Waited 0 min at East Gate") and pressed(ama) == (true, false)
+  })
+}
+
+test "a phone shows the kept minute without scrolling" with scenarios, test_tabs {
+  set_time_limit(2m)
+  play(() => {
+    (ids, ama) = (open_port(), driver("ama"))
+    ama.send(Server.reporting.join(ids.east, ids.cocoa))
+    tab = ama.open_tab("/")
+    tab.resize(360, 560)
+    tab.set_network(:offline)
+    press(tab, :give_up)
+    wait(40s)
+    expect 0.0 <= tab.bounding_box(css(".lost-press h2")).y <= 300.0
+    expect not tab.overflows_horizontally(css("html"))
   })
 }
 
@@ -217,6 +352,28 @@ test "a minute that a page sends meets the usual refusals" with scenarios {
   })
 }
 
+test "saving a minute leaves a press that got through in it or the next, and is refused otherwise"
+    with scenarios {
+  (earlier, is_same_press) = each((0, true), (1, true), (2, false))
+  play(() => {
+    (ids, ama) = (open_port(), driver("ama"))
+    ama.send(Server.reporting.join(ids.east, ids.cocoa))
+    (id, joined) = (current(ama).id, now(ama))
+    joining = ama.post_call(Server.reporting.join_at(ids.east, ids.cocoa, joined - earlier))
+    expect ama.send(Server.reporting.join_at(ids.west, ids.cocoa, joined)) fails e
+      and e.message.contains("already in line")
+    expect saved_time(ama, :join) == (joined, true)
+
+    wait(5m)
+    get_in(ama)
+    ending = ama.post_call(Server.reporting.finish_at(id, true, joined + 5 - earlier))
+    expect ama.send(Server.reporting.finish_at(id, false, joined + 5)) fails e
+      and e.message == "That trip has already ended."
+    expect saved_time(ama, :get_in) == (joined + 5, true) and trip_count(ama) == 1
+    for reply in [joining, ending] { expect (reply.status() == 200) == is_same_press }
+  })
+}
+
 test "if a press races the saving of its minute, just one of them is saved" with scenarios {
   play(() => {
     simulate(only: [], () => {
@@ -239,10 +396,7 @@ test "if a press races the saving of its minute, just one of them is saved" with
         }
       })
 
-      for replies in [joins, ends] {
-        expect replies.map(reply => reply.status()).sorted() == [200, 400]
-      }
-
+      expect joins[1].status() == 200 and ends[1].status() == 200
       expect trip_count(ama) == 1
       expect pressed(ama) == (joins[0].status() == 200, ends[0].status() == 200)
     })

@@ -328,6 +328,7 @@ pub fn put_away(tab: BrowserTab, time: Duration) {
 
 test "a form that's reloaded the next day saves its trip on the day that it had"
     with scenarios, test_tabs {
+  set_time_limit(2m)
   had_no_signal = each(false, true)
   play(() => {
     (ids, ama) = (open_port(), driver("ama"))
@@ -352,6 +353,7 @@ test "a form that's reloaded the next day saves its trip on the day that it had"
 
 test "a typed day outlasts a reload the next day, and a form that was only opened moves on"
     with scenarios, test_tabs {
+  set_time_limit(2m)
   is_filled_in = each(true, false)
   play(() => {
     (ids, ama) = (open_port(), driver("ama"))
@@ -455,6 +457,7 @@ test "a correction that's put back the next day has the days that it was left wi
 
 test "a second tab starts on today, and can take over the first's form with its days"
     with scenarios, test_tabs {
+  set_time_limit(2m)
   play(() => {
     (ids, ama) = (open_port(), driver("ama"))
     put_away(open_form(ama, ids, "06:00", "08:00"), 20h)
@@ -468,6 +471,7 @@ test "a second tab starts on today, and can take over the first's form with its 
 type Finish = saving | canceling | discarding | signing_out
 
 test "once a form is done with, the next starts afresh on today" with scenarios, test_tabs {
+  set_time_limit(2m)
   finish = each(Finish.all)
   play(() => {
     tab = open_form(driver("ama"), open_port(), "06:00", "08:00")

@@ -1,6 +1,7 @@
 // How a driver reports a trip, corrects it or deletes it.
 import calls { Edit, Seen }
 import server/backend { Tx, User }
+import ../share/buttons { Button }
 import ../share/clock { Minute, minute_of, minutes_per_day }
 import ../share/overtaking { are_apart, Stay, Truck }
 import ./presses { Presses }
@@ -8,7 +9,9 @@ import ./report { Report, report_of, waited_until, waiting_since }
 import ./state { Listings, State, Trip }
 
 // "Now" is the server's, so a phone with the wrong time can't put a truck in the wrong place.
-export mutation join(edit db: State, edit tx: Tx, gate_id: Text, load_id: Text) {
+// `_nonce` only makes each press a different call. Otherwise the page would take tonight's for
+// another try at this morning's, if that one's reply was lost.
+export mutation join(edit db: State, edit tx: Tx, gate_id: Text, load_id: Text, _nonce: Int = 0) {
   stay = Stay { joined: minute_of(tx.now), ending: :waiting }
   trip = Trip { gate_id, load_id, stay, presses: Presses { joined: true } }
   check_trip(db, tx, trip, replaced: none)
@@ -24,6 +27,7 @@ export mutation finish(
   seen: Seen<Truck>,
   got_in: Bool,
   confirmed: Int? = none,
+  _nonce: Int = 0,
 ) {
   (id, now) = (seen.value.id, minute_of(tx.now))
   truck = waiting_truck(db, tx, id)
@@ -49,8 +53,9 @@ export mutation finish(
 }
 
 // These two save the minute of a press that didn't get through. Only the page vouches for it, so
-// it's typed. If the press did get through, they're refused, as a second press would be.
+// it's typed. If the press did get through, they leave it as it was saved.
 export mutation join_at(edit db: State, edit tx: Tx, gate_id: Text, load_id: Text, joined: Minute) {
+  if got_through(db, tx, :join(gate_id, load_id), joined) { return }
   trip = Trip { gate_id, load_id, stay: waiting_since(joined, minute_of(tx.now)) }
   check_trip(db, tx, trip, replaced: none)
   db.add_trip(edit tx, trip, confirmed: none)
@@ -64,9 +69,14 @@ export mutation finish_at(
   end: Minute,
   confirmed: Int? = none,
 ) {
+  if got_through(db, tx, :finish(id, got_in), end) { return }
   truck = waiting_truck(db, tx, id)
   stay = waited_until(truck.stay.joined, end, got_in, minute_of(tx.now))
   db.correct_trip(tx, Truck { ..truck, stay }, confirmed)
+}
+
+fn got_through(db: State, tx: Tx, button: Button, pressed: Minute) -> Bool {
+  db.own_trips(state.author(tx)).any(((id, trip)) => button.is_saved_in(trip.truck(id), pressed))
 }
 
 fn waiting_truck(db: State, tx: Tx, id: Str) -> Truck {

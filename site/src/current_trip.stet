@@ -8,11 +8,20 @@ import ../../src/my_trips { GateNow, OwnTrip, Present }
 import ../../src/port { Setup }
 import ../../src/reporting
 import ./long_wait
+import ./lost_press
 import ./parts { LoadName, Stat }
 import ./words
 
 pub view JoinForm(setup: Setup, gates: [GateNow]) {
-  <form class="card" on.submit={await Server.reporting.join(form)}>
+  fn join(gate_id: Text, load_id: Text) {
+    press = lost_press.just_now(:join(gate_id, load_id))
+    _ = await lost_press.send(
+      press,
+      () => await Server.reporting.join(gate_id, load_id, press.nonce),
+    )
+  }
+
+  <form class="card" on.submit={await join(form)}>
     <h1>"Joining a line?"</h1>
     <fieldset name="gate_id" class="choices">
       <legend>"Which gate?"</legend>
@@ -37,7 +46,9 @@ pub view JoinForm(setup: Setup, gates: [GateNow]) {
         </label>
       }
     </fieldset>
-    <button class="primary big"><Icon name={icons.truck}/>"I've just joined the line"</button>
+    <button class="primary big" disabled={lost_press.is_holding}>
+      <Icon name={icons.truck}/>"I've just joined the line"
+    </button>
   </form>
 }
 
@@ -55,12 +66,19 @@ pub view CurrentTrip(own: OwnTrip, present: Present, setup: Setup) {
   live decision = calls.deciding_on(@truck)
 
   fn finish(got_in: Bool) {
-    await Server.reporting.finish(@decision.seen, got_in) catch refusal {
+    press = lost_press.just_now(:finish(@truck.id, got_in))
+    is_saved = await lost_press.send(
+      press,
+      () => await Server.reporting.finish(@decision.seen, got_in, none, press.nonce),
+    ) catch refusal {
       minutes = await long_wait.ask(refusal) else return
-      await Server.reporting.finish(@decision.seen, got_in, confirmed: minutes)
+      await lost_press.send(
+        press,
+        () => await Server.reporting.finish(@decision.seen, got_in, minutes, press.nonce),
+      )
     }
 
-    if got_in {
+    if is_saved and got_in {
       toasts.show("Your trip is saved. Safe journey!", kind: :success)
     }
   }
@@ -91,7 +109,11 @@ pub view CurrentTrip(own: OwnTrip, present: Present, setup: Setup) {
       </dl>
       <small class="muted">"These count only the trucks whose drivers report here."</small>
     }
-    <button class="primary big" on.click={await finish(got_in: true)}>
+    <button
+      class="primary big"
+      disabled={lost_press.is_holding}
+      on.click={await finish(got_in: true)}
+    >
       <Icon name={icons.check}/>
       "I've just got in"
     </button>
@@ -111,6 +133,7 @@ pub view CurrentTrip(own: OwnTrip, present: Present, setup: Setup) {
       <a class="button" href="/trips/{@truck.id}/correct">"Edit"</a>
       <button
         class="ghost end"
+        disabled={lost_press.is_holding}
         on.click={
           detail = "The trucks that passed you until now will still count."
           if await dialog.confirm(

@@ -5,7 +5,9 @@ import ../../src/my_trips { OwnTrip }
 import ../../src/port { Setup }
 import ./current_trip { CurrentTrip, JoinForm }
 import ./layout { Shell }
+import ./lost_press { LostPress }
 import ./parts { LoadName }
+import ./port_time { Timekeeper }
 import ./words
 
 view HomeScreen(edit page: Int = 1) at "/" in Shell {
@@ -15,8 +17,15 @@ view HomeScreen(edit page: Int = 1) at "/" in Shell {
   live history = await Server.my_trips.history(@page)
   live is_open =
     @setup.gates.any(it => not it.is_retired) and @setup.loads.any(it => not it.is_retired)
+  live own_trips = if @present.current is some(own) {
+    @history.trips + [own]
+  } else {
+    @history.trips
+  }
 
   <title>"Your trips"</title>
+  <Timekeeper shown={@present.now}/>
+  <LostPress setup={@setup} trucks={@own_trips.map(own => own.truck)}/>
   <div class="home">
     if @present.current is some(own) {
       <CurrentTrip own={own} present={@present} setup={@setup} key={own.truck.id}/>
