@@ -1,6 +1,6 @@
 // What each count of overtakings has to come to, written plainly. The claims about totals compare
 // the code with this, so it mustn't use the code that adds them up.
-import ../share/clock { Period, PortClock }
+import ../share/clock { Minute, Period, PortClock }
 import ../share/firm { Basis, firmly_overtakes }
 import ../share/overtaking { Truck }
 import ./waits { Wait }
@@ -49,6 +49,11 @@ pub spec fn Scope.present(self) -> List<Truck> {
 // Those of them that were overtaken at least once in the period.
 pub spec fn Scope.overtaken(self, basis: Basis) -> List<Truck> {
   @present().filter(truck => @passers_of(truck, Heading { basis }) > 0)
+}
+
+// Those of them that are still waiting, more than 24 hours after they joined.
+pub spec fn Scope.overdue(self, now: Minute) -> Int {
+  @present().count(truck => truck.stay.ending is :waiting and truck.stay.joined + 24 * 60 < now)
 }
 
 // Whether there's one wait for each truck that was present, and it's right.

@@ -31,6 +31,7 @@ pub data Evidence {
   loads: List<LoadTotals>,
   gates: List<GateTotals>,
   set_aside: Int,
+  overdue: Int = 0,  // how many of the trips may be forgotten
 }
 
 const usual_days = 7
@@ -56,6 +57,10 @@ export query report(
   claim if succeeds { result.lists_all(db, gate_id) }
   claim if succeeds { result.counts_each_overtaking_once(db) }
   claim if succeeds { result.adds_up() }
+  claim if succeeds {
+    result.now == minute_of(at) and result.overdue == result.scope(db).overdue(result.now)
+  }
+
   claim if succeeds { 0 <= result.totals.minutes_lost <= result.totals.minutes }
   claim if succeeds {
     (result.drivers is not none) == (user.role >= Role.secretary.rank())
