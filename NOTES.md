@@ -10,7 +10,7 @@ The owner has settled these.
 - **A truck that gives up.** It can be overtaken until the minute that it leaves, and it overtakes nobody. So its line is dotted, and where that crosses a truck that was ahead, there's no dot and no count.
 - **An overtaking's hour.** It's the one in which the passing truck got in, by the port's clock. The same goes for its day.
 - **The waiting that "comes from" being overtaken.** It's an estimate. A truck that was seventh in line should have had the gate's seventh opening, and whatever it waited after that is lost. The time that the passing trucks gained isn't subtracted. Trucks ahead of it keep their places even if they later give up, so the estimate errs low, given the line as the truck found it. **Don't tell the port that it's the least that a fair gate would have saved.** If a truck was passed and gave up before this one joined, a gate that had been fair all day might have had a longer line then, and beside that the estimate can be too high.
-- **A driver who never says that they got in.** Their truck counts as still waiting, as the brief says, until they correct the trip or the secretary sets it aside. The evidence says how many overtakings rest on such trucks.
+- **A driver who never says that they got in.** Their truck counts as still waiting, as the brief says, until they correct the trip or the secretary sets it aside. The evidence says how many overtakings rest on such trucks, and warns of those that have waited for over a day. Its figures stay as they are, since the trucks may really be there.
 - **No trip is ever final.** Its driver can delete it, or change anything but its time of joining, months later, so evidence that the port already has may not come out the same again.
 - **The port gets only totals.** The drawing has no names, but the port could match its times to the gate's log. So the printout and the spreadsheet have only totals, and the drawing's screen says to keep it within the association.
 - **Small totals are shown.** If a kind of load had one trip in the period, the evidence gives its wait to the minute, and its hour if it passed anyone, which may be enough for the port to find the truck. Hiding such rows would stop the tables from adding up.
@@ -90,5 +90,6 @@ What counts:
 - A truck's firm time lost is the part of its time lost between the reported minute that it was first firmly overtaken and the minute until which it was surely in line. So a day may have firm time lost and no firm overtaking.
 - The evidence counts "All overtakings" unless "Firm only" is chosen, which its address keeps and its title names. Trips, minutes waited and typical waits are the same in both. Either way the screen, the printout and the spreadsheet say how many of all the overtakings are firm, and what that means, with the allowance. A load's share of the firm overtakings may be larger than its share of them all.
 - The secretary's evidence says how many different drivers made the trips that it counts, and how many had a truck overtaken, or firmly overtaken under "Firm only". Each goes by the same trips as the number beside it. A driver is an account, so namesakes are two, and a disabled account or a secretary's counts. The tables have no such numbers.
-- The spreadsheet begins with the trips and the trucks overtaken, and in the secretary's each is followed by its drivers. With no trips, it has none of those rows.
+- The evidence says how many of its trips are still waiting more than 24 hours after joining, as of when it's counted, whatever "I'm still here" says. It adds that they may be forgotten, and can make time lost too high or too low. That's under the headline figures, on the screen and the printout, under either choice, and is left out if there are none. Only the secretary's screen links to "Waiting for over a day".
+- The spreadsheet begins with the trips and the trucks overtaken, and in the secretary's each is followed by its drivers. That warning comes next. With no trips, it has none of those rows.
 - The drawing tells firm dots from the others, and gives the day's firm count. Wherever a truck's "passed by" count is shown, so is how many were firm.

@@ -46,6 +46,7 @@ These proofs don't cover the office, signing in, how long a reply takes, or an e
 **What counts.** One truck overtakes another exactly when it joined strictly later at the same gate, and got in strictly before the other got in or gave up, or while the other is still waiting. No two trucks overtake each other. The server's replies are proved to agree with trying that rule on every pair of saved trips that aren't set aside:
 - The evidence counts each overtaking in its period exactly once, or each firm one if that's chosen: under its gate, the passing truck's load and hour, and the pair of loads. The totals by gate, by load, by hour and by pair each add up to the headline number.
 - The headline's numbers of trips and of trucks overtaken are right, and so is how many of all the overtakings are firm. The number of trips for each load and each gate is only tested.
+- So is the number of those trips that are still waiting more than 24 hours after joining. That it's shown is only tested.
 - The secretary's evidence counts each account that made one of those trips exactly once, and no other. The same goes for those that had a truck overtaken, or firmly overtaken if that's chosen. There are never more drivers than trips, nor more drivers overtaken than drivers or than trucks overtaken.
 - A trip that's set aside is counted as such at its gate, on each day that it was in line up to the secretary's decision, and nowhere else. One that an earlier release set aside may be counted only on its day of joining.
 - A day's line has each truck that was in it once, and none that's set aside. It has that day's number of overtakings, how many are firm, and which.
@@ -71,6 +72,8 @@ These proofs don't cover the office, signing in, how long a reply takes, or an e
 - A truck misses its turn only once the gate has let in more trucks than it found in line, counting those that later gave up. It misses it no later than that, unless others joined in the same minute. That its time lost is the rest of its wait from then on is only tested.
 
 **Time lost isn't a minimum.** The estimate knows only the trucks whose drivers report. If those ahead of a truck don't, it seems to be near the front, and its time lost can be hours too high (REVIEWS.md). Even if all report, it can be more than a gate that had been fair all day would have saved (NOTES.md).
+
+**Forgotten trips can make time lost too high or too low,** even under "Firm only". A trip that's never ended goes on losing time itself, and stands ahead of every later truck, which then seems to lose less. The figures include such trips until they're ended or set aside. The evidence warns of those that have waited for over 24 hours, but can't tell whether they're forgotten, or by how much they change a figure. It doesn't warn of one that's more recent.
 
 **Checked on every save,** and not proved: no driver is in two lines at once, or reports another trip that begins in the same minute as one of theirs that's set aside. No trip ends before it begins, each trip has a driver, no gate or kind of load is given another's name, and only the secretary sets someone else's name.
 

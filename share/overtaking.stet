@@ -38,6 +38,11 @@ pub fn Stay.is_long(self) -> Bool {
   @ended() is some(end) and i128(end) - i128(@joined) > minutes_per_day
 }
 
+// Whether it's still waiting after more than 24 hours, so that its driver may have forgotten it.
+pub fn Stay.is_overdue(self, now: Minute) -> Bool {
+  @ending is :waiting and i128(now) - i128(@joined) > minutes_per_day
+}
+
 // How many minutes it lasted, if it was long.
 pub fn Stay.long_wait(self) -> Int? {
   if @is_long() { @ended().map(end => end - @joined) } else { none }

@@ -31,7 +31,7 @@ pub data Evidence {
   loads: List<LoadTotals>,
   gates: List<GateTotals>,
   set_aside: Int,
-  overdue: Int = 0,  // how many of the trips may be forgotten
+  overdue: Int,  // how many of the trips may be forgotten
 }
 
 const usual_days = 7
@@ -118,6 +118,7 @@ export query report(
     drivers,
     loads,
     set_aside: gates.sum(gate => db.count_set_aside(me, gate.id, period)),
+    overdue: count_overdue(waits, now),
     gates,
   }
 
@@ -193,6 +194,14 @@ fn days_covered(from: time.Date?, to: time.Date?, today: time.Date) -> (time.Dat
   last = max(start, end).clamp(0, today.day_number())
   first = min(start, end).clamp(last - most_days + 1, last)
   (time.Date.from_day_number(first), time.Date.from_day_number(last))
+}
+
+fn count_overdue(waits: [Wait], now: Minute) -> Int {
+  claim every scope: Scope {
+    if scope.has_waits(waits) { result == scope.overdue(now) }
+  }
+
+  waits.map(wait => wait.truck).count(truck => truck.stay.is_overdue(now))
 }
 
 // It's none unless the secretary is asking.

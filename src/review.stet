@@ -2,7 +2,7 @@
 import calls { Seen }
 import time
 import server/backend { Now, Staff }
-import ../share/clock { Minute, minute_of, minutes_per_day }
+import ../share/clock { Minute, minute_of }
 import ../share/overtaking { Truck }
 import ./account
 import ./presses { Presses }
@@ -34,7 +34,7 @@ export query week(staff: Staff, at: Now, until: time.Date?) -> Week {
   (clock, now) = (db.port.clock, minute_of(at))
   last_day = clock.nearest_day(until, now)
   first_day = last_day.plus_days(-6) else panic("nearest_day is long after year 0")
-  overdue = db.trips_waiting(staff).filter(((_, trip)) => now - trip.stay.joined > minutes_per_day)
+  overdue = db.trips_waiting(staff).filter(((_, trip)) => trip.stay.is_overdue(now))
   Week {
     last_day,
     today: clock.day_of(now),

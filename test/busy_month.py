@@ -176,6 +176,7 @@ def check_month(read_log):
     evidence = timed(drivers[-1], "evidence/report", **{"from": "2000-01-01"})
     expected = count_overtakings(trips)
     assert evidence["totals"]["trips"] == len(trips)
+    assert evidence["overdue"] == FORGETFUL
     assert evidence["totals"]["times_passed"] == sum(expected.values())
     for load in evidence["loads"]:
         assert load["passes"]["by_hour"] == [expected[load["id"], hour] for hour in range(24)]
@@ -192,6 +193,7 @@ def check_month(read_log):
 
     evidence = timed(drivers[-1], "evidence/report", basis="firm", **{"from": "2000-01-01"})
     firm = count_firm(trips, still_here, allowance=15)
+    assert evidence["overdue"] == FORGETFUL
     assert evidence["all_overtakings"] == sum(expected.values())
     assert evidence["firm_overtakings"] == evidence["totals"]["times_passed"] == sum(firm.values())
     for load in evidence["loads"]:

@@ -3,7 +3,6 @@ import calls
 import icons { Icon }
 import widgets/dialog
 import widgets/toasts
-import ../../share/clock { minutes_per_day }
 import ../../src/my_trips { GateNow, OwnTrip, Present }
 import ../../src/port { Setup }
 import ../../src/reporting
@@ -92,7 +91,7 @@ pub view CurrentTrip(own: OwnTrip, present: Present, setup: Setup) {
       </p>
       <small class="presses">{words.sources(@truck.stay, own.presses)}</small>
     </div>
-    if present.now - @truck.stay.joined > minutes_per_day {
+    if @truck.stay.is_overdue(present.now) {
       <p class="alert">"Still there? If you got in earlier, press Edit and enter the real time."</p>
     }
     if own.set_aside is some(reason) {

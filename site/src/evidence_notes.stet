@@ -15,6 +15,13 @@ pub fn firm_count(found: Evidence) -> Text {
   "{firm.with_commas()} of {all} {verb} firm, allowing {words.minutes(found.allowance)} either way on each typed time."
 }
 
+// This is none if no trip may be forgotten.
+pub fn overdue_warning(found: Evidence) -> Text? {
+  if found.overdue == 0 { return none }
+  (verb, they) = if found.overdue == 1 { ("is", "It") } else { ("are", "They") }
+  "{found.overdue.with_commas()} of these trips {verb} still waiting more than 24 hours after joining. {they} may be forgotten, and can make time lost too high or too low."
+}
+
 pub const heading = "How this was counted"
 
 const usual_method: List<Text> = [

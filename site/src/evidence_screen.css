@@ -10,6 +10,8 @@
   max-width: none;
   font-size: 1.1rem;
 }
+.overdue { display: block; max-width: none; break-before: avoid; break-inside: avoid }
+.overdue p { margin: 0; max-width: none }
 .method p, .method ul { max-width: 46rem; color: var(--muted-foreground); font-size: 0.92rem }
 section { break-inside: avoid }
 

@@ -3,6 +3,7 @@ import icons { Icon }
 import router
 import time
 import ../../share/firm { Basis }
+import ../../src/account
 import ../../src/evidence { Evidence }
 import ../../src/port { Setup }
 import ./evidence_notes
@@ -20,6 +21,7 @@ view EvidenceScreen(
   edit basis: Basis = :reported,
 ) at "/evidence" in Shell {
   live setup = await Server.port.setup()
+  live me = await Server.account.me()
   live found = await Server.evidence.report(gate, from, to, @basis)
   live scope = words.scope(@setup, gate, @found.from, @found.to)
 
@@ -51,6 +53,14 @@ view EvidenceScreen(
   } else {
     if @found.totals.times_passed > 0 { <Finding found={@found} setup={@setup}/> }
     <Headline found={@found}/>
+    if evidence_notes.overdue_warning(@found) is some(warning) {
+      <div class="alert warning overdue">
+        <p>{warning}</p>
+        if @me.role is :secretary {
+          <a class="screen-only" href="/office/trips">"Waiting for over a day"</a>
+        }
+      </div>
+    }
     <p class="firm-count">{evidence_notes.firm_count(@found)}</p>
     <section><h2>"By kind of load"</h2><LoadTable found={@found} setup={@setup}/></section>
     <section>

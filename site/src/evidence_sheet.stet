@@ -13,6 +13,7 @@ pub fn file(found: Evidence, setup: Setup, scope: Str) -> File {
   var sheet = csv.Writer.for_people(',')
   sheet.write_row([evidence_notes.title(found, setup), Text(scope)])
   if found.totals.trips > 0 { write_counts(edit sheet, found) }
+  if evidence_notes.overdue_warning(found) is some(warning) { sheet.write_row([warning]) }
   write_loads(edit sheet, found, setup)
   write_hours(edit sheet, found, setup)
   sheet.write_row([evidence_notes.heading])
