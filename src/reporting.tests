@@ -308,6 +308,38 @@ test "however a wait is saved, its driver is asked first just when it's over 24 
   })
 }
 
+// All that lies over the screen.
+fn messages(tab: BrowserTab) -> List<Text> {
+  tab.screen().lines().filter_map(line => {
+    (text, button) = line.cut_text(" [Dismiss")
+    button.map(_ => Text(text))
+  })
+}
+
+test "a confirmed long wait, and its correction, are only said to be saved"
+    with scenarios, test_tabs {
+  play(() => {
+    tab = open_form(driver("ama"), open_port(), "06:00", "08:00")
+    tab.type("Day you joined", "2027-02-26")
+    tab.type("Day you got in", "2027-02-27")
+    tab.click("Save trip")
+    tab.click("Yes, save it")
+    expect messages(tab) == ["Your trip is saved."]
+    wait(1m)
+    tab.click("Edit the trip of Fri 26 Feb, 06:00")
+    expect messages(tab) == []
+
+    tab.type("Time you got in", "09:00")
+    tab.click("Save trip")
+    tab.click("No, go back")
+    expect tab.value("Time you got in") == "09:00"
+    tab.click("Save trip")
+    tab.click("Yes, save it")
+    expect messages(tab) == ["Your correction is saved."]
+      and tab.is_visible("Waited 27 h at East Gate")
+  })
+}
+
 test "a correction that changes neither time doesn't ask" with scenarios, test_tabs {
   play(() => {
     (ids, ama) = (open_port(), driver("ama"))
