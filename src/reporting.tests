@@ -340,6 +340,48 @@ test "a confirmed long wait, and its correction, are only said to be saved"
   })
 }
 
+// What may come between a driver's first press and the one that saves.
+type Detour = declining | losing_the_signal | losing_a_reply
+
+test "however a wait comes to be saved, the page says that and nothing else" (
+  way: Way,
+  is_long: Bool,
+  detours: [Detour?; 2],
+) with scenarios, test_tabs {
+  set_time_limit(2m)
+  play(() => {
+    ama = driver("ama")
+    (tab, button) = about_to_save(ama, way, if is_long { "08:00" } else { "10:00" }, :entered)
+    for detour in detours.filter_map(it => it) {
+      if detour is :declining and is_long {
+        tab.click(button)
+        tab.click("No, go back")
+      } else if detour is :losing_the_signal and way is not :pressing {
+        tab.set_network(:offline)
+        tab.click(button)
+        wait(40s)
+        tab.set_network(:ok)
+        wait(10s)
+      }
+    }
+
+    if is_long { tab.click(button) }
+    if detours.has(Detour.losing_a_reply) { tab.set_network(:lost_reply(1)) }
+    tab.click(if is_long { "Yes, save it" } else { button })
+    expect becomes_true(5s, () => tab.is_visible("Joining a line?"))
+    news = match way {
+      :typing => "Your trip is saved."
+      :pressing => "Your trip is saved. Safe journey!"
+      else => "Your correction is saved."
+    }
+
+    expect messages(tab) == [Text(news)] and tab.count(css(".form-error")) == 0
+    wait(20s)
+    tab.click("The line")
+    expect messages(tab) == []
+  })
+}
+
 test "a correction that changes neither time doesn't ask" with scenarios, test_tabs {
   play(() => {
     (ids, ama) = (open_port(), driver("ama"))
