@@ -85,7 +85,7 @@ These proofs don't cover the office, signing in, how long a reply takes, or an e
 - **That a press that doesn't get through keeps its minute,** and is saved once and as typed. Buttons, outages and errors in the phone's clock are drawn.
 - **That a trip's id doesn't say when it was saved,** which would show which trips were typed together. Those of 32 digits, from an earlier release, still do.
 - **The rest of "To check":** its order, its pages, its reasons, and that no trip is in it twice. The screen is compared with a plain model after drawn reports, corrections and decisions.
-- **That a driver is asked about a long wait,** and about no other, and that the form's last day follows the day of joining.
+- **That a driver is asked about a long wait,** and about no other, that it's then only said to be saved, and that the form's last day follows the day of joining.
 - **That the sixteen loads' colors are far apart.** The stripes on the second eight were only looked at.
 - **That a true report is accepted,** and saved as it was typed, and that a form comes back with its days and times after drawn reloads, links, closed tabs and failed saves.
 - **The screens and the spreadsheet,** including which dots are drawn as firm, how places become pixels and totals become tables, that the printout fits on A4, and what happens on a lost reply, a stale screen, two presses at once or a crash.

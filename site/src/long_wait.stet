@@ -4,14 +4,38 @@ import widgets/dialog
 import ../../share/confirming
 import ./words
 
-// Returns the minutes to confirm, or none if the driver declines. Any other refusal is passed on.
+fn title(minutes: Int) -> Text { "Did you really wait {words.long_length(minutes)}?" }
+
+const detail =
+  "If not, correct the days and the times. One wrong wait could cast doubt on all our figures."
+
+const yes = "Yes, save it"
+const no = "No, go back"
+
+// The length that the server wants confirmed. Any other refusal is passed on.
+pub fn minutes_in(refusal: CallError) -> Int { confirming.minutes_in(refusal) else fail refusal }
+
+// For a press. Returns the minutes to confirm, or none if the driver declines.
 pub fn ask(refusal: CallError) -> Int? {
-  minutes = confirming.minutes_in(refusal) else fail refusal
-  is_right = await dialog.confirm(
-    "Did you really wait {words.long_length(minutes)}?",
-    "If not, correct the days and the times. One wrong wait could cast doubt on all our figures.",
-    accept: "Yes, save it",
-    decline: "No, go back",
-  )
-  if is_right { minutes } else { none }
+  minutes = minutes_in(refusal)
+  if await dialog.confirm(title(minutes), detail, accept: yes, decline: no) {
+    minutes
+  } else {
+    none
+  }
+}
+
+// For a form that's typed in. Yes sends the form again, with `confirmed`. A second call in the
+// same submit won't do, since after one refusal the page warns that its text may not be saved.
+pub view Question(edit minutes: Int?) {
+  length = @minutes else return
+
+  <dialog.AlertDialog class="confirm" aria-label={title(length)} on.close={@minutes = none}>
+    <h2>{title(length)}</h2>
+    <p>{detail}</p>
+    <div class="confirm-buttons">
+      <button type="button" on.click={@minutes = none}>{no}</button>
+      <button class="primary" name="confirmed" value="{length}">{yes}</button>
+    </div>
+  </dialog.AlertDialog>
 }

@@ -24,6 +24,7 @@ view NewTripScreen() at "/trips/new" in Shell {
   })
 
   var is_last_day_set = false
+  var to_confirm: Int? = none
 
   // No handler runs when a draft is put back, so this goes by the days themselves.
   task notice_last_day {
@@ -45,9 +46,10 @@ view NewTripScreen() at "/trips/new" in Shell {
     edits={edit @draft}
     key={1}
     on.submit={
-      await Server.reporting.add(form, confirmed: none) catch refusal {
-        minutes = await long_wait.ask(refusal) else return
-        await Server.reporting.add(form, confirmed: minutes)
+      @to_confirm = none
+      await Server.reporting.add(form) catch refusal {
+        @to_confirm = long_wait.minutes_in(refusal)
+        return
       }
       form.reset()
       go_home("Your trip is saved.")
@@ -73,6 +75,7 @@ view NewTripScreen() at "/trips/new" in Shell {
       </button>
       <button class="primary">"Save trip"</button>
     </footer>
+    <long_wait.Question minutes={edit @to_confirm}/>
   </form>
 }
 
@@ -81,6 +84,7 @@ view CorrectTripScreen(id: Text) at "/trips/{id}/correct" in Shell {
   live saved = await Server.reporting.to_correct(id)
   live decision = calls.deciding_on(@saved.truck)
   var draft = Draft.of(@saved.report)
+  var to_confirm: Int? = none
 
   <title>"Correct your trip"</title>
   <form
@@ -88,9 +92,10 @@ view CorrectTripScreen(id: Text) at "/trips/{id}/correct" in Shell {
     edits={edit @draft}
     key={id}
     on.submit={
-      await Server.reporting.correct(id, form, confirmed: none) catch refusal {
-        minutes = await long_wait.ask(refusal) else return
-        await Server.reporting.correct(id, form, confirmed: minutes)
+      @to_confirm = none
+      await Server.reporting.correct(id, form) catch refusal {
+        @to_confirm = long_wait.minutes_in(refusal)
+        return
       }
       go_home("Your correction is saved.")
     }
@@ -124,6 +129,7 @@ view CorrectTripScreen(id: Text) at "/trips/{id}/correct" in Shell {
       <button type="button" on.click={router.push("/")}>"Cancel"</button>
       <button class="primary">"Save trip"</button>
     </footer>
+    <long_wait.Question minutes={edit @to_confirm}/>
   </form>
 }
 
