@@ -405,6 +405,45 @@ test "either choice says how many overtakings are firm, and outlasts a change of
   })
 }
 
+fn worst_hours(tab: BrowserTab) -> Text {
+  Text(tab.texts(css(".finding"))[0].cut_text("overtakings. ").1 else panic("no second sentence"))
+}
+
+test "two hours that tie are both named" with scenarios, test_tabs {
+  play(() => {
+    (ids, ama, kofi) = (open_port(), driver("ama"), driver("kofi"))
+    for (member, from, to) in [
+      (ama, "06:00", "10:00"), (ama, "12:00", "16:00"), (kofi, "07:00", "08:00"),
+      (kofi, "13:00", "14:00"), (driver("esi"), "06:50", "10:30"),
+    ] {
+      report_trip(member, typed(ids.east, ids.cocoa, "02-28 {from}", ended: "02-28 {to}"))
+    }
+
+    tab = ama.open_tab("/evidence")
+    expect worst_hours(tab) == "The worst hour was from 08:00 to 08:59, with 2."
+    tab.click("Firm only")
+    expect worst_hours(tab)
+      == "The worst hours were from 08:00 to 08:59 and 14:00 to 14:59, with 1 each."
+  })
+}
+
+test "three hours that tie are named, and four are only counted" with scenarios, test_tabs {
+  play(() => {
+    (ids, ama, kofi) = (open_port(), driver("ama"), driver("kofi"))
+    report_trip(ama, typed(ids.east, ids.cocoa, "02-28 06:00", ended: "02-28 16:00"))
+    for hour in ["08", "09", "10"] {
+      report_trip(kofi, typed(ids.east, ids.cocoa, "02-28 {hour}:00", ended: "02-28 {hour}:10"))
+    }
+
+    tab = ama.open_tab("/evidence")
+    expect worst_hours(tab)
+      == "The worst hours were from 08:00 to 08:59, 09:00 to 09:59 and 10:00 to 10:59, with 1 each."
+    report_trip(kofi, typed(ids.east, ids.cocoa, "02-28 11:00", ended: "02-28 11:10"))
+    tab.reload()
+    expect worst_hours(tab) == "No one hour was the worst: 4 hours tie, with 1 each."
+  })
+}
+
 // ## On paper
 
 // A4, less its margins, in CSS pixels.
