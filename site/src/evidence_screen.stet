@@ -114,9 +114,6 @@ view BasisPicker(edit basis: Basis) {
 // The kind of load and the hour that had the most overtakings.
 view Finding(found: Evidence, setup: Setup) {
   load = found.loads.max_by(it => it.passes.by_hour.sum()) else return
-  by_hour = hour_totals(found)
-  most = by_hour.max() else return
-  hour = by_hour.find(most) else return
   of_trips = words.share(load.totals.trips, found.totals.trips)
   of_passes = words.share(load.passes.by_hour.sum(), found.totals.times_passed)
   counted = if found.basis is :firm { "firm overtakings" } else { "overtakings" }
@@ -124,7 +121,7 @@ view Finding(found: Evidence, setup: Setup) {
   <p class="finding">
     <strong>{words.name_in(setup.loads, load.id)}</strong>
     " trucks made {of_trips} of the trips, and {of_passes} of the {counted}. "
-    "The worst hour was from {hour.zero_pad(2)}:00 to {hour.zero_pad(2)}:59, with {most.with_commas()}."
+    {words.worst_hours(hour_totals(found))}
   </p>
 }
 

@@ -75,6 +75,13 @@ pub fn share(part: Int, whole: Int) -> Text {
   if whole == 0 { "0%" } else { "{(part * 200 + whole) / (whole * 2)}%" }
 }
 
+// A sentence about the overtakings in each hour of the day.
+pub fn worst_hours(by_hour: [Int]) -> Text {
+  most = by_hour.max() else panic("a day has hours")
+  hour = by_hour.find(most) else panic("it's one of them")
+  "The worst hour was from {hour.zero_pad(2)}:00 to {hour.zero_pad(2)}:59, with {most.with_commas()}."
+}
+
 // Such as All gates, 23 February 2027 to 1 March 2027.
 pub fn scope(setup: Setup, gate_id: Text?, from: time.Date, to: time.Date) -> Text {
   place = if gate_id is some(id) { name_in(setup.gates, id) } else { "All gates" }

@@ -15,6 +15,25 @@ test "a long wait is spelled out to the minute, in hours and in days" {
   expect long_length(14_761) == "246 hours and 1 minute (10 days, 6 hours and 1 minute)"
 }
 
+type Hour = Int where 0 <= it <= 23
+
+// Each item is one overtaking.
+test "the hours that are named are all those that none beats, in order, unless over three tie" (
+  first: Hour,
+  more: List<Hour>,
+) {
+  passes = more + [first]
+  by_hour = List.filled_by(24, hour => passes.count(it => it == hour))
+  unbeaten = List.filled_by(24, hour => hour).filter(hour => by_hour.all(it => it <= by_hour[hour]))
+  sentence = worst_hours(by_hour)
+  named = sentence.words().list().filter_map(word => word.strip_suffix(":00")?.to_int())
+  expect named == if unbeaten.size <= 3 { unbeaten } else { [] }
+  expect sentence.contains(" {unbeaten.size} hours tie") == (unbeaten.size > 3)
+  expect sentence.ends_with(
+    "with {by_hour[unbeaten[0]]}{if unbeaten.size > 1 { " each" } else { "" }}."
+  )
+}
+
 const style_sheet: Str = embed "../style.css"
 
 // The two colors that the sheet gives a class. The first is for light screens and for paper.
