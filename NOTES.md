@@ -79,6 +79,7 @@ What counts:
 - After a day in line, the driver is asked if they forgot to report, and the trip is pointed out to the secretary.
 - A day's drawing has every truck that was in the line that day, as things stood when the day ended.
 - A period's totals have only the waiting and the overtakings that fall within it. The evidence covers seven days unless others are chosen, and at most 92.
+- If two or three hours tie for the most overtakings, the evidence names each, earliest first. If more do, it says how many, and names none.
 - The evidence holds still while it's on the screen, and is counted again on coming back to its tab. The printout and the spreadsheet each say when they were counted. The other screens follow new reports.
 - A time is pressed if it came from "I've just joined the line", "I've just got in" or "I gave up". Every other is typed, as are those saved before this was kept, a kept minute, and the end of any long wait. A correction makes each time that it changes typed for good, and changing the outcome makes the end typed. Changing the gate or load does neither. A trip's driver sees which are pressed, and so does the secretary, on the trip's page.
 - If one of those three presses has no answer in 30 seconds, or finds the server failing or the session over, "My trips" keeps its minute, by the port's clock. For "I gave up" that's the minute of "Yes, I've left". All three buttons are off from the press until the driver saves that minute or drops it. It's kept through a save that fails or is refused. A press that's itself refused isn't kept.

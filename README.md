@@ -88,7 +88,7 @@ These proofs don't cover the office, signing in, how long a reply takes, or an e
 - **That a driver is asked about a long wait,** and about no other, that it's then only said to be saved, and that the form's last day follows the day of joining.
 - **That the sixteen loads' colors are far apart.** The stripes on the second eight were only looked at.
 - **That a true report is accepted,** and saved as it was typed, and that a form comes back with its days and times after drawn reloads, links, closed tabs and failed saves.
-- **The screens and the spreadsheet,** including which dots are drawn as firm, how places become pixels and totals become tables, that the printout fits on A4, and what happens on a lost reply, a stale screen, two presses at once or a crash.
+- **The screens and the spreadsheet,** including which dots are drawn as firm, which hours are called the worst, how places become pixels and totals become tables, that the printout fits on A4, and what happens on a lost reply, a stale screen, two presses at once or a crash.
 - **A month of 12,000 trips** on the built server, against an independent count of all and of firm overtakings, and of their drivers. The evidence needs no memory for each overtaking, and a day's line only a bit for each pair of its trucks.
 - **That data from before presses were kept opens,** with every time typed and an allowance of 15.
 

@@ -111,7 +111,7 @@ view BasisPicker(edit basis: Basis) {
   </div>
 }
 
-// The kind of load and the hour that had the most overtakings.
+// The kind of load and the hours that had the most overtakings.
 view Finding(found: Evidence, setup: Setup) {
   load = found.loads.max_by(it => it.passes.by_hour.sum()) else return
   of_trips = words.share(load.totals.trips, found.totals.trips)

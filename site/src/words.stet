@@ -65,6 +65,11 @@ fn spelled_out(days: Int, hours: Int, minutes: Int) -> Text {
   parts = [(days, "day"), (hours, "hour"), (minutes, "minute")]
     .filter(((count, _)) => count > 0)
     .map(((count, unit)) => count.with_noun(unit, "{unit}s"))
+  listed(parts)
+}
+
+// For up to three parts.
+fn listed(parts: [Text]) -> Text {
   if parts is [a, b, c] { "{a}, {b} and {c}" } else { parts.join(" and ") }
 }
 
@@ -78,8 +83,16 @@ pub fn share(part: Int, whole: Int) -> Text {
 // A sentence about the overtakings in each hour of the day.
 pub fn worst_hours(by_hour: [Int]) -> Text {
   most = by_hour.max() else panic("a day has hours")
-  hour = by_hour.find(most) else panic("it's one of them")
-  "The worst hour was from {hour.zero_pad(2)}:00 to {hour.zero_pad(2)}:59, with {most.with_commas()}."
+  var worst = List<Text>()
+  for hour, count in by_hour {
+    if count == most { worst.push("{hour.zero_pad(2)}:00 to {hour.zero_pad(2)}:59") }
+  }
+
+  match worst.size {
+    1 => "The worst hour was from {worst[0]}, with {most.with_commas()}."
+    2 | 3 => "The worst hours were from {listed(worst)}, with {most.with_commas()} each."
+    else => "No one hour was the worst: {worst.size} hours tie, with {most.with_commas()} each."
+  }
 }
 
 // Such as All gates, 23 February 2027 to 1 March 2027.
