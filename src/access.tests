@@ -56,6 +56,7 @@ test "only the secretary can tell what a driver's email address is" with scenari
     say_still_here(kofi)
     get_in(kofi)
     save_two_minutes(kofi, ids)
+    correct_trip(kofi, newest(kofi).id, typed(ids.west, ids.cocoa, "03-01 09:01", "03-01 09:02"))
     report_trip(kofi, typed(ids.east, ids.cocoa, "02-28 06:00", ended: "02-28 09:00"))
   })
 }
