@@ -82,7 +82,7 @@ These proofs don't cover the office, signing in, how long a reply takes, or an e
 - **Dates:** which days a request covers, and which minutes a day has.
 - **That a visitor is refused, and that only the secretary can use the office's exports.** A test finds every export by itself. Others play a scene twice with different drivers, who type, press, correct, delete and are set aside, and fail if any reply to an outsider differs.
 - **That a button's time is pressed and the form's is typed,** that a correction leaves the other time pressed, and that another driver isn't sent which are pressed. The firm dots may still let them work some of that out.
-- **That a press that doesn't get through keeps its minute,** and is saved once and as typed. Buttons, outages and errors in the phone's clock are drawn.
+- **That a press that doesn't get through keeps its minute,** and is saved once and as typed. Buttons, outages and errors in the phone's clock are drawn. A phone that's locked just after a press was only tried by hand.
 - **That a trip's id doesn't say when it was saved,** which would show which trips were typed together. Those of 32 digits, from an earlier release, still do.
 - **The rest of "To check":** its order, its pages, its reasons, and that no trip is in it twice. The screen is compared with a plain model after drawn reports, corrections and decisions.
 - **That a driver is asked about a long wait,** and about no other, that it's then only said to be saved, and that the form's last day follows the day of joining.
@@ -93,11 +93,11 @@ These proofs don't cover the office, signing in, how long a reply takes, or an e
 - **That data from before presses were kept opens,** with every time typed and an allowance of 15.
 
 ## Finding your way
-- share/ has the rule of overtaking, which ones are firm, the estimate of time lost and the port's clock.
+- share/ has the rule of overtaking, which ones are firm, the estimate of time lost, the port's clock and the buttons.
 - src/ is the server. state.stet has the saved data, rules.stet how it may change, and access.stet who may see it. counting.stet says plainly what each total has to come to.
 - site/ is the page. Each screen is a file that site/src/app.stet imports.
 
-The page uses Stet's look, data table, pagination, dialog, toasts, icons and avatar. It leaves three parts that might have fitted. extra/zoomable would zoom the hour labels out of the frame, so the drawing grows taller with the number of trucks instead. The tabs widget would hide that each gate and each office screen has an address, so those are links. And a truck is picked with the phone's own select, where a combobox would need typing. "To check" is a list and not a data table, since its order is fixed and its reasons are sentences.
+The page uses Stet's look, data table, pagination, dialog, toasts, drafts, icons and avatar. It leaves three parts that might have fitted. extra/zoomable would zoom the hour labels out of the frame, so the drawing grows taller with the number of trucks instead. The tabs widget would hide that each gate and each office screen has an address, so those are links. And a truck is picked with the phone's own select, where a combobox would need typing. "To check" is a list and not a data table, since its order is fixed and its reasons are sentences.
 
 ## Putting it online
 Stet's pages are experimental, and `stet doc KNOWN.pages` lists their known bugs.
