@@ -9,7 +9,7 @@ The owner has settled these.
 - **Who may join.** Anyone can make an account, but sees and reports nothing until the secretary lets them in. Otherwise a stranger could make up trips, or port staff could match the lines to their own gate log.
 - **A truck that gives up.** It can be overtaken until the minute that it leaves, and it overtakes nobody. So its line is dotted, and where that crosses a truck that was ahead, there's no dot and no count.
 - **An overtaking's hour.** It's the one in which the passing truck got in, by the port's clock. The same goes for its day.
-- **The waiting that "comes from" being overtaken.** It's an estimate. A truck that was seventh in line should have had the gate's seventh opening, and whatever it waited after that is lost. The time that the passing trucks gained isn't subtracted. Trucks ahead of it keep their places even if they later give up, so the estimate errs low, given the line as the truck found it. **Don't tell the port that it's the least that a fair gate would have saved.** If a truck was passed and gave up before this one joined, a gate that had been fair all day might have had a longer line then, and beside that the estimate can be too high.
+- **The waiting that "comes from" being overtaken.** It's an estimate. A truck that was seventh in line should have had the gate's seventh opening, and whatever it waited after that is lost. The time that the passing trucks gained isn't subtracted. Trucks ahead of it keep their places even if they later give up, so if every truck reports, the estimate errs low, given the line as the truck found it. If those ahead don't report, it can be hours too high. **Don't tell the port that it's the least that a fair gate would have saved.** If a truck was passed and gave up before this one joined, a gate that had been fair all day might have had a longer line then, and beside that the estimate can be too high.
 - **A driver who never says that they got in.** Their truck counts as still waiting, as the brief says, until they correct the trip or the secretary sets it aside. The evidence says how many overtakings rest on such trucks, and warns of those that have waited for over a day. Its figures stay as they are, since the trucks may really be there.
 - **No trip is ever final.** Its driver can delete it, or change anything but its time of joining, months later, so evidence that the port already has may not come out the same again.
 - **The port gets only totals.** The drawing has no names, but the port could match its times to the gate's log. So the printout and the spreadsheet have only totals, and the drawing's screen says to keep it within the association.

@@ -2,8 +2,10 @@
 //
 // A truck that's seventh in line when it joins should have the gate's seventh opening after that.
 // If it's still outside then, it has missed its turn, and the rest of its wait is time lost. Trucks
-// ahead of it keep their places in this count even if they later give up, so the estimate errs low.
-// That's given the line as the truck found it, which earlier overtakings may have made shorter.
+// ahead of it keep their places in this count even if they later give up, so if every truck
+// reports, the estimate errs low. That's given the line as the truck found it, which earlier
+// overtakings may have made shorter. If those ahead don't report, the truck seems to be near the
+// front, and the estimate can be hours too high.
 import ./clock { Minute }
 import ./overtaking { overtakes, Truck }
 
@@ -16,8 +18,8 @@ pub fn missed_turn(truck: Truck, line: [Truck]) -> Minute? {
   // What's lost is part of the wait, and never the whole of it.
   claim if result is some(turn) { truck.stay.joined < turn and truck.stay.outlasts(turn) }
 
-  // It errs low: by then the gate could have taken this truck and all those that it found in line,
-  // even the ones that went on to give up.
+  // It errs low if `line` lacks nobody: by then the gate could have taken this truck and all those
+  // that it found in line, even the ones that went on to give up.
   claim if result is some(turn) { openings_by(turn, truck, line) > found_in_line(truck, line) }
 
   // It's no later than it has to be, even if all that joined in the same minute are put ahead.
