@@ -3,17 +3,19 @@ import server/access_test { Customer }
 import server/request_search
 import server/scenarios { Reply, TestClient, anonymous, wait }
 import server/two_worlds
-import ./account { joined }
-import ./main { play }
-import ./people { driver, invited, secretary }
-import ./port { Ids, open_port }
-import ./presses { say_still_here }
-import ./report { correct_trip, newest, report_long, report_trip, typed }
-import ./reporting { current, get_in }
-import ./review { case_for }
 import ./evidence
+import ./helpers/accounts { driver, invited, joined, secretary }
+import ./helpers/setup { Ids, open_port }
+import ./helpers/trips {
+  case_for, correct_trip, current, get_in, newest, report_long, report_trip, say_still_here, typed,
+}
 import ./lines
+import ./main { play }
 import ./my_trips
+import ./people
+import ./report
+import ./reporting
+import ./review
 
 // Reports a trip as the page does when neither press gets through.
 fn save_two_minutes(member: TestClient, ids: Ids) {

@@ -2,16 +2,18 @@
 // 1 March 2027, so yesterday is 28 February.
 import test_tabs { css }
 import time
-import server/scenarios { TestClient }
+import server/scenarios
 import ../share/firm { Basis }
-import ./account { signed_in }
-import ./evidence { count_off_the_paper, last_sheet, printout }
+import ./evidence
+import ./helpers/accounts { driver, invited, secretary, signed_in }
+import ./helpers/pages { count_off_the_paper, last_sheet, printout }
+import ./helpers/samples { report_five_trips, report_seven_trips, wait_yesterday }
+import ./helpers/setup { open_port }
+import ./helpers/trips { case_for, newest, report_trip, typed }
 import ./main { play }
 import ./my_trips
-import ./people { driver, invited, secretary }
-import ./port { Ids, open_port }
-import ./report { newest, report_trip, typed }
-import ./review { case_for }
+import ./people
+import ./review
 
 // The trips, their drivers, the trucks overtaken and their drivers, as the secretary is told them.
 fn figures(
@@ -26,29 +28,6 @@ fn figures(
 }
 
 fn date(day: Str?) -> time.Date? { time.Date.parse("2027-{try day}") else panic("not a day") }
-
-fn wait_yesterday(member: TestClient, gate_id: Str, load_id: Str, from: Str, to: Str) {
-  report_trip(member, typed(gate_id, load_id, "02-28 {from}", ended: "02-28 {to}"))
-}
-
-// Kofi passes both of Ama's trucks firmly, and Esi's but not firmly. Returns Ama's account's id.
-fn report_five_trips(ids: Ids) -> Text {
-  ((ama, ama_id), kofi) = (invited("ama"), driver("kofi"))
-  wait_yesterday(ama, ids.east, ids.cocoa, "06:00", "10:00")
-  wait_yesterday(ama, ids.east, ids.cocoa, "12:00", "16:00")
-  wait_yesterday(kofi, ids.east, ids.cocoa, "07:00", "08:00")
-  wait_yesterday(kofi, ids.east, ids.cocoa, "13:00", "14:00")
-  wait_yesterday(driver("esi"), ids.east, ids.cocoa, "06:50", "10:30")
-  ama_id
-}
-
-// The same, and Yaw passes Ama at the other gate.
-fn report_seven_trips(ids: Ids) -> Text {
-  ama_id = report_five_trips(ids)
-  wait_yesterday(signed_in("ama"), ids.west, ids.reefer, "17:00", "19:00")
-  wait_yesterday(driver("yaw"), ids.west, ids.cocoa, "17:40", "18:00")
-  ama_id
-}
 
 test "a driver counts once, and under Firm only is overtaken only if firmly" with scenarios {
   play(() => {

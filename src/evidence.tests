@@ -4,37 +4,14 @@ import server/scenarios { TestClient }
 import ../share/firm { plainly_firm_at, plainly_sure_until, Pressing, timed_trucks_of, with_leeway }
 import ../share/overtaking { convoys_of, FewMinutes, overtakes, Sketch, Truck, trucks_of }
 import ../share/turns { missed_turn }
-import ./firm_cases { report_four_trips }
+import ./helpers/accounts { driver, secretary }
+import ./helpers/pages { count_off_the_paper, last_sheet, printout }
+import ./helpers/samples { report_four_trips, report_the_night }
+import ./helpers/setup { allow, move_to_lagos, open_port }
+import ./helpers/trips { report_trip, typed }
 import ./main { play }
-import ./people { driver, secretary }
-import ./port { allow, Ids, move_to_lagos, open_port }
-import ./report { report_trip, typed }
+import ./port
 import ./state { give_trip, office_member, saved_trucks }
-
-// Reports these trips, and returns Ama. It's now 09:00 on Monday 1 March.
-//
-//   Gate  Driver  Load    Joined     Ended              Passed by
-//   East  Ama     Cocoa   Sun 20:00  in at Mon 06:00    Yaw (Sun 23:30), Esi (Mon 02:15)
-//   East  Kofi    Cocoa   Sun 21:00  still waiting      Yaw, Esi, Femi (Mon 06:00)
-//   East  Yaw     Reefer  Sun 22:00  in at Sun 23:30
-//   East  Abla    Empty   Sun 23:00  gave up Mon 03:00  Esi
-//   East  Esi     Reefer  Mon 01:00  in at Mon 02:15
-//   East  Femi    Empty   Mon 04:00  in at Mon 06:00    (in with Ama, so that's a tie)
-//   West  Yaw     Reefer  Mon 05:00  in at Mon 05:30
-pub fn report_the_night(ids: Ids) -> TestClient {
-  (ama, yaw) = (driver("ama"), driver("yaw"))
-  report_trip(ama, typed(ids.east, ids.cocoa, "02-28 20:00", ended: "03-01 06:00"))
-  report_trip(driver("kofi"), typed(ids.east, ids.cocoa, "02-28 21:00"))
-  report_trip(yaw, typed(ids.east, ids.reefer, "02-28 22:00", ended: "02-28 23:30"))
-  report_trip(
-    driver("abla"),
-    typed(ids.east, ids.empty, "02-28 23:00", ended: "03-01 03:00", outcome: :gave_up),
-  )
-  report_trip(driver("esi"), typed(ids.east, ids.reefer, "03-01 01:00", ended: "03-01 02:15"))
-  report_trip(driver("femi"), typed(ids.east, ids.empty, "03-01 04:00", ended: "03-01 06:00"))
-  report_trip(yaw, typed(ids.west, ids.reefer, "03-01 05:00", ended: "03-01 05:30"))
-  ama
-}
 
 fn day(text: Str) -> time.Date { time.Date.parse(text) else panic("not a day") }
 
@@ -336,12 +313,6 @@ test "choosing a gate and days narrows the screen and its spreadsheet" with scen
   })
 }
 
-pub fn last_sheet(tab: BrowserTab) -> List<Text> {
-  tab.click("Spreadsheet")
-  sheet = tab.downloads().last()?.text() else panic("nothing was downloaded")
-  sheet.lines().map(line => Text(line.trim()))
-}
-
 const one_of_three =
   "1 of 3 overtakings is firm, allowing 15 minutes either way on each typed time."
 
@@ -446,16 +417,6 @@ test "three hours that tie are named, and four are only counted" with scenarios,
 
 // ## On paper
 
-// A4, less its margins, in CSS pixels.
-const paper_width = 718
-
-pub fn printout(member: TestClient) -> BrowserTab {
-  tab = member.open_tab("/evidence")
-  tab.resize(paper_width, 1_040)
-  tab.set_printing(true)
-  tab
-}
-
 // Lists these kinds of load, and has Ama report a trip with each.
 fn carry_each(names: [Text]) -> TestClient {
   (ids, office, ama) = (open_port(), secretary(), driver("ama"))
@@ -465,10 +426,6 @@ fn carry_each(names: [Text]) -> TestClient {
   }
 
   ama
-}
-
-pub fn count_off_the_paper(tab: BrowserTab, target: Str) -> Int {
-  tab.bounding_boxes(css(target)).count(box => box.x + box.width > F64(paper_width))
 }
 
 test "the printout has every column of who passed whom, with ten kinds of load"
@@ -516,7 +473,7 @@ test "the hours' counts don't run into each other on paper" with scenarios, test
 }
 
 // Brings the kinds of load up to sixteen, and has a truck of each pass Kofi's.
-pub fn pass_with_sixteen_loads() -> TestClient {
+fn pass_with_sixteen_loads() -> TestClient {
   (ids, office, ama) = (open_port(), secretary(), driver("ama"))
   for i in 4..=16 { office.send(Server.port.add(:loads, "Load {i}")) }
   report_trip(driver("kofi"), typed(ids.east, ids.cocoa, "02-28 01:00", "02-28 20:00", :gave_up))

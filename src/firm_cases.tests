@@ -1,18 +1,20 @@
 // The cases from the ticket on firm overtakings. Scenes start on Monday 1 March 2027, at 09:00 GMT.
 import calls { Seen }
 import time
-import server/scenarios { TestClient, kill, start, wait }
+import server/scenarios { kill, start, wait }
 import ../share/firm { Basis }
 import ./evidence { Evidence }
+import ./helpers/accounts { driver, secretary }
+import ./helpers/samples { report_four_trips }
+import ./helpers/setup { allow, open_port }
+import ./helpers/trips {
+  case_for, correct_trip, current, get_in, newest, pressed, report_trip, say_still_here, typed,
+}
 import ./main { play }
-import ./people { driver, secretary }
-import ./port { allow, Ids, open_port }
-import ./presses { pressed, say_still_here }
-import ./report { correct_trip, newest, report_trip, typed }
-import ./reporting { current, get_in }
-import ./review { case_for }
-import ./totals { Totals }
 import ./my_trips
+import ./reporting
+import ./review
+import ./totals { Totals }
 
 fn evidence_on(basis: Basis, day: Str? = none) -> Evidence {
   date = day.map(it => time.Date.parse("2027-{it}") else panic("not a day"))
@@ -23,16 +25,6 @@ fn evidence_on(basis: Basis, day: Str? = none) -> Evidence {
 fn figures(basis: Basis, day: Str? = none) -> (Int, Int) {
   totals = evidence_on(basis, day).totals
   (totals.times_passed, totals.minutes_lost)
-}
-
-// Only the second reefer's overtaking is firm. Returns the cocoa truck's driver.
-pub fn report_four_trips(ids: Ids) -> TestClient {
-  ama = driver("ama")
-  report_trip(ama, typed(ids.east, ids.cocoa, "02-28 06:00", ended: "02-28 12:00"))
-  report_trip(driver("kofi"), typed(ids.east, ids.reefer, "02-28 06:30", ended: "02-28 09:00"))
-  report_trip(driver("esi"), typed(ids.east, ids.reefer, "02-28 06:31", ended: "02-28 11:29"))
-  report_trip(driver("yaw"), typed(ids.east, ids.empty, "02-28 07:00", ended: "02-28 11:30"))
-  ama
 }
 
 test "of three typed overtakings, the allowance says how many are firm" with scenarios {

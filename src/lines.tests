@@ -1,17 +1,16 @@
-// These use the night that's set out in evidence.tests.
+// These use the night that's set out in helpers/samples.tests.
 import tasks
 import test_tabs { BrowserTab, css }
 import server/scenarios { becomes_true, wait }
 import ../share/firm { plainly_firm_at, Pressing, timed_trucks_of, with_leeway }
 import ../share/overtaking { convoys_of, FewMinutes, Sketch, trucks_of }
 import ../share/turns { missed_turn }
-import ./evidence { report_the_night }
-import ./firm_cases { report_four_trips }
+import ./helpers/accounts { driver }
+import ./helpers/samples { report_four_trips, report_the_night }
+import ./helpers/setup { allow, open_port }
+import ./helpers/trips { get_in, report_trip, typed }
 import ./main { play }
-import ./people { driver }
-import ./port { allow, open_port }
-import ./report { report_trip, typed }
-import ./reporting { get_in }
+import ./reporting
 import ./state { saved_trucks }
 
 // Where a truck's line begins and ends, in pixels. `number` counts from 1, in the order they

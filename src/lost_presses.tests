@@ -1,4 +1,4 @@
-// Presses that don't get through. Scenes start on Monday 1 March 2027, just after 09:00 GMT.
+// Presses that don't get through.
 import calls { Seen }
 import tasks
 import test_server { every_time }
@@ -6,15 +6,14 @@ import test_tabs { BrowserTab, css }
 import server/scenarios { TestClient, kill, move_clock, start, wait }
 import ../share/clock { Minute }
 import ../share/confirming
-import ./account { sign_in_by_form }
 import ./evidence
+import ./helpers/accounts { driver, secretary, sign_in_by_form }
+import ./helpers/pages { is_asked, join_by_page }
+import ./helpers/setup { move_to_lagos, open_port, retire }
+import ./helpers/trips { current, get_in, pressed, report_trip, trip_count, typed }
 import ./main { play }
 import ./my_trips
-import ./people { driver, secretary }
-import ./port { move_to_lagos, open_port, retire }
-import ./presses { pressed }
-import ./report { report_trip, typed }
-import ./reporting { current, get_in, is_asked, join_by_page, trip_count }
+import ./reporting
 
 // All of the overtakings, and the firm ones.
 fn overtakings(member: TestClient) -> (Int, Int) {

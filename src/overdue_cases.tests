@@ -3,15 +3,14 @@
 import calls { Seen }
 import test_tabs { BrowserTab, css }
 import server/scenarios { wait }
-import ./account { signed_in }
-import ./evidence { count_off_the_paper, last_sheet, printout }
+import ./helpers/accounts { driver, secretary, signed_in }
+import ./helpers/pages { count_off_the_paper, last_sheet, printout }
+import ./helpers/samples { forget_two_trips }
+import ./helpers/setup { open_port }
+import ./helpers/trips { case_for, current, report_trip, say_still_here, typed }
 import ./main { play }
-import ./people { driver, secretary }
-import ./port { Ids, open_port }
-import ./presses { say_still_here }
-import ./report { report_trip, typed }
-import ./reporting { current }
-import ./review { case_for }
+import ./reporting
+import ./review
 
 const two_trips = "2 of these trips are still waiting more than 24 hours after joining. They may be forgotten, and can make time lost too high or too low."
 const one_trip = "1 of these trips is still waiting more than 24 hours after joining. It may be forgotten, and can make time lost too high or too low."
@@ -22,18 +21,6 @@ fn warning(tab: BrowserTab) -> List<Text> {
   rows = last_sheet(tab).filter(line => line.contains("forgotten"))
   expect rows == shown.map(text => Text("\"{text}\""))
   shown
-}
-
-// Ama is passed twice on 28 February, behind two trucks that never ended their trips.
-fn forget_two_trips(ids: Ids) {
-  for (name, from, to) in [
-    ("ama", "06:00", "14:00"), ("kofi", "07:00", "08:00"), ("esi", "09:00", "10:00"),
-  ] {
-    report_trip(driver(name), typed(ids.east, ids.cocoa, "02-28 {from}", ended: "02-28 {to}"))
-  }
-
-  report_trip(driver("yaw"), typed(ids.east, ids.cocoa, "02-22 06:00"))
-  report_trip(driver("abena"), typed(ids.east, ids.cocoa, "02-22 07:00"))
 }
 
 const yesterday = "/evidence?from=2027-02-28&to=2027-02-28"

@@ -1,29 +1,13 @@
 import tasks
 import test_tabs { css, open_tab }
-import server/scenarios { TestClient, anonymous, becomes_true, checkpoint, wait }
-import ./account { join_by_form, joined, mailed_code, signed_in }
+import server/scenarios { anonymous, becomes_true, checkpoint, wait }
+import ./account
+import ./helpers/accounts {
+  driver, id_of, invited, join_by_form, joined, mailed_code, secretary, signed_in,
+}
 import ./main { play }
 import ./people
 import ./reset
-import ./roles { Role }
-
-// The settings in `play` add this account.
-pub fn secretary() -> TestClient { signed_in("secretary") }
-
-pub fn driver(name: Str) -> TestClient { invited(name).0 }
-
-// Returns someone whom the secretary has invited, and their account's id.
-pub fn invited(name: Str, role: Role = :driver, called: Str? = none) -> (TestClient, Text) {
-  (office, since) = (secretary(), checkpoint())
-  office.send(Server.people.invite(called else name, "{name}@example.com", role))
-  anonymous().send(Server.reset.set_password(mailed_code(name, since), "a-password"))
-  (signed_in(name), id_of(office, name))
-}
-
-fn id_of(office: TestClient, name: Str) -> Text {
-  everyone = office.send(Server.people.list())
-  copy (everyone.first_where(it => it.email == "{name}@example.com") else panic("not listed")).id
-}
 
 test "a newcomer waits, and their screen opens when they're let in" with scenarios, test_tabs {
   play(() => {

@@ -2,21 +2,16 @@ import calls { Seen }
 import tasks
 import test_tabs { css }
 import server/scenarios { TestClient, kill, start, wait }
-import ./main { play }
-import ./people { driver, secretary }
-import ./port { open_port }
-import ./report { correct_trip, newest, report_trip, typed }
-import ./reporting { current, get_in }
-import ./review { case_for }
-import ./my_trips
-
-// Scenes start on Monday 1 March 2027, just after 09:00 GMT.
-
-// Whether the two times of the trip that ended last are pressed.
-pub fn pressed(member: TestClient) -> (Bool, Bool) {
-  presses = member.send(Server.my_trips.history(1)).trips[0].presses
-  (presses.joined, presses.ended)
+import ./helpers/accounts { driver, secretary }
+import ./helpers/setup { open_port }
+import ./helpers/trips {
+  case_for, correct_trip, current, get_in, newest, pressed, report_trip, say_still_here, typed,
 }
+import ./main { play }
+import ./my_trips
+import ./report
+import ./reporting
+import ./review
 
 test "a time is pressed if it came from a button, and typed if it came from the form"
     with scenarios {
@@ -102,10 +97,6 @@ test "a trip's driver and the secretary see which times are pressed" with scenar
 }
 
 // ## "I'm still here"
-
-pub fn say_still_here(member: TestClient) {
-  member.send(Server.reporting.still_here(current(member).id))
-}
 
 fn last_press(member: TestClient) -> Minute? {
   member.send(Server.my_trips.present()).current?.presses.still_here

@@ -2,65 +2,13 @@
 import calls { Edit, Seen }
 import test_tabs { BrowserTab, css, open_blank_tab }
 import server/scenarios { TestClient, move_clock, wait }
-import ../share/confirming
-import ./account { sign_in_by_form }
+import ./helpers/accounts { driver, secretary, sign_in_by_form }
+import ./helpers/pages { open_form }
+import ./helpers/samples { overtakings_in_twelve_days, report_ten_trucks }
+import ./helpers/setup { move_to_lagos, open_port, retire }
+import ./helpers/trips { correct_trip, current, get_in, newest, report_long, report_trip, typed }
 import ./main { play }
-import ./my_trips
-import ./people { driver, secretary }
-import ./port { Ids, move_to_lagos, open_port, retire }
-import ./reporting { current, get_in }
-import ./evidence
-
-// Scenes start on Monday 1 March 2027, just after 09:00 GMT.
-
-// Each time is written as "02-28 06:40". A trip with no end is still waiting.
-pub fn typed(
-  gate_id: Str,
-  load_id: Str,
-  joined: Str,
-  ended: Str? = none,
-  outcome: Outcome = :entered,
-) -> Report {
-  Report {
-    gate_id,
-    load_id,
-    joined_on: day_in(joined),
-    joined_at: time_in(joined),
-    outcome: if ended is none { :waiting } else { outcome },
-    ended_on: ended.map(text => day_in(text)),
-    ended_at: ended.map(text => time_in(text)),
-  }
-}
-
-fn day_in(text: Str) -> time.Date {
-  time.Date.parse("2027-{text.cut(' ').0}") else panic("not a day")
-}
-
-fn time_in(text: Str) -> time.TimeOfDay {
-  time.TimeOfDay.parse(text.cut(' ').1 else "") else panic("not a time")
-}
-
-pub fn report_trip(member: TestClient, report: Report) { member.send(Server.reporting.add(report)) }
-
-// Reports a long wait, and confirms it when asked.
-pub fn report_long(member: TestClient, report: Report) {
-  expect report_trip(member, report) fails question and confirming.minutes_in(question) is not none
-  member.send(Server.reporting.add(report, confirmed: length_of(report)))
-}
-
-pub fn length_of(report: Report) -> Int? {
-  stay = report.stay(:gmt, Int.max_value())
-  stay.ended().map(end => end - stay.joined)
-}
-
-pub fn newest(member: TestClient) -> Truck {
-  copy member.send(Server.my_trips.history(1)).trips[0].truck
-}
-
-pub fn correct_trip(member: TestClient, id: Str, report: Report) {
-  saved = member.send(Server.reporting.to_correct(id)).report
-  _ = member.send(Server.reporting.correct(id, Edit.of(saved, report)))
-}
+import ./reporting
 
 test "a driver reports an overnight wait, mends the day, corrects it and deletes it"
     with scenarios, test_tabs {
@@ -211,29 +159,6 @@ test "a driver's list has only their own trips, newest first, ten to a page"
 
 // ## The last day
 
-// Opens the form for an earlier trip, and fills in all but its days.
-pub fn open_form(member: TestClient, ids: Ids, joined_at: Str, ended_at: Str) -> BrowserTab {
-  tab = member.open_tab("/trips/new")
-  tab.type("Gate", ids.east)
-  tab.type("Load", ids.cocoa)
-  tab.type("Time you joined", joined_at)
-  tab.type("Time you got in", ended_at)
-  tab
-}
-
-// A truck waits at East Gate from 08:00 to 11:00 on each of the last ten days.
-pub fn report_ten_trucks(ids: Ids) {
-  esi = driver("esi")
-  for day in 19..=28 {
-    report_trip(esi, typed(ids.east, ids.reefer, "02-{day} 08:00", ended: "02-{day} 11:00"))
-  }
-}
-
-pub fn overtakings_in_twelve_days() -> Int {
-  from = day_in("02-18")
-  secretary().send(Server.evidence.report(none, from, none)).totals.times_passed
-}
-
 test "a driver who changes only the day of joining reports a wait on that day"
     with scenarios, test_tabs {
   play(() => {
@@ -320,7 +245,7 @@ fn days_in(tab: BrowserTab) -> List<Text> {
 }
 
 // The phone is in a pocket meanwhile.
-pub fn put_away(tab: BrowserTab, time: Duration) {
+fn put_away(tab: BrowserTab, time: Duration) {
   tab.hide()
   wait(time)
   tab.show()

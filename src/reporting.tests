@@ -2,35 +2,14 @@ import tasks
 import test_tabs { BrowserTab, css }
 import server/scenarios { TestClient, anonymous, becomes_true, kill, start, wait }
 import ../share/confirming
-import ./account { joined }
+import ./helpers/accounts { driver, joined }
+import ./helpers/pages { is_asked, join_by_page, open_form }
+import ./helpers/samples { overtakings_in_twelve_days, report_ten_trucks }
+import ./helpers/setup { open_port, retire }
+import ./helpers/trips { current, get_in, newest, report_long, report_trip, trip_count, typed }
 import ./main { play }
 import ./my_trips
-import ./people { driver }
-import ./port { open_port, retire }
-import ./report {
-  newest, open_form, overtakings_in_twelve_days, report_long, report_ten_trucks, report_trip, typed,
-}
-
-// Scenes start on Monday 1 March 2027, just after 09:00 GMT.
-
-pub fn current(member: TestClient) -> Truck {
-  copy (member.send(Server.my_trips.present()).current else panic("not in line")).truck
-}
-
-pub fn get_in(member: TestClient) {
-  member.send(Server.reporting.finish(Seen.of(current(member)), true))
-}
-
-pub fn join_by_page(tab: BrowserTab, gate: Str, load: Str) {
-  tab.click(gate)
-  tab.click(load)
-  tab.click("I've just joined the line")
-}
-
-pub fn trip_count(member: TestClient) -> Int {
-  waiting = if member.send(Server.my_trips.present()).current is none { 0 } else { 1 }
-  waiting + member.send(Server.my_trips.history(1)).trips.size
-}
+import ./report
 
 test "a driver joins a line, watches a truck pass, and gets in" with scenarios, test_tabs {
   set_time_limit(2m)
@@ -202,10 +181,6 @@ test "a stranger can't join a line, and nobody can end another's trip" with scen
 }
 
 // ## Long waits
-
-pub fn is_asked(tab: BrowserTab, length: Str) -> Bool {
-  tab.count(css("dialog"), showing: "Did you really wait {length}?") == 1
-}
 
 test "a typed wait of ten days is saved only once its driver confirms it"
     with scenarios, test_tabs {

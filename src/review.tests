@@ -1,22 +1,20 @@
-// These use the night that's set out in evidence.tests.
+// These use the night that's set out in helpers/samples.tests.
 import tasks
 import test_tabs { BrowserTab, css }
 import server/scenarios { TestClient, kill, start, wait }
 import ../share/clock { PortClock }
 import ../share/overtaking { FewMinutes, Sketch, Stay, trucks_of }
-import ./account { signed_in }
-import ./evidence { report_the_night }
-import ./main { play }
-import ./people { driver, invited, secretary }
-import ./port { Ids, open_port }
-import ./report {
-  correct_trip, length_of, newest, overtakings_in_twelve_days, report_long, report_ten_trucks,
-  report_trip, typed,
+import ./evidence
+import ./helpers/accounts { driver, invited, secretary, signed_in }
+import ./helpers/samples { overtakings_in_twelve_days, report_ten_trucks, report_the_night }
+import ./helpers/setup { Ids, open_port }
+import ./helpers/trips {
+  case_for, correct_trip, current, get_in, length_of, newest, report_long, report_trip, typed,
 }
-import ./reporting { current, get_in }
 import ./lines
-
-pub fn case_for(id: Str) -> Seen<Case> { Seen.of(secretary().send(Server.review.one(id)).case) }
+import ./main { play }
+import ./report
+import ./reporting
 
 test "the secretary sees who made each trip, a week at a time" with scenarios, test_tabs {
   play(() => {
