@@ -3,11 +3,11 @@ import server/access_test { Customer }
 import server/request_search
 import server/scenarios { Reply, TestClient, anonymous, wait }
 import server/two_worlds
-import ./evidence
 import ./helpers/accounts { driver, invited, joined, secretary }
 import ./helpers/setup { Ids, open_port }
 import ./helpers/trips {
-  case_for, correct_trip, current, get_in, newest, report_long, report_trip, say_still_here, typed,
+  case_for, correct_trip, current, evidence_for, get_in, newest, report_long, report_trip,
+  say_still_here, typed,
 }
 import ./lines
 import ./main { play }
@@ -107,7 +107,7 @@ test "no other driver can tell whether two trips had one driver" with scenarios 
       report_trip(yaw, typed(ids.east, ids.reefer, "03-01 {hour}:00", ended: "03-01 {hour}:30"))
     }
 
-    found = yaw.send(Server.evidence.report(none, none, none))
+    found = evidence_for(yaw)
     expect found.totals.trips_passed == 2 and found.drivers is none
     yaw.send(Server.reporting.join(ids.east, ids.reefer))
     say_still_here(yaw)

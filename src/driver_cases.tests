@@ -1,38 +1,29 @@
 // The cases from the ticket on how many drivers stand behind the evidence. Scenes start on Monday
 // 1 March 2027, so yesterday is 28 February.
 import test_tabs { css }
-import time
 import server/scenarios
-import ../share/firm { Basis }
-import ./evidence
+import ./evidence { Evidence }
 import ./helpers/accounts { driver, invited, secretary, signed_in }
-import ./helpers/pages { count_off_the_paper, last_sheet, printout }
+import ./helpers/pages { expect_to_fit_the_paper, last_sheet, printout }
 import ./helpers/samples { report_five_trips, report_seven_trips, wait_yesterday }
 import ./helpers/setup { open_port }
-import ./helpers/trips { case_for, newest, report_trip, typed }
+import ./helpers/trips { case_for, evidence_for, newest, report_trip, typed }
 import ./main { play }
 import ./my_trips
 import ./people
 import ./review
 
-// The trips, their drivers, the trucks overtaken and their drivers, as the secretary is told them.
-fn figures(
-  gate_id: Text? = none,
-  from: Str? = none,
-  to: Str? = none,
-  basis: Basis = :reported,
-) -> (Int, Int, Int, Int) {
-  found = secretary().send(Server.evidence.report(gate_id, date(from), date(to), basis))
+// The trips, their drivers, the trucks overtaken and their drivers.
+fn headcount(found: Evidence) -> (Int, Int, Int, Int) {
   drivers = found.drivers else panic("the secretary is told")
   (found.totals.trips, drivers.all, found.totals.trips_passed, drivers.passed)
 }
 
-fn date(day: Str?) -> time.Date? { time.Date.parse("2027-{try day}") else panic("not a day") }
-
 test "a driver counts once, and under Firm only is overtaken only if firmly" with scenarios {
   play(() => {
     _ = report_five_trips(open_port())
-    expect figures() == (5, 3, 3, 2) and figures(basis: :firm) == (5, 3, 2, 1)
+    expect headcount(evidence_for(secretary())) == (5, 3, 3, 2)
+    expect headcount(evidence_for(secretary(), basis: :firm)) == (5, 3, 2, 1)
   })
 }
 
@@ -40,7 +31,8 @@ test "a driver counts once across gates and loads" with scenarios {
   play(() => {
     ids = open_port()
     _ = report_seven_trips(ids)
-    expect figures(gate_id: ids.west) == (2, 2, 1, 1) and figures() == (7, 4, 4, 2)
+    expect headcount(evidence_for(secretary(), gate_id: ids.west)) == (2, 2, 1, 1)
+    expect headcount(evidence_for(secretary())) == (7, 4, 4, 2)
   })
 }
 
@@ -49,13 +41,13 @@ test "a trip that's set aside adds no driver, but its driver's others do" with s
     _ = report_seven_trips(open_port())
     (office, esis) = (secretary(), newest(signed_in("esi")).id)
     office.send(Server.review.set_aside(case_for(esis), "Seen at home"))
-    expect figures() == (6, 3, 3, 1)
+    expect headcount(evidence_for(secretary())) == (6, 3, 3, 1)
     office.send(Server.review.count_again(case_for(esis)))
-    expect figures() == (7, 4, 4, 2)
+    expect headcount(evidence_for(secretary())) == (7, 4, 4, 2)
 
     amas_first = copy signed_in("ama").send(Server.my_trips.history(1)).trips[2].truck.id
     office.send(Server.review.set_aside(case_for(amas_first), "Seen at home"))
-    expect figures() == (6, 4, 3, 2)
+    expect headcount(evidence_for(secretary())) == (6, 4, 3, 2)
   })
 }
 
@@ -65,9 +57,9 @@ test "a namesake is another driver, and a disabled account and a secretary count
     ama_id = report_seven_trips(ids)
     wait_yesterday(invited("kofi2", called: "kofi").0, ids.west, ids.cocoa, "20:00", "21:00")
     office.send(Server.people.set_disabled(ama_id, true))
-    expect figures() == (8, 5, 4, 2)
+    expect headcount(evidence_for(secretary())) == (8, 5, 4, 2)
     wait_yesterday(office, ids.west, ids.cocoa, "19:30", "22:00")
-    expect figures() == (9, 6, 5, 3)
+    expect headcount(evidence_for(secretary())) == (9, 6, 5, 3)
   })
 }
 
@@ -77,10 +69,10 @@ test "a driver counts on each day in line, and as overtaken on the day that it h
     ids = open_port()
     report_trip(driver("yaw"), typed(ids.east, ids.cocoa, "02-27 22:00", ended: "02-28 03:00"))
     report_trip(driver("kofi"), typed(ids.east, ids.cocoa, "02-27 22:40", ended: "02-27 23:00"))
-    expect figures(from: "02-27", to: "02-27") == (2, 2, 1, 1)
-    expect figures(from: "02-28", to: "02-28") == (1, 1, 0, 0)
-    expect figures(from: "02-27", to: "02-28") == (2, 2, 1, 1)
-    expect figures(from: "03-01", to: "03-01") == (0, 0, 0, 0)
+    expect headcount(evidence_for(secretary(), from: "02-27", to: "02-27")) == (2, 2, 1, 1)
+    expect headcount(evidence_for(secretary(), from: "02-28", to: "02-28")) == (1, 1, 0, 0)
+    expect headcount(evidence_for(secretary(), from: "02-27", to: "02-28")) == (2, 2, 1, 1)
+    expect headcount(evidence_for(secretary(), from: "03-01", to: "03-01")) == (0, 0, 0, 0)
   })
 }
 
@@ -135,7 +127,6 @@ test "the secretary's printout fits on the paper with its drivers" with scenario
     tab = printout(secretary())
     expect tab.is_visible("in 7 trips by 4 drivers")
     expect tab.is_visible("with 2 drivers, in 57% of the trips")
-    expect count_off_the_paper(tab, "main :is(th, td, dd, li, p)") == 0
-    expect not tab.overflows_horizontally(css("html")) and not tab.overflows_horizontally(css("dd"))
+    expect_to_fit_the_paper(tab)
   })
 }

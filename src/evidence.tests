@@ -5,21 +5,19 @@ import ../share/firm { plainly_firm_at, plainly_sure_until, Pressing, timed_truc
 import ../share/overtaking { convoys_of, FewMinutes, overtakes, Sketch, Truck, trucks_of }
 import ../share/turns { missed_turn }
 import ./helpers/accounts { driver, secretary }
-import ./helpers/pages { count_off_the_paper, last_sheet, printout }
+import ./helpers/pages { expect_to_fit_the_paper, last_sheet, printout }
 import ./helpers/samples { report_four_trips, report_the_night }
 import ./helpers/setup { allow, move_to_lagos, open_port }
-import ./helpers/trips { report_trip, typed }
+import ./helpers/trips { date, evidence_for, report_trip, typed }
 import ./main { play }
 import ./port
 import ./state { give_trip, office_member, saved_trucks }
-
-fn day(text: Str) -> time.Date { time.Date.parse(text) else panic("not a day") }
 
 // Ama's turn was Sunday 23:30, so she lost 390 minutes. Kofi was second in line, so his was 02:15,
 // and he has lost 405. Abla was fourth, and gave up before her turn.
 test "the night's totals are the ones worked out by hand" with scenarios {
   play(() => {
-    found = report_the_night(open_port()).send(Server.evidence.report(none, none, none))
+    found = evidence_for(report_the_night(open_port()))
     expect found.totals == Totals {
       trips: 7,
       trips_passed: 3,
@@ -40,25 +38,24 @@ test "a day has only its own overtakings and minutes, but remembers a turn misse
   play(() => {
     ids = open_port()
     ama = report_the_night(ids)
-    (sunday, monday) = (day("2027-02-28"), day("2027-03-01"))
-    expect ama.send(Server.evidence.report(ids.east, sunday, sunday)).totals
+    expect evidence_for(ama, gate_id: ids.east, from: "02-28", to: "02-28").totals
       is Totals { trips: 4, times_passed: 2, minutes: 570, minutes_lost: 30, .. }
-    expect ama.send(Server.evidence.report(ids.east, monday, monday)).totals
+    expect evidence_for(ama, gate_id: ids.east, from: "03-01", to: "03-01").totals
       is Totals { trips: 5, times_passed: 4, minutes: 1_275, minutes_lost: 765, .. }
   })
 }
 
 test "hours and days are the port's" with scenarios {
   play(() => {
-    (ama, monday) = (report_the_night(open_port()), day("2027-03-01"))
+    ama = report_the_night(open_port())
     move_to_lagos(secretary())
-    reefers = copy ama.send(Server.evidence.report(none, monday, monday)).loads[1].passes
+    reefers = copy evidence_for(ama, from: "03-01", to: "03-01").loads[1].passes
     expect reefers.by_hour[..4] == [2, 0, 0, 3]
   })
 }
 
 fn covered(from: Str?, to: Str?) -> Text {
-  (first, last) = days_covered(from.map(it => day(it)), to.map(it => day(it)), day("2027-03-01"))
+  (first, last) = days_covered(from.map(it => date(it)), to.map(it => date(it)), date("03-01"))
   "{first} {last}"
 }
 
@@ -432,7 +429,8 @@ test "the printout has every column of who passed whom, with ten kinds of load"
     with scenarios, test_tabs {
   play(() => {
     tab = printout(carry_each(List.filled_by(10, i => "Transit cargo {i}")))
-    expect tab.count(css(".heat")) == 100 and count_off_the_paper(tab, ".heat") == 0
+    expect tab.count(css(".heat")) == 100
+    expect_to_fit_the_paper(tab)
   })
 }
 
@@ -446,8 +444,7 @@ test "nothing runs off the paper, however many loads there are and however long 
     secretary().send(Server.port.add(:gates, names[0]))
     tab = printout(ama)
     expect tab.count(css(".heat")) == count * count
-    expect count_off_the_paper(tab, "main :is(th, td, dd, li, p, .load-name)") == 0
-    expect not tab.overflows_horizontally(css("html"))
+    expect_to_fit_the_paper(tab)
   })
 }
 

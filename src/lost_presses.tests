@@ -6,20 +6,14 @@ import test_tabs { BrowserTab, css }
 import server/scenarios { TestClient, kill, move_clock, start, wait }
 import ../share/clock { Minute }
 import ../share/confirming
-import ./evidence
+import ./evidence { Evidence }
 import ./helpers/accounts { driver, secretary, sign_in_by_form }
 import ./helpers/pages { is_asked, join_by_page }
 import ./helpers/setup { move_to_lagos, open_port, retire }
-import ./helpers/trips { current, get_in, pressed, report_trip, trip_count, typed }
+import ./helpers/trips { current, evidence_for, get_in, pressed, report_trip, trip_count, typed }
 import ./main { play }
 import ./my_trips
 import ./reporting
-
-// All of the overtakings, and the firm ones.
-fn overtakings(member: TestClient) -> (Int, Int) {
-  found = member.send(Server.evidence.report(none, none, none))
-  (found.all_overtakings, found.firm_overtakings)
-}
 
 fn headings(tab: BrowserTab) -> List<Text> { tab.texts(css(".lost-press h2")) }
 
@@ -49,12 +43,14 @@ test "a driver who got in with no signal saves that minute, or drops it and pres
     if is_saved {
       tab.click("Save 09:30")
       expect tab.is_visible("Waited 30 min at East Gate")
-      expect pressed(ama) == (true, false) and overtakings(ama) == (0, 0)
+      expect pressed(ama) == (true, false)
+      expect evidence_for(ama) is Evidence { all_overtakings: 0, firm_overtakings: 0, .. }
     } else {
       tab.click("Drop it")
       tab.click("I've just got in")
       expect tab.is_visible("Waited 50 min at East Gate")
-      expect pressed(ama) == (true, true) and overtakings(ama) == (1, 1)
+      expect pressed(ama) == (true, true)
+      expect evidence_for(ama) is Evidence { all_overtakings: 1, firm_overtakings: 1, .. }
     }
 
     expect headings(tab) == []
@@ -83,7 +79,8 @@ test "a driver who joined with no signal saves that minute, with the gate and lo
     tab.click("I've just got in")
     wait(30m)
     get_in(kofi)
-    expect trip_count(ama) == 1 and overtakings(ama) == (0, 0)
+    expect trip_count(ama) == 1
+    expect evidence_for(ama) is Evidence { all_overtakings: 0, firm_overtakings: 0, .. }
   })
 }
 

@@ -4,7 +4,7 @@ import calls { Seen }
 import test_tabs { BrowserTab, css }
 import server/scenarios { wait }
 import ./helpers/accounts { driver, secretary, signed_in }
-import ./helpers/pages { count_off_the_paper, last_sheet, printout }
+import ./helpers/pages { expect_to_fit_the_paper, last_sheet, printout }
 import ./helpers/samples { forget_two_trips }
 import ./helpers/setup { open_port }
 import ./helpers/trips { case_for, current, report_trip, say_still_here, typed }
@@ -62,8 +62,7 @@ test "only the secretary's screen links to the trips, and the printout has the w
     for basis in ["reported", "firm"] {
       tab.visit("{yesterday}&basis={basis}")
       expect tab.texts(css(".overdue")) == [two_trips]
-      expect count_off_the_paper(tab, "main :is(th, td, dd, li, p, .overdue)") == 0
-      expect not tab.overflows_horizontally(css("html"))
+      expect_to_fit_the_paper(tab)
     }
 
     tab.set_printing(false)

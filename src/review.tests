@@ -4,17 +4,19 @@ import test_tabs { BrowserTab, css }
 import server/scenarios { TestClient, kill, start, wait }
 import ../share/clock { PortClock }
 import ../share/overtaking { FewMinutes, Sketch, Stay, trucks_of }
-import ./evidence
+import ./evidence { Evidence }
 import ./helpers/accounts { driver, invited, secretary, signed_in }
 import ./helpers/samples { overtakings_in_twelve_days, report_ten_trucks, report_the_night }
 import ./helpers/setup { Ids, open_port }
 import ./helpers/trips {
-  case_for, correct_trip, current, get_in, length_of, newest, report_long, report_trip, typed,
+  case_for, correct_trip, current, date, evidence_for, get_in, length_of, newest, report_long,
+  report_trip, typed,
 }
 import ./lines
 import ./main { play }
 import ./report
 import ./reporting
+import ./totals { Totals }
 
 test "the secretary sees who made each trip, a week at a time" with scenarios, test_tabs {
   play(() => {
@@ -32,8 +34,8 @@ test "the secretary sees who made each trip, a week at a time" with scenarios, t
     // Sunday's four trips are in the week that ends on Saturday, and not in the next day's.
     tab.close()
     wait(168h)
-    for (day, count) in [("2027-03-06", 7), ("2027-03-07", 3)] {
-      expect secretary().send(Server.review.week(time.Date.parse(day))).trips.size == count
+    for (day, count) in [("03-06", 7), ("03-07", 3)] {
+      expect secretary().send(Server.review.week(date(day))).trips.size == count
     }
   })
 }
@@ -116,7 +118,7 @@ test "a forgotten trip is pointed out, set aside with a reason, and counted agai
 
     tab.back()
     tab.click("Count it again")
-    found = ama.send(Server.evidence.report(none, none, none))
+    found = evidence_for(ama)
     expect found.totals.times_passed == 6 and found.set_aside == 0
   })
 }
@@ -130,7 +132,7 @@ test "a driver can't bring a trip back by correcting it, or decide on any trip" 
     secretary().send(Server.review.set_aside(case_for(id), "Seen at home"))
     correct_trip(kofi, id, typed(ids.east, ids.cocoa, "02-28 21:00", ended: "03-01 08:00"))
     expect kofi.send(Server.review.count_again(case_for(id))) fails e and e.kind is :forbidden
-    expect ama.send(Server.evidence.report(none, none, none)).totals.trips == 6
+    expect evidence_for(ama).totals.trips == 6
     expect ama.send(Server.review.one(id)) fails e and e.kind is :forbidden
     expect ama.send(Server.review.week(none)) fails e and e.kind is :forbidden
     expect ama.send(Server.review.to_check(1)) fails e and e.kind is :forbidden
@@ -146,12 +148,6 @@ fn doubted_trip(ids: Ids) -> (TestClient, Truck, report.Report) {
   (ama, truck, times)
 }
 
-// How many trips the week's evidence counts at a gate, and how many it says were set aside.
-fn counted_and_aside(member: TestClient, gate_id: Str) -> (Int, Int) {
-  found = member.send(Server.evidence.report(gate_id, none, none))
-  (found.totals.trips, found.set_aside)
-}
-
 test "a driver can't bring a trip back by deleting it and typing it again"
     with scenarios, test_tabs {
   play(() => {
@@ -160,7 +156,8 @@ test "a driver can't bring a trip back by deleting it and typing it again"
     expect ama.send(Server.reporting.delete(Seen.of(truck))) fails e
       and e.message == "The secretary has set this trip aside, so it can't be deleted."
     expect report_trip(ama, times) fails e and e.message.contains("in line at East Gate then")
-    expect counted_and_aside(ama, ids.east) == (0, 1)
+    expect evidence_for(ama, ids.east)
+      is Evidence { totals: Totals { trips: 0, .. }, set_aside: 1, .. }
 
     tab = ama.open_tab("/trips/{truck.id}/correct")
     expect tab.is_visible("Save trip") and not tab.is_visible("Delete")
@@ -169,7 +166,8 @@ test "a driver can't bring a trip back by deleting it and typing it again"
     tab.close()
     secretary().send(Server.review.count_again(case_for(truck.id)))
     ama.send(Server.reporting.delete(Seen.of(truck)))
-    expect counted_and_aside(ama, ids.east) == (0, 0)
+    expect evidence_for(ama, ids.east)
+      is Evidence { totals: Totals { trips: 0, .. }, set_aside: 0, .. }
   })
 }
 
@@ -186,13 +184,17 @@ test "a driver can't bring a trip back by moving it away and typing it again" wi
     report_trip(ama, typed(ids.east, ids.cocoa, "02-28 02:00", ended: "02-28 08:00"))
     expect correct_trip(ama, newest(ama).id, times) fails e
       and e.message.contains("has set aside your trip")
-    expect counted_and_aside(ama, ids.east) == (1, 1)
+    expect evidence_for(ama, ids.east)
+      is Evidence { totals: Totals { trips: 1, .. }, set_aside: 1, .. }
 
     // The trip itself can be moved back, and counts where it is once the secretary says so.
     correct_trip(ama, truck.id, times)
     correct_trip(ama, truck.id, report.Report { ..times, gate_id: ids.west })
     secretary().send(Server.review.count_again(case_for(truck.id)))
-    expect counted_and_aside(ama, ids.east) == (1, 0) and counted_and_aside(ama, ids.west) == (1, 0)
+    for gate_id in [ids.east, ids.west] {
+      found = evidence_for(ama, gate_id)
+      expect found.totals.trips == 1 and found.set_aside == 0
+    }
   })
 }
 
@@ -201,7 +203,10 @@ test "each day that loses an overnight trip says that one was set aside" with sc
     (ids, ama) = (open_port(), driver("ama"))
     report_trip(ama, typed(ids.east, ids.cocoa, "02-27 23:00", ended: "02-28 08:00"))
     secretary().send(Server.review.set_aside(case_for(newest(ama).id), "Seen at home"))
-    expect ["02-26", "02-27", "02-28", "03-01"].map(day => aside_on(ama, day)) == [0, 1, 1, 0]
+    for (day, count) in [("02-26", 0), ("02-27", 1), ("02-28", 1), ("03-01", 0)] {
+      expect evidence_for(ama, from: day, to: day).set_aside == count
+    }
+
     expect ama.open_tab("/evidence?from=2027-02-28&to=2027-02-28")
       .is_visible("No trips count for these days. The secretary set aside 1 as doubtful.")
   })
@@ -215,13 +220,10 @@ test "a trip that was still waiting is counted as set aside up to the day of tha
     secretary().send(Server.review.set_aside(case_for(current(ama).id), "Forgotten"))
     wait(24h)
     secretary().send(Server.review.set_aside(case_for(current(ama).id), "Still forgotten"))
-    expect ["02-27", "02-28", "03-01", "03-02"].map(day => aside_on(ama, day)) == [1, 1, 1, 0]
+    for (day, count) in [("02-27", 1), ("02-28", 1), ("03-01", 1), ("03-02", 0)] {
+      expect evidence_for(ama, from: day, to: day).set_aside == count
+    }
   })
-}
-
-fn aside_on(member: TestClient, month_and_day: Str) -> Int {
-  day = time.Date.parse("2027-{month_and_day}")
-  member.send(Server.evidence.report(none, day, day)).set_aside
 }
 
 test "a trip isn't set aside if its driver has ended it since the secretary looked" with scenarios {
@@ -319,7 +321,7 @@ fn is_over_by(stay: Stay, minute: Minute) -> Bool { stay.ended() is some(end) an
 
 // Each of a sketch's minutes is four hours here, counted from 24 February.
 fn truck_from(sketch: Sketch, ids: Ids) -> Truck {
-  first = PortClock.gmt.start_of(time.Date.parse("2027-02-24") else panic("not a day"))
+  first = PortClock.gmt.start_of(date("02-24"))
   Truck {
     ..trucks_of([sketch], first, step: 240)[0],
     gate_id: if sketch.is_west { ids.west } else { ids.east },
@@ -463,7 +465,8 @@ test "a set-aside wait that's typed again counts, and is listed with the secreta
     correct_trip(kofi, id, typed(ids.east, ids.cocoa, "02-24 06:00", ended: "02-24 15:00"))
     again = typed(ids.west, ids.cocoa, "02-28 06:01", ended: "02-28 15:00")
     report_trip(kofi, again)
-    expect counted_and_aside(kofi, ids.west) == (1, 0)
+    expect evidence_for(kofi, ids.west)
+      is Evidence { totals: Totals { trips: 1, .. }, set_aside: 0, .. }
 
     report_trip(kofi, typed(ids.east, ids.cocoa, "02-28 03:00", ended: "02-28 06:00"))
     report_trip(kofi, typed(ids.east, ids.cocoa, "02-28 15:00", ended: "02-28 18:00"))
@@ -512,8 +515,7 @@ test "a trip that looks right leaves the list, until its driver changes a time"
   play(() => {
     ids = open_port()
     (ama, tab) = (report_ten_days(ids), secretary().open_tab("/office/trips"))
-    (stale, drawing) =
-      (first_listed(), Server.lines.on_day(ids.east, time.Date.parse("2027-02-28")))
+    (stale, drawing) = (first_listed(), Server.lines.on_day(ids.east, date("02-28")))
     drawn = ama.send(drawing)
     expect ama.send(Server.review.looks_right(stale)) fails e and e.kind is :forbidden
     tab.click("Looks right: ama@example.com, Thu 18 Feb, 06:00")

@@ -39,6 +39,8 @@ pub fn printout(member: TestClient) -> BrowserTab {
   tab
 }
 
-pub fn count_off_the_paper(tab: BrowserTab, target: Str) -> Int {
-  tab.bounding_boxes(css(target)).count(box => box.x + box.width > F64(paper_width))
+pub fn expect_to_fit_the_paper(tab: BrowserTab) {
+  boxes = tab.bounding_boxes(css("main :is(th, td, dd, li, p, .heat, .load-name, .overdue)"))
+  expect boxes.count(box => box.x + box.width > F64(paper_width)) == 0
+  expect not tab.overflows_horizontally(css("html")) and not tab.overflows_horizontally(css("dd"))
 }

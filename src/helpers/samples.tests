@@ -1,9 +1,8 @@
 // Trips that several files' scenes share, whose figures were worked out by hand.
 import server/scenarios { TestClient }
-import ../evidence
 import ./accounts { driver, invited, secretary, signed_in }
 import ./setup { Ids }
-import ./trips { day_in, report_trip, typed }
+import ./trips { evidence_for, report_trip, typed }
 
 // Reports these trips, and returns Ama. It's now 09:00 on Monday 1 March.
 //
@@ -84,6 +83,5 @@ pub fn report_ten_trucks(ids: Ids) {
 }
 
 pub fn overtakings_in_twelve_days() -> Int {
-  from = day_in("02-18")
-  secretary().send(Server.evidence.report(none, from, none)).totals.times_passed
+  evidence_for(secretary(), from: "02-18").totals.times_passed
 }

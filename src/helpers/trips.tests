@@ -5,11 +5,18 @@ import time
 import server/scenarios { TestClient }
 import ../../share/confirming
 import ../../share/overtaking { Truck }
+import ../../share/firm { Basis }
+import ../evidence { Evidence }
 import ../my_trips
 import ../report { Outcome, Report }
 import ../reporting
 import ../review { Case }
 import ./accounts { secretary }
+
+// A day of 2027 is written as "02-28", and any other in full.
+pub fn date(text: Str) -> time.Date {
+  (time.Date.parse(text) else time.Date.parse("2027-{text}")) else panic("not a day")
+}
 
 // Each time is written as "02-28 06:40". A trip with no end is still waiting.
 pub fn typed(
@@ -22,16 +29,12 @@ pub fn typed(
   Report {
     gate_id,
     load_id,
-    joined_on: day_in(joined),
+    joined_on: date(joined.cut(' ').0),
     joined_at: time_in(joined),
     outcome: if ended is none { :waiting } else { outcome },
-    ended_on: ended.map(text => day_in(text)),
+    ended_on: ended.map(text => date(text.cut(' ').0)),
     ended_at: ended.map(text => time_in(text)),
   }
-}
-
-pub fn day_in(text: Str) -> time.Date {
-  time.Date.parse("2027-{text.cut(' ').0}") else panic("not a day")
 }
 
 fn time_in(text: Str) -> time.TimeOfDay {
@@ -84,3 +87,15 @@ pub fn pressed(member: TestClient) -> (Bool, Bool) {
 }
 
 pub fn case_for(id: Str) -> Seen<Case> { Seen.of(secretary().send(Server.review.one(id)).case) }
+
+// The evidence as `member` is told it. With no days, it's for the past week.
+pub fn evidence_for(
+  member: TestClient,
+  gate_id: Text? = none,
+  from: Str? = none,
+  to: Str? = none,
+  basis: Basis = :reported,
+) -> Evidence {
+  (first, last) = (from.map(it => date(it)), to.map(it => date(it)))
+  member.send(Server.evidence.report(gate_id, first, last, basis))
+}
