@@ -62,18 +62,6 @@ pub fn report_seven_trips(ids: Ids) -> Text {
   ama_id
 }
 
-// Ama is passed twice on 28 February, behind two trucks that never ended their trips.
-pub fn forget_two_trips(ids: Ids) {
-  for (name, from, to) in [
-    ("ama", "06:00", "14:00"), ("kofi", "07:00", "08:00"), ("esi", "09:00", "10:00"),
-  ] {
-    report_trip(driver(name), typed(ids.east, ids.cocoa, "02-28 {from}", ended: "02-28 {to}"))
-  }
-
-  report_trip(driver("yaw"), typed(ids.east, ids.cocoa, "02-22 06:00"))
-  report_trip(driver("abena"), typed(ids.east, ids.cocoa, "02-22 07:00"))
-}
-
 // A truck waits at East Gate from 08:00 to 11:00 on each of the last ten days.
 pub fn report_ten_trucks(ids: Ids) {
   esi = driver("esi")
