@@ -6,58 +6,17 @@ It has well over a million overtakings.
 """
 import collections
 import datetime
-import http.client
 import itertools
-import json
 import math
-import os
 import random
 import re
-import subprocess
-import tempfile
 import time
-import uuid
 
-PORT = int(os.environ["PORT"])
-PASSWORD = "a-long-password"
+from built_server import PASSWORD, Client, run_server, signed_in, wait_for
+
 DAYS, DRIVERS, FORGETFUL, TRIPS_EACH = 29, 500, 60, 28
 
 Trip = collections.namedtuple("Trip", "driver gate load joined entered")
-
-
-class Client:
-    def __init__(self):
-        self.cookie = ""
-
-    def call(self, export, **arguments):
-        connection = http.client.HTTPConnection("127.0.0.1", PORT, timeout=60)
-        headers = {
-            "Content-Type": "application/json",
-            "Cookie": self.cookie,
-            "Idempotency-Key": str(uuid.uuid4()),
-            "Origin": f"http://127.0.0.1:{PORT}",
-        }
-        connection.request("POST", f"/_calls/{export}", json.dumps(arguments), headers)
-        reply = connection.getresponse()
-        body = reply.read()
-        connection.close()
-        assert reply.status == 200, (export, reply.status, body)
-        self.cookie = (reply.getheader("Set-Cookie") or self.cookie).split(";")[0]
-        return json.loads(body)
-
-
-def signed_in(email):
-    client = Client()
-    client.call("account/sign_in", email=email, password=PASSWORD)
-    return client
-
-
-def wait_for(what, find):
-    for _ in range(1200):
-        if found := find():
-            return found
-        time.sleep(0.05)
-    raise TimeoutError(what)
 
 
 def invite_drivers(office, read_log):
@@ -160,7 +119,6 @@ def timed(client, export, **arguments):
 
 
 def check_month(read_log):
-    wait_for("the server", lambda: "ready" in read_log())
     office = signed_in("secretary@example.com")
     for name in ["East", "West"]:
         office.call("port/add", list="gates", name=name)
@@ -217,22 +175,4 @@ def check_month(read_log):
     assert timed(office, "review/to_check", page=1)["total"] == FORGETFUL
 
 
-def run_server(check, fill_data=lambda folder: None):
-    with tempfile.TemporaryDirectory() as folder, open(f"{folder}/log", "w") as log:
-        fill_data(f"{folder}/data")
-        settings = {
-            "DATA": f"{folder}/data",
-            "ADMIN_EMAIL": "secretary@example.com",
-            "ADMIN_PASSWORD": PASSWORD,
-            "SMTP": "log",
-        }
-        server = subprocess.Popen([os.environ["PROGRAM"]], env=os.environ | settings, stdout=log, stderr=log)
-        try:
-            check(lambda: open(log.name).read())
-        finally:
-            server.terminate()
-            server.wait()
-
-
-if __name__ == "__main__":
-    run_server(check_month)
+run_server(check_month)

@@ -7,7 +7,7 @@ that they'd got in. The first got in a minute later. With four pressed times, th
 import gzip
 import pathlib
 
-from busy_month import run_server, signed_in, wait_for
+from built_server import run_server, signed_in
 
 
 def unpack(folder):
@@ -16,8 +16,7 @@ def unpack(folder):
         pathlib.Path(folder, packed.stem).write_bytes(gzip.decompress(packed.read_bytes()))
 
 
-def check(read_log):
-    wait_for("the server", lambda: "ready" in read_log())
+def check(_read_log):
     office = signed_in("secretary@example.com")
     setup = office.call("port/setup")
     assert (setup["port"]["name"], setup["allowance"]) == ("Tema", 15)
