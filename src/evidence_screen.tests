@@ -4,7 +4,9 @@ import test_tabs { BrowserTab, css }
 import server/scenarios { TestClient, wait }
 import ./helpers/accounts { driver, secretary, signed_in }
 import ./helpers/pages { expect_to_fit_the_paper, last_sheet, printout }
-import ./helpers/samples { report_five_trips, report_four_trips, report_the_night, wait_yesterday }
+import ./helpers/samples {
+  pass_with_two_loads, report_five_trips, report_four_trips, report_the_night, wait_yesterday,
+}
 import ./helpers/setup { allow, Ids, open_port }
 import ./helpers/trips { case_for, current, report_trip, say_still_here, typed }
 import ./main { play }
@@ -161,6 +163,16 @@ test "either choice says how many overtakings are firm, and outlasts a change of
     tab.type("From", "2027-03-01")
     tab.click("Show")
     expect tab.is_visible("Overtaking at the port: Firm only") and tab.texts(css("dd"))[0] == "2"
+  })
+}
+
+test "of two loads that tie for the most overtakings, the one that's listed first is named"
+    with scenarios, test_tabs {
+  play(() => {
+    tab = pass_with_two_loads(open_port()).open_tab("/evidence")
+    tab.click("Firm only")
+    expect tab.texts(css(".finding"))[0]
+      .starts_with("Cocoa trucks made 33% of the trips, and 50% of the firm overtakings.")
   })
 }
 
@@ -341,5 +353,18 @@ test "a trip is warned of from 24 hours and a minute until it ends, at its own g
     yaw.send(Server.reporting.finish(Seen.of(current(yaw)), true, confirmed: 1_441))
     tab.visit("/evidence?gate={ids.east}")
     expect warning(tab) == []
+  })
+}
+
+test "a forgotten trip is warned of on each day that has any of its wait, and on no earlier one"
+    with scenarios, test_tabs {
+  play(() => {
+    (ids, ama) = (open_port(), driver("ama"))
+    report_trip(ama, typed(ids.east, ids.cocoa, "02-26 23:00"))
+    report_trip(driver("kofi"), typed(ids.east, ids.cocoa, "02-25 07:00", ended: "02-25 08:00"))
+    tab = ama.open_tab("/evidence?from=2027-02-25&to=2027-02-25")
+    expect tab.is_visible("in 1 trip") and warning(tab) == []
+    tab.visit("/evidence?from=2027-02-26&to=2027-02-26")
+    expect tab.is_visible("1 h waited in all") and warning(tab) == [one_trip]
   })
 }

@@ -2,7 +2,7 @@
 import test_tabs { BrowserTab, css }
 import server/scenarios
 import ./helpers/accounts { secretary }
-import ./helpers/samples { report_the_night }
+import ./helpers/samples { pass_with_two_loads, report_the_night }
 import ./helpers/setup { open_port }
 import ./helpers/trips { case_for, newest }
 import ./main { play }
@@ -33,5 +33,18 @@ test "whatever the printout says of how it was counted, the spreadsheet says too
     notes = tab.texts(css(".method :is(p, li)"))
     expect not notes.is_empty()
     expect notes.filter(note => not sheet.contains(note)) == []
+  })
+}
+
+test "the spreadsheet's name has its days, and says if it's firm only" with scenarios, test_tabs {
+  play(() => {
+    tab = pass_with_two_loads(open_port()).open_tab("/evidence")
+    for choice in ["Firm only", "All overtakings"] {
+      tab.click(choice)
+      tab.click("Spreadsheet")
+    }
+
+    expect tab.downloads().map(file => file.name)
+      == ["firm-overtaking-2027-02-23-to-2027-03-01.csv", "overtaking-2027-02-23-to-2027-03-01.csv"]
   })
 }

@@ -14,6 +14,7 @@ import ./helpers/trips { current, evidence_for, get_in, pressed, report_trip, tr
 import ./main { play }
 import ./my_trips
 import ./reporting
+import ./totals { Totals }
 
 fn headings(tab: BrowserTab) -> List<Text> { tab.texts(css(".lost-press h2")) }
 
@@ -81,6 +82,54 @@ test "a driver who joined with no signal saves that minute, with the gate and lo
     get_in(kofi)
     expect trip_count(ama) == 1
     expect evidence_for(ama) is Evidence { all_overtakings: 0, firm_overtakings: 0, .. }
+  })
+}
+
+test "a driver who gave up with no signal keeps the minute that they said they'd left"
+    with scenarios, test_tabs {
+  set_time_limit(2m)
+  play(() => {
+    (ids, ama) = (open_port(), driver("ama"))
+    ama.send(Server.reporting.join(ids.east, ids.cocoa))
+    wait(30m)
+    tab = ama.open_tab("/")
+    tab.set_network(:offline)
+    tab.click("I gave up")
+    wait(2m)
+    tab.click("Yes, I've left")
+    wait(8m)
+    expect headings(tab) == ["09:32 isn't saved"]
+
+    tab.set_network(:ok)
+    tab.click("Save 09:32")
+    expect tab.is_visible("Gave up after 32 min at East Gate")
+    expect tab.is_visible("Start pressed · End typed")
+  })
+}
+
+test "a minute that's saved after midnight counts on the day that it was pressed"
+    with scenarios, test_tabs {
+  set_time_limit(2m)
+  play(() => {
+    (ids, ama, kofi) = (open_port(), driver("ama"), driver("kofi"))
+    wait(14h)
+    kofi.send(Server.reporting.join(ids.east, ids.cocoa))
+    wait(10m)
+    ama.send(Server.reporting.join(ids.east, ids.cocoa))
+    wait(48m)
+    tab = ama.open_tab("/")
+    tab.set_network(:offline)
+    tab.click("I've just got in")
+    wait(12m)
+    tab.set_network(:ok)
+    tab.click("Save 23:58")
+    expect tab.is_visible("Waited 48 min at East Gate")
+
+    monday = evidence_for(ama, from: "03-01", to: "03-01")
+    expect monday.totals is Totals { times_passed: 1, minutes_lost: 2, .. }
+    expect monday.loads[0].passes.by_hour[23] == 1
+    expect evidence_for(ama, from: "03-02", to: "03-02").totals
+      is Totals { times_passed: 0, minutes_lost: 10, .. }
   })
 }
 

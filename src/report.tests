@@ -157,6 +157,23 @@ test "a driver's list has only their own trips, newest first, ten to a page"
   })
 }
 
+test "a page of a driver's list that doesn't exist gives the nearest one"
+    with scenarios, test_tabs {
+  play(() => {
+    (ids, ama) = (open_port(), driver("ama"))
+    for day in 10..=20 {
+      report_trip(ama, typed(ids.east, ids.cocoa, "02-{day} 06:00", ended: "02-{day} 06:{day}"))
+    }
+
+    tab = ama.open_tab("/?page=9")
+    expect tab.texts(css("li strong")) == ["Waited 10 min at East Gate"]
+    expect tab.is_visible("Joined Wed 10 Feb, 06:00 · Cocoa")
+    tab.visit("/?page=0")
+    expect tab.texts(css("li strong"))
+      == [20, 19, 18, 17, 16, 15, 14, 13, 12, 11].map(wait => "Waited {wait} min at East Gate")
+  })
+}
+
 // ## The last day
 
 test "a driver who changes only the day of joining reports a wait on that day"

@@ -315,6 +315,30 @@ test "a confirmed long wait, and its correction, are only said to be saved"
   })
 }
 
+test "a driver who declines a long wait and changes it is asked afresh, if it's still long"
+    with scenarios, test_tabs {
+  is_still_long = each(true, false)
+  play(() => {
+    ama = driver("ama")
+    tab = open_form(ama, open_port(), "06:00", "08:00")
+    tab.type("Day you joined", "2027-02-26")
+    tab.type("Day you got in", "2027-02-27")
+    tab.click("Save trip")
+    tab.click("No, go back")
+    tab.type("Time you got in", if is_still_long { "09:00" } else { "05:00" })
+    tab.click("Save trip")
+    if is_still_long {
+      expect is_asked(tab, "27 hours (1 day and 3 hours)")
+      tab.press("escape")
+      expect trip_count(ama) == 0 and tab.value("Time you got in") == "09:00"
+    } else {
+      expect tab.is_visible("Waited 23 h at East Gate")
+    }
+
+    expect tab.count(css("dialog"), showing: "Did you really wait") == 0
+  })
+}
+
 // What may come between a driver's first press and the one that saves.
 type Detour = declining | losing_the_signal | losing_a_reply
 

@@ -60,6 +60,28 @@ test "a driver can't bring a trip back by correcting it, or decide on any trip" 
   })
 }
 
+test "the buttons still work on a trip that's set aside, and don't bring it back"
+    with scenarios, test_tabs {
+  set_time_limit(2m)
+  play(() => {
+    (ids, ama) = (open_port(), driver("ama"))
+    ama.send(Server.reporting.join(ids.east, ids.cocoa))
+    wait(10m)
+    secretary().send(Server.review.set_aside(case_for(current(ama).id), "Seen at home"))
+    wait(20m)
+    tab = ama.open_tab("/")
+    tab.click("I'm still here")
+    expect tab.is_visible("You last pressed it on Mon 1 Mar, 09:30.")
+    wait(30m)
+    tab.click("I've just got in")
+    expect tab.is_visible("Waited 1 h at East Gate")
+      and tab.is_visible("Start pressed · End pressed")
+    expect tab.is_visible("Set aside by the secretary: Seen at home")
+    tab.click("Evidence")
+    expect tab.is_visible("No trips count for these days. The secretary set aside 1 as doubtful.")
+  })
+}
+
 // Ama reports a wait at East Gate this morning, and the secretary sets it aside.
 fn doubted_trip(ids: Ids) -> (TestClient, Truck, report.Report) {
   (ama, times) = (driver("ama"), typed(ids.east, ids.cocoa, "03-01 02:00", ended: "03-01 08:00"))

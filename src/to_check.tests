@@ -190,22 +190,35 @@ test "a trip that ends after 30 hours moves from the overdue to those to check, 
   })
 }
 
+fn report_21_long_waits(ids: Ids) {
+  for (name, hour) in [("ama", "06"), ("kofi", "07"), ("yaw", "08")] {
+    member = driver(name)
+    for day in 10..24 by 2 {
+      report_long(member, typed(ids.east, ids.cocoa, "02-{day} {hour}:00", "02-{day + 1} 12:00"))
+    }
+  }
+}
+
 test "a long list goes on over pages" with scenarios, test_tabs {
   play(() => {
-    ids = open_port()
-    for (name, hour) in [("ama", "06"), ("kofi", "07"), ("yaw", "08")] {
-      member = driver(name)
-      for day in 10..24 by 2 {
-        report_long(member, typed(ids.east, ids.cocoa, "02-{day} {hour}:00", "02-{day + 1} 12:00"))
-      }
-    }
-
+    report_21_long_waits(open_port())
     tab = secretary().open_tab("/office/trips")
     expect tab.has_text(css("main"), "21 trips look doubtful")
       and tab.count(css("#to-check li")) == 20
     tab.click("Next page")
     expect listed(tab) == ["ama", "ama@example.com", "A long wait: 30 hours (1 day and 6 hours)"]
     expect tab.is_visible("East Gate · Joined Wed 10 Feb, 06:00 · Got in Thu 11 Feb, 12:00")
+  })
+}
+
+test "marking the last page's only entry shows the page before it" with scenarios, test_tabs {
+  play(() => {
+    report_21_long_waits(open_port())
+    tab = secretary().open_tab("/office/trips")
+    tab.click("Next page")
+    tab.click("Looks right: ama@example.com, Wed 10 Feb, 06:00")
+    expect tab.has_text(css("main"), "20 trips look doubtful")
+    expect tab.count(css("#to-check li")) == 20 and not tab.is_visible("Next page")
   })
 }
 

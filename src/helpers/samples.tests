@@ -43,6 +43,15 @@ pub fn wait_yesterday(member: TestClient, gate_id: Str, load_id: Str, from: Str,
   report_trip(member, typed(gate_id, load_id, "02-28 {from}", ended: "02-28 {to}"))
 }
 
+// Kofi passes Ama's empty truck firmly, with a reefer and then with cocoa. Returns Ama.
+pub fn pass_with_two_loads(ids: Ids) -> TestClient {
+  (ama, kofi) = (driver("ama"), driver("kofi"))
+  wait_yesterday(ama, ids.east, ids.empty, "06:00", "12:00")
+  wait_yesterday(kofi, ids.east, ids.reefer, "07:00", "08:00")
+  wait_yesterday(kofi, ids.east, ids.cocoa, "09:00", "10:00")
+  ama
+}
+
 // Kofi passes both of Ama's trucks firmly, and Esi's but not firmly. Returns Ama's account's id.
 pub fn report_five_trips(ids: Ids) -> Text {
   ((ama, ama_id), kofi) = (invited("ama"), driver("kofi"))
