@@ -339,6 +339,28 @@ test "a press is kept even if it waits behind an unanswered one" with scenarios,
   })
 }
 
+test "a save that doesn't get through turns the choice off, and is told of until the screen is left"
+    with scenarios, test_tabs {
+  set_time_limit(2m)
+  play(() => {
+    (_, tab) = (open_port(), driver("ama").open_tab("/"))
+    warning = "Saving didn't get through either."
+    tab.set_network(:offline)
+    press(tab, :join)
+    wait(40s)
+    for _ in 0..2 {
+      tab.click("Save 09:00")
+      expect tab.is_disabled("Drop it") and not tab.is_visible(warning)
+      wait(40s)
+      expect not tab.is_disabled("Drop it") and tab.is_visible(warning)
+    }
+
+    tab.set_network(:ok)
+    for screen in ["The line", "My trips"] { tab.click(screen) }
+    expect headings(tab) == ["09:00 isn't saved"] and not tab.is_visible(warning)
+  })
+}
+
 test "a phone shows the kept minute without scrolling" with scenarios, test_tabs {
   set_time_limit(2m)
   play(() => {
