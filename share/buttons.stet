@@ -4,8 +4,14 @@ import ./overtaking { Truck }
 
 pub type Button = join(gate_id: Text, load_id: Text) | finish(trip_id: Text, got_in: Bool)
 
-// Whether the truck shows that a press at that minute reached the server. The page tries for half
-// a minute, so it may have done so in the next one.
+// How long the page tries to send a press, which is as long as it usually tries. Without a limit,
+// it would wait out a dead line in silence.
+pub const time_to_try = 30s
+
+// So a press may reach the server this many minutes after the one in which it was made.
+const minutes_of_slack = time_to_try.ms().ceil_div(60_000)
+
+// Whether the truck shows that a press at that minute reached the server.
 pub fn Button.is_saved_in(self, truck: Truck, pressed: Minute) -> Bool {
   saved = match (self, truck.stay.ending) {
     (:join(gate_id, load_id), :waiting) if truck.gate_id == gate_id and truck.load_id == load_id =>
@@ -15,5 +21,5 @@ pub fn Button.is_saved_in(self, truck: Truck, pressed: Minute) -> Bool {
     else => return false
   }
 
-  saved - 1 <= pressed <= saved
+  saved - minutes_of_slack <= pressed <= saved
 }

@@ -6,7 +6,6 @@ import widgets/toasts
 import ../../src/my_trips { GateNow, OwnTrip, Present }
 import ../../src/port { Setup }
 import ../../src/reporting
-import ./long_wait
 import ./lost_press
 import ./parts { LoadName, Stat }
 import ./words
@@ -16,7 +15,7 @@ pub view JoinForm(setup: Setup, gates: [GateNow]) {
     press = lost_press.just_now(:join(gate_id, load_id))
     _ = await lost_press.send(
       press,
-      () => await Server.reporting.join(gate_id, load_id, press.nonce),
+      _ => await Server.reporting.join(gate_id, load_id, press.nonce),
     )
   }
 
@@ -66,18 +65,11 @@ pub view CurrentTrip(own: OwnTrip, present: Present, setup: Setup) {
 
   fn finish(got_in: Bool) {
     press = lost_press.just_now(:finish(@truck.id, got_in))
-    is_saved = await lost_press.send(
+    outcome = await lost_press.send(
       press,
-      () => await Server.reporting.finish(@decision.seen, got_in, none, press.nonce),
-    ) catch refusal {
-      minutes = await long_wait.ask(refusal) else return
-      await lost_press.send(
-        press,
-        () => await Server.reporting.finish(@decision.seen, got_in, minutes, press.nonce),
-      )
-    }
-
-    if is_saved and got_in {
+      confirmed => await Server.reporting.finish(@decision.seen, got_in, confirmed, press.nonce),
+    )
+    if outcome is :saved and got_in {
       toasts.show("Your trip is saved. Safe journey!", kind: :success)
     }
   }
