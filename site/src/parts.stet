@@ -1,6 +1,10 @@
-// Small views that several screens draw.
+// Small parts that several screens use.
 import ../../src/port { Setup }
 import ./words
+
+// A form that edits needs a key, so that it starts afresh for another record. This is the key of
+// one that never has another.
+pub const only_record = 1
 
 // A kind of load's name, with the color that it has in every drawing.
 pub view LoadName(setup: Setup, id: Str) {

@@ -7,6 +7,7 @@ import ../../share/firm { Allowance }
 import ../../src/port { About, Listed, ListName }
 import ./layout { Field }
 import ./office { Office }
+import ./parts { only_record }
 
 view SetupScreen() at "/office/setup" in Office {
   live setup = await Server.port.setup()
@@ -84,7 +85,7 @@ view PortEditor(saved: About) {
     <h2>"The port"</h2>
     <form
       edits={edit @draft}
-      key={1}
+      key={only_record}
       on.submit={
         await Server.port.describe(form)
         toasts.show("The port's name and clock are saved.", kind: :success)
@@ -112,7 +113,7 @@ view AllowanceEditor(saved: Allowance) {
     <h2>"The allowance"</h2>
     <form
       edits={edit @draft}
-      key={1}
+      key={only_record}
       on.submit={
         await Server.port.set_allowance(form)
         toasts.show("The allowance is saved.", kind: :success)
