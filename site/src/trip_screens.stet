@@ -25,7 +25,7 @@ view NewTripScreen() at "/trips/new" in Shell {
     new.ended_on.set(@offer.day)
   })
 
-  var to_confirm: Int? = none
+  live question = long_wait.form_question()
 
   <title>"Report an earlier trip"</title>
   <form
@@ -33,11 +33,8 @@ view NewTripScreen() at "/trips/new" in Shell {
     edits={edit @draft}
     key={only_record}
     on.submit={
-      @to_confirm = none
-      await Server.reporting.add(form) catch refusal {
-        @to_confirm = long_wait.minutes_in(refusal)
-        return
-      }
+      @question.close()
+      await Server.reporting.add(form) catch refusal { return @question.open(refusal) }
       form.reset()
       go_home("Your trip is saved.")
     }
@@ -57,7 +54,7 @@ view NewTripScreen() at "/trips/new" in Shell {
       </button>
       <button class="primary">"Save trip"</button>
     </footer>
-    <long_wait.Question minutes={edit @to_confirm}/>
+    <long_wait.Question question={@question}/>
   </form>
 }
 
@@ -66,7 +63,7 @@ view CorrectTripScreen(id: Text) at "/trips/{id}/correct" in Shell {
   live saved = await Server.reporting.to_correct(id)
   live decision = calls.deciding_on(@saved.truck)
   var draft = Draft.of(@saved.report)
-  var to_confirm: Int? = none
+  live question = long_wait.form_question()
 
   <title>"Correct your trip"</title>
   <form
@@ -74,11 +71,8 @@ view CorrectTripScreen(id: Text) at "/trips/{id}/correct" in Shell {
     edits={edit @draft}
     key={id}
     on.submit={
-      @to_confirm = none
-      await Server.reporting.correct(id, form) catch refusal {
-        @to_confirm = long_wait.minutes_in(refusal)
-        return
-      }
+      @question.close()
+      await Server.reporting.correct(id, form) catch refusal { return @question.open(refusal) }
       go_home("Your correction is saved.")
     }
   >
@@ -111,7 +105,7 @@ view CorrectTripScreen(id: Text) at "/trips/{id}/correct" in Shell {
       <button type="button" on.click={router.push("/")}>"Cancel"</button>
       <button class="primary">"Save trip"</button>
     </footer>
-    <long_wait.Question minutes={edit @to_confirm}/>
+    <long_wait.Question question={@question}/>
   </form>
 }
 
