@@ -61,6 +61,12 @@ pub fn State.own_trip(self, owner: Member, id: Str) -> Trip {
   fail calls.not_found("That isn't one of your trips. It may have been deleted.")
 }
 
+pub fn State.waiting_trip(self, owner: Member, id: Str) -> Trip {
+  trip = @own_trip(owner, id)
+  if trip.stay.ending is not :waiting { fail calls.invalid("That trip has already ended.") }
+  trip
+}
+
 // Saves a trip in the name of whoever is making the change.
 pub fn State.add_trip(edit self, edit tx: saved_state.Tx, take trip: Trip, confirmed: Int?) {
   claim if succeeds { is_agreed(trip.stay, confirmed) }
@@ -73,13 +79,34 @@ pub fn State.add_trip(edit self, edit tx: saved_state.Tx, take trip: Trip, confi
   @trips.insert(id, trip)
 }
 
-pub fn State.correct_trip(
+// When a wait ended. A pressed end has no minute, so that it can only be the server's own.
+pub type End = pressed_now | typed(Minute)
+
+pub fn State.end_trip(
   edit self,
   tx: saved_state.Tx,
-  truck: Truck,
+  id: Str,
+  got_in: Bool,
+  end: End,
   confirmed: Int?,
-  is_end_pressed: Bool = false,
 ) {
+  claim if succeeds {
+    @trips.row(id) is some(trip) and is_agreed(trip.stay, confirmed)
+  }
+
+  (saved, now) = (@waiting_trip(author(tx), id), minute_of(tx.now))
+  ended_at = if end is :typed(minute) { minute } else { now }
+  stay = waited_until(saved.stay.joined, ended_at, got_in, now)
+  check_confirmed(stay, confirmed)
+  presses = Presses {
+    joined: saved.presses.joined,
+    ended: end is :pressed_now and not stay.is_long(),
+  }
+
+  @trips.put(id, Trip { ..saved, stay, presses, looks_right: false })
+}
+
+pub fn State.correct_trip(edit self, tx: saved_state.Tx, truck: Truck, confirmed: Int?) {
   claim if succeeds and (old @trips).row(truck.id) is some(was) {
     is_agreed(truck.stay, confirmed)
       or was.stay.joined == truck.stay.joined and was.stay.ended() == truck.stay.ended()
@@ -90,11 +117,9 @@ pub fn State.correct_trip(
     check_confirmed(truck.stay, confirmed)
   }
 
-  var presses = saved.presses.after_correction(saved.stay, truck.stay)
-  if is_end_pressed { presses.ended = true }
   @trips.put(truck.id, Trip {
     ..saved,
-    presses,
+    presses: saved.presses.after_correction(saved.stay, truck.stay),
     gate_id: truck.gate_id,
     load_id: truck.load_id,
     stay: truck.stay,
@@ -127,8 +152,7 @@ pub fn State.confirm_waiting(edit self, tx: saved_state.Tx, id: Str) {
     }
   }
 
-  var trip = @own_trip(author(tx), id)
-  if trip.stay.ending is not :waiting { fail calls.invalid("That trip has already ended.") }
+  var trip = @waiting_trip(author(tx), id)
   trip.presses.still_here = minute_of(tx.now)
   @trips.put(id, trip)
 }

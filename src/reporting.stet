@@ -5,8 +5,8 @@ import ../share/buttons { Button }
 import ../share/clock { Minute, minute_of, minutes_per_day }
 import ../share/overtaking { are_apart, Stay, Truck }
 import ./presses { Presses }
-import ./report { Report, report_of, waited_until, waiting_since }
-import ./state { Listings, State, Trip }
+import ./report { Report, report_of, waiting_since }
+import ./state { End, Listings, State, Trip }
 
 // "Now" is the server's, so a phone with the wrong time can't put a truck in the wrong place.
 // `_nonce` only makes each press a different call. Otherwise the page would take tonight's for
@@ -30,26 +30,22 @@ export mutation finish(
   _nonce: Int = 0,
 ) {
   (id, now) = (seen.value.id, minute_of(tx.now))
-  truck = waiting_truck(db, tx, id)
+  truck = db.waiting_trip(state.author(tx), id).truck(id)
   seen.check_unchanged(truck)
 
   // This only happens if the server's clock has been put back.
   if now < truck.stay.joined { fail calls.invalid("Wait a minute, and try again.") }
+  db.end_trip(tx, id, got_in, end_as_confirmed(truck.stay.joined, confirmed, now), confirmed)
+}
 
-  // A long wait ends when its driver pressed, however long they then took to confirm it.
-  joined = truck.stay.joined
-  end = if confirmed is some(minutes) and 0 <= minutes <= now - joined {
-    joined + minutes
+// A long wait ends when its driver was asked about it, however long they then took to answer. Only
+// the length that they confirm says when that was, and they could have made it up, so it's typed.
+fn end_as_confirmed(joined: Minute, confirmed: Int?, now: Minute) -> End {
+  if confirmed is some(minutes) and 0 <= minutes < now - joined {
+    :typed(joined + minutes)
   } else {
-    now
+    :pressed_now
   }
-
-  ending: overtaking.Ending = if got_in { :entered(end) } else { :gave_up(end) }
-  stay = Stay { joined, ending }
-
-  // Any other end came from `confirmed`, which the driver could have made up.
-  is_end_pressed = end == now and not stay.is_long()
-  db.correct_trip(tx, Truck { ..truck, stay }, confirmed, is_end_pressed)
 }
 
 // These two save the minute of a press that didn't get through. Only the page vouches for it, so
@@ -70,19 +66,11 @@ export mutation finish_at(
   confirmed: Int? = none,
 ) {
   if got_through(db, tx, :finish(id, got_in), end) { return }
-  truck = waiting_truck(db, tx, id)
-  stay = waited_until(truck.stay.joined, end, got_in, minute_of(tx.now))
-  db.correct_trip(tx, Truck { ..truck, stay }, confirmed)
+  db.end_trip(tx, id, got_in, :typed(end), confirmed)
 }
 
 fn got_through(db: State, tx: Tx, button: Button, pressed: Minute) -> Bool {
   db.own_trips(state.author(tx)).any(((id, trip)) => button.is_saved_in(trip.truck(id), pressed))
-}
-
-fn waiting_truck(db: State, tx: Tx, id: Str) -> Truck {
-  truck = db.own_trip(state.author(tx), id).truck(id)
-  if truck.stay.ending is not :waiting { fail calls.invalid("That trip has already ended.") }
-  truck
 }
 
 export mutation add(edit db: State, edit tx: Tx, typed: Report, confirmed: Int? = none) {

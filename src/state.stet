@@ -17,6 +17,7 @@ import ../share/confirming
 import ../share/firm { Allowance, firmly_overtakes }
 import ../share/overtaking { are_apart, overtakes, Stay, Truck }
 import ./presses { Presses }
+import ./report { waited_until }
 import ./roles { Role }
 
 // A form shows the message that follows each `where`.
