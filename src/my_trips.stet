@@ -3,6 +3,7 @@ import server/backend { Now, User }
 import ../share/clock { Minute, minute_of, minutes_per_day, Period }
 import ../share/firm { firmly_overtakes }
 import ../share/overtaking { have_happened, overtakes, Truck }
+import ./paging { nearest_page }
 import ./presses { Presses }
 import ./standing { Standing, standing }
 import ./state { Member, State, Trip }
@@ -96,9 +97,7 @@ export query history(user: User, db: State, page: Int) -> History {
   var ended =
     db.own_trips(me).filter_map(((id, trip)) => trip.stay.ended().map(end => (id, trip, end)))
   ended.sort_by(((_, trip, _)) => -trip.stay.joined)
-  page_count = max(1, ended.size.ceil_div(page_size))
-  shown = page.clamp(1, page_count)
-  rows = ended[(shown - 1) * page_size..min(shown * page_size, ended.size)]
-  trips = rows.map(((id, trip, end)) => describe(db, me, id, trip, end))
-  History { trips, page: shown, page_count }
+  shown = nearest_page(page, ended.size, page_size)
+  trips = ended[shown.start..shown.end].map(((id, trip, end)) => describe(db, me, id, trip, end))
+  History { trips, page: shown.number, page_count: shown.count }
 }

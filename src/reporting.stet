@@ -14,8 +14,7 @@ import ./state { End, Listings, State, Trip }
 export mutation join(edit db: State, edit tx: Tx, gate_id: Text, load_id: Text, _nonce: Int = 0) {
   stay = Stay { joined: minute_of(tx.now), ending: :waiting }
   trip = Trip { gate_id, load_id, stay, presses: Presses { joined: true } }
-  check_trip(db, tx, trip, replaced: none)
-  db.add_trip(edit tx, trip, confirmed: none)
+  check_and_add(edit db, edit tx, trip, confirmed: none)
 }
 
 export mutation still_here(edit db: State, edit tx: Tx, id: Text) { db.confirm_waiting(tx, id) }
@@ -53,8 +52,7 @@ fn end_as_confirmed(joined: Minute, confirmed: Int?, now: Minute) -> End {
 export mutation join_at(edit db: State, edit tx: Tx, gate_id: Text, load_id: Text, joined: Minute) {
   if got_through(db, tx, :join(gate_id, load_id), joined) { return }
   trip = Trip { gate_id, load_id, stay: waiting_since(joined, minute_of(tx.now)) }
-  check_trip(db, tx, trip, replaced: none)
-  db.add_trip(edit tx, trip, confirmed: none)
+  check_and_add(edit db, edit tx, trip, confirmed: none)
 }
 
 export mutation finish_at(
@@ -75,6 +73,10 @@ fn got_through(db: State, tx: Tx, button: Button, pressed: Minute) -> Bool {
 
 export mutation add(edit db: State, edit tx: Tx, typed: Report, confirmed: Int? = none) {
   trip = trip_from(db, tx, typed)
+  check_and_add(edit db, edit tx, trip, confirmed)
+}
+
+fn check_and_add(edit db: State, edit tx: Tx, take trip: Trip, confirmed: Int?) {
   check_trip(db, tx, trip, replaced: none)
   db.add_trip(edit tx, trip, confirmed)
 }

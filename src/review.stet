@@ -5,6 +5,7 @@ import server/backend { Now, Staff }
 import ../share/clock { Minute, minute_of }
 import ../share/overtaking { Truck }
 import ./account
+import ./paging { nearest_page }
 import ./presses { Presses }
 import ./state { Concerns, database, State, Trip }
 
@@ -63,14 +64,13 @@ const page_size = 20
 export query to_check(staff: Staff, page: Int) -> Checklist {
   db = database.state()
   flagged = db.to_check(staff)
-  page_count = max(1, flagged.size.ceil_div(page_size))
-  shown = page.clamp(1, page_count)
-  entries = flagged[(shown - 1) * page_size..min(shown * page_size, flagged.size)].map(it => {
+  shown = nearest_page(page, flagged.size, page_size)
+  entries = flagged[shown.start..shown.end].map(it => {
     NamedTrip { case, driver, .. } = named(db, staff, it.id, it.trip)
     Entry { doubtful: Doubtful { case, concerns: it.concerns }, driver }
   })
 
-  Checklist { entries, total: flagged.size, page: shown, page_count }
+  Checklist { entries, total: flagged.size, page: shown.number, page_count: shown.count }
 }
 
 fn named(db: State, staff: Staff, id: Str, trip: Trip) -> NamedTrip {
