@@ -52,8 +52,8 @@ pub fn timed_trucks_of(
   })
 }
 
-// The ticket's words, with none of the code's helpers. A truck that's never sure gets a minute that
-// no truck comes before.
+// The rule in NOTES.md, with none of the code's helpers. A truck that's never sure gets a minute
+// that no truck comes before.
 pub fn plainly_sure_until(truck: Truck) -> Minute {
   leeway = truck.leeway else panic("it's timed")
   match truck.stay.ending {

@@ -38,12 +38,12 @@ pub fn State.line(self, _member: Member, gate_id: Str, period: Period) -> List<T
 }
 
 // How many trips were set aside that said they were in a gate's line at some time in the period.
-pub spec fn State.doubted_at(self, gate_id: Str, period: Period) -> Int {
-  @trips.entries().count(((_, trip)) => is_doubted_in(trip, gate_id, period))
+pub spec fn State.set_aside_at(self, gate_id: Str, period: Period) -> Int {
+  @trips.entries().count(((_, trip)) => is_set_aside_in(trip, gate_id, period))
 }
 
 pub fn State.count_set_aside(self, _member: Member, gate_id: Str, period: Period) -> Int {
-  claim result == @doubted_at(gate_id, period)
+  claim result == @set_aside_at(gate_id, period)
 
   set_aside_in(@trips, gate_id, period)
 }
@@ -238,7 +238,7 @@ pub fn State.set_aside(edit self, secretary: Staff, id: Str, reason: Reason?, no
       and was.set_aside is none {
     every gate_id: Text, period: Period {
       if period.first <= now and (was.stay.ended() else was.stay.joined) <= now {
-        (@trips.row(id) is some(trip) and is_doubted_in(trip, gate_id, period))
+        (@trips.row(id) is some(trip) and is_set_aside_in(trip, gate_id, period))
           == (was.gate_id == gate_id and was.stay.touches(period))
       }
     }
@@ -252,15 +252,15 @@ pub fn State.set_aside(edit self, secretary: Staff, id: Str, reason: Reason?, no
   }
 
   saved = @any_trip(secretary, id)
-  @trips.put(id, Trip { ..saved, set_aside: reason.map(why => doubt_of(saved, why, now)) })
+  @trips.put(id, Trip { ..saved, set_aside: reason.map(why => set_aside_for(saved, why, now)) })
 }
 
 // A trip that's already set aside only gets a new reason.
-fn doubt_of(trip: Trip, reason: Reason, now: Minute) -> Doubt {
-  if trip.set_aside is some(earlier) { return Doubt { ..earlier, reason } }
+fn set_aside_for(trip: Trip, reason: Reason, now: Minute) -> SetAside {
+  if trip.set_aside is some(earlier) { return SetAside { ..earlier, reason } }
   first = trip.stay.joined
   in_line = Period { first, last: trip.stay.ended() else max(first, now) }
-  Doubt { reason, gate_id: trip.gate_id, in_line }
+  SetAside { reason, gate_id: trip.gate_id, in_line }
 }
 
 // ## Lemmas

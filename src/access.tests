@@ -267,7 +267,7 @@ test "a trip's id says nothing of when it was saved" with scenarios {
 
 test "no request breaks a rule, or gets a 500" (seed: request_search.Seed) with scenarios {
   set_time_limit(5m)
-  request_search.run(play_at_open_port, seed, set_up_with_a_doubt)
+  request_search.run(play_at_open_port, seed, set_up_with_rare_trips)
 }
 
 // What a newcomer may use comes after `except`, so that a route that's added later is refused too.
@@ -308,7 +308,7 @@ fn set_up_users(name: Str) -> Customer {
 }
 
 // This also gives the search a trip that's set aside and a long wait, which it seldom reaches.
-fn set_up_with_a_doubt(name: Str) -> Customer {
+fn set_up_with_rare_trips(name: Str) -> Customer {
   (customer, ids) = (set_up_users(name), open_port())
   user = customer.people[0]
   report_trip(user, typed(ids.east, ids.cocoa, "02-27 06:00", ended: "02-27 09:00"))

@@ -1,11 +1,12 @@
-// Which of the trips that count the secretary is asked to check.
+// Finds the doubtful trips, which the secretary is asked to look at under "To check". A doubtful
+// trip still counts, unlike one that's set aside.
 part of state
 
 // Why a trip should be checked. `long_wait` is in minutes, and `earlier_reasons` has the
 // secretary's reason for each set-aside trip that it overlaps.
 pub data Concerns { long_wait: Int?, earlier_reasons: List<Text> }
 
-pub data Flagged { id: Text, trip: Trip, concerns: Concerns }
+pub data DoubtfulTrip { id: Text, trip: Trip, concerns: Concerns }
 
 spec fn State.needs_checking(self, id: Str) -> Bool {
   @trips.row(id) is some(trip)
@@ -22,19 +23,19 @@ spec fn State.brings_back(self, id: Str, other_id: Str) -> Bool {
     and @drivers.row(other_id) == driver_id
     and @trips.row(id) is some(trip)
     and @trips.row(other_id) is some(other)
-    and other.set_aside is some(doubt)
-    and trip.stay.joined < doubt.in_line.last
-    and not (trip.stay.ended() is some(end) and end <= doubt.in_line.first)
+    and other.set_aside is some(aside)
+    and trip.stay.joined < aside.in_line.last
+    and not (trip.stay.ended() is some(end) and end <= aside.in_line.first)
 }
 
 // The latest to join comes first.
-pub fn State.to_check(self, _secretary: Staff) -> List<Flagged> {
+pub fn State.to_check(self, _secretary: Staff) -> List<DoubtfulTrip> {
   claim every entry in result { @needs_checking(entry.id) }
   claim every id: Text {
     if @needs_checking(id) { result.any(entry => entry.id == id) }
   }
 
-  var found = List<Flagged>()
+  var found = List<DoubtfulTrip>()
   drivers = @drivers_to_check()
   for driver_id in drivers {
     invariant every entry in found { @needs_checking(entry.id) }
@@ -44,7 +45,7 @@ pub fn State.to_check(self, _secretary: Staff) -> List<Flagged> {
       }
     }
 
-    found.append(@flagged_of(driver_id))
+    found.append(@doubtful_trips_of(driver_id))
   }
 
   found.sorted_by(entry => (-entry.trip.stay.joined, entry.id[..]))
@@ -52,7 +53,7 @@ pub fn State.to_check(self, _secretary: Staff) -> List<Flagged> {
 
 pub fn State.concerns(self, secretary: Staff, id: Str) -> Concerns {
   stay = @any_trip(secretary, id).stay
-  concerns_about(stay, doubts_in(@trips_of(@driver_of(secretary, id))))
+  concerns_about(stay, asides_in(@trips_of(@driver_of(secretary, id))))
 }
 
 // Nobody else's trips need to be read.
@@ -61,9 +62,9 @@ fn State.drivers_to_check(self) -> Set<Text> {
     if @needs_checking(id) and @drivers.row(id) is some(maker) { result.has(maker) }
   }
 
-  ids = @trips.all_with_key(it => it.suspect, true).keys()
+  ids = @trips.all_with_key(it => it.raises_doubt, true).keys()
   prove every id: Text {
-    if @trips.row(id) is some(trip) and trip.is_suspect() { ids.has(id) }
+    if @trips.row(id) is some(trip) and trip.raises_doubt() { ids.has(id) }
   }
 
   var found = Set<Text>()
@@ -78,7 +79,7 @@ fn State.drivers_to_check(self) -> Set<Text> {
   found
 }
 
-fn State.flagged_of(self, driver_id: Str) -> List<Flagged> {
+fn State.doubtful_trips_of(self, driver_id: Str) -> List<DoubtfulTrip> {
   claim every entry in result { @needs_checking(entry.id) }
   claim every id: Text {
     if @needs_checking(id) and @drivers.row(id) == driver_id { result.any(entry => entry.id == id) }
@@ -93,8 +94,8 @@ fn State.flagged_of(self, driver_id: Str) -> List<Flagged> {
     if @trips.row(id) is some(trip) and @drivers.row(id) == driver_id { own.has((id, trip)) }
   }
 
-  doubts = doubts_in(own)
-  var found = List<Flagged>()
+  asides = asides_in(own)
+  var found = List<DoubtfulTrip>()
   for at, (id, trip) in own {
     invariant every entry in found { @needs_checking(entry.id) }
     invariant every done in own[..at] {
@@ -102,36 +103,36 @@ fn State.flagged_of(self, driver_id: Str) -> List<Flagged> {
     }
 
     if trip.set_aside is not none or trip.looks_right { continue }
-    concerns = concerns_about(trip.stay, doubts)
+    concerns = concerns_about(trip.stay, asides)
     proof overlaps_own(self, driver_id, id, trip, own)
     if concerns.long_wait is not none or not concerns.earlier_reasons.is_empty() {
-      found.push(Flagged { id, trip, concerns })
+      found.push(DoubtfulTrip { id, trip, concerns })
     }
   }
 
   found
 }
 
-fn doubts_in(trips: [(Text, Trip)]) -> List<Doubt> {
+fn asides_in(trips: [(Text, Trip)]) -> List<SetAside> {
   claim every stay: Stay {
-    result.any(doubt => doubt.overlaps(stay))
-      == trips.any(row => row.1.set_aside is some(doubt) and doubt.overlaps(stay))
+    result.any(aside => aside.overlaps(stay))
+      == trips.any(row => row.1.set_aside is some(aside) and aside.overlaps(stay))
   }
 
   trips.filter_map(((_, trip)) => trip.set_aside)
 }
 
-// `doubts` are those about the same driver's trips.
-fn concerns_about(stay: Stay, doubts: [Doubt]) -> Concerns {
+// `asides` are those of the same driver's trips.
+fn concerns_about(stay: Stay, asides: [SetAside]) -> Concerns {
   claim result.long_wait == stay.long_wait()
-  claim result.earlier_reasons.is_empty() != doubts.any(doubt => doubt.overlaps(stay))
+  claim result.earlier_reasons.is_empty() != asides.any(aside => aside.overlaps(stay))
 
-  overlapped = doubts.filter(doubt => doubt.overlaps(stay))
+  overlapped = asides.filter(aside => aside.overlaps(stay))
   Concerns { long_wait: stay.long_wait(), earlier_reasons: overlapped.map(it => it.reason) }
 }
 
 // One may begin in the minute that the other ends.
-fn Doubt.overlaps(self, stay: Stay) -> Bool {
+fn SetAside.overlaps(self, stay: Stay) -> Bool {
   stay.joined < @in_line.last and stay.outlasts(@in_line.first)
 }
 
@@ -150,9 +151,9 @@ proof fn overlaps_own(db: State, driver_id: Str, id: Str, trip: Trip, own: [(Tex
   }
 
   claim (any other_id: Text { db.brings_back(id, other_id) })
-    == own.any(row => row.1.set_aside is some(doubt) and doubt.overlaps(trip.stay))
+    == own.any(row => row.1.set_aside is some(aside) and aside.overlaps(trip.stay))
 
   prove every row in own {
-    db.brings_back(id, row.0) == (row.1.set_aside is some(doubt) and doubt.overlaps(trip.stay))
+    db.brings_back(id, row.0) == (row.1.set_aside is some(aside) and aside.overlaps(trip.stay))
   }
 }

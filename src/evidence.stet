@@ -145,7 +145,7 @@ spec fn Evidence.scope(self, db: State) -> Scope {
 spec fn Evidence.counts_each_overtaking_once(self, db: State) -> Bool {
   (clock, basis, scope) = (db.port.clock, @basis, @scope(db))
   @totals.trips == scope.present().size
-    and @set_aside == @gates.sum(gate => db.doubted_at(gate.id, scope.period))
+    and @set_aside == @gates.sum(gate => db.set_aside_at(gate.id, scope.period))
     and @all_overtakings == scope.overtakings(Heading { basis: :reported })
     and @firm_overtakings == scope.overtakings(Heading { basis: :firm })
     and @totals.times_passed == scope.overtakings(Heading { basis })

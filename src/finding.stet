@@ -70,23 +70,23 @@ fn ids_near(trips: Trips, gate_id: Str, period: Period) -> Set<Text> {
 }
 
 fn set_aside_in(trips: Trips, gate_id: Str, period: Period) -> Int {
-  claim result == trips.entries().count(((_, trip)) => is_doubted_in(trip, gate_id, period))
+  claim result == trips.entries().count(((_, trip)) => is_set_aside_in(trip, gate_id, period))
 
   rows = trips.all_with_key(it => it.set_aside, gate_id).to_list()
   spec wanted = trips.entries().filter(((_, trip)) => trip.set_aside?.gate_id == gate_id)
   prove wanted.all_distinct(row => row.0)
   prove every row in wanted { rows.has(row) }
   proof same_members(rows, wanted, row => row.0)
-  rows.count(((_, trip)) => trip.set_aside is some(doubt) and doubt.in_line.overlaps(period))
+  rows.count(((_, trip)) => trip.set_aside is some(aside) and aside.in_line.overlaps(period))
 }
 
-spec fn is_doubted_in(trip: Trip, gate_id: Str, period: Period) -> Bool {
-  trip.set_aside is some(doubt)
-    and doubt.gate_id == gate_id
+spec fn is_set_aside_in(trip: Trip, gate_id: Str, period: Period) -> Bool {
+  trip.set_aside is some(aside)
+    and aside.gate_id == gate_id
     and period.first <= period.last
-    and doubt.in_line.first <= period.last
-    and period.first <= doubt.in_line.last
-    and doubt.in_line.first <= doubt.in_line.last
+    and aside.in_line.first <= period.last
+    and period.first <= aside.in_line.last
+    and aside.in_line.first <= aside.in_line.last
 }
 
 // Even their order depends on nobody else's trips, which privacy.stet needs.

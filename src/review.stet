@@ -51,7 +51,7 @@ export query one(staff: Staff, id: Text) -> NamedTrip {
   named(db, staff, id, db.any_trip(staff, id))
 }
 
-// All that a decision that a trip looks right depends on.
+// All that a decision that a doubtful trip looks right depends on.
 pub data Doubtful { case: Case, concerns: Concerns }
 pub data Entry { doubtful: Doubtful, driver: Driver }
 
@@ -63,14 +63,14 @@ const page_size = 20
 // A page that doesn't exist gives the nearest one.
 export query to_check(staff: Staff, page: Int) -> Checklist {
   db = database.state()
-  flagged = db.to_check(staff)
-  shown = nearest_page(page, flagged.size, page_size)
-  entries = flagged[shown.start..shown.end].map(it => {
+  doubtful = db.to_check(staff)
+  shown = nearest_page(page, doubtful.size, page_size)
+  entries = doubtful[shown.start..shown.end].map(it => {
     NamedTrip { case, driver, .. } = named(db, staff, it.id, it.trip)
     Entry { doubtful: Doubtful { case, concerns: it.concerns }, driver }
   })
 
-  Checklist { entries, total: flagged.size, page: shown.number, page_count: shown.count }
+  Checklist { entries, total: doubtful.size, page: shown.number, page_count: shown.count }
 }
 
 fn named(db: State, staff: Staff, id: Str, trip: Trip) -> NamedTrip {

@@ -60,15 +60,15 @@ pub State is saved_state.Stored {
     proved require kept_counting
 
     // Otherwise its driver could wipe the secretary's decision out of the evidence.
-    doubts_stay = trips.all_changes(before.trips, (_, old_trip, new_trip) => {
+    asides_stay = trips.all_changes(before.trips, (_, old_trip, new_trip) => {
       was = old_trip?.set_aside else return true
       trip = new_trip else return false
-      doubt = trip.set_aside else return true
-      doubt.gate_id == was.gate_id and doubt.in_line == was.in_line
+      aside = trip.set_aside else return true
+      aside.gate_id == was.gate_id and aside.in_line == was.in_line
     })
 
-    kept_doubts = tx.keeps_rule("a trip that's set aside stays on record as it was", doubts_stay)
-    proved require kept_doubts
+    kept_asides = tx.keeps_rule("a trip that's set aside stays on record as it was", asides_stay)
+    proved require kept_asides
 
     no_new_marks = trips.all_changes(before.trips, (_, old_trip, new_trip) => {
       new_trip?.looks_right != true or old_trip?.looks_right == true

@@ -83,7 +83,7 @@ test "the buttons still work on a trip that's set aside, and don't bring it back
 }
 
 // Ama reports a wait at East Gate this morning, and the secretary sets it aside.
-fn doubted_trip(ids: Ids) -> (TestClient, Truck, report.Report) {
+fn set_aside_trip(ids: Ids) -> (TestClient, Truck, report.Report) {
   (ama, times) = (driver("ama"), typed(ids.east, ids.cocoa, "03-01 02:00", ended: "03-01 08:00"))
   report_trip(ama, times)
   truck = newest(ama)
@@ -95,7 +95,7 @@ test "a driver can't bring a trip back by deleting it and typing it again"
     with scenarios, test_tabs {
   play(() => {
     ids = open_port()
-    (ama, truck, times) = doubted_trip(ids)
+    (ama, truck, times) = set_aside_trip(ids)
     expect ama.send(Server.reporting.delete(Seen.of(truck))) fails e
       and e.message == "The secretary has set this trip aside, so it can't be deleted."
     expect report_trip(ama, times) fails e and e.message.contains("in line at East Gate then")
@@ -117,12 +117,12 @@ test "a driver can't bring a trip back by deleting it and typing it again"
 test "a driver can't bring a trip back by moving it away and typing it again" with scenarios {
   play(() => {
     ids = open_port()
-    (ama, truck, times) = doubted_trip(ids)
+    (ama, truck, times) = set_aside_trip(ids)
     for joined in ["02-03 02:00", "02-03 03:00"] {
       correct_trip(ama, truck.id, typed(ids.west, ids.cocoa, joined, ended: "02-03 08:00"))
     }
 
-    secretary().send(Server.review.set_aside(case_for(truck.id), "Still doubtful"))
+    secretary().send(Server.review.set_aside(case_for(truck.id), "Still not seen"))
     expect report_trip(ama, times) fails e and e.message.contains("has set aside your trip")
     report_trip(ama, typed(ids.east, ids.cocoa, "02-28 02:00", ended: "02-28 08:00"))
     expect correct_trip(ama, newest(ama).id, times) fails e

@@ -50,14 +50,14 @@ pub type Reason = Text
 // The secretary's decision that a trip doesn't count, with where and when the trip then said that
 // its truck was in line. Corrections don't change this, so its driver can't move it out of the
 // evidence's count, or make room to report it again.
-pub data Doubt { reason: Reason, gate_id: Text, in_line: Period }
+pub data SetAside { reason: Reason, gate_id: Text, in_line: Period }
 
 // Who made a trip is kept in another table, so code that draws or totals trips never holds it.
 pub data Trip {
   gate_id: Text,
   load_id: Text,
   stay: Stay,
-  set_aside: Doubt? = none,
+  set_aside: SetAside? = none,
   looks_right: Bool = false,  // The secretary's mark, which only keeps it out of "To check".
   presses: Presses = Presses {},
 }
@@ -70,8 +70,9 @@ pub Trip is store.Row {
     (joined, first) = (old.stay.joined, old.corrected_from?.joined else old.stay.joined)
     last = if old.corrected_from is none { old.stay.ended() else joined } else { first }
     gate_id = old.corrected_from?.gate_id else old.gate_id
-    doubt = old.set_aside.map(reason => Doubt { reason, gate_id, in_line: Period { first, last } })
-    Trip { gate_id: old.gate_id, load_id: old.load_id, stay: old.stay, set_aside: doubt }
+    aside =
+      old.set_aside.map(reason => SetAside { reason, gate_id, in_line: Period { first, last } })
+    Trip { gate_id: old.gate_id, load_id: old.load_id, stay: old.stay, set_aside: aside }
   }
 }
 
@@ -128,8 +129,8 @@ pub data TripIndexes {
   joined: store.Index<Minute>,      // every trip
   ended: store.Index<(Text, Int)>,  // one that counts, by its gate and each day in line
   waiting: store.Index<Text>,       // one that counts, by its gate
-  set_aside: store.Index<Text>,     // by the gate that was doubted
-  suspect: store.Index<Bool>,       // under true, each one that `is_suspect`
+  set_aside: store.Index<Text>,     // by the gate that it had then
+  raises_doubt: store.Index<Bool>,  // under true, each one that `raises_doubt`
 }
 
 pub TripIndexes is store.Indexes<Text, Trip> {
@@ -153,11 +154,11 @@ pub TripIndexes is store.Indexes<Text, Trip> {
         == ((old self).set_aside.has(gate_id) or trip.set_aside?.gate_id == gate_id)
     }
 
-    claim @suspect.has(true) == ((old self).suspect.has(true) or trip.is_suspect())
+    claim @raises_doubt.has(true) == ((old self).raises_doubt.has(true) or trip.raises_doubt())
 
-    if trip.is_suspect() { @suspect.add(true) }
+    if trip.raises_doubt() { @raises_doubt.add(true) }
     @joined.add(trip.stay.joined)
-    if trip.set_aside is some(doubt) { return @set_aside.add(doubt.gate_id) }
+    if trip.set_aside is some(aside) { return @set_aside.add(aside.gate_id) }
     end = trip.stay.ended() else return @waiting.add(trip.gate_id)
     for day in utc_day(trip.stay.joined)..utc_day(end) + 1 {
       invariant every key: (Text, Int) {
@@ -171,8 +172,8 @@ pub TripIndexes is store.Indexes<Text, Trip> {
   }
 }
 
-// Whether it may put one of its driver's trips under "To check".
-fn Trip.is_suspect(self) -> Bool {
+// Whether it's doubtful itself for its length, or may make another of its driver's trips so.
+fn Trip.raises_doubt(self) -> Bool {
   @set_aside is not none or @stay.is_long() and not @looks_right
 }
 

@@ -22,7 +22,7 @@ fn sample_state() -> State {
   sample.gates.insert("twin", Listing { name: "East  Gate" })  // An earlier release allowed this.
   sample.loads.insert("cocoa", Listing { name: "Cocoa" })
   force_trip(edit sample, "first", "ama", trip(100, :entered(200)))
-  force_trip(edit sample, "doubtful", "yaw", doubtful_trip())
+  force_trip(edit sample, "aside", "yaw", set_aside_trip())
   force_trip(edit sample, "marked", "esi", marked(trip(100, :entered(200))))
   sample
 }
@@ -30,12 +30,12 @@ fn sample_state() -> State {
 fn marked(plain: Trip) -> Trip { Trip { ..plain, looks_right: true } }
 
 // It said that it was in line from minute 400 to 450, and has been corrected since.
-fn doubtful_trip() -> Trip {
-  Trip { ..trip(500, :entered(600)), set_aside: doubt(400, 450) }
+fn set_aside_trip() -> Trip {
+  Trip { ..trip(500, :entered(600)), set_aside: aside_at(400, 450) }
 }
 
-fn doubt(first: Minute, last: Minute, gate_id: Str = "east") -> Doubt {
-  Doubt { reason: "Wrong day", gate_id, in_line: Period { first, last } }
+fn aside_at(first: Minute, last: Minute, gate_id: Str = "east") -> SetAside {
+  SetAside { reason: "Wrong day", gate_id, in_line: Period { first, last } }
 }
 
 fn trip(joined: Minute, ending: overtaking.Ending) -> Trip {
@@ -95,34 +95,34 @@ test "only its driver can correct or delete a trip" {
 }
 
 test "only the secretary sets a trip aside" {
-  doubted = Trip { ..trip(100, :entered(200)), set_aside: doubt(100, 200) }
-  expect broken_rule("sec", :secretary, db => db.trips.put("first", doubted)) is none
-  expect broken_rule(each("ama", "kofi"), :driver, db => db.trips.put("first", doubted))
+  aside = Trip { ..trip(100, :entered(200)), set_aside: aside_at(100, 200) }
+  expect broken_rule("sec", :secretary, db => db.trips.put("first", aside)) is none
+  expect broken_rule(each("ama", "kofi"), :driver, db => db.trips.put("first", aside))
     == "only the secretary sets a trip aside, or counts it again"
 }
 
 test "only the secretary counts a trip again" {
   counted = trip(500, :entered(600))
-  expect broken_rule("sec", :secretary, db => db.trips.put("doubtful", counted)) is none
-  expect broken_rule("yaw", :driver, db => db.trips.put("doubtful", counted))
+  expect broken_rule("sec", :secretary, db => db.trips.put("aside", counted)) is none
+  expect broken_rule("yaw", :driver, db => db.trips.put("aside", counted))
     == "only the secretary sets a trip aside, or counts it again"
 }
 
 test "a trip that's set aside stays on record as it was" {
   (rule, role) =
     ("a trip that's set aside stays on record as it was", each(Role.driver, Role.secretary))
-  corrected = Trip { ..doubtful_trip(), stay: trip(550, :waiting).stay }
-  expect broken_rule("yaw", role, db => db.trips.put("doubtful", corrected)) is none
-  for moved in [doubt(401, 450), doubt(400, 449), doubt(400, 450, gate_id: "west")] {
+  corrected = Trip { ..set_aside_trip(), stay: trip(550, :waiting).stay }
+  expect broken_rule("yaw", role, db => db.trips.put("aside", corrected)) is none
+  for moved in [aside_at(401, 450), aside_at(400, 449), aside_at(400, 450, gate_id: "west")] {
     forged = Trip { ..corrected, set_aside: moved }
-    expect broken_rule("yaw", :secretary, db => db.trips.put("doubtful", forged)) == rule
-    expect broken_rule("yaw", :driver, db => db.trips.put("doubtful", forged))
+    expect broken_rule("yaw", :secretary, db => db.trips.put("aside", forged)) == rule
+    expect broken_rule("yaw", :driver, db => db.trips.put("aside", forged))
       == "only the secretary sets a trip aside, or counts it again"
   }
 
   expect broken_rule("yaw", role, db => {
-    db.trips.remove("doubtful")
-    db.drivers.remove("doubtful")
+    db.trips.remove("aside")
+    db.drivers.remove("aside")
   }) == rule
 }
 
@@ -229,11 +229,11 @@ test "a trip that version 1 had set aside stays so, at the gate and from the tim
   old_trip = TripV1 { gate_id: "east", load_id: "cocoa", stay: trip(500, :entered(600)).stay }
   aside = TripV1 { ..old_trip, set_aside: "Wrong day" }
   expect Trip.upgrade(old_trip) == trip(500, :entered(600))
-  expect Trip.upgrade(aside).set_aside == doubt(500, 600)
+  expect Trip.upgrade(aside).set_aside == aside_at(500, 600)
   expect Trip.upgrade(TripV1 { ..aside, stay: trip(500, :waiting).stay }).set_aside
-    == doubt(500, 500)
+    == aside_at(500, 500)
   expect Trip.upgrade(TripV1 { ..aside, corrected_from: Arrival { gate_id: "west", joined: 400 } })
-    == Trip { ..trip(500, :entered(600)), set_aside: doubt(400, 400, gate_id: "west") }
+    == Trip { ..trip(500, :entered(600)), set_aside: aside_at(400, 400, gate_id: "west") }
 }
 
 // Saves the trucks, and long afterward sets aside those that `is_aside` picks by their positions.
@@ -250,7 +250,10 @@ pub fn saved_trucks(trucks: [Truck], is_aside: fn(Int) -> Bool) -> (State, Membe
     counted = Trip { gate_id: it.gate_id, load_id: it.load_id, stay: it.stay, presses }
     db.trips.put(it.id, counted)
     if is_aside(i) {
-      db.trips.put(it.id, Trip { ..counted, set_aside: doubt_of(counted, "Doubtful", 100_000) })
+      db.trips.put(it.id, Trip {
+        ..counted,
+        set_aside: set_aside_for(counted, "Seen at home", 100_000),
+      })
     }
   }
 

@@ -56,19 +56,19 @@ type Step =
   | count_again(FewMinutes)
   | mark(FewMinutes)
 
-// What the test knows of a trip. `doubted` is what it said when it was set aside.
-data Known { truck: Truck, is_kofis: Bool, doubted: Stay? = none, is_marked: Bool = false }
+// What the test knows of a trip. `aside` is what it said when it was set aside.
+data Known { truck: Truck, is_kofis: Bool, aside: Stay? = none, is_marked: Bool = false }
 
 fn should_be_listed(trip: Known, trips: [Known]) -> Bool {
   stay = trip.truck.stay
   is_long = (stay.ended() else stay.joined) > stay.joined + 24 * 60
   overlaps = trips.any(
     other => other.is_kofis == trip.is_kofis
-      and other.doubted is some(doubted)
-      and not is_over_by(stay, doubted.joined)
-      and not is_over_by(doubted, stay.joined)
+      and other.aside is some(aside)
+      and not is_over_by(stay, aside.joined)
+      and not is_over_by(aside, stay.joined)
   )
-  trip.doubted is none and not trip.is_marked and (is_long or overlaps)
+  trip.aside is none and not trip.is_marked and (is_long or overlaps)
 }
 
 fn is_over_by(stay: Stay, minute: Minute) -> Bool { stay.ended() is some(end) and end <= minute }
@@ -109,13 +109,13 @@ fn take_step(edit trips: List<Known>, step: Step, ids: Ids, people: [TestClient]
     }
     :set_aside(pick) => {
       edit trip = trips[pick % trips.size]
-      office.send(Server.review.set_aside(case_for(trip.truck.id), "Doubtful"))
-      trip.doubted = trip.doubted else trip.truck.stay
+      office.send(Server.review.set_aside(case_for(trip.truck.id), "Seen at home"))
+      trip.aside = trip.aside else trip.truck.stay
     }
     :count_again(pick) => {
       edit trip = trips[pick % trips.size]
       office.send(Server.review.count_again(case_for(trip.truck.id)))
-      trip.doubted = none
+      trip.aside = none
     }
     :mark(pick) => {
       entries = office.send(Server.review.to_check(1)).entries
@@ -130,7 +130,7 @@ fn take_step(edit trips: List<Known>, step: Step, ids: Ids, people: [TestClient]
 }
 
 test "whatever has been done to the trips, the office lists just those that need checking" (
-  doubted: Sketch,
+  aside: Sketch,
   steps: [Step; 19],
 ) with scenarios, test_tabs {
   set_time_limit(3m)
@@ -139,8 +139,8 @@ test "whatever has been done to the trips, the office lists just those that need
     var trips = List<Known>()
 
     // Kofi starts with a trip that's set aside and moved away, which chance would seldom arrange.
-    away = Sketch { ..doubted, joined: 0, wait: 0, fate: :enters }
-    for step in [Step.report(doubted, true), Step.set_aside(0), Step.correct(0, away)] {
+    away = Sketch { ..aside, joined: 0, wait: 0, fate: :enters }
+    for step in [Step.report(aside, true), Step.set_aside(0), Step.correct(0, away)] {
       take_step(edit trips, step, ids, people)
     }
 
