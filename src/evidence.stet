@@ -55,6 +55,8 @@ export query report(
   }
 
   claim if succeeds { result.lists_all(db, gate_id) }
+  claim if succeeds { result.counts_each_trip_once(db) }
+  claim if succeeds { result.counts_each_set_aside_trip(db) }
   claim if succeeds { result.counts_each_overtaking_once(db) }
   claim if succeeds { result.adds_up() }
   claim if succeeds {
@@ -141,12 +143,21 @@ spec fn Evidence.scope(self, db: State) -> Scope {
   }
 }
 
+// Both the trips that were in line, and those of them that were overtaken.
+spec fn Evidence.counts_each_trip_once(self, db: State) -> Bool {
+  @totals.trips == @scope(db).present().size
+    and @totals.trips_passed == @scope(db).overtaken(@basis).size
+}
+
+spec fn Evidence.counts_each_set_aside_trip(self, db: State) -> Bool {
+  period = @scope(db).period
+  @set_aside == @gates.sum(gate => db.set_aside_at(gate.id, period))
+}
+
 // Each count is what trying every pair of trips would give, among those that aren't set aside.
 spec fn Evidence.counts_each_overtaking_once(self, db: State) -> Bool {
   (clock, basis, scope) = (db.port.clock, @basis, @scope(db))
-  @totals.trips == scope.present().size
-    and @set_aside == @gates.sum(gate => db.set_aside_at(gate.id, scope.period))
-    and @all_overtakings == scope.overtakings(Heading { basis: :reported })
+  @all_overtakings == scope.overtakings(Heading { basis: :reported })
     and @firm_overtakings == scope.overtakings(Heading { basis: :firm })
     and @totals.times_passed == scope.overtakings(Heading { basis })
     and (every gate in @gates {
@@ -169,8 +180,7 @@ spec fn Evidence.counts_each_overtaking_once(self, db: State) -> Bool {
 
 // Each number of drivers goes by the same trips as the number beside it.
 spec fn Evidence.counts_each_driver_once(self, db: State) -> Bool {
-  @totals.trips_passed == @scope(db).overtaken(@basis).size
-    and if @drivers is some(drivers) { drivers.are_true_to(db, @scope(db), @basis) }
+  if @drivers is some(drivers) { drivers.are_true_to(db, @scope(db), @basis) }
 }
 
 spec fn Drivers.are_true_to(self, db: State, scope: Scope, basis: Basis) -> Bool {

@@ -40,11 +40,11 @@ export query on_day(user: User, db: State, at: Now, gate: Text?, day: time.Date?
   }
 
   claim if succeeds and result is some(line) and have_happened(db.counted(), line.now) {
-    is_true_to(line.trucks, line.totals, line.firm_overtakings, Scope {
-      trucks: db.counted(),
-      gate_ids: [line.gate_id],
-      period: line.period,
-    })
+    Drawing {
+      trucks: line.trucks,
+      totals: line.totals,
+      firm_overtakings: line.firm_overtakings,
+    }.is_true_to(Scope { trucks: db.counted(), gate_ids: [line.gate_id], period: line.period })
   }
 
   (me, clock, now) = (state.member(user), db.port.clock, minute_of(at))
@@ -52,19 +52,22 @@ export query on_day(user: User, db: State, at: Now, gate: Text?, day: time.Date?
   if not db.gates.has(gate_id) { fail calls.not_found("There's no such gate.") }
   (shown, today) = (clock.nearest_day(day, now), clock.day_of(now))
   period = clock.days(shown, shown)
-  (trucks, totals, firm_overtakings) = draw(db, me, gate_id, period, now)
+  Drawing { trucks, totals, firm_overtakings } = take draw(db, me, gate_id, period, now)
   Line { gate_id, day: shown, today, now, period, trucks, totals, firm_overtakings }
 }
 
+// The part of a Line that's worked out from the trips.
+data Drawing { trucks: List<Drawn>, totals: Totals, firm_overtakings: Int }
+
 // Each trip that counts and was in the line is drawn once, with its own figures, and no other is.
-spec fn is_true_to(drawn: [Drawn], totals: Totals, firm_overtakings: Int, scope: Scope) -> Bool {
-  is_permutation(drawn.map(it => it.truck), scope.present())
-    and (every it in drawn { it.standing.is_true_to(it.truck, scope.trucks) })
-    and totals.trips == drawn.size
-    and totals.times_passed == scope.overtakings(Heading { basis: :reported })
-    and firm_overtakings == scope.overtakings(Heading { basis: :firm })
-    and every it in drawn {
-      every i, other in drawn {
+spec fn Drawing.is_true_to(self, scope: Scope) -> Bool {
+  is_permutation(@trucks.map(it => it.truck), scope.present())
+    and (every it in @trucks { it.standing.is_true_to(it.truck, scope.trucks) })
+    and @totals.trips == @trucks.size
+    and @totals.times_passed == scope.overtakings(Heading { basis: :reported })
+    and @firm_overtakings == scope.overtakings(Heading { basis: :firm })
+    and every it in @trucks {
+      every i, other in @trucks {
         it.firm_passers.has(i)
           == (other.truck.overtakes_within(it.truck, scope.period)
             and firmly_overtakes(other.truck, it.truck))
@@ -72,19 +75,9 @@ spec fn is_true_to(drawn: [Drawn], totals: Totals, firm_overtakings: Int, scope:
     }
 }
 
-fn draw(
-  db: State,
-  me: Member,
-  gate_id: Text,
-  period: Period,
-  now: Minute,
-) -> (List<Drawn>, Totals, Int) {
+fn draw(db: State, me: Member, gate_id: Text, period: Period, now: Minute) -> Drawing {
   claim if have_happened(db.counted(), now) {
-    is_true_to(result.0, result.1, result.2, Scope {
-      trucks: db.counted(),
-      gate_ids: [gate_id],
-      period,
-    })
+    result.is_true_to(Scope { trucks: db.counted(), gate_ids: [gate_id], period })
   }
 
   // A truck's standing covers its whole trip, which may reach into other days.
@@ -126,7 +119,11 @@ fn draw(
     standing.trip_is_enough(it.truck, scope.trucks, span, line, now)
   }
 
-  (trucks, totals_of(waits, period, :reported), waits.sum(wait => wait.firmly_passed))
+  Drawing {
+    trucks,
+    totals: totals_of(waits, period, :reported),
+    firm_overtakings: waits.sum(wait => wait.firmly_passed),
+  }
 }
 
 fn firm_passers_of(truck: Truck, waits: [Wait], period: Period) -> BitSet {

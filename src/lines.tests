@@ -142,9 +142,8 @@ test "with no gates, the screen says so" with scenarios, test_tabs {
 test "a drawn truck's time lost covers its whole trip" (sketches: List<Sketch>, start: FewMinutes) {
   (trucks, now) = (trucks_of(sketches, step: 240), 24 * 240)
   (db, me) = saved_trucks(trucks, _ => false)
-  (drawn, _, _) =
-    draw(db, me, "east", Period { first: start * 240, last: start * 240 + 1_439 }, now)
-  for it in drawn {
+  period = Period { first: start * 240, last: start * 240 + 1_439 }
+  for it in draw(db, me, "east", period, now).trucks {
     truck = Truck { ..it.truck, leeway: none }  // as it is in `trucks`
     end = truck.stay.ended() else now
     expect it.standing.minutes_lost == end - (missed_turn(truck, trucks) else end)
@@ -158,7 +157,7 @@ test "a day's firm passers and counts match trying every pair" (
   trucks = timed_trucks_of(sketches, 15, step: 15)
   ((db, me), period) =
     (saved_trucks(trucks, _ => false), Period { first: start * 15, last: start * 15 + 119 })
-  (drawn, _, firm_overtakings) = draw(db, me, "east", period, 24 * 15)
+  Drawing { trucks: drawn, firm_overtakings, .. } = draw(db, me, "east", period, 24 * 15)
   expect firm_overtakings == drawn.sum(it => it.firm_passers.count())
   for it in drawn {
     expect it.standing.firmly_passed_by
@@ -175,9 +174,9 @@ test "a day's line needs memory for each trip, and only a bit for each pair of t
 ) {
   trucks = convoys_of(sketches).map(it => with_leeway(it, 0, 0, still_here: 60))
   ((db, me), period) = (saved_trucks(trucks, _ => false), Period { first: 0, last: 1_439 })
-  (drawn, _, _) = tasks.isolated(
+  drawing = tasks.isolated(
     limits: tasks.Limits { memory: trucks.size * 4_000 },
     () => draw(db, me, "east", period, 60),
   )
-  expect drawn.size == trucks.count(it => it.gate_id == "east")
+  expect drawing.trucks.size == trucks.count(it => it.gate_id == "east")
 }

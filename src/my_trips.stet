@@ -1,8 +1,7 @@
 // What a driver sees of their own trips.
 import server/backend { Now, User }
 import ../share/clock { Minute, minute_of, minutes_per_day, Period }
-import ../share/firm { firmly_overtakes }
-import ../share/overtaking { have_happened, overtakes, Truck }
+import ../share/overtaking { have_happened, Truck }
 import ./paging { nearest_page }
 import ./presses { Presses }
 import ./standing { Standing, standing }
@@ -37,24 +36,15 @@ export query present(user: User, db: State, at: Now) -> Present {
 
 // `until` is when the trip ended, or now if it hasn't.
 fn describe(db: State, me: Member, id: Str, trip: Trip, until: Minute) -> OwnTrip {
+  spec covers_the_trip = trip.stay.ended() == until
+    or trip.stay.ending is :waiting and have_happened(db.counted(), until)
   claim result.truck == trip.timed_truck(id, db.port.allowance)
-  claim if trip.stay.ended() == until
-      or trip.stay.ending is :waiting and have_happened(db.counted(), until) {
-    result.standing.is_true_to(result.truck, db.counted())
-  }
+  claim if covers_the_trip { result.standing.is_true_to(result.truck, db.counted()) }
 
   (truck, span) =
     (trip.timed_truck(id, db.port.allowance), Period { first: trip.stay.joined, last: until })
   line = db.line(me, trip.gate_id, span)
-  prove if trip.stay.ended() == until
-      or trip.stay.ending is :waiting and have_happened(db.counted(), until) {
-    line.count(other => overtakes(other, truck))
-        == db.counted().count(other => overtakes(other, truck))
-      and line.count(other => firmly_overtakes(other, truck))
-        == db.counted().count(other => firmly_overtakes(other, truck))
-      and line.count(other => overtakes(truck, other))
-        == db.counted().count(other => overtakes(truck, other))
-  } by {
+  proof if covers_the_trip {
     standing.trip_is_enough(truck, db.counted(), span, line, until)
   }
 

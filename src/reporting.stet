@@ -76,7 +76,7 @@ export mutation add(edit db: State, edit tx: Tx, typed: Report, confirmed: Int? 
   check_and_add(edit db, edit tx, trip, confirmed)
 }
 
-fn check_and_add(edit db: State, edit tx: Tx, take trip: Trip, confirmed: Int?) {
+fn check_and_add(edit db: State, edit tx: Tx, trip: Trip, confirmed: Int?) {
   check_trip(db, tx, trip, replaced: none)
   db.add_trip(edit tx, trip, confirmed)
 }

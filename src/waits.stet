@@ -38,18 +38,7 @@ pub spec fn Wait.is_true_to(self, trucks: [Truck], period: Period) -> Bool {
 
 // `line` has to have every truck that waited beside this one, up to the period's end.
 pub fn wait_of(truck: Truck, line: [Truck], period: Period, now: Minute) -> Wait {
-  // Each truck that overtook it in the period is counted once, and no other is.
-  claim result.times_passed == line.count(other => {
-    overtakes(other, truck)
-      and other.stay.ending is :entered(at)
-      and period.first <= at <= period.last
-  })
-
-  claim result.firmly_passed
-    == line.count(other => other.overtakes_within(truck, period) and firmly_overtakes(other, truck))
-  claim 0 <= result.firmly_lost <= result.minutes_lost <= result.minutes
-  claim if line.count(other => overtakes(other, truck)) == 0 { result.minutes_lost == 0 }
-  claim result.firmly_lost == 0 or any other in line { firmly_overtakes(other, truck) }
+  claim result.truck == truck and result.is_true_to(line, period)
 
   end = truck.stay.ended() else now
   turn = missed_turn(truck, line) else end
